@@ -1,5 +1,6 @@
 // Small values with round numbers, for tests whose answers are worked out by hand.
 import time { Date }
+import ./hardware { Battery, Collar, Cost, Share }
 import ./schedule { Batch, Interval, Period, Schedule }
 import ./season
 
@@ -13,4 +14,25 @@ pub fn steady(interval: Interval, batch: Batch = 4) -> Schedule {
     periods: [Period { season: season.all_year, interval }],
     batch,
   }
+}
+
+// With a fix every hour, in batches of 4, it draws 12 + 12 + 4 mAh a day at worst, and 6 + 6 + 3
+// at best.
+pub const collar = Collar {
+  serial: "C-1",
+  model: "Ranger",
+  fix: Cost { low: 0.25, high: 0.5 },
+  transmission: Cost { low: 1, high: 2 },
+  standby: Cost { low: 3, high: 4 },
+  beacon: Cost { low: 4, high: 8 },
+}
+
+// It holds 5,840 mAh and leaks 2 a day at worst, and holds 7,300 and leaks 1 at best.
+pub const battery = Battery {
+  serial: "B-1",
+  kind: "C cell",
+  made_on: date("2026-01-01"),
+  rated: 7300,
+  usable: Share { low: 80, high: 100 },
+  self_discharge: Share { low: 5, high: 10 },
 }

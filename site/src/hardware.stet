@@ -1,0 +1,96 @@
+// Collars and batteries. Nobody knows their figures exactly, so each has a low and a high value.
+import json { Json }
+import time { Date }
+import ./drain { Charge, Load }
+import ./program { Duty }
+
+// In the worst case every figure goes against the collar at once, and in the best case for it.
+pub type Case = worst | best
+
+// Three places make its units microamp-hours.
+pub type Mah = Decimal(3)
+pub type Draw = Mah where 0 <= it <= 1000, "Enter 0 to 1,000 mAh."
+pub type Capacity = Int where 1 <= it <= 1_000_000, "Enter 1 to 1,000,000 mAh."
+pub type Tenths = Decimal(1)
+pub type Percent = Tenths where 0 <= it <= 100, "Enter 0 to 100%."
+
+pub data Cost { low: Draw, high: Draw } where low <= high, "The low figure is above the high one."
+
+pub data Share { low: Percent, high: Percent }
+  where low <= high, "The low figure is above the high one."
+
+// `fix` and `transmission` are the cost of one, and `standby` and `beacon` the cost of a day.
+pub data Collar {
+  serial: Text,
+  model: Text,
+  fix: Cost,
+  transmission: Cost,
+  standby: Cost,
+  beacon: Cost,
+}
+
+pub Collar is Json
+
+// `usable` is how much of the rated capacity it gives, which is less in the cold. From the day that
+// it's made, it loses `self_discharge` of that rating each year, in use or not.
+pub data Battery {
+  serial: Text,
+  kind: Text,
+  made_on: Date,
+  rated: Capacity,
+  usable: Share,
+  self_discharge: Share,
+}
+
+pub Battery is Json
+
+pub fn Cost.charge(self, case: Case) -> Charge {
+  if case == :worst { @high.units } else { @low.units }
+}
+
+// A tenth of a percent of a milliamp-hour is a microamp-hour, so these need no scaling.
+pub fn Battery.when_new(self, case: Case) -> Charge {
+  @rated * if case == :worst { @usable.low.units } else { @usable.high.units }
+}
+
+pub fn Battery.daily_leak(self, case: Case) -> Charge {
+  yearly = @rated
+    * if case == :worst { @self_discharge.high.units } else { @self_discharge.low.units }
+  yearly.ceil_div(365)
+}
+
+pub fn Battery.shelf_load(self, case: Case) -> Load { Load { upkeep: @daily_leak(case) } }
+
+pub fn Collar.beacon_day(self, battery: Battery, case: Case) -> Charge {
+  @beacon.charge(case) + battery.daily_leak(case)
+}
+
+// The reserve is the same in both cases, and is enough for the search even in the worst.
+pub fn Collar.reserve(self, battery: Battery, search_days: Size) -> Charge {
+  search_days * @beacon_day(battery, :worst)
+}
+
+// Each fix bears its share of a transmission, so a batch that's filled over several days is paid
+// for evenly.
+pub fn Collar.working_load(
+  self,
+  battery: Battery,
+  duty: Duty,
+  reserve: Charge,
+  case: Case,
+) -> Load {
+  Load {
+    upkeep: @standby.charge(case) + battery.daily_leak(case),
+    fixes: duty.fixes * @fix.charge(case),
+    transmissions: (duty.fixes * @transmission.charge(case)).ceil_div(duty.batch),
+    beacon: @beacon_day(battery, case),
+    reserve,
+  }
+}
+
+pub proof fn best_case_is_lighter(collar: Collar, battery: Battery, duty: Duty, reserve: Charge) {
+  claim battery.when_new(:best) >= battery.when_new(:worst)
+  claim battery.daily_leak(:best) <= battery.daily_leak(:worst)
+  claim collar.working_load(battery, duty, reserve, :best)
+    .is_no_heavier_than(collar.working_load(battery, duty, reserve, :worst))
+}
