@@ -1,6 +1,7 @@
 // How a battery runs down, a day at a time. All charge is in microamp-hours.
 
-pub type Charge = Int where it >= 0
+// The limit is far above anything that the figures for a collar or a battery can add up to.
+pub type Charge = Int where 0 <= it <= 1_000_000_000_000
 
 // What one day asks of a battery. `upkeep` is drawn whatever the schedule says. Once only the
 // `reserve` is left, the collar stops work, and draws `beacon` a day until it's flat.
@@ -15,7 +16,7 @@ pub data Load {
 // What the battery gives in answer. `positions` is for fixes and their transmission.
 pub data Spent { upkeep: Charge = 0, positions: Charge = 0, beacon: Charge = 0 }
 
-pub fn Load.demand(self) -> Charge { @upkeep + @fixes + @transmissions }
+pub fn Load.demand(self) -> Int { @upkeep + @fixes + @transmissions }
 
 pub fn spend(charge: Charge, load: Load) -> Spent {
   spec total = result.upkeep + result.positions + result.beacon

@@ -1,6 +1,8 @@
 // Small values with round numbers, for tests whose answers are worked out by hand.
 import time { Date }
+import ./deployment { Deployment }
 import ./hardware { Battery, Collar, Cost, Share }
+import ./program { Program }
 import ./schedule { Batch, Interval, Period, Schedule }
 import ./season
 
@@ -35,4 +37,15 @@ pub const battery = Battery {
   rated: 7300,
   usable: Share { low: 80, high: 100 },
   self_discharge: Share { low: 5, high: 10 },
+}
+
+// It goes out after 100 days on the shelf, for 150 days, with a reserve of 300 mAh.
+pub const wolf = Deployment {
+  animal: "Wolf",
+  collar_id: 1,
+  battery_id: 2,
+  start: date("2026-04-11"),
+  release: date("2026-09-07"),
+  search_days: 30,
+  program: Program { opening: steady(60) },
 }

@@ -1,6 +1,7 @@
 // Collars and batteries. Nobody knows their figures exactly, so each has a low and a high value.
 import json { Json }
 import time { Date }
+import ./deployment { SearchDays }
 import ./drain { Charge, Load }
 import ./program { Duty }
 
@@ -66,7 +67,7 @@ pub fn Collar.beacon_day(self, battery: Battery, case: Case) -> Charge {
 }
 
 // The reserve is the same in both cases, and is enough for the search even in the worst.
-pub fn Collar.reserve(self, battery: Battery, search_days: Size) -> Charge {
+pub fn Collar.reserve(self, battery: Battery, search_days: SearchDays) -> Charge {
   search_days * @beacon_day(battery, :worst)
 }
 

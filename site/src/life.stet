@@ -1,0 +1,96 @@
+// A battery's whole life, from the day that it was made, on the shelf and in each collar.
+import time { Date, DayNumber }
+import ./deployment { Deployment }
+import ./drain { Charge, Load, left_after }
+import ./hardware { Battery, Case, Collar }
+import ./program { Duty }
+
+pub data Outing { collar: Collar, deployment: Deployment }
+pub data Life { battery: Battery, outings: List<Outing> }
+
+pub fn Outing.reserve(self, battery: Battery) -> Charge {
+  @collar.reserve(battery, @deployment.search_days)
+}
+
+pub fn Outing.load(self, battery: Battery, day: Int, duty: Duty, case: Case) -> Load {
+  if @deployment.lay_waiting_on(day) { return Load { upkeep: @collar.beacon_day(battery, case) } }
+  @collar.working_load(battery, duty, @reserve(battery), case)
+}
+
+pub fn Life.first_day(self) -> DayNumber { @battery.made_on.day_number() }
+
+pub fn Life.outing_on(self, day: Int) -> Size? {
+  @outings.find_last_where(outing => outing.deployment.is_out_on(day))
+}
+
+// This says plainly what a day costs. `loads` is the quick way to find it for many days.
+pub fn Life.load_on(self, day: DayNumber, case: Case) -> Load {
+  index = @outing_on(day) else return @battery.shelf_load(case)
+  outing = @outings[index]
+  outing.load(@battery, day, outing.deployment.program.duty_on(Date.from_day_number(day)), case)
+}
+
+// The load of each day of the battery's life that comes before `end`.
+pub fn Life.loads(self, end: DayNumber, case: Case) -> List<Load> {
+  claim result.size == max(0, end - @first_day())
+  claim every i in 0..result.size { result[i] == @load_on(@first_day() + i, case) }
+
+  first = @first_day()
+  duties = @outings.map(outing => outing.deployment.program.duties(first, end))
+  shelf = @battery.shelf_load(case)
+  var loads = List<Load>()
+  for day in first..end {
+    loads.push(
+      if @outing_on(day) is some(index) {
+        @outings[index].load(@battery, day, duties[index][day - first], case)
+      } else {
+        shelf
+      }
+    )
+  }
+
+  loads
+}
+
+// The charge that's left as `day` begins.
+pub spec fn Life.charge_at(self, day: DayNumber, case: Case) -> Charge {
+  decreases max(0, day - @first_day())
+
+  if day <= @first_day() { return @battery.when_new(case) }
+  left_after(@charge_at(day - 1, case), @load_on(day - 1, case))
+}
+
+// The charge as each day begins, from the battery's first day up to and including `end`.
+pub data Levels { first_day: DayNumber, charges: List<Charge> } where charges.size > 0
+
+pub fn Life.levels(self, end: DayNumber, case: Case) -> Levels {
+  claim result.first_day == @first_day() and result.last_day() == max(end, @first_day())
+  claim every i, charge in result.charges { charge == @charge_at(@first_day() + i, case) }
+
+  var charges = [@battery.when_new(case)].list()
+  for i, load in @loads(end, case) { charges.push(left_after(charges[i], load)) }
+  Levels { first_day: @first_day(), charges }
+}
+
+pub fn Levels.last_day(self) -> Int { @first_day + @charges.size - 1 }
+
+// A battery that hasn't been made yet counts as new.
+pub fn Levels.at(self, day: Int) -> Charge {
+  require day <= @last_day()
+
+  @charges[max(0, day - @first_day)]
+}
+
+pub proof fn worst_case_has_no_more(life: Life, day: DayNumber) {
+  claim life.charge_at(day, :worst) <= life.charge_at(day, :best)
+  decreases max(0, day - life.first_day())
+
+  if day > life.first_day() {
+    worst_case_has_no_more(life, day - 1)
+    best_day_is_lighter(life, day - 1)
+  }
+}
+
+proof fn best_day_is_lighter(life: Life, day: DayNumber) {
+  claim life.load_on(day, :best).is_no_heavier_than(life.load_on(day, :worst))
+}

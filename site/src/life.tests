@@ -1,0 +1,26 @@
+import ./examples { battery, collar, date, day, wolf }
+
+fn left_on(life: Life, text: Str) -> (Int, Int) {
+  (life.levels(day(text), :worst).at(day(text)), life.levels(day(text), :best).at(day(text)))
+}
+
+test "a battery runs down on the shelf" {
+  life = Life { battery, outings: [] }
+  expect left_on(life, "2025-06-01") == (5_840_000, 7_300_000)
+  expect left_on(life, "2026-04-11") == (5_640_000, 7_200_000)
+}
+
+test "a day in the field costs 30 mAh at worst and 16 at best" {
+  life = Life { battery, outings: [Outing { collar, deployment: wolf }] }
+  expect left_on(life, "2026-04-21") == (5_340_000, 7_040_000)
+}
+
+test "a recovered collar is charged for its wait to be found, and then goes back on the shelf" {
+  recovered = Deployment { ..wolf, recovered: date("2026-09-12") }
+  life = Life { battery, outings: [Outing { collar, deployment: recovered }] }
+
+  // That's 150 days of work, 5 of the beacon and 10 on the shelf.
+  worst = 5640 - 150 * 30 - 5 * 10 - 10 * 2
+  best = 7200 - 150 * 16 - 5 * 5 - 10 * 1
+  expect left_on(life, "2026-09-23") == (worst * 1000, best * 1000)
+}
