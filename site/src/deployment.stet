@@ -1,6 +1,6 @@
 // One collar's time on one animal.
 import json { Json }
-import time { Date }
+import ./days { BookDate }
 import ./program { Change, Program }
 
 // This is the time allowed for finding the collar, which sets the size of the beacon's reserve.
@@ -13,11 +13,11 @@ pub data Deployment {
   study: Text = "",
   collar_id: Int,
   battery_id: Int,
-  start: Date,
-  release: Date,
+  start: BookDate,
+  release: BookDate,
   search_days: SearchDays,
   program: Program,
-  recovered: Date? = none,
+  recovered: BookDate? = none,
 }
 
 pub Deployment is Json

@@ -2,6 +2,7 @@
 import time { Date }
 import ./deployment { Deployment }
 import ./hardware { Battery, Collar, Cost, Share }
+import ./mission { Mission }
 import ./program { Program }
 import ./schedule { Batch, Interval, Period, Schedule }
 import ./season
@@ -48,4 +49,13 @@ pub const wolf = Deployment {
   release: date("2026-09-07"),
   search_days: 30,
   program: Program { opening: steady(60) },
+}
+
+pub fn wolf_until(release: Str) -> Mission {
+  Mission {
+    battery,
+    earlier: [],
+    collar,
+    deployment: Deployment { ..wolf, release: date(release) },
+  }
 }

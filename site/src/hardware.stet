@@ -1,6 +1,6 @@
 // Collars and batteries. Nobody knows their figures exactly, so each has a low and a high value.
 import json { Json }
-import time { Date }
+import ./days { BookDate }
 import ./deployment { SearchDays }
 import ./drain { Charge, Load }
 import ./program { Duty }
@@ -37,7 +37,7 @@ pub Collar is Json
 pub data Battery {
   serial: Text,
   kind: Text,
-  made_on: Date,
+  made_on: BookDate,
   rated: Capacity,
   usable: Share,
   self_discharge: Share,

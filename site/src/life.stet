@@ -65,7 +65,9 @@ pub data Levels { first_day: DayNumber, charges: List<Charge> } where charges.si
 
 pub fn Life.levels(self, end: DayNumber, case: Case) -> Levels {
   claim result.first_day == @first_day() and result.last_day() == max(end, @first_day())
-  claim every i, charge in result.charges { charge == @charge_at(@first_day() + i, case) }
+  claim every day: DayNumber {
+    if day <= end { result.at(day) == @charge_at(day, case) }
+  }
 
   var charges = [@battery.when_new(case)].list()
   for i, load in @loads(end, case) { charges.push(left_after(charges[i], load)) }
@@ -93,4 +95,12 @@ pub proof fn worst_case_has_no_more(life: Life, day: DayNumber) {
 
 proof fn best_day_is_lighter(life: Life, day: DayNumber) {
   claim life.load_on(day, :best).is_no_heavier_than(life.load_on(day, :worst))
+}
+
+pub proof fn charge_never_rises(life: Life, earlier: DayNumber, later: DayNumber, case: Case) {
+  require earlier <= later
+  claim life.charge_at(later, case) <= life.charge_at(earlier, case)
+  decreases later - earlier
+
+  if earlier < later { charge_never_rises(life, earlier, later - 1, case) }
 }

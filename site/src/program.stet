@@ -1,12 +1,13 @@
 // What a collar has been told to do: the schedule that it went out with, and each change since.
 import json { Json }
 import time { Date }
+import ./days { BookDate }
 import ./schedule { Batch, DailyFixes, Schedule }
 import ./season { slot_of }
 
 // A change takes effect at the midnight that begins `first_day`. With a `last_day`, the collar then
 // goes back to what it would have been doing.
-pub data Change { first_day: Date, last_day: Date? = none, schedule: Schedule }
+pub data Change { first_day: BookDate, last_day: BookDate? = none, schedule: Schedule }
 
 // A program has its own copy of each schedule, as the collar does. So editing a schedule in the
 // book can't rewrite days that have been recorded.

@@ -1,0 +1,109 @@
+// When a collar will run out, and whether that's before its release.
+import time { DayNumber }
+import ./days { Day }
+import ./drain { Charge }
+import ./life { Levels, charge_never_rises, worst_case_has_no_more }
+import ./mission { Mission }
+
+// A forecast looks this far past the release, or past today if that's later.
+pub const days_ahead = 5 * 365
+
+// The day that something happens in the worst case and in the best. Each is none if it's beyond the
+// end of the forecast.
+pub data Window { early: Int?, late: Int? }
+
+// `runs_out` is when only the reserve is left, so that positions stop and the beacon takes over.
+pub data Forecast { worst: Levels, best: Levels, runs_out: Window, goes_flat: Window }
+
+// A collar is at risk if it lasts in the best case but not in the worst.
+pub type Outlook = lasts | at_risk | falls_short
+
+// The first day, from `start` on, that ends with no more than `floor` left.
+fn day_down_to(levels: Levels, start: Day, floor: Charge) -> Int? {
+  claim if result is some(day) {
+    start <= day < levels.last_day() and levels.at(day + 1) <= floor
+  }
+
+  claim every day in start..(result else levels.last_day()) { levels.at(day + 1) > floor }
+
+  for day in start..levels.last_day() {
+    if levels.at(day + 1) <= floor { return day }
+  }
+
+  none
+}
+
+pub fn forecast(mission: Mission, today: Day) -> Forecast {
+  end = max(mission.release(), today) + days_ahead
+  (start, reserve, life) = (mission.start(), mission.reserve(), mission.life())
+  (worst, best) = (life.levels(end, :worst), life.levels(end, :best))
+  runs_out = Window {
+    early: day_down_to(worst, start, reserve),
+    late: day_down_to(best, start, reserve),
+  }
+
+  goes_flat = Window { early: day_down_to(worst, start, 0), late: day_down_to(best, start, 0) }
+  Forecast { worst, best, runs_out, goes_flat }
+}
+
+// The last day that's sure to end with the whole reserve still in the battery.
+pub fn Forecast.last_safe_day(self) -> Int { (@runs_out.early else @worst.last_day()) - 1 }
+
+pub fn Forecast.outlook(self, release: Day) -> Outlook {
+  if @last_safe_day() >= release { return :lasts }
+  if @runs_out.late is some(late) and late <= release { :falls_short } else { :at_risk }
+}
+
+pub proof fn safe_days_keep_the_reserve(mission: Mission, today: Day, day: Int) {
+  spec last_safe_day = forecast(mission, today).last_safe_day()
+
+  require mission.start() <= day <= last_safe_day
+
+  claim mission.life().charge_at(day + 1, :worst) > mission.reserve()
+}
+
+pub proof fn last_safe_day_is_the_last(mission: Mission, today: Day) {
+  spec expected = forecast(mission, today)
+  claim if expected.runs_out.early is not none {
+    mission.life().charge_at(expected.last_safe_day() + 2, :worst) <= mission.reserve()
+  }
+}
+
+pub proof fn early_is_never_after_late(mission: Mission, today: Day) {
+  spec expected = forecast(mission, today)
+  claim every window in [expected.runs_out, expected.goes_flat] {
+    if window.late is some(late) { window.early is some(early) and early <= late }
+  }
+
+  if expected.runs_out.late is some(late) { worst_case_has_no_more(mission.life(), late + 1) }
+  if expected.goes_flat.late is some(late) { worst_case_has_no_more(mission.life(), late + 1) }
+}
+
+// A collar is flagged exactly when its worst case wouldn't last.
+pub proof fn flags_every_collar_in_doubt(mission: Mission, today: Day) {
+  require mission.start() <= mission.release()
+  claim (forecast(mission, today).outlook(mission.release()) == :lasts) == mission.lasts()
+
+  if forecast(mission, today).runs_out.early is some(early) and early <= mission.release() {
+    charge_never_rises(mission.life(), early + 1, mission.release() + 1, :worst)
+  } else {
+    safe_days_keep_the_reserve(mission, today, mission.release())
+  }
+}
+
+// In the worst case too, the beacon has its whole search time after the positions stop.
+pub proof fn beacon_outlasts_the_search(mission: Mission, stop: DayNumber, days: Int) {
+  spec life = mission.life()
+
+  require mission.deployment.recovered is none
+  require max(mission.start(), life.first_day()) <= stop <= 100_000
+  require life.charge_at(stop, :worst) > mission.reserve() >= life.charge_at(stop + 1, :worst)
+  require 0 <= days <= mission.deployment.search_days
+
+  claim life.charge_at(stop + 1 + days, :worst)
+    == (mission.deployment.search_days - days) * mission.collar.beacon_day(mission.battery, :worst)
+
+  decreases days
+
+  if days > 0 { beacon_outlasts_the_search(mission, stop, days - 1) }
+}

@@ -1,0 +1,71 @@
+// A deployment together with everything that its battery went through first.
+import time { DayNumber }
+import ./days { Day }
+import ./deployment { Deployment }
+import ./drain { Charge }
+import ./hardware { Battery, Case, Collar }
+import ./life { Life, Outing, charge_never_rises, worst_case_has_no_more }
+import ./program { Change }
+
+pub data Mission { battery: Battery, earlier: List<Outing>, collar: Collar, deployment: Deployment }
+
+pub fn Mission.life(self) -> Life {
+  Life {
+    battery: @battery,
+    outings: @earlier + [Outing { collar: @collar, deployment: @deployment }],
+  }
+}
+
+pub fn Mission.start(self) -> Day { @deployment.start.day_number() }
+
+pub fn Mission.release(self) -> Day { @deployment.release.day_number() }
+
+pub fn Mission.reserve(self) -> Charge { @collar.reserve(@battery, @deployment.search_days) }
+
+pub fn Mission.changed(self, change: Change) -> Mission {
+  Mission { ..self, deployment: @deployment.changed(change) }
+}
+
+// Whether the reserve is still untouched at the end of the release day, even in the worst case.
+pub fn Mission.lasts(self) -> Bool {
+  claim result == (@life().charge_at(@release() + 1, :worst) > @reserve())
+
+  @life().levels(@release() + 1, :worst).at(@release() + 1) > @reserve()
+}
+
+// Up to the moment that a change takes effect, the battery holds just what it would have without
+// it.
+pub proof fn change_leaves_the_past(mission: Mission, change: Change, day: DayNumber, case: Case) {
+  require day <= change.first_day.day_number()
+  claim mission.changed(change).life().charge_at(day, case) == mission.life().charge_at(day, case)
+  decreases max(0, day - mission.life().first_day())
+
+  if day > mission.life().first_day() {
+    change_leaves_the_past(mission, change, day - 1, case)
+    change_costs_only_its_days(mission, change, day - 1, case)
+  }
+}
+
+pub proof fn change_costs_only_its_days(
+  mission: Mission,
+  change: Change,
+  day: DayNumber,
+  case: Case,
+) {
+  require not change.covers(time.Date.from_day_number(day))
+  claim mission.changed(change).life().load_on(day, case) == mission.life().load_on(day, case)
+}
+
+// A mission that lasts pays for every day in full, and has its whole reserve at the end of each.
+pub proof fn lasting_mission_misses_no_fix(mission: Mission, day: DayNumber, case: Case) {
+  require mission.deployment.recovered is none, mission.lasts()
+  require max(mission.start(), mission.life().first_day()) <= day <= mission.release()
+
+  spec life = mission.life()
+  claim life.charge_at(day + 1, case)
+    == life.charge_at(day, case) - life.load_on(day, case).demand()
+  claim life.charge_at(day + 1, case) > mission.reserve()
+
+  charge_never_rises(life, day + 1, mission.release() + 1, :worst)
+  worst_case_has_no_more(life, day + 1)
+}
