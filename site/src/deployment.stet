@@ -18,7 +18,7 @@ pub data Deployment {
   search_days: SearchDays,
   program: Program,
   recovered: BookDate? = none,
-}
+} where start.day_number() <= release.day_number()
 
 pub Deployment is Json
 

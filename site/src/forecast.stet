@@ -81,7 +81,6 @@ pub proof fn early_is_never_after_late(mission: Mission, today: Day) {
 
 // A collar is flagged exactly when its worst case wouldn't last.
 pub proof fn flags_every_collar_in_doubt(mission: Mission, today: Day) {
-  require mission.start() <= mission.release()
   claim (forecast(mission, today).outlook(mission.release()) == :lasts) == mission.lasts()
 
   if forecast(mission, today).runs_out.early is some(early) and early <= mission.release() {
@@ -96,7 +95,7 @@ pub proof fn beacon_outlasts_the_search(mission: Mission, stop: DayNumber, days:
   spec life = mission.life()
 
   require mission.deployment.recovered is none
-  require max(mission.start(), life.first_day()) <= stop <= 100_000
+  require mission.start() <= stop <= 100_000
   require life.charge_at(stop, :worst) > mission.reserve() >= life.charge_at(stop + 1, :worst)
   require 0 <= days <= mission.deployment.search_days
 

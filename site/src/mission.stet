@@ -8,6 +8,7 @@ import ./life { Life, Outing, charge_never_rises, worst_case_has_no_more }
 import ./program { Change }
 
 pub data Mission { battery: Battery, earlier: List<Outing>, collar: Collar, deployment: Deployment }
+  where battery.made_on.day_number() <= deployment.start.day_number()
 
 pub fn Mission.life(self) -> Life {
   Life {
@@ -32,6 +33,32 @@ pub fn Mission.lasts(self) -> Bool {
 
   @life().levels(@release() + 1, :worst).at(@release() + 1) > @reserve()
 }
+
+// What's left above the reserve once every day up to the release is paid for. If that's more than
+// the battery has, this is negative.
+pub fn Mission.spare(self, case: Case) -> Int {
+  claim if case == :worst and @deployment.recovered is none { (result > 0) == @lasts() }
+
+  life = @life()
+  loads = life.loads(@release() + 1, case)
+  var spare = life.levels(@start(), case).at(@start()) - @reserve()
+  for day in @start()..@release() + 1 {
+    invariant if @deployment.recovered is none {
+      max(0, spare) == max(0, life.charge_at(day, case) - @reserve())
+    }
+
+    spare -= loads[day - life.first_day()].demand()
+  }
+
+  spare
+}
+
+// The fixes that the program asks for, from `first` up to but not including `end`.
+pub fn Mission.fixes_between(self, first: DayNumber, end: DayNumber) -> Int {
+  @deployment.program.duties(first, end).sum(duty => Int(duty.fixes))
+}
+
+pub fn Mission.planned_fixes(self) -> Int { @fixes_between(@start(), @release() + 1) }
 
 // Up to the moment that a change takes effect, the battery holds just what it would have without
 // it.
@@ -59,7 +86,7 @@ pub proof fn change_costs_only_its_days(
 // A mission that lasts pays for every day in full, and has its whole reserve at the end of each.
 pub proof fn lasting_mission_misses_no_fix(mission: Mission, day: DayNumber, case: Case) {
   require mission.deployment.recovered is none, mission.lasts()
-  require max(mission.start(), mission.life().first_day()) <= day <= mission.release()
+  require mission.start() <= day <= mission.release()
 
   spec life = mission.life()
   claim life.charge_at(day + 1, case)
