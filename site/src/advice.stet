@@ -1,0 +1,100 @@
+// Answers "can we record more often and still get the collar back?", and finds what would last.
+import ./days { Day }
+import ./mission { Mission }
+import ./pace { at_pace, in_batches_of, is_gentler, no_quicker_than, rungs }
+import ./program { Change }
+import ./schedule { Schedule, max_batch }
+
+pub type Remedy = bigger_batches | trim_bursts | slow_down | last_resort | speed_up
+
+pub data Offer { key remedy: Remedy, schedule: Schedule }
+
+// A change that has already begun is a fact, which the book records whatever it costs. One that's
+// still to come has to last, or at least leave the collar no worse off than it is.
+pub fn allows(mission: Mission, change: Change, today: Day) -> Bool {
+  spec changed = mission.changed(change)
+  spec is_to_come = change.first_day.day_number() > today and mission.deployment.recovered is none
+  claim if is_to_come and result and mission.lasts() { changed.lasts() }
+  claim if is_to_come and result {
+    changed.lasts() or changed.spare(:worst) >= mission.spare(:worst)
+  }
+
+  claim if not is_to_come or changed.lasts() { result }
+
+  if change.first_day.day_number() <= today or mission.deployment.recovered is not none {
+    return true
+  }
+
+  spare = mission.changed(change).spare(:worst)
+  spare > 0 or spare >= mission.spare(:worst)
+}
+
+// The mission as it would be with another schedule on the days of a request.
+fn trying(mission: Mission, request: Change, schedule: Schedule) -> Mission {
+  mission.changed(Change { ..request, schedule })
+}
+
+// Of the candidates that last, this is the first of those that take the most fixes.
+fn best_of(mission: Mission, request: Change, candidates: [Schedule]) -> Schedule? {
+  claim if result is some(best) {
+    candidates.has(best) and trying(mission, request, best).lasts()
+  }
+
+  claim every other in candidates {
+    if trying(mission, request, other).lasts() {
+      result is some(best)
+        and trying(mission, request, best).planned_fixes()
+          >= trying(mission, request, other).planned_fixes()
+    }
+  }
+
+  candidates
+    .filter(candidate => trying(mission, request, candidate).lasts())
+    .min_by(candidate => -trying(mission, request, candidate).planned_fixes())
+}
+
+fn candidates(base: Schedule, remedy: Remedy) -> List<Schedule> {
+  longest = base.periods.map(period => period.interval).max() else 0
+  match remedy {
+    :bigger_batches =>
+      List.filled_by(max_batch - base.batch, i => in_batches_of(base, base.batch + i + 1))
+    :trim_bursts => rungs.filter(rung => rung < longest).map(rung => no_quicker_than(base, rung))
+    :slow_down => List.filled_by(rungs.size, i => at_pace(base, -i))
+    :last_resort => List.filled_by(rungs.size, i => at_pace(in_batches_of(base, max_batch), -i))
+    :speed_up => List.filled_by(rungs.size, i => at_pace(base, i))
+  }
+}
+
+fn gentler_offer(mission: Mission, request: Change, remedy: Remedy) -> Offer? {
+  claim if result is some(offer) { is_sound(mission, request, offer) }
+
+  gentler = candidates(request.schedule, remedy).filter(it => is_gentler(it, request.schedule))
+  Offer { remedy, schedule: try best_of(mission, request, gentler) }
+}
+
+spec fn is_sound(mission: Mission, request: Change, offer: Offer) -> Bool {
+  trying(mission, request, offer.schedule).lasts() and is_gentler(offer.schedule, request.schedule)
+}
+
+// Versions of the requested schedule that last, and that take no more fixes on any day.
+pub fn gentler_offers(mission: Mission, request: Change) -> List<Offer> {
+  claim every offer in result { is_sound(mission, request, offer) }
+
+  var offers = List<Offer>()
+  for remedy in [Remedy.bigger_batches, :trim_bursts, :slow_down, :last_resort] {
+    if remedy == :last_resort and not offers.is_empty() { break }
+    if gentler_offer(mission, request, remedy) is some(offer) { offers.push(offer) }
+  }
+
+  offers
+}
+
+// The busiest pace of the requested schedule that lasts, if it takes more fixes than the request.
+pub fn busier_offer(mission: Mission, request: Change) -> Offer? {
+  claim if result is some(offer) { trying(mission, request, offer.schedule).lasts() }
+
+  schedule = try best_of(mission, request, candidates(request.schedule, :speed_up))
+  is_busier =
+    trying(mission, request, schedule).planned_fixes() > mission.changed(request).planned_fixes()
+  if is_busier { Offer { remedy: :speed_up, schedule } } else { none }
+}
