@@ -18,7 +18,9 @@ pub data Deployment {
   search_days: SearchDays,
   program: Program,
   recovered: BookDate? = none,
-} where start.day_number() <= release.day_number()
+}
+  where start.day_number() <= release.day_number()
+    and (recovered else start).day_number() >= start.day_number()
 
 pub Deployment is Json
 
@@ -31,6 +33,22 @@ pub fn Deployment.is_out_on(self, day: Int) -> Bool {
 // A collar that came back after its release lay waiting to be found on the days between.
 pub fn Deployment.lay_waiting_on(self, day: Int) -> Bool {
   @recovered is not none and day > @release.day_number()
+}
+
+pub fn Deployment.is_over_before(self, other: Deployment) -> Bool {
+  @recovered is some(recovered) and recovered.day_number() < other.start.day_number()
+}
+
+// Whether the two would need the same collar or the same battery on the same day.
+pub fn Deployment.clashes_with(self, other: Deployment) -> Bool {
+  spec shares = @collar_id == other.collar_id or @battery_id == other.battery_id
+  claim every day: Int {
+    if shares and @is_out_on(day) and other.is_out_on(day) { result }
+  }
+
+  (@collar_id == other.collar_id or @battery_id == other.battery_id)
+    and not @is_over_before(other)
+    and not other.is_over_before(self)
 }
 
 pub fn Deployment.changed(self, change: Change) -> Deployment {

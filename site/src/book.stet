@@ -1,0 +1,214 @@
+// The register of collars, batteries, schedules and deployments, and each way that it can change.
+import json { Json }
+import time { Date }
+import unicode
+import ./advice
+import ./days { Day }
+import ./deployment { Deployment }
+import ./hardware { Battery, Collar }
+import ./life { Life, Outing }
+import ./mission { Mission }
+import ./program { Change }
+import ./schedule { Schedule }
+
+pub type Refusal =
+  | gone
+  | name_taken
+  | in_use(animal: Text)
+  | collar_is_out(animal: Text)
+  | battery_is_out(animal: Text)
+  | battery_made_later(made_on: Date)
+  | battery_used_earlier(start: Date)
+  | would_need_reserve
+
+pub type Book {
+  pub readonly collars: Map<Int, Collar>,
+  pub readonly batteries: Map<Int, Battery>,
+  pub readonly schedules: Map<Int, Schedule>,
+  pub readonly deployments: Map<Int, Deployment>,
+  next_id: Int,
+}
+  // Each deployment has a collar, and a battery that had been made by then.
+  claim every _, it in @deployments {
+    @collars.has(it.collar_id)
+      and @batteries.get(it.battery_id) is some(battery)
+      and battery.made_on.day_number() <= it.start.day_number()
+  }
+  // No collar or battery is in two places at once.
+  // allow(slow-guard): a browser's storage holds only a few thousand deployments.
+  claim every id, one in @deployments {
+    every other_id, other in @deployments { id == other_id or not one.clashes_with(other) }
+  }
+  claim every id, _ in @collars { id < @next_id }
+  claim every id, _ in @batteries { id < @next_id }
+  claim every id, _ in @schedules { id < @next_id }
+  claim every id, _ in @deployments { id < @next_id }
+
+pub Book is Json { is_saved = true }
+
+pub fn Book.new() -> Book {
+  Book { collars: Map(), batteries: Map(), schedules: Map(), deployments: Map(), next_id: 1 }
+}
+
+fn Book.new_id(edit self) -> Int {
+  @next_id += 1
+  @next_id - 1
+}
+
+fn is_same_name(a: Str, b: Str) -> Bool { unicode.name_key(a) == unicode.name_key(b) }
+
+// Each of the `save` functions replaces the record that has this id, or adds one if the id is none.
+pub fn Book.save_collar(edit self, id: Int?, collar: Collar) -> Int {
+  if id is some(known) and not @collars.has(known) { fail Refusal.gone }
+  if @collars.any(
+    (other_id, other) => id != other_id and is_same_name(other.serial, collar.serial)
+  ) {
+    fail Refusal.name_taken
+  }
+
+  saved_id = id else @new_id()
+  @collars[saved_id] = collar
+  saved_id
+}
+
+pub fn Book.save_battery(edit self, id: Int?, battery: Battery) -> Int {
+  if id is some(known) and not @batteries.has(known) { fail Refusal.gone }
+  if @batteries.any(
+    (other_id, other) => id != other_id and is_same_name(other.serial, battery.serial)
+  ) {
+    fail Refusal.name_taken
+  }
+
+  for _, it in @deployments {
+    if id == it.battery_id and it.start.day_number() < battery.made_on.day_number() {
+      fail Refusal.battery_used_earlier(it.start)
+    }
+  }
+
+  saved_id = id else @new_id()
+  @batteries[saved_id] = battery
+  saved_id
+}
+
+pub fn Book.save_schedule(edit self, id: Int?, schedule: Schedule) -> Int {
+  // Collars keep the schedule that they were given.
+  claim identical(@deployments, old @deployments)
+
+  if id is some(known) and not @schedules.has(known) { fail Refusal.gone }
+  if @schedules.any(
+    (other_id, other) => id != other_id and is_same_name(other.name, schedule.name)
+  ) {
+    fail Refusal.name_taken
+  }
+
+  saved_id = id else @new_id()
+  @schedules[saved_id] = schedule
+  saved_id
+}
+
+pub fn Book.save_deployment(edit self, id: Int?, deployment: Deployment) -> Int {
+  claim if fails { identical(self, old self) } else { @deployments.get(result) == deployment }
+  claim every other_id, other in old @deployments {
+    id == other_id or @deployments.get(other_id) == other
+  }
+
+  if id is some(known) and not @deployments.has(known) { fail Refusal.gone }
+  if not @collars.has(deployment.collar_id) { fail Refusal.gone }
+  made_on = @batteries.get(deployment.battery_id)?.made_on else fail Refusal.gone
+  if made_on.day_number() > deployment.start.day_number() {
+    fail Refusal.battery_made_later(made_on)
+  }
+
+  for other_id, other in @deployments {
+    if id == other_id or not deployment.clashes_with(other) { continue }
+    if other.collar_id == deployment.collar_id { fail Refusal.collar_is_out(other.animal) }
+    fail Refusal.battery_is_out(other.animal)
+  }
+
+  saved_id = id else @new_id()
+  @deployments[saved_id] = deployment
+  saved_id
+}
+
+pub fn Book.remove_collar(edit self, id: Int) {
+  for _, it in @deployments {
+    if it.collar_id == id { fail Refusal.in_use(it.animal) }
+  }
+
+  @collars.swap_remove(id)
+}
+
+pub fn Book.remove_battery(edit self, id: Int) {
+  for _, it in @deployments {
+    if it.battery_id == id { fail Refusal.in_use(it.animal) }
+  }
+
+  @batteries.swap_remove(id)
+}
+
+pub fn Book.remove_schedule(edit self, id: Int) {
+  claim identical(@deployments, old @deployments)
+
+  @schedules.swap_remove(id)
+}
+
+pub fn Book.remove_deployment(edit self, id: Int) { @deployments.swap_remove(id) }
+
+pub fn Book.change_schedule(edit self, id: Int, change: Change, today: Day) {
+  claim if fails {
+    identical(self, old self)
+  } else {
+    (old self).mission(id) is some(before)
+      and advice.allows(before, change, today)
+      and @deployments.get(id) == before.deployment.changed(change)
+  }
+
+  mission = @mission(id) else fail Refusal.gone
+  if not advice.allows(mission, change, today) { fail Refusal.would_need_reserve }
+  _ = @save_deployment(id, mission.deployment.changed(change))
+}
+
+// A change is named by its place and by what it was, so that a second click, or a click in a tab
+// that's out of date, can't remove its neighbor.
+pub fn Book.remove_change(edit self, id: Int, index: Size, change: Change) {
+  edit deployment = @deployments.get(id) else fail Refusal.gone
+  if deployment.program.changes.get(index) != change { fail Refusal.gone }
+  deployment.program.changes.remove(index)
+}
+
+// The times that a battery went out before `day`.
+fn Book.outings_before(self, battery_id: Int, day: Int) -> List<Outing> {
+  claim every _, it in @deployments {
+    if it.battery_id == battery_id and it.start.day_number() < day {
+      result.any(outing => outing.deployment == it and @collars.get(it.collar_id) == outing.collar)
+    }
+  }
+
+  var outings = List<Outing>()
+  for _, deployment in @deployments {
+    if deployment.battery_id != battery_id or deployment.start.day_number() >= day { continue }
+    collar = @collars.get(deployment.collar_id) else panic("a deployment's collar is in the book")
+    outings.push(Outing { collar, deployment })
+  }
+
+  outings
+}
+
+pub fn Book.life_before(self, battery_id: Int, day: Int) -> Life? {
+  Life { battery: try @batteries.get(battery_id), outings: @outings_before(battery_id, day) }
+}
+
+// This is none if the book hasn't the deployment's collar or battery, or hadn't that battery yet.
+pub fn Book.mission_for(self, deployment: Deployment) -> Mission? {
+  battery = try @batteries.get(deployment.battery_id)
+  start = deployment.start.day_number()
+  if battery.made_on.day_number() > start { return none }
+  earlier = @outings_before(deployment.battery_id, start)
+  Mission { battery, earlier, collar: try @collars.get(deployment.collar_id), deployment }
+}
+
+pub fn Book.mission(self, id: Int) -> Mission? {
+  claim result?.deployment == @deployments.get(id)
+
+  @mission_for(try @deployments.get(id))
+}

@@ -1,0 +1,79 @@
+import ./examples { battery, collar, date, day, steady, wolf }
+
+// The wolf's deployment is number 3. There's a spare collar, 4, and a spare battery, 5.
+fn stocked() -> Book {
+  var book = Book()
+  _ = book.save_collar(none, collar)
+  _ = book.save_battery(none, battery)
+  _ = book.save_deployment(none, wolf)
+  _ = book.save_collar(none, Collar { ..collar, serial: "C-2" })
+  _ = book.save_battery(none, Battery { ..battery, serial: "B-2" })
+  book
+}
+
+const lynx = Deployment {
+  ..wolf,
+  animal: "Lynx",
+  start: date("2026-09-10"),
+  release: date("2026-10-01"),
+}
+
+test "a collar or a battery can't go out again until the day after it's recovered" {
+  var book = stocked()
+  expect book.save_deployment(none, Deployment { ..lynx, battery_id: 5 }) fails :collar_is_out(
+    "Wolf"
+  )
+  expect book.save_deployment(none, Deployment { ..lynx, collar_id: 4 }) fails :battery_is_out(
+    "Wolf"
+  )
+  _ = book.save_deployment(3, Deployment { ..wolf, recovered: date("2026-09-10") })
+  expect book.save_deployment(none, lynx) fails :collar_is_out("Wolf")
+  _ = book.save_deployment(3, Deployment { ..wolf, recovered: date("2026-09-09") })
+  id = book.save_deployment(none, lynx)
+  expect book.mission(id)?.earlier.map(outing => outing.deployment.animal) == ["Wolf"]
+  expect book.mission(3)?.earlier == []
+}
+
+test "a battery can't go out before it was made" {
+  var book = stocked()
+  early = Deployment { ..lynx, collar_id: 4, battery_id: 5, start: date("2025-12-31") }
+  expect book.save_deployment(none, early) fails :battery_made_later(_)
+  expect book.save_battery(2, Battery {
+    ..battery,
+    made_on: date("2026-04-12"),
+  }) fails :battery_used_earlier(_)
+}
+
+test "a serial is used once, however it's typed" {
+  var book = stocked()
+  expect book.save_collar(none, Collar { ..collar, serial: "c-2" }) fails :name_taken
+  expect book.save_battery(5, battery) fails :name_taken
+  expect book.save_collar(1, Collar { ..collar, model: "Ranger II" }) == 1
+}
+
+test "hardware stays in the book while a deployment names it" {
+  var book = stocked()
+  expect book.remove_collar(1) fails :in_use("Wolf")
+  expect book.remove_battery(2) fails :in_use("Wolf")
+  book.remove_deployment(3)
+  book.remove_collar(1)
+  book.remove_battery(2)
+  expect book.collars.keys() == [4] and book.batteries.keys() == [5]
+}
+
+test "removing a change twice doesn't take the next one" {
+  var book = stocked()
+  first = Change { first_day: date("2026-05-01"), schedule: steady(120) }
+  second = Change { first_day: date("2026-06-01"), schedule: steady(90) }
+  for change in [first, second] { book.change_schedule(3, change, day("2026-04-20")) }
+  book.remove_change(3, 0, first)
+  expect book.remove_change(3, 0, first) fails :gone
+  expect book.deployments.get(3)?.program.changes == [second]
+}
+
+test "a saved book reads back, unless it breaks the rules" {
+  text = json.encode(stocked())
+  expect json.try_decode<Book>(text) == stocked()
+  expect json.try_decode<Book>(text.replace(`"battery_id":2`, `"battery_id":9`)) is none
+  expect json.try_decode<Book>(text.replace("2026-01-01", "2026-12-01")) is none
+}
