@@ -30,11 +30,6 @@ pub fn Deployment.is_out_on(self, day: Int) -> Bool {
   day >= @start.day_number() and not is_back
 }
 
-// A collar that came back after its release lay waiting to be found on the days between.
-pub fn Deployment.lay_waiting_on(self, day: Int) -> Bool {
-  @recovered is not none and day > @release.day_number()
-}
-
 pub fn Deployment.is_over_before(self, other: Deployment) -> Bool {
   @recovered is some(recovered) and recovered.day_number() < other.start.day_number()
 }

@@ -6,7 +6,7 @@ import ./life { Life }
 import ./mission { Mission }
 
 // `recording` has the place in the program of the change that's in force, if there is one.
-pub type Activity = shelf | earlier(animal: Text) | recording(change: Size?) | waiting
+pub type Activity = shelf | earlier(animal: Text) | recording(change: Size?) | released
 
 // A run of days that are spent in the same way. `end` is the first day after it.
 pub data Stint { activity: Activity, key first: DayNumber, end: DayNumber }
@@ -20,7 +20,7 @@ pub data Budget { before: Int, upkeep: Int, fixes: Int, transmissions: Int, rese
 fn activity_on(mission: Mission, life: Life, day: DayNumber) -> Activity {
   index = life.outing_on(day) else return :shelf
   if index < mission.earlier.size { return :earlier(life.outings[index].deployment.animal) }
-  if mission.deployment.lay_waiting_on(day) { return :waiting }
+  if day > mission.release() { return :released }
   :recording(mission.deployment.program.change_on(date_of(day)))
 }
 

@@ -25,7 +25,7 @@ test "the ledger has a line for the shelf and for each schedule" {
   expect mission.spare(:worst) == (5840 - 200 - 120 * 30 - 30 * 54 - 300) * 1000
 }
 
-test "a finished deployment lists what came before it, and its wait to be found" {
+test "a finished deployment lists what came before it, and its days after release" {
   trial = Deployment {
     ..wolf,
     animal: "Pen trial",
@@ -44,7 +44,7 @@ test "a finished deployment lists what came before it, and its wait to be found"
     (:earlier("Pen trial"), 10, none, 300),
     (:shelf, 90, none, 180),
     (:recording(none), 150, 3600, 4500),
-    (:waiting, 3, none, 30),
+    (:released, 3, none, 90),
   ]
 }
 

@@ -12,9 +12,12 @@ pub fn Outing.reserve(self, battery: Battery) -> Charge {
   @collar.reserve(battery, @deployment.search_days)
 }
 
+// After its release, a collar may be on the ground with its beacon sounding, or still at work on
+// the animal. The book can't know which, so it charges whichever costs more.
 pub fn Outing.load(self, battery: Battery, day: Int, duty: Duty, case: Case) -> Load {
-  if @deployment.lay_waiting_on(day) { return Load { upkeep: @collar.beacon_day(battery, case) } }
-  @collar.working_load(battery, duty, @reserve(battery), case)
+  work = @collar.working_load(battery, duty, @reserve(battery), case)
+  if day <= @deployment.release.day_number() or work.demand() >= work.beacon { return work }
+  Load { upkeep: work.beacon, beacon: work.beacon, reserve: work.reserve }
 }
 
 pub fn Life.first_day(self) -> DayNumber { @battery.made_on.day_number() }
