@@ -1,0 +1,64 @@
+import test_tabs { css, open_tab, wait }
+import ./book { Book }
+import ./visits { deploy, figures, open_with }
+
+with test_tabs
+
+fn mixed_book() -> Book {
+  var book = Book()
+  deploy(edit book, "Elk", "2027-02-20", recovered: "2027-02-21")
+  deploy(edit book, "Wolf", "2027-08-04")
+  deploy(edit book, "Lynx", "2027-08-05")
+  deploy(edit book, "Bear", "2028-04-15")
+  deploy(edit book, "Fox", "2027-02-28")
+  book
+}
+
+test "collars that may die before release come first, and are counted" {
+  tab = open_with(mixed_book())
+  expect tab.texts(css(".row-link")) == ["Bear", "Lynx", "Fox", "Wolf", "Elk"]
+  expect tab.texts(css("td .badge"))
+    == ["Won't last", "At risk", "Due back", "Will last", "Recovered"]
+  expect figures(tab) == [
+    "4", "0 more planned",
+    "2", "1 even in the best case",
+    "1", "Released, not yet recovered",
+    "Aug 4, 2027", "Bear, in 156 days",
+  ]
+}
+
+test "a row gives the battery, the release and the last safe day" {
+  tab = open_with(mixed_book())
+  tab.type("Search deployments", "C-3")
+  wait(1s)
+  expect tab.texts(css("tbody td"))[..5]
+    == ["Lynx C-3", "At risk", "69–94%", "Aug 5, 2027", "Aug 4, 2027 1 day before release"]
+}
+
+test "a timeline is solid up to the early date, and hatched up to the late one" {
+  var book = Book()
+  deploy(edit book, "Wolf", "2027-12-26")
+  tab = open_with(book)
+
+  // The axis runs for 490 days, from 20 before the start to 150 after the release.
+  track = tab.bounding_box(css(".timeline"))
+  days = [".sure", ".unsure", ".today"].map(part => {
+    ((tab.bounding_box(css(".timeline {part}")).x - track.x) / track.width * 490.0).round()
+  })
+
+  expect days == [20.0, 197.0, 40.0]
+}
+
+test "a page that's left open moves on to the next day" {
+  var book = Book()
+  deploy(edit book, "Wolf", "2027-03-01")
+  tab = open_with(book)
+  expect tab.texts(css("td .badge")) == ["Will last"]
+  wait(16h)
+  expect tab.texts(css("td .badge")) == ["Due back"]
+}
+
+test "an empty book says so, and a first visit has the sample" {
+  expect open_tab("/", browser: "new").count(css(".row-link")) == 7
+  expect open_with(Book()).is_visible("No collars have gone out yet.")
+}

@@ -1,0 +1,28 @@
+// The book as this browser has it, and today's date.
+import locale
+import storage
+import time
+import ./days { Day }
+import ./report
+import ./sample
+
+pub var today = local_day()
+
+live slot = storage.slot("collar-book", sample.book_for(@today))
+
+pub live book = @slot.value
+pub live reports = report.reports(@book, @today)
+
+fn local_day() -> Day {
+  now = Clock.now()
+  Day.of((locale.local_date(now) else time.date(now)).day_number())
+    else panic("this device's clock is set outside 1990 to 2099")
+}
+
+// A page that's left open overnight has to move on to the new day.
+task follow_the_date {
+  loop {
+    await sleep(1m)
+    @today = local_day()
+  }
+}

@@ -1,0 +1,47 @@
+// Opens the page on a book with round numbers. In a page test, today is 1 March 2027.
+import json
+import test_tabs { BrowserTab, css, open_blank_tab }
+import ./book { Book }
+import ./deployment { Deployment }
+import ./examples { battery, collar, date, steady, wolf }
+import ./hardware { Battery, Collar }
+
+// Adds a collar and a battery that went out 20 days ago, after 100 on the shelf. As today begins
+// they have 5,040 mAh at worst and draw 30 a day, or 6,880 at best and draw 16. So the reserve of
+// 300 is reached between 5 August 2027 and 15 April 2028.
+pub fn deploy(edit book: Book, animal: Str, release: Str, recovered: Str? = none) {
+  number = book.deployments.size + 1
+  collar_id = book.save_collar(none, Collar { ..collar, serial: "C-{number}" })
+  battery_id = book.save_battery(none, Battery {
+    ..battery,
+    serial: "B-{number}",
+    made_on: date("2026-11-01"),
+  })
+
+  _ = book.save_deployment(none, Deployment {
+    ..wolf,
+    animal,
+    collar_id,
+    battery_id,
+    start: date("2027-02-09"),
+    release: date(release),
+    recovered: recovered.map(date),
+  })
+}
+
+// The wolf's deployment is at "/?deployment=3".
+pub fn wolf_book(release: Str) -> Book {
+  var book = Book()
+  deploy(edit book, "Wolf", release)
+  for schedule in [steady(60), steady(30), steady(120)] { _ = book.save_schedule(none, schedule) }
+  book
+}
+
+pub fn open_with(book: Book, address: Str = "/") -> BrowserTab {
+  tab = open_blank_tab()
+  tab.store(:local, "collar-book", json.encode(book))
+  tab.visit(address)
+  tab
+}
+
+pub fn figures(tab: BrowserTab) -> List<Text> { tab.texts(css(".stats dd")) }

@@ -1,0 +1,65 @@
+// How figures and refusals are put into words.
+import locale
+import ./book { Refusal }
+import ./days { date_of }
+import ./forecast { Window }
+import ./hardware { Battery }
+import ./ledger { Amount }
+
+pub fn day(number: Int) -> Text { locale.date(date_of(number)) }
+
+pub fn days(count: Int) -> Text { count.with_noun("day", "days") }
+
+// Charge is shown to the nearest milliamp-hour.
+pub fn mah(charge: Int) -> Text {
+  whole = (charge.abs() + 500) / 1000
+  if charge < 0 and whole > 0 { "−{whole.with_commas()}" } else { whole.with_commas() }
+}
+
+pub fn mah_range(left: Amount) -> Text { "{mah(left.worst)} to {mah(left.best)} mAh" }
+
+pub fn percent_of_rating(charge: Int, battery: Battery) -> Int { charge / (battery.rated * 10) }
+
+pub fn percent_range(left: Amount, battery: Battery) -> Text {
+  "{percent_of_rating(left.worst, battery)}–{percent_of_rating(left.best, battery)}%"
+}
+
+// A forecast has no date for what's more than five years after the release.
+pub fn far_off(number: Int?) -> Text { number.map(day) else "Over 5 years on" }
+
+pub fn last_safe_day(number: Int, start: Int, runs_out: Window) -> Text {
+  if number < start { return "None" }
+  if runs_out.early is none { "{day(number)} or later" } else { day(number) }
+}
+
+pub fn margin(last_safe: Int, release: Int) -> Text {
+  if last_safe == release { return "On the release day" }
+  "{days((last_safe - release).abs())} {if last_safe < release { "before" } else { "after" }} release"
+}
+
+pub fn from_today(number: Int, today: Int) -> Text {
+  match number - today {
+    0 => "today"
+    1 => "tomorrow"
+    -1 => "yesterday"
+    else => if number > today { "in {days(number - today)}" } else { "{days(today - number)} ago" }
+  }
+}
+
+pub fn refusal(reason: Refusal) -> Text {
+  match reason {
+    :gone => "That's no longer in the book. It may have been deleted in another tab."
+    :name_taken => "The book already has one by that name."
+    :in_use(animal) => "It can't be deleted, since {animal}'s deployment depends on it."
+    :collar_is_out(animal) => "That collar is with {animal} on some of those days."
+    :battery_is_out(animal) => "That battery is with {animal} on some of those days."
+    :battery_made_later(made_on) => "That battery wasn't made until {locale.date(made_on)}."
+    :battery_used_earlier(start) => "This battery had already gone out on {locale.date(start)}."
+    :would_need_reserve => "Those extra positions could need the beacon's reserve."
+  }
+}
+
+expect [0, 499, 500, 1_234_567, -400, -1500].map(mah) == ["0", "0", "1", "1,235", "0", "−2"]
+
+expect [9, 10, 12].map(it => margin(it, 10))
+  == ["1 day before release", "On the release day", "2 days after release"]
