@@ -4,7 +4,8 @@ import ./book { Refusal }
 import ./days { date_of }
 import ./forecast { Window }
 import ./hardware { Battery }
-import ./ledger { Amount }
+import ./ledger { Activity, Amount }
+import ./mission { Mission }
 
 pub fn day(number: Int) -> Text { locale.date(date_of(number)) }
 
@@ -43,6 +44,17 @@ pub fn from_today(number: Int, today: Int) -> Text {
     1 => "tomorrow"
     -1 => "yesterday"
     else => if number > today { "in {days(number - today)}" } else { "{days(today - number)} ago" }
+  }
+}
+
+pub fn activity(doing: Activity, mission: Mission) -> Text {
+  program = mission.deployment.program
+  match doing {
+    :shelf => "On the shelf"
+    :earlier(animal) => "Earlier use: {animal}"
+    :recording(some(index)) => program.changes[index].schedule.name
+    :recording(none) => program.opening.name
+    :released => "After release"
   }
 }
 

@@ -1,0 +1,79 @@
+// One deployment: whether it will last, and why.
+import icons { Icon }
+import ./chart { Chart }
+import ./fleet_screen { StandingBadge }
+import ./forecast { Forecast, Window, forecast }
+import ./mission { Mission }
+import ./report { Standing, charge_left, standing }
+import ./store
+import ./words
+
+pub view DeploymentScreen(mission: Mission) {
+  live expected = forecast(mission, store.today)
+  live stands = standing(mission, @expected, store.today)
+
+  deployment = mission.deployment
+  facts = [
+    deployment.study,
+    "Collar {mission.collar.serial}",
+    "Battery {mission.battery.serial}",
+    "{words.day(mission.start())} to {words.day(mission.release())}",
+  ]
+
+  <title>"{deployment.animal} · Collar Battery Book"</title>
+  <header>
+    <hgroup>
+      <a class="back" href="?"><Icon name={icons.arrow_left}/>"All deployments"</a>
+      <h1>{deployment.animal} " " <StandingBadge standing={@stands}/></h1>
+      <p>{facts.filter(fact => fact != "").join(" · ")}</p>
+    </hgroup>
+  </header>
+  <p class="alert verdict {@stands.tone}">{verdict(mission, @expected, @stands)}</p>
+  if @stands != :recovered { <Figures mission={mission} expected={@expected}/> }
+  <Chart mission={mission} expected={@expected} standing={@stands}/>
+}
+
+fn verdict(mission: Mission, expected: Forecast, stands: Standing) -> Text {
+  release = words.day(mission.release())
+  (early, late) = (words.far_off(expected.runs_out.early), words.far_off(expected.runs_out.late))
+  match stands {
+    :lasts => "This collar will last. Even in the worst case, it records up to its release on {release}, with the beacon's whole reserve left."
+    :at_risk => "This collar may die before its release on {release}. It lasts in the best case, but in the worst it runs out on {early}."
+    :falls_short => "This collar won't last until its release on {release}. Even in the best case, it runs out on {late}."
+    :due_back =>
+      "This collar was due to drop off on {release}, and hasn't been marked as recovered."
+    :recovered => {
+      recovered = words.day(mission.deployment.recovered?.day_number() else mission.release())
+      "This collar was recovered on {recovered}, with {words.mah_range(charge_left(mission, store.today))} left in its battery."
+    }
+  }
+}
+
+view Figures(mission: Mission, expected: Forecast) {
+  live left = charge_left(mission, store.today)
+
+  safe = expected.last_safe_day()
+
+  <dl class="stats">
+    <div>
+      <dt>"Last safe day to recover"</dt>
+      <dd>{words.last_safe_day(safe, mission.start(), expected.runs_out)}</dd>
+      <dd class.danger={safe < mission.release()}>{words.margin(safe, mission.release())}</dd>
+    </div>
+    <Dates title="Runs out, and positions stop" window={expected.runs_out}/>
+    <Dates title="Beacon goes silent" window={expected.goes_flat}/>
+    <div>
+      <dt>"Battery today"</dt>
+      <dd>{words.percent_range(@left, mission.battery)}</dd>
+      <dd>{words.mah_range(@left)}</dd>
+    </div>
+  </dl>
+}
+
+view Dates(title: Str, window: Window) {
+  <div class="dates">
+    <dt>{title}</dt>
+    <dd><small>"Early"</small> " " {words.far_off(window.early)}</dd>
+    <dd><small>"Late"</small> " " {words.far_off(window.late)}</dd>
+  </div>
+}

@@ -1,0 +1,68 @@
+import test_tabs { BrowserTab, css }
+import ./book { Book }
+import ./visits { deploy, figures, open_with, wolf_book }
+
+with test_tabs
+
+fn verdict_on(release: Str) -> Text {
+  tab = open_with(wolf_book(release), "/?deployment=3")
+  shown = tab.texts(css(".verdict"))[0]
+  tab.close()
+  shown
+}
+
+test "a deployment gives its last safe day, and early and late dates" {
+  tab = open_with(wolf_book("2027-07-09"))
+  tab.click("Wolf")
+  expect figures(tab) == [
+    "Aug 4, 2027", "26 days after release",
+    "Early Aug 5, 2027", "Late Apr 15, 2028",
+    "Early Sep 4, 2027", "Late Jun 14, 2028",
+    "69–94%", "5,040 to 6,880 mAh",
+  ]
+  tab.back()
+  expect tab.is_visible("Will the collar come back?")
+}
+
+test "the verdict names the date that decides it" {
+  expect verdict_on("2027-08-04").starts_with("This collar will last.")
+  expect verdict_on("2027-08-05").ends_with("in the worst it runs out on Aug 5, 2027.")
+  expect verdict_on("2028-05-01").ends_with("in the best case, it runs out on Apr 15, 2028.")
+  expect verdict_on("2027-02-25").starts_with("This collar was due to drop off on Feb 25, 2027")
+}
+
+test "a recovered collar has no forecast, and says what it came back with" {
+  var book = Book()
+  deploy(edit book, "Elk", "2027-02-18", recovered: "2027-02-18")
+  tab = open_with(book, "/?deployment=3")
+  expect tab.texts(css(".verdict"))
+    == ["This collar was recovered on Feb 18, 2027, with 5,340 to 7,040 mAh left in its battery."]
+  expect figures(tab).is_empty()
+}
+
+fn first_point(tab: BrowserTab, line: Str) -> Text {
+  (tab.attribute(css("polyline.{line}"), "points") else "").cut(' ').0
+}
+
+test "the chart draws both cases, the reserve and the release to scale" {
+  tab = open_with(wolf_book("2027-07-09"), "/?deployment=3")
+
+  // It's 8,000 mAh high, and begins with the new battery, at 5,840 or 7,300.
+  expect (first_point(tab, "worst"), first_point(tab, "best")) == ("0.00,27.00", "0.00,8.75")
+  expect tab.attribute(css("rect.reserve"), "y") == "96.25"
+  expect tab.texts(css(".stints li")) == ["On the shelf", "Every 60", "After release"]
+
+  // It's 601 days wide, from 1 November 2026.
+  canvas = tab.bounding_box(css(".canvas"))
+  days = [".today", ".release"].map(mark => {
+    ((tab.bounding_box(css(".mark{mark}")).x - canvas.x) / canvas.width * 601.0).round()
+  })
+
+  expect days == [120.0, 251.0]
+  tab.point_at(css(".canvas"), canvas.width * 120.5 / 601.0, 50.0)
+  expect tab.texts(css(".readout")) == ["Mar 1, 2027 5,040 to 6,880 mAh"]
+}
+
+test "a link to a deployment that has gone says so" {
+  expect open_with(Book(), "/?deployment=3").is_visible("That deployment isn't in this book")
+}

@@ -1,0 +1,63 @@
+// The shapes in a deployment's chart. Both coordinates are percentages, from the top left.
+import ./axis { Axis }
+import ./forecast { Forecast }
+import ./life { Levels }
+import ./mission { Mission }
+
+// `ceiling` is the charge at the top of the chart, and `step` the gap between its grid lines.
+pub data Plot { axis: Axis, ceiling: Int, step: Int }
+
+const most_points = 400
+
+// The chart shows a stretch of the time before the deployment, and goes on until the battery is
+// flat, unless that's so long after the release that it would crowd out the rest.
+pub fn plot_for(mission: Mission, expected: Forecast, today: Int) -> Plot {
+  (start, release) = (mission.start(), mission.release())
+  length = max(release - start, 60)
+  flat = min(expected.goes_flat.late else expected.best.last_day(), release + max(length, 365))
+  wanted = mission.deployment.recovered?.day_number() else max(max(release, today), flat)
+  end = min(max(wanted, start) + length / 15, expected.best.last_day())
+  first = max(mission.battery.made_on.day_number(), start - (end - start) / 4)
+  full = max(expected.best.at(first), mission.reserve())
+  step = grid_step(full)
+  Plot { axis: Axis { first, end }, ceiling: (full / step + 1) * step, step }
+}
+
+// A round number of milliamp-hours that divides `full` into no more than six parts.
+fn grid_step(full: Int) -> Int {
+  var unit = 1000
+  loop {
+    for multiple in [1, 2, 5] {
+      if full < unit * multiple * 6 { return unit * multiple }
+    }
+
+    unit *= 10
+  }
+}
+
+pub fn Plot.y(self, charge: Int) -> F64 { 100.0 - F64(charge) * 100.0 / F64(@ceiling) }
+
+fn Plot.points(self, levels: Levels) -> List<Text> {
+  length = @axis.end - @axis.first
+  count = min(length, most_points)
+  List.filled_by(count + 1, i => {
+    day = @axis.first + length * i / count
+    "{@axis.at(day).to_fixed(2)},{@y(levels.at(day)).to_fixed(2)}"
+  })
+}
+
+pub fn Plot.line(self, levels: Levels) -> Text { @points(levels).join(" ") }
+
+// The area between the two cases.
+pub fn Plot.band(self, expected: Forecast) -> Text {
+  (@points(expected.best) + @points(expected.worst).reversed()).join(" ")
+}
+
+// The day that's a fraction of the way across.
+pub fn Plot.day_at(self, fraction: F64) -> Int {
+  length = @axis.end - @axis.first
+  @axis.first + (fraction * F64(length)).to_int_clamped(0, length - 1)
+}
+
+expect [0, 5999, 6000, 7_300_000, 31_500_000].map(grid_step)
+  == [1000, 1000, 2000, 2_000_000, 10_000_000]
