@@ -1,9 +1,10 @@
 // One deployment: whether it will last, and why.
 import icons { Icon }
 import ./chart { Chart }
-import ./fleet_screen { StandingBadge }
 import ./forecast { Forecast, Window, forecast }
+import ./ledger_section { LedgerSection }
 import ./mission { Mission }
+import ./parts { StandingBadge }
 import ./report { Standing, charge_left, standing }
 import ./store
 import ./words
@@ -31,6 +32,7 @@ pub view DeploymentScreen(mission: Mission) {
   <p class="alert verdict {@stands.tone}">{verdict(mission, @expected, @stands)}</p>
   if @stands != :recovered { <Figures mission={mission} expected={@expected}/> }
   <Chart mission={mission} expected={@expected} standing={@stands}/>
+  <LedgerSection mission={mission}/>
 }
 
 fn verdict(mission: Mission, expected: Forecast, stands: Standing) -> Text {

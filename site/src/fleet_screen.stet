@@ -4,6 +4,7 @@ import time { Date }
 import extra/data_table
 import ./axis { Axis }
 import ./days { date_of }
+import ./parts { Pages, StandingBadge }
 import ./report { Report, Standing }
 import ./store
 import ./words
@@ -81,7 +82,7 @@ pub view FleetScreen() {
         <Cell entry={it} field={field} axis={@axis}/>
       }
     </data_table.Table>
-    if store.reports.size > 25 { <data_table.Footer table={@table}/> }
+    <Pages table={@table}/>
   </div>
 }
 
@@ -113,10 +114,6 @@ view Summary(out: [Report]) {
       </div>
     }
   </dl>
-}
-
-pub view StandingBadge(standing: Standing) {
-  <span class="badge {standing.tone}">{standing.label}</span>
 }
 
 view Cell(entry: Report, field: Str, axis: Axis) {

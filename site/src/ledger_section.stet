@@ -1,0 +1,123 @@
+// The sum behind the forecast: what the battery began with, less everything that draws on it.
+import fields
+import extra/data_table
+import ./ledger { Amount, Line }
+import ./mission { Mission }
+import ./parts { Pages }
+import ./words
+
+data Row {
+  id: Text,
+  item: Text,
+  note: Text,
+  days: Int? = none,
+  fixes: Int? = none,
+  best: Int,
+  worst: Int,
+}
+
+Row is fields.Fields
+
+const columns = [
+  data_table.column("item", "Item", sortable: false, cell_class: "wrap"),
+  data_table.column("days", "Days", sortable: false),
+  data_table.column("fixes", "Fixes", sortable: false),
+  data_table.column("best", "Best case, mAh", sortable: false),
+  data_table.column("worst", "Worst case, mAh", sortable: false),
+]
+
+fn row(id: Str, item: Str, note: Str, amount: Amount) -> Row {
+  Row { id, item, note, best: amount.best, worst: amount.worst }
+}
+
+fn line_row(line: Line, mission: Mission) -> Row {
+  stint = line.stint
+  dates = "{words.day(stint.first)} to {words.day(stint.end - 1)}"
+  spent = Amount { worst: -line.cost.worst, best: -line.cost.best }
+  Row {
+    ..row("{stint.first}", words.activity(stint.activity, mission), dates, spent),
+    days: stint.end - stint.first,
+    fixes: line.fixes,
+  }
+}
+
+fn rows(mission: Mission) -> List<Row> {
+  battery = mission.battery
+  when_new = Amount { worst: battery.when_new(:worst), best: battery.when_new(:best) }
+  var listed =
+    [row("new", "Usable when new", "Rated at {battery.rated.with_commas()} mAh", when_new)].list()
+  for line in ledger.lines(mission) { listed.push(line_row(line, mission)) }
+
+  is_out = mission.deployment.recovered is none
+  if is_out {
+    reserve = Amount { worst: -mission.reserve(), best: -mission.reserve() }
+    listed.push(
+      row(
+        "reserve",
+        "Beacon reserve",
+        "For {words.days(mission.deployment.search_days)} of searching",
+        reserve,
+      )
+    )
+  }
+
+  total = Amount { worst: listed.sum(it => it.worst), best: listed.sum(it => it.best) }
+  listed
+    + [row("total", if is_out { "To spare at release" } else { "Left at recovery" }, "", total)]
+}
+
+pub view LedgerSection(mission: Mission) {
+  live table = data_table.table(rows(mission), it => it.id, columns)
+
+  <section class="stack ledger">
+    <h2>"Where the charge goes"</h2>
+    if mission.deployment.recovered is none { <BudgetBar mission={mission}/> }
+    <data_table.Table table={@table} label="Ledger">
+      view cell(entry, field) {
+        match field {
+          "item" => {
+            <span class.total={entry.id == "total"}>{entry.item}</span>
+            if entry.note != "" { <small>{entry.note}</small> }
+          }
+          "days" => "{entry.days?.with_commas() else ""}"
+          "fixes" => "{entry.fixes?.with_commas() else ""}"
+          else => {
+            charge = if field == "best" { entry.best } else { entry.worst }
+            <span class.danger={entry.id == "total" and charge <= 0}>{words.mah(charge)}</span>
+          }
+        }
+      }
+    </data_table.Table>
+    <Pages table={@table}/>
+  </section>
+}
+
+// The worst case's needs, laid end to end against what the battery holds.
+view BudgetBar(mission: Mission) {
+  live budget = ledger.budget(mission)
+
+  holds = mission.battery.when_new(:worst)
+  whole = F64(max(max(holds, @budget.total()), 1))
+  parts: List<(Literal, Literal, Int)> = [
+    ("before", "Before going out", @budget.before),
+    ("upkeep", "Standby and self-discharge", @budget.upkeep),
+    ("fixes", "Fixes", @budget.fixes),
+    ("transmissions", "Transmissions", @budget.transmissions),
+    ("reserve", "Reserve", @budget.reserve),
+  ]
+
+  <p class="muted needs">
+    "In the worst case, this plan needs {words.mah(@budget.total())} mAh, and the battery holds {words.mah(holds)}."
+  </p>
+  <div class="budget" aria-hidden="true">
+    for (name, _, charge) in parts key name {
+      <i class={name} style.width="{F64(charge) * 100.0 / whole}%"></i>
+    }
+    <b style.width="{F64(holds) * 100.0 / whole}%"></b>
+  </div>
+  <ul class="key">
+    for (name, label, charge) in parts key name {
+      <li><i class={name}></i>"{label} {words.mah(charge)}"</li>
+    }
+  </ul>
+}
