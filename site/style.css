@@ -37,3 +37,11 @@ td small { display: block; color: var(--muted-foreground); }
   li { display: flex; align-items: center; gap: 0.4rem; margin: 0; }
   i { flex: none; width: 1.1rem; height: 0.6rem; border-radius: 2px; }
 }
+
+/* Two fields side by side. */
+.pair {
+  display: grid;
+  grid-template-columns: repeat(2, minmax(0, 1fr));
+  gap: 0.75rem;
+  align-items: start;
+}

@@ -2,6 +2,7 @@
 import icons { Icon }
 import router
 import site
+import widgets/toasts
 import widgets/tooltips
 import ./deployment_screen { DeploymentScreen }
 import ./fleet_screen { FleetScreen }
@@ -16,6 +17,7 @@ view Page() {
       <a class="brand" href="?"><Icon name={icons.paw_print}/>"Collar Battery Book"</a>
     </header>
     <main class="flow"><Screen/></main>
+    <toasts.ToastList/>
     <tooltips.Tooltips/>
   </div>
 }
@@ -23,7 +25,7 @@ view Page() {
 view Screen() {
   if router.query("deployment")?.to_int() is some(id) {
     if store.book.mission(id) is some(mission) {
-      <DeploymentScreen key={id} mission={mission}/>
+      <DeploymentScreen key={id} id={id} mission={mission}/>
     } else {
       <div class="empty">
         <h1>"That deployment isn't in this book"</h1>

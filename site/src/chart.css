@@ -13,6 +13,7 @@
 
   .best, .worst { height: 0; border-top: 1px solid var(--tone); }
   .worst { border-top-width: 3px; }
+  .tried { height: 0; border-top: 3px dashed var(--trial); }
   .reserve { background: color-mix(in srgb, var(--reserve) 45%, transparent); }
 }
 
@@ -34,6 +35,7 @@ svg {
 
   polyline { fill: none; stroke: var(--tone); stroke-linejoin: round; vector-effect: non-scaling-stroke; }
   .worst { stroke-width: 2.5; }
+  .tried { --tone: var(--trial); stroke-width: 2.5; stroke-dasharray: 6 4; }
   .band { fill: var(--tone); opacity: 0.16; }
   .reserve { fill: var(--reserve); opacity: 0.35; }
 }
@@ -67,7 +69,7 @@ svg {
     text-shadow: 0 0 3px var(--background), 0 0 3px var(--background);
   }
 
-  &.flipped span { right: 50%; left: auto; }
+  &.flipped span { right: calc(100% + 1.5rem); bottom: 0.35rem; left: auto; }
 }
 
 .readout {

@@ -9,12 +9,13 @@ import ./report { Standing }
 import ./store
 import ./words
 
-pub view Chart(mission: Mission, expected: Forecast, standing: Standing) {
+pub view Chart(mission: Mission, expected: Forecast, tried: Forecast?, standing: Standing) {
   var pointed_at: F64? = none
   live frame = plot_for(mission, expected, store.today)
 
   <figure class="chart" data-standing={standing}>
     <ul class="key">
+      if tried is not none { <li><i class="tried"></i>"Worst case, with the change"</li> }
       <li><i class="best"></i>"Best case"</li>
       <li><i class="worst"></i>"Worst case"</li>
       <li><i class="reserve"></i>"Beacon reserve"</li>
@@ -41,6 +42,9 @@ pub view Chart(mission: Mission, expected: Forecast, standing: Standing) {
         <polygon class="band" points={@frame.band(expected)}/>
         <polyline class="best" points={@frame.line(expected.best)}/>
         <polyline class="worst" points={@frame.line(expected.worst)}/>
+        if tried is some(other) {
+          <polyline class="tried" points={@frame.branch(other.worst, expected.worst)}/>
+        }
       </svg>
       <Marks frame={@frame} mission={mission} expected={expected}/>
       if @pointed_at is some(fraction) {
@@ -84,7 +88,7 @@ view Marks(frame: Plot, mission: Mission, expected: Forecast) {
   if mission.deployment.recovered is none and safe >= mission.start() and axis.shows(safe) {
     <div
       class="safe-day"
-      class.flipped={axis.at(safe) > 75.0}
+      class.flipped={axis.at(safe) > 25.0}
       style.left="{axis.at(safe + 1)}%"
       style.top="{frame.y(mission.reserve())}%"
     >

@@ -19,3 +19,15 @@ h1 :global(.badge) { font-family: var(--font-sans); letter-spacing: 0; vertical-
     letter-spacing: 0;
   }
 }
+
+.bench {
+  display: grid;
+  grid-template: "chart planner" auto "details planner" 1fr / minmax(0, 1fr) 23rem;
+  gap: 2rem 2.5rem;
+  align-items: start;
+
+  @media (width < 62rem) { grid-template: "chart" "planner" "details" / minmax(0, 1fr); }
+}
+
+.side { grid-area: planner; }
+.details { --gap: 2rem; grid-area: details; }

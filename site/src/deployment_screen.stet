@@ -5,11 +5,13 @@ import ./forecast { Forecast, Window, forecast }
 import ./ledger_section { LedgerSection }
 import ./mission { Mission }
 import ./parts { StandingBadge }
+import ./planner { Planner }
 import ./report { Standing, charge_left, standing }
 import ./store
+import ./trial { Trial }
 import ./words
 
-pub view DeploymentScreen(mission: Mission) {
+pub view DeploymentScreen(id: Int, mission: Mission) {
   live expected = forecast(mission, store.today)
   live stands = standing(mission, @expected, store.today)
 
@@ -31,8 +33,21 @@ pub view DeploymentScreen(mission: Mission) {
   </header>
   <p class="alert verdict {@stands.tone}">{verdict(mission, @expected, @stands)}</p>
   if @stands != :recovered { <Figures mission={mission} expected={@expected}/> }
-  <Chart mission={mission} expected={@expected} standing={@stands}/>
-  <LedgerSection mission={mission}/>
+  <Bench id={id} mission={mission} expected={@expected} stands={@stands}/>
+}
+
+// The chart and the planner share a trial, so that the chart follows the controls.
+view Bench(id: Int, mission: Mission, expected: Forecast, stands: Standing) {
+  var trial = Trial(mission, store.today)
+  live tried = @trial.change(mission).map(change => forecast(mission.changed(change), store.today))
+
+  <div class="bench">
+    <Chart mission={mission} expected={expected} tried={@tried} standing={stands}/>
+    <div class="stack side">
+      <Planner id={id} mission={mission} trial={edit @trial} tried={@tried}/>
+    </div>
+    <div class="stack details"><LedgerSection mission={mission}/></div>
+  </div>
 }
 
 fn verdict(mission: Mission, expected: Forecast, stands: Standing) -> Text {

@@ -1,3 +1,5 @@
+.ledger { --gap: 0.75rem; }
+
 /* The outline is the battery, so a plan that needs too much spills past its terminal. */
 .budget {
   position: relative;

@@ -92,18 +92,19 @@ pub view LedgerSection(mission: Mission) {
   </section>
 }
 
-// The worst case's needs, laid end to end against what the battery holds.
+// The worst case's needs, laid end to end against what the battery holds. The reserve comes first,
+// since it's set aside before anything else.
 view BudgetBar(mission: Mission) {
   live budget = ledger.budget(mission)
 
   holds = mission.battery.when_new(:worst)
   whole = F64(max(max(holds, @budget.total()), 1))
   parts: List<(Literal, Literal, Int)> = [
+    ("reserve", "Reserve", @budget.reserve),
     ("before", "Before going out", @budget.before),
     ("upkeep", "Standby and self-discharge", @budget.upkeep),
     ("fixes", "Fixes", @budget.fixes),
     ("transmissions", "Transmissions", @budget.transmissions),
-    ("reserve", "Reserve", @budget.reserve),
   ]
 
   <p class="muted needs">

@@ -38,11 +38,11 @@ test "a plan that needs too much shows the shortfall" {
   expect tab.texts(css(".needs"))
     == ["In the worst case, this plan needs 7,160 mAh, and the battery holds 5,840."]
   expect tab.texts(css(".ledger .key li")) == [
+    "Reserve 300",
     "Before going out 200",
     "Standby and self-discharge 180",
     "Fixes 4,320",
     "Transmissions 2,160",
-    "Reserve 300",
   ]
   expect tab.texts(css(".ledger td .danger")) == ["−1,320"]
 }

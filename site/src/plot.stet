@@ -48,6 +48,14 @@ fn Plot.points(self, levels: Levels) -> List<Text> {
 
 pub fn Plot.line(self, levels: Levels) -> Text { @points(levels).join(" ") }
 
+// The part of a line that begins where it leaves another.
+pub fn Plot.branch(self, levels: Levels, trunk: Levels) -> Text {
+  (own, shared) = (@points(levels), @points(trunk))
+  var from = 0
+  while from + 1 < own.size and own[from + 1] == shared[from + 1] { from += 1 }
+  own[from..].join(" ")
+}
+
 // The area between the two cases.
 pub fn Plot.band(self, expected: Forecast) -> Text {
   (@points(expected.best) + @points(expected.worst).reversed()).join(" ")

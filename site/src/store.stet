@@ -2,6 +2,7 @@
 import locale
 import storage
 import time
+import ./book { Book, Refusal }
 import ./days { Day }
 import ./report
 import ./sample
@@ -12,6 +13,11 @@ live slot = storage.slot("collar-book", sample.book_for(@today))
 
 pub live book = @slot.value
 pub live reports = report.reports(@book, @today)
+
+// A change that's refused leaves the book as it was.
+pub fn change(make_change: pure fn(edit Book) fails Refusal) fails Refusal {
+  @slot.change(make_change)
+}
 
 fn local_day() -> Day {
   now = Clock.now()

@@ -6,6 +6,7 @@ import ./forecast { Window }
 import ./hardware { Battery }
 import ./ledger { Activity, Amount }
 import ./mission { Mission }
+import ./schedule { Schedule }
 
 pub fn day(number: Int) -> Text { locale.date(date_of(number)) }
 
@@ -45,6 +46,24 @@ pub fn from_today(number: Int, today: Int) -> Text {
     -1 => "yesterday"
     else => if number > today { "in {days(number - today)}" } else { "{days(today - number)} ago" }
   }
+}
+
+pub fn interval(minutes: Int) -> Text {
+  if minutes >= 60 and minutes % 60 == 0 { "{minutes / 60} h" } else { "{minutes} min" }
+}
+
+// A schedule's quickest and slowest intervals.
+pub fn rhythm(of: Schedule) -> Text {
+  intervals = of.periods.map(period => Int(period.interval))
+  (some(quickest), some(slowest)) = (intervals.min(), intervals.max()) else return "No fixes"
+  if quickest == slowest { return "Every {interval(quickest)}" }
+  "Every {interval(quickest)} to {interval(slowest)}"
+}
+
+pub fn difference(fixes: Int) -> Text {
+  if fixes == 0 { return "The same number of positions" }
+  noun = if fixes.abs() == 1 { "position" } else { "positions" }
+  "{fixes.abs().with_commas()} {if fixes > 0 { "more" } else { "fewer" }} {noun}"
 }
 
 pub fn activity(doing: Activity, mission: Mission) -> Text {

@@ -1,0 +1,149 @@
+// Where someone tries another schedule, sees whether it would last, and records the change.
+import widgets/toasts
+import ./advice
+import ./forecast { Forecast }
+import ./mission { Mission }
+import ./program { Change }
+import ./report { standing }
+import ./schedule { Batch, max_batch }
+import ./store
+import ./trial { Mistake, Trial, overridden }
+import ./words
+
+// `tried` is the forecast with the trial's change, once there is one.
+pub view Planner(id: Int, mission: Mission, edit trial: Trial, tried: Forecast?) {
+  live request = @trial.request(mission)
+  live is_allowed = @request is some(change) and advice.allows(mission, change, store.today)
+
+  fn record() {
+    change = @trial.change(mission) else return
+    (deployment_id, today) = (id, store.today)
+    store.change(book => book.change_schedule(deployment_id, change, today)) catch refusal {
+      return toasts.show(words.refusal(refusal), kind: :error)
+    }
+
+    @trial = Trial(mission, store.today)
+    toasts.show(
+      "Recorded {change.schedule.name} from {words.day(change.first_day.day_number())}.",
+      kind: :success,
+    )
+  }
+
+  <form class="card stack planner" aria-label="Try a schedule" on.submit={record()}>
+    <h2>
+      if is_over(mission) { "Record a past change" } else { "Could it record more often?" }
+    </h2>
+    <Controls mission={mission} trial={edit @trial}/>
+    <div class="stack" role="status">
+      if @trial.mistake(mission) is some(mistake) {
+        <p class="alert danger">{explain(mistake, mission)}</p>
+      } else if @request is some(change) and tried is some(expected) {
+        <Outcome mission={mission} change={change} tried={expected} is_allowed={@is_allowed}/>
+      } else if @trial.is_begun() {
+        <p class="muted">"That's what the collar is already set to do."</p>
+      }
+    </div>
+    <div class="row">
+      <button class="primary" disabled={tried is none or not @is_allowed}>
+        "Record this change"
+      </button>
+      <button type="button" class="ghost" on.click={@trial = Trial(mission, store.today)}>
+        "Reset"
+      </button>
+    </div>
+  </form>
+}
+
+pub fn is_over(mission: Mission) -> Bool {
+  mission.deployment.recovered is not none or mission.release() <= store.today
+}
+
+fn explain(mistake: Mistake, mission: Mission) -> Text {
+  match mistake {
+    :no_first_day => "Choose the first day of the change."
+    :outside_deployment =>
+      "The first day has to be from {words.day(mission.start())} to {words.day(mission.release())}."
+    :ends_before_it_begins => "The last day is before the first."
+  }
+}
+
+view Controls(mission: Mission, edit trial: Trial) {
+  live shown = @trial.schedule(mission)
+  live chosen =
+    store.book.schedules.keys().first_where(id => store.book.schedules.get(id) == @trial.base)
+
+  // A base that isn't in the book came from a suggestion, and has an option of its own.
+  choice = if @trial.base is none { "present" } else { @chosen.map(id => "{id}") else "suggested" }
+  present = mission.deployment.program.schedule_on(@trial.first_day else mission.deployment.start)
+
+  <label>
+    "Start from"
+    <select
+      value={choice}
+      on.change={@trial.start_from(store.book.schedules.get(value.to_int() else -1))}
+    >
+      <option value="present">"As it is: {present.name}"</option>
+      if @chosen is none and @trial.base is some(base) {
+        <option value="suggested">{base.name}</option>
+      }
+      for id, schedule in store.book.schedules { <option value="{id}">{schedule.name}</option> }
+    </select>
+  </label>
+  <div class="pace">
+    <label for="pace">"Pace"</label>
+    <output for="pace">{words.rhythm(@shown)}</output>
+    <input
+      id="pace"
+      type="range"
+      min="-6"
+      max="6"
+      aria-valuetext={words.rhythm(@shown)}
+      value={edit @trial.pace}
+    />
+    <small>"Gentler"</small>
+    <small>"More often"</small>
+  </div>
+  <label>
+    "Fixes per transmission"
+    <select value={Int(@shown.batch)} on.change={@trial.batch = Batch.of(value)}>
+      for size in 1..=max_batch { <option value="{size}">"{size}"</option> }
+    </select>
+  </label>
+  <div class="pair">
+    <label>"First day" <input type="date" value={edit @trial.first_day}/></label>
+    <label>"Last day, if any" <input type="date" value={edit @trial.last_day}/></label>
+  </div>
+}
+
+view Outcome(mission: Mission, change: Change, tried: Forecast, is_allowed: Bool) {
+  changed = mission.changed(change)
+  outlook = tried.outlook(mission.release())
+  safe = words.last_safe_day(tried.last_safe_day(), mission.start(), tried.runs_out)
+
+  <div class="alert outcome {standing(changed, tried, store.today).tone}">
+    <div>
+      if not is_over(mission) {
+        <strong>
+          match outlook {
+            :lasts => "Yes, that would last."
+            :at_risk => "No, that might not last."
+            :falls_short => "No, that wouldn't last."
+          }
+        </strong>
+      }
+      <p>{words.difference(changed.planned_fixes() - mission.planned_fixes())} " planned."</p>
+      if mission.deployment.recovered is none {
+        <p>"Last safe day: {safe}. {words.margin(tried.last_safe_day(), mission.release())}."</p>
+      }
+      if not is_allowed {
+        <p>"It could need the beacon's reserve, so it can't be planned."</p>
+      }
+      if change.first_day.day_number() <= store.today {
+        <p>"This goes in the book as already made."</p>
+      }
+      for i, other in overridden(mission, change) key i {
+        <p>"It overrides {other.schedule.name} from {words.day(other.first_day.day_number())}."</p>
+      }
+    </div>
+  </div>
+}

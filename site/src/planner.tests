@@ -1,0 +1,87 @@
+import test_tabs { BrowserTab, css }
+import ./visits { figures, open_with, wolf_book }
+
+with test_tabs
+
+// From tomorrow, the wolf has 4,710 mAh to spend at worst. A day costs 6, and each fix 1.
+fn open_wolf(release: Str) -> BrowserTab { open_with(wolf_book(release), "/?deployment=3") }
+
+fn outcome(tab: BrowserTab) -> List<Text> { tab.texts(css(".outcome :is(strong, p)")) }
+
+test "a quicker pace that lasts can be recorded, and leaves the past alone" {
+  tab = open_wolf("2027-06-09")
+  expect tab.is_disabled("Record this change") and tab.count(css("polyline.tried")) == 0
+  tab.type("Pace", "1")
+
+  // That's 12 more fixes on each of 100 days, and 112 whole days at 42 mAh.
+  expect tab.is_visible("Every 40 min") and tab.count(css("polyline.tried")) == 1
+  expect outcome(tab) == [
+    "Yes, that would last.",
+    "1,200 more positions planned.",
+    "Last safe day: Jun 21, 2027. 12 days after release.",
+  ]
+  expect figures(tab)[0] == "Aug 4, 2027"
+
+  tab.double_click("Record this change")
+  tab.reload()
+  expect (figures(tab)[0], figures(tab)[7]) == ("Jun 21, 2027", "5,040 to 6,880 mAh")
+  expect tab.texts(css(".stints .recording")) == ["Every 60", "Every 60, quickened"]
+}
+
+test "extra positions that could need the reserve can't be planned" {
+  tab = open_wolf("2027-06-09")
+  tab.type("Start from", "Every 30")
+  expect outcome(tab) == [
+    "No, that might not last.",
+    "2,400 more positions planned.",
+    "Last safe day: May 27, 2027. 13 days before release.",
+    "It could need the beacon's reserve, so it can't be planned.",
+  ]
+  expect tab.is_disabled("Record this change")
+  tab.press_in("First day", "enter")
+  expect figures(tab)[0] == "Aug 4, 2027"
+}
+
+test "the same burst is allowed for a month, or in bigger batches" {
+  tab = open_wolf("2027-06-09")
+  tab.type("Start from", "Every 30")
+  tab.type("Last day, if any", "2027-03-31")
+  expect outcome(tab)[..2] == ["Yes, that would last.", "720 more positions planned."]
+  tab.type("Last day, if any", "")
+  tab.type("Fixes per transmission", "8")
+  expect outcome(tab)[2] == "Last safe day: Jun 21, 2027. 12 days after release."
+}
+
+test "a change that was already made is recorded, even if it won't last" {
+  tab = open_wolf("2027-06-09")
+  tab.type("Start from", "Every 30")
+  tab.type("First day", "2027-02-19")
+  expect outcome(tab).has("This goes in the book as already made.")
+  tab.click("Record this change")
+  expect figures(tab)[7] == "4,800 to 6,760 mAh" and tab.is_visible("At risk")
+}
+
+test "dates that make no sense are explained, and Reset clears them" {
+  tab = open_wolf("2027-06-09")
+  tab.type("Pace", "-1")
+  tab.type("First day", "2027-06-10")
+  expect tab.is_visible("The first day has to be from Feb 9, 2027 to Jun 9, 2027.")
+  tab.type("First day", "2027-04-01")
+  tab.type("Last day, if any", "2027-03-31")
+  expect tab.is_visible("The last day is before the first.")
+    and tab.is_disabled("Record this change")
+  tab.click("Reset")
+  expect (tab.value("First day"), tab.value("Last day, if any"), tab.value("Pace"))
+    == ("2027-03-02", "", "0")
+}
+
+test "a change that changes nothing, or that hides another, says so" {
+  tab = open_wolf("2027-06-09")
+  tab.type("Start from", "Every 60")
+  expect tab.is_visible("That's what the collar is already set to do.")
+  tab.type("Start from", "Every 120")
+  tab.type("First day", "2027-05-01")
+  tab.click("Record this change")
+  tab.type("Pace", "-1")
+  expect outcome(tab).has("It overrides Every 120 from May 1, 2027.")
+}

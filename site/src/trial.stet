@@ -1,0 +1,67 @@
+// A schedule that someone is trying out on a deployment, before it's recorded as a change.
+import ./days { BookDate, Day, date_of }
+import ./mission { Mission }
+import ./pace { at_pace, in_batches_of }
+import ./program { Change }
+import ./schedule { Batch, Schedule }
+
+// Whatever is none is left as the collar has it on the first day.
+pub data Trial {
+  first_day: BookDate?,
+  last_day: BookDate? = none,
+  base: Schedule? = none,
+  pace: Int = 0,
+  batch: Batch? = none,
+}
+
+pub type Mistake = no_first_day | outside_deployment | ends_before_it_begins
+
+// Today has already begun, so the soonest that a change can take effect is tomorrow.
+pub fn Trial.new(mission: Mission, today: Day) -> Trial {
+  Trial { first_day: date_of((today + 1).clamp(mission.start(), mission.release())) }
+}
+
+pub fn Trial.is_begun(self) -> Bool { @base is not none or @pace != 0 or @batch is not none }
+
+pub fn Trial.mistake(self, mission: Mission) -> Mistake? {
+  first = @first_day?.day_number() else return :no_first_day
+  if not (mission.start() <= first <= mission.release()) { return :outside_deployment }
+  if @last_day is some(last) and last.day_number() < first { return :ends_before_it_begins }
+  none
+}
+
+pub fn Trial.schedule(self, mission: Mission) -> Schedule {
+  base = @base else mission.deployment.program.schedule_on(@first_day else mission.deployment.start)
+  at_pace(in_batches_of(base, @batch else base.batch), @pace)
+}
+
+pub fn Trial.request(self, mission: Mission) -> Change? {
+  if @mistake(mission) is not none { return none }
+  Change { first_day: try @first_day, last_day: @last_day, schedule: @schedule(mission) }
+}
+
+// The request, once a control has been moved to something that the collar isn't already doing.
+pub fn Trial.change(self, mission: Mission) -> Change? {
+  request = try @request(mission)
+  if @is_begun() and makes_a_difference(mission, request) { request } else { none }
+}
+
+// Starts again from another schedule, on the same days.
+pub fn Trial.start_from(edit self, base: Schedule?) { (@base, @pace, @batch) = (base, 0, none) }
+
+// Whether the collar would be told to do anything new before its release.
+fn makes_a_difference(mission: Mission, change: Change) -> Bool {
+  mission.deployment.start.through(mission.deployment.release).any(date => {
+    change.covers(date) and mission.deployment.program.schedule_on(date) != change.schedule
+  })
+}
+
+// The changes that begin on one of this one's days, and so would be overridden by it.
+pub fn overridden(mission: Mission, change: Change) -> List<Change> {
+  program = mission.deployment.program
+  List
+    .filled_by(program.changes.size, i => i)
+    .filter(i => program.change_on(program.changes[i].first_day) == i)
+    .map(i => program.changes[i])
+    .filter(other => change.covers(other.first_day))
+}
