@@ -29,5 +29,5 @@ h1 :global(.badge) { font-family: var(--font-sans); letter-spacing: 0; vertical-
   @media (width < 62rem) { grid-template: "chart" "planner" "details" / minmax(0, 1fr); }
 }
 
-.side { grid-area: planner; }
+.side { --gap: 2rem; grid-area: planner; }
 .details { --gap: 2rem; grid-area: details; }

@@ -1,11 +1,13 @@
 // One deployment: whether it will last, and why.
 import icons { Icon }
+import ./changes_section { ChangesSection }
 import ./chart { Chart }
 import ./forecast { Forecast, Window, forecast }
 import ./ledger_section { LedgerSection }
 import ./mission { Mission }
+import ./offers_section { OffersSection }
 import ./parts { StandingBadge }
-import ./planner { Planner }
+import ./planner { Planner, is_over }
 import ./report { Standing, charge_left, standing }
 import ./store
 import ./trial { Trial }
@@ -45,8 +47,16 @@ view Bench(id: Int, mission: Mission, expected: Forecast, stands: Standing) {
     <Chart mission={mission} expected={expected} tried={@tried} standing={stands}/>
     <div class="stack side">
       <Planner id={id} mission={mission} trial={edit @trial} tried={@tried}/>
+      <ChangesSection id={id} mission={mission}/>
     </div>
-    <div class="stack details"><LedgerSection mission={mission}/></div>
+    <div class="stack details">
+      if not is_over(mission)
+          and @trial.request(mission) is some(request)
+          and request.first_day.day_number() > store.today {
+        <OffersSection mission={mission} request={request} trial={edit @trial}/>
+      }
+      <LedgerSection mission={mission}/>
+    </div>
   </div>
 }
 

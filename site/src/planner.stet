@@ -1,5 +1,4 @@
 // Where someone tries another schedule, sees whether it would last, and records the change.
-import widgets/toasts
 import ./advice
 import ./forecast { Forecast }
 import ./mission { Mission }
@@ -18,15 +17,10 @@ pub view Planner(id: Int, mission: Mission, edit trial: Trial, tried: Forecast?)
   fn record() {
     change = @trial.change(mission) else return
     (deployment_id, today) = (id, store.today)
-    store.change(book => book.change_schedule(deployment_id, change, today)) catch refusal {
-      return toasts.show(words.refusal(refusal), kind: :error)
+    done = "Recorded {change.schedule.name} from {words.day(change.first_day.day_number())}."
+    if store.apply(done, book => book.change_schedule(deployment_id, change, today)) {
+      @trial = Trial(mission, store.today)
     }
-
-    @trial = Trial(mission, store.today)
-    toasts.show(
-      "Recorded {change.schedule.name} from {words.day(change.first_day.day_number())}.",
-      kind: :success,
-    )
   }
 
   <form class="card stack planner" aria-label="Try a schedule" on.submit={record()}>

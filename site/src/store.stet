@@ -2,10 +2,12 @@
 import locale
 import storage
 import time
+import widgets/toasts
 import ./book { Book, Refusal }
 import ./days { Day }
 import ./report
 import ./sample
+import ./words
 
 pub var today = local_day()
 
@@ -17,6 +19,17 @@ pub live reports = report.reports(@book, @today)
 // A change that's refused leaves the book as it was.
 pub fn change(make_change: pure fn(edit Book) fails Refusal) fails Refusal {
   @slot.change(make_change)
+}
+
+// Makes a change, and tells the person how it went.
+pub fn apply(done: Str, make_change: pure fn(edit Book) fails Refusal) -> ignorable Bool {
+  change(make_change) catch refusal {
+    toasts.show(words.refusal(refusal), kind: :error)
+    return false
+  }
+
+  toasts.show(done)
+  true
 }
 
 fn local_day() -> Day {

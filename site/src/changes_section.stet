@@ -1,0 +1,63 @@
+// The schedules that a collar has been given, in the order that they were entered.
+import icons { Icon }
+import ./mission { Mission }
+import ./program { Change }
+import ./schedule { Schedule }
+import ./store
+import ./words
+
+fn span(change: Change) -> Text {
+  first = words.day(change.first_day.day_number())
+  if change.last_day is some(last) {
+    "{first} to {words.day(last.day_number())}"
+  } else {
+    "From {first}"
+  }
+}
+
+fn is_ever_in_force(mission: Mission, index: Size) -> Bool {
+  deployment = mission.deployment
+  deployment.start.through(deployment.release)
+    .any(date => deployment.program.change_on(date) == index)
+}
+
+pub view ChangesSection(id: Int, mission: Mission) {
+  fn remove(index: Size, change: Change) {
+    deployment_id = id
+    store.apply(
+      "Removed the change to {change.schedule.name}.",
+      book => book.remove_change(deployment_id, index, change),
+    )
+  }
+
+  program = mission.deployment.program
+
+  <section class="changes">
+    <h2>"Schedules on this collar"</h2>
+    <ol class="list" tabindex="-1">
+      <li><Entry schedule={program.opening} when="From the start"/></li>
+      for index, change in program.changes key (index, program.changes.size) {
+        <li>
+          <Entry schedule={change.schedule} when={span(change)}/>
+          if not is_ever_in_force(mission, index) { <span class="badge">"Never in force"</span> }
+          <button
+            class="ghost icon"
+            aria-label="Remove change {index + 1}"
+            data-tip="Remove this change"
+            on.click={remove(index, change)}
+          >
+            <Icon name={icons.x}/>
+          </button>
+        </li>
+      }
+    </ol>
+  </section>
+}
+
+view Entry(schedule: Schedule, when: Str) {
+  <div>
+    {schedule.name}
+    <small>{when}</small>
+    <small>"{words.rhythm(schedule)}, in batches of {schedule.batch}"</small>
+  </div>
+}

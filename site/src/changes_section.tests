@@ -1,0 +1,24 @@
+import test_tabs { css }
+import ./examples { date, day, steady }
+import ./program { Change }
+import ./visits { figures, open_with, wolf_book }
+
+with test_tabs
+
+test "removing a change brings back what it hid, and a double click removes only one" {
+  var book = wolf_book("2027-06-09")
+  for interval in [120, 90, 240] {
+    change = Change { first_day: date("2027-03-02"), schedule: steady(interval) }
+    book.change_schedule(3, change, day("2027-03-01"))
+  }
+
+  tab = open_with(book, "/?deployment=3")
+  expect tab.count(css(".changes .badge")) == 2
+  tab.double_click("Remove change 1")
+  tab.click("Remove change 2")
+  expect tab.texts(css(".changes li")) == [
+    "Every 60 From the start Every 1 h, in batches of 4",
+    "Every 90 From Mar 2, 2027 Every 90 min, in batches of 4",
+  ]
+  expect figures(tab)[0] == "Oct 1, 2027"
+}
