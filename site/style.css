@@ -45,3 +45,19 @@ td small { display: block; color: var(--muted-foreground); }
   gap: 0.75rem;
   align-items: start;
 }
+
+dialog.form-dialog { width: 34rem; }
+dialog.form-dialog.wide { width: 58rem; }
+
+/* Rows of a name, a low figure and a high figure, under a row of headings. */
+.bounds {
+  display: grid;
+  grid-template-columns: minmax(0, 1.7fr) repeat(2, minmax(0, 1fr));
+  gap: 0.5rem 0.75rem;
+  align-items: center;
+
+  > :nth-child(-n + 3) { color: var(--muted-foreground); font-size: 0.8rem; }
+  input { width: 100%; min-width: 0; }
+}
+
+form input:user-invalid { border-color: var(--short); }

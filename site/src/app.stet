@@ -4,6 +4,7 @@ import router
 import site
 import widgets/toasts
 import widgets/tooltips
+import ./collars_screen { CollarsScreen }
 import ./deployment_screen { DeploymentScreen }
 import ./fleet_screen { FleetScreen }
 import ./store
@@ -11,10 +12,29 @@ import ./store
 // Screens are told apart by the query, so the page works from any folder of any static host.
 const config = site.Config { base: "./" }
 
+table Section | label: Str {
+  deployments | "Deployments"
+  collars     | "Collars"
+}
+
+table Section.icon(self) -> icons.Drawing {
+  :deployments => icons.map_pin
+  :collars     => icons.radio
+}
+
+live current = Section.from_name(router.query("show") else "") else :deployments
+
 view Page() {
   <div class="shell">
     <header>
       <a class="brand" href="?"><Icon name={icons.paw_print}/>"Collar Battery Book"</a>
+      <nav>
+        for section in Section.all {
+          <a href="?show={section.name}" aria-current={if section == @current { "page" }}>
+            <Icon name={section.icon()}/>{section.label}
+          </a>
+        }
+      </nav>
     </header>
     <main class="flow"><Screen/></main>
     <toasts.ToastList/>
@@ -33,6 +53,9 @@ view Screen() {
       </div>
     }
   } else {
-    <FleetScreen/>
+    match @current {
+      :deployments => <FleetScreen/>
+      :collars => <CollarsScreen/>
+    }
   }
 }

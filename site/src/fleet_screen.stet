@@ -54,8 +54,7 @@ fn shared_axis(out: [Report], today: Int) -> Axis {
 }
 
 pub view FleetScreen() {
-  live out = store.reports.filter(it => it.standing != :recovered)
-  live axis = shared_axis(@out, store.today)
+  live axis = shared_axis(store.out, store.today)
   live table = data_table.table(store.reports.map(row_for), row => "{row.id}", columns)
 
   <title>"Deployments · Collar Battery Book"</title>
@@ -65,7 +64,7 @@ pub view FleetScreen() {
       <p>"Every deployment as of {words.day(store.today)}. Open one to try another schedule."</p>
     </hgroup>
   </header>
-  <Summary out={@out}/>
+  <Summary out={store.out}/>
   <div class="stack">
     <div class="row">
       <data_table.Search table={@table} label="Search deployments"/>

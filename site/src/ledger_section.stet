@@ -41,7 +41,7 @@ fn line_row(line: Line, mission: Mission) -> Row {
   }
 }
 
-fn rows(mission: Mission) -> List<Row> {
+fn statement(mission: Mission) -> List<Row> {
   battery = mission.battery
   when_new = Amount { worst: battery.when_new(:worst), best: battery.when_new(:best) }
   var listed =
@@ -67,7 +67,7 @@ fn rows(mission: Mission) -> List<Row> {
 }
 
 pub view LedgerSection(mission: Mission) {
-  live table = data_table.table(rows(mission), it => it.id, columns)
+  live table = data_table.table(statement(mission), it => it.id, columns)
 
   <section class="stack ledger">
     <h2>"Where the charge goes"</h2>

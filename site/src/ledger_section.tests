@@ -2,7 +2,7 @@ import test_tabs { css }
 import ./book { Book }
 import ./examples { date, day, steady }
 import ./program { Change }
-import ./visits { deploy, open_with, wolf_book }
+import ./visits { deploy, open_with, rows, wolf_book }
 
 with test_tabs
 
@@ -16,7 +16,7 @@ test "the ledger adds up the shelf and every schedule" {
 
   book.change_schedule(3, burst, day("2027-03-01"))
   tab = open_with(book, "/?deployment=3")
-  expect tab.texts(css(".ledger tbody td")).chunks(5).map(cells => cells.join("|")) == [
+  expect rows(tab) == [
     "Usable when new Rated at 7,300 mAh|||7,300|5,840",
     "On the shelf Nov 1, 2026 to Feb 8, 2027|100||−100|−200",
     "Every 60 Feb 9, 2027 to Feb 18, 2027|10|240|−160|−300",

@@ -16,6 +16,9 @@ live slot = storage.slot("collar-book", sample.book_for(@today))
 pub live book = @slot.value
 pub live reports = report.reports(@book, @today)
 
+// The deployments that haven't been recovered.
+pub live out = @reports.filter(it => it.standing != :recovered)
+
 // A change that's refused leaves the book as it was.
 pub fn change(make_change: pure fn(edit Book) fails Refusal) fails Refusal {
   @slot.change(make_change)

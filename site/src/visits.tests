@@ -1,6 +1,6 @@
 // Opens the page on a book with round numbers. In a page test, today is 1 March 2027.
 import json
-import test_tabs { BrowserTab, css, open_blank_tab }
+import test_tabs { BrowserTab, css, open_blank_tab, role }
 import ./book { Book }
 import ./deployment { Deployment }
 import ./examples { battery, collar, date, steady, wolf }
@@ -45,3 +45,13 @@ pub fn open_with(book: Book, address: Str = "/") -> BrowserTab {
 }
 
 pub fn figures(tab: BrowserTab) -> List<Text> { tab.texts(css(".stats dd")) }
+
+// Each row of the screen's table, with a bar between its cells.
+pub fn rows(tab: BrowserTab) -> List<Text> {
+  tab.texts(css("tbody td")).chunks(tab.count(css("thead th"))).map(cells => cells.join("|"))
+}
+
+pub fn choose(tab: BrowserTab, name: Str, item: Str) {
+  tab.click("Actions for {name}")
+  tab.click(role(:menuitem, item))
+}

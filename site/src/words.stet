@@ -20,6 +20,11 @@ pub fn mah(charge: Int) -> Text {
 
 pub fn mah_range(left: Amount) -> Text { "{mah(left.worst)} to {mah(left.best)} mAh" }
 
+pub fn range<N: Decimal>(low: N, high: N) -> Text {
+  (from, to) = (locale.number(low), locale.number(high))
+  if low == high { from } else { "{from}–{to}" }
+}
+
 pub fn percent_of_rating(charge: Int, battery: Battery) -> Int { charge / (battery.rated * 10) }
 
 pub fn percent_range(left: Amount, battery: Battery) -> Text {
