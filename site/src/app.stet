@@ -4,6 +4,7 @@ import router
 import site
 import widgets/toasts
 import widgets/tooltips
+import ./batteries_screen { BatteriesScreen }
 import ./collars_screen { CollarsScreen }
 import ./deployment_screen { DeploymentScreen }
 import ./fleet_screen { FleetScreen }
@@ -15,11 +16,13 @@ const config = site.Config { base: "./" }
 table Section | label: Str {
   deployments | "Deployments"
   collars     | "Collars"
+  batteries   | "Batteries"
 }
 
 table Section.icon(self) -> icons.Drawing {
   :deployments => icons.map_pin
   :collars     => icons.radio
+  :batteries   => icons.battery_medium
 }
 
 live current = Section.from_name(router.query("show") else "") else :deployments
@@ -56,6 +59,7 @@ view Screen() {
     match @current {
       :deployments => <FleetScreen/>
       :collars => <CollarsScreen/>
+      :batteries => <BatteriesScreen/>
     }
   }
 }

@@ -3,6 +3,7 @@
 import locale
 import ./forecast { Forecast }
 import ./ledger
+import ./life { Amount }
 import ./mission { Mission }
 import ./plot { Plot, plot_for }
 import ./report { Standing }
@@ -98,7 +99,7 @@ view Marks(frame: Plot, mission: Mission, expected: Forecast) {
 }
 
 view Readout(frame: Plot, expected: Forecast, day: Int) {
-  left = ledger.Amount { worst: expected.worst.at(day), best: expected.best.at(day) }
+  left = Amount { worst: expected.worst.at(day), best: expected.best.at(day) }
 
   <div
     class="mark readout"

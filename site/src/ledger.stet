@@ -2,7 +2,7 @@
 import time { DayNumber }
 import ./days { date_of }
 import ./hardware { Case }
-import ./life { Life }
+import ./life { Amount, Life }
 import ./mission { Mission }
 
 // `recording` has the place in the program of the change that's in force, if there is one.
@@ -11,7 +11,6 @@ pub type Activity = shelf | earlier(animal: Text) | recording(change: Size?) | r
 // A run of days that are spent in the same way. `end` is the first day after it.
 pub data Stint { activity: Activity, key first: DayNumber, end: DayNumber }
 
-pub data Amount { worst: Int, best: Int }
 pub data Line { stint: Stint, fixes: Int?, cost: Amount }
 
 // The worst case's charge, by what it's spent on. `before` is all that went before the deployment.

@@ -1,7 +1,8 @@
 // The sum behind the forecast: what the battery began with, less everything that draws on it.
 import fields
 import extra/data_table
-import ./ledger { Amount, Line }
+import ./ledger { Line }
+import ./life { Amount }
 import ./mission { Mission }
 import ./parts { Pages }
 import ./words

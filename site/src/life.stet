@@ -5,6 +5,8 @@ import ./drain { Charge, Load, left_after }
 import ./hardware { Battery, Case, Collar }
 import ./program { Duty }
 
+pub data Amount { worst: Int, best: Int }
+
 pub data Outing { collar: Collar, deployment: Deployment }
 pub data Life { battery: Battery, outings: List<Outing> }
 
@@ -75,6 +77,12 @@ pub fn Life.levels(self, end: DayNumber, case: Case) -> Levels {
   var charges = [@battery.when_new(case)].list()
   for i, load in @loads(end, case) { charges.push(left_after(charges[i], load)) }
   Levels { first_day: @first_day(), charges }
+}
+
+pub fn Life.left_at(self, day: DayNumber) -> Amount {
+  claim result.worst == @charge_at(day, :worst) and result.best == @charge_at(day, :best)
+
+  Amount { worst: @levels(day, :worst).at(day), best: @levels(day, :best).at(day) }
 }
 
 pub fn Levels.last_day(self) -> Int { @first_day + @charges.size - 1 }

@@ -2,7 +2,7 @@
 import ./book { Book }
 import ./days { Day }
 import ./forecast { Forecast, Window, forecast }
-import ./ledger { Amount }
+import ./life { Amount }
 import ./mission { Mission }
 
 // These are in order of urgency.
@@ -42,8 +42,7 @@ pub fn standing(mission: Mission, expected: Forecast, today: Day) -> Standing {
 // What's left as today begins, or else what was left when the collar came back.
 pub fn charge_left(mission: Mission, today: Day) -> Amount {
   day = mission.deployment.recovered.map(it => it.day_number() + 1) else today
-  life = mission.life()
-  Amount { worst: life.levels(day, :worst).at(day), best: life.levels(day, :best).at(day) }
+  mission.life().left_at(day)
 }
 
 pub fn report(id: Int, mission: Mission, today: Day) -> Report {

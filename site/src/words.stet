@@ -4,7 +4,8 @@ import ./book { Refusal }
 import ./days { date_of }
 import ./forecast { Window }
 import ./hardware { Battery }
-import ./ledger { Activity, Amount }
+import ./ledger { Activity }
+import ./life { Amount }
 import ./mission { Mission }
 import ./schedule { Schedule }
 

@@ -1,0 +1,50 @@
+import test_tabs { BrowserTab, css, role }
+import ./visits { choose, deploy, open_with, rows, wolf_book }
+
+with test_tabs
+
+fn open_batteries() -> BrowserTab {
+  var book = wolf_book("2027-07-09")
+  deploy(edit book, "Elk", "2027-02-18", recovered: "2027-02-18")
+  open_with(book, "/?show=batteries")
+}
+
+test "each battery shows what its own history has left it" {
+  // The elk's had 10 days in the field and 10 back on the shelf.
+  expect rows(open_batteries()) == [
+    "B-1 C cell|With Wolf|Nov 1, 2026|7,300|5,040 to 6,880 mAh|",
+    "B-2 C cell|On the shelf|Nov 1, 2026|7,300|5,320 to 7,030 mAh|",
+  ]
+}
+
+test "a new battery has already spent time on the shelf" {
+  tab = open_batteries()
+  tab.click("Add battery")
+  tab.type("Serial number", "B-9")
+  tab.click("Save")
+  expect tab.texts(role(:alert)) == ["Enter the day that it was made."]
+  tab.type("Made on", "2026-03-01")
+  tab.type("Rated capacity, in mAh", "10000")
+  tab.type("Usable in the field, low", "80")
+  tab.type("Usable in the field, high", "190")
+  tab.type("Self-discharge a year, low", "1.5")
+  tab.type("Self-discharge a year, high", "3")
+  tab.click("Save")
+  expect tab.is_visible(role(:dialog))
+  tab.type("Usable in the field, high", "90")
+  tab.click("Save")
+  expect rows(tab)[2] == "B-9|On the shelf|Mar 1, 2026|10,000|7,700 to 8,850 mAh|"
+  choose(tab, "B-9", "Delete")
+  expect rows(tab).size == 2
+}
+
+test "a battery can't have been made after it went out, or be deleted while it's named" {
+  tab = open_batteries()
+  choose(tab, "B-2", "Edit")
+  tab.type("Made on", "2027-02-10")
+  tab.click("Save")
+  expect tab.texts(role(:alert)) == ["This battery had already gone out on Feb 9, 2027."]
+  tab.click("Cancel")
+  choose(tab, "B-2", "Delete")
+  expect rows(tab).size == 2 and tab.has_text(css(".toasts"), "Elk's deployment")
+}
