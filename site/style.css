@@ -13,6 +13,10 @@
 
 main.flow { max-width: 82rem; }
 
+@media (width > 82rem) {
+  .shell > header { padding-inline: calc((100% - 77rem) / 2); }
+}
+
 main.flow > .stats { margin-bottom: 1.25rem; }
 
 h1 { font-size: 1.9rem; }

@@ -8,6 +8,7 @@ import ./batteries_screen { BatteriesScreen }
 import ./collars_screen { CollarsScreen }
 import ./deployment_screen { DeploymentScreen }
 import ./fleet_screen { FleetScreen }
+import ./schedules_screen { SchedulesScreen }
 import ./store
 
 // Screens are told apart by the query, so the page works from any folder of any static host.
@@ -15,12 +16,14 @@ const config = site.Config { base: "./" }
 
 table Section | label: Str {
   deployments | "Deployments"
+  schedules   | "Schedules"
   collars     | "Collars"
   batteries   | "Batteries"
 }
 
 table Section.icon(self) -> icons.Drawing {
   :deployments => icons.map_pin
+  :schedules   => icons.calendar_clock
   :collars     => icons.radio
   :batteries   => icons.battery_medium
 }
@@ -58,6 +61,7 @@ view Screen() {
   } else {
     match @current {
       :deployments => <FleetScreen/>
+      :schedules => <SchedulesScreen/>
       :collars => <CollarsScreen/>
       :batteries => <BatteriesScreen/>
     }

@@ -7,7 +7,8 @@ import ./hardware { Battery }
 import ./ledger { Activity }
 import ./life { Amount }
 import ./mission { Mission }
-import ./schedule { Schedule }
+import ./schedule { Period, Schedule, minutes_in_day }
+import ./season { MonthDay, all_year }
 
 pub fn day(number: Int) -> Text { locale.date(date_of(number)) }
 
@@ -58,9 +59,26 @@ pub fn interval(minutes: Int) -> Text {
   if minutes >= 60 and minutes % 60 == 0 { "{minutes / 60} h" } else { "{minutes} min" }
 }
 
+pub fn clock(minute: Int) -> Text { "{(minute / 60).zero_pad(2)}:{(minute % 60).zero_pad(2)}" }
+
+fn month_day(date: MonthDay) -> Text { "{locale.month_name(date.month, short: true)} {date.day}" }
+
+pub fn period(of: Period) -> Text {
+  dates = if of.season == all_year {
+    "All year"
+  } else {
+    "{month_day(of.season.first)} to {month_day(of.season.last)}"
+  }
+
+  if of.from == of.to { return "{dates}, once at {clock(of.from)}" }
+  is_all_day = of.from == 0 and of.to == minutes_in_day - 1
+  hours = if is_all_day { "all day" } else { "{clock(of.from)} to {clock(of.to)}" }
+  "{dates}, {hours}, every {interval(of.interval)}"
+}
+
 // A schedule's quickest and slowest intervals.
 pub fn rhythm(of: Schedule) -> Text {
-  intervals = of.periods.map(period => Int(period.interval))
+  intervals = of.periods.map(it => Int(it.interval))
   (some(quickest), some(slowest)) = (intervals.min(), intervals.max()) else return "No fixes"
   if quickest == slowest { return "Every {interval(quickest)}" }
   "Every {interval(quickest)} to {interval(slowest)}"

@@ -1,0 +1,54 @@
+// A schedule at a glance. The year runs across and the day runs down, with a line for each fix.
+import locale
+import ./schedule { Minute, Schedule }
+import ./timetable { Span, spans }
+import ./words
+
+fn lines(span: Span, minutes: [Minute]) -> Text {
+  (left, right) = (span.first.day_of_year() - 1, span.last.day_of_year())
+  minutes.map(minute => "M{left} {minute}H{right}").join("")
+}
+
+fn describe(span: Span) -> Text {
+  dates = "{locale.date(span.first, :month_and_day)} to {locale.date(span.last, :month_and_day)}"
+  repeats = if span.repeats > 0 {
+    ", after dropping {span.repeats.with_noun("repeat", "repeats")}"
+  } else {
+    ""
+  }
+
+  "{dates}: {span.fixes().with_noun("fix", "fixes")} a day{repeats}"
+}
+
+pub view SchedulePicture(schedule: Schedule) {
+  live year = spans(schedule)
+
+  <figure class="picture">
+    <ol class="counts" aria-label="Fixes a day">
+      for span in @year {
+        days = span.last.day_of_year() - span.first.day_of_year() + 1
+        <li style.width="{F64(days) / 3.66}%" aria-label={describe(span)} data-tip={describe(span)}>
+          if days >= 20 { "{span.fixes()}" }
+        </li>
+      }
+    </ol>
+    <div class="hours" aria-hidden="true">
+      for hour in 0..=24 by 6 { <span>{words.clock(hour * 60)}</span> }
+    </div>
+    <svg viewBox="0 0 366 1440" preserveAspectRatio="none" aria-hidden="true">
+      <path class="alone" d={@year.map(span => lines(span, span.alone)).join("")}/>
+      <path class="shared" d={@year.map(span => lines(span, span.shared)).join("")}/>
+    </svg>
+    <div class="months" aria-hidden="true">
+      for month in 1..=12 { <span>{locale.month_name(month, short: true)}</span> }
+    </div>
+  </figure>
+}
+
+pub view PictureKey() {
+  <ul class="key">
+    <li><i class="alone"></i>"A fix"</li>
+    <li><i class="shared"></i>"Planned by several periods, and counted once"</li>
+    <li>"The numbers are fixes a day."</li>
+  </ul>
+}
