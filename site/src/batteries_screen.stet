@@ -4,6 +4,7 @@ import icons { Icon }
 import time { Date }
 import extra/data_table
 import ./battery_form { BatteryForm }
+import ./forms { Editing }
 import ./hardware { Battery }
 import ./life { Amount }
 import ./parts { Pages, RowMenu, Whereabouts }
@@ -12,8 +13,6 @@ import ./words
 
 data Row { id: Int, serial: Text, kind: Text, made_on: Date, rated: Int, worst: Int, best: Int }
 Row is fields.Fields
-
-data Editing { id: Int?, like: Battery? }
 
 const columns = [
   data_table.column("serial", "Battery", also_shows: ["kind"]),
@@ -30,7 +29,7 @@ fn row_for(id: Int, battery: Battery, left: Amount) -> Row {
 }
 
 pub view BatteriesScreen() {
-  var editing: Editing? = none
+  var editing: Editing<Battery>? = none
   live listed = store.book.batteries.map((id, battery) => {
     row_for(
       id,

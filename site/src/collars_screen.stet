@@ -3,6 +3,7 @@ import fields
 import icons { Icon }
 import extra/data_table
 import ./collar_form { CollarForm }
+import ./forms { Editing }
 import ./hardware { Collar, Cost }
 import ./parts { Pages, RowMenu, Whereabouts }
 import ./store
@@ -20,8 +21,6 @@ data Row {
 
 Row is fields.Fields
 
-data Editing { id: Int?, like: Collar? }
-
 const columns = [
   data_table.column("serial", "Collar", also_shows: ["model"]),
   data_table.column("where", "Where it is", has_data: false),
@@ -38,7 +37,7 @@ fn row_for(id: Int, collar: Collar) -> Row {
 }
 
 pub view CollarsScreen() {
-  var editing: Editing? = none
+  var editing: Editing<Collar>? = none
   live table = data_table.table(
     store.book.collars.map(row_for),
     row => "{row.id}",

@@ -9,6 +9,9 @@ import ./words
 // Something that the person has to put right before a form can be saved.
 pub data Problem { message: Text }
 
+// The form that a screen has open. With no `id` it adds a record, which starts out as `like`.
+pub data Editing<T> { id: Int?, like: T? }
+
 pub fn needed<T: Owned>(take entry: T?, what: Str) -> T {
   entry else fail Problem { message: "Enter {what}." }
 }
