@@ -31,7 +31,7 @@ pub view BatteryForm(id: Int?, like: Battery?, on.close) {
     }
 
     saved_id = id
-    forms.save("Saved battery {battery.serial}.", book => _ = book.save_battery(saved_id, battery))
+    _ = forms.save("Saved battery {battery.serial}.", book => book.save_battery(saved_id, battery))
     on.close()
   }
 

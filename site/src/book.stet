@@ -130,6 +130,15 @@ pub fn Book.save_deployment(edit self, id: Int?, deployment: Deployment) -> Int 
   saved_id
 }
 
+// Saves what a deployment's form holds, and keeps the schedule changes that the book has for it.
+pub fn Book.save_details(edit self, id: Int?, take details: Deployment) -> Int {
+  if id is some(known) and @deployments.get(known) is some(saved) {
+    details.program.changes = saved.program.changes
+  }
+
+  @save_deployment(id, details)
+}
+
 pub fn Book.remove_collar(edit self, id: Int) {
   for _, it in @deployments {
     if it.collar_id == id { fail Refusal.in_use(it.animal) }
@@ -198,17 +207,14 @@ pub fn Book.life_before(self, battery_id: Int, day: Int) -> Life? {
   Life { battery: try @batteries.get(battery_id), outings: @outings_before(battery_id, day) }
 }
 
-// This is none if the book hasn't the deployment's collar or battery, or hadn't that battery yet.
-pub fn Book.mission_for(self, deployment: Deployment) -> Mission? {
-  battery = try @batteries.get(deployment.battery_id)
-  start = deployment.start.day_number()
-  if battery.made_on.day_number() > start { return none }
-  earlier = @outings_before(deployment.battery_id, start)
-  Mission { battery, earlier, collar: try @collars.get(deployment.collar_id), deployment }
-}
-
 pub fn Book.mission(self, id: Int) -> Mission? {
   claim result?.deployment == @deployments.get(id)
 
-  @mission_for(try @deployments.get(id))
+  deployment = try @deployments.get(id)
+  Mission {
+    battery: try @batteries.get(deployment.battery_id),
+    earlier: @outings_before(deployment.battery_id, deployment.start.day_number()),
+    collar: try @collars.get(deployment.collar_id),
+    deployment,
+  }
 }

@@ -30,7 +30,7 @@ pub view CollarForm(id: Int?, like: Collar?, on.close) {
     }
 
     saved_id = id
-    forms.save("Saved collar {collar.serial}.", book => _ = book.save_collar(saved_id, collar))
+    _ = forms.save("Saved collar {collar.serial}.", book => book.save_collar(saved_id, collar))
     on.close()
   }
 

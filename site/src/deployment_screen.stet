@@ -2,6 +2,7 @@
 import icons { Icon }
 import ./changes_section { ChangesSection }
 import ./chart { Chart }
+import ./deployment_actions { Actions }
 import ./forecast { Forecast, Window, forecast }
 import ./ledger_section { LedgerSection }
 import ./mission { Mission }
@@ -32,10 +33,17 @@ pub view DeploymentScreen(id: Int, mission: Mission) {
       <h1>{deployment.animal} " " <StandingBadge standing={@stands}/></h1>
       <p>{facts.filter(fact => fact != "").join(" · ")}</p>
     </hgroup>
+    <Actions id={id} deployment={deployment}/>
   </header>
   <p class="alert verdict {@stands.tone}">{verdict(mission, @expected, @stands)}</p>
   if @stands != :recovered { <Figures mission={mission} expected={@expected}/> }
-  <Bench id={id} mission={mission} expected={@expected} stands={@stands}/>
+  <Bench
+    key={(mission.start(), mission.release())}
+    id={id}
+    mission={mission}
+    expected={@expected}
+    stands={@stands}
+  />
 }
 
 // The chart and the planner share a trial, so that the chart follows the controls.

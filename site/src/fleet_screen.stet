@@ -1,9 +1,11 @@
 // The first screen: every deployment, with the ones in trouble at the top.
 import fields
+import icons { Icon }
 import time { Date }
 import extra/data_table
 import ./axis { Axis }
 import ./days { date_of }
+import ./deployment_form { DeploymentForm }
 import ./parts { Pages, StandingBadge }
 import ./report { Report, Standing }
 import ./store
@@ -54,6 +56,7 @@ fn shared_axis(out: [Report], today: Int) -> Axis {
 }
 
 pub view FleetScreen() {
+  var is_adding = false
   live axis = shared_axis(store.out, store.today)
   live table = data_table.table(store.reports.map(row_for), row => "{row.id}", columns)
 
@@ -63,6 +66,9 @@ pub view FleetScreen() {
       <h1>"Will the collar come back?"</h1>
       <p>"Every deployment as of {words.day(store.today)}. Open one to try another schedule."</p>
     </hgroup>
+    <button class="primary" on.click={@is_adding = true}>
+      <Icon name={icons.plus}/>"Add deployment"
+    </button>
   </header>
   <Summary out={store.out}/>
   <div class="stack">
@@ -83,6 +89,9 @@ pub view FleetScreen() {
     </data_table.Table>
     <Pages table={@table}/>
   </div>
+  if @is_adding {
+    <DeploymentForm id={none} saved={none} on.close={@is_adding = false}/>
+  }
 }
 
 view Summary(out: [Report]) {

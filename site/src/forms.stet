@@ -35,9 +35,14 @@ pub fn Bounds.checked<T: Ordered + Copy + Owned>(self, what: Str) -> (T, T) {
 }
 
 // A refusal is shown in the form, which stays open.
-pub fn save(done: Str, make_change: pure fn(edit Book) fails Refusal) fails Problem {
-  store.change(make_change) catch refusal { fail Problem { message: words.refusal(refusal) } }
+pub fn save<R: Owned>(done: Str, make_change: pure fn(edit Book) -> R fails Refusal) -> R
+    fails Problem {
+  outcome = store.change(make_change) catch refusal {
+    fail Problem { message: words.refusal(refusal) }
+  }
+
   toasts.show(done)
+  outcome
 }
 
 // A click outside doesn't close this, so a stray one can't lose what's been typed.

@@ -89,7 +89,7 @@ pub view ScheduleForm(id: Int?, like: Schedule?, on.close) {
     }
 
     saved_id = id
-    forms.save("Saved {schedule.name}.", book => _ = book.save_schedule(saved_id, schedule))
+    _ = forms.save("Saved {schedule.name}.", book => book.save_schedule(saved_id, schedule))
     on.close()
   }
 

@@ -20,7 +20,7 @@ pub live reports = report.reports(@book, @today)
 pub live out = @reports.filter(it => it.standing != :recovered)
 
 // A change that's refused leaves the book as it was.
-pub fn change(make_change: pure fn(edit Book) fails Refusal) fails Refusal {
+pub fn change<R: Owned>(make_change: pure fn(edit Book) -> R fails Refusal) -> R fails Refusal {
   @slot.change(make_change)
 }
 

@@ -1,0 +1,78 @@
+import test_tabs { BrowserTab, css, role }
+import ./visits { deploy, figures, open_with, wolf_book }
+
+with test_tabs
+
+// The wolf has C-1 and B-1. The elk has brought back C-2, and B-2 with 5,320 mAh at worst.
+fn open_book() -> BrowserTab {
+  var stocked = wolf_book("2027-07-09")
+  deploy(edit stocked, "Elk", "2027-02-18", recovered: "2027-02-18")
+  open_with(stocked)
+}
+
+fn begin_lynx(tab: BrowserTab) {
+  tab.click("Add deployment")
+  tab.type("Animal", "Lynx")
+  tab.type("Collar", "C-2")
+  tab.type("Battery", "B-2")
+  tab.type("Opening schedule", "Every 120")
+  tab.type("Planned release", "2027-12-01")
+}
+
+fn complaint(tab: BrowserTab) -> Text {
+  tab.click("Save")
+  tab.texts(role(:alert)).join("")
+}
+
+test "a new deployment is forecast as it's typed, from what its battery has left" {
+  tab = open_book()
+  begin_lynx(tab)
+
+  // At 18 mAh a day, it has 262 whole days with a reserve of 600, and 278 with one of 300.
+  expect tab.texts(css(".preview")) == ["At risk Last safe day: Nov 17, 2027"]
+  tab.type("Days to find it", "30")
+  expect tab.texts(css(".preview")) == ["Will last Last safe day: Dec 3, 2027"]
+  tab.click("Save")
+  expect tab.texts(css("h1")) == ["Lynx Will last"] and figures(tab)[0] == "Dec 3, 2027"
+  expect tab.is_visible("Earlier use: Elk")
+}
+
+test "each mistake is named, and nothing is saved until they're mended" {
+  tab = open_book()
+  tab.click("Add deployment")
+  expect complaint(tab) == "Enter a name for the animal."
+  tab.type("Animal", "Lynx")
+  expect complaint(tab) == "Choose a collar."
+  tab.click("Cancel")
+
+  begin_lynx(tab)
+  tab.type("Battery", "B-1 (out)")
+  expect complaint(tab) == "That battery is with Wolf on some of those days."
+  tab.type("Goes on", "2027-02-18")
+  tab.type("Battery", "B-2")
+  expect complaint(tab) == "That collar is with Elk on some of those days."
+  tab.type("Goes on", "2026-10-31")
+  expect complaint(tab) == "That battery wasn't made until Nov 1, 2026."
+  tab.type("Goes on", "2027-12-02")
+  expect complaint(tab) == "The release is before the collar goes on."
+  tab.type("Goes on", "2027-03-01")
+  tab.type("Recovered, if it's back", "2027-03-02")
+  expect complaint(tab) == "A recovery can only be entered once it has happened."
+  tab.press("escape")
+  expect tab.texts(css(".row-link")) == ["Wolf", "Elk"]
+}
+
+test "a correction keeps the schedule changes, even one that another tab has just made" {
+  tab = open_book()
+  tab.click("Wolf")
+  tab.click("Edit")
+  tab.type("Planned release", "2027-11-01")
+
+  other = test_tabs.open_tab("/?deployment=3")
+  other.type("Start from", "Every 120")
+  other.click("Record this change")
+
+  // From 2 March, 4,710 mAh last for 261 whole days.
+  tab.click("Save")
+  expect figures(tab)[..2] == ["Nov 17, 2027", "16 days after release"]
+}
