@@ -3,7 +3,7 @@ import json { Json }
 import time { Date }
 import unicode
 import ./advice
-import ./days { Day }
+import ./days { BookDate, Day }
 import ./deployment { Deployment }
 import ./hardware { Battery, Collar }
 import ./life { Life, Outing }
@@ -19,6 +19,7 @@ pub type Refusal =
   | battery_is_out(animal: Text)
   | battery_made_later(made_on: Date)
   | battery_used_earlier(start: Date)
+  | before_start
   | would_need_reserve
 
 pub type Book {
@@ -137,6 +138,18 @@ pub fn Book.save_details(edit self, id: Int?, take details: Deployment) -> Int {
   }
 
   @save_deployment(id, details)
+}
+
+pub fn Book.recover(edit self, id: Int, recovered: BookDate) {
+  saved = @deployments.get(id) else fail Refusal.gone
+  if recovered.day_number() < saved.start.day_number() { fail Refusal.before_start }
+  _ = @save_deployment(id, Deployment { ..saved, recovered })
+}
+
+pub fn Book.move_release(edit self, id: Int, release: BookDate) {
+  saved = @deployments.get(id) else fail Refusal.gone
+  if release.day_number() < saved.start.day_number() { fail Refusal.before_start }
+  _ = @save_deployment(id, Deployment { ..saved, release })
 }
 
 pub fn Book.remove_collar(edit self, id: Int) {

@@ -1,15 +1,67 @@
 // The buttons at the top of a deployment's screen.
 import icons { Icon }
+import router
+import widgets/menus
+import ./days { BookDate, date_of }
 import ./deployment { Deployment }
-import ./deployment_form { DeploymentForm }
+import ./deployment_form { DeploymentForm, check_recovery }
+import ./forms { FormDialog, needed }
+import ./store
+
+type Form = details | recovery
 
 pub view Actions(id: Int, deployment: Deployment) {
-  var is_editing = false
+  var open: Form? = none
+
+  fn remove() {
+    deployment_id = id
+    store.apply(
+      "Deleted {deployment.animal}'s deployment.",
+      book => book.remove_deployment(deployment_id),
+    )
+    router.replace("?")
+  }
 
   <div class="row">
-    <button on.click={@is_editing = true}><Icon name={icons.pencil}/>"Edit"</button>
+    if deployment.recovered is none and deployment.start.day_number() <= store.today {
+      <button on.click={@open = :recovery}>
+        <Icon name={icons.package_check}/>"Mark as recovered"
+      </button>
+    }
+    <button on.click={@open = :details}><Icon name={icons.pencil}/>"Edit"</button>
+    <menus.Menu class="ghost icon" aria-label="Actions for {deployment.animal}">
+      view label() { <Icon name={icons.ellipsis}/> }
+      <menus.MenuItem on.click={Window.print()}>"Print"</menus.MenuItem>
+      <menus.MenuItem class="danger" on.click={remove()}>"Delete"</menus.MenuItem>
+    </menus.Menu>
   </div>
-  if @is_editing {
-    <DeploymentForm id={id} saved={deployment} on.close={@is_editing = false}/>
+  match @open {
+    some(:details) => <DeploymentForm id={id} saved={deployment} on.close={@open = none}/>
+    some(:recovery) => <RecoveryForm id={id} deployment={deployment} on.close={@open = none}/>
+    none => {}
   }
+}
+
+view RecoveryForm(id: Int, deployment: Deployment, on.close) {
+  var recovered: BookDate? = date_of(store.today)
+  var problem: Text? = none
+
+  fn save() {
+    (deployment_id, date) = (id, needed(@recovered, "the day that it was recovered"))
+    check_recovery(date, deployment.start)
+    forms.save("{deployment.animal}'s collar is back.", book => book.recover(deployment_id, date))
+    on.close()
+  }
+
+  <FormDialog
+    title="Mark as recovered"
+    problem={@problem}
+    on.save={save() catch found { @problem = found.message }}
+    on.close={on.close()}
+  >
+    <label>"Recovered on" <input type="date" value={edit @recovered}/></label>
+    <small class="muted">
+      "From the next day, the collar and its battery are on the shelf, and can go out again."
+    </small>
+  </FormDialog>
 }

@@ -30,10 +30,7 @@ fn entry_for(saved: Deployment) -> Entry {
 }
 
 pub fn check_recovery(recovered: BookDate, start: BookDate) {
-  if recovered < start {
-    fail Problem { message: "It can't have been recovered before it went out." }
-  }
-
+  if recovered < start { fail Problem { message: words.refusal(:before_start) } }
   if recovered.day_number() > store.today {
     fail Problem { message: "A recovery can only be entered once it has happened." }
   }

@@ -61,7 +61,13 @@ view Bench(id: Int, mission: Mission, expected: Forecast, stands: Standing) {
       if not is_over(mission)
           and @trial.request(mission) is some(request)
           and request.first_day.day_number() > store.today {
-        <OffersSection mission={mission} request={request} trial={edit @trial}/>
+        <OffersSection
+          id={id}
+          mission={mission}
+          last_safe_day={expected.last_safe_day()}
+          request={request}
+          trial={edit @trial}
+        />
       }
       <LedgerSection mission={mission}/>
     </div>

@@ -1,5 +1,6 @@
 // Schedules that would last: gentler ones for a collar in trouble, or a busier one if there's room.
 import ./advice { Offer, busier_offer, gentler_offers }
+import ./days { date_of }
 import ./forecast { forecast }
 import ./mission { Mission }
 import ./program { Change }
@@ -26,7 +27,13 @@ fn title(offer: Offer, request: Change) -> Text {
 }
 
 // These answer the trial if one has begun, and otherwise the deployment as it stands.
-pub view OffersSection(mission: Mission, request: Change, edit trial: Trial) {
+pub view OffersSection(
+  id: Int,
+  mission: Mission,
+  last_safe_day: Int,
+  request: Change,
+  edit trial: Trial,
+) {
   live needs_help = not (if @trial.is_begun() { mission.changed(request) } else { mission }).lasts()
   live offers = if @needs_help {
     distinct(gentler_offers(mission, request))
@@ -56,7 +63,25 @@ pub view OffersSection(mission: Mission, request: Change, edit trial: Trial) {
     } else {
       <p class="muted">"No quicker pace of this schedule would both add positions and last."</p>
     }
+    if @needs_help and not @trial.is_begun() and last_safe_day > max(store.today, mission.start()) {
+      <EarlierRelease id={id} mission={mission} day={last_safe_day}/>
+    }
   </section>
+}
+
+view EarlierRelease(id: Int, mission: Mission, day: Int) {
+  fn move_release() {
+    (deployment_id, release) = (id, date_of(day))
+    store.apply(
+      "Moved the release to {words.day(day)}.",
+      book => book.move_release(deployment_id, release),
+    )
+  }
+
+  <div class="row">
+    "Or keep the schedule, and end the deployment {words.days(mission.release() - day)} early."
+    <button class="small" on.click={move_release()}>"Release on {words.day(day)}"</button>
+  </div>
 }
 
 view OfferCard(mission: Mission, request: Change, offer: Offer, on.try) {

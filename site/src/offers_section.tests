@@ -51,3 +51,10 @@ test "when nothing would last, the page says so" {
   tab = open_wolf("2030-01-01")
   expect offers(tab).is_empty() and tab.has_text(css(".offers"), "Even the slowest pace")
 }
+
+test "bringing the release forward to the last safe day clears the flag" {
+  tab = open_wolf("2027-09-17")
+  expect tab.has_text(css(".offers"), "end the deployment 44 days early")
+  tab.click("Release on Aug 4, 2027")
+  expect tab.is_visible("Will last") and figures(tab)[..2] == ["Aug 4, 2027", "On the release day"]
+}

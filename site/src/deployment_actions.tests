@@ -1,0 +1,33 @@
+import test_tabs { css, role }
+import ./visits { choose, open_with, rows, wolf_book }
+
+with test_tabs
+
+test "a recovered collar's battery goes back on the shelf" {
+  tab = open_with(wolf_book("2027-07-09"), "/?deployment=3")
+  tab.click("Mark as recovered")
+  tab.type("Recovered on", "2027-02-08")
+  tab.click("Save")
+  expect tab.texts(role(:alert)) == ["That's before the collar went on."]
+  tab.type("Recovered on", "2027-02-18")
+  tab.click("Save")
+  expect tab.texts(css("h1")) == ["Wolf Recovered"] and not tab.is_visible("Mark as recovered")
+  tab.click("Batteries")
+  expect rows(tab) == ["B-1 C cell|On the shelf|Nov 1, 2026|7,300|5,320 to 7,030 mAh|"]
+}
+
+test "a recovery that was entered by mistake can be cleared" {
+  tab = open_with(wolf_book("2027-07-09"), "/?deployment=3")
+  tab.click("Mark as recovered")
+  tab.click("Save")
+  tab.click("Edit")
+  tab.type("Recovered, if it's back", "")
+  tab.click("Save")
+  expect tab.texts(css("h1")) == ["Wolf Will last"]
+}
+
+test "deleting a deployment goes back to the list" {
+  tab = open_with(wolf_book("2027-07-09"), "/?deployment=3")
+  choose(tab, "Wolf", "Delete")
+  expect tab.is_visible("No collars have gone out yet.")
+}
