@@ -23,6 +23,8 @@ h1 { font-size: 1.9rem; }
 
 .brand { font-family: var(--font-heading); font-size: 1.1rem; }
 
+.tools { --gap: 0.125rem; flex-wrap: nowrap; }
+
 td small { display: block; color: var(--muted-foreground); }
 
 .fleet .timeline-cell { width: 36%; }

@@ -2,6 +2,7 @@
 import icons { Icon }
 import router
 import site
+import widgets/shortcuts
 import widgets/toasts
 import widgets/tooltips
 import ./batteries_screen { BatteriesScreen }
@@ -28,10 +29,26 @@ table Section.icon(self) -> icons.Drawing {
   :batteries   => icons.battery_medium
 }
 
+type Command = undo | redo
+
+const commands = [
+  shortcuts.Command { id: Command.undo, label: "Undo", keys: "mod+z" },
+  shortcuts.Command { id: Command.redo, label: "Redo", keys: "mod+shift+z" },
+]
+
 live current = Section.from_name(router.query("show") else "") else :deployments
 
 view Page() {
-  <div class="shell">
+  var listener = shortcuts.Listener()
+
+  <div
+    class="shell"
+    on.keydown={match @listener.press(event, commands) {
+      some(:undo) => store.step_back()
+      some(:redo) => store.step_forward()
+      none => {}
+    }}
+  >
     <header>
       <a class="brand" href="?"><Icon name={icons.paw_print}/>"Collar Battery Book"</a>
       <nav>
@@ -41,6 +58,26 @@ view Page() {
           </a>
         }
       </nav>
+      <div class="row tools">
+        <button
+          class="ghost icon"
+          aria-label="Undo"
+          data-tip="Undo"
+          disabled={not store.can_undo}
+          on.click={store.step_back()}
+        >
+          <Icon name={icons.undo_2}/>
+        </button>
+        <button
+          class="ghost icon"
+          aria-label="Redo"
+          data-tip="Redo"
+          disabled={not store.can_redo}
+          on.click={store.step_forward()}
+        >
+          <Icon name={icons.redo_2}/>
+        </button>
+      </div>
     </header>
     <main class="flow"><Screen/></main>
     <toasts.ToastList/>

@@ -2,6 +2,7 @@
 import locale
 import storage
 import time
+import extra/undo
 import widgets/toasts
 import ./book { Book, Refusal }
 import ./days { Day }
@@ -11,9 +12,15 @@ import ./words
 
 pub var today = local_day()
 
-live slot = storage.slot("collar-book", sample.book_for(@today))
+var history = undo.History<Book>.new(max_steps: 50)
+
+// Undo saves a whole book, so after another tab's change it would erase that tab's work.
+live slot =
+  storage.slot("collar-book", sample.book_for(@today), on.outside_change: @history.clear())
 
 pub live book = @slot.value
+pub live can_undo = @history.can_undo()
+pub live can_redo = @history.can_redo()
 pub live reports = report.reports(@book, @today)
 
 // The deployments that haven't been recovered.
@@ -21,7 +28,13 @@ pub live out = @reports.filter(it => it.standing != :recovered)
 
 // A change that's refused leaves the book as it was.
 pub fn change<R: Owned>(make_change: pure fn(edit Book) -> R fails Refusal) -> R fails Refusal {
-  @slot.change(make_change)
+  (before, outcome) = @slot.change(newest => {
+    before = copy newest
+    (before, make_change(edit newest))
+  })
+
+  @history.record(before)
+  outcome
 }
 
 // Makes a change, and tells the person how it went.
@@ -33,6 +46,20 @@ pub fn apply(done: Str, make_change: pure fn(edit Book) fails Refusal) -> ignora
 
   toasts.show(done)
   true
+}
+
+pub fn step_back() {
+  var shown = copy @book
+  if not @history.undo(edit shown) { return }
+  @slot.set(shown)
+  toasts.show("Undid the last change.")
+}
+
+pub fn step_forward() {
+  var shown = copy @book
+  if not @history.redo(edit shown) { return }
+  @slot.set(shown)
+  toasts.show("Made the change again.")
 }
 
 fn local_day() -> Day {

@@ -1,0 +1,44 @@
+import test_tabs { css, open_tab }
+import ./visits { choose, figures, open_with, wolf_book }
+
+with test_tabs
+
+test "a deletion can be undone and redone, by button or by key" {
+  tab = open_with(wolf_book("2027-07-09"), "/?deployment=3")
+  expect tab.is_disabled("Undo")
+  choose(tab, "Wolf", "Delete")
+  tab.click("Undo")
+  expect tab.texts(css(".row-link")) == ["Wolf"] and tab.is_disabled("Undo")
+  tab.press("ctrl+shift+z")
+  expect tab.count(css(".row-link")) == 0
+  tab.press("ctrl+z")
+  tab.reload()
+  expect tab.texts(css(".row-link")) == ["Wolf"]
+}
+
+test "a change that's refused leaves nothing to undo" {
+  tab = open_with(wolf_book("2027-07-09"), "/?show=collars")
+  choose(tab, "C-1", "Delete")
+  expect tab.is_disabled("Undo")
+}
+
+test "two tabs share one book, and neither can undo over the other's work" {
+  first = open_with(wolf_book("2027-07-09"), "/?show=schedules")
+  second = open_tab("/?deployment=3")
+  choose(first, "Every 30", "Delete")
+  expect first.is_enabled("Undo")
+  second.type("Start from", "Every 120")
+  second.click("Record this change")
+  expect first.is_disabled("Undo")
+  expect first.texts(css(".schedules h2")) == ["Every 60", "Every 120"]
+  first.visit("/?deployment=3")
+  expect figures(first)[0] == "Nov 17, 2027"
+}
+
+test "a form for something that another tab has deleted doesn't bring it back" {
+  first = open_with(wolf_book("2027-07-09"), "/?show=schedules")
+  choose(first, "Every 30", "Edit")
+  choose(open_tab("/?show=schedules"), "Every 30", "Delete")
+  first.click("Save")
+  expect first.has_text(css("dialog"), "That's no longer in the book.")
+}
