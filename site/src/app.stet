@@ -2,10 +2,12 @@
 import icons { Icon }
 import router
 import site
+import widgets/dialog
 import widgets/shortcuts
 import widgets/toasts
 import widgets/tooltips
 import ./batteries_screen { BatteriesScreen }
+import ./book_menu { BookMenu, BookNotice }
 import ./collars_screen { CollarsScreen }
 import ./deployment_screen { DeploymentScreen }
 import ./fleet_screen { FleetScreen }
@@ -77,9 +79,11 @@ view Page() {
         >
           <Icon name={icons.redo_2}/>
         </button>
+        <BookMenu/>
       </div>
     </header>
-    <main class="flow"><Screen/></main>
+    <main class="flow"><BookNotice/><Screen/></main>
+    <dialog.ConfirmDialog/>
     <toasts.ToastList/>
     <tooltips.Tooltips/>
   </div>

@@ -19,6 +19,8 @@ live slot =
   storage.slot("collar-book", sample.book_for(@today), on.outside_change: @history.clear())
 
 pub live book = @slot.value
+pub live is_sample = @slot.found is none
+pub live is_unreadable = @slot.is_unreadable
 pub live can_undo = @history.can_undo()
 pub live can_redo = @history.can_redo()
 pub live reports = report.reports(@book, @today)

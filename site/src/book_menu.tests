@@ -1,0 +1,58 @@
+import test_tabs { BrowserTab, css, open_blank_tab, open_tab, role }
+import ./visits { open_with, wolf_book }
+
+with test_tabs
+
+fn pick(tab: BrowserTab, item: Str) {
+  tab.click("This book")
+  tab.click(item)
+}
+
+fn drop_backup(tab: BrowserTab, contents: [u8]) {
+  pick(tab, "Restore a backup")
+  tab.add_file("backup.json", "application/json", contents)
+  tab.drop_files(css(".drop-zone"), ["backup.json"])
+}
+
+test "the sample is cleared only after a yes, and stays cleared" {
+  tab = open_tab("/")
+  tab.click("Start my own")
+  tab.click("Cancel")
+  expect tab.count(css(".row-link")) == 7
+  tab.click("Start my own")
+  tab.click("Start empty")
+  tab.reload()
+  expect tab.is_visible("No collars have gone out yet.") and not tab.is_visible("Start my own")
+  pick(tab, "Load the sample book")
+  tab.click("Load the sample")
+  expect tab.count(css(".row-link")) == 7
+}
+
+test "a backup carries the book to another browser" {
+  office = open_with(wolf_book("2027-07-09"))
+  pick(office, "Download a backup")
+  backup = office.downloads()[0]
+  expect backup.name == "collar-book-2027-03-01.json"
+
+  laptop = open_tab("/", browser: "laptop")
+  drop_backup(laptop, backup.body)
+  expect laptop.is_visible("Restore this backup, with its 1 deployment?")
+  laptop.click("Restore")
+  expect laptop.stored(:local, "collar-book") == office.stored(:local, "collar-book")
+  expect laptop.texts(css(".row-link")) == ["Wolf"]
+}
+
+test "a file that isn't a book changes nothing" {
+  tab = open_with(wolf_book("2027-07-09"))
+  drop_backup(tab, each("\{}", "animal,release", "").bytes)
+  expect tab.texts(role(:alert)) == ["That file isn't a backup of a collar book."]
+  tab.click("Cancel")
+  expect tab.texts(css(".row-link")) == ["Wolf"]
+}
+
+test "a saved book that can't be read isn't passed off as the sample" {
+  tab = open_blank_tab()
+  tab.store(:local, "collar-book", "damaged")
+  tab.visit("/")
+  expect tab.has_text(css(".notice"), "couldn't be read")
+}
