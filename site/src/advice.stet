@@ -5,7 +5,7 @@ import ./pace { at_pace, in_batches_of, is_gentler, no_quicker_than, rungs }
 import ./program { Change }
 import ./schedule { Schedule, max_batch }
 
-pub type Remedy = bigger_batches | trim_bursts | slow_down | last_resort | speed_up
+pub type Remedy = bigger_batches | trim_bursts | slow_down | both | speed_up
 
 pub data Offer { key remedy: Remedy, schedule: Schedule }
 
@@ -54,13 +54,12 @@ fn best_of(mission: Mission, request: Change, candidates: [Schedule]) -> Schedul
 }
 
 fn candidates(base: Schedule, remedy: Remedy) -> List<Schedule> {
-  longest = base.periods.map(period => period.interval).max() else 0
   match remedy {
     :bigger_batches =>
       List.filled_by(max_batch - base.batch, i => in_batches_of(base, base.batch + i + 1))
-    :trim_bursts => rungs.filter(rung => rung < longest).map(rung => no_quicker_than(base, rung))
+    :trim_bursts => rungs.map(rung => no_quicker_than(base, rung))
     :slow_down => List.filled_by(rungs.size, i => at_pace(base, -i))
-    :last_resort => List.filled_by(rungs.size, i => at_pace(in_batches_of(base, max_batch), -i))
+    :both => List.filled_by(rungs.size, i => at_pace(in_batches_of(base, max_batch), -i))
     :speed_up => List.filled_by(rungs.size, i => at_pace(base, i))
   }
 }
@@ -81,8 +80,11 @@ pub fn gentler_offers(mission: Mission, request: Change) -> List<Offer> {
   claim every offer in result { is_sound(mission, request, offer) }
 
   var offers = List<Offer>()
-  for remedy in [Remedy.bigger_batches, :trim_bursts, :slow_down, :last_resort] {
-    if remedy == :last_resort and not offers.is_empty() { break }
+  for remedy in [Remedy.bigger_batches, :trim_bursts, :slow_down, :both] {
+    // There's no call to give up fixes as well, if bigger batches are enough or aren't possible.
+    needs_both =
+      request.schedule.batch < max_batch and not offers.any(it => it.remedy == :bigger_batches)
+    if remedy == :both and not needs_both { continue }
     if gentler_offer(mission, request, remedy) is some(offer) { offers.push(offer) }
   }
 

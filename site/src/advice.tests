@@ -13,7 +13,8 @@ fn outline(offer: Offer) -> (Remedy, List<Int>, Int) {
 test "a collar that falls short is offered the busiest schedules that last" {
   // The 200 days to 16 November can have 23.7 mAh each. Batches of 8 cost 24, and of 9 cost 23.3.
   offers = gentler_offers(wolf_until("2026-11-16"), from_may(steady(60)))
-  expect offers.map(outline) == [(:bigger_batches, [60], 9), (:slow_down, [90], 4)]
+  expect offers.map(outline)
+    == [(:bigger_batches, [60], 9), (:trim_bursts, [90], 4), (:slow_down, [90], 4)]
 }
 
 test "a burst can be trimmed without touching the rest" {
@@ -29,7 +30,7 @@ test "a burst can be trimmed without touching the rest" {
 test "when no single remedy lasts, both are tried together" {
   // The 700 days can have 6.77 mAh each, and one fix with a quarter of a transmission makes 7.
   expect gentler_offers(wolf_until("2028-03-30"), from_may(steady(60))).map(outline)
-    == [(:last_resort, [1440], 24)]
+    == [(:both, [1440], 24)]
 }
 
 test "nothing is offered if standing by is already too much" {

@@ -198,6 +198,8 @@ pub fn Book.remove_change(edit self, id: Int, index: Size, change: Change) {
   deployment.program.changes.remove(index)
 }
 
+pub fn Book.schedule(self, id: Int?) -> Schedule? { @schedules.get(try id) }
+
 // The times that a battery went out before `day`.
 fn Book.outings_before(self, battery_id: Int, day: Int) -> List<Outing> {
   claim every _, it in @deployments {

@@ -1,6 +1,7 @@
 // The schedules that a collar has been given, in the order that they were entered.
 import icons { Icon }
 import ./mission { Mission }
+import ./parts { Periods }
 import ./program { Change }
 import ./schedule { Schedule }
 import ./store
@@ -57,7 +58,7 @@ pub view ChangesSection(id: Int, mission: Mission) {
 view Entry(schedule: Schedule, when: Str) {
   <div>
     {schedule.name}
-    <small>{when}</small>
-    <small>"{words.rhythm(schedule)}, in batches of {schedule.batch}"</small>
+    <small>"{when}, in batches of {schedule.batch}"</small>
+    <Periods schedule={schedule}/>
   </div>
 }

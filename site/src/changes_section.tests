@@ -16,9 +16,9 @@ test "removing a change brings back what it hid, and a double click removes only
   expect tab.count(css(".changes .badge")) == 2
   tab.double_click("Remove change 1")
   tab.click("Remove change 2")
-  expect tab.texts(css(".changes li")) == [
-    "Every 60 From the start Every 1 h, in batches of 4",
-    "Every 90 From Mar 2, 2027 Every 90 min, in batches of 4",
+  expect tab.texts(css(".changes .list > li")) == [
+    "Every 60 From the start, in batches of 4 All year, all day, every 1 h",
+    "Every 90 From Mar 2, 2027, in batches of 4 All year, all day, every 90 min",
   ]
   expect figures(tab)[0] == "Oct 1, 2027"
 }

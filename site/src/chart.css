@@ -14,6 +14,7 @@
   .best, .worst { height: 0; border-top: 1px solid var(--tone); }
   .worst { border-top-width: 3px; }
   .tried { height: 0; border-top: 3px dashed var(--trial); }
+  .dot { width: 0.65rem; height: 0.65rem; border-radius: 50%; background: var(--tone); }
   .reserve { background: color-mix(in srgb, var(--reserve) 45%, transparent); }
 }
 
@@ -61,15 +62,6 @@ svg {
   background: var(--tone);
   box-shadow: 0 0 0 1.5px var(--tone);
   translate: -50% -50%;
-
-  span {
-    bottom: 100%;
-    left: 50%;
-    font-weight: 600;
-    text-shadow: 0 0 3px var(--background), 0 0 3px var(--background);
-  }
-
-  &.flipped span { right: calc(100% + 1.5rem); bottom: 0.35rem; left: auto; }
 }
 
 .readout {

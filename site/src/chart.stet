@@ -20,6 +20,7 @@ pub view Chart(mission: Mission, expected: Forecast, tried: Forecast?, standing:
       <li><i class="best"></i>"Best case"</li>
       <li><i class="worst"></i>"Worst case"</li>
       <li><i class="reserve"></i>"Beacon reserve"</li>
+      if standing != :recovered { <li><i class="dot"></i>"Last safe day"</li> }
     </ul>
     <div
       class="canvas"
@@ -89,12 +90,9 @@ view Marks(frame: Plot, mission: Mission, expected: Forecast) {
   if mission.deployment.recovered is none and safe >= mission.start() and axis.shows(safe) {
     <div
       class="safe-day"
-      class.flipped={axis.at(safe) > 25.0}
       style.left="{axis.at(safe + 1)}%"
       style.top="{frame.y(mission.reserve())}%"
-    >
-      <span>"Last safe day"</span>
-    </div>
+    ></div>
   }
 }
 

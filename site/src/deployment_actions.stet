@@ -36,7 +36,7 @@ pub view Actions(id: Int, deployment: Deployment) {
     </menus.Menu>
   </div>
   match @open {
-    some(:details) => <DeploymentForm id={id} saved={deployment} on.close={@open = none}/>
+    some(:details) => <DeploymentForm id={id} saved={copy deployment} on.close={@open = none}/>
     some(:recovery) => <RecoveryForm id={id} deployment={deployment} on.close={@open = none}/>
     none => {}
   }

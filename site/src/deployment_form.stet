@@ -39,7 +39,7 @@ pub fn check_recovery(recovered: BookDate, start: BookDate) {
 fn Entry.checked(self, saved: Deployment?) -> Deployment {
   collar_id = @collar_id else fail Problem { message: "Choose a collar." }
   battery_id = @battery_id else fail Problem { message: "Choose a battery." }
-  opening = store.book.schedules.get(@schedule_id else -1)
+  opening = store.book.schedule(@schedule_id)
     else saved?.program.opening
     else fail Problem { message: "Choose a schedule." }
   (start, release) =

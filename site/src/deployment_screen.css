@@ -25,9 +25,14 @@ h1 :global(.badge) { font-family: var(--font-sans); letter-spacing: 0; vertical-
   grid-template: "chart planner" auto "details planner" 1fr / minmax(0, 1fr) 23rem;
   gap: 2rem 2.5rem;
   align-items: start;
-
-  @media (width < 62rem) { grid-template: "chart" "planner" "details" / minmax(0, 1fr); }
 }
 
 .side { --gap: 2rem; grid-area: planner; }
 .details { --gap: 2rem; grid-area: details; }
+
+/* In one column, the offers go between the chart and the planner. */
+@media (width < 62rem) {
+  .bench { grid-template: none / minmax(0, 1fr); }
+  .side, .details { display: contents; }
+  .bench :global(.chart), .bench :global(.offers) { order: -1; }
+}

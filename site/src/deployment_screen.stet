@@ -59,7 +59,7 @@ view Bench(id: Int, mission: Mission, expected: Forecast, stands: Standing) {
     </div>
     <div class="stack details">
       if not is_over(mission)
-          and @trial.request(mission) is some(request)
+          and @trial.question().request(mission) is some(request)
           and request.first_day.day_number() > store.today {
         <OffersSection
           id={id}

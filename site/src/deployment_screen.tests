@@ -54,11 +54,13 @@ test "the chart draws both cases, the reserve and the release to scale" {
 
   // It's 601 days wide, from 1 November 2026.
   canvas = tab.bounding_box(css(".canvas"))
-  days = [".today", ".release"].map(mark => {
-    ((tab.bounding_box(css(".mark{mark}")).x - canvas.x) / canvas.width * 601.0).round()
+  days = [".mark.today", ".mark.release"].map(mark => {
+    ((tab.bounding_box(css(mark)).x - canvas.x) / canvas.width * 601.0).round()
   })
 
   expect days == [120.0, 251.0]
+  dot = tab.bounding_box(css(".safe-day"))
+  expect ((dot.x + dot.width / 2.0 - canvas.x) / canvas.width * 601.0).round() == 277.0
   tab.point_at(css(".canvas"), canvas.width * 120.5 / 601.0, 50.0)
   expect tab.texts(css(".readout")) == ["Mar 1, 2027 5,040 to 6,880 mAh"]
 }

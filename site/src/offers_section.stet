@@ -4,14 +4,17 @@ import ./days { date_of }
 import ./forecast { forecast }
 import ./mission { Mission }
 import ./program { Change }
+import ./schedule { Schedule }
 import ./store
-import ./trial { Trial }
+import ./trial { Dials, Trial }
 import ./words
+
+fn are_alike(a: Schedule, b: Schedule) -> Bool { a.periods == b.periods and a.batch == b.batch }
 
 // Two remedies can arrive at the same schedule, and then the later is the plainer description.
 fn distinct(offers: [Offer]) -> List<Offer> {
   offers.filter(
-    offer => offers.last_where(it => it.schedule == offer.schedule)?.remedy == offer.remedy
+    offer => offers.last_where(it => are_alike(it.schedule, offer.schedule))?.remedy == offer.remedy
   )
 }
 
@@ -19,9 +22,9 @@ fn title(offer: Offer, request: Change) -> Text {
   if offer.schedule == request.schedule { return "Stay on {offer.schedule.name}" }
   match offer.remedy {
     :bigger_batches => "Keep every fix, and transmit less often"
-    :trim_bursts => "Slow only the busiest periods"
+    :trim_bursts => "Slow the busiest periods first"
     :slow_down => "Record less often"
-    :last_resort => "Record and transmit less often"
+    :both => "Record and transmit less often"
     :speed_up => "Record more often"
   }
 }
@@ -34,7 +37,8 @@ pub view OffersSection(
   request: Change,
   edit trial: Trial,
 ) {
-  live needs_help = not (if @trial.is_begun() { mission.changed(request) } else { mission }).lasts()
+  live is_asked = @trial.question().is_begun()
+  live needs_help = not (if @is_asked { mission.changed(request) } else { mission }).lasts()
   live offers = if @needs_help {
     distinct(gentler_offers(mission, request))
   } else {
@@ -52,7 +56,11 @@ pub view OffersSection(
             mission={mission}
             request={request}
             offer={offer}
-            on.try={@trial.start_from(offer.schedule)}
+            is_tried={@trial.dials == Dials { base: offer.schedule }}
+            on.try={
+              @trial.try_offer(offer.schedule)
+              Window.focus("record")
+            }
           />
         }
       </ul>
@@ -63,7 +71,7 @@ pub view OffersSection(
     } else {
       <p class="muted">"No quicker pace of this schedule would both add positions and last."</p>
     }
-    if @needs_help and not @trial.is_begun() and last_safe_day > max(store.today, mission.start()) {
+    if @needs_help and not @is_asked and last_safe_day > max(store.today, mission.start()) {
       <EarlierRelease id={id} mission={mission} day={last_safe_day}/>
     }
   </section>
@@ -84,19 +92,21 @@ view EarlierRelease(id: Int, mission: Mission, day: Int) {
   </div>
 }
 
-view OfferCard(mission: Mission, request: Change, offer: Offer, on.try) {
+view OfferCard(mission: Mission, request: Change, offer: Offer, is_tried: Bool, on.try) {
   live changed = mission.changed(Change { ..request, schedule: offer.schedule })
   live expected = forecast(@changed, store.today)
 
   name = title(offer, request)
 
-  <li class="card">
+  <li class="card" class.tried={is_tried}>
     <h3>{name}</h3>
     <p>"{words.rhythm(offer.schedule)}, in batches of {offer.schedule.batch}"</p>
     <p class="muted">{words.difference(@changed.planned_fixes() - mission.planned_fixes())}</p>
     <p class="success">
       "Safe until {words.last_safe_day(@expected.last_safe_day(), mission.start(), @expected.runs_out)}"
     </p>
-    <button class="small" aria-label="Try: {name}" on.click={on.try()}>"Try this"</button>
+    <button class="small" aria-label="Try: {name}" aria-pressed={is_tried} on.click={on.try()}>
+      if is_tried { "On the chart" } else { "Try this" }
+    </button>
   </li>
 }

@@ -23,7 +23,12 @@ test "a flagged collar is offered gentler schedules, and taking one clears the f
     "1,600 fewer positions",
     "Safe until Oct 1, 2027",
   ]
+  listed = offers(tab)
+  tab.click("Try: Keep every fix, and transmit less often")
+  expect tab.value("Fixes per transmission") == "9" and offers(tab) == listed
   tab.click("Try: Record less often")
+  expect tab.texts(css(".planner .periods li")) == ["All year, all day, every 90 min"]
+  expect tab.is_focused("Record this change")
   expect tab.is_visible("Yes, that would last.") and tab.is_visible("At risk")
   tab.click("Record this change")
   expect tab.is_visible("Will last") and figures(tab)[0] == "Oct 1, 2027"

@@ -4,7 +4,9 @@ import icons { Icon }
 import extra/data_table
 import widgets/menus
 import ./report { Report, Standing }
+import ./schedule { Schedule }
 import ./store
+import ./words
 
 pub view StandingBadge(standing: Standing) {
   <span class="badge {standing.tone}">{standing.label}</span>
@@ -13,6 +15,12 @@ pub view StandingBadge(standing: Standing) {
 // A table's footer, which is only drawn when there are enough rows to need it.
 pub view Pages<T: fields.Fields + Owned + Copy>(table: data_table.table<T>) {
   if table.records.size > data_table.Query {}.page_size { <data_table.Footer table={table}/> }
+}
+
+pub view Periods(schedule: Schedule) {
+  <ul class="periods">
+    for i, period in schedule.periods key i { <li>{words.period(period)}</li> }
+  </ul>
 }
 
 pub view RowMenu(name: Str, on.change, on.duplicate, on.delete) {

@@ -2,6 +2,7 @@
 import ./advice
 import ./forecast { Forecast }
 import ./mission { Mission }
+import ./parts { Periods }
 import ./program { Change }
 import ./report { standing }
 import ./schedule { Batch, max_batch }
@@ -38,7 +39,7 @@ pub view Planner(id: Int, mission: Mission, edit trial: Trial, tried: Forecast?)
       }
     </div>
     <div class="row">
-      <button class="primary" disabled={tried is none or not @is_allowed}>
+      <button id="record" class="primary" disabled={tried is none or not @is_allowed}>
         "Record this change"
       </button>
       <button type="button" class="ghost" on.click={@trial = Trial(mission, store.today)}>
@@ -64,20 +65,22 @@ fn explain(mistake: Mistake, mission: Mission) -> Text {
 view Controls(mission: Mission, edit trial: Trial) {
   live shown = @trial.schedule(mission)
   live chosen =
-    store.book.schedules.keys().first_where(id => store.book.schedules.get(id) == @trial.base)
+    store.book.schedules.keys().first_where(id => store.book.schedules.get(id) == @trial.dials.base)
 
   // A base that isn't in the book came from a suggestion, and has an option of its own.
-  choice = if @trial.base is none { "present" } else { @chosen.map(id => "{id}") else "suggested" }
+  choice = if @trial.dials.base is none {
+    "present"
+  } else {
+    @chosen.map(id => "{id}") else "suggested"
+  }
+
   present = mission.deployment.program.schedule_on(@trial.first_day else mission.deployment.start)
 
   <label>
     "Start from"
-    <select
-      value={choice}
-      on.change={@trial.start_from(store.book.schedules.get(value.to_int() else -1))}
-    >
+    <select value={choice} on.change={@trial.start_from(store.book.schedule(value.to_int()))}>
       <option value="present">"As it is: {present.name}"</option>
-      if @chosen is none and @trial.base is some(base) {
+      if @chosen is none and @trial.dials.base is some(base) {
         <option value="suggested">{base.name}</option>
       }
       for id, schedule in store.book.schedules { <option value="{id}">{schedule.name}</option> }
@@ -92,14 +95,15 @@ view Controls(mission: Mission, edit trial: Trial) {
       min="-6"
       max="6"
       aria-valuetext={words.rhythm(@shown)}
-      value={edit @trial.pace}
+      value={edit @trial.dials.pace}
     />
     <small>"Gentler"</small>
     <small>"More often"</small>
   </div>
+  <Periods schedule={@shown}/>
   <label>
     "Fixes per transmission"
-    <select value={Int(@shown.batch)} on.change={@trial.batch = Batch.of(value)}>
+    <select value={Int(@shown.batch)} on.change={@trial.dials.batch = Batch.of(value)}>
       for size in 1..=max_batch { <option value="{size}">"{size}"</option> }
     </select>
   </label>

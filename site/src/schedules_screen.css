@@ -11,6 +11,3 @@
   h2, p { margin: 0; }
   .row { flex-wrap: nowrap; align-items: start; justify-content: space-between; }
 }
-
-.periods { margin: 0; padding-left: 1.1rem; font-size: 0.85rem; list-style: disc; }
-.periods li { margin: 0; }

@@ -1,13 +1,12 @@
 // The schedules that can be given to a collar.
 import icons { Icon }
 import ./forms { Editing }
-import ./parts { RowMenu }
+import ./parts { Periods, RowMenu }
 import ./schedule { Schedule }
 import ./schedule_form { ScheduleForm }
 import ./schedule_picture { PictureKey, SchedulePicture }
 import ./store
 import ./timetable { fixes_a_year }
-import ./words
 
 pub view SchedulesScreen() {
   var editing: Editing<Schedule>? = none
@@ -59,8 +58,6 @@ view Card(schedule: Schedule, children: view()) {
       children()
     </div>
     <SchedulePicture schedule={schedule}/>
-    <ul class="periods">
-      for i, period in schedule.periods key i { <li>{words.period(period)}</li> }
-    </ul>
+    <Periods schedule={schedule}/>
   </li>
 }

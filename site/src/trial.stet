@@ -6,12 +6,13 @@ import ./program { Change }
 import ./schedule { Batch, Schedule }
 
 // Whatever is none is left as the collar has it on the first day.
+pub data Dials { base: Schedule? = none, pace: Int = 0, batch: Batch? = none }
+
 pub data Trial {
   first_day: BookDate?,
   last_day: BookDate? = none,
-  base: Schedule? = none,
-  pace: Int = 0,
-  batch: Batch? = none,
+  dials: Dials = Dials {},
+  dials_before_offer: Dials? = none,
 }
 
 pub type Mistake = no_first_day | outside_deployment | ends_before_it_begins
@@ -21,7 +22,7 @@ pub fn Trial.new(mission: Mission, today: Day) -> Trial {
   Trial { first_day: date_of((today + 1).clamp(mission.start(), mission.release())) }
 }
 
-pub fn Trial.is_begun(self) -> Bool { @base is not none or @pace != 0 or @batch is not none }
+pub fn Trial.is_begun(self) -> Bool { @dials != Dials {} }
 
 pub fn Trial.mistake(self, mission: Mission) -> Mistake? {
   first = @first_day?.day_number() else return :no_first_day
@@ -31,8 +32,9 @@ pub fn Trial.mistake(self, mission: Mission) -> Mistake? {
 }
 
 pub fn Trial.schedule(self, mission: Mission) -> Schedule {
-  base = @base else mission.deployment.program.schedule_on(@first_day else mission.deployment.start)
-  at_pace(in_batches_of(base, @batch else base.batch), @pace)
+  base = @dials.base
+    else mission.deployment.program.schedule_on(@first_day else mission.deployment.start)
+  at_pace(in_batches_of(base, @dials.batch else base.batch), @dials.pace)
 }
 
 pub fn Trial.request(self, mission: Mission) -> Change? {
@@ -47,7 +49,20 @@ pub fn Trial.change(self, mission: Mission) -> Change? {
 }
 
 // Starts again from another schedule, on the same days.
-pub fn Trial.start_from(edit self, base: Schedule?) { (@base, @pace, @batch) = (base, 0, none) }
+pub fn Trial.start_from(edit self, base: Schedule?) {
+  (@dials, @dials_before_offer) = (Dials { base }, none)
+}
+
+pub fn Trial.try_offer(edit self, offered: Schedule) {
+  @dials_before_offer = @question().dials
+  @dials = Dials { base: offered }
+}
+
+// The trial that the offers answer. Trying one doesn't change this, so the rest stay to compare.
+pub fn Trial.question(self) -> Trial {
+  is_unadjusted = @dials.pace == 0 and @dials.batch is none
+  if is_unadjusted and @dials_before_offer is some(dials) { Trial { ..self, dials } } else { self }
+}
 
 // Whether the collar would be told to do anything new before its release.
 fn makes_a_difference(mission: Mission, change: Change) -> Bool {
