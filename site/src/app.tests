@@ -1,4 +1,5 @@
 import test_tabs { css, open_tab }
+import ./visits { deploy, figures, open_with, wolf_book }
 
 with test_tabs
 
@@ -16,4 +17,19 @@ test "every screen fits a phone" {
 test "nothing that's clicked or typed makes the page panic" {
   set_time_limit(120s)
   open_tab(screens[each(0..screens.size)]).run_random_steps(60)
+}
+
+test "a book of 300 deployments opens, and takes a change" {
+  set_time_limit(120s)
+  var large = wolf_book("2029-02-09")
+  for number in 1..300 { deploy(edit large, "Deer {number}", "2029-02-09") }
+  tab = open_with(large)
+  expect figures(tab)[0] == "300" and tab.count(css(".row-link")) == 25
+  tab.click("Wolf")
+  tab.type("Pace", "-6")
+  expect tab.is_enabled("Record this change")
+  tab.click("Record this change")
+  expect tab.is_disabled("Record this change")
+  tab.click("Batteries")
+  expect tab.count(css(".gauge")) == 25
 }
