@@ -66,6 +66,7 @@ fn candidates(base: Schedule, remedy: Remedy) -> List<Schedule> {
 
 fn gentler_offer(mission: Mission, request: Change, remedy: Remedy) -> Offer? {
   claim if result is some(offer) { is_sound(mission, request, offer) }
+  claim if result is none { is_hopeless(mission, request, remedy) }
 
   gentler = candidates(request.schedule, remedy).filter(it => is_gentler(it, request.schedule))
   Offer { remedy, schedule: try best_of(mission, request, gentler) }
@@ -75,9 +76,16 @@ spec fn is_sound(mission: Mission, request: Change, offer: Offer) -> Bool {
   trying(mission, request, offer.schedule).lasts() and is_gentler(offer.schedule, request.schedule)
 }
 
+spec fn is_hopeless(mission: Mission, request: Change, remedy: Remedy) -> Bool {
+  every schedule in candidates(request.schedule, remedy) {
+    not is_sound(mission, request, Offer { remedy, schedule })
+  }
+}
+
 // Versions of the requested schedule that last, and that take no more fixes on any day.
 pub fn gentler_offers(mission: Mission, request: Change) -> List<Offer> {
   claim every offer in result { is_sound(mission, request, offer) }
+  claim if result.is_empty() { is_hopeless(mission, request, :slow_down) }
 
   var offers = List<Offer>()
   for remedy in [Remedy.bigger_batches, :trim_bursts, :slow_down, :both] {

@@ -94,6 +94,7 @@ pub fn Book.save_battery(edit self, id: Int?, battery: Battery) -> Int {
 pub fn Book.save_schedule(edit self, id: Int?, schedule: Schedule) -> Int {
   // Collars keep the schedule that they were given.
   claim identical(@deployments, old @deployments)
+  claim if succeeds { @schedules.get(result) == schedule }
 
   if id is some(known) and not @schedules.has(known) { fail Refusal.gone }
   if @schedules.any(
@@ -169,7 +170,7 @@ pub fn Book.remove_battery(edit self, id: Int) {
 }
 
 pub fn Book.remove_schedule(edit self, id: Int) {
-  claim identical(@deployments, old @deployments)
+  claim identical(@deployments, old @deployments) and not @schedules.has(id)
 
   @schedules.swap_remove(id)
 }

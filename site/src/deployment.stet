@@ -41,6 +41,11 @@ pub fn Deployment.clashes_with(self, other: Deployment) -> Bool {
     if shares and @is_out_on(day) and other.is_out_on(day) { result }
   }
 
+  spec later_start = max(@start.day_number(), other.start.day_number())
+  claim if result {
+    shares and @is_out_on(later_start) and other.is_out_on(later_start)
+  }
+
   (@collar_id == other.collar_id or @battery_id == other.battery_id)
     and not @is_over_before(other)
     and not other.is_over_before(self)

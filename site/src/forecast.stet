@@ -2,6 +2,7 @@
 import time { DayNumber }
 import ./days { Day }
 import ./drain { Charge }
+import ./hardware { Case }
 import ./life { Levels, charge_never_rises, worst_case_has_no_more }
 import ./mission { Mission }
 
@@ -33,7 +34,31 @@ fn day_down_to(levels: Levels, start: Day, floor: Charge) -> Int? {
   none
 }
 
+// Whether `found` is the first day of the forecast that ends with no more than `floor` left, or is
+// none if there's no such day.
+spec fn is_first_down_to(
+  found: Int?,
+  floor: Int,
+  mission: Mission,
+  today: Day,
+  case: Case,
+) -> Bool {
+  end = max(mission.release(), today) + days_ahead
+  life = mission.life()
+  (if found is some(day) {
+    mission.start() <= day < end and life.charge_at(day + 1, case) <= floor
+  })
+    and every day in mission.start()..min(found else end, end) {
+      life.charge_at(day + 1, case) > floor
+    }
+}
+
 pub fn forecast(mission: Mission, today: Day) -> Forecast {
+  claim is_first_down_to(result.runs_out.early, mission.reserve(), mission, today, :worst)
+  claim is_first_down_to(result.runs_out.late, mission.reserve(), mission, today, :best)
+  claim is_first_down_to(result.goes_flat.early, 0, mission, today, :worst)
+  claim is_first_down_to(result.goes_flat.late, 0, mission, today, :best)
+
   end = max(mission.release(), today) + days_ahead
   (start, reserve, life) = (mission.start(), mission.reserve(), mission.life())
   (worst, best) = (life.levels(end, :worst), life.levels(end, :best))

@@ -2,7 +2,7 @@
 import time { DayNumber }
 import ./days { Day }
 import ./deployment { Deployment }
-import ./drain { Charge }
+import ./drain { Charge, spend }
 import ./hardware { Battery, Case, Collar }
 import ./life { Life, Outing, charge_never_rises, worst_case_has_no_more }
 import ./program { Change }
@@ -81,6 +81,22 @@ pub proof fn change_costs_only_its_days(
 ) {
   require not change.covers(time.Date.from_day_number(day))
   claim mission.changed(change).life().load_on(day, case) == mission.life().load_on(day, case)
+}
+
+// Whatever the schedule asks for, a day that takes any position ends with enough in the battery to
+// run the beacon, at its highest draw, for every day of the search.
+pub proof fn positions_never_spend_the_reserve(mission: Mission, day: Day, case: Case) {
+  spec life = mission.life()
+  spec beacon = mission.collar.beacon.high.units + mission.battery.daily_leak(:worst)
+
+  require mission.deployment.is_out_on(day)
+
+  claim if spend(life.charge_at(day, case), life.load_on(day, case)).positions > 0 {
+    life.charge_at(day + 1, case) >= mission.deployment.search_days * beacon
+  }
+
+  prove life.outing_on(day) == mission.earlier.size
+  prove life.load_on(day, case).reserve == mission.reserve()
 }
 
 // A mission that lasts pays for every day in full, and has its whole reserve at the end of each.
