@@ -13,8 +13,8 @@
 
 main.flow { max-width: 82rem; }
 
-@media (width > 82rem) {
-  .shell > header { padding-inline: calc((100% - 77rem) / 2); }
+@media (width > 70rem) {
+  .shell > header { padding-inline: max(2.5rem, (100% - 77rem) / 2); }
 }
 
 main.flow > .stats { margin-bottom: 1.25rem; }
@@ -49,7 +49,7 @@ td small { display: block; color: var(--muted-foreground); }
   display: grid;
   grid-template-columns: repeat(2, minmax(0, 1fr));
   gap: 0.75rem;
-  align-items: start;
+  align-items: end;
 }
 
 dialog.form-dialog { width: 34rem; }

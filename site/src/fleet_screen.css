@@ -47,3 +47,17 @@
   .today { width: 0; height: 1rem; border-radius: 0; }
   .release { width: 0.65rem; height: 0.65rem; border-radius: 0; }
 }
+
+.first-steps {
+  display: grid;
+  grid-template-columns: repeat(auto-fit, minmax(14rem, 1fr));
+  gap: 1rem;
+  max-width: none;
+  margin-bottom: 1.5rem;
+  padding: 0;
+  list-style: none;
+
+  li { margin: 0; }
+  a { font-weight: 600; }
+  p { margin: 0.35rem 0 0; }
+}

@@ -70,7 +70,7 @@ pub view FleetScreen() {
       <Icon name={icons.plus}/>"Add deployment"
     </button>
   </header>
-  <Summary out={store.out}/>
+  if store.reports.is_empty() { <FirstSteps/> } else { <Summary out={store.out}/> }
   <div class="stack">
     <div class="row">
       <data_table.Search table={@table} label="Search deployments"/>
@@ -92,6 +92,31 @@ pub view FleetScreen() {
   if @is_adding {
     <DeploymentForm id={none} saved={none} on.close={@is_adding = false}/>
   }
+}
+
+view FirstSteps() {
+  book = store.book
+
+  <ol class="first-steps" aria-label="Before the first deployment">
+    <Step is_done={not book.collars.is_empty()} show="collars" title="Add a collar">
+      "Enter what a fix, a transmission and the beacon cost."
+    </Step>
+    <Step is_done={not book.batteries.is_empty()} show="batteries" title="Add a battery">
+      "Enter its capacity, and the day that it was made."
+    </Step>
+    <Step is_done={not book.schedules.is_empty()} show="schedules" title="Add a schedule">
+      "Say how often to take a fix in each season."
+    </Step>
+  </ol>
+}
+
+view Step(is_done: Bool, show: Str, title: Str, children: view()) {
+  <li class="card">
+    <div class="row">
+      <a href="?show={show}">{title}</a> if is_done { <span class="badge success">"Done"</span> }
+    </div>
+    <p class="muted">children()</p>
+  </li>
 }
 
 view Summary(out: [Report]) {
@@ -163,7 +188,7 @@ view Timeline(entry: Report, axis: Axis) {
 
 view Key() {
   <ul class="key end" aria-label="Key to the timelines">
-    <li><i class="sure"></i>"Sure to record"</li>
+    <li><i class="sure"></i>"Safe days"</li>
     <li><i class="unsure"></i>"May have run out"</li>
     <li><i class="today"></i>"Today"</li>
     <li><i class="release"></i>"Release"</li>

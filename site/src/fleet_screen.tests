@@ -62,3 +62,14 @@ test "an empty book says so, and a first visit has the sample" {
   expect open_tab("/", browser: "new").count(css(".row-link")) == 7
   expect open_with(Book()).is_visible("No collars have gone out yet.")
 }
+
+test "an empty book leads the way to its first deployment" {
+  tab = open_with(Book())
+  tab.click("Add a schedule")
+  tab.click("Add schedule")
+  tab.type("Name", "Hourly")
+  tab.click("Save")
+  tab.click("Deployments")
+  expect tab.texts(css(".first-steps .row"))
+    == ["Add a collar", "Add a battery", "Add a schedule Done"]
+}

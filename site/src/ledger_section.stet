@@ -90,7 +90,28 @@ pub view LedgerSection(mission: Mission) {
       }
     </data_table.Table>
     <Pages table={@table}/>
+    <Method/>
   </section>
+}
+
+view Method() {
+  <details>
+    <summary>"How this is worked out"</summary>
+    <ul>
+      <li>
+        "The battery is followed a day at a time from the day that it was made. The worst case takes its lowest capacity and every highest cost at once, and the best case the opposite."
+      </li>
+      <li>
+        "The reserve runs the beacon, at its highest cost, for the days allowed to find the collar. The collar is taken to stop its positions when only that is left."
+      </li>
+      <li>
+        "The last safe day is the last that ends with more than the reserve in the worst case, so a search that starts then has all its days."
+      </li>
+      <li>
+        "After the release, each day is charged for the schedule or the beacon, whichever costs more, in case the collar hasn't dropped off."
+      </li>
+    </ul>
+  </details>
 }
 
 // The worst case's needs, laid end to end against what the battery holds. The reserve comes first,

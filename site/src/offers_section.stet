@@ -47,7 +47,11 @@ pub view OffersSection(
 
   <section class="stack offers" tabindex="-1">
     <h2>
-      if @needs_help { "Gentler schedules that would last" } else { "The most it could record" }
+      if @needs_help {
+        "Gentler schedules that would last"
+      } else {
+        "The quickest pace that would last"
+      }
     </h2>
     if not @offers.is_empty() {
       <ul>

@@ -7,7 +7,7 @@ import ./program { Change }
 import ./report { standing }
 import ./schedule { Batch, max_batch }
 import ./store
-import ./trial { Mistake, Trial, overridden }
+import ./trial { Mistake, Trial, last_working_day, overridden }
 import ./words
 
 // `tried` is the forecast with the trial's change, once there is one.
@@ -56,8 +56,7 @@ pub fn is_over(mission: Mission) -> Bool {
 fn explain(mistake: Mistake, mission: Mission) -> Text {
   match mistake {
     :no_first_day => "Choose the first day of the change."
-    :outside_deployment =>
-      "The first day has to be from {words.day(mission.start())} to {words.day(mission.release())}."
+    :outside_deployment => "The first day has to be from {words.day(mission.start())} to {words.day(last_working_day(mission))}."
     :ends_before_it_begins => "The last day is before the first."
   }
 }

@@ -85,3 +85,14 @@ test "a change that changes nothing, or that hides another, says so" {
   tab.type("Pace", "-1")
   expect outcome(tab).has("It overrides Every 120 from May 1, 2027.")
 }
+
+test "a collar that came back early takes past changes, up to its recovery" {
+  tab = open_wolf("2027-06-09")
+  tab.click("Mark as recovered")
+  tab.type("Recovered on", "2027-02-18")
+  tab.click("Save")
+  expect tab.is_visible("Record a past change") and tab.value("First day") == "2027-02-18"
+  tab.type("Start from", "Every 30")
+  tab.click("Record this change")
+  expect tab.has_text(css(".verdict"), "with 5,316 to 7,028 mAh left")
+}

@@ -17,16 +17,21 @@ pub data Trial {
 
 pub type Mistake = no_first_day | outside_deployment | ends_before_it_begins
 
+// A collar that's recovered early stops work then.
+pub fn last_working_day(mission: Mission) -> Int {
+  min(mission.release(), mission.deployment.recovered?.day_number() else mission.release())
+}
+
 // Today has already begun, so the soonest that a change can take effect is tomorrow.
 pub fn Trial.new(mission: Mission, today: Day) -> Trial {
-  Trial { first_day: date_of((today + 1).clamp(mission.start(), mission.release())) }
+  Trial { first_day: date_of((today + 1).clamp(mission.start(), last_working_day(mission))) }
 }
 
 pub fn Trial.is_begun(self) -> Bool { @dials != Dials {} }
 
 pub fn Trial.mistake(self, mission: Mission) -> Mistake? {
   first = @first_day?.day_number() else return :no_first_day
-  if not (mission.start() <= first <= mission.release()) { return :outside_deployment }
+  if not (mission.start() <= first <= last_working_day(mission)) { return :outside_deployment }
   if @last_day is some(last) and last.day_number() < first { return :ends_before_it_begins }
   none
 }
