@@ -1,5 +1,5 @@
 import test_tabs { BrowserTab, css, role }
-import ./visits { choose, deploy, open_with, rows, wolf_book }
+import ./visits { choose, deploy, open_with, rows, widths, wolf_book }
 
 with test_tabs
 
@@ -47,4 +47,11 @@ test "a battery can't have been made after it went out, or be deleted while it's
   tab.click("Cancel")
   choose(tab, "B-2", "Delete")
   expect rows(tab).size == 2 and tab.has_text(css(".toasts"), "Elk's deployment")
+}
+
+test "a gauge is solid up to the worst case, and pale up to the best" {
+  tab = open_with(wolf_book("2027-07-09"), "/?show=batteries")
+
+  // These are in hundreds of mAh.
+  expect widths(tab, ".gauge i", ".gauge i:first-child", 50.4) == [50.0, 18.0]
 }

@@ -1,6 +1,6 @@
 import test_tabs { css, open_tab, wait }
 import ./book { Book }
-import ./visits { deploy, figures, open_with }
+import ./visits { deploy, figures, open_with, widths }
 
 with test_tabs
 
@@ -47,6 +47,9 @@ test "a timeline is solid up to the early date, and hatched up to the late one" 
   })
 
   expect days == [20.0, 197.0, 40.0]
+  expect widths(tab, ".timeline :is(.sure, .unsure)", ".timeline", 490.0) == [177.0, 254.0]
+  release = tab.bounding_box(css(".timeline .release"))
+  expect ((release.x + release.width / 2.0 - track.x) / track.width * 490.0).round() == 341.0
 }
 
 test "a page that's left open moves on to the next day" {

@@ -2,7 +2,7 @@ import test_tabs { css }
 import ./book { Book }
 import ./examples { date, day, steady }
 import ./program { Change }
-import ./visits { deploy, open_with, rows, wolf_book }
+import ./visits { deploy, open_with, rows, widths, wolf_book }
 
 with test_tabs
 
@@ -53,4 +53,11 @@ test "a finished deployment ends with what was left, and holds no reserve" {
   tab = open_with(book, "/?deployment=3")
   expect tab.texts(css(".ledger tbody td"))[15..].join("|")
     == "After release Feb 19, 2027 to Feb 20, 2027|2||−32|−60|Left at recovery|||7,008|5,280"
+}
+
+test "the bar lays the plan's needs against the battery, to scale" {
+  tab = open_with(wolf_book("2027-07-08"), "/?deployment=3")
+
+  // These are in hundreds of mAh, for 150 days.
+  expect widths(tab, ".budget i", ".budget", 58.4) == [3.0, 2.0, 9.0, 18.0, 18.0]
 }

@@ -96,3 +96,13 @@ test "a collar that came back early takes past changes, up to its recovery" {
   tab.click("Record this change")
   expect tab.has_text(css(".verdict"), "with 5,316 to 7,028 mAh left")
 }
+
+test "the trial's line leaves the worst case on its first day, and follows its own cost" {
+  tab = open_wolf("2027-07-09")
+  tab.type("Start from", "Every 120")
+
+  // The chart is 601 days wide and 8,000 mAh high. The line begins on day 121, with 5,010 mAh, and
+  // two days later it has 36 less.
+  points = tab.attribute(css("polyline.tried"), "points") else ""
+  expect points.starts_with("20.13,37.38 20.47,37.83 ")
+}

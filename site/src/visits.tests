@@ -55,3 +55,9 @@ pub fn choose(tab: BrowserTab, name: Str, item: Str) {
   tab.click("Actions for {name}")
   tab.click(role(:menuitem, item))
 }
+
+// How wide each match is, in units of which `whole` is `scale` wide.
+pub fn widths(tab: BrowserTab, parts: Str, whole: Str, scale: F64) -> List<F64> {
+  full = tab.bounding_box(css(whole)).width
+  tab.bounding_boxes(css(parts)).map(box => (box.width / full * scale).round())
+}
