@@ -194,9 +194,10 @@ pub fn Book.change_schedule(edit self, id: Int, change: Change, today: Day) {
 // A change is named by its place and by what it was, so that a second click, or a click in a tab
 // that's out of date, can't remove its neighbor.
 pub fn Book.remove_change(edit self, id: Int, index: Size, change: Change) {
-  edit deployment = @deployments.get(id) else fail Refusal.gone
+  var deployment = copy (@deployments.get(id) else fail Refusal.gone)
   if deployment.program.changes.get(index) != change { fail Refusal.gone }
   deployment.program.changes.remove(index)
+  _ = @save_deployment(id, deployment)
 }
 
 pub fn Book.schedule(self, id: Int?) -> Schedule? { @schedules.get(try id) }

@@ -49,6 +49,8 @@ test "the chart draws both cases, the reserve and the release to scale" {
 
   // It's 8,000 mAh high, and begins with the new battery, at 5,840 or 7,300.
   expect (first_point(tab, "worst"), first_point(tab, "best")) == ("0.00,27.00", "0.00,8.75")
+  band = tab.attribute(css("polygon.band"), "points") else ""
+  expect band.starts_with("0.00,8.75 ") and band.ends_with(" 0.00,27.00")
   expect tab.attribute(css("rect.reserve"), "y") == "96.25"
   expect tab.texts(css(".stints li")) == ["On the shelf", "Every 60", "After release"]
 

@@ -1,5 +1,7 @@
 import test_tabs { css, open_tab, wait }
 import ./book { Book }
+import ./deployment { Deployment }
+import ./examples { date }
 import ./visits { deploy, figures, open_with, widths }
 
 with test_tabs
@@ -75,4 +77,14 @@ test "an empty book leads the way to its first deployment" {
   tab.click("Deployments")
   expect tab.texts(css(".first-steps .row"))
     == ["Add a collar", "Add a battery", "Add a schedule Done"]
+}
+
+test "a collar that hasn't gone out yet is counted apart, and has longer to run" {
+  var book = Book()
+  for animal in ["Moose", "Wolf"] { deploy(edit book, animal, "2027-07-09") }
+  moose = book.deployments.get(3) else panic("the moose was added first")
+  _ = book.save_deployment(3, Deployment { ..moose, start: date("2027-03-02") })
+  shown = figures(open_with(book))
+  expect shown[..2] == ["1", "1 more planned"]
+    and shown[6..] == ["Aug 4, 2027", "Wolf, in 156 days"]
 }
