@@ -111,6 +111,7 @@ pub proof fn flags_every_collar_in_doubt(mission: Mission, today: Day) {
   if forecast(mission, today).runs_out.early is some(early) and early <= mission.release() {
     charge_never_rises(mission.life(), early + 1, mission.release() + 1, :worst)
   } else {
+    // Otherwise the release is one of the safe days.
     safe_days_keep_the_reserve(mission, today, mission.release())
   }
 }

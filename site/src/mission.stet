@@ -95,7 +95,6 @@ pub proof fn positions_never_spend_the_reserve(mission: Mission, day: Day, case:
     life.charge_at(day + 1, case) >= mission.deployment.search_days * beacon
   }
 
-  prove life.outing_on(day) == mission.earlier.size
   prove life.load_on(day, case).reserve == mission.reserve()
 }
 
