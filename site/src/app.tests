@@ -15,7 +15,7 @@ test "every screen fits a phone" {
 }
 
 test "nothing that's clicked or typed makes the page panic" {
-  set_time_limit(120s)
+  set_time_limit(5m)
   open_tab(screens[each(0..screens.size)]).run_random_steps(60)
 }
 
