@@ -1,5 +1,5 @@
-import test_tabs { BrowserTab, css }
-import ./visits { figures, open_with, wolf_book }
+import test_tabs { BrowserTab, css, open_tab }
+import ./visits { figures, hourly, open_bear, open_with, wolf_book }
 
 with test_tabs
 
@@ -40,6 +40,65 @@ test "extra positions that could need the reserve can't be planned" {
   expect tab.is_disabled("Record this change")
   tab.press_in("First day", "enter")
   expect figures(tab)[0] == "Aug 4, 2027"
+}
+
+fn try_in_sample(animal: Str, schedule: Str) -> BrowserTab {
+  tab = open_tab("/")
+  tab.click(animal)
+  tab.type("Start from", schedule)
+  tab
+}
+
+test "a change that costs less in all, but runs the collar down sooner, can't be planned" {
+  tab = try_in_sample("Wolf F12", "Movement")
+  expect tab.is_disabled("Record this change")
+  expect outcome(tab)[1..] == [
+    "1,288 more positions planned.",
+    "Last safe day: Aug 29, 2027. 340 days before release.",
+    "That's 30 days earlier than without this change.",
+    "It could need the beacon's reserve, so it can't be planned.",
+  ]
+  tab.press_in("First day", "enter")
+  expect figures(tab)[0] == "Sep 28, 2027" and tab.stored(:local, "collar-book") is none
+
+  tab.type("First day", "2027-03-01")
+  expect outcome(tab)[3..] == ["This goes in the book as already made."]
+  tab.click("Record this change")
+  expect figures(tab)[0] == "Aug 30, 2027"
+}
+
+test "fewer positions don't make up for an earlier last safe day" {
+  tab = try_in_sample("Caribou 204", "Kill sites")
+  expect tab.is_disabled("Record this change") and figures(tab)[0] == "Jun 8, 2028"
+  expect outcome(tab)[1..4] == [
+    "4,088 fewer positions planned.",
+    "Last safe day: May 19, 2028. 174 days before release.",
+    "That's 20 days earlier than without this change.",
+  ]
+}
+
+test "a change that helps can be planned, even if it isn't enough" {
+  tab = try_in_sample("Wolf F12", "Home range")
+  tab.click("Record this change")
+  expect tab.is_visible("At risk") and figures(tab)[0] == "Jul 31, 2028"
+}
+
+fn worst_spare(tab: BrowserTab) -> Text { tab.texts(css(".ledger tbody td")).last() else "" }
+
+test "a change that leaves the last safe day alone is judged by what's to spare" {
+  tab = open_bear("2028-03-01", hourly)
+  expect figures(tab)[0] == "Aug 4, 2027" and worst_spare(tab) == "−6,270"
+  tab.type("First day", "2027-09-01")
+  tab.type("Start from", "Burst")
+  expect tab.is_disabled("Record this change")
+  expect outcome(tab)[2..] == [
+    "Last safe day: Aug 4, 2027. 210 days before release.",
+    "It could need the beacon's reserve, so it can't be planned.",
+  ]
+
+  tab.type("Start from", "Slow")
+  tab.click("Record this change")
+  expect figures(tab)[0] == "Aug 4, 2027" and worst_spare(tab) == "−2,976"
 }
 
 test "the same burst is allowed for a month, or in bigger batches" {

@@ -5,6 +5,8 @@ import ./book { Book }
 import ./deployment { Deployment }
 import ./examples { battery, collar, date, steady, wolf }
 import ./hardware { Battery, Collar }
+import ./program { Change, Program }
+import ./schedule { Schedule }
 
 // Adds a collar and a battery that went out 20 days ago, after 100 on the shelf. As today begins
 // they have 5,040 mAh at worst and draw 30 a day, or 6,880 at best and draw 16. So the reserve of
@@ -35,6 +37,22 @@ pub fn wolf_book(release: Str) -> Book {
   deploy(edit book, "Wolf", release)
   for schedule in [steady(60), steady(30), steady(120)] { _ = book.save_schedule(none, schedule) }
   book
+}
+
+pub const burst = Schedule { ..steady(15), name: "Burst" }
+pub const hourly = Schedule { ..steady(60), name: "Hourly" }
+pub const slow = Schedule { ..steady(240), name: "Slow" }
+pub const den = Schedule { ..steady(1440), name: "Den" }
+
+// Opens a bear with the wolf's figures. In batches of 4, a day costs it 6 mAh at worst, and each
+// fix 1.
+pub fn open_bear(release: Str, opening: Schedule, changes: List<Change> = []) -> BrowserTab {
+  var book = Book()
+  deploy(edit book, "Bear", release)
+  bear = book.deployments.get(3) else panic("the bear has just been deployed")
+  _ = book.save_deployment(3, Deployment { ..bear, program: Program { opening, changes } })
+  for schedule in [burst, hourly, slow, den] { _ = book.save_schedule(none, schedule) }
+  open_with(book, "/?deployment=3")
 }
 
 pub fn open_with(book: Book, address: Str = "/") -> BrowserTab {
