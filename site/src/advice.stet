@@ -1,5 +1,6 @@
 // Answers "can we record more often and still get the collar back?", and finds what would last.
 import ./days { Day }
+import ./forecast { forecast }
 import ./mission { Mission }
 import ./pace { at_pace, in_batches_of, is_gentler, no_quicker_than, rungs }
 import ./program { Change }
@@ -15,8 +16,10 @@ pub fn allows(mission: Mission, change: Change, today: Day) -> Bool {
   spec changed = mission.changed(change)
   spec is_to_come = change.first_day.day_number() > today and mission.deployment.recovered is none
   claim if is_to_come and result and mission.lasts() { changed.lasts() }
-  claim if is_to_come and result {
-    changed.lasts() or changed.spare(:worst) >= mission.spare(:worst)
+  claim if is_to_come and not changed.lasts() {
+    result
+      == (forecast(changed, today).last_safe_day() >= forecast(mission, today).last_safe_day()
+        and changed.spare(:worst) >= mission.spare(:worst))
   }
 
   claim if not is_to_come or changed.lasts() { result }
@@ -27,6 +30,22 @@ pub fn allows(mission: Mission, change: Change, today: Day) -> Bool {
 
   spare = mission.changed(change).spare(:worst)
   spare > 0 or spare >= mission.spare(:worst)
+}
+
+// Whatever is planned, a day up to the release that would have ended with the whole reserve still
+// does.
+pub proof fn allowed_change_loses_no_safe_day(
+  mission: Mission,
+  change: Change,
+  today: Day,
+  day: Day,
+) {
+  require change.first_day.day_number() > today, mission.deployment.recovered is none
+  require allows(mission, change, today)
+  require mission.start() <= day <= mission.release()
+  require mission.life().charge_at(day + 1, :worst) > mission.reserve()
+
+  claim mission.changed(change).life().charge_at(day + 1, :worst) > mission.reserve()
 }
 
 // The mission as it would be with another schedule on the days of a request.
