@@ -28,7 +28,7 @@ The brief leaves these open, so they're this page's decisions.
 - The **last safe day** is the day before the early date for running out. A collar is **at risk** if that's before its release, and **won't last** if it runs out by its release even in the best case.
 - After its release, a collar is charged for its schedule or its beacon, whichever costs more, until it's marked as recovered.
 - A schedule change takes effect at the midnight that begins its first day. Where changes overlap, the one entered last wins.
-- A change that's still to come is refused if the collar wouldn't last and would be worse off for it. One dated today or earlier is a record of what happened, and is accepted. So are a new deployment, a correction and the removal of a change, after which the collar is flagged if it needs to be.
+- A change that's still to come is refused if the collar wouldn't last and would be worse off for it, with an earlier last safe day or with less to spare at its release in the worst case. One dated today or earlier is a record of what happened, and is accepted. So are a new deployment, a correction and the removal of a change, after which the collar is flagged if it needs to be.
 - A transmission costs the same whatever it carries, up to 24 fixes, and each fix bears its share of one.
 - Dates run from 1990 to 2099. Charge is worked out in whole microamp-hours and shown to the nearest mAh, so a column may seem to be out by 1 or 2.
 
@@ -39,6 +39,7 @@ These are proved for every input, in the files of site/src that are named.
 | Rule | What's proved | Where |
 |-|-|-|
 | The reserve is never spent on positions | Whatever the schedule, a forecast day that takes any position ends with enough to run the beacon for the whole search. A collar that's forecast to last can't be given a future change that stops it from lasting. | drain, mission, advice, book |
+| A planned change does no harm | A change that's still to come is accepted exactly when the collar would last, or its last safe day is no earlier and it has no less to spare. No day up to the release that was safe stops being safe. | advice, book |
 | A change affects only the days after it takes effect | The charge up to a change's first day is just what it would be without the change, and a day outside the change costs what it did. Editing or deleting a schedule changes no deployment. | mission, program, book |
 | A fix planned twice for one minute is counted once | A day's fixes are the number of its minutes that any period plans. Repeating a period adds none, and adding one loses none. | schedule |
 | The dates are right for the daily costs | Each date is the first day that the charge is down to the reserve, or to nothing. Early is never after late, and every day up to the last safe day ends with the whole reserve. | life, forecast |

@@ -1,6 +1,7 @@
 // Answers "can we record more often and still get the collar back?", and finds what would last.
 import ./days { Day }
-import ./forecast { forecast }
+import ./forecast { day_that_keeps_the_reserve_is_safe, forecast, safe_days_keep_the_reserve }
+import ./life { charge_never_rises }
 import ./mission { Mission }
 import ./pace { at_pace, in_batches_of, is_gentler, no_quicker_than, rungs }
 import ./program { Change }
@@ -11,7 +12,8 @@ pub type Remedy = bigger_batches | trim_bursts | slow_down | both | speed_up
 pub data Offer { key remedy: Remedy, schedule: Schedule }
 
 // A change that has already begun is a fact, which the book records whatever it costs. One that's
-// still to come has to last, or at least leave the collar no worse off than it is.
+// still to come has to last, or at least leave the collar no worse off than it is. That takes two
+// measures, since a seasonal schedule can cost less in all and yet run the battery down sooner.
 pub fn allows(mission: Mission, change: Change, today: Day) -> Bool {
   spec changed = mission.changed(change)
   spec is_to_come = change.first_day.day_number() > today and mission.deployment.recovered is none
@@ -28,8 +30,10 @@ pub fn allows(mission: Mission, change: Change, today: Day) -> Bool {
     return true
   }
 
-  spare = mission.changed(change).spare(:worst)
-  spare > 0 or spare >= mission.spare(:worst)
+  after = mission.changed(change)
+  if after.lasts() { return true }
+  after.spare(:worst) >= mission.spare(:worst)
+    and forecast(after, today).last_safe_day() >= forecast(mission, today).last_safe_day()
 }
 
 // Whatever is planned, a day up to the release that would have ended with the whole reserve still
@@ -45,7 +49,15 @@ pub proof fn allowed_change_loses_no_safe_day(
   require mission.start() <= day <= mission.release()
   require mission.life().charge_at(day + 1, :worst) > mission.reserve()
 
-  claim mission.changed(change).life().charge_at(day + 1, :worst) > mission.reserve()
+  spec changed = mission.changed(change)
+  claim changed.life().charge_at(day + 1, :worst) > mission.reserve()
+
+  if changed.lasts() {
+    charge_never_rises(changed.life(), day + 1, mission.release() + 1, :worst)
+  } else {
+    day_that_keeps_the_reserve_is_safe(mission, today, day)
+    safe_days_keep_the_reserve(changed, today, day)
+  }
 }
 
 // The mission as it would be with another schedule on the days of a request.

@@ -53,3 +53,8 @@ test "a collar that won't last can still be slowed down" {
   expect allows(wolf_until("2028-12-31"), from_may(steady(120)), day("2026-04-30"))
   expect not allows(wolf_until("2028-12-31"), from_may(steady(40)), day("2026-04-30"))
 }
+
+test "a change that leaves a collar just as badly off is no worse" {
+  same_cost = Schedule { ..steady(60), name: "Hourly again" }
+  expect allows(wolf_until("2028-12-31"), from_may(same_cost), day("2026-04-30"))
+}

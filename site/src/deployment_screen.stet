@@ -54,7 +54,7 @@ view Bench(id: Int, mission: Mission, expected: Forecast, stands: Standing) {
   <div class="bench">
     <Chart mission={mission} expected={expected} tried={@tried} standing={stands}/>
     <div class="stack side">
-      <Planner id={id} mission={mission} trial={edit @trial} tried={@tried}/>
+      <Planner id={id} mission={mission} trial={edit @trial} expected={expected} tried={@tried}/>
       <ChangesSection id={id} mission={mission}/>
     </div>
     <div class="stack details">

@@ -87,6 +87,15 @@ pub proof fn safe_days_keep_the_reserve(mission: Mission, today: Day, day: Int) 
   claim mission.life().charge_at(day + 1, :worst) > mission.reserve()
 }
 
+pub proof fn day_that_keeps_the_reserve_is_safe(mission: Mission, today: Day, day: Day) {
+  require day <= mission.release(), mission.life().charge_at(day + 1, :worst) > mission.reserve()
+  claim day <= forecast(mission, today).last_safe_day()
+
+  if forecast(mission, today).runs_out.early is some(early) and early <= day {
+    charge_never_rises(mission.life(), early + 1, day + 1, :worst)
+  }
+}
+
 pub proof fn last_safe_day_is_the_last(mission: Mission, today: Day) {
   spec expected = forecast(mission, today)
   claim if expected.runs_out.early is not none {

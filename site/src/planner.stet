@@ -10,8 +10,15 @@ import ./store
 import ./trial { Mistake, Trial, last_working_day, overridden }
 import ./words
 
-// `tried` is the forecast with the trial's change, once there is one.
-pub view Planner(id: Int, mission: Mission, edit trial: Trial, tried: Forecast?) {
+// `expected` is the forecast as things stand, and `tried` with the trial's change, once there is
+// one.
+pub view Planner(
+  id: Int,
+  mission: Mission,
+  edit trial: Trial,
+  expected: Forecast,
+  tried: Forecast?,
+) {
   live request = @trial.request(mission)
   live is_allowed = @request is some(change) and advice.allows(mission, change, store.today)
 
@@ -32,8 +39,14 @@ pub view Planner(id: Int, mission: Mission, edit trial: Trial, tried: Forecast?)
     <div class="stack" role="status">
       if @trial.mistake(mission) is some(mistake) {
         <p class="alert danger">{explain(mistake, mission)}</p>
-      } else if @request is some(change) and tried is some(expected) {
-        <Outcome mission={mission} change={change} tried={expected} is_allowed={@is_allowed}/>
+      } else if @request is some(change) and tried is some(with_change) {
+        <Outcome
+          mission={mission}
+          change={change}
+          expected={expected}
+          tried={with_change}
+          is_allowed={@is_allowed}
+        />
       } else if @trial.is_begun() {
         <p class="muted">"That's what the collar is already set to do."</p>
       }
@@ -112,7 +125,13 @@ view Controls(mission: Mission, edit trial: Trial) {
   </div>
 }
 
-view Outcome(mission: Mission, change: Change, tried: Forecast, is_allowed: Bool) {
+view Outcome(
+  mission: Mission,
+  change: Change,
+  expected: Forecast,
+  tried: Forecast,
+  is_allowed: Bool,
+) {
   changed = mission.changed(change)
   outlook = tried.outlook(mission.release())
   safe = words.last_safe_day(tried.last_safe_day(), mission.start(), tried.runs_out)
@@ -133,6 +152,11 @@ view Outcome(mission: Mission, change: Change, tried: Forecast, is_allowed: Bool
         <p>"Last safe day: {safe}. {words.margin(tried.last_safe_day(), mission.release())}."</p>
       }
       if not is_allowed {
+        days_lost = expected.last_safe_day() - tried.last_safe_day()
+        if days_lost > 0 {
+          at_least = if expected.runs_out.early is none { "at least " } else { "" }
+          <p>"That's {at_least}{words.days(days_lost)} earlier than without this change."</p>
+        }
         <p>"It could need the beacon's reserve, so it can't be planned."</p>
       }
       if change.first_day.day_number() <= store.today {

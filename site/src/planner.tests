@@ -1,4 +1,6 @@
 import test_tabs { BrowserTab, css, open_tab }
+import ./examples { battery, steady }
+import ./hardware { Battery, Share }
 import ./visits { figures, hourly, open_bear, open_with, wolf_book }
 
 with test_tabs
@@ -35,6 +37,7 @@ test "extra positions that could need the reserve can't be planned" {
     "No, that might not last.",
     "2,400 more positions planned.",
     "Last safe day: May 27, 2027. 13 days before release.",
+    "That's 69 days earlier than without this change.",
     "It could need the beacon's reserve, so it can't be planned.",
   ]
   expect tab.is_disabled("Record this change")
@@ -54,7 +57,7 @@ test "a change that costs less in all, but runs the collar down sooner, can't be
   expect tab.is_disabled("Record this change")
   expect outcome(tab)[1..] == [
     "1,288 more positions planned.",
-    "Last safe day: Aug 29, 2027. 340 days before release.",
+    "Last safe day: Aug 29, 2027. 339 days before release.",
     "That's 30 days earlier than without this change.",
     "It could need the beacon's reserve, so it can't be planned.",
   ]
@@ -72,7 +75,7 @@ test "fewer positions don't make up for an earlier last safe day" {
   expect tab.is_disabled("Record this change") and figures(tab)[0] == "Jun 8, 2028"
   expect outcome(tab)[1..4] == [
     "4,088 fewer positions planned.",
-    "Last safe day: May 19, 2028. 174 days before release.",
+    "Last safe day: May 19, 2028. 175 days before release.",
     "That's 20 days earlier than without this change.",
   ]
 }
@@ -99,6 +102,25 @@ test "a change that leaves the last safe day alone is judged by what's to spare"
   tab.type("Start from", "Slow")
   tab.click("Record this change")
   expect figures(tab)[0] == "Aug 4, 2027" and worst_spare(tab) == "−2,976"
+}
+
+test "the days that a change would lose are a lower bound if the forecast had no end" {
+  // From tomorrow there are 159,172 mAh to spend, and a fix every minute makes it 3,604 a day.
+  var book = wolf_book("2027-06-09")
+  _ = book.save_battery(2, Battery {
+    ..battery,
+    rated: 200_000,
+    self_discharge: Share { low: 0, high: 0 },
+  })
+
+  _ = book.save_schedule(none, steady(1, batch: 1))
+  tab = open_with(book, "/?deployment=3")
+  tab.type("Start from", "Every 1")
+  expect figures(tab)[0] == "Jun 6, 2032 or later"
+  expect outcome(tab)[2..4] == [
+    "Last safe day: Apr 14, 2027. 56 days before release.",
+    "That's at least 1,880 days earlier than without this change.",
+  ]
 }
 
 test "the same burst is allowed for a month, or in bigger batches" {

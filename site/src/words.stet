@@ -111,7 +111,7 @@ pub fn refusal(reason: Refusal) -> Text {
     :battery_made_later(made_on) => "That battery wasn't made until {locale.date(made_on)}."
     :battery_used_earlier(start) => "This battery had already gone out on {locale.date(start)}."
     :before_start => "That's before the collar went on."
-    :would_need_reserve => "Those extra positions could need the beacon's reserve."
+    :would_need_reserve => "That change could need the beacon's reserve."
   }
 }
 
