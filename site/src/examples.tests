@@ -3,7 +3,7 @@ import time { Date }
 import ./deployment { Deployment }
 import ./hardware { Battery, Collar, Cost, Share }
 import ./mission { Mission }
-import ./program { Program }
+import ./program { Change, Program }
 import ./schedule { Batch, Interval, Period, Schedule }
 import ./season
 
@@ -17,6 +17,10 @@ pub fn steady(interval: Interval, batch: Batch = 4) -> Schedule {
     periods: [Period { season: season.all_year, interval }],
     batch,
   }
+}
+
+pub fn between(first: Str, last: Str, schedule: Schedule) -> Change {
+  Change { first_day: date(first), last_day: date(last), schedule }
 }
 
 // With a fix every hour, in batches of 4, it draws 12 + 12 + 4 mAh a day at worst, and 6 + 6 + 3

@@ -1,7 +1,7 @@
 import test_tabs { BrowserTab, css }
-import ./examples { date, day, steady }
+import ./examples { between, date, day, steady }
 import ./program { Change }
-import ./visits { figures, open_with, wolf_book }
+import ./visits { burst, den, figures, hourly, open_bear, open_with, slow, wolf_book }
 
 with test_tabs
 
@@ -62,4 +62,73 @@ test "bringing the release forward to the last safe day clears the flag" {
   expect tab.has_text(css(".offers"), "end the deployment 44 days early")
   tab.click("Release on Aug 4, 2027")
   expect tab.is_visible("Will last") and figures(tab)[..2] == ["Aug 4, 2027", "On the release day"]
+}
+
+fn open_denning_bear() -> BrowserTab {
+  open_bear("2028-03-01", hourly, [Change { first_day: date("2027-07-01"), schedule: den }])
+}
+
+test "offers made during a burst end with it, and don't outpace the slow schedule that follows" {
+  // It's 216 mAh short, and has 9 days of the burst to go. Batches of 8 would save just that.
+  tab = open_bear("2028-02-01", slow, [between("2027-02-25", "2027-03-10", burst)])
+  expect tab.is_visible("At risk") and figures(tab)[0] == "Jan 13, 2028"
+  expect offers(tab) == [
+    "Keep every fix, and transmit less often",
+    "Every 15 min, in batches of 9",
+    "From Mar 2, 2027 to Mar 10, 2027",
+    "The same number of positions",
+    "Safe until Feb 2, 2028",
+    "Record less often",
+    "Every 30 min, in batches of 4",
+    "From Mar 2, 2027 to Mar 10, 2027",
+    "432 fewer positions",
+    "Safe until Feb 18, 2028",
+  ]
+}
+
+test "an offer ends before the den, and is recorded with that last day" {
+  // It's 635 mAh short, with 121 days before the den. Batches of 7 would save 622.
+  tab = open_denning_bear()
+  expect tab.is_visible("At risk") and figures(tab)[0] == "Dec 1, 2027"
+  listed = offers(tab)
+  expect listed == [
+    "Keep every fix, and transmit less often",
+    "Every 1 h, in batches of 8",
+    "From Mar 2, 2027 to Jun 30, 2027",
+    "The same number of positions",
+    "Safe until Mar 10, 2028",
+    "Record less often",
+    "Every 90 min, in batches of 4",
+    "From Mar 2, 2027 to Jun 30, 2027",
+    "968 fewer positions",
+    "Safe until Apr 3, 2028",
+  ]
+  tab.click("Try: Keep every fix, and transmit less often")
+  expect tab.value("Last day, if any") == "2027-06-30" and offers(tab) == listed
+  tab.click("Record this change")
+  expect tab.is_visible("Will last") and figures(tab)[0] == "Mar 10, 2028"
+  expect tab.texts(css(".stints .recording")) == ["Hourly", "Hourly, batched", "Den"]
+}
+
+test "an offer that drops a planned burst doesn't say that it keeps every fix" {
+  // It's 600 mAh short, and batches of 24 would save just that in the 60 days before the burst.
+  tab = open_bear("2027-08-01", hourly, [between("2027-05-01", "2027-05-10", burst)])
+  expect tab.is_visible("At risk") and figures(tab)[0] == "Jul 11, 2027"
+  expect offers(tab) == [
+    "Stay on Hourly",
+    "Every 1 h, in batches of 4",
+    "From Mar 2, 2027 to May 10, 2027",
+    "720 fewer positions",
+    "Safe until Aug 4, 2027",
+    "Record less often",
+    "Every 2 h, in batches of 4",
+    "From Mar 2, 2027 to Apr 30, 2027",
+    "720 fewer positions",
+    "Safe until Aug 4, 2027",
+    "Record and transmit less often",
+    "Every 90 min, in batches of 24",
+    "From Mar 2, 2027 to Apr 30, 2027",
+    "480 fewer positions",
+    "Safe until Aug 10, 2027",
+  ]
 }
