@@ -1,5 +1,5 @@
 // Answers "can we record more often and still get the collar back?", and finds what would last.
-import ./days { Day }
+import ./days { Day, date_of }
 import ./forecast { day_that_keeps_the_reserve_is_safe, forecast, safe_days_keep_the_reserve }
 import ./life { charge_never_rises }
 import ./mission { Mission }
@@ -113,8 +113,32 @@ spec fn is_hopeless(mission: Mission, request: Change, remedy: Remedy) -> Bool {
   }
 }
 
+// The plan that offers are measured against has the request in it only if that's being tried.
+fn plan_for(mission: Mission, request: Change, is_trial: Bool) -> Mission {
+  if is_trial { mission.changed(request) } else { mission }
+}
+
+spec fn fixes_on(mission: Mission, day: Day) -> Int {
+  mission.deployment.program.duty_on(date_of(day)).fixes
+}
+
 // Versions of the requested schedule that last, and that take no more fixes on any day.
-pub fn gentler_offers(mission: Mission, request: Change) -> List<Offer> {
+pub fn gentler_offers(mission: Mission, request: Change, is_trial: Bool = false) -> List<Offer> {
+  spec plan = plan_for(mission, request, is_trial)
+  claim every offer in result {
+    every day in mission.start()..=mission.release() {
+      fixes_on(trying(mission, request, offer.schedule), day) <= fixes_on(plan, day)
+    }
+  }
+
+  claim every offer in result {
+    if offer.remedy == :bigger_batches {
+      every day in mission.start()..=mission.release() {
+        fixes_on(trying(mission, request, offer.schedule), day) == fixes_on(plan, day)
+      }
+    }
+  }
+
   claim every offer in result { is_sound(mission, request, offer) }
   claim if result.is_empty() { is_hopeless(mission, request, :slow_down) }
 

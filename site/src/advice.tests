@@ -1,6 +1,9 @@
-import ./examples { date, day, steady, wolf_until }
+import ./deployment { Deployment }
+import ./examples { battery, collar, date, day, steady, wolf, wolf_until }
+import ./hardware { Battery, Share }
+import ./program { Program }
 import ./schedule { Period }
-import ./season { all_year }
+import ./season { MonthDay, Season, all_year }
 
 // On 1 May, the wolf's collar has 4,740 mAh to spend at worst. A day costs 6 mAh, and a fix 0.5
 // and its share of 2.
@@ -57,4 +60,111 @@ test "a collar that won't last can still be slowed down" {
 test "a change that leaves a collar just as badly off is no worse" {
   same_cost = Schedule { ..steady(60), name: "Hourly again" }
   expect allows(wolf_until("2028-12-31"), from_may(same_cost), day("2026-04-30"))
+}
+
+// Plans are drawn for a deployment of 30 days, from 11 April.
+type Offset = Int where 0 <= it < 30
+type Kind = burst | hourly | thrifty | slow | den | april_only
+data Spell { kind: Kind, from: Offset, days: Offset? }
+type Spells = List<Spell> where it.size <= 3
+type Shortfall = Int where 0 <= it <= 70
+
+const start = wolf.start.day_number()
+const april = Season { first: MonthDay { month: 4, day: 1 }, last: MonthDay { month: 4, day: 30 } }
+
+table schedule_of(kind: Kind) -> Schedule {
+  :burst      => steady(15)
+  :hourly     => steady(60)
+  :thrifty    => steady(60, batch: 24)
+  :slow       => steady(240, batch: 1)
+  :den        => steady(1440)
+  :april_only => Schedule { name: "April", periods: [Period { season: april, interval: 30 }], batch: 2 }
+}
+
+fn Spell.change(self) -> Change {
+  Change {
+    first_day: date_of(start + @from),
+    last_day: @days.map(days => date_of(start + @from + days)),
+    schedule: schedule_of(@kind),
+  }
+}
+
+fn drawn_mission(opening: Kind, spells: Spells, rated: Int) -> Mission {
+  Mission {
+    battery: Battery {
+      ..battery,
+      made_on: wolf.start,
+      rated,
+      usable: Share { low: 100, high: 100 },
+      self_discharge: Share { low: 0, high: 0 },
+    },
+    earlier: [],
+    collar,
+    deployment: Deployment {
+      ..wolf,
+      release: date_of(start + 29),
+      program: Program { opening: schedule_of(opening), changes: spells.map(it => it.change()) },
+    },
+  }
+}
+
+fn daily_fixes(mission: Mission) -> List<Int> {
+  mission.deployment.program.duties(start, start + 30).map(duty => Int(duty.fixes))
+}
+
+fn takes_no_more(after: Mission, plan: Mission) -> Bool {
+  (taken, planned) = (daily_fixes(after), daily_fixes(plan))
+  List.filled_by(30, i => planned[i] - taken[i]).all(given_up => given_up >= 0)
+}
+
+// Every slower pace and bigger batch, held for the days asked for or until the schedule changes.
+fn plain_choices(mission: Mission, request: Change) -> List<Change> {
+  (base, program) = (request.schedule, mission.deployment.program)
+  schedules = List.filled_by(rungs.size, steps => at_pace(base, -steps))
+    + List.filled_by(max_batch, i => in_batches_of(base, max(i + 1, base.batch)))
+  var choices = List<Change>()
+  for schedule in schedules.filter(it => it != base) {
+    choices.push(Change { ..request, schedule })
+    for next in request.first_day.day_number() + 1..start + 30 {
+      (eve, morning) = (date_of(next - 1), date_of(next))
+      if request.covers(morning) and program.schedule_on(eve) != program.schedule_on(morning) {
+        choices.push(Change { ..request, schedule, last_day: eve })
+      }
+    }
+  }
+
+  choices
+}
+
+test "whatever is planned, offers keep their word, and one is made if any would do" (
+  opening: Kind,
+  spells: Spells,
+  asked: Spell,
+  is_trial: Bool,
+  percent: Shortfall,
+) {
+  set_time_limit(120s)
+  roomy = drawn_mission(opening, spells, 10_000)
+  present = roomy.deployment.program.schedule_on(asked.change().first_day)
+  request = if is_trial { asked.change() } else { Change { ..asked.change(), schedule: present } }
+
+  // The battery covers the reserve of 240 mAh, and falls short of the rest by a drawn share.
+  needed =
+    9760 - (if is_trial { roomy.changed(request) } else { roomy }).spare(:worst).ceil_div(1000)
+  mission = drawn_mission(opening, spells, 240 + needed * (100 - percent) / 100)
+  plan = if is_trial { mission.changed(request) } else { mission }
+  expect not plan.lasts()
+
+  offers = gentler_offers(mission, request, is_trial: is_trial)
+  for offer in offers {
+    after = mission.changed(Change { ..request, schedule: offer.schedule })
+    expect after.lasts() and takes_no_more(after, plan)
+    if offer.remedy == :bigger_batches { expect daily_fixes(after) == daily_fixes(plan) }
+  }
+
+  if offers.is_empty() {
+    for choice in plain_choices(mission, request) {
+      expect not (mission.changed(choice).lasts() and takes_no_more(mission.changed(choice), plan))
+    }
+  }
 }

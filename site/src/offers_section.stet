@@ -40,7 +40,7 @@ pub view OffersSection(
   live is_asked = @trial.question().is_begun()
   live needs_help = not (if @is_asked { mission.changed(request) } else { mission }).lasts()
   live offers = if @needs_help {
-    distinct(gentler_offers(mission, request))
+    distinct(gentler_offers(mission, request, is_trial: @is_asked))
   } else {
     busier_offer(mission, request).map(offer => [offer].list()) else []
   }
