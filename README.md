@@ -29,6 +29,7 @@ The brief leaves these open, so they're this page's decisions.
 - After its release, a collar is charged for its schedule or its beacon, whichever costs more, until it's marked as recovered.
 - A schedule change takes effect at the midnight that begins its first day. Where changes overlap, the one entered last wins.
 - A change that's still to come is refused if the collar wouldn't last and would be worse off for it, with an earlier last safe day or with less to spare at its release in the worst case. One dated today or earlier is a record of what happened, and is accepted. So are a new deployment, a correction and the removal of a change, after which the collar is flagged if it needs to be.
+- A **gentler offer** is a version of the schedule on its first day. On no day up to the release does it take more fixes than the collar was set to, counting all its changes and any schedule that's being tried. One headed "Keep every fix" takes just as many. It may end early, on the day before the collar's schedule changes, and then its card gives its last day. Of each kind, the offer with the most fixes is shown, and of equals the one that ends soonest.
 - A transmission costs the same whatever it carries, up to 24 fixes, and each fix bears its share of one.
 - Dates run from 1990 to 2099. Charge is worked out in whole microamp-hours and shown to the nearest mAh, so a column may seem to be out by 1 or 2.
 
@@ -44,7 +45,7 @@ These are proved for every input, in the files of site/src that are named.
 | A fix planned twice for one minute is counted once | A day's fixes are the number of its minutes that any period plans. Repeating a period adds none, and adding one loses none. | schedule |
 | The dates are right for the daily costs | Each date is the first day that the charge is down to the reserve, or to nothing. Early is never after late, and every day up to the last safe day ends with the whole reserve. | life, forecast |
 | No doubtful collar goes unflagged | Until its release, a collar is flagged exactly when its worst case doesn't last. One that lasts can pay for every planned fix. | forecast, report, mission |
-| Offers last | Every offered schedule lasts in the worst case, and a gentler one takes no more fixes on any day. If any of the slower paces that it tries is gentler and lasts, something is offered. | advice, pace |
+| Offers last, and are gentler | Every offer lasts in the worst case. On each day up to the release, a gentler one takes no more fixes than the plan that it replaces, and "Keep every fix" takes just as many. If any of the slower paces that it tries is gentler and lasts, or bigger batches keep every fix and last, for all the days asked for or until the schedule changes, something is offered. | advice, remainder, pace |
 | The book is consistent | No collar or battery is in two deployments on one day, and each deployment has a collar, and a battery that had been made. A saved book or a backup is checked for this as it's read. | book, deployment |
 
 The rest is only tested, mostly against answers worked out by hand:
@@ -53,11 +54,12 @@ The rest is only tested, mostly against answers worked out by hand:
 - which minutes one period plans, which is also compared with a plain model on generated periods
 - which of "at risk" and "won't last" a flagged collar gets, and the ledger's amounts
 - which schedules are tried as offers. They're a ladder of intervals and batch sizes, so a schedule made by hand may fit in a few more fixes
+- that the offer with the most fixes is the one shown, and that something is offered when bigger batches would last but lose fixes. Offers are also compared with a plain search on generated plans
 - all that the page shows and does: figures, drawings, forms, saving, Undo, backups, two tabs, a phone's width and a book of 300 deployments
 
 ## The code
 
-The rules are in files with no vars or views: `season`, `schedule` and `program` say when fixes are taken; `hardware`, `drain`, `life` and `mission` run a battery down; `forecast`, `ledger`, `report`, `pace` and `advice` draw conclusions; and `book` is the register. `store` saves it, and `app` is the page's frame.
+The rules are in files with no vars or views: `season`, `schedule` and `program` say when fixes are taken; `hardware`, `drain`, `life` and `mission` run a battery down; `forecast`, `ledger`, `report`, `pace`, `remainder` and `advice` draw conclusions; and `book` is the register. `store` saves it, and `app` is the page's frame.
 
 The page uses Stet's look, data_table, undo, uploads, icons, dialog, menus, toasts, tooltips and shortcuts. It leaves these:
 

@@ -1,15 +1,16 @@
 // Answers "can we record more often and still get the collar back?", and finds what would last.
-import ./days { Day, date_of }
+import ./days { BookDate, Day, date_of }
 import ./forecast { day_that_keeps_the_reserve_is_safe, forecast, safe_days_keep_the_reserve }
 import ./life { charge_never_rises }
 import ./mission { Mission }
 import ./pace { at_pace, in_batches_of, is_gentler, no_quicker_than, rungs }
-import ./program { Change }
+import ./program { Change, Duty, Program }
+import ./remainder { Remainder, duty_with, would_last, would_last_agrees }
 import ./schedule { Schedule, max_batch }
 
-pub type Remedy = bigger_batches | trim_bursts | slow_down | both | speed_up
+pub type Remedy = bigger_batches | same_schedule | trim_bursts | slow_down | both | speed_up
 
-pub data Offer { key remedy: Remedy, schedule: Schedule }
+pub data Offer { key remedy: Remedy, change: Change }
 
 // A change that has already begun is a fact, which the book records whatever it costs. One that's
 // still to come has to last, or at least leave the collar no worse off than it is. That takes two
@@ -88,6 +89,7 @@ fn candidates(base: Schedule, remedy: Remedy) -> List<Schedule> {
   match remedy {
     :bigger_batches =>
       List.filled_by(max_batch - base.batch, i => in_batches_of(base, base.batch + i + 1))
+    :same_schedule => [base]
     :trim_bursts => rungs.map(rung => no_quicker_than(base, rung))
     :slow_down => List.filled_by(rungs.size, i => at_pace(base, -i))
     :both => List.filled_by(rungs.size, i => at_pace(in_batches_of(base, max_batch), -i))
@@ -95,60 +97,191 @@ fn candidates(base: Schedule, remedy: Remedy) -> List<Schedule> {
   }
 }
 
-fn gentler_offer(mission: Mission, request: Change, remedy: Remedy) -> Offer? {
-  claim if result is some(offer) { is_sound(mission, request, offer) }
-  claim if result is none { is_hopeless(mission, request, remedy) }
-
-  gentler = candidates(request.schedule, remedy).filter(it => is_gentler(it, request.schedule))
-  Offer { remedy, schedule: try best_of(mission, request, gentler) }
+// Whether an offer may end early on this day, which is when the collar is set to change its
+// schedule on the next, and the request would override that.
+fn may_end_on(mission: Mission, request: Change, day: Day) -> Bool {
+  (program, next) = (mission.deployment.program, date_of(day + 1))
+  request.covers(next) and program.schedule_on(next) != program.schedule_on(date_of(day))
 }
 
-spec fn is_sound(mission: Mission, request: Change, offer: Offer) -> Bool {
-  trying(mission, request, offer.schedule).lasts() and is_gentler(offer.schedule, request.schedule)
-}
-
-spec fn is_hopeless(mission: Mission, request: Change, remedy: Remedy) -> Bool {
-  every schedule in candidates(request.schedule, remedy) {
-    not is_sound(mission, request, Offer { remedy, schedule })
+// The last days that an offer may have, with the soonest first and the request's own at the end.
+fn last_days_for(mission: Mission, request: Change) -> List<BookDate?> {
+  claim result.size > 0 and result[result.size - 1] == request.last_day
+  claim every day in request.first_day.day_number()..mission.release() {
+    if may_end_on(mission, request, day) { result.has(date_of(day)) }
   }
+
+  var last_days = List<BookDate?>()
+  for day in request.first_day.day_number()..mission.release() {
+    invariant every past in request.first_day.day_number()..day {
+      if may_end_on(mission, request, past) { last_days.has(date_of(past)) }
+    }
+
+    if may_end_on(mission, request, day) { last_days.push(date_of(day)) }
+  }
+
+  last_days.push(request.last_day)
+  last_days
 }
 
-// The plan that offers are measured against has the request in it only if that's being tried.
+// Bigger batches promise every fix, and mustn't take the place of batches that are bigger still.
+fn Remedy.may_replace(self, planned: Duty, offered: Duty) -> Bool {
+  if self != :bigger_batches { return offered.fixes <= planned.fixes }
+  offered.fixes == planned.fixes and offered.batch >= planned.batch
+}
+
+// An offer is recorded on top of what's `booked`, but is measured against what's `planned`, which
+// also has the request in it if that's being tried.
+type Question { request: Change, booked: Remainder, planned: Remainder, last_days: List<BookDate?> }
+  claim @booked.first == @request.first_day.day_number() and @planned.first == @booked.first
+  claim @planned.mission.release() == @booked.mission.release()
+
 fn plan_for(mission: Mission, request: Change, is_trial: Bool) -> Mission {
   if is_trial { mission.changed(request) } else { mission }
 }
 
-spec fn fixes_on(mission: Mission, day: Day) -> Int {
-  mission.deployment.program.duty_on(date_of(day)).fixes
+fn Question.new(mission: Mission, request: Change, is_trial: Bool) -> Question {
+  first = request.first_day.day_number()
+  Question {
+    request,
+    booked: Remainder(mission, first),
+    planned: Remainder(plan_for(mission, request, is_trial), first),
+    last_days: last_days_for(mission, request),
+  }
 }
 
-// Versions of the requested schedule that last, and that take no more fixes on any day.
-pub fn gentler_offers(mission: Mission, request: Change, is_trial: Bool = false) -> List<Offer> {
-  spec plan = plan_for(mission, request, is_trial)
-  claim every offer in result {
-    every day in mission.start()..=mission.release() {
-      fixes_on(trying(mission, request, offer.schedule), day) <= fixes_on(plan, day)
+spec fn duty_on(mission: Mission, day: Day) -> Duty {
+  mission.deployment.program.duty_on(date_of(day))
+}
+
+spec fn is_sound(mission: Mission, plan: Mission, remedy: Remedy, change: Change) -> Bool {
+  would_last(mission, change) and every day in change.first_day.day_number()..=mission.release() {
+    remedy.may_replace(duty_on(plan, day), duty_with(mission, change, day))
+  }
+}
+
+// `duties` are those that the collar would have with the change.
+fn Question.accepts(self, remedy: Remedy, change: Change, duties: [Duty]) -> Bool {
+  proved require @booked.has_duties_with(change, duties)
+  claim result == is_sound(@booked.mission, @planned.mission, remedy, change)
+
+  spec first = @booked.first
+  for i, duty in duties {
+    invariant every day in first..first + i {
+      remedy.may_replace(duty_on(@planned.mission, day), duty_with(@booked.mission, change, day))
     }
+
+    prove duty == duty_with(@booked.mission, change, first + i)
+    prove @planned.duties[i] == duty_on(@planned.mission, first + i)
+    if not remedy.may_replace(@planned.duties[i], duty) { return false }
   }
 
-  claim every offer in result {
-    if offer.remedy == :bigger_batches {
-      every day in mission.start()..=mission.release() {
-        fixes_on(trying(mission, request, offer.schedule), day) == fixes_on(plan, day)
+  @booked.lasts_with(change, duties)
+}
+
+// Of the sound offers, this takes the most fixes. Of several that do, it's the first of those that
+// end soonest, and so override the least.
+fn Question.gentler_offer(self, remedy: Remedy) -> Offer? {
+  claim if result is some(offer) { offer.remedy == remedy and @is_answered_by(offer) }
+  claim if result is none { @is_hopeless(remedy) }
+
+  (mission, request) = (@booked.mission, @request)
+  present = mission.deployment.program.schedule_on(request.first_day)
+  var best: Offer? = none, best_rank = (0, 0)
+  schedules = candidates(request.schedule, remedy)
+  for at, schedule in schedules {
+    invariant if best is some(offer) { offer.remedy == remedy and @is_answered_by(offer) }
+    invariant if best is none {
+      every tried in schedules[..at] { @is_no_use(remedy, tried, @last_days.size) }
+    }
+
+    if not is_gentler(schedule, request.schedule) { continue }
+    alone = Program { opening: schedule }.duties(@booked.first, mission.release() + 1)
+    for ending, last_day in @last_days {
+      invariant if best is some(offer) { offer.remedy == remedy and @is_answered_by(offer) }
+      invariant if best is none { @is_no_use(remedy, schedule, ending) }
+      invariant if best is none {
+        every tried in schedules[..at] { @is_no_use(remedy, tried, @last_days.size) }
+      }
+
+      // That would be just what the collar is set to do.
+      if schedule == present and ending == 0 and @last_days.size > 1 { continue }
+
+      change = Change { ..request, last_day, schedule }
+      duties = @booked.duties_with(change, alone)
+      rank = (duties.sum(duty => Int(duty.fixes)), -ending)
+      if (best is none or rank > best_rank) and @accepts(remedy, change, duties) {
+        (best, best_rank) = (Offer { remedy, change }, rank)
       }
     }
   }
 
-  claim every offer in result { is_sound(mission, request, offer) }
-  claim if result.is_empty() { is_hopeless(mission, request, :slow_down) }
+  best
+}
 
+spec fn Question.is_answered_by(self, offer: Offer) -> Bool {
+  offer.change.first_day == @request.first_day
+    and is_gentler(offer.change.schedule, @request.schedule)
+    and is_sound(@booked.mission, @planned.mission, offer.remedy, offer.change)
+}
+
+// Whether the schedule is no answer with any of the first `count` last days.
+spec fn Question.is_no_use(self, remedy: Remedy, schedule: Schedule, count: Int) -> Bool {
+  is_present = schedule == @booked.mission.deployment.program.schedule_on(@request.first_day)
+  every ending in 0..min(count, @last_days.size) {
+    change = Change { ..@request, last_day: @last_days[ending], schedule }
+    (is_present and ending + 1 < @last_days.size) or not @is_answered_by(Offer { remedy, change })
+  }
+}
+
+spec fn Question.is_hopeless(self, remedy: Remedy) -> Bool {
+  opaque
+  every schedule in candidates(@request.schedule, remedy) {
+    @is_no_use(remedy, schedule, @last_days.size)
+  }
+}
+
+// Versions of the requested schedule that last, and that take no more fixes on any day than the
+// plan does. That's what's in the book, with the request too if it's a trial.
+pub fn gentler_offers(mission: Mission, request: Change, is_trial: Bool = false) -> List<Offer> {
+  require mission.is_working_on(request.first_day.day_number())
+
+  spec plan = plan_for(mission, request, is_trial)
+  claim every offer in result { is_gentler(offer.change.schedule, request.schedule) }
+  claim every offer in result {
+    if mission.changed(offer.change).lasts() returns lasts { lasts }
+  }
+
+  claim every offer in result {
+    every day in mission.start()..=mission.release() {
+      (taken, planned) = (duty_with(mission, offer.change, day).fixes, duty_on(plan, day).fixes)
+      taken <= planned and (offer.remedy != :bigger_batches or taken == planned)
+    }
+  }
+
+  claim if result.is_empty() { Question(mission, request, is_trial).is_hopeless(:slow_down) }
+  claim if result.is_empty() {
+    Question(mission, request, is_trial).is_hopeless(:bigger_batches)
+  }
+
+  question = Question(mission, request, is_trial)
   var offers = List<Offer>()
-  for remedy in [Remedy.bigger_batches, :trim_bursts, :slow_down, :both] {
+  for at, remedy in [Remedy.bigger_batches, :same_schedule, :trim_bursts, :slow_down, :both] {
+    invariant if offers.is_empty() and at > 0 { question.is_hopeless(:bigger_batches) }
+    invariant if offers.is_empty() and at > 3 { question.is_hopeless(:slow_down) }
+    invariant every offer in offers { question.is_answered_by(offer) }
+
     // There's no call to give up fixes as well, if bigger batches are enough or aren't possible.
     needs_both =
       request.schedule.batch < max_batch and not offers.any(it => it.remedy == :bigger_batches)
     if remedy == :both and not needs_both { continue }
-    if gentler_offer(mission, request, remedy) is some(offer) { offers.push(offer) }
+    if question.gentler_offer(remedy) is some(offer) { offers.push(offer) }
+  }
+
+  prove every offer in offers {
+    if mission.changed(offer.change).lasts() returns lasts { lasts }
+  } by {
+    if mission.changed(offer.change).lasts() returns _ { would_last_agrees(mission, offer.change) }
   }
 
   offers
@@ -156,10 +289,14 @@ pub fn gentler_offers(mission: Mission, request: Change, is_trial: Bool = false)
 
 // The busiest pace of the requested schedule that lasts, if it takes more fixes than the request.
 pub fn busier_offer(mission: Mission, request: Change) -> Offer? {
-  claim if result is some(offer) { trying(mission, request, offer.schedule).lasts() }
+  claim if result is some(offer) { mission.changed(offer.change).lasts() }
 
   schedule = try best_of(mission, request, candidates(request.schedule, :speed_up))
   is_busier =
     trying(mission, request, schedule).planned_fixes() > mission.changed(request).planned_fixes()
-  if is_busier { Offer { remedy: :speed_up, schedule } } else { none }
+  if is_busier {
+    Offer { remedy: :speed_up, change: Change { ..request, schedule } }
+  } else {
+    none
+  }
 }

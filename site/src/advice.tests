@@ -10,7 +10,8 @@ import ./season { MonthDay, Season, all_year }
 fn from_may(schedule: Schedule) -> Change { Change { first_day: date("2026-05-01"), schedule } }
 
 fn outline(offer: Offer) -> (Remedy, List<Int>, Int) {
-  (offer.remedy, offer.schedule.periods.map(period => Int(period.interval)), offer.schedule.batch)
+  schedule = offer.change.schedule
+  (offer.remedy, schedule.periods.map(period => Int(period.interval)), schedule.batch)
 }
 
 test "a collar that falls short is offered the busiest schedules that last" {
@@ -25,7 +26,7 @@ test "a burst can be trimmed without touching the rest" {
   // minutes, or 23 if it's every 15.
   burst = Period { season: all_year, from: 0, to: 400, interval: 5 }
   request = from_may(Schedule { ..steady(120), periods: steady(120).periods + [burst] })
-  expect gentler_offers(wolf_until("2026-09-07"), request)
+  expect gentler_offers(wolf_until("2026-09-07"), request, is_trial: true)
     .map(outline)
     .has((:trim_bursts, [120, 20], 4))
 }
@@ -68,6 +69,7 @@ type Kind = burst | hourly | thrifty | slow | den | april_only
 data Spell { kind: Kind, from: Offset, days: Offset? }
 type Spells = List<Spell> where it.size <= 3
 type Shortfall = Int where 0 <= it <= 70
+type Rating = Int where 450 <= it <= 1500
 
 const start = wolf.start.day_number()
 const april = Season { first: MonthDay { month: 4, day: 1 }, last: MonthDay { month: 4, day: 30 } }
@@ -157,7 +159,7 @@ test "whatever is planned, offers keep their word, and one is made if any would 
 
   offers = gentler_offers(mission, request, is_trial: is_trial)
   for offer in offers {
-    after = mission.changed(Change { ..request, schedule: offer.schedule })
+    after = mission.changed(offer.change)
     expect after.lasts() and takes_no_more(after, plan)
     if offer.remedy == :bigger_batches { expect daily_fixes(after) == daily_fixes(plan) }
   }
@@ -166,5 +168,21 @@ test "whatever is planned, offers keep their word, and one is made if any would 
     for choice in plain_choices(mission, request) {
       expect not (mission.changed(choice).lasts() and takes_no_more(mission.changed(choice), plan))
     }
+  }
+}
+
+test "with one schedule, each offer is the busiest of its kind that lasts, for all the days" (
+  opening: Kind,
+  rated: Rating,
+) {
+  mission = drawn_mission(opening, [], rated)
+  request = Change { first_day: date_of(start + 1), schedule: schedule_of(opening) }
+  if mission.lasts() { return }
+
+  for offer in gentler_offers(mission, request) {
+    gentler =
+      candidates(request.schedule, offer.remedy).filter(it => is_gentler(it, request.schedule))
+    expect offer.change
+      == best_of(mission, request, gentler).map(schedule => Change { ..request, schedule })
   }
 }

@@ -21,6 +21,11 @@ pub fn Mission.start(self) -> Day { @deployment.start.day_number() }
 
 pub fn Mission.release(self) -> Day { @deployment.release.day_number() }
 
+// Whether the collar is still out, and `day` is one of those that it's due to work.
+pub fn Mission.is_working_on(self, day: Int) -> Bool {
+  @deployment.recovered is none and @start() <= day <= @release()
+}
+
 pub fn Mission.reserve(self) -> Charge { @collar.reserve(@battery, @deployment.search_days) }
 
 pub fn Mission.changed(self, change: Change) -> Mission {

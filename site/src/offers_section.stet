@@ -1,26 +1,35 @@
 // Schedules that would last: gentler ones for a collar in trouble, or a busier one if there's room.
-import ./advice { Offer, busier_offer, gentler_offers }
+import ./advice { Offer, Remedy, busier_offer, gentler_offers }
 import ./days { date_of }
 import ./forecast { forecast }
 import ./mission { Mission }
 import ./program { Change }
-import ./schedule { Schedule }
 import ./store
-import ./trial { Dials, Trial }
+import ./trial { Trial }
 import ./words
 
-fn are_alike(a: Schedule, b: Schedule) -> Bool { a.periods == b.periods and a.batch == b.batch }
+fn are_alike(a: Change, b: Change) -> Bool {
+  a.schedule.periods == b.schedule.periods
+    and a.schedule.batch == b.schedule.batch
+    and a.last_day == b.last_day
+}
 
-// Two remedies can arrive at the same schedule, and then the later is the plainer description.
+// Two remedies can arrive at the same change, and then the later is the plainer description.
 fn distinct(offers: [Offer]) -> List<Offer> {
   offers.filter(
-    offer => offers.last_where(it => are_alike(it.schedule, offer.schedule))?.remedy == offer.remedy
+    offer => offers.last_where(it => are_alike(it.change, offer.change))?.remedy == offer.remedy
   )
 }
 
-fn title(offer: Offer, request: Change) -> Text {
-  if offer.schedule == request.schedule { return "Stay on {offer.schedule.name}" }
-  match offer.remedy {
+fn title(offer: Offer, mission: Mission, request: Change) -> Text {
+  schedule = offer.change.schedule
+  is_present = schedule == mission.deployment.program.schedule_on(request.first_day)
+  match if schedule == request.schedule { Remedy.same_schedule } else { offer.remedy } {
+    :same_schedule => if is_present {
+      "Stay on {schedule.name}"
+    } else {
+      "Use {schedule.name} for fewer days"
+    }
     :bigger_batches => "Keep every fix, and transmit less often"
     :trim_bursts => "Slow the busiest periods first"
     :slow_down => "Record less often"
@@ -60,9 +69,9 @@ pub view OffersSection(
             mission={mission}
             request={request}
             offer={offer}
-            is_tried={@trial.dials == Dials { base: offer.schedule }}
+            is_tried={@trial.is_trying(offer.change)}
             on.try={
-              @trial.try_offer(offer.schedule)
+              @trial.try_offer(offer.change)
               Window.focus("record")
             }
           />
@@ -97,14 +106,18 @@ view EarlierRelease(id: Int, mission: Mission, day: Int) {
 }
 
 view OfferCard(mission: Mission, request: Change, offer: Offer, is_tried: Bool, on.try) {
-  live changed = mission.changed(Change { ..request, schedule: offer.schedule })
+  live changed = mission.changed(offer.change)
   live expected = forecast(@changed, store.today)
 
-  name = title(offer, request)
+  name = title(offer, mission, request)
+  Change { first_day, last_day, schedule } = offer.change
 
   <li class="card" class.tried={is_tried}>
     <h3>{name}</h3>
-    <p>"{words.rhythm(offer.schedule)}, in batches of {offer.schedule.batch}"</p>
+    <p>"{words.rhythm(schedule)}, in batches of {schedule.batch}"</p>
+    if last_day != request.last_day and last_day is some(last) {
+      <p>"From {words.day(first_day.day_number())} to {words.day(last.day_number())}"</p>
+    }
     <p class="muted">{words.difference(@changed.planned_fixes() - mission.planned_fixes())}</p>
     <p class="success">
       "Safe until {words.last_safe_day(@expected.last_safe_day(), mission.start(), @expected.runs_out)}"

@@ -132,3 +132,52 @@ test "an offer that drops a planned burst doesn't say that it keeps every fix" {
     "Safe until Aug 10, 2027",
   ]
 }
+
+test "while a schedule is tried, offers are measured against the plan with it" {
+  // The trial replaces the den, so an offer may too. Its 366 days can have 12.8 mAh each.
+  tab = open_denning_bear()
+  tab.type("Pace", "1")
+  expect offers(tab)[..4] == [
+    "Record less often",
+    "Every 4 h, in batches of 4",
+    "953 fewer positions",
+    "Safe until Mar 27, 2028",
+  ]
+}
+
+test "a trial that would last if it gave way to the den is offered for fewer days" {
+  // Of 5,088 mAh, 10 days of the burst take 1,020, and the den 2,492. The rest is 157 days of
+  // beacon.
+  tab = open_bear("2028-03-01", slow, [Change { first_day: date("2027-03-12"), schedule: den }])
+  tab.type("Start from", "Burst")
+  expect offers(tab)[..5] == [
+    "Use Burst for fewer days",
+    "Every 15 min, in batches of 4",
+    "From Mar 2, 2027 to Mar 11, 2027",
+    "900 more positions",
+    "Safe until Aug 5, 2028",
+  ]
+}
+
+test "what the collar is already set to do isn't offered as ending early" {
+  // Hourly up to the den lasts with 55 mAh to spare, but there'd be nothing to record.
+  tab = open_bear("2028-03-01", hourly, [Change { first_day: date("2027-06-01"), schedule: den }])
+  tab.type("Start from", "Hourly")
+  expect tab.texts(css(".offers h3")) == ["Record less often", "Record and transmit less often"]
+}
+
+test "an offer's last day gives way to the next offer's, or to one that's typed" {
+  tab = open_bear("2027-08-01", hourly, [between("2027-05-01", "2027-05-10", burst)])
+  listed = offers(tab)
+  tab.click("Try: Record less often")
+  expect tab.value("Last day, if any") == "2027-04-30" and offers(tab) == listed
+  tab.click("Try: Stay on Hourly")
+  expect tab.value("Last day, if any") == "2027-05-10" and offers(tab) == listed
+  expect tab.texts(css(".offers .tried h3")) == ["Stay on Hourly"]
+
+  // In 30 days, saving over 600 mAh takes a fix every 8 hours.
+  tab.type("Last day, if any", "2027-03-31")
+  expect tab.count(css(".offers .tried")) == 0
+  expect offers(tab)[..3]
+    == ["Record less often", "Every 8 h, in batches of 4", "630 fewer positions"]
+}

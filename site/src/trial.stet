@@ -8,11 +8,14 @@ import ./schedule { Batch, Schedule }
 // Whatever is none is left as the collar has it on the first day.
 pub data Dials { base: Schedule? = none, pace: Int = 0, batch: Batch? = none }
 
+// What was being asked when an offer was tried, and the last day that the offer put in its place.
+pub data Asked { dials: Dials, last_day: BookDate?, offered_last_day: BookDate? }
+
 pub data Trial {
   first_day: BookDate?,
   last_day: BookDate? = none,
   dials: Dials = Dials {},
-  dials_before_offer: Dials? = none,
+  before_offer: Asked? = none,
 }
 
 pub type Mistake = no_first_day | outside_deployment | ends_before_it_begins
@@ -55,18 +58,25 @@ pub fn Trial.change(self, mission: Mission) -> Change? {
 
 // Starts again from another schedule, on the same days.
 pub fn Trial.start_from(edit self, base: Schedule?) {
-  (@dials, @dials_before_offer) = (Dials { base }, none)
+  (@dials, @before_offer) = (Dials { base }, none)
 }
 
-pub fn Trial.try_offer(edit self, offered: Schedule) {
-  @dials_before_offer = @question().dials
-  @dials = Dials { base: offered }
+pub fn Trial.try_offer(edit self, offered: Change) {
+  Trial { dials, last_day, .. } = @question()
+  @before_offer = Asked { dials, last_day, offered_last_day: offered.last_day }
+  (@dials, @last_day) = (Dials { base: offered.schedule }, offered.last_day)
+}
+
+pub fn Trial.is_trying(self, offered: Change) -> Bool {
+  @dials == Dials { base: offered.schedule } and @last_day == offered.last_day
 }
 
 // The trial that the offers answer. Trying one doesn't change this, so the rest stay to compare.
 pub fn Trial.question(self) -> Trial {
-  is_unadjusted = @dials.pace == 0 and @dials.batch is none
-  if is_unadjusted and @dials_before_offer is some(dials) { Trial { ..self, dials } } else { self }
+  asked = @before_offer else return self
+  if @dials.pace != 0 or @dials.batch is not none { return self }
+  last_day = if @last_day == asked.offered_last_day { asked.last_day } else { @last_day }
+  Trial { ..self, dials: asked.dials, last_day }
 }
 
 // Whether the collar would be told to do anything new before its release.
