@@ -120,6 +120,7 @@ test "an offer that drops a planned burst doesn't say that it keeps every fix" {
     "From Mar 2, 2027 to May 10, 2027",
     "720 fewer positions",
     "Safe until Aug 4, 2027",
+    "It overrides Burst from May 1, 2027.",
     "Record less often",
     "Every 2 h, in batches of 4",
     "From Mar 2, 2027 to Apr 30, 2027",
@@ -180,4 +181,20 @@ test "an offer's last day gives way to the next offer's, or to one that's typed"
   expect tab.count(css(".offers .tried")) == 0
   expect offers(tab)[..3]
     == ["Record less often", "Every 8 h, in batches of 4", "630 fewer positions"]
+}
+
+test "a card and the planner both name a change that begins under another" {
+  // The den's first days are hidden by the burst, which was entered later.
+  planned = [
+    Change { first_day: date("2027-05-05"), schedule: den },
+    between("2027-05-01", "2027-05-10", burst),
+  ].list()
+  tab = open_bear("2027-06-09", hourly, planned)
+  named: List<Text> = [
+    "It overrides Den from May 11, 2027.",
+    "It overrides Burst from May 1, 2027.",
+  ]
+  expect offers(tab)[0] == "Record more often" and offers(tab)[4..] == named
+  tab.click("Try: Record more often")
+  expect tab.texts(css(".outcome p"))[2..] == named
 }
