@@ -5,7 +5,7 @@ import ./forecast { forecast }
 import ./mission { Mission }
 import ./program { Change }
 import ./store
-import ./trial { Trial }
+import ./trial { Trial, overridden }
 import ./words
 
 fn are_alike(a: Change, b: Change) -> Bool {
@@ -122,6 +122,9 @@ view OfferCard(mission: Mission, request: Change, offer: Offer, is_tried: Bool, 
     <p class="success">
       "Safe until {words.last_safe_day(@expected.last_safe_day(), mission.start(), @expected.runs_out)}"
     </p>
+    for i, other in overridden(mission, offer.change, store.today) key i {
+      <p>{words.overriding(other)}</p>
+    }
     <button class="small" aria-label="Try: {name}" aria-pressed={is_tried} on.click={on.try()}>
       if is_tried { "On the chart" } else { "Try this" }
     </button>

@@ -162,8 +162,8 @@ view Outcome(
       if change.first_day.day_number() <= store.today {
         <p>"This goes in the book as already made."</p>
       }
-      for i, other in overridden(mission, change) key i {
-        <p>"It overrides {other.schedule.name} from {words.day(other.first_day.day_number())}."</p>
+      for i, other in overridden(mission, change, store.today) key i {
+        <p>{words.overriding(other)}</p>
       }
     </div>
   </div>

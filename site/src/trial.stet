@@ -86,12 +86,32 @@ fn makes_a_difference(mission: Mission, change: Change) -> Bool {
   })
 }
 
-// The changes that begin on one of this one's days, and so would be overridden by it.
-pub fn overridden(mission: Mission, change: Change) -> List<Change> {
-  program = mission.deployment.program
-  List
-    .filled_by(program.changes.size, i => i)
-    .filter(i => program.change_on(program.changes[i].first_day) == i)
-    .map(i => program.changes[i])
-    .filter(other => change.covers(other.first_day))
+// A schedule that a change would override, and the first day on which it would.
+pub data Overridden { schedule: Schedule, first_day: Int }
+
+// The other changes that would have been in force on any of this one's days. One that's already
+// under way is left out, since replacing that is what any change does.
+pub fn overridden(mission: Mission, change: Change, today: Day) -> List<Overridden> {
+  (program, first) = (mission.deployment.program, change.first_day.day_number())
+
+  // What's in force can only alter as a change begins, or on the day after one ends.
+  turns = (
+    [first].list()
+      + program.changes.map(it => Int(it.first_day.day_number()))
+      + program.changes.filter_map(it => (try it.last_day).day_number() + 1)
+  )
+    .filter(day => change.covers(date_of(day)))
+    .sorted()
+
+  var found = List<Overridden>()
+  for index, other in program.changes {
+    first_day = turns.first_where(day => program.change_on(date_of(day)) == index) else continue
+    began = other.first_day.day_number()
+    is_under_way = first_day == first and began < first and began <= today
+    if not is_under_way {
+      found.push(Overridden { schedule: other.schedule, first_day })
+    }
+  }
+
+  found
 }

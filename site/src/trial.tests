@@ -37,5 +37,5 @@ test "a change names all that it overrides, but for the one that's already under
     if is_displaced and not is_under_way { expected.push(other.schedule.name) }
   }
 
-  expect overridden(mission, change).map(it => it.schedule.name) == expected
+  expect overridden(mission, change, today).map(it => it.schedule.name) == expected
 }

@@ -9,6 +9,7 @@ import ./life { Amount }
 import ./mission { Mission }
 import ./schedule { Period, Schedule, minutes_in_day }
 import ./season { MonthDay, all_year }
+import ./trial { Overridden }
 
 pub fn day(number: Int) -> Text { locale.date(date_of(number)) }
 
@@ -88,6 +89,10 @@ pub fn difference(fixes: Int) -> Text {
   if fixes == 0 { return "The same number of positions" }
   noun = if fixes.abs() == 1 { "position" } else { "positions" }
   "{fixes.abs().with_commas()} {if fixes > 0 { "more" } else { "fewer" }} {noun}"
+}
+
+pub fn overriding(other: Overridden) -> Text {
+  "It overrides {other.schedule.name} from {day(other.first_day)}."
 }
 
 pub fn activity(doing: Activity, mission: Mission) -> Text {
