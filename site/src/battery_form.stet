@@ -1,6 +1,6 @@
 // Adds a battery, or edits one.
 import ./days { BookDate }
-import ./forms { Bounds, FormDialog, needed, needed_text }
+import ./forms { Bounds, FormDialog, needed, needed_text, takes_date }
 import ./hardware { Battery, Capacity, Percent, Share }
 
 fn entry_for(share: Share?) -> Bounds<Percent> { Bounds { low: share?.low, high: share?.high } }
@@ -44,8 +44,15 @@ pub view BatteryForm(id: Int?, like: Battery?, on.close) {
     <div class="pair">
       <label>"Serial number" <input value={edit @serial}/></label>
       <label>"Type" <input value={edit @kind}/></label>
-      <label>"Made on" <input type="date" value={edit @made_on}/></label>
-      <label>"Rated capacity, in mAh" <input inputmode="numeric" value={edit @rated}/></label>
+      <label>"Made on" <input type="date" data-takes={takes_date} value={edit @made_on}/></label>
+      <label>
+        "Rated capacity, in mAh"
+        <input
+          inputmode="numeric"
+          data-takes="Enter 1 to 1,000,000 mAh, as a whole number."
+          value={edit @rated}
+        />
+      </label>
     </div>
     <div class="bounds">
       <span>"Percent of the rating"</span> <span>"Low"</span> <span>"High"</span>
@@ -59,7 +66,9 @@ pub view BatteryForm(id: Int?, like: Battery?, on.close) {
 }
 
 view ShareFields(name: Str, edit entry: Bounds<Percent>) {
+  takes = "Enter 0 to 100%, with at most 1 decimal place."
+
   <span>{name}</span>
-  <input aria-label="{name}, low" inputmode="decimal" value={edit @entry.low}/>
-  <input aria-label="{name}, high" inputmode="decimal" value={edit @entry.high}/>
+  <input aria-label="{name}, low" inputmode="decimal" data-takes={takes} value={edit @entry.low}/>
+  <input aria-label="{name}, high" inputmode="decimal" data-takes={takes} value={edit @entry.high}/>
 }

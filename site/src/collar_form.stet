@@ -58,7 +58,9 @@ pub view CollarForm(id: Int?, like: Collar?, on.close) {
 }
 
 view CostFields(name: Str, edit entry: Bounds<Draw>) {
+  takes = "Enter 0 to 1,000 mAh, with at most 3 decimal places."
+
   <span>{name}</span>
-  <input aria-label="{name}, low" inputmode="decimal" value={edit @entry.low}/>
-  <input aria-label="{name}, high" inputmode="decimal" value={edit @entry.high}/>
+  <input aria-label="{name}, low" inputmode="decimal" data-takes={takes} value={edit @entry.low}/>
+  <input aria-label="{name}, high" inputmode="decimal" data-takes={takes} value={edit @entry.high}/>
 }

@@ -5,7 +5,7 @@ import widgets/menus
 import ./days { BookDate, date_of }
 import ./deployment { Deployment }
 import ./deployment_form { DeploymentForm, check_recovery }
-import ./forms { FormDialog, needed }
+import ./forms { FormDialog, needed, takes_date }
 import ./store
 
 type Form = details | recovery
@@ -59,7 +59,9 @@ view RecoveryForm(id: Int, deployment: Deployment, on.close) {
     on.save={save() catch found { @problem = found.message }}
     on.close={on.close()}
   >
-    <label>"Recovered on" <input type="date" value={edit @recovered}/></label>
+    <label>
+      "Recovered on" <input type="date" data-takes={takes_date} value={edit @recovered}/>
+    </label>
     <small class="muted">
       "From the next day, the collar and its battery are on the shelf, and can go out again."
     </small>

@@ -3,7 +3,7 @@ import router
 import ./book { Book }
 import ./days { BookDate, date_of }
 import ./deployment { Deployment, SearchDays }
-import ./forms { FormDialog, Problem, needed, needed_text }
+import ./forms { FormDialog, Problem, needed, needed_text, takes_date }
 import ./parts { StandingBadge }
 import ./program { Program }
 import ./report { Report, report }
@@ -92,10 +92,24 @@ pub view DeploymentForm(id: Int?, saved: Deployment?, on.close) {
       <label>"Animal" <input value={edit @entry.animal}/></label>
       <label>"Study" <input value={edit @entry.study}/></label>
       <KitFields entry={edit @entry} saved={saved}/>
-      <label>"Days to find it" <input inputmode="numeric" value={edit @entry.search_days}/></label>
-      <label>"Goes on" <input type="date" value={edit @entry.start}/></label>
-      <label>"Planned release" <input type="date" value={edit @entry.release}/></label>
-      <label>"Recovered, if it's back" <input type="date" value={edit @entry.recovered}/></label>
+      <label>
+        "Days to find it"
+        <input
+          inputmode="numeric"
+          data-takes="Enter 1 to 365 days, as a whole number."
+          value={edit @entry.search_days}
+        />
+      </label>
+      <label>
+        "Goes on" <input type="date" data-takes={takes_date} value={edit @entry.start}/>
+      </label>
+      <label>
+        "Planned release" <input type="date" data-takes={takes_date} value={edit @entry.release}/>
+      </label>
+      <label>
+        "Recovered, if it's back"
+        <input type="date" data-takes={takes_date} value={edit @entry.recovered}/>
+      </label>
     </div>
     <small class="muted">
       "The battery keeps a reserve that runs the beacon for the days to find it."

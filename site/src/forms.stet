@@ -1,4 +1,5 @@
 // What the forms share: their dialog, and the way that they say what's wrong.
+import browser
 import unicode
 import widgets/dialog
 import widgets/toasts
@@ -8,6 +9,8 @@ import ./words
 
 // Something that the person has to put right before a form can be saved.
 pub data Problem { message: Text }
+
+pub const takes_date = "Enter a date from 1990 to 2099."
 
 // The form that a screen has open. With no `id` it adds a record, which starts out as `like`.
 pub data Editing<T> { id: Int?, like: T? }
@@ -45,6 +48,22 @@ pub fn save<R: Owned>(done: Str, make_change: pure fn(edit Book) -> R fails Refu
   outcome
 }
 
+// A field whose text doesn't fit its type stops its form, but by itself says only that it isn't
+// valid. So each one has a `data-takes` to say instead. This returns what the first of them says.
+fn explain_misfit(form: HTMLElement) -> Text? {
+  field = try form.query_selector("input:invalid")?.as<HTMLInputElement>()
+
+  // An entry such as 1,000 may well be in range, and already has a better explanation.
+  is_ambiguous = field.validation_message.starts_with("That could be two numbers")
+  if field.validity.custom_error
+      and not is_ambiguous
+      and field.get_attribute("data-takes") is some(takes) {
+    field.set_custom_validity(takes)
+  }
+
+  field.validation_message
+}
+
 // A click outside doesn't close this, so a stray one can't lose what's been typed.
 pub view FormDialog(
   title: Str,
@@ -54,16 +73,30 @@ pub view FormDialog(
   children: view(),
   is_wide: Bool = false,
 ) {
+  var misfit: Text? = none
+
+  fn watch_fields(form: HTMLElement) {
+    form.on_invalid(_ => @misfit = explain_misfit(form), capture: true)
+  }
+
   <dialog.AlertDialog
     aria-label={title}
     class="form-dialog"
     class.wide={is_wide}
     on.close={on.close()}
   >
-    <form on.submit={on.save()}>
+    <form
+      on.mount={watch_fields(element)}
+      on.submit={
+        @misfit = none
+        on.save()
+      }
+    >
       <h2>{title}</h2>
       children()
-      if problem is some(message) { <p class="alert danger" role="alert">{message}</p> }
+      if (@misfit else problem) is some(message) {
+        <p class="alert danger" role="alert">{message}</p>
+      }
       <footer>
         <button type="button" on.click={on.close()}>"Cancel"</button>
         <button class="primary">"Save"</button>

@@ -8,7 +8,7 @@ import ./schedule_picture { PictureKey, SchedulePicture }
 import ./season { MonthDay, Season, all_year }
 import ./timetable { leap_year }
 
-data DayEntry { month: time.Month, day: Int? }
+data DayEntry { month: time.Month, day: time.Day? }
 
 data PeriodEntry {
   key id: Int,
@@ -33,10 +33,14 @@ fn entry_for(id: Int, period: Period) -> PeriodEntry {
   }
 }
 
+fn DayEntry.days_in_month(self) -> Int { time.days_in_month(leap_year, @month) }
+
 fn DayEntry.checked(self, what: Str) -> MonthDay {
   day = needed(@day, what)
-  if not (1 <= day <= time.days_in_month(leap_year, @month)) {
-    fail Problem { message: "{locale.month_name(@month)} has no day {day}." }
+  if day > @days_in_month() {
+    fail Problem {
+      message: "{locale.month_name(@month)} has no day {day}. Enter 1 to {@days_in_month()}.",
+    }
   }
 
   MonthDay { month: @month, day }
@@ -102,7 +106,14 @@ pub view ScheduleForm(id: Int?, like: Schedule?, on.close) {
   >
     <div class="pair">
       <label>"Name" <input value={edit @name}/></label>
-      <label>"Fixes per transmission" <input inputmode="numeric" value={edit @batch}/></label>
+      <label>
+        "Fixes per transmission"
+        <input
+          inputmode="numeric"
+          data-takes="Enter 1 to 24 fixes, as a whole number."
+          value={edit @batch}
+        />
+      </label>
     </div>
     <ol class="entries" tabindex="-1">
       for i, entry in @entries {
@@ -144,7 +155,12 @@ view PeriodFields(number: Int, edit entry: PeriodEntry, can_remove: Bool, on.rem
     <label>"To" <input type="time" aria-label="{name}, to" value={edit @entry.to}/></label>
     <label>
       "Minutes apart"
-      <input inputmode="numeric" aria-label="{name}, minutes apart" value={edit @entry.interval}/>
+      <input
+        inputmode="numeric"
+        aria-label="{name}, minutes apart"
+        data-takes="Enter 1 to 1440 minutes, as a whole number."
+        value={edit @entry.interval}
+      />
     </label>
     <button
       type="button"
@@ -168,6 +184,11 @@ view DayFields(title: Str, name: Str, edit entry: DayEntry) {
         }
       </select>
     </label>
-    <input inputmode="numeric" aria-label="{name} day" value={edit @entry.day}/>
+    <input
+      inputmode="numeric"
+      aria-label="{name} day"
+      data-takes="Enter a day from 1 to {@entry.days_in_month()}, as a whole number."
+      value={edit @entry.day}
+    />
   </div>
 }

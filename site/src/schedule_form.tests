@@ -37,7 +37,7 @@ test "a half-typed period is left out of the picture, and stops the save" {
   tab.type("Period 2, last day", "31")
   expect tab.texts(css("dialog .counts li")) == ["24"]
   tab.click("Save")
-  expect tab.texts(role(:alert)) == ["June has no day 31."]
+  expect tab.texts(role(:alert)) == ["June has no day 31. Enter 1 to 30."]
   tab.type("Period 2, last day", "30")
   tab.type("Period 2, minutes apart", "")
   tab.click("Save")
