@@ -41,12 +41,12 @@ These are proved for every input, in the files of site/src that are named.
 | Rule | What's proved | Where |
 |-|-|-|
 | The reserve is never spent on positions | Whatever the schedule, a forecast day that takes any position ends with enough to run the beacon for the whole search. A collar that's forecast to last can't be given a future change that stops it from lasting. | drain, mission, advice, book |
-| A planned change does no harm | A change that's still to come is accepted exactly when the collar would last, or its last safe day is no earlier and it has no less to spare. No day up to the release that was safe stops being safe. | advice, book |
+| A planned change does no harm | For a collar that's still out, a change that's still to come is allowed exactly when the collar would last, or its last safe day is no earlier and it has no less to spare. The book records no other. No day up to the release that was safe stops being safe. | advice, book |
 | A change affects only the days after it takes effect | The charge up to a change's first day is just what it would be without the change, and a day outside the change costs what it did. Editing or deleting a schedule changes no deployment. | mission, program, book |
 | A fix planned twice for one minute is counted once | A day's fixes are the number of its minutes that any period plans. Repeating a period adds none, and adding one loses none. | schedule |
 | The dates are right for the daily costs | Each date is the first day that the charge is down to the reserve, or to nothing. Early is never after late, and every day up to the last safe day ends with the whole reserve. | life, forecast |
 | No doubtful collar goes unflagged | Until its release, a collar is flagged exactly when its worst case doesn't last. One that lasts can pay for every planned fix. | forecast, report, mission |
-| Offers last, and are gentler | Every offer lasts in the worst case. On each day up to the release, a gentler one takes no more fixes than the plan that it replaces, and "Keep every fix" takes just as many. If any of the slower paces that it tries is gentler and lasts, or bigger batches keep every fix and last, for all the days asked for or until the schedule changes, something is offered. | advice, remainder, pace |
+| Offers last, and are gentler | Every offer lasts in the worst case. On each day up to the release, a gentler one takes no more fixes than the plan that it replaces, and "Keep every fix" takes just as many. If any of the slower paces that it tries is gentler and lasts, or bigger batches keep every fix and last, for all the days asked for or until the schedule changes, something is offered, unless that's just what the collar is set to do. | advice, remainder, pace |
 | The book is consistent | No collar or battery is in two deployments on one day, and each deployment has a collar, and a battery that had been made. A saved book or a backup is checked for this as it's read. | book, deployment |
 
 The rest is only tested, mostly against answers worked out by hand:

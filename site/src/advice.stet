@@ -57,6 +57,8 @@ pub proof fn allowed_change_loses_no_safe_day(
     charge_never_rises(changed.life(), day + 1, mission.release() + 1, :worst)
   } else {
     day_that_keeps_the_reserve_is_safe(mission, today, day)
+
+    // The last safe day is no earlier with the change, so this day is still safe.
     safe_days_keep_the_reserve(changed, today, day)
   }
 }
@@ -171,7 +173,6 @@ fn Question.accepts(self, remedy: Remedy, change: Change, duties: [Duty]) -> Boo
       remedy.may_replace(duty_on(@planned.mission, day), duty_with(@booked.mission, change, day))
     }
 
-    prove duty == duty_with(@booked.mission, change, first + i)
     prove @planned.duties[i] == duty_on(@planned.mission, first + i)
     if not remedy.may_replace(@planned.duties[i], duty) { return false }
   }
