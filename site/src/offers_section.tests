@@ -198,3 +198,19 @@ test "a card and the planner both name a change that begins under another" {
   tab.click("Try: Record more often")
   expect tab.texts(css(".outcome p"))[2..] == named
 }
+
+test "an offer's last day doesn't outlive it" {
+  tab = open_denning_bear()
+  tab.click("Try: Record less often")
+  expect tab.value("Last day, if any") == "2027-06-30"
+  tab.type("Start from", "Slow")
+  expect tab.value("Last day, if any") == ""
+}
+
+test "the offers go once the collar is recovered" {
+  tab = open_denning_bear()
+  expect tab.count(css(".offers li")) == 2
+  tab.click("Mark as recovered")
+  tab.click("Save")
+  expect tab.count(css(".offers")) == 0 and tab.is_visible("Record a past change")
+}

@@ -56,8 +56,9 @@ pub fn Trial.change(self, mission: Mission) -> Change? {
   if @is_begun() and makes_a_difference(mission, request) { request } else { none }
 }
 
-// Starts again from another schedule, on the same days.
+// Starts again from another schedule, on the days that were asked for.
 pub fn Trial.start_from(edit self, base: Schedule?) {
+  @last_day = @question().last_day
   (@dials, @before_offer) = (Dials { base }, none)
 }
 
