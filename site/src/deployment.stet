@@ -26,6 +26,8 @@ pub Deployment is Json
 
 // Until it's recovered, a collar is taken to be out, however long ago its release was.
 pub fn Deployment.is_out_on(self, day: Int) -> Bool {
+  claim result == (@start.day_number() <= day <= (@recovered?.day_number() else day))
+
   is_back = @recovered is some(recovered) and day > recovered.day_number()
   day >= @start.day_number() and not is_back
 }

@@ -46,21 +46,49 @@ pub data Battery {
 pub Battery is Json
 
 pub fn Cost.charge(self, case: Case) -> Charge {
+  claim result == match case {
+    :worst => @high.units
+    :best => @low.units
+  }
+
   if case == :worst { @high.units } else { @low.units }
+}
+
+spec fn Battery.share_of_rating(self, share: Percent) -> Int {
+  (microamp_hours, tenths_in_whole) = (@rated * 1000, 100 * 10)
+  microamp_hours * share.units / tenths_in_whole
 }
 
 // A tenth of a percent of a milliamp-hour is a microamp-hour, so these need no scaling.
 pub fn Battery.when_new(self, case: Case) -> Charge {
+  claim result == @share_of_rating(match case {
+    :worst => @usable.low
+    :best => @usable.high
+  })
+
   @rated * if case == :worst { @usable.low.units } else { @usable.high.units }
 }
 
 pub fn Battery.daily_leak(self, case: Case) -> Charge {
+  // It's the least whole charge that loses the year's share in 365 days.
+  spec share = match case {
+    :worst => @self_discharge.high
+    :best => @self_discharge.low
+  }
+
+  claim 365 * (result - 1) < @share_of_rating(share) <= 365 * result
+
   yearly = @rated
     * if case == :worst { @self_discharge.high.units } else { @self_discharge.low.units }
   yearly.ceil_div(365)
 }
 
-pub fn Battery.shelf_load(self, case: Case) -> Load { Load { upkeep: @daily_leak(case) } }
+pub fn Battery.shelf_load(self, case: Case) -> Load {
+  claim result
+    == Load { upkeep: @daily_leak(case), fixes: 0, transmissions: 0, beacon: 0, reserve: 0 }
+
+  Load { upkeep: @daily_leak(case) }
+}
 
 pub fn Collar.beacon_day(self, battery: Battery, case: Case) -> Charge {
   @beacon.charge(case) + battery.daily_leak(case)
@@ -68,6 +96,8 @@ pub fn Collar.beacon_day(self, battery: Battery, case: Case) -> Charge {
 
 // The reserve is the same in both cases, and is enough for the search even in the worst.
 pub fn Collar.reserve(self, battery: Battery, search_days: SearchDays) -> Charge {
+  claim result == search_days * (@beacon.high.units + battery.daily_leak(:worst))
+
   search_days * @beacon_day(battery, :worst)
 }
 
@@ -80,6 +110,16 @@ pub fn Collar.working_load(
   reserve: Charge,
   case: Case,
 ) -> Load {
+  claim result.upkeep == @standby.charge(case) + battery.daily_leak(case)
+  claim result.fixes == duty.fixes * @fix.charge(case)
+  claim result.beacon == @beacon.charge(case) + battery.daily_leak(case)
+  claim result.reserve == reserve
+
+  // It's the least whole charge that pays for a transmission with each batch of fixes.
+  claim duty.batch * (result.transmissions - 1)
+    < duty.fixes * @transmission.charge(case)
+    <= duty.batch * result.transmissions
+
   Load {
     upkeep: @standby.charge(case) + battery.daily_leak(case),
     fixes: duty.fixes * @fix.charge(case),
@@ -94,4 +134,37 @@ pub proof fn best_case_is_lighter(collar: Collar, battery: Battery, duty: Duty, 
   claim battery.daily_leak(:best) <= battery.daily_leak(:worst)
   claim collar.working_load(battery, duty, reserve, :best)
     .is_no_heavier_than(collar.working_load(battery, duty, reserve, :worst))
+}
+
+// Whatever a collar really draws, within its figures, the worst case hasn't allowed too little for
+// a day. Both sides are for as many days as there are fixes in a batch, so that nothing is rounded.
+pub proof fn worst_case_never_undercharges(
+  collar: Collar,
+  battery: Battery,
+  duty: Duty,
+  reserve: Charge,
+  fix: Draw,
+  transmission: Draw,
+  standby: Draw,
+) {
+  require fix <= collar.fix.high, transmission <= collar.transmission.high
+  require standby <= collar.standby.high
+
+  spec daily = battery.daily_leak(:worst) + standby.units + duty.fixes * fix.units
+  claim duty.batch * collar.working_load(battery, duty, reserve, :worst).demand()
+    >= duty.batch * daily + duty.fixes * transmission.units
+}
+
+// Fewer fixes, or bigger batches, never make a day cost more.
+pub proof fn gentler_duty_costs_no_more(
+  collar: Collar,
+  battery: Battery,
+  gentle: Duty,
+  busy: Duty,
+  reserve: Charge,
+  case: Case,
+) {
+  require gentle.fixes <= busy.fixes, gentle.batch >= busy.batch
+  claim collar.working_load(battery, gentle, reserve, case).demand()
+    <= collar.working_load(battery, busy, reserve, case).demand()
 }

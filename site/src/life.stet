@@ -17,6 +17,16 @@ pub fn Outing.reserve(self, battery: Battery) -> Charge {
 // After its release, a collar may be on the ground with its beacon sounding, or still at work on
 // the animal. The book can't know which, so it charges whichever costs more.
 pub fn Outing.load(self, battery: Battery, day: Int, duty: Duty, case: Case) -> Load {
+  spec reserve = @collar.reserve(battery, @deployment.search_days)
+  spec working = @collar.working_load(battery, duty, reserve, case)
+  spec beacon = @collar.beacon.charge(case) + battery.daily_leak(case)
+  claim result.reserve == reserve and result.beacon == beacon
+  claim if day <= @deployment.release.day_number() {
+    result == working
+  } else {
+    result.demand() == max(working.demand(), beacon)
+  }
+
   work = @collar.working_load(battery, duty, @reserve(battery), case)
   if day <= @deployment.release.day_number() or work.demand() >= work.beacon { return work }
   Load { upkeep: work.beacon, beacon: work.beacon, reserve: work.reserve }
@@ -30,6 +40,16 @@ pub fn Life.outing_on(self, day: Int) -> Size? {
 
 // This says plainly what a day costs. `loads` is the quick way to find it for many days.
 pub fn Life.load_on(self, day: DayNumber, case: Case) -> Load {
+  spec date = Date.from_day_number(day)
+  claim if @outings.all(it => not it.deployment.is_out_on(day)) {
+    result == @battery.shelf_load(case)
+  } else {
+    any it in @outings {
+      it.deployment.is_out_on(day)
+        and result == it.load(@battery, day, it.deployment.program.duty_on(date), case)
+    }
+  }
+
   index = @outing_on(day) else return @battery.shelf_load(case)
   outing = @outings[index]
   outing.load(@battery, day, outing.deployment.program.duty_on(Date.from_day_number(day)), case)
@@ -92,6 +112,14 @@ pub fn Levels.at(self, day: Int) -> Charge {
   require day <= @last_day()
 
   @charges[max(0, day - @first_day)]
+}
+
+// The shelf is charged from the day that the battery was made, and no sooner.
+pub proof fn battery_starts_new(life: Life, case: Case) {
+  spec made = life.battery.made_on.day_number()
+  spec when_new = life.battery.when_new(case)
+  claim life.charge_at(made, case) == when_new
+  claim life.charge_at(made + 1, case) == left_after(when_new, life.load_on(made, case))
 }
 
 pub proof fn worst_case_has_no_more(life: Life, day: DayNumber) {

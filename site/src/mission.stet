@@ -116,3 +116,22 @@ pub proof fn lasting_mission_misses_no_fix(mission: Mission, day: DayNumber, cas
   charge_never_rises(life, day + 1, mission.release() + 1, :worst)
   worst_case_has_no_more(life, day + 1)
 }
+
+// Whatever came before, a day of the work costs its own collar's standby, the battery's leak, its
+// fixes, and their share of a transmission, rounded up.
+pub proof fn working_day_costs_its_duty(mission: Mission, day: Day, case: Case) {
+  spec (collar, deployment) = (mission.collar, mission.deployment)
+  spec duty = deployment.program.duty_on(time.Date.from_day_number(day))
+
+  require deployment.is_out_on(day), day <= deployment.release.day_number()
+
+  claim mission.life().load_on(day, case).demand()
+    == collar.standby.charge(case)
+      + mission.battery.daily_leak(case)
+      + duty.fixes * collar.fix.charge(case)
+      + (duty.fixes * collar.transmission.charge(case)).ceil_div(duty.batch)
+
+  prove mission.life().outing_on(day) == mission.earlier.size
+  prove mission.life().load_on(day, case)
+    == collar.working_load(mission.battery, duty, mission.reserve(), case)
+}
