@@ -29,6 +29,11 @@ pub fn Mission.is_working_on(self, day: Int) -> Bool {
 pub fn Mission.reserve(self) -> Charge { @collar.reserve(@battery, @deployment.search_days) }
 
 pub fn Mission.changed(self, change: Change) -> Mission {
+  claim result.deployment.program.changes == @deployment.program.changes + [change]
+  claim result.deployment.program.opening == @deployment.program.opening
+  claim Deployment { ..result.deployment, program: @deployment.program } == @deployment
+  claim (result.battery, result.earlier, result.collar) == (@battery, @earlier, @collar)
+
   Mission { ..self, deployment: @deployment.changed(change) }
 }
 

@@ -18,6 +18,9 @@ pub Program is Json
 pub data Duty { fixes: DailyFixes, batch: Batch }
 
 pub fn Change.covers(self, date: Date) -> Bool {
+  spec day = date.day_number()
+  claim result == (@first_day.day_number() <= day <= (@last_day?.day_number() else day))
+
   has_ended = @last_day is some(last) and date.day_number() > last.day_number()
   date.day_number() >= @first_day.day_number() and not has_ended
 }
@@ -28,15 +31,25 @@ pub fn Program.change_on(self, date: Date) -> Size? {
 }
 
 pub fn Program.schedule_on(self, date: Date) -> read Schedule {
+  claim if every change in @changes { not change.covers(date) } { result == @opening }
+  claim every i, change in @changes {
+    is_hidden = any later in i + 1..@changes.size { @changes[later].covers(date) }
+    if change.covers(date) and not is_hidden { result == change.schedule }
+  }
+
   if @change_on(date) is some(index) { @changes[index].schedule } else { @opening }
 }
 
 pub fn Program.duty_on(self, date: Date) -> Duty {
+  claim result.fixes == @schedule_on(date).fixes_on(slot_of(date))
+  claim result.batch == @schedule_on(date).batch
+
   in_force = @schedule_on(date)
   Duty { fixes: in_force.fixes_on(slot_of(date)), batch: in_force.batch }
 }
 
 pub fn Program.changed(self, change: Change) -> Program {
+  claim result.opening == @opening and result.changes == @changes + [change]
   claim every date: Date {
     result.schedule_on(date)
       == if change.covers(date) { change.schedule } else { @schedule_on(date) }

@@ -27,7 +27,28 @@ pub fn Period.plans(self, slot: Slot, minute: Int) -> Bool {
   @season.has(slot) and elapsed <= @minutes_after_start(@to) and elapsed % @interval == 0
 }
 
+// Whether stepping on from the period's start by this many intervals stays within its hours, and
+// lands on this minute of the clock.
+spec fn Period.lands_on(self, steps: Int, minute: Int) -> Bool {
+  end = if @to >= @from { @to } else { @to + minutes_in_day }
+  at = @from + steps * @interval
+  at <= end and (at == minute or at == minute + minutes_in_day)
+}
+
+// A period plans just the minutes that its steps land on, and only in its season.
+pub proof fn period_plans_its_steps(period: Period, slot: Slot, minute: Minute) {
+  claim period.plans(slot, minute)
+    == (period.season.has(slot)
+      and any steps in 0..minutes_in_day { period.lands_on(steps, minute) })
+
+  if period.plans(slot, minute) {
+    prove period.lands_on(period.minutes_after_start(minute) / period.interval, minute)
+  }
+}
+
 pub fn Schedule.plans(self, slot: Slot, minute: Int) -> Bool {
+  claim result == any period in @periods { period.plans(slot, minute) }
+
   @periods.any(period => period.plans(slot, minute))
 }
 
