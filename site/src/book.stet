@@ -3,9 +3,9 @@ import json { Json }
 import time { Date }
 import unicode
 import ./advice
-import ./days { BookDate, Day }
+import ./days { BookDate, Day, date_of }
 import ./deployment { Deployment }
-import ./hardware { Battery, Collar }
+import ./hardware { Battery, Case, Collar }
 import ./life { Life, Outing }
 import ./mission { Mission }
 import ./program { Change }
@@ -202,13 +202,25 @@ pub fn Book.remove_change(edit self, id: Int, index: Size, change: Change) {
 
 pub fn Book.schedule(self, id: Int?) -> Schedule? { @schedules.get(try id) }
 
-// The times that a battery went out before `day`.
-fn Book.outings_before(self, battery_id: Int, day: Int) -> List<Outing> {
-  claim every _, it in @deployments {
+// Whether these are all the times that a battery went out before `day`, each with its own collar,
+// and no others.
+pub spec fn Book.are_outings_before(self, outings: [Outing], battery_id: Int, day: Int) -> Bool {
+  (every _, it in @deployments {
     if it.battery_id == battery_id and it.start.day_number() < day {
-      result.any(outing => outing.deployment == it and @collars.get(it.collar_id) == outing.collar)
+      any outing in outings { outing.deployment == it }
     }
-  }
+  })
+    and every outing in outings {
+      it = outing.deployment
+      it.battery_id == battery_id
+        and it.start.day_number() < day
+        and @collars.get(it.collar_id) == outing.collar
+        and any _, saved in @deployments { saved == it }
+    }
+}
+
+fn Book.outings_before(self, battery_id: Int, day: Int) -> List<Outing> {
+  claim @are_outings_before(result, battery_id, day)
 
   var outings = List<Outing>()
   for _, deployment in @deployments {
@@ -221,11 +233,19 @@ fn Book.outings_before(self, battery_id: Int, day: Int) -> List<Outing> {
 }
 
 pub fn Book.life_before(self, battery_id: Int, day: Int) -> Life? {
+  claim result?.battery == @batteries.get(battery_id)
+  claim if result is some(life) { @are_outings_before(life.outings, battery_id, day) }
+
   Life { battery: try @batteries.get(battery_id), outings: @outings_before(battery_id, day) }
 }
 
 pub fn Book.mission(self, id: Int) -> Mission? {
   claim result?.deployment == @deployments.get(id)
+  claim if result is some(it) {
+    @collars.get(it.deployment.collar_id) == it.collar
+      and @batteries.get(it.deployment.battery_id) == it.battery
+      and @are_outings_before(it.earlier, it.deployment.battery_id, it.start())
+  }
 
   deployment = try @deployments.get(id)
   Mission {
@@ -234,4 +254,46 @@ pub fn Book.mission(self, id: Int) -> Mission? {
     collar: try @collars.get(deployment.collar_id),
     deployment,
   }
+}
+
+// Whether a life charges a day for the deployment that had the battery, or for the shelf if none
+// did.
+spec fn Book.is_charged_truly(self, life: Life, battery_id: Int, day: Day, case: Case) -> Bool {
+  load = life.load_on(day, case)
+  is_shelved = every _, it in @deployments { it.battery_id != battery_id or not it.is_out_on(day) }
+  (if is_shelved { load == life.battery.shelf_load(case) }) and every _, it in @deployments {
+    if it.battery_id == battery_id and it.is_out_on(day) {
+      outing = Outing { collar: @collars[it.collar_id], deployment: it }
+      load == outing.load(life.battery, day, it.program.duty_on(date_of(day)), case)
+    }
+  }
+}
+
+// Up to a collar's recovery, its forecast leaves out none of its battery's work, and has none of
+// another's.
+pub proof fn mission_has_its_batterys_history(book: Book, id: Int, day: Day, case: Case) {
+  claim if book.mission(id) is some(it) and (day < it.start() or it.deployment.is_out_on(day)) {
+    if it.life() returns life {
+      book.is_charged_truly(life, it.deployment.battery_id, day, case)
+    }
+  }
+
+  if book.mission(id) is some(it) and it.life() returns life {
+    if day < it.start() {
+      before = Life { battery: it.battery, outings: it.earlier }
+      prove life.outing_on(day) == before.outing_on(day)
+      prove life.load_on(day, case) == before.load_on(day, case)
+      prove book.is_charged_truly(before, it.deployment.battery_id, day, case)
+    } else if it.deployment.is_out_on(day) {
+      prove life.outing_on(day) == it.earlier.size
+      prove every other_id, other in book.deployments {
+        if other.battery_id == it.deployment.battery_id and other.is_out_on(day) { other_id == id }
+      }
+    }
+  }
+}
+
+pub proof fn battery_has_its_own_history(book: Book, id: Int, today: Day, day: Day, case: Case) {
+  require day < today
+  claim if book.life_before(id, today) is some(life) { book.is_charged_truly(life, id, day, case) }
 }

@@ -18,6 +18,12 @@ const lynx = Deployment {
   release: date("2026-10-01"),
 }
 
+fn kit_of(book: Book, id: Int) -> Text? {
+  mission = try book.mission(id)
+  earlier = mission.earlier.map(outing => outing.collar.serial).join(" ")
+  "{mission.collar.serial} {mission.battery.serial}, after {earlier}"
+}
+
 test "a collar or a battery can't go out again until the day after it's recovered" {
   var book = stocked()
   expect book.save_deployment(none, Deployment { ..lynx, battery_id: 5 }) fails :collar_is_out(
@@ -32,6 +38,15 @@ test "a collar or a battery can't go out again until the day after it's recovere
   id = book.save_deployment(none, lynx)
   expect book.mission(id)?.earlier.map(outing => outing.deployment.animal) == ["Wolf"]
   expect book.mission(3)?.earlier == []
+}
+
+test "a battery's history follows it to another collar, and a collar's doesn't" {
+  var book = stocked()
+  book.recover(3, date("2026-09-09"))
+  same_battery = book.save_deployment(none, Deployment { ..lynx, collar_id: 4 })
+  same_collar = book.save_deployment(none, Deployment { ..lynx, battery_id: 5 })
+  expect kit_of(book, same_battery) == "C-2 B-1, after C-1"
+  expect kit_of(book, same_collar) == "C-1 B-2, after "
 }
 
 test "a battery can't go out before it was made" {
