@@ -8,7 +8,7 @@ import ./deployment { Deployment }
 import ./hardware { Battery, Case, Collar }
 import ./life { Life, Outing }
 import ./mission { Mission }
-import ./program { Change }
+import ./program { Change, Program }
 import ./schedule { Schedule }
 
 pub type Refusal =
@@ -44,6 +44,12 @@ pub type Book {
   claim every id, _ in @batteries { id < @next_id }
   claim every id, _ in @schedules { id < @next_id }
   claim every id, _ in @deployments { id < @next_id }
+  // Nothing else adds, alters or drops a change that's recorded for a deployment.
+  claim every method except [save_deployment, change_schedule, remove_change] {
+    every id, before in old @deployments {
+      if @deployments.get(id) is some(after) { after.program.changes == before.program.changes }
+    }
+  }
 
 pub Book is Json { is_saved = true }
 
@@ -108,10 +114,38 @@ pub fn Book.save_schedule(edit self, id: Int?, schedule: Schedule) -> Int {
   saved_id
 }
 
-pub fn Book.save_deployment(edit self, id: Int?, deployment: Deployment) -> Int {
-  claim if fails { identical(self, old self) } else { @deployments.get(result) == deployment }
-  claim every other_id, other in old @deployments {
-    id == other_id or @deployments.get(other_id) == other
+// Whether the book is as it was `before`, but that this id has this deployment, or has none.
+pub spec fn Book.is_as_before_but(self, before: Book, id: Int, deployment: Deployment?) -> Bool {
+  identical(@collars, before.collars)
+    and identical(@batteries, before.batteries)
+    and identical(@schedules, before.schedules)
+    and @deployments.get(id) == deployment
+    and every other: Int {
+      other == id or @deployments.get(other) == before.deployments.get(other)
+    }
+}
+
+// Whether the deployment's collar and battery are there to be had, on all its days.
+pub spec fn Book.has_room_for(self, id: Int?, deployment: Deployment) -> Bool {
+  (if id is some(known) { @deployments.has(known) })
+    and @collars.has(deployment.collar_id)
+    and @batteries.get(deployment.battery_id) is some(battery)
+    and battery.made_on.day_number() <= deployment.start.day_number()
+    and every other_id, other in @deployments {
+      id == other_id or not deployment.clashes_with(other)
+    }
+}
+
+fn Book.save_deployment(edit self, id: Int?, deployment: Deployment) -> Int {
+  claim succeeds == (old self).has_room_for(id, deployment)
+  claim if fails {
+    identical(self, old self)
+  } else {
+    @is_as_before_but(old self, result, deployment)
+  }
+
+  claim if succeeds {
+    if id is none { not (old @deployments).has(result) } else { id == result }
   }
 
   if id is some(known) and not @deployments.has(known) { fail Refusal.gone }
@@ -134,6 +168,19 @@ pub fn Book.save_deployment(edit self, id: Int?, deployment: Deployment) -> Int 
 
 // Saves what a deployment's form holds, and keeps the schedule changes that the book has for it.
 pub fn Book.save_details(edit self, id: Int?, take details: Deployment) -> Int {
+  spec saved_before = if id is some(known) { (old @deployments).get(known) } else { none }
+  spec changes = (saved_before else old details).program.changes
+  spec kept = Deployment {
+    ..old details,
+    program: Program { opening: (old details).program.opening, changes },
+  }
+
+  claim succeeds == (old self).has_room_for(id, old details)
+  claim if fails { identical(self, old self) } else { @is_as_before_but(old self, result, kept) }
+  claim if succeeds {
+    if id is none { not (old @deployments).has(result) } else { id == result }
+  }
+
   if id is some(known) and @deployments.get(known) is some(saved) {
     details.program.changes = saved.program.changes
   }
@@ -142,12 +189,30 @@ pub fn Book.save_details(edit self, id: Int?, take details: Deployment) -> Int {
 }
 
 pub fn Book.recover(edit self, id: Int, recovered: BookDate) {
+  claim succeeds
+    == ((old @deployments).get(id) is some(it)
+      and it.start.day_number() <= recovered.day_number()
+      and (old self).has_room_for(id, Deployment { ..it, recovered }))
+  claim if fails {
+    identical(self, old self)
+  } else {
+    @is_as_before_but(old self, id, Deployment { ..(old @deployments)[id], recovered })
+  }
+
   saved = @deployments.get(id) else fail Refusal.gone
   if recovered.day_number() < saved.start.day_number() { fail Refusal.before_start }
   _ = @save_deployment(id, Deployment { ..saved, recovered })
 }
 
 pub fn Book.move_release(edit self, id: Int, release: BookDate) {
+  claim succeeds
+    == ((old @deployments).get(id) is some(it) and it.start.day_number() <= release.day_number())
+  claim if fails {
+    identical(self, old self)
+  } else {
+    @is_as_before_but(old self, id, Deployment { ..(old @deployments)[id], release })
+  }
+
   saved = @deployments.get(id) else fail Refusal.gone
   if release.day_number() < saved.start.day_number() { fail Refusal.before_start }
   _ = @save_deployment(id, Deployment { ..saved, release })
@@ -175,15 +240,20 @@ pub fn Book.remove_schedule(edit self, id: Int) {
   @schedules.swap_remove(id)
 }
 
-pub fn Book.remove_deployment(edit self, id: Int) { @deployments.swap_remove(id) }
+pub fn Book.remove_deployment(edit self, id: Int) {
+  claim @is_as_before_but(old self, id, none)
+
+  @deployments.swap_remove(id)
+}
 
 pub fn Book.change_schedule(edit self, id: Int, change: Change, today: Day) {
+  claim succeeds
+    == ((old self).mission(id) is some(before) and advice.allows(before, change, today))
   claim if fails {
     identical(self, old self)
   } else {
     (old self).mission(id) is some(before)
-      and advice.allows(before, change, today)
-      and @deployments.get(id) == before.deployment.changed(change)
+      and @is_as_before_but(old self, id, before.changed(change).deployment)
   }
 
   mission = @mission(id) else fail Refusal.gone
@@ -194,6 +264,20 @@ pub fn Book.change_schedule(edit self, id: Int, change: Change, today: Day) {
 // A change is named by its place and by what it was, so that a second click, or a click in a tab
 // that's out of date, can't remove its neighbor.
 pub fn Book.remove_change(edit self, id: Int, index: Size, change: Change) {
+  claim succeeds
+    == ((old @deployments).get(id) is some(it) and it.program.changes.get(index) == change)
+  claim if fails {
+    identical(self, old self)
+  } else {
+    before = (old @deployments)[id]
+    changes = before.program.changes[..index] + before.program.changes[index + 1..]
+    (@deployments.get(id) is some(after)
+      and after.program.changes == changes
+      and after.program.opening == before.program.opening
+      and Deployment { ..after, program: before.program } == before
+      and @is_as_before_but(old self, id, after))
+  }
+
   var deployment = copy (@deployments.get(id) else fail Refusal.gone)
   if deployment.program.changes.get(index) != change { fail Refusal.gone }
   deployment.program.changes.remove(index)

@@ -76,6 +76,14 @@ test "hardware stays in the book while a deployment names it" {
   expect book.collars.keys() == [4] and book.batteries.keys() == [5]
 }
 
+test "a change that could need the reserve is refused, and leaves the book as it was" {
+  var book = stocked()
+  quicker = Change { first_day: date("2026-05-01"), schedule: steady(30) }
+  expect book.change_schedule(3, quicker, day("2026-04-30")) fails :would_need_reserve
+  expect book.change_schedule(9, quicker, day("2026-05-01")) fails :gone
+  expect book == stocked()
+}
+
 test "removing a change twice doesn't take the next one" {
   var book = stocked()
   first = Change { first_day: date("2026-05-01"), schedule: steady(120) }

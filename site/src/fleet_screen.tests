@@ -83,7 +83,7 @@ test "a collar that hasn't gone out yet is counted apart, and has longer to run"
   var book = Book()
   for animal in ["Moose", "Wolf"] { deploy(edit book, animal, "2027-07-09") }
   moose = book.deployments.get(3) else panic("the moose was added first")
-  _ = book.save_deployment(3, Deployment { ..moose, start: date("2027-03-02") })
+  _ = book.save_details(3, Deployment { ..moose, start: date("2027-03-02") })
   shown = figures(open_with(book))
   expect shown[..2] == ["1", "1 more planned"]
     and shown[6..] == ["Aug 4, 2027", "Wolf, in 156 days"]

@@ -142,7 +142,7 @@ pub fn book_for(today: Day) -> Book {
       _ = book.save_schedule(none, schedule)
     }
 
-    for deployment in deployments(edit book, today) { _ = book.save_deployment(none, deployment) }
+    for deployment in deployments(edit book, today) { _ = book.save_details(none, deployment) }
   } catch _ {
     panic("the sample breaks a rule of the book")
   }

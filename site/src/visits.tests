@@ -20,7 +20,7 @@ pub fn deploy(edit book: Book, animal: Str, release: Str, recovered: Str? = none
     made_on: date("2026-11-01"),
   })
 
-  _ = book.save_deployment(none, Deployment {
+  _ = book.save_details(none, Deployment {
     ..wolf,
     animal,
     collar_id,
@@ -50,7 +50,13 @@ pub fn open_bear(release: Str, opening: Schedule, changes: List<Change> = []) ->
   var book = Book()
   deploy(edit book, "Bear", release)
   bear = book.deployments.get(3) else panic("the bear has just been deployed")
-  _ = book.save_deployment(3, Deployment { ..bear, program: Program { opening, changes } })
+  _ = book.save_details(3, Deployment { ..bear, program: Program { opening } })
+
+  // Each is entered on its own first day, so that the book takes it whatever it costs.
+  for change in changes {
+    book.change_schedule(3, change, change.first_day.day_number())
+  }
+
   for schedule in [burst, hourly, slow, den] { _ = book.save_schedule(none, schedule) }
   open_with(book, "/?deployment=3")
 }
