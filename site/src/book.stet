@@ -64,8 +64,37 @@ fn Book.new_id(edit self) -> Int {
 
 fn is_same_name(a: Str, b: Str) -> Bool { unicode.name_key(a) == unicode.name_key(b) }
 
+// Whether a save put its record under the id that it was given, or under a new one, and left the
+// other records alone.
+spec fn is_saved_alone<T: Equal>(
+  before: Map<Int, T>,
+  after: Map<Int, T>,
+  id: Int?,
+  saved_id: Int,
+  record: T,
+) -> Bool {
+  after.get(saved_id) == record
+    and (if id is none {
+      not before.has(saved_id)
+    } else {
+      id == saved_id and before.has(saved_id)
+    })
+    and every other: Int { other == saved_id or after.get(other) == before.get(other) }
+}
+
 // Each of the `save` functions replaces the record that has this id, or adds one if the id is none.
 pub fn Book.save_collar(edit self, id: Int?, collar: Collar) -> Int {
+  claim if fails {
+    identical(self, old self)
+  } else {
+    is_saved_alone(old @collars, @collars, id, result, collar)
+  }
+
+  claim identical(
+    (@batteries, @schedules, @deployments),
+    old (@batteries, @schedules, @deployments),
+  )
+
   if id is some(known) and not @collars.has(known) { fail Refusal.gone }
   if @collars.any(
     (other_id, other) => id != other_id and is_same_name(other.serial, collar.serial)
@@ -79,6 +108,14 @@ pub fn Book.save_collar(edit self, id: Int?, collar: Collar) -> Int {
 }
 
 pub fn Book.save_battery(edit self, id: Int?, battery: Battery) -> Int {
+  claim if fails {
+    identical(self, old self)
+  } else {
+    is_saved_alone(old @batteries, @batteries, id, result, battery)
+  }
+
+  claim identical((@collars, @schedules, @deployments), old (@collars, @schedules, @deployments))
+
   if id is some(known) and not @batteries.has(known) { fail Refusal.gone }
   if @batteries.any(
     (other_id, other) => id != other_id and is_same_name(other.serial, battery.serial)
@@ -100,7 +137,11 @@ pub fn Book.save_battery(edit self, id: Int?, battery: Battery) -> Int {
 pub fn Book.save_schedule(edit self, id: Int?, schedule: Schedule) -> Int {
   // Collars keep the schedule that they were given.
   claim identical(@deployments, old @deployments)
-  claim if succeeds { @schedules.get(result) == schedule }
+  claim if fails {
+    identical(self, old self)
+  } else {
+    is_saved_alone(old @schedules, @schedules, id, result, schedule)
+  }
 
   if id is some(known) and not @schedules.has(known) { fail Refusal.gone }
   if @schedules.any(
@@ -219,6 +260,12 @@ pub fn Book.move_release(edit self, id: Int, release: BookDate) {
 }
 
 pub fn Book.remove_collar(edit self, id: Int) {
+  claim fails == any _, it in old @deployments { it.collar_id == id }
+  claim if fails { identical(self, old self) } else { not @collars.has(id) }
+  claim every other: Int {
+    other == id or @collars.get(other) == (old @collars).get(other)
+  }
+
   for _, it in @deployments {
     if it.collar_id == id { fail Refusal.in_use(it.animal) }
   }
@@ -227,6 +274,12 @@ pub fn Book.remove_collar(edit self, id: Int) {
 }
 
 pub fn Book.remove_battery(edit self, id: Int) {
+  claim fails == any _, it in old @deployments { it.battery_id == id }
+  claim if fails { identical(self, old self) } else { not @batteries.has(id) }
+  claim every other: Int {
+    other == id or @batteries.get(other) == (old @batteries).get(other)
+  }
+
   for _, it in @deployments {
     if it.battery_id == id { fail Refusal.in_use(it.animal) }
   }

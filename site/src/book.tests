@@ -66,6 +66,25 @@ test "a serial is used once, however it's typed" {
   expect book.save_collar(1, Collar { ..collar, model: "Ranger II" }) == 1
 }
 
+test "a schedule's name is used once too" {
+  var book = stocked()
+  id = book.save_schedule(none, steady(60))
+  expect book.save_schedule(none, Schedule { ..steady(30), name: "EVERY 60" }) fails :name_taken
+  expect book.save_schedule(id, steady(60, batch: 8)) == id
+}
+
+test "a correction doesn't bring back what has been deleted" {
+  var book = stocked()
+  book.remove_collar(4)
+  book.remove_battery(5)
+  book.remove_deployment(3)
+  emptied = copy book
+  expect book.save_collar(4, Collar { ..collar, serial: "C-2" }) fails :gone
+  expect book.save_battery(5, Battery { ..battery, serial: "B-2" }) fails :gone
+  expect book.save_details(3, wolf) fails :gone
+  expect book == emptied
+}
+
 test "hardware stays in the book while a deployment names it" {
   var book = stocked()
   expect book.remove_collar(1) fails :in_use("Wolf")
@@ -99,4 +118,26 @@ test "a saved book reads back, unless it breaks the rules" {
   expect json.try_decode<Book>(text) == stocked()
   expect json.try_decode<Book>(text.replace(`"battery_id":2`, `"battery_id":9`)) is none
   expect json.try_decode<Book>(text.replace("2026-01-01", "2026-12-01")) is none
+}
+
+test "a saved book isn't read if it has a collar in two places, or figures that no form takes" {
+  var book = stocked()
+  _ = book.save_details(none, Deployment { ..lynx, collar_id: 4, battery_id: 5 })
+  text = json.encode(book)
+  expect json.try_decode<Book>(text) == book
+
+  (sound, damaged) = each(
+    (`"collar_id":4`, `"collar_id":1`),
+    (`"battery_id":5`, `"battery_id":2`),
+    (`"collar_id":4`, `"collar_id":9`),
+    (`"next_id":7`, `"next_id":6`),
+    ("2026-10-01", "2026-09-09"),
+    ("2026-10-01", "2100-01-01"),
+    (`"search_days":30`, `"search_days":0`),
+    (`"interval":60`, `"interval":0`),
+    (`"batch":4`, `"batch":0`),
+    ("0.250", "0.750"),
+  )
+  expect text.contains(sound)
+  expect json.try_decode<Book>(text.replace(sound, damaged)) is none
 }
