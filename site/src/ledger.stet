@@ -1,6 +1,7 @@
 // Where a battery's charge goes, as lines that add up.
 import time { DayNumber }
 import ./days { date_of }
+import ./drain { Load }
 import ./hardware { Case }
 import ./life { Amount, Life }
 import ./mission { Mission }
@@ -78,9 +79,15 @@ pub fn lines(mission: Mission) -> List<Line> {
 }
 
 pub fn budget(mission: Mission) -> Budget {
+  claim result.total() == mission.battery.when_new(:worst) - mission.spare(:worst)
+  claim result.reserve == mission.reserve()
+  claim result.before
+    == mission.battery.when_new(:worst) - mission.life().charge_at(mission.start(), :worst)
+
   life = mission.life()
   loads = life.loads(mission.release() + 1, :worst)
   in_field = loads[mission.start() - life.first_day()..]
+  proof loads_add_up(life, in_field, mission.start(), :worst)
   at_start = life.levels(mission.start(), :worst).at(mission.start())
   Budget {
     before: mission.battery.when_new(:worst) - at_start,
@@ -92,3 +99,15 @@ pub fn budget(mission: Mission) -> Budget {
 }
 
 pub fn Budget.total(self) -> Int { @before + @upkeep + @fixes + @transmissions + @reserve }
+
+proof fn loads_add_up(life: Life, loads: [Load], first: DayNumber, case: Case) {
+  require first + loads.size <= 100_000
+  require every i in 0..loads.size { loads[i] == life.load_on(first + i, case) }
+
+  claim life.demand_between(first, first + loads.size, case)
+    == loads.sum(load => Int(load.upkeep))
+      + loads.sum(load => Int(load.fixes))
+      + loads.sum(load => Int(load.transmissions))
+
+  if loads.size > 0 { loads_add_up(life, loads[..loads.size - 1], first, case) }
+}

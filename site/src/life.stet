@@ -77,6 +77,14 @@ pub fn Life.loads(self, end: DayNumber, case: Case) -> List<Load> {
   loads
 }
 
+// All that the days from `first` up to `end` ask of the battery, whether or not it can give it.
+pub spec fn Life.demand_between(self, first: DayNumber, end: DayNumber, case: Case) -> Int {
+  decreases max(0, end - first)
+
+  if end <= first { return 0 }
+  @demand_between(first, end - 1, case) + @load_on(end - 1, case).demand()
+}
+
 // The charge that's left as `day` begins.
 pub spec fn Life.charge_at(self, day: DayNumber, case: Case) -> Charge {
   decreases max(0, day - @first_day())

@@ -47,12 +47,23 @@ pub fn Mission.lasts(self) -> Bool {
 // What's left above the reserve once every day up to the release is paid for. If that's more than
 // the battery has, this is negative.
 pub fn Mission.spare(self, case: Case) -> Int {
+  claim result
+    == @life().charge_at(@start(), case)
+      - @life().demand_between(@start(), @release() + 1, case)
+      - @reserve()
   claim if case == :worst and @deployment.recovered is none { (result > 0) == @lasts() }
+
+  // Any that's to spare really is in the battery as the release day ends.
+  claim if @deployment.recovered is none {
+    max(0, result) == max(0, @life().charge_at(@release() + 1, case) - @reserve())
+  }
 
   life = @life()
   loads = life.loads(@release() + 1, case)
   var spare = life.levels(@start(), case).at(@start()) - @reserve()
   for day in @start()..@release() + 1 {
+    invariant spare
+      == life.charge_at(@start(), case) - life.demand_between(@start(), day, case) - @reserve()
     invariant if @deployment.recovered is none {
       max(0, spare) == max(0, life.charge_at(day, case) - @reserve())
     }
