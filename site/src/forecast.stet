@@ -36,7 +36,7 @@ fn day_down_to(levels: Levels, start: Day, floor: Charge) -> Int? {
 
 // Whether `found` is the first day of the forecast that ends with no more than `floor` left, or is
 // none if there's no such day.
-spec fn is_first_down_to(
+pub spec fn is_first_down_to(
   found: Int?,
   floor: Int,
   mission: Mission,
@@ -58,6 +58,14 @@ pub fn forecast(mission: Mission, today: Day) -> Forecast {
   claim is_first_down_to(result.runs_out.late, mission.reserve(), mission, today, :best)
   claim is_first_down_to(result.goes_flat.early, 0, mission, today, :worst)
   claim is_first_down_to(result.goes_flat.late, 0, mission, today, :best)
+
+  // These are the chart's two lines.
+  spec horizon = max(mission.release(), today) + 5 * 365
+  claim result.worst.last_day() == horizon and result.best.last_day() == horizon
+  claim every day in mission.start()..=horizon {
+    result.worst.at(day) == mission.life().charge_at(day, :worst)
+      and result.best.at(day) == mission.life().charge_at(day, :best)
+  }
 
   end = max(mission.release(), today) + days_ahead
   (start, reserve, life) = (mission.start(), mission.reserve(), mission.life())
@@ -122,6 +130,20 @@ pub proof fn flags_every_collar_in_doubt(mission: Mission, today: Day) {
   } else {
     // Otherwise the release is one of the safe days.
     safe_days_keep_the_reserve(mission, today, mission.release())
+  }
+}
+
+// It's only said not to last if even its best case wouldn't.
+pub proof fn falls_short_even_at_best(mission: Mission, today: Day) {
+  spec expected = forecast(mission, today)
+  spec end = mission.release() + 1
+  claim (expected.outlook(mission.release()) == :falls_short)
+    == (mission.life().charge_at(end, :best) <= mission.reserve())
+
+  flags_every_collar_in_doubt(mission, today)
+  worst_case_has_no_more(mission.life(), end)
+  if expected.runs_out.late is some(late) and late < end {
+    charge_never_rises(mission.life(), late + 1, end, :best)
   }
 }
 

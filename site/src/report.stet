@@ -1,7 +1,10 @@
 // How each deployment stands today, in brief.
 import ./book { Book }
 import ./days { Day }
-import ./forecast { Forecast, Window, forecast }
+import ./forecast {
+  Forecast, Window, days_ahead, falls_short_even_at_best, flags_every_collar_in_doubt, forecast,
+  is_first_down_to,
+}
 import ./life { Amount }
 import ./mission { Mission }
 
@@ -45,8 +48,34 @@ pub fn charge_left(mission: Mission, today: Day) -> Amount {
   mission.life().left_at(day)
 }
 
+// How a collar stands, by what its battery would hold as the release day ends.
+pub spec fn standing_by_charge(mission: Mission, today: Day) -> Standing {
+  if mission.deployment.recovered is not none { return :recovered }
+  if today > mission.release() { return :due_back }
+  (life, end) = (mission.life(), mission.release() + 1)
+  if life.charge_at(end, :worst) > mission.reserve() { return :lasts }
+  if life.charge_at(end, :best) > mission.reserve() { :at_risk } else { :falls_short }
+}
+
+// Whether all that a report says is so of its own mission.
+pub spec fn Report.is_true_on(self, today: Day) -> Bool {
+  (life, reserve) = (@mission.life(), @mission.reserve())
+  read_on = if @mission.deployment.recovered is some(date) { date.day_number() + 1 } else { today }
+  @standing == standing_by_charge(@mission, today)
+    and is_first_down_to(@runs_out.early, reserve, @mission, today, :worst)
+    and is_first_down_to(@runs_out.late, reserve, @mission, today, :best)
+    and @last_safe_day + 1 == (@runs_out.early else max(@mission.release(), today) + days_ahead)
+    and @left.worst == life.charge_at(read_on, :worst)
+    and @left.best == life.charge_at(read_on, :best)
+}
+
 pub fn report(id: Int, mission: Mission, today: Day) -> Report {
+  claim result.id == id and identical(result.mission, mission)
+  claim result.is_true_on(today)
+
   expected = forecast(mission, today)
+  proof flags_every_collar_in_doubt(mission, today)
+  proof falls_short_even_at_best(mission, today)
   Report {
     id,
     mission,
@@ -59,7 +88,28 @@ pub fn report(id: Int, mission: Mission, today: Day) -> Report {
 
 // The most urgent come first.
 pub fn reports(book: Book, today: Day) -> List<Report> {
-  book.deployments.keys()
-    .filter_map(id => report(id, try book.mission(id), today))
-    .sorted_by(it => (Int(it.standing), it.last_safe_day))
+  claim is_permutation(result.map(it => it.id), book.deployments.keys())
+  claim every it in result { book.mission(it.id) == it.mission and it.is_true_on(today) }
+
+  // No flagged collar is below one that isn't, or below a like one that's safe for longer.
+  claim every later in 0..result.size {
+    every earlier in 0..later {
+      (above, below) = (result[earlier], result[later])
+      (if below.standing is :falls_short | :at_risk { above.standing is :falls_short | :at_risk })
+        and (if below.standing == :falls_short { above.standing == :falls_short })
+        and if above.standing == below.standing { above.last_safe_day <= below.last_safe_day }
+    }
+  }
+
+  ids = book.deployments.keys()
+  var found = List<Report>()
+  for at, id in ids {
+    invariant found.map(it => it.id) == ids[..at]
+    invariant every it in found { book.mission(it.id) == it.mission and it.is_true_on(today) }
+
+    found.push(report(id, book.mission(id) else panic("each deployment has a mission"), today))
+  }
+
+  found.sort_by(it => (Int(it.standing), it.last_safe_day))
+  found
 }
