@@ -30,3 +30,14 @@ test "longer intervals that stop sharing minutes aren't gentler" {
   expect not is_gentler(mixed([21, 41, 61]), mixed([20, 40, 60]))
   expect is_gentler(mixed([40, 40, 60]), mixed([20, 40, 60]))
 }
+
+test "each step goes to the nearest rung that's left, from any interval" {
+  for interval in 1..=1440 {
+    expect stepped(interval, -1) == (rungs.filter(rung => rung > interval).min() else interval)
+    expect stepped(interval, 1) == (rungs.filter(rung => rung < interval).max() else interval)
+    for steps in 1..rungs.size {
+      expect stepped(interval, -steps - 1) == stepped(stepped(interval, -steps), -1)
+      expect stepped(interval, steps + 1) == stepped(stepped(interval, steps), 1)
+    }
+  }
+}
