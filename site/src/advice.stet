@@ -3,9 +3,9 @@ import ./days { BookDate, Day, date_of }
 import ./forecast { day_that_keeps_the_reserve_is_safe, forecast, safe_days_keep_the_reserve }
 import ./life { charge_never_rises }
 import ./mission { Mission }
-import ./pace { at_pace, in_batches_of, is_gentler, no_quicker_than, rungs }
+import ./pace { at_pace, in_batches_of, is_gentler, is_version_of, no_quicker_than, rungs }
 import ./program { Change, Duty, Program }
-import ./remainder { Remainder, duty_with, would_last, would_last_agrees }
+import ./remainder { Remainder, duty_with, fixes_before, would_last, would_last_agrees }
 import ./schedule { Schedule, max_batch }
 
 pub type Remedy = bigger_batches | same_schedule | trim_bursts | slow_down | both | speed_up
@@ -88,6 +88,8 @@ fn best_of(mission: Mission, request: Change, candidates: [Schedule]) -> Schedul
 }
 
 fn candidates(base: Schedule, remedy: Remedy) -> List<Schedule> {
+  claim every schedule in result { is_version_of(schedule, base) }
+
   match remedy {
     :bigger_batches =>
       List.filled_by(max_batch - base.batch, i => in_batches_of(base, base.batch + i + 1))
@@ -106,17 +108,53 @@ fn may_end_on(mission: Mission, request: Change, day: Day) -> Bool {
   request.covers(next) and program.schedule_on(next) != program.schedule_on(date_of(day))
 }
 
+// Whether an offer may have this last day.
+spec fn is_last_day_for(mission: Mission, request: Change, last_day: BookDate?) -> Bool {
+  last_day == request.last_day
+    or (last_day is some(last)
+      and request.first_day.day_number() <= last.day_number() < mission.release()
+      and may_end_on(mission, request, last.day_number()))
+}
+
+// Whether the collar is set to keep one schedule from `first_day` to the end of `last`.
+spec fn is_steady(mission: Mission, first_day: BookDate, last: Day) -> Bool {
+  program = mission.deployment.program
+  every day in first_day.day_number()..=last {
+    program.schedule_on(date_of(day)) == program.schedule_on(first_day)
+  }
+}
+
+spec fn are_last_days(last_days: [BookDate?], mission: Mission, request: Change) -> Bool {
+  last_days.has(request.last_day)
+    and (every last_day in last_days { is_last_day_for(mission, request, last_day) })
+    and (every day in request.first_day.day_number()..mission.release() {
+      if may_end_on(mission, request, day) { last_days.has(date_of(day)) }
+    })
+    and if last_days.size > 1 {
+      last_days[0] != request.last_day
+        and last_days[0] is some(soonest)
+        and is_steady(mission, request.first_day, soonest.day_number())
+    }
+}
+
 // The last days that an offer may have, with the soonest first and the request's own at the end.
 fn last_days_for(mission: Mission, request: Change) -> List<BookDate?> {
   claim result.size > 0 and result[result.size - 1] == request.last_day
-  claim every day in request.first_day.day_number()..mission.release() {
-    if may_end_on(mission, request, day) { result.has(date_of(day)) }
-  }
+  claim are_last_days(result, mission, request)
 
   var last_days = List<BookDate?>()
   for day in request.first_day.day_number()..mission.release() {
     invariant every past in request.first_day.day_number()..day {
       if may_end_on(mission, request, past) { last_days.has(date_of(past)) }
+    }
+
+    invariant every last_day in last_days { is_last_day_for(mission, request, last_day) }
+    invariant if last_days.is_empty() {
+      if request.covers(date_of(day)) { is_steady(mission, request.first_day, day) }
+    } else {
+      last_days[0] != request.last_day
+        and last_days[0] is some(soonest)
+        and is_steady(mission, request.first_day, soonest.day_number())
     }
 
     if may_end_on(mission, request, day) { last_days.push(date_of(day)) }
@@ -137,6 +175,7 @@ fn Remedy.may_replace(self, planned: Duty, offered: Duty) -> Bool {
 type Question { request: Change, booked: Remainder, planned: Remainder, last_days: List<BookDate?> }
   claim @booked.first == @request.first_day.day_number() and @planned.first == @booked.first
   claim @planned.mission.release() == @booked.mission.release()
+  claim are_last_days(@last_days, @booked.mission, @request)
 
 fn plan_for(mission: Mission, request: Change, is_trial: Bool) -> Mission {
   if is_trial { mission.changed(request) } else { mission }
@@ -184,7 +223,7 @@ fn Question.accepts(self, remedy: Remedy, change: Change, duties: [Duty]) -> Boo
 // end soonest, and so override the least.
 fn Question.gentler_offer(self, remedy: Remedy) -> Offer? {
   claim if result is some(offer) { offer.remedy == remedy and @is_answered_by(offer) }
-  claim if result is none { @is_hopeless(remedy) }
+  claim @has_none_better(result, remedy)
 
   (mission, request) = (@booked.mission, @request)
   present = mission.deployment.program.schedule_on(request.first_day)
@@ -192,25 +231,24 @@ fn Question.gentler_offer(self, remedy: Remedy) -> Offer? {
   schedules = candidates(request.schedule, remedy)
   for at, schedule in schedules {
     invariant if best is some(offer) { offer.remedy == remedy and @is_answered_by(offer) }
-    invariant if best is none {
-      every tried in schedules[..at] { @is_no_use(remedy, tried, @last_days.size) }
-    }
+    invariant if best is some(offer) { best_rank == rank_of(mission, offer.change) }
+    invariant every tried in schedules[..at] { @is_outdone(best, remedy, tried, @last_days.size) }
 
     if not is_gentler(schedule, request.schedule) { continue }
     alone = Program { opening: schedule }.duties(@booked.first, mission.release() + 1)
     for ending, last_day in @last_days {
       invariant if best is some(offer) { offer.remedy == remedy and @is_answered_by(offer) }
-      invariant if best is none { @is_no_use(remedy, schedule, ending) }
-      invariant if best is none {
-        every tried in schedules[..at] { @is_no_use(remedy, tried, @last_days.size) }
-      }
+      invariant if best is some(offer) { best_rank == rank_of(mission, offer.change) }
+      invariant @is_outdone(best, remedy, schedule, ending)
+      invariant every tried in schedules[..at] { @is_outdone(best, remedy, tried, @last_days.size) }
 
       // That would be just what the collar is set to do.
       if schedule == present and ending == 0 and @last_days.size > 1 { continue }
 
       change = Change { ..request, last_day, schedule }
       duties = @booked.duties_with(change, alone)
-      rank = (duties.sum(duty => Int(duty.fixes)), -ending)
+      rank =
+        (@booked.fixes_with(change, duties), -Int(last_day?.day_number() else mission.release()))
       if (best is none or rank > best_rank) and @accepts(remedy, change, duties) {
         (best, best_rank) = (Offer { remedy, change }, rank)
       }
@@ -222,23 +260,48 @@ fn Question.gentler_offer(self, remedy: Remedy) -> Offer? {
 
 spec fn Question.is_answered_by(self, offer: Offer) -> Bool {
   offer.change.first_day == @request.first_day
+    and @last_days.has(offer.change.last_day)
+    and is_version_of(offer.change.schedule, @request.schedule)
     and is_gentler(offer.change.schedule, @request.schedule)
     and is_sound(@booked.mission, @planned.mission, offer.remedy, offer.change)
 }
 
-// Whether the schedule is no answer with any of the first `count` last days.
-spec fn Question.is_no_use(self, remedy: Remedy, schedule: Schedule, count: Int) -> Bool {
-  is_present = schedule == @booked.mission.deployment.program.schedule_on(@request.first_day)
+// More fixes rank higher, and then an earlier last day.
+spec fn rank_of(mission: Mission, change: Change) -> (Int, Int) {
+  last: Int = change.last_day?.day_number() else mission.release()
+  (fixes_before(mission, change, mission.release() + 1), -last)
+}
+
+// Whether a change ends early, and up to then is just what the collar is set to do.
+spec fn Question.is_idle(self, change: Change) -> Bool {
+  change.last_day != @request.last_day
+    and change.last_day is some(last)
+    and change.schedule == @booked.mission.deployment.program.schedule_on(change.first_day)
+    and is_steady(@booked.mission, change.first_day, last.day_number())
+}
+
+// Whether, with each of the first `count` last days, the schedule is no answer or no better a one.
+spec fn Question.is_outdone(
+  self,
+  best: Offer?,
+  remedy: Remedy,
+  schedule: Schedule,
+  count: Int,
+) -> Bool {
   every ending in 0..min(count, @last_days.size) {
     change = Change { ..@request, last_day: @last_days[ending], schedule }
-    (is_present and ending + 1 < @last_days.size) or not @is_answered_by(Offer { remedy, change })
+    if @is_answered_by(Offer { remedy, change }) and not @is_idle(change) {
+      best is some(offer)
+        and rank_of(@booked.mission, offer.change) >= rank_of(@booked.mission, change)
+    }
   }
 }
 
-spec fn Question.is_hopeless(self, remedy: Remedy) -> Bool {
+// If `best` is none, this says that the remedy has no answer at all.
+spec fn Question.has_none_better(self, best: Offer?, remedy: Remedy) -> Bool {
   opaque
   every schedule in candidates(@request.schedule, remedy) {
-    @is_no_use(remedy, schedule, @last_days.size)
+    @is_outdone(best, remedy, schedule, @last_days.size)
   }
 }
 
@@ -260,17 +323,31 @@ pub fn gentler_offers(mission: Mission, request: Change, is_trial: Bool = false)
     }
   }
 
-  claim if result.is_empty() { Question(mission, request, is_trial).is_hopeless(:slow_down) }
-  claim if result.is_empty() {
-    Question(mission, request, is_trial).is_hopeless(:bigger_batches)
+  // An offer keeps the schedule's seasons and hours, and takes no day that wasn't asked for.
+  claim every offer in result {
+    is_version_of(offer.change.schedule, request.schedule)
+      and offer.change.first_day == request.first_day
+      and is_last_day_for(mission, request, offer.change.last_day)
+  }
+
+  // Each is the best of its kind, and no kind that has an answer is left out, but for `both`.
+  spec asked = Question(mission, request, is_trial)
+  claim every offer in result { asked.has_none_better(offer, offer.remedy) }
+  claim every remedy in [Remedy.bigger_batches, :same_schedule, :trim_bursts, :slow_down] {
+    result.any(offer => offer.remedy == remedy) or asked.has_none_better(none, remedy)
   }
 
   question = Question(mission, request, is_trial)
   var offers = List<Offer>()
-  for at, remedy in [Remedy.bigger_batches, :same_schedule, :trim_bursts, :slow_down, :both] {
-    invariant if offers.is_empty() and at > 0 { question.is_hopeless(:bigger_batches) }
-    invariant if offers.is_empty() and at > 3 { question.is_hopeless(:slow_down) }
+  remedies = [Remedy.bigger_batches, :same_schedule, :trim_bursts, :slow_down, :both]
+  for at, remedy in remedies {
+    invariant every i in 0..min(at, 4) {
+      offers.any(offer => offer.remedy == remedies[i])
+        or question.has_none_better(none, remedies[i])
+    }
+
     invariant every offer in offers { question.is_answered_by(offer) }
+    invariant every offer in offers { question.has_none_better(offer, offer.remedy) }
 
     // There's no call to give up fixes as well, if bigger batches are enough or aren't possible.
     needs_both =

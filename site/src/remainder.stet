@@ -82,6 +82,29 @@ pub fn Remainder.lasts_with(self, change: Change, duties: [Duty]) -> Bool {
   spent < @spare
 }
 
+// The fixes that would be taken from the first day on with a change, given the duties with it.
+pub fn Remainder.fixes_with(self, change: Change, duties: [Duty]) -> Int {
+  proved require @has_duties_with(change, duties)
+  claim result == fixes_before(@mission, change, @mission.release() + 1)
+
+  var fixes = 0
+  for i, duty in duties {
+    invariant fixes == fixes_before(@mission, change, @first + i)
+
+    fixes += duty.fixes
+  }
+
+  fixes
+}
+
+// The fixes that the days from a change's first up to `end` would take with it.
+pub spec fn fixes_before(mission: Mission, change: Change, end: Int) -> Int {
+  decreases max(0, end - change.first_day.day_number())
+
+  if end <= change.first_day.day_number() or end > mission.release() + 1 { return 0 }
+  fixes_before(mission, change, end - 1) + duty_with(mission, change, end - 1).fixes
+}
+
 fn cost(mission: Mission, duty: Duty) -> Int {
   mission.collar.working_load(mission.battery, duty, mission.reserve(), :worst).demand()
 }
