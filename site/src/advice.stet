@@ -1,12 +1,21 @@
 // Answers "can we record more often and still get the collar back?", and finds what would last.
+import time { Date }
 import ./days { BookDate, Day, date_of }
 import ./forecast { day_that_keeps_the_reserve_is_safe, forecast, safe_days_keep_the_reserve }
 import ./life { charge_never_rises }
 import ./mission { Mission }
-import ./pace { at_pace, in_batches_of, is_gentler, is_version_of, no_quicker_than, rungs }
+import ./pace {
+  at_pace, in_batches_of, is_gentler, is_slowest, is_version_of, no_quicker_than, rungs,
+  slowest_takes_fewest,
+}
 import ./program { Change, Duty, Program }
-import ./remainder { Remainder, duty_with, fixes_before, would_last, would_last_agrees }
+import ./remainder {
+  Remainder, duty_with, fixes_before, gentler_change_lasts_too, would_last, would_last_agrees,
+}
 import ./schedule { Schedule, max_batch }
+import ./season { slots_in_year }
+
+part proofs/advice
 
 pub type Remedy = bigger_batches | same_schedule | trim_bursts | slow_down | both | speed_up
 
@@ -87,8 +96,29 @@ fn best_of(mission: Mission, request: Change, candidates: [Schedule]) -> Schedul
     .min_by(candidate => -trying(mission, request, candidate).planned_fixes())
 }
 
+// Whether a remedy goes as far as the slowest pace, in the biggest batches.
+spec fn goes_all_the_way(remedy: Remedy, base: Schedule) -> Bool {
+  remedy == :both or (remedy == :slow_down and base.batch == max_batch)
+}
+
 fn candidates(base: Schedule, remedy: Remedy) -> List<Schedule> {
   claim every schedule in result { is_version_of(schedule, base) }
+  claim if goes_all_the_way(remedy, base) {
+    any schedule in result { is_slowest(schedule) and schedule.batch == max_batch }
+  }
+
+  claim match remedy {
+    :bigger_batches => every batch in base.batch + 1..=max_batch {
+      result.has(in_batches_of(base, batch))
+    }
+    :same_schedule => result.has(base)
+    :trim_bursts => every rung in rungs { result.has(no_quicker_than(base, rung)) }
+    :slow_down => every steps in 0..rungs.size { result.has(at_pace(base, -steps)) }
+    :both => every steps in 0..rungs.size {
+      result.has(at_pace(in_batches_of(base, max_batch), -steps))
+    }
+    :speed_up => every steps in 0..rungs.size { result.has(at_pace(base, steps)) }
+  }
 
   match remedy {
     :bigger_batches =>
@@ -157,7 +187,12 @@ fn last_days_for(mission: Mission, request: Change) -> List<BookDate?> {
         and is_steady(mission, request.first_day, soonest.day_number())
     }
 
+    spec before = last_days
     if may_end_on(mission, request, day) { last_days.push(date_of(day)) }
+
+    // These two only make the proof quicker.
+    prove every last_day in before { last_days.has(last_day) }
+    prove if may_end_on(mission, request, day) { last_days.has(date_of(day)) }
   }
 
   last_days.push(request.last_day)
@@ -224,6 +259,9 @@ fn Question.accepts(self, remedy: Remedy, change: Change, duties: [Duty]) -> Boo
 fn Question.gentler_offer(self, remedy: Remedy) -> Offer? {
   claim if result is some(offer) { offer.remedy == remedy and @is_answered_by(offer) }
   claim @has_none_better(result, remedy)
+  claim if result is none and goes_all_the_way(remedy, @request.schedule) {
+    is_hopeless(@booked.mission, @planned.mission, @request)
+  }
 
   (mission, request) = (@booked.mission, @request)
   present = mission.deployment.program.schedule_on(request.first_day)
@@ -255,6 +293,10 @@ fn Question.gentler_offer(self, remedy: Remedy) -> Offer? {
     }
   }
 
+  proof if best is none and goes_all_the_way(remedy, request.schedule) {
+    nothing_would_do(self, remedy, schedules)
+  }
+
   best
 }
 
@@ -273,11 +315,11 @@ spec fn rank_of(mission: Mission, change: Change) -> (Int, Int) {
 }
 
 // Whether a change ends early, and up to then is just what the collar is set to do.
-spec fn Question.is_idle(self, change: Change) -> Bool {
-  change.last_day != @request.last_day
+spec fn is_idle(mission: Mission, request: Change, change: Change) -> Bool {
+  change.last_day != request.last_day
     and change.last_day is some(last)
-    and change.schedule == @booked.mission.deployment.program.schedule_on(change.first_day)
-    and is_steady(@booked.mission, change.first_day, last.day_number())
+    and change.schedule == mission.deployment.program.schedule_on(change.first_day)
+    and is_steady(mission, change.first_day, last.day_number())
 }
 
 // Whether, with each of the first `count` last days, the schedule is no answer or no better a one.
@@ -290,7 +332,8 @@ spec fn Question.is_outdone(
 ) -> Bool {
   every ending in 0..min(count, @last_days.size) {
     change = Change { ..@request, last_day: @last_days[ending], schedule }
-    if @is_answered_by(Offer { remedy, change }) and not @is_idle(change) {
+    if @is_answered_by(Offer { remedy, change })
+        and not is_idle(@booked.mission, @request, change) {
       best is some(offer)
         and rank_of(@booked.mission, offer.change) >= rank_of(@booked.mission, change)
     }
@@ -303,6 +346,28 @@ spec fn Question.has_none_better(self, best: Offer?, remedy: Remedy) -> Bool {
   every schedule in candidates(@request.schedule, remedy) {
     @is_outdone(best, remedy, schedule, @last_days.size)
   }
+}
+
+// Whether a change, with any intervals and any batches, would last and take no more fixes than the
+// plan. It doesn't count if it ends early, and until then the collar is set to be as slow and as
+// batched as it can be, since there'd be nothing to record.
+spec fn would_do(mission: Mission, plan: Mission, request: Change, change: Change) -> Bool {
+  present = mission.deployment.program.schedule_on(request.first_day)
+  change.first_day == request.first_day
+    and is_last_day_for(mission, request, change.last_day)
+    and is_version_of(change.schedule, request.schedule)
+    and would_last(mission, change)
+    and (every day in change.first_day.day_number()..=mission.release() {
+      duty_with(mission, change, day).fixes <= duty_on(plan, day).fixes
+    })
+    and not (is_slowest(present)
+      and present.batch == max_batch
+      and is_idle(mission, request, Change { ..change, schedule: present }))
+}
+
+spec fn is_hopeless(mission: Mission, plan: Mission, request: Change) -> Bool {
+  opaque
+  every by_hand: Change { not would_do(mission, plan, request, by_hand) }
 }
 
 // Versions of the requested schedule that last, and that take no more fixes on any day than the
@@ -330,12 +395,21 @@ pub fn gentler_offers(mission: Mission, request: Change, is_trial: Bool = false)
       and is_last_day_for(mission, request, offer.change.last_day)
   }
 
+  claim every offer in result {
+    every date: Date {
+      if offer.change.covers(date) { request.covers(date) }
+    }
+  }
+
   // Each is the best of its kind, and no kind that has an answer is left out, but for `both`.
   spec asked = Question(mission, request, is_trial)
   claim every offer in result { asked.has_none_better(offer, offer.remedy) }
   claim every remedy in [Remedy.bigger_batches, :same_schedule, :trim_bursts, :slow_down] {
     result.any(offer => offer.remedy == remedy) or asked.has_none_better(none, remedy)
   }
+
+  // If nothing is offered, there's no version that anyone could make by hand.
+  claim if result.is_empty() { is_hopeless(mission, plan, request) }
 
   question = Question(mission, request, is_trial)
   var offers = List<Offer>()
@@ -344,6 +418,11 @@ pub fn gentler_offers(mission: Mission, request: Change, is_trial: Bool = false)
     invariant every i in 0..min(at, 4) {
       offers.any(offer => offer.remedy == remedies[i])
         or question.has_none_better(none, remedies[i])
+    }
+
+    invariant if offers.is_empty()
+        and at > (if request.schedule.batch < max_batch { 4 } else { 3 }) {
+      is_hopeless(mission, question.planned.mission, request)
     }
 
     invariant every offer in offers { question.is_answered_by(offer) }
@@ -361,6 +440,9 @@ pub fn gentler_offers(mission: Mission, request: Change, is_trial: Bool = false)
   } by {
     if mission.changed(offer.change).lasts() returns _ { would_last_agrees(mission, offer.change) }
   }
+
+  prove identical(question.planned.mission, plan)
+  prove identical(question.booked.mission, mission) and identical(question.request, request)
 
   offers
 }

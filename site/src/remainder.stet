@@ -2,8 +2,10 @@
 // day can be weighed without a forecast for each.
 import time { Date, DayNumber }
 import ./days { Day }
+import ./hardware { gentler_duty_costs_no_more }
 import ./mission { Mission, change_leaves_the_past }
 import ./program { Change, Duty, Program }
+import ./season { slots_in_year }
 
 // `spare` is the worst case's charge above the reserve as the first day begins.
 pub type Remainder {
@@ -147,5 +149,31 @@ proof fn days_cost_their_duties(mission: Mission, change: Change, end: DayNumber
     duty = duty_with(mission, change, end - 1)
     prove life.load_on(end - 1, :worst)
       == mission.collar.working_load(mission.battery, duty, mission.reserve(), :worst)
+  }
+}
+
+// On the same days, fewer fixes in bigger batches never cost more.
+pub proof fn gentler_change_lasts_too(mission: Mission, gentle: Change, busy: Change, end: Int) {
+  require gentle.first_day == busy.first_day, gentle.last_day == busy.last_day
+  require gentle.schedule.batch >= busy.schedule.batch
+  require every slot in 0..slots_in_year {
+    gentle.schedule.fixes_on(slot) <= busy.schedule.fixes_on(slot)
+  }
+
+  claim cost_before(mission, gentle, end) <= cost_before(mission, busy, end)
+
+  decreases max(0, end - busy.first_day.day_number())
+
+  if busy.first_day.day_number() < end <= mission.release() + 1 {
+    gentler_change_lasts_too(mission, gentle, busy, end - 1)
+    (less, more) = (duty_with(mission, gentle, end - 1), duty_with(mission, busy, end - 1))
+    gentler_duty_costs_no_more(
+      mission.collar,
+      mission.battery,
+      less,
+      more,
+      mission.reserve(),
+      :worst,
+    )
   }
 }
