@@ -447,6 +447,13 @@ pub fn gentler_offers(mission: Mission, request: Change, is_trial: Bool = false)
   offers
 }
 
+// Whether the slowest pace, in the biggest batches, would last on the days asked for. It may though
+// nothing is offered, since an offer can't outpace a quieter schedule that's planned.
+pub fn slowest_would_last(mission: Mission, request: Change) -> Bool {
+  slowest = at_pace(in_batches_of(request.schedule, max_batch), 1 - rungs.size)
+  trying(mission, request, slowest).lasts()
+}
+
 // The busiest pace of the requested schedule that lasts, if it takes more fixes than the request.
 pub fn busier_offer(mission: Mission, request: Change) -> Offer? {
   claim if result is some(offer) { mission.changed(offer.change).lasts() }

@@ -186,3 +186,9 @@ test "with one schedule, each offer is the busiest of its kind that lasts, for a
       == best_of(mission, request, gentler).map(schedule => Change { ..request, schedule })
   }
 }
+
+test "the slowest pace is tried in the biggest batches" {
+  // To 30 March 2028 a day can have 6.77 mAh, which one fix only fits with a bigger batch.
+  expect slowest_would_last(wolf_until("2028-03-30"), from_may(steady(1)))
+  expect not slowest_would_last(wolf_until("2028-12-31"), from_may(steady(1)))
+}

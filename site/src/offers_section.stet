@@ -1,5 +1,5 @@
 // Schedules that would last: gentler ones for a collar in trouble, or a busier one if there's room.
-import ./advice { Offer, Remedy, busier_offer, gentler_offers }
+import ./advice { Offer, Remedy, busier_offer, gentler_offers, slowest_would_last }
 import ./days { date_of }
 import ./forecast { forecast }
 import ./mission { Mission }
@@ -77,6 +77,10 @@ pub view OffersSection(
           />
         }
       </ul>
+    } else if @needs_help and slowest_would_last(mission, request) {
+      <p class="muted">
+        "The slowest pace would last, but on some days it would take more fixes than are planned. Try other days, or an earlier release."
+      </p>
     } else if @needs_help {
       <p class="muted">
         "Even the slowest pace, in the biggest batches, wouldn't be enough on those days. Try other days, or an earlier release."

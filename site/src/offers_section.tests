@@ -1,6 +1,8 @@
 import test_tabs { BrowserTab, css }
 import ./examples { between, date, day, steady }
 import ./program { Change }
+import ./schedule { Period, Schedule }
+import ./season { all_year }
 import ./visits { burst, den, figures, hourly, open_bear, open_with, slow, wolf_book }
 
 with test_tabs
@@ -55,6 +57,20 @@ test "if a planned burst is the trouble, staying as it is comes up" {
 test "when nothing would last, the page says so" {
   tab = open_wolf("2030-01-01")
   expect offers(tab).is_empty() and tab.has_text(css(".offers"), "Even the slowest pace")
+}
+
+test "the slowest pace isn't said to fall short, if it would only outpace a den" {
+  // At their slowest, two periods take 2 fixes a day to the den's 1. Slowing the 3 days before the
+  // den saves too little, and slowing them all needs only 1,600 of the 4,710 mAh.
+  dawn = Period { season: all_year, from: 330, to: 420, interval: 60 }
+  opening = Schedule { ..hourly, periods: hourly.periods + [dawn] }
+  tab = open_bear("2027-09-17", opening, [between("2027-03-05", "2027-03-10", den)])
+  expect offers(tab).is_empty()
+  expect tab.texts(css(".offers > p")) == [
+    "The slowest pace would last, but on some days it would take more fixes than are planned. Try other days, or an earlier release.",
+  ]
+  tab.type("First day", "2027-03-11")
+  expect offers(tab).has("Record less often")
 }
 
 test "bringing the release forward to the last safe day clears the flag" {
