@@ -447,6 +447,22 @@ pub fn gentler_offers(mission: Mission, request: Change, is_trial: Bool = false)
   offers
 }
 
+fn are_alike(a: Change, b: Change) -> Bool {
+  a.schedule.periods == b.schedule.periods
+    and a.schedule.batch == b.schedule.batch
+    and a.last_day == b.last_day
+}
+
+// Two remedies can arrive at the same change, and then the later is the plainer description.
+pub fn distinct(offers: [Offer]) -> List<Offer> {
+  claim every kept in result { offers.has(kept) }
+  claim every offer in offers { result.any(kept => are_alike(kept.change, offer.change)) }
+
+  offers.filter(
+    offer => offers.last_where(it => are_alike(it.change, offer.change))?.remedy == offer.remedy
+  )
+}
+
 // Whether the slowest pace, in the biggest batches, would last on the days asked for. It may though
 // nothing is offered, since an offer can't outpace a quieter schedule that's planned.
 pub fn slowest_would_last(mission: Mission, request: Change) -> Bool {
@@ -456,7 +472,27 @@ pub fn slowest_would_last(mission: Mission, request: Change) -> Bool {
 
 // The busiest pace of the requested schedule that lasts, if it takes more fixes than the request.
 pub fn busier_offer(mission: Mission, request: Change) -> Offer? {
+  spec asked = mission.changed(request).planned_fixes()
   claim if result is some(offer) { mission.changed(offer.change).lasts() }
+  claim if result is some(offer) {
+    (offer.change.first_day, offer.change.last_day) == (request.first_day, request.last_day)
+      and is_version_of(offer.change.schedule, request.schedule)
+      and mission.changed(offer.change).planned_fixes() > asked
+  }
+
+  // No pace on the ladder that lasts takes more fixes than the offer, or if there's none, than the
+  // request.
+  spec most = if result is some(offer) {
+    mission.changed(offer.change).planned_fixes()
+  } else {
+    asked
+  }
+
+  claim every pace in candidates(request.schedule, :speed_up) {
+    if trying(mission, request, pace).lasts() {
+      trying(mission, request, pace).planned_fixes() <= most
+    }
+  }
 
   schedule = try best_of(mission, request, candidates(request.schedule, :speed_up))
   is_busier =

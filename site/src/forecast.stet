@@ -1,10 +1,11 @@
 // When a collar will run out, and whether that's before its release.
 import time { DayNumber }
-import ./days { Day }
+import ./days { BookDate, Day }
+import ./deployment { Deployment }
 import ./drain { Charge }
 import ./hardware { Case }
 import ./life { Levels, charge_never_rises, worst_case_has_no_more }
-import ./mission { Mission }
+import ./mission { Mission, earlier_release_leaves_the_past }
 
 // A forecast looks this far past the release, or past today if that's later.
 pub const days_ahead = 5 * 365
@@ -145,6 +146,19 @@ pub proof fn falls_short_even_at_best(mission: Mission, today: Day) {
   if expected.runs_out.late is some(late) and late < end {
     charge_never_rises(mission.life(), late + 1, end, :best)
   }
+}
+
+// A collar lasts if its release is brought forward to any of its safe days.
+pub proof fn release_on_a_safe_day_lasts(mission: Mission, today: Day, release: BookDate) {
+  spec day = release.day_number()
+
+  require mission.start() <= day <= min(forecast(mission, today).last_safe_day(), mission.release())
+
+  spec sooner = Mission { ..mission, deployment: Deployment { ..mission.deployment, release } }
+  claim sooner.lasts()
+
+  safe_days_keep_the_reserve(mission, today, day)
+  earlier_release_leaves_the_past(mission, release, day + 1)
 }
 
 // In the worst case too, the beacon has its whole search time after the positions stop.

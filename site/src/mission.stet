@@ -1,6 +1,6 @@
 // A deployment together with everything that its battery went through first.
 import time { DayNumber }
-import ./days { Day }
+import ./days { BookDate, Day }
 import ./deployment { Deployment }
 import ./drain { Charge, spend }
 import ./hardware { Battery, Case, Collar }
@@ -102,6 +102,22 @@ pub proof fn change_costs_only_its_days(
 ) {
   require not change.covers(time.Date.from_day_number(day))
   claim mission.changed(change).life().load_on(day, case) == mission.life().load_on(day, case)
+}
+
+pub proof fn earlier_release_leaves_the_past(mission: Mission, release: BookDate, day: DayNumber) {
+  require mission.start() <= release.day_number() <= mission.release()
+  require day <= release.day_number() + 1
+
+  spec sooner = Mission { ..mission, deployment: Deployment { ..mission.deployment, release } }
+  claim sooner.life().charge_at(day, :worst) == mission.life().charge_at(day, :worst)
+
+  decreases max(0, day - mission.life().first_day())
+
+  if day > mission.life().first_day() {
+    earlier_release_leaves_the_past(mission, release, day - 1)
+    prove sooner.life().outing_on(day - 1) == mission.life().outing_on(day - 1)
+    prove sooner.life().load_on(day - 1, :worst) == mission.life().load_on(day - 1, :worst)
+  }
 }
 
 // Whatever the schedule asks for, a day that takes any position ends with enough in the battery to

@@ -1,5 +1,5 @@
 // Schedules that would last: gentler ones for a collar in trouble, or a busier one if there's room.
-import ./advice { Offer, Remedy, busier_offer, gentler_offers, slowest_would_last }
+import ./advice { Offer, Remedy, busier_offer, distinct, gentler_offers, slowest_would_last }
 import ./days { date_of }
 import ./forecast { forecast }
 import ./mission { Mission }
@@ -7,19 +7,6 @@ import ./program { Change }
 import ./store
 import ./trial { Trial, overridden }
 import ./words
-
-fn are_alike(a: Change, b: Change) -> Bool {
-  a.schedule.periods == b.schedule.periods
-    and a.schedule.batch == b.schedule.batch
-    and a.last_day == b.last_day
-}
-
-// Two remedies can arrive at the same change, and then the later is the plainer description.
-fn distinct(offers: [Offer]) -> List<Offer> {
-  offers.filter(
-    offer => offers.last_where(it => are_alike(it.change, offer.change))?.remedy == offer.remedy
-  )
-}
 
 fn title(offer: Offer, mission: Mission, request: Change) -> Text {
   schedule = offer.change.schedule
