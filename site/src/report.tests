@@ -1,5 +1,8 @@
+import ./days { date_of }
 import ./deployment { Deployment }
-import ./examples { date, day, wolf, wolf_until }
+import ./examples { battery, collar, date, day, steady, wolf, wolf_until }
+import ./hardware { Battery, Collar, Cost }
+import ./program { Change, Program }
 import ./sample
 
 fn standing_on(mission: Mission, today: Str) -> Standing { report(1, mission, day(today)).standing }
@@ -27,4 +30,143 @@ test "the sample shows every standing, in any season" {
       ("Grizzly M7", :lasts),
       ("Pen trial", :recovered),
     ]
+}
+
+// Books are drawn with two collars and two batteries, which go out in turn for a few days each.
+type Days = Int where 0 <= it < 12
+type Hours = Int where 1 <= it <= 4
+type Rating = Int where 10 <= it <= 900
+data Spell { after: Days, days: Days?, hours: Hours }
+type Spells = List<Spell> where it.size <= 2
+
+data Trip {
+  is_heavy: Bool,
+  is_spare: Bool,
+  rest: Days,
+  work: Days,
+  search: Days,
+  late: Days,
+  spells: Spells,
+}
+
+type Trips = List<Trip> where 1 <= it.size <= 4
+
+const made = battery.made_on.day_number()
+
+const heavy = Collar {
+  ..collar,
+  serial: "C-2",
+  fix: Cost { low: 0.333, high: 1.001 },
+  beacon: Cost { low: 1, high: 30 },
+}
+
+// The last trip isn't recovered.
+fn drawn_book(trips: Trips, ratings: (Rating, Rating)) -> Book {
+  var book = Book(), start = made
+  collars = [book.save_collar(none, collar), book.save_collar(none, heavy)]
+  batteries = [
+    book.save_battery(none, Battery { ..battery, rated: ratings.0 }),
+    book.save_battery(none, Battery { ..battery, serial: "B-2", rated: ratings.1 }),
+  ]
+
+  for i, trip in trips {
+    start += trip.rest
+    back = start + trip.work / 2 + trip.late
+    changes = trip.spells.map(it => Change {
+      first_day: date_of(start + it.after),
+      last_day: it.days.map(days => date_of(start + it.after + days)),
+      schedule: steady(it.hours * 120, batch: it.hours * 7 - 6),
+    })
+
+    _ = book.save_details(none, Deployment {
+      animal: "Animal {i}",
+      collar_id: collars[if trip.is_heavy { 1 } else { 0 }],
+      battery_id: batteries[if trip.is_spare { 1 } else { 0 }],
+      start: date_of(start),
+      release: date_of(start + trip.work),
+      search_days: trip.search + 1,
+      program: Program { opening: steady(60), changes },
+      recovered: if i + 1 < trips.size { some(date_of(back)) } else { none },
+    })
+
+    start = back + 1
+  }
+
+  book
+}
+
+// This follows the README's "How it reckons", and calls none of the code that it checks. It gives
+// what's left above the reserve as each day of the deployment ends, up to its release.
+fn plain_margins(book: Book, own: Deployment, is_worst: Bool) -> List<Int> {
+  cell = book.batteries[own.battery_id]
+  worst_leak = (cell.rated * cell.self_discharge.high.units + 364) / 365
+  leak = if is_worst {
+    worst_leak
+  } else {
+    (cell.rated * cell.self_discharge.low.units + 364) / 365
+  }
+
+  var charge = cell.rated * if is_worst { cell.usable.low.units } else { cell.usable.high.units }
+  var margins = List<Int>()
+  for today in made..=own.release.day_number() {
+    now = date_of(today)
+    out = book.deployments.values().first_where(it => {
+      it.battery_id == own.battery_id and it.start <= now <= (it.recovered else now)
+    })
+
+    it = out else {
+      charge = max(0, charge - leak)
+      continue
+    }
+
+    worn = book.collars[it.collar_id]
+    [fix, transmission, standby, beacon] = [
+      worn.fix,
+      worn.transmission,
+      worn.standby,
+      worn.beacon,
+    ].map(cost => Int(if is_worst { cost.high.units } else { cost.low.units }))
+      else panic("there are four")
+
+    var schedule = copy it.program.opening
+    for change in it.program.changes {
+      if change.first_day <= now <= (change.last_day else now) { schedule = change.schedule }
+    }
+
+    fixes = 1440 / schedule.periods[0].interval
+    work = standby + fixes * fix + (fixes * transmission + schedule.batch - 1) / schedule.batch
+    cost = leak + if now > it.release { max(work, beacon) } else { work }
+    reserve = it.search_days * (worn.beacon.high.units + worst_leak)
+    charge = if charge > reserve {
+      max(reserve, charge - cost)
+    } else {
+      max(0, charge - beacon - leak)
+    }
+
+    if now >= own.start { margins.push(charge - reserve) }
+  }
+
+  margins
+}
+
+test "the list agrees with a plain reckoning of the whole book" (
+  trips: Trips,
+  ratings: (Rating, Rating),
+) {
+  set_time_limit(120s)
+  book = drawn_book(trips, ratings)
+  listed = reports(book, made)
+  expect listed.map(it => it.id).sorted() == book.deployments.keys()
+  expect listed[1..].all(it => it.standing == :recovered)
+
+  (out, own) = (listed[0], book.deployments[listed[0].id])
+  (worst, best) = (plain_margins(book, own, true), plain_margins(book, own, false))
+  match (worst.find_where(margin => margin <= 0), best.find_where(margin => margin <= 0)) {
+    (none, _) => expect out.standing == :lasts and out.last_safe_day >= own.release.day_number()
+    (some(early), late) => {
+      expect out.standing == if late is none { :at_risk } else { :falls_short }
+      expect out.last_safe_day == own.start.day_number() + early - 1
+      if late is some(days) { expect out.runs_out.late == own.start.day_number() + days }
+    }
+  }
 }
