@@ -1,4 +1,9 @@
 import test_tabs { css, open_tab }
+import ./book { Book }
+import ./deployment { Deployment }
+import ./examples { battery, collar, date, steady, wolf }
+import ./hardware { Battery, Collar, Cost, Share }
+import ./program { Program }
 import ./visits { deploy, figures, open_with, wolf_book }
 
 with test_tabs
@@ -32,4 +37,58 @@ test "a book of 300 deployments opens, and takes a change" {
   expect tab.is_disabled("Record this change")
   tab.click("Batteries")
   expect tab.count(css(".gauge")) == 25
+}
+
+// A claim says nothing about a call that panics, so these try the ends of every range.
+fn extreme_book(cost: Cost, rated: Int, leak: Share) -> Book {
+  var book = Book()
+  first = date("1990-01-01")
+  _ = book.save_collar(none, Collar {
+    ..collar,
+    fix: cost,
+    transmission: cost,
+    standby: cost,
+    beacon: cost,
+  })
+
+  _ = book.save_battery(none, Battery {
+    ..battery,
+    made_on: first,
+    rated,
+    usable: Share { low: 100, high: 100 },
+    self_discharge: leak,
+  })
+
+  _ = book.save_details(none, Deployment {
+    ..wolf,
+    start: first,
+    release: date("2099-12-31"),
+    search_days: 365,
+    program: Program { opening: steady(1, batch: 1) },
+  })
+
+  book
+}
+
+test "the highest costs, over the longest deployment, have no safe day" {
+  set_time_limit(120s)
+  tab = open_with(extreme_book(Cost { low: 1000, high: 1000 }, 1_000_000, Share {
+    low: 100,
+    high: 100,
+  }))
+
+  tab.click("Wolf")
+  expect tab.is_visible("Won't last") and figures(tab)[0] == "None"
+  expect tab.has_text(css(".offers"), "Even the slowest pace")
+
+  // Each of 40,177 days takes 1,440 fixes, at 1,000 mAh apiece.
+  expect tab.has_text(css(".ledger"), "Fixes 57,854,880,000")
+}
+
+test "a collar that costs nothing lasts on the smallest battery, past the end of the forecast" {
+  set_time_limit(120s)
+  tab = open_with(extreme_book(Cost { low: 0, high: 0 }, 1, Share { low: 0, high: 0 }))
+  tab.click("Wolf")
+  expect tab.is_visible("Will last") and figures(tab)[0] == "Dec 29, 2104 or later"
+  expect tab.has_text(css(".offers"), "No quicker pace")
 }

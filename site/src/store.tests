@@ -1,7 +1,13 @@
-import test_tabs { css, open_tab }
+import test_tabs { BrowserTab, css, open_tab }
 import ./visits { choose, figures, open_with, wolf_book }
 
 with test_tabs
+
+fn try_burst(tab: BrowserTab, first_day: Str, last_day: Str) {
+  tab.type("Start from", "Every 30")
+  tab.type("First day", first_day)
+  tab.type("Last day, if any", last_day)
+}
 
 test "a deletion can be undone and redone, by button or by key" {
   tab = open_with(wolf_book("2027-07-09"), "/?deployment=3")
@@ -33,6 +39,20 @@ test "two tabs share one book, and neither can undo over the other's work" {
   expect first.texts(css(".schedules h2")) == ["Every 60", "Every 120"]
   first.visit("/?deployment=3")
   expect figures(first)[0] == "Nov 17, 2027"
+}
+
+test "two tabs can't each plan a burst, if only one of them would last" {
+  // There are 1,710 mAh to spare, and 45 days at twice the pace take 1,080 more.
+  first = open_with(wolf_book("2027-06-09"), "/?deployment=3")
+  second = open_tab("/?deployment=3")
+  try_burst(first, "2027-03-02", "2027-04-15")
+  try_burst(second, "2027-04-16", "2027-05-30")
+  expect first.is_enabled("Record this change") and second.is_enabled("Record this change")
+  first.click("Record this change")
+  expect second.is_disabled("Record this change")
+  second.press_in("First day", "enter")
+  second.reload()
+  expect second.is_visible("Will last") and figures(second)[0] == "Jun 29, 2027"
 }
 
 test "a form for something that another tab has deleted doesn't bring it back" {
