@@ -191,7 +191,10 @@ fn last_days_for(mission: Mission, request: Change) -> List<BookDate?> {
     if may_end_on(mission, request, day) { last_days.push(date_of(day)) }
 
     // These two only make the proof quicker.
-    prove every last_day in before { last_days.has(last_day) }
+    prove every past in request.first_day.day_number()..day {
+      if before.has(date_of(past)) { last_days.has(date_of(past)) }
+    }
+
     prove if may_end_on(mission, request, day) { last_days.has(date_of(day)) }
   }
 

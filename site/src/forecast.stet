@@ -141,7 +141,6 @@ pub proof fn falls_short_even_at_best(mission: Mission, today: Day) {
   claim (expected.outlook(mission.release()) == :falls_short)
     == (mission.life().charge_at(end, :best) <= mission.reserve())
 
-  flags_every_collar_in_doubt(mission, today)
   worst_case_has_no_more(mission.life(), end)
   if expected.runs_out.late is some(late) and late < end {
     charge_never_rises(mission.life(), late + 1, end, :best)
@@ -157,6 +156,7 @@ pub proof fn release_on_a_safe_day_lasts(mission: Mission, today: Day, release: 
   spec sooner = Mission { ..mission, deployment: Deployment { ..mission.deployment, release } }
   claim sooner.lasts()
 
+  // That day ends with the whole reserve, and the days up to it cost what they did.
   safe_days_keep_the_reserve(mission, today, day)
   earlier_release_leaves_the_past(mission, release, day + 1)
 }

@@ -142,6 +142,20 @@ pub proof fn worst_case_has_no_more(life: Life, day: DayNumber) {
 
 proof fn best_day_is_lighter(life: Life, day: DayNumber) {
   claim life.load_on(day, :best).is_no_heavier_than(life.load_on(day, :worst))
+
+  // Naming the day's outing makes the proof quicker.
+  if life.outing_on(day) is some(index) {
+    outing = life.outings[index]
+    duty = outing.deployment.program.duty_on(Date.from_day_number(day))
+    best_outing_is_lighter(outing, life.battery, day, duty)
+    prove life.load_on(day, :best) == outing.load(life.battery, day, duty, :best)
+    prove life.load_on(day, :worst) == outing.load(life.battery, day, duty, :worst)
+  }
+}
+
+proof fn best_outing_is_lighter(outing: Outing, battery: Battery, day: Int, duty: Duty) {
+  claim outing.load(battery, day, duty, :best)
+    .is_no_heavier_than(outing.load(battery, day, duty, :worst))
 }
 
 pub proof fn charge_never_rises(life: Life, earlier: DayNumber, later: DayNumber, case: Case) {

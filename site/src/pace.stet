@@ -99,8 +99,4 @@ pub fn is_gentler(candidate: Schedule, base: Schedule) -> Bool {
 pub proof fn slowest_takes_fewest(slowest: Schedule, version: Schedule, slot: Slot) {
   require is_slowest(slowest), is_version_of(slowest, version)
   claim slowest.fixes_on(slot) <= version.fixes_on(slot)
-
-  prove every minute in 0..minutes_in_day {
-    if slowest.plans(slot, minute) { version.plans(slot, minute) }
-  }
 }

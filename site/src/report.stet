@@ -74,6 +74,8 @@ pub fn report(id: Int, mission: Mission, today: Day) -> Report {
   claim result.is_true_on(today)
 
   expected = forecast(mission, today)
+
+  // These two tie the outlook to the charge at the release.
   proof flags_every_collar_in_doubt(mission, today)
   proof falls_short_even_at_best(mission, today)
   Report {

@@ -52,7 +52,22 @@ proof fn slowest_is_an_answer(
   }
 
   gentler_change_lasts_too(mission, slowest, by_hand, mission.release() + 1)
-  prove if slowest.last_day is some(last) { date_of(last.day_number()) == last }
-  prove question.last_days.has(slowest.last_day)
+  last_day_is_listed(question.last_days, mission, request, slowest.last_day)
   prove is_sound(mission, plan, remedy, slowest)
+}
+
+proof fn last_day_is_listed(
+  last_days: [BookDate?],
+  mission: Mission,
+  request: Change,
+  last_day: BookDate?,
+) {
+  require are_last_days(last_days, mission, request), is_last_day_for(mission, request, last_day)
+  claim last_days.has(last_day)
+
+  // The list has it by its day number.
+  if last_day != request.last_day and last_day is some(last) {
+    prove last_days.has(date_of(last.day_number()))
+    prove date_of(last.day_number()) == last
+  }
 }
