@@ -27,12 +27,13 @@ The brief leaves these open, so they're this page's decisions.
 - The **reserve** runs the beacon, at its highest cost, for the days allowed to find the collar. A collar **runs out** when only that is left. The page assumes that the collar is set to stop its positions then, and can't make a real one do so.
 - The **last safe day** is the day before the early date for running out. A collar is **at risk** if that's before its release, and **won't last** if it runs out by its release even in the best case.
 - After its release, a collar is charged for its schedule or its beacon, whichever costs more, until it's marked as recovered.
+- A period whose hours run through midnight takes both its early and its late fixes on each day of its season, and none on the morning after.
 - A schedule change takes effect at the midnight that begins its first day. Where changes overlap, the one entered last wins.
 - A change that's still to come is refused if the collar wouldn't last and would be worse off for it, with an earlier last safe day or with less to spare at its release in the worst case. One dated today or earlier is a record of what happened, and is accepted. So are a new deployment, a correction and the removal of a change, after which the collar is flagged if it needs to be.
-- A **gentler offer** is a version of the schedule on its first day. On no day up to the release does it take more fixes than the collar was set to, counting all its changes and any schedule that's being tried. One headed "Keep every fix" takes just as many. It may end early, on the day before the collar's schedule changes, and then its card gives its last day. Of each kind, the offer with the most fixes is shown, and of equals the one that ends soonest.
+- A **gentler offer** is a version of the schedule on its first day. On no day up to the release does it take more fixes than the collar was set to, counting all its changes and any schedule that's being tried. One headed "Keep every fix" takes just as many. It may end early, on the day before the collar's schedule changes, and then its card gives its last day. Of each kind, the offer with the most fixes is shown, and of equals the one that ends soonest. If nothing is offered, the page says whether even the slowest pace wouldn't last, or would take more fixes than are planned on some days.
 - An offer's card, like the planner, names each change that it would override, apart from one that's already under way on its first day.
 - A transmission costs the same whatever it carries, up to 24 fixes, and each fix bears its share of one.
-- Dates run from 1990 to 2099. Charge is worked out in whole microamp-hours and shown to the nearest mAh, so a column may seem to be out by 1 or 2.
+- Dates run from 1990 to 2099. Charge is worked out in whole microamp-hours, with each day's leak and transmissions rounded up in both cases. It's shown to the nearest mAh, so a column may seem to be out by 1 or 2.
 
 ## The rules, and what's proved
 
@@ -40,27 +41,45 @@ These are proved for every input, in the files of site/src that are named.
 
 | Rule | What's proved | Where |
 |-|-|-|
+| A day costs what the figures say | A battery starts with its usable share of its rating, and leaks a 365th of its yearly loss each day. A working day costs that leak, standby, its fixes and their share of a transmission. A day after the release costs that or the beacon, whichever is more. The worst case takes the low capacity and the high costs, and the best the opposite. | hardware, life, mission |
+| A fix planned twice for one minute is counted once | In its season, a period plans just the minutes reached by stepping from its start to its end, through midnight if need be. A day's fixes are the number of its minutes that any period plans. Repeating a period adds none, and adding one loses none. | season, schedule |
 | The reserve is never spent on positions | Whatever the schedule, a forecast day that takes any position ends with enough to run the beacon for the whole search. A collar that's forecast to last can't be given a future change that stops it from lasting. | drain, mission, advice, book |
-| A planned change does no harm | For a collar that's still out, a change that's still to come is allowed exactly when the collar would last, or its last safe day is no earlier and it has no less to spare. The book records no other. No day up to the release that was safe stops being safe. | advice, book |
-| A change affects only the days after it takes effect | The charge up to a change's first day is just what it would be without the change, and a day outside the change costs what it did. Editing or deleting a schedule changes no deployment. | mission, program, book |
-| A fix planned twice for one minute is counted once | A day's fixes are the number of its minutes that any period plans. Repeating a period adds none, and adding one loses none. | schedule |
-| The dates are right for the daily costs | Each date is the first day that the charge is down to the reserve, or to nothing. Early is never after late, and every day up to the last safe day ends with the whole reserve. | life, forecast |
-| No doubtful collar goes unflagged | Until its release, a collar is flagged exactly when its worst case doesn't last. One that lasts can pay for every planned fix. | forecast, report, mission |
-| Offers last, and are gentler | Every offer lasts in the worst case. On each day up to the release, a gentler one takes no more fixes than the plan that it replaces, and "Keep every fix" takes just as many. If any of the slower paces that it tries is gentler and lasts, or bigger batches keep every fix and last, for all the days asked for or until the schedule changes, something is offered, unless that's just what the collar is set to do. | advice, remainder, pace |
-| The book is consistent | No collar or battery is in two deployments on one day, and each deployment has a collar, and a battery that had been made. A saved book or a backup is checked for this as it's read. | book, deployment |
+| A planned change does no harm | For a collar that's still out, a change that's still to come is recorded exactly when the collar would last, or its last safe day is no earlier and it has no less to spare. Any other change is always recorded. What's to spare is the charge at the start, less the reserve and all that the days up to the release ask for. No day up to the release that was safe stops being safe. | advice, mission, book |
+| A change affects only the days after it takes effect | A day has the schedule of the last change entered that covers it, or else the opening one. The charge up to a change's first day is just what it would be without the change, and a day outside the change costs what it did. Editing or deleting a schedule changes no deployment. | program, mission, book |
+| A forecast has its own history | It has the deployment's own collar and battery. Each day up to the recovery is charged for the deployment that had that battery, with that deployment's collar, or for the shelf if none did. So is each past day of a battery's own figure. | book |
+| The dates are right | Each date is the first day that the charge is down to the reserve, or to nothing. Early is never after late, and every day up to the last safe day ends with the whole reserve. | life, forecast |
+| No doubtful collar goes unflagged | The list has every deployment once, with its own flag, last safe day, dates for running out and charge left. Until its release or recovery, a collar is flagged exactly when its worst case doesn't last, and "won't last" exactly when its best doesn't either. Flagged collars come first. One that lasts can pay for every planned fix. | forecast, report, mission |
+| Offers last | Every schedule that's offered lasts in the worst case, keeps the seasons and hours, and takes no day that wasn't asked for. A release that's brought forward to a safe day lasts too. | advice, remainder, pace, forecast |
+| Gentler offers are gentler | On each day up to the release, one takes no more fixes than the plan that it replaces, and "Keep every fix" takes just as many. Of the gentler schedules on its ladder, it has the most fixes, and of equals it ends soonest. | advice, remainder |
+| Something is offered if anything would do | If any version of the schedule, with any intervals and any batch, would last and take no more fixes than the plan, for all the days asked for or until the schedule changes, there's an offer. The exception is an early end for a collar that's already set to be as slow and as batched as it can be until then. | advice, proofs/advice |
+| The quickest pace is the quickest | It takes more fixes than the schedule that it quickens would on those days, and no pace on the ladder that lasts takes more. None is offered only if none both adds fixes and lasts. | advice |
+| An edit does just what it says | Adding or correcting a deployment, recovering it, moving its release, and recording or removing a change each alter only that, and alter nothing if they're refused. Each is refused just when its record has gone, the book would be inconsistent, a date is before the start, or the rule on planned changes forbids it. A correction keeps the recorded changes, as does every edit but recording or removing one. Saving a collar, a battery or a schedule alters no other of its kind, and no deployment. | book |
+| The book is consistent | No collar or battery is in two deployments on one day, and each deployment has a collar, and a battery that had been made. | book, deployment |
+| The budget adds up | The parts of the budget bar total the battery's charge when new, less what's to spare. | ledger |
 
-The rest is only tested, mostly against answers worked out by hand:
+**Where the proofs stop.**
 
-- what a day costs, from a collar's and a battery's figures, which all the proofs above start from
-- which minutes one period plans, which is also compared with a plain model on generated periods
-- which of "at risk" and "won't last" a flagged collar gets, and the ledger's amounts
-- which schedules are tried as offers. They're a ladder of intervals and batch sizes, so a schedule made by hand may fit in a few more fixes
-- that the offer with the most fixes is the one shown, and that something is offered when bigger batches would last but lose fixes. Offers are also compared with a plain search on generated plans
+- They're about the reckoning above, and not about a real collar.
+- They end at the values that the page is given. No claim says what a view draws, or that it passes the right deployment and today's date.
+- Undo, a restored backup and the sample replace the whole book, and a new deployment comes with whatever changes it's given, so those changes aren't weighed.
+- A claim says nothing about a call that panics or runs out of memory. Tests try the highest and lowest figures over the longest deployment.
+
+**Checked at run time.** A saved book or a backup is checked as it's read, for consistency and for each figure's range. So is each entry in a form, for its range.
+
+**Only tested,** mostly against answers worked out by hand:
+
+- the ledger's lines, and how the budget splits between standby, fixes and transmissions
+- that a step of Pace moves to the next interval on the ladder. A schedule made by hand may fit in a few more fixes than an offer does
+- when "Record and transmit less often" is offered beside the others, and which reason is given when nothing is
+- which changes an offer or a trial is said to override, which is compared with a plain search
+- when a collar, a battery or a schedule can be saved, such as that a serial is used once
 - all that the page shows and does: figures, drawings, forms, saving, Undo, backups, two tabs, a phone's width and a book of 300 deployments
+
+As a check on the claims themselves, the list is compared with a plain reckoning of generated books, offers with a plain search on generated plans, and a day's fixes with a plain model.
 
 ## The code
 
-The rules are in files with no vars or views: `season`, `schedule` and `program` say when fixes are taken; `hardware`, `drain`, `life` and `mission` run a battery down; `forecast`, `ledger`, `report`, `pace`, `remainder` and `advice` draw conclusions; and `book` is the register. `store` saves it, and `app` is the page's frame.
+The rules are in files with no vars or views: `season`, `schedule` and `program` say when fixes are taken; `hardware`, `drain`, `life` and `mission` run a battery down; `forecast`, `ledger`, `report`, `pace`, `remainder` and `advice` draw conclusions; and `book` is the register. `proofs/advice` has the lemmas that show that something is offered. `store` saves it, and `app` is the page's frame.
 
 The page uses Stet's look, data_table, undo, uploads, icons, dialog, menus, toasts, tooltips and shortcuts. It leaves these:
 
