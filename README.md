@@ -50,7 +50,7 @@ These are proved for every input, in the files of site/src that are named.
 | The dates are right | Each date is the first day that the charge is down to the reserve, or to nothing. Early is never after late, and every day up to the last safe day ends with the whole reserve. | life, forecast |
 | No doubtful collar goes unflagged | The list has every deployment once, with its own flag, last safe day, dates for running out and charge left. Until its release or recovery, a collar is flagged exactly when its worst case doesn't last, and "won't last" exactly when its best doesn't either. Flagged collars come first. One that lasts can pay for every planned fix. | forecast, report, mission |
 | Offers last | Every schedule that's offered lasts in the worst case, keeps the seasons and hours, and takes no day that wasn't asked for. A release that's brought forward to a safe day lasts too. | advice, remainder, pace, forecast |
-| Gentler offers are gentler | On each day up to the release, one takes no more fixes than the plan that it replaces, and "Keep every fix" takes just as many. Of the gentler schedules on its ladder, it has the most fixes, and of equals it ends soonest. | advice, remainder |
+| Gentler offers are gentler | On each day up to the release, one takes no more fixes than the plan that it replaces, and "Keep every fix" takes just as many. Of those on its ladder that would do, it has the most fixes, and of equals it ends soonest. That leaves out an early end which would change nothing. | advice, remainder |
 | Something is offered if anything would do | If any version of the schedule, with any intervals and any batch, would last and take no more fixes than the plan, for all the days asked for or until the schedule changes, there's an offer. The exception is an early end for a collar that's already set to be as slow and as batched as it can be until then. | advice, proofs/advice |
 | The quickest pace is the quickest | It takes more fixes than the schedule that it quickens would on those days, and no pace on the ladder that lasts takes more. None is offered only if none both adds fixes and lasts. | advice |
 | An edit does just what it says | Adding or correcting a deployment, recovering it, moving its release, and recording or removing a change each alter only that, and alter nothing if they're refused. Each is refused just when its record has gone, the book would be inconsistent, a date is before the start, or the rule on planned changes forbids it. A correction keeps the recorded changes, as does every edit but recording or removing one. Saving a collar, a battery or a schedule alters no other of its kind, and no deployment. | book |
