@@ -1,4 +1,4 @@
-import test_tabs { BrowserTab, css, open_tab }
+import test_tabs { BrowserTab, css, open_tab, wait }
 import ./examples { battery, steady }
 import ./hardware { Battery, Share }
 import ./visits { figures, hourly, open_bear, open_with, wolf_book }
@@ -186,4 +186,17 @@ test "the trial's line leaves the worst case on its first day, and follows its o
   // two days later it has 36 less.
   points = tab.attribute(css("polyline.tried"), "points") else ""
   expect points.starts_with("20.13,37.38 20.47,37.83 ")
+}
+
+test "a planner that's left open doesn't backdate a change, or let one past the reserve" {
+  tab = open_wolf("2027-06-09")
+  tab.type("Start from", "Every 30")
+  wait(72h)
+  expect tab.value("First day") == "2027-03-05" and tab.value("Pace") == "0"
+  expect tab.is_visible("No, that might not last.") and tab.is_disabled("Record this change")
+
+  // A day that someone has chosen stays as it is.
+  tab.type("First day", "2027-03-06")
+  wait(48h)
+  expect tab.value("First day") == "2027-03-06"
 }
