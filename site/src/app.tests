@@ -1,4 +1,4 @@
-import test_tabs { css, open_tab }
+import test_tabs { css, open_tab, wait }
 import ./book { Book }
 import ./deployment { Deployment }
 import ./examples { battery, collar, date, steady, wolf }
@@ -22,6 +22,27 @@ test "every screen fits a phone" {
 test "nothing that's clicked or typed makes the page panic" {
   set_time_limit(5m)
   open_tab(screens[each(0..screens.size)]).run_random_steps(60)
+}
+
+test "a screen that's left open for days shows just what a fresh one does" {
+  set_time_limit(120s)
+
+  // Over the two nights, one collar has its release and another goes out.
+  var book = wolf_book("2027-09-17")
+  deploy(edit book, "Elk", "2027-03-02")
+  deploy(edit book, "Moose", "2027-07-09")
+  moose = book.deployments.get(12) else panic("the moose was added last")
+  _ = book.save_details(12, Deployment { ..moose, start: date("2027-03-02") })
+
+  tab = open_with(
+    book,
+    each("/", "/?show=batteries", "/?deployment=3", "/?deployment=9", "/?deployment=12"),
+  )
+
+  wait(48h)
+  left_open = tab.screen()
+  tab.reload()
+  expect left_open == tab.screen() and tab.count(css(".empty")) == 0
 }
 
 test "a book of 300 deployments opens, and takes a change" {
