@@ -51,6 +51,12 @@ view Bench(id: Int, mission: Mission, expected: Forecast, stands: Standing) {
   var trial = Trial(mission, store.today)
   live tried = @trial.change(mission).map(change => forecast(mission.changed(change), store.today))
 
+  task follow_the_date {
+    restart on store.today
+
+    @trial.move_on(mission, store.today)
+  }
+
   <div class="bench">
     <Chart mission={mission} expected={expected} tried={@tried} standing={stands}/>
     <div class="stack side">

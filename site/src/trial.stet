@@ -11,7 +11,9 @@ pub data Dials { base: Schedule? = none, pace: Int = 0, batch: Batch? = none }
 // What was being asked when an offer was tried, and the last day that the offer put in its place.
 pub data Asked { dials: Dials, last_day: BookDate?, offered_last_day: BookDate? }
 
+// `suggested_day` is the first day that the trial was given, and that nobody chose.
 pub data Trial {
+  suggested_day: BookDate,
   first_day: BookDate?,
   last_day: BookDate? = none,
   dials: Dials = Dials {},
@@ -26,8 +28,20 @@ pub fn last_working_day(mission: Mission) -> Int {
 }
 
 // Today has already begun, so the soonest that a change can take effect is tomorrow.
+fn soonest_day(mission: Mission, today: Day) -> BookDate {
+  date_of((today + 1).clamp(mission.start(), last_working_day(mission)))
+}
+
 pub fn Trial.new(mission: Mission, today: Day) -> Trial {
-  Trial { first_day: date_of((today + 1).clamp(mission.start(), last_working_day(mission))) }
+  soonest = soonest_day(mission, today)
+  Trial { suggested_day: soonest, first_day: soonest }
+}
+
+// A first day that nobody chose mustn't slip into the past, where a change isn't weighed.
+pub fn Trial.move_on(edit self, mission: Mission, today: Day) {
+  if @first_day != @suggested_day { return }
+  soonest = soonest_day(mission, today)
+  (@suggested_day, @first_day) = (soonest, soonest)
 }
 
 pub fn Trial.is_begun(self) -> Bool { @dials != Dials {} }
