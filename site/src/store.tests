@@ -62,3 +62,16 @@ test "a form for something that another tab has deleted doesn't bring it back" {
   first.click("Save")
   expect first.has_text(css("dialog"), "That's no longer in the book.")
 }
+
+test "a form that was open all along doesn't wipe a recovery that another tab entered" {
+  first = open_with(wolf_book("2027-07-09"), "/?deployment=3")
+  first.click("Edit")
+  second = open_tab("/?deployment=3")
+  second.click("Mark as recovered")
+  second.click("Save")
+  first.type("Study", "Tanana packs")
+  first.click("Save")
+  expect second.texts(css("h1")) == ["Wolf Recovered"]
+  expect first.has_text(css("dialog"), "That was changed in another tab")
+    and first.value("Study") == "Tanana packs"
+}
