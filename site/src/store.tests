@@ -1,4 +1,4 @@
-import test_tabs { BrowserTab, css, open_tab }
+import test_tabs { BrowserTab, css, open_tab, role }
 import ./visits { choose, figures, open_with, wolf_book }
 
 with test_tabs
@@ -74,4 +74,41 @@ test "a form that was open all along doesn't wipe a recovery that another tab en
   expect second.texts(css("h1")) == ["Wolf Recovered"]
   expect first.has_text(css("dialog"), "That was changed in another tab")
     and first.value("Study") == "Tanana packs"
+}
+
+// How to open a form, and two entries that it could save.
+data Form { address: Text, clicks: List<Text>, field: Text, one: Text, other: Text }
+
+fn Form.new(address: Str, clicks: List<Text>, field: Str, one: Str, other: Str) -> Form {
+  Form { address, clicks, field, one, other }
+}
+
+const every_form = [
+  Form("/?show=collars", ["Actions for C-1", "Edit"], "One fix, high", "0.6", "0.7"),
+  Form("/?show=batteries", ["Actions for B-1", "Edit"], "Rated capacity, in mAh", "7000", "8000"),
+  Form("/?show=schedules", ["Actions for Every 30", "Edit"], "Fixes per transmission", "2", "3"),
+  Form("/?deployment=3", ["Edit"], "Planned release", "2027-06-01", "2027-08-01"),
+  Form("/?deployment=3", ["Edit"], "Opening schedule", "Every 30", "Every 120"),
+  Form("/?deployment=3", ["Mark as recovered"], "Recovered on", "2027-02-20", "2027-02-21"),
+]
+
+fn Form.fill(self, tab: BrowserTab, entry: Str) {
+  for target in @clicks { tab.click(target) }
+  tab.type(@field, entry)
+}
+
+test "of two forms that are open at once, the second is saved only if it's for another record" {
+  set_time_limit(120s)
+  (early, late) = (every_form[each(0..every_form.size)], every_form[each(0..every_form.size)])
+  first = open_with(wolf_book("2027-07-09"), early.address)
+  second = open_tab(late.address)
+  early.fill(first, early.one)
+  late.fill(second, late.other)
+  first.click("Save")
+  saved = first.stored(:local, "collar-book")
+  second.click("Save")
+
+  is_same_record = early.address == late.address
+  expect (second.stored(:local, "collar-book") == saved) == is_same_record
+  expect second.is_visible(role(:alert)) == is_same_record
 }
