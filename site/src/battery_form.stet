@@ -2,6 +2,7 @@
 import ./days { BookDate }
 import ./forms { Bounds, FormDialog, needed, needed_text, takes_date }
 import ./hardware { Battery, Capacity, Percent, Share }
+import ./store
 
 fn entry_for(share: Share?) -> Bounds<Percent> { Bounds { low: share?.low, high: share?.high } }
 
@@ -12,6 +13,7 @@ fn share_of(entry: Bounds<Percent>, what: Str) -> Share {
 
 // With no `id`, it adds a battery, which starts out with the figures of `like`.
 pub view BatteryForm(id: Int?, like: Battery?, on.close) {
+  var opened = store.book.battery(id)
   var serial = if id is none { "" } else { like?.serial else "" }
   var kind = like?.kind else ""
   var made_on: BookDate? = like?.made_on
@@ -31,7 +33,12 @@ pub view BatteryForm(id: Int?, like: Battery?, on.close) {
     }
 
     saved_id = id
-    _ = forms.save("Saved battery {battery.serial}.", book => book.save_battery(saved_id, battery))
+    _ = forms.save(
+      "Saved battery {battery.serial}.",
+      @opened,
+      book => book.battery(saved_id),
+      book => book.save_battery(saved_id, battery),
+    )
     on.close()
   }
 

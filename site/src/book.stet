@@ -13,6 +13,7 @@ import ./schedule { Schedule }
 
 pub type Refusal =
   | gone
+  | changed_meanwhile
   | name_taken
   | in_use(animal: Text)
   | collar_is_out(animal: Text)
@@ -337,7 +338,17 @@ pub fn Book.remove_change(edit self, id: Int, index: Size, change: Change) {
   _ = @save_deployment(id, deployment)
 }
 
+pub fn Book.collar(self, id: Int?) -> Collar? { @collars.get(try id) }
+
+pub fn Book.battery(self, id: Int?) -> Battery? { @batteries.get(try id) }
+
 pub fn Book.schedule(self, id: Int?) -> Schedule? { @schedules.get(try id) }
+
+// What a deployment's form holds, which is all but its schedule changes.
+pub fn Book.details(self, id: Int?) -> Deployment? {
+  saved = try @deployments.get(try id)
+  Deployment { ..saved, program: Program { opening: saved.program.opening } }
+}
 
 // Whether these are all the times that a battery went out before `day`, each with its own collar,
 // and no others.

@@ -1,6 +1,7 @@
 // Adds a collar, or edits one.
 import ./forms { Bounds, FormDialog, needed_text }
 import ./hardware { Collar, Cost, Draw }
+import ./store
 
 fn entry_for(cost: Cost?) -> Bounds<Draw> { Bounds { low: cost?.low, high: cost?.high } }
 
@@ -11,6 +12,7 @@ fn cost_of(entry: Bounds<Draw>, what: Str) -> Cost {
 
 // With no `id`, it adds a collar, which starts out with the figures of `like`.
 pub view CollarForm(id: Int?, like: Collar?, on.close) {
+  var opened = store.book.collar(id)
   var serial = if id is none { "" } else { like?.serial else "" }
   var model = like?.model else ""
   var fix = entry_for(like?.fix)
@@ -30,7 +32,12 @@ pub view CollarForm(id: Int?, like: Collar?, on.close) {
     }
 
     saved_id = id
-    _ = forms.save("Saved collar {collar.serial}.", book => book.save_collar(saved_id, collar))
+    _ = forms.save(
+      "Saved collar {collar.serial}.",
+      @opened,
+      book => book.collar(saved_id),
+      book => book.save_collar(saved_id, collar),
+    )
     on.close()
   }
 

@@ -43,13 +43,19 @@ pub view Actions(id: Int, deployment: Deployment) {
 }
 
 view RecoveryForm(id: Int, deployment: Deployment, on.close) {
+  var opened = store.book.details(id)
   var recovered: BookDate? = date_of(store.today)
   var problem: Text? = none
 
   fn save() {
     (deployment_id, date) = (id, needed(@recovered, "the day that it was recovered"))
     check_recovery(date, deployment.start)
-    forms.save("{deployment.animal}'s collar is back.", book => book.recover(deployment_id, date))
+    forms.save(
+      "{deployment.animal}'s collar is back.",
+      @opened,
+      book => book.details(deployment_id),
+      book => book.recover(deployment_id, date),
+    )
     on.close()
   }
 

@@ -70,6 +70,7 @@ fn preview(id: Int?, entry: Entry, saved: Deployment?) -> Report? {
 }
 
 pub view DeploymentForm(id: Int?, saved: Deployment?, on.close) {
+  var opened = store.book.details(id)
   var entry = saved.map(entry_for) else Entry { start: date_of(store.today) }
   var problem: Text? = none
   live expected = preview(id, @entry, saved)
@@ -77,7 +78,12 @@ pub view DeploymentForm(id: Int?, saved: Deployment?, on.close) {
   fn save() {
     animal = needed_text(@entry.animal, "a name for the animal")
     (saved_id, deployment) = (id, @entry.checked(saved))
-    new_id = forms.save("Saved {animal}.", book => book.save_details(saved_id, deployment))
+    new_id = forms.save(
+      "Saved {animal}.",
+      @opened,
+      book => book.details(saved_id),
+      book => book.save_details(saved_id, deployment),
+    )
     on.close()
     if saved_id is none { router.push("?deployment={new_id}") }
   }

@@ -37,10 +37,19 @@ pub fn Bounds.checked<T: Ordered + Copy + Owned>(self, what: Str) -> (T, T) {
   (low, high)
 }
 
-// A refusal is shown in the form, which stays open.
-pub fn save<R: Owned>(done: Str, make_change: pure fn(edit Book) -> R fails Refusal) -> R
-    fails Problem {
-  outcome = store.change(make_change) catch refusal {
+// `find` gives the form's record, and `opened` is what it gave as the form opened. A form saves
+// every field, so it would wipe whatever has changed since. A refusal is shown in the form, which
+// stays open.
+pub fn save<T: Equal + Owned, R: Owned>(
+  done: Str,
+  opened: T?,
+  find: pure fn(Book) -> T?,
+  make_change: pure fn(edit Book) -> R fails Refusal,
+) -> R fails Problem {
+  outcome = store.change(book => {
+    if find(book) is some(record) and opened != record { fail Refusal.changed_meanwhile }
+    make_change(edit book)
+  }) catch refusal {
     fail Problem { message: words.refusal(refusal) }
   }
 

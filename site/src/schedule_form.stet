@@ -6,6 +6,7 @@ import ./forms { FormDialog, Problem, needed, needed_text }
 import ./schedule { Batch, Interval, Minute, Period, Schedule }
 import ./schedule_picture { PictureKey, SchedulePicture }
 import ./season { MonthDay, Season, all_year }
+import ./store
 import ./timetable { leap_year }
 
 data DayEntry { month: time.Month, day: time.Day? }
@@ -70,6 +71,7 @@ fn finished_periods(entries: [PeriodEntry]) -> List<Period> {
 
 // With no `id`, it adds a schedule, which starts out with the periods of `like`.
 pub view ScheduleForm(id: Int?, like: Schedule?, on.close) {
+  var opened = store.book.schedule(id)
   var name = if id is none { "" } else { like?.name else "" }
   var batch: Batch? = like?.batch else 6
   var entries = {
@@ -93,7 +95,12 @@ pub view ScheduleForm(id: Int?, like: Schedule?, on.close) {
     }
 
     saved_id = id
-    _ = forms.save("Saved {schedule.name}.", book => book.save_schedule(saved_id, schedule))
+    _ = forms.save(
+      "Saved {schedule.name}.",
+      @opened,
+      book => book.schedule(saved_id),
+      book => book.save_schedule(saved_id, schedule),
+    )
     on.close()
   }
 

@@ -109,6 +109,8 @@ pub fn activity(doing: Activity, mission: Mission) -> Text {
 pub fn refusal(reason: Refusal) -> Text {
   match reason {
     :gone => "That's no longer in the book. It may have been deleted in another tab."
+    :changed_meanwhile =>
+      "That was changed in another tab while this form was open. Cancel, and open it again."
     :name_taken => "The book already has one by that name."
     :in_use(animal) => "It can't be deleted, since {animal}'s deployment depends on it."
     :collar_is_out(animal) => "That collar is with {animal} on some of those days."
