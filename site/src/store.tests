@@ -1,5 +1,6 @@
+import json
 import test_tabs { BrowserTab, css, open_tab, role }
-import ./visits { choose, figures, open_with, wolf_book }
+import ./visits { choose, deploy, figures, open_with, wolf_book }
 
 with test_tabs
 
@@ -39,6 +40,19 @@ test "two tabs share one book, and neither can undo over the other's work" {
   expect first.texts(css(".schedules h2")) == ["Every 60", "Every 120"]
   first.visit("/?deployment=3")
   expect figures(first)[0] == "Nov 17, 2027"
+}
+
+test "a tab that slept through another's change can't undo or redo over it" {
+  tab = open_with(wolf_book("2027-07-09"), "/?show=schedules")
+  for name in ["Every 30", "Every 60"] { choose(tab, name, "Delete") }
+  tab.click("Undo")
+
+  var newer = wolf_book("2027-07-09")
+  deploy(edit newer, "Elk", "2027-07-09")
+  tab.store(:local, "collar-book", json.encode(newer), is_heard: false)
+  tab.click(each("Undo", "Redo"))
+  expect tab.stored(:local, "collar-book") == json.encode(newer)
+  expect tab.is_visible("Another tab has changed the book, so this was left as it is.")
 }
 
 test "two tabs can't each plan a burst, if only one of them would last" {
