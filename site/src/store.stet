@@ -50,16 +50,25 @@ pub fn apply(done: Str, make_change: pure fn(edit Book) fails Refusal) -> ignora
   true
 }
 
+// A tab that was frozen hasn't heard what other tabs saved meanwhile, so it has to look.
+fn is_up_to_date() -> Bool {
+  shown = copy @book
+  @slot.read_again()
+  if @book == shown { return true }
+  toasts.show("Another tab has changed the book, so this was left as it is.", kind: :error)
+  false
+}
+
 pub fn step_back() {
   var shown = copy @book
-  if not @history.undo(edit shown) { return }
+  if not (is_up_to_date() and @history.undo(edit shown)) { return }
   @slot.set(shown)
   toasts.show("Undid the last change.")
 }
 
 pub fn step_forward() {
   var shown = copy @book
-  if not @history.redo(edit shown) { return }
+  if not (is_up_to_date() and @history.redo(edit shown)) { return }
   @slot.set(shown)
   toasts.show("Made the change again.")
 }

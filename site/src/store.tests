@@ -53,6 +53,20 @@ test "a tab that slept through another's change can't undo or redo over it" {
   tab.click(each("Undo", "Redo"))
   expect tab.stored(:local, "collar-book") == json.encode(newer)
   expect tab.is_visible("Another tab has changed the book, so this was left as it is.")
+  expect tab.is_disabled("Undo") and tab.is_disabled("Redo")
+}
+
+test "a change that couldn't be stored can still be undone" {
+  tab = open_with(wolf_book("2027-07-09"), "/?show=schedules")
+  tab.set_storage_full(true)
+  for name in ["One", "Two"] {
+    tab.click("Add schedule")
+    tab.type("Name", name)
+    tab.click("Save")
+  }
+
+  tab.click("Undo")
+  expect tab.texts(css(".schedules h2")) == ["Every 60", "Every 30", "Every 120", "One"]
 }
 
 test "two tabs can't each plan a burst, if only one of them would last" {
