@@ -1,4 +1,4 @@
-import test_tabs { css, role }
+import test_tabs { css, open_tab, role }
 import ./visits { choose, open_with, rows, wolf_book }
 
 with test_tabs
@@ -30,4 +30,16 @@ test "deleting a deployment goes back to the list" {
   tab = open_with(wolf_book("2027-07-09"), "/?deployment=3")
   choose(tab, "Wolf", "Delete")
   expect tab.is_visible("No collars have gone out yet.")
+}
+
+test "tidying away an old deployment doesn't quietly refill a battery that's out again" {
+  // The pen trial used the battery that the lynx has now.
+  tab = open_tab("/")
+  tab.click("Pen trial")
+  choose(tab, "Pen trial", "Delete")
+  expect tab.stored(:local, "collar-book") is none
+  expect tab.has_text(css("dialog"), "Battery C-0874 will count as having been on the shelf")
+  tab.click("Cancel")
+  tab.click("All deployments")
+  expect tab.has_text(css("tbody tr", showing: "Lynx L31"), "Oct 20, 2028")
 }
