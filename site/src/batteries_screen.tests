@@ -1,5 +1,7 @@
-import test_tabs { BrowserTab, css, role }
-import ./visits { choose, deploy, open_with, rows, widths, wolf_book }
+import test_tabs { BrowserTab, css, open_tab, role }
+import ./deployment { Deployment }
+import ./examples { between, date, day }
+import ./visits { burst, choose, deploy, open_with, rows, widths, wolf_book }
 
 with test_tabs
 
@@ -54,4 +56,41 @@ test "a gauge is solid up to the worst case, and pale up to the best" {
 
   // These are in hundreds of mAh.
   expect widths(tab, ".gauge i", ".gauge i:first-child", 50.4) == [50.0, 18.0]
+}
+
+test "nothing that has drawn on a battery is deleted without a yes, and a plan is at once" {
+  set_time_limit(120s)
+
+  // The wolf is out, the elk is back, and the moose goes out tomorrow.
+  var book = wolf_book("2027-07-09")
+  deploy(edit book, "Elk", "2027-02-18", recovered: "2027-02-18")
+  deploy(edit book, "Moose", "2027-07-09")
+  moose = book.deployments.get(12) else panic("the moose was added last")
+  _ = book.save_details(12, Deployment { ..moose, start: date("2027-03-02") })
+  for first in ["2027-03-02", "2027-02-25"] {
+    book.change_schedule(3, between(first, "2027-03-05", burst), day(first))
+  }
+
+  book.change_schedule(9, between("2027-02-10", "2027-02-12", burst), day("2027-03-01"))
+
+  (id, target, has_drawn) = each(
+    (3, "Wolf", true),
+    (9, "Elk", true),
+    (12, "Moose", false),
+    (3, "Remove change 1", false),
+    (3, "Remove change 2", true),
+    (9, "Remove change 1", true),
+  )
+
+  shelf = open_with(book, "/?show=batteries")
+  gauges = shelf.texts(css(".left"))
+  tab = open_tab("/?deployment={id}")
+  if target.starts_with("Remove") { tab.click(target) } else { choose(tab, target, "Delete") }
+  expect shelf.texts(css(".left")) == gauges and tab.is_enabled("Undo") == not has_drawn
+  if has_drawn {
+    tab.click(
+      css("dialog button", text: if target.starts_with("Remove") { "Remove" } else { "Delete" })
+    )
+    expect shelf.texts(css(".left")) != gauges
+  }
 }
