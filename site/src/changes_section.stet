@@ -1,5 +1,6 @@
 // The schedules that a collar has been given, in the order that they were entered.
 import icons { Icon }
+import widgets/dialog
 import ./mission { Mission }
 import ./parts { Periods }
 import ./program { Change }
@@ -23,7 +24,21 @@ fn is_ever_in_force(mission: Mission, index: Size) -> Bool {
 }
 
 pub view ChangesSection(id: Int, mission: Mission) {
-  fn remove(index: Size, change: Change) {
+  action remove(index: Size, change: Change) {
+    skip if running
+
+    first = change.first_day.day_number()
+    if first <= store.today {
+      is_sure = await dialog.confirm(
+        "Remove the change to {change.schedule.name}?",
+        detail: "The days since {words.day(first)} will be charged as if it had never been made. To end it instead, record another change.",
+        accept: "Remove",
+        is_destructive: true,
+      )
+
+      if not is_sure { return }
+    }
+
     deployment_id = id
     store.apply(
       "Removed the change to {change.schedule.name}.",

@@ -1,6 +1,7 @@
 // The buttons at the top of a deployment's screen.
 import icons { Icon }
 import router
+import widgets/dialog
 import widgets/menus
 import ./days { BookDate, date_of }
 import ./deployment { Deployment }
@@ -10,10 +11,23 @@ import ./store
 
 type Form = details | recovery
 
-pub view Actions(id: Int, deployment: Deployment) {
+pub view Actions(id: Int, deployment: Deployment, battery_serial: Str) {
   var open: Form? = none
 
-  fn remove() {
+  action remove() {
+    skip if running
+
+    if deployment.start.day_number() <= store.today {
+      is_sure = await dialog.confirm(
+        "Delete {deployment.animal}'s deployment?",
+        detail: "Battery {battery_serial} will count as having been on the shelf all that time, so it may seem to last longer than it will. Only delete a deployment that didn't happen.",
+        accept: "Delete",
+        is_destructive: true,
+      )
+
+      if not is_sure { return }
+    }
+
     deployment_id = id
     store.apply(
       "Deleted {deployment.animal}'s deployment.",

@@ -1,5 +1,5 @@
 import test_tabs { css, open_tab, role }
-import ./visits { choose, open_with, rows, wolf_book }
+import ./visits { choose, delete_deployment, open_with, rows, wolf_book }
 
 with test_tabs
 
@@ -28,7 +28,7 @@ test "a recovery that was entered by mistake can be cleared" {
 
 test "deleting a deployment goes back to the list" {
   tab = open_with(wolf_book("2027-07-09"), "/?deployment=3")
-  choose(tab, "Wolf", "Delete")
+  delete_deployment(tab, "Wolf")
   expect tab.is_visible("No collars have gone out yet.")
 }
 

@@ -33,7 +33,7 @@ pub view DeploymentScreen(id: Int, mission: Mission) {
       <h1>{deployment.animal} " " <StandingBadge standing={@stands}/></h1>
       <p>{facts.filter(fact => fact != "").join(" · ")}</p>
     </hgroup>
-    <Actions id={id} deployment={deployment}/>
+    <Actions id={id} deployment={deployment} battery_serial={mission.battery.serial}/>
   </header>
   <p class="alert verdict {@stands.tone}">{verdict(mission, @expected, @stands)}</p>
   if @stands != :recovered { <Figures mission={mission} expected={@expected}/> }

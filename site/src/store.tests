@@ -1,6 +1,6 @@
 import json
 import test_tabs { BrowserTab, css, open_tab, role }
-import ./visits { choose, deploy, figures, open_with, wolf_book }
+import ./visits { choose, delete_deployment, deploy, figures, open_with, wolf_book }
 
 with test_tabs
 
@@ -13,7 +13,7 @@ fn try_burst(tab: BrowserTab, first_day: Str, last_day: Str) {
 test "a deletion can be undone and redone, by button or by key" {
   tab = open_with(wolf_book("2027-07-09"), "/?deployment=3")
   expect tab.is_disabled("Undo")
-  choose(tab, "Wolf", "Delete")
+  delete_deployment(tab, "Wolf")
   tab.click("Undo")
   expect tab.texts(css(".row-link")) == ["Wolf"] and tab.is_disabled("Undo")
   tab.press("ctrl+shift+z")

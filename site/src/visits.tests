@@ -80,6 +80,11 @@ pub fn choose(tab: BrowserTab, name: Str, item: Str) {
   tab.click(role(:menuitem, item))
 }
 
+pub fn delete_deployment(tab: BrowserTab, animal: Str) {
+  choose(tab, animal, "Delete")
+  tab.click(role(:button, "Delete"))
+}
+
 // How wide each match is, in units of which `whole` is `scale` wide.
 pub fn widths(tab: BrowserTab, parts: Str, whole: Str, scale: F64) -> List<F64> {
   full = tab.bounding_box(css(whole)).width
