@@ -44,6 +44,18 @@ test "a collar with room is told the most it could record, and a request for mor
   expect offers(tab)[..2] == ["Record less often", "Every 40 min, in batches of 4"]
 }
 
+test "the quickest pace isn't headed as recording more often, if it loses positions" {
+  // It adds 12 fixes on each of 80 days, and drops 60 on each of the burst's 20.
+  tab = open_bear("2027-06-09", hourly, [between("2027-05-01", "2027-05-20", burst)])
+  expect offers(tab) == [
+    "Use Hourly at a quicker pace",
+    "Every 40 min, in batches of 4",
+    "240 fewer positions",
+    "Safe until Jun 21, 2027",
+    "It overrides Burst from May 1, 2027.",
+  ]
+}
+
 test "if a planned burst is the trouble, staying as it is comes up" {
   var book = wolf_book("2027-06-09")
   book.change_schedule(
