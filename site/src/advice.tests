@@ -1,9 +1,7 @@
-import ./deployment { Deployment }
-import ./examples { battery, collar, date, day, steady, wolf, wolf_until }
-import ./hardware { Battery, Share }
-import ./program { Program }
+import ./examples { date, day, steady, wolf_until }
+import ./plans { Kind, Rating, Spell, Spells, drawn_mission, schedule_of, start }
 import ./schedule { Period }
-import ./season { MonthDay, Season, all_year }
+import ./season { all_year }
 
 // On 1 May, the wolf's collar has 4,740 mAh to spend at worst. A day costs 6 mAh, and a fix 0.5
 // and its share of 2.
@@ -63,52 +61,7 @@ test "a change that leaves a collar just as badly off is no worse" {
   expect allows(wolf_until("2028-12-31"), from_may(same_cost), day("2026-04-30"))
 }
 
-// Plans are drawn for a deployment of 30 days, from 11 April.
-type Offset = Int where 0 <= it < 30
-type Kind = burst | hourly | thrifty | slow | den | april_only
-data Spell { kind: Kind, from: Offset, days: Offset? }
-type Spells = List<Spell> where it.size <= 3
 type Shortfall = Int where 0 <= it <= 70
-type Rating = Int where 450 <= it <= 1500
-
-const start = wolf.start.day_number()
-const april = Season { first: MonthDay { month: 4, day: 1 }, last: MonthDay { month: 4, day: 30 } }
-
-table schedule_of(kind: Kind) -> Schedule {
-  :burst      => steady(15)
-  :hourly     => steady(60)
-  :thrifty    => steady(60, batch: 24)
-  :slow       => steady(240, batch: 1)
-  :den        => steady(1440)
-  :april_only => Schedule { name: "April", periods: [Period { season: april, interval: 30 }], batch: 2 }
-}
-
-fn Spell.change(self) -> Change {
-  Change {
-    first_day: date_of(start + @from),
-    last_day: @days.map(days => date_of(start + @from + days)),
-    schedule: schedule_of(@kind),
-  }
-}
-
-fn drawn_mission(opening: Kind, spells: Spells, rated: Int) -> Mission {
-  Mission {
-    battery: Battery {
-      ..battery,
-      made_on: wolf.start,
-      rated,
-      usable: Share { low: 100, high: 100 },
-      self_discharge: Share { low: 0, high: 0 },
-    },
-    earlier: [],
-    collar,
-    deployment: Deployment {
-      ..wolf,
-      release: date_of(start + 29),
-      program: Program { opening: schedule_of(opening), changes: spells.map(it => it.change()) },
-    },
-  }
-}
 
 fn daily_fixes(mission: Mission) -> List<Int> {
   mission.deployment.program.duties(start, start + 30).map(duty => Int(duty.fixes))

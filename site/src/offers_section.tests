@@ -1,5 +1,6 @@
 import test_tabs { BrowserTab, css }
 import ./examples { between, date, day, steady }
+import ./plans { Kind, Rating, Spell, Spells, drawn_mission }
 import ./program { Change }
 import ./schedule { Period, Schedule }
 import ./season { all_year }
@@ -241,4 +242,31 @@ test "the offers go once the collar is recovered" {
   tab.click("Mark as recovered")
   tab.click("Save")
   expect tab.count(css(".offers")) == 0 and tab.is_visible("Record a past change")
+}
+
+test "whatever is planned, a card's heading agrees with its count of positions" (
+  opening: Kind,
+  spells: Spells,
+  asked: Spell,
+  rated: Rating,
+) {
+  set_time_limit(120s)
+  mission = drawn_mission(opening, spells, rated)
+  present = mission.deployment.program.schedule_on(asked.change().first_day)
+  request = Change { ..asked.change(), schedule: present }
+  listed = if mission.lasts() {
+    busier_offer(mission, request).map(offer => [offer].list()) else []
+  } else {
+    distinct(gentler_offers(mission, request))
+  }
+
+  for offer in listed {
+    heading = title(offer, mission, request)
+    added = mission.changed(offer.change).planned_fixes() - mission.planned_fixes()
+    expect (heading == "Record more often") == (added > 0)
+    if heading.starts_with("Keep every fix") { expect added == 0 }
+    if heading.starts_with("Slow") or (heading.starts_with("Record") and heading.contains("less")) {
+      expect added < 0
+    }
+  }
 }
