@@ -32,6 +32,7 @@ The brief leaves these open, so they're this page's decisions.
 - A schedule change takes effect at the midnight that begins its first day. Where changes overlap, the one entered last wins.
 - A change that's still to come is refused if the collar wouldn't last and would be worse off for it, with an earlier last safe day or with less to spare at its release in the worst case. One dated today or earlier is a record of what happened, and is accepted. So are a new deployment, a correction and the removal of a change, after which the collar is flagged if it needs to be.
 - A **gentler offer** is a version of the schedule on its first day. On no day up to the release does it take more fixes than the collar was set to, counting all its changes and any schedule that's being tried. One headed "Keep every fix" takes just as many. It may end early, on the day before the collar's schedule changes, and then its card gives its last day. Of each kind, the offer with the most fixes is shown, and of equals the one that ends soonest. If nothing is offered, the page says whether even the slowest pace wouldn't last, or would take more fixes than are planned on some days.
+- The **quickest pace** quickens the schedule on its first day, for all the days asked for, whatever else is planned. It's headed "Record more often" only if it adds positions to what's recorded.
 - An offer's card, like the planner, names each change that it would override, apart from one that's already under way on its first day.
 - A transmission costs the same whatever it carries, up to 24 fixes, and each fix bears its share of one.
 - Dates run from 1990 to 2099. Charge is worked out in whole microamp-hours, with each day's leak and transmissions rounded up in both cases. It's shown to the nearest mAh, so a column may seem to be out by 1 or 2.

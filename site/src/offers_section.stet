@@ -8,6 +8,10 @@ import ./store
 import ./trial { Trial, overridden }
 import ./words
 
+fn positions_added(offer: Offer, mission: Mission) -> Int {
+  mission.changed(offer.change).planned_fixes() - mission.planned_fixes()
+}
+
 fn title(offer: Offer, mission: Mission, request: Change) -> Text {
   schedule = offer.change.schedule
   is_present = schedule == mission.deployment.program.schedule_on(request.first_day)
@@ -21,7 +25,12 @@ fn title(offer: Offer, mission: Mission, request: Change) -> Text {
     :trim_bursts => "Slow the busiest periods first"
     :slow_down => "Record less often"
     :both => "Record and transmit less often"
-    :speed_up => "Record more often"
+    // It's quicker than the schedule asked about, but may replace one that's busier still.
+    :speed_up => if positions_added(offer, mission) > 0 {
+      "Record more often"
+    } else {
+      "Use {request.schedule.name} at a quicker pace"
+    }
   }
 }
 
@@ -97,8 +106,7 @@ view EarlierRelease(id: Int, mission: Mission, day: Int) {
 }
 
 view OfferCard(mission: Mission, request: Change, offer: Offer, is_tried: Bool, on.try) {
-  live changed = mission.changed(offer.change)
-  live expected = forecast(@changed, store.today)
+  live expected = forecast(mission.changed(offer.change), store.today)
 
   name = title(offer, mission, request)
   Change { first_day, last_day, schedule } = offer.change
@@ -109,7 +117,7 @@ view OfferCard(mission: Mission, request: Change, offer: Offer, is_tried: Bool, 
     if last_day != request.last_day and last_day is some(last) {
       <p>"From {words.day(first_day.day_number())} to {words.day(last.day_number())}"</p>
     }
-    <p class="muted">{words.difference(@changed.planned_fixes() - mission.planned_fixes())}</p>
+    <p class="muted">{words.difference(positions_added(offer, mission))}</p>
     <p class="success">
       "Safe until {words.last_safe_day(@expected.last_safe_day(), mission.start(), @expected.runs_out)}"
     </p>
