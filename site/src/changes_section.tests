@@ -1,7 +1,7 @@
 import test_tabs { css }
-import ./examples { date, day, steady }
+import ./examples { between, date, day, steady }
 import ./program { Change }
-import ./visits { figures, open_with, wolf_book }
+import ./visits { burst, figures, hourly, open_bear, open_with, wolf_book }
 
 with test_tabs
 
@@ -21,4 +21,11 @@ test "removing a change brings back what it hid, and a double click removes only
     "Every 90 From Mar 2, 2027, in batches of 4 All year, all day, every 90 min",
   ]
   expect figures(tab)[0] == "Oct 1, 2027"
+}
+
+test "a change after the release isn't called never in force, since it costs safe days" {
+  tab = open_bear("2027-06-09", hourly, [between("2027-06-20", "2027-06-30", burst)])
+  expect tab.texts(css(".changes .badge")) == ["After release"] and figures(tab)[0] == "Jul 9, 2027"
+  tab.click("Remove change 1")
+  expect figures(tab)[0] == "Aug 4, 2027"
 }

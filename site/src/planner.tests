@@ -1,7 +1,7 @@
 import test_tabs { BrowserTab, css, open_tab, wait }
-import ./examples { battery, steady }
+import ./examples { battery, between, steady }
 import ./hardware { Battery, Share }
-import ./visits { figures, hourly, open_bear, open_with, wolf_book }
+import ./visits { den, figures, hourly, open_bear, open_with, wolf_book }
 
 with test_tabs
 
@@ -176,6 +176,18 @@ test "a collar that came back early takes past changes, up to its recovery" {
   tab.type("Start from", "Every 30")
   tab.click("Record this change")
   expect tab.has_text(css(".verdict"), "with 5,316 to 7,028 mAh left")
+}
+
+test "a past change is counted only up to an early recovery" {
+  tab = open_bear("2027-06-09", hourly, [between("2027-04-01", "2027-04-10", den)])
+  tab.click("Mark as recovered")
+  tab.type("Recovered on", "2027-02-18")
+  tab.click("Save")
+
+  // That's 72 more on its last day, and the den never came.
+  tab.type("Start from", "Burst")
+  expect outcome(tab) == ["72 more positions planned.", "This goes in the book as already made."]
+  expect tab.texts(css(".changes .badge")) == ["Never in force"]
 }
 
 test "the trial's line leaves the worst case on its first day, and follows its own cost" {
