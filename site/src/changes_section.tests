@@ -1,6 +1,11 @@
 import test_tabs { css }
+import ./days { date_of }
+import ./deployment { Deployment }
 import ./examples { between, date, day, steady }
+import ./ledger
+import ./plans { Kind, Spell, Spells, drawn_mission, start }
 import ./program { Change }
+import ./trial { overridden }
 import ./visits { burst, figures, hourly, open_bear, open_with, wolf_book }
 
 with test_tabs
@@ -28,4 +33,30 @@ test "a change after the release isn't called never in force, since it costs saf
   expect tab.texts(css(".changes .badge")) == ["After release"] and figures(tab)[0] == "Jul 9, 2027"
   tab.click("Remove change 1")
   expect figures(tab)[0] == "Aug 4, 2027"
+}
+
+// The release is on day 29.
+type Recovery = Int where 0 <= it < 45
+
+test "what's said of a change agrees with the days that the ledger charges" (
+  opening: Kind,
+  spells: Spells,
+  tried: Spell,
+  back_after: Recovery?,
+) {
+  drawn = drawn_mission(opening, spells, 10_000)
+  recovered = back_after.map(days => date_of(start + days))
+  mission = Mission { ..drawn, deployment: Deployment { ..drawn.deployment, recovered } }
+  deployment = mission.deployment
+  out = deployment.start.through(recovered else date_of(start + 90))
+
+  for index in 0..spells.size {
+    expect is_ever_in_force(mission, index)
+      == out.any(it => deployment.program.change_on(it) == index)
+  }
+
+  expect mission.planned_fixes() == ledger.lines(mission).sum(line => line.fixes else 0)
+  for other in overridden(mission, tried.change(), start) {
+    expect deployment.is_out_on(other.first_day)
+  }
 }
