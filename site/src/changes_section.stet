@@ -17,12 +17,6 @@ fn span(change: Change) -> Text {
   }
 }
 
-fn is_ever_in_force(mission: Mission, index: Size) -> Bool {
-  deployment = mission.deployment
-  deployment.start.through(deployment.release)
-    .any(date => deployment.program.change_on(date) == index)
-}
-
 pub view ChangesSection(id: Int, mission: Mission) {
   action remove(index: Size, change: Change) {
     skip if running
@@ -55,7 +49,10 @@ pub view ChangesSection(id: Int, mission: Mission) {
       for index, change in program.changes key (index, program.changes.size) {
         <li>
           <Entry schedule={change.schedule} when={span(change)}/>
-          if not is_ever_in_force(mission, index) { <span class="badge">"Never in force"</span> }
+          match mission.deployment.first_day_of(index, mission.start()) {
+            none => <span class="badge">"Never in force"</span>
+            some(day) => if day > mission.release() { <span class="badge">"After release"</span> }
+          }
           <button
             class="ghost icon"
             aria-label="Remove change {index + 1}"

@@ -51,8 +51,8 @@ test "what's said of a change agrees with the days that the ledger charges" (
   out = deployment.start.through(recovered else date_of(start + 90))
 
   for index in 0..spells.size {
-    expect is_ever_in_force(mission, index)
-      == out.any(it => deployment.program.change_on(it) == index)
+    expect deployment.first_day_of(index, start).map(date_of)
+      == out.first_where(it => deployment.program.change_on(it) == index)
   }
 
   expect mission.planned_fixes() == ledger.lines(mission).sum(line => line.fixes else 0)

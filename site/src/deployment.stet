@@ -1,6 +1,6 @@
 // One collar's time on one animal.
 import json { Json }
-import ./days { BookDate }
+import ./days { BookDate, date_of }
 import ./program { Change, Program }
 
 // This is the time allowed for finding the collar, which sets the size of the beacon's reserve.
@@ -30,6 +30,17 @@ pub fn Deployment.is_out_on(self, day: Int) -> Bool {
 
   is_back = @recovered is some(recovered) and day > recovered.day_number()
   day >= @start.day_number() and not is_back
+}
+
+// The first day, from `from` on, that the collar is out with this one of its changes in force.
+pub fn Deployment.first_day_of(self, index: Size, from: Int) -> Int? {
+  // What's in force can only alter as a change begins, or on the day after one ends.
+  turns = [from].list()
+    + @program.changes.map(it => Int(it.first_day.day_number()))
+    + @program.changes.filter_map(it => (try it.last_day).day_number() + 1)
+  turns
+    .filter(day => day >= from and @is_out_on(day) and @program.change_on(date_of(day)) == index)
+    .min()
 }
 
 pub fn Deployment.is_over_before(self, other: Deployment) -> Bool {

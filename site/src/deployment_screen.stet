@@ -11,7 +11,7 @@ import ./parts { StandingBadge }
 import ./planner { Planner, is_over }
 import ./report { Standing, charge_left, standing }
 import ./store
-import ./trial { Trial, last_working_day }
+import ./trial { Trial }
 import ./words
 
 pub view DeploymentScreen(id: Int, mission: Mission) {
@@ -38,7 +38,7 @@ pub view DeploymentScreen(id: Int, mission: Mission) {
   <p class="alert verdict {@stands.tone}">{verdict(mission, @expected, @stands)}</p>
   if @stands != :recovered { <Figures mission={mission} expected={@expected}/> }
   <Bench
-    key={(mission.start(), last_working_day(mission))}
+    key={(mission.start(), mission.last_working_day())}
     id={id}
     mission={mission}
     expected={@expected}

@@ -21,6 +21,11 @@ pub fn Mission.start(self) -> Day { @deployment.start.day_number() }
 
 pub fn Mission.release(self) -> Day { @deployment.release.day_number() }
 
+// A collar that's recovered early stops work then.
+pub fn Mission.last_working_day(self) -> Day {
+  min(@release(), @deployment.recovered?.day_number() else @release())
+}
+
 // Whether the collar is still out, and `day` is one of those that it's due to work.
 pub fn Mission.is_working_on(self, day: Int) -> Bool {
   @deployment.recovered is none and @start() <= day <= @release()
@@ -79,7 +84,7 @@ pub fn Mission.fixes_between(self, first: DayNumber, end: DayNumber) -> Int {
   @deployment.program.duties(first, end).sum(duty => Int(duty.fixes))
 }
 
-pub fn Mission.planned_fixes(self) -> Int { @fixes_between(@start(), @release() + 1) }
+pub fn Mission.planned_fixes(self) -> Int { @fixes_between(@start(), @last_working_day() + 1) }
 
 // Up to the moment that a change takes effect, the battery holds just what it would have without
 // it.

@@ -7,7 +7,7 @@ import ./program { Change }
 import ./report { standing }
 import ./schedule { Batch, max_batch }
 import ./store
-import ./trial { Mistake, Trial, last_working_day, overridden }
+import ./trial { Mistake, Trial, overridden }
 import ./words
 
 // `expected` is the forecast as things stand, and `tried` with the trial's change, once there is
@@ -69,7 +69,7 @@ pub fn is_over(mission: Mission) -> Bool {
 fn explain(mistake: Mistake, mission: Mission) -> Text {
   match mistake {
     :no_first_day => "Choose the first day of the change."
-    :outside_deployment => "The first day has to be from {words.day(mission.start())} to {words.day(last_working_day(mission))}."
+    :outside_deployment => "The first day has to be from {words.day(mission.start())} to {words.day(mission.last_working_day())}."
     :ends_before_it_begins => "The last day is before the first."
   }
 }

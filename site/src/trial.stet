@@ -22,14 +22,9 @@ pub data Trial {
 
 pub type Mistake = no_first_day | outside_deployment | ends_before_it_begins
 
-// A collar that's recovered early stops work then.
-pub fn last_working_day(mission: Mission) -> Int {
-  min(mission.release(), mission.deployment.recovered?.day_number() else mission.release())
-}
-
 // Today has already begun, so the soonest that a change can take effect is tomorrow.
 fn soonest_day(mission: Mission, today: Day) -> BookDate {
-  date_of((today + 1).clamp(mission.start(), last_working_day(mission)))
+  date_of((today + 1).clamp(mission.start(), mission.last_working_day()))
 }
 
 pub fn Trial.new(mission: Mission, today: Day) -> Trial {
@@ -48,7 +43,7 @@ pub fn Trial.is_begun(self) -> Bool { @dials != Dials {} }
 
 pub fn Trial.mistake(self, mission: Mission) -> Mistake? {
   first = @first_day?.day_number() else return :no_first_day
-  if not (mission.start() <= first <= last_working_day(mission)) { return :outside_deployment }
+  if not (mission.start() <= first <= mission.last_working_day()) { return :outside_deployment }
   if @last_day is some(last) and last.day_number() < first { return :ends_before_it_begins }
   none
 }
@@ -94,9 +89,9 @@ pub fn Trial.question(self) -> Trial {
   Trial { ..self, dials: asked.dials, last_day }
 }
 
-// Whether the collar would be told to do anything new before its release.
+// Whether the collar would be told to do anything new on one of its working days.
 fn makes_a_difference(mission: Mission, change: Change) -> Bool {
-  mission.deployment.start.through(mission.deployment.release).any(date => {
+  mission.deployment.start.through(date_of(mission.last_working_day())).any(date => {
     change.covers(date) and mission.deployment.program.schedule_on(date) != change.schedule
   })
 }
@@ -107,20 +102,11 @@ pub data Overridden { schedule: Schedule, first_day: Int }
 // The other changes that would have been in force on any of this one's days. One that's already
 // under way is left out, since replacing that is what any change does.
 pub fn overridden(mission: Mission, change: Change, today: Day) -> List<Overridden> {
-  (program, first) = (mission.deployment.program, change.first_day.day_number())
-
-  // What's in force can only alter as a change begins, or on the day after one ends.
-  turns = (
-    [first].list()
-      + program.changes.map(it => Int(it.first_day.day_number()))
-      + program.changes.filter_map(it => (try it.last_day).day_number() + 1)
-  )
-    .filter(day => change.covers(date_of(day)))
-    .sorted()
-
+  first = change.first_day.day_number()
   var found = List<Overridden>()
-  for index, other in program.changes {
-    first_day = turns.first_where(day => program.change_on(date_of(day)) == index) else continue
+  for index, other in mission.deployment.program.changes {
+    first_day = mission.deployment.first_day_of(index, first) else continue
+    if not change.covers(date_of(first_day)) { continue }
     began = other.first_day.day_number()
     is_under_way = first_day == first and began < first and began <= today
     if not is_under_way {
