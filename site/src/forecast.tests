@@ -1,7 +1,7 @@
 import ./days { date_of }
 import ./deployment { Deployment }
-import ./examples { collar, date, day, steady, wolf, wolf_until }
-import ./hardware { Battery }
+import ./examples { battery, collar, date, day, steady, wolf, wolf_until }
+import ./hardware { Battery, Collar, Cost, Share }
 import ./life { Outing }
 import ./program { Change, Program }
 
@@ -64,4 +64,35 @@ test "a date beyond the forecast isn't given" {
   expected = forecast_of(Mission { ..mission, battery: large, deployment: daily })
   expect dates(expected.runs_out) == "never to never"
   expect expected.outlook(mission.release()) == :lasts
+}
+
+test "a collar that could last on its figures isn't said not to, for a rounding" {
+  // A daily fix bears a third of a 1 mAh transmission, so 1,000 mAh run out on day 3,000.
+  (free, whole) = (Cost { low: 0, high: 0 }, Share { low: 100, high: 100 })
+  start = wolf.start.day_number()
+  mission = Mission {
+    battery: Battery {
+      ..battery,
+      rated: 1000,
+      usable: whole,
+      self_discharge: Share { low: 0, high: 0 },
+    },
+    earlier: [],
+    collar: Collar {
+      ..collar,
+      fix: free,
+      transmission: Cost { low: 1, high: 1 },
+      standby: free,
+      beacon: free,
+    },
+    deployment: Deployment {
+      ..wolf,
+      release: date_of(start + 2997),
+      program: Program { opening: steady(1440, batch: 3) },
+    },
+  }
+
+  expected = forecast(mission, start)
+  expect expected.outlook(mission.release()) == :at_risk
+  expect expected.runs_out == Window { early: start + 2994, late: start + 3003 }
 }
