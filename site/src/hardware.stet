@@ -155,6 +155,26 @@ pub proof fn worst_case_never_undercharges(
     >= duty.batch * daily + duty.fixes * transmission.units
 }
 
+// Nor has the best case allowed too much, for a day's work or for a year's leak.
+pub proof fn best_case_never_overcharges(
+  collar: Collar,
+  battery: Battery,
+  duty: Duty,
+  reserve: Charge,
+  fix: Draw,
+  transmission: Draw,
+  standby: Draw,
+) {
+  require fix >= collar.fix.low, transmission >= collar.transmission.low
+  require standby >= collar.standby.low
+
+  claim 365 * battery.daily_leak(:best) <= battery.share_of_rating(battery.self_discharge.low)
+
+  spec daily = battery.daily_leak(:best) + standby.units + duty.fixes * fix.units
+  claim duty.batch * collar.working_load(battery, duty, reserve, :best).demand()
+    <= duty.batch * daily + duty.fixes * transmission.units
+}
+
 // Fewer fixes, or bigger batches, never make a day cost more.
 pub proof fn gentler_duty_costs_no_more(
   collar: Collar,
