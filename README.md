@@ -35,7 +35,7 @@ The brief leaves these open, so they're this page's decisions.
 - The **quickest pace** quickens the schedule on its first day, for all the days asked for, whatever else is planned. It's headed "Record more often" only if it adds positions to what's recorded.
 - An offer's card, like the planner, names each change that it would override, apart from one that's already under way on its first day.
 - A transmission costs the same whatever it carries, up to 24 fixes, and each fix bears its share of one.
-- Dates run from 1990 to 2099. Charge is worked out in whole microamp-hours, with each day's leak and transmissions rounded up in both cases. It's shown to the nearest mAh, so a column may seem to be out by 1 or 2.
+- Dates run from 1990 to 2099. Charge is worked out in whole microamp-hours, with each day's leak and transmissions rounded up in the worst case and down in the best. It's shown to the nearest mAh, so a column may seem to be out by 1 or 2.
 
 ## The rules, and what's proved
 
@@ -43,7 +43,7 @@ These are proved for every input, in the files of site/src that are named.
 
 | Rule | What's proved | Where |
 |-|-|-|
-| A day costs what the figures say | A battery starts with its usable share of its rating, and leaks a 365th of its yearly loss each day. A working day costs that leak, standby, its fixes and their share of a transmission. A day after the release costs that or the beacon, whichever is more. The worst case takes the low capacity and the high costs, and the best the opposite. | hardware, life, mission |
+| A day costs what the figures say | A battery starts with its usable share of its rating, and leaks a 365th of its yearly loss each day. A working day costs that leak, standby, its fixes and their share of a transmission. A day after the release costs that or the beacon, whichever is more. The worst case takes the low capacity and the high costs, and the best the opposite. Rounding never undercharges a working day in the worst case, or overcharges one in the best. | hardware, life, mission |
 | A fix planned twice for one minute is counted once | In its season, a period plans just the minutes reached by stepping from its start to its end, through midnight if need be. A day's fixes are the number of its minutes that any period plans. Repeating a period adds none, and adding one loses none. | season, schedule |
 | The reserve is never spent on positions | Whatever the schedule, a forecast day that takes any position ends with enough to run the beacon for the whole search. A collar that's forecast to last can't be given a future change that stops it from lasting. | drain, mission, advice, book |
 | A planned change does no harm | For a collar that's still out, a change that's still to come is recorded exactly when the collar would last, or its last safe day is no earlier and it has no less to spare. Any other change is always recorded. What's to spare is the charge at the start, less the reserve and all that the days up to the release ask for. No day up to the release that was safe stops being safe. | advice, mission, book |

@@ -54,6 +54,19 @@ pub fn Cost.charge(self, case: Case) -> Charge {
   if case == :worst { @high.units } else { @low.units }
 }
 
+// Whether `share` is one of so many parts of a charge. The worst case rounds it up and the best
+// down, so that each stays a bound.
+spec fn is_share(share: Int, charge: Int, parts: Int, case: Case) -> Bool {
+  match case {
+    :worst => parts * (share - 1) < charge <= parts * share
+    :best => parts * share <= charge < parts * (share + 1)
+  }
+}
+
+fn divided(charge: Int, parts: Int, case: Case) -> Int {
+  if case == :worst { charge.ceil_div(parts) } else { charge / parts }
+}
+
 spec fn Battery.share_of_rating(self, share: Percent) -> Int {
   (microamp_hours, tenths_in_whole) = (@rated * 1000, 100 * 10)
   microamp_hours * share.units / tenths_in_whole
@@ -70,17 +83,16 @@ pub fn Battery.when_new(self, case: Case) -> Charge {
 }
 
 pub fn Battery.daily_leak(self, case: Case) -> Charge {
-  // It's the least whole charge that loses the year's share in 365 days.
   spec share = match case {
     :worst => @self_discharge.high
     :best => @self_discharge.low
   }
 
-  claim 365 * (result - 1) < @share_of_rating(share) <= 365 * result
+  claim is_share(result, @share_of_rating(share), 365, case)
 
   yearly = @rated
     * if case == :worst { @self_discharge.high.units } else { @self_discharge.low.units }
-  yearly.ceil_div(365)
+  divided(yearly, 365, case)
 }
 
 pub fn Battery.shelf_load(self, case: Case) -> Load {
@@ -114,16 +126,12 @@ pub fn Collar.working_load(
   claim result.fixes == duty.fixes * @fix.charge(case)
   claim result.beacon == @beacon.charge(case) + battery.daily_leak(case)
   claim result.reserve == reserve
-
-  // It's the least whole charge that pays for a transmission with each batch of fixes.
-  claim duty.batch * (result.transmissions - 1)
-    < duty.fixes * @transmission.charge(case)
-    <= duty.batch * result.transmissions
+  claim is_share(result.transmissions, duty.fixes * @transmission.charge(case), duty.batch, case)
 
   Load {
     upkeep: @standby.charge(case) + battery.daily_leak(case),
     fixes: duty.fixes * @fix.charge(case),
-    transmissions: (duty.fixes * @transmission.charge(case)).ceil_div(duty.batch),
+    transmissions: divided(duty.fixes * @transmission.charge(case), duty.batch, case),
     beacon: @beacon_day(battery, case),
     reserve,
   }

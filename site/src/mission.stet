@@ -155,18 +155,19 @@ pub proof fn lasting_mission_misses_no_fix(mission: Mission, day: DayNumber, cas
 }
 
 // Whatever came before, a day of the work costs its own collar's standby, the battery's leak, its
-// fixes, and their share of a transmission, rounded up.
+// fixes, and their share of a transmission.
 pub proof fn working_day_costs_its_duty(mission: Mission, day: Day, case: Case) {
   spec (collar, deployment) = (mission.collar, mission.deployment)
   spec duty = deployment.program.duty_on(time.Date.from_day_number(day))
 
   require deployment.is_out_on(day), day <= deployment.release.day_number()
 
+  spec sending = duty.fixes * collar.transmission.charge(case)
   claim mission.life().load_on(day, case).demand()
     == collar.standby.charge(case)
       + mission.battery.daily_leak(case)
       + duty.fixes * collar.fix.charge(case)
-      + (duty.fixes * collar.transmission.charge(case)).ceil_div(duty.batch)
+      + if case == :worst { sending.ceil_div(duty.batch) } else { sending / duty.batch }
 
   prove mission.life().outing_on(day) == mission.earlier.size
   prove mission.life().load_on(day, case)

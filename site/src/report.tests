@@ -100,11 +100,7 @@ fn drawn_book(trips: Trips, ratings: (Rating, Rating)) -> Book {
 fn plain_margins(book: Book, own: Deployment, is_worst: Bool) -> List<Int> {
   cell = book.batteries[own.battery_id]
   worst_leak = (cell.rated * cell.self_discharge.high.units + 364) / 365
-  leak = if is_worst {
-    worst_leak
-  } else {
-    (cell.rated * cell.self_discharge.low.units + 364) / 365
-  }
+  leak = if is_worst { worst_leak } else { cell.rated * cell.self_discharge.low.units / 365 }
 
   var charge = cell.rated * if is_worst { cell.usable.low.units } else { cell.usable.high.units }
   var margins = List<Int>()
@@ -134,7 +130,8 @@ fn plain_margins(book: Book, own: Deployment, is_worst: Bool) -> List<Int> {
     }
 
     fixes = 1440 / schedule.periods[0].interval
-    work = standby + fixes * fix + (fixes * transmission + schedule.batch - 1) / schedule.batch
+    round_up = if is_worst { schedule.batch - 1 } else { 0 }
+    work = standby + fixes * fix + (fixes * transmission + round_up) / schedule.batch
     cost = leak + if now > it.release { max(work, beacon) } else { work }
     reserve = it.search_days * (worn.beacon.high.units + worst_leak)
     charge = if charge > reserve {
