@@ -156,6 +156,14 @@ test "dates that make no sense are explained, and Reset clears them" {
     == ("2027-03-02", "", "0")
 }
 
+test "a mistyped year isn't answered as if there were no last day" {
+  // Slowing to the end would last, but not slowing only until 31 March.
+  tab = open_wolf("2027-09-17")
+  tab.type("Start from", "Every 120")
+  tab.type("Last day, if any", "0027-03-31")
+  expect outcome(tab).is_empty() and tab.is_visible("The last day is before the first.")
+}
+
 test "a change that changes nothing, or that hides another, says so" {
   tab = open_wolf("2027-06-09")
   tab.type("Start from", "Every 60")
