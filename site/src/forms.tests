@@ -113,6 +113,24 @@ test "each figure of a schedule says what it takes" {
   ])
 }
 
+test "each date of the planner says what it takes, and isn't answered until it's mended" {
+  tab = open_with(wolf_book("2027-07-09"), "/?deployment=3")
+  expect tab.count(css(".planner [type=date]")) == 2
+  tab.type("Start from", "Every 120")
+  (field, messages) = each(
+    ("First day", ["The first day has to be from Feb 9, 2027 to Jul 9, 2027."; 2]),
+    ("Last day, if any", ["The last day is before the first.", book_date.message[..]]),
+  )
+
+  for i, entry in book_date.misfits {
+    tab.type(field, entry)
+    expect tab.texts(css(".planner [role=status]")) == [messages[i]]
+    expect tab.is_disabled("Record this change") and tab.count(css(".offers")) == 0
+    tab.type(field, "2027-04-01")
+    expect tab.is_enabled("Record this change") and tab.count(css(".offers")) == 1
+  }
+}
+
 test "the first figure that doesn't fit is explained, even if it could be two numbers" {
   tab = open_with(wolf_book("2027-07-09"), "/?show=collars")
   choose(tab, "C-1", "Edit")
