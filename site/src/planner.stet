@@ -1,6 +1,7 @@
 // Where someone tries another schedule, sees whether it would last, and records the change.
 import ./advice
 import ./forecast { Forecast }
+import ./forms { takes_date }
 import ./mission { Mission }
 import ./parts { Periods }
 import ./program { Change }
@@ -68,9 +69,9 @@ pub fn is_over(mission: Mission) -> Bool {
 
 fn explain(mistake: Mistake, mission: Mission) -> Text {
   match mistake {
-    :no_first_day => "Choose the first day of the change."
     :outside_deployment => "The first day has to be from {words.day(mission.start())} to {words.day(mission.last_working_day())}."
     :ends_before_it_begins => "The last day is before the first."
+    :ends_too_late => takes_date
   }
 }
 

@@ -162,6 +162,8 @@ test "a mistyped year isn't answered as if there were no last day" {
   tab.type("Start from", "Every 120")
   tab.type("Last day, if any", "0027-03-31")
   expect outcome(tab).is_empty() and tab.is_visible("The last day is before the first.")
+  tab.type("Last day, if any", "20277-03-31")
+  expect outcome(tab).is_empty() and tab.is_visible("Enter a date from 1990 to 2099.")
 }
 
 test "a change that changes nothing, or that hides another, says so" {

@@ -1,4 +1,5 @@
 // A schedule that someone is trying out on a deployment, before it's recorded as a change.
+import time { Date }
 import ./days { BookDate, Day, date_of }
 import ./mission { Mission }
 import ./pace { at_pace, in_batches_of }
@@ -9,18 +10,21 @@ import ./schedule { Batch, Schedule }
 pub data Dials { base: Schedule? = none, pace: Int = 0, batch: Batch? = none }
 
 // What was being asked when an offer was tried, and the last day that the offer put in its place.
-pub data Asked { dials: Dials, last_day: BookDate?, offered_last_day: BookDate? }
+pub data Asked { dials: Dials, last_day: Text, offered_last_day: Text }
 
-// `suggested_day` is the first day that the trial was given, and that nobody chose.
+// `suggested_day` is the first day that the trial was given, and that nobody chose. `last_day` is
+// its field's text, since a field that's tied to a date takes a mistyped year for a blank.
 pub data Trial {
   suggested_day: BookDate,
   first_day: BookDate?,
-  last_day: BookDate? = none,
+  last_day: Text = "",
   dials: Dials = Dials {},
   before_offer: Asked? = none,
 }
 
-pub type Mistake = no_first_day | outside_deployment | ends_before_it_begins
+pub type Mistake = outside_deployment | ends_before_it_begins | ends_too_late
+
+fn as_typed(day: BookDate?) -> Text { day.map(date => "{date}") else "" }
 
 // Today has already begun, so the soonest that a change can take effect is tomorrow.
 fn soonest_day(mission: Mission, today: Day) -> BookDate {
@@ -42,10 +46,14 @@ pub fn Trial.move_on(edit self, mission: Mission, today: Day) {
 pub fn Trial.is_begun(self) -> Bool { @dials != Dials {} }
 
 pub fn Trial.mistake(self, mission: Mission) -> Mistake? {
-  first = @first_day?.day_number() else return :no_first_day
+  first = @first_day?.day_number() else return :outside_deployment
   if not (mission.start() <= first <= mission.last_working_day()) { return :outside_deployment }
-  if @last_day is some(last) and last.day_number() < first { return :ends_before_it_begins }
-  none
+  if @last_day == "" { return none }
+
+  // The field lets a year run to six digits.
+  last = Date.parse(@last_day)?.day_number() else return :ends_too_late
+  if last < first { return :ends_before_it_begins }
+  if Day.of(last) is none { :ends_too_late } else { none }
 }
 
 pub fn Trial.schedule(self, mission: Mission) -> Schedule {
@@ -56,7 +64,7 @@ pub fn Trial.schedule(self, mission: Mission) -> Schedule {
 
 pub fn Trial.request(self, mission: Mission) -> Change? {
   if @mistake(mission) is not none { return none }
-  Change { first_day: try @first_day, last_day: @last_day, schedule: @schedule(mission) }
+  Change { first_day: try @first_day, last_day: Date.parse(@last_day), schedule: @schedule(mission) }
 }
 
 // The request, once a control has been moved to something that the collar isn't already doing.
@@ -73,12 +81,12 @@ pub fn Trial.start_from(edit self, base: Schedule?) {
 
 pub fn Trial.try_offer(edit self, offered: Change) {
   Trial { dials, last_day, .. } = @question()
-  @before_offer = Asked { dials, last_day, offered_last_day: offered.last_day }
-  (@dials, @last_day) = (Dials { base: offered.schedule }, offered.last_day)
+  @before_offer = Asked { dials, last_day, offered_last_day: as_typed(offered.last_day) }
+  (@dials, @last_day) = (Dials { base: offered.schedule }, as_typed(offered.last_day))
 }
 
 pub fn Trial.is_trying(self, offered: Change) -> Bool {
-  @dials == Dials { base: offered.schedule } and @last_day == offered.last_day
+  @dials == Dials { base: offered.schedule } and @last_day == as_typed(offered.last_day)
 }
 
 // The trial that the offers answer. Trying one doesn't change this, so the rest stay to compare.
