@@ -1,3 +1,4 @@
+import json
 import test_tabs { BrowserTab, css, open_blank_tab, open_tab, role }
 import ./visits { open_with, wolf_book }
 
@@ -55,4 +56,13 @@ test "a saved book that can't be read isn't passed off as the sample" {
   tab.store(:local, "collar-book", "damaged")
   tab.visit("/")
   expect tab.has_text(css(".notice"), "couldn't be read")
+}
+
+test "a backup of a book that can't be read is that book, and not the sample" {
+  damaged = json.encode(wolf_book("2027-07-09")).replace(`"search_days":30`, `"search_days":0`)
+  tab = open_blank_tab()
+  tab.store(:local, "collar-book", damaged)
+  tab.visit("/")
+  pick(tab, "Download a backup")
+  expect tab.downloads()[0].text() == damaged
 }
