@@ -66,3 +66,12 @@ test "a backup of a book that can't be read is that book, and not the sample" {
   pick(tab, "Download a backup")
   expect tab.downloads()[0].text() == damaged
 }
+
+test "a backup is whatever the browser holds, even if this tab hasn't heard of it" {
+  tab = open_with(wolf_book("2027-07-09"))
+  sound = json.encode(wolf_book("2027-08-01"))
+  saved = each(sound[..], sound[..sound.size / 2], "damaged")
+  tab.store(:local, "collar-book", saved, is_heard: each(false, true))
+  pick(tab, "Download a backup")
+  expect tab.downloads()[0].text() == saved
+}
