@@ -17,7 +17,7 @@ A first visit shows a sample book with made-up figures. **Start my own** clears 
 - **Open one** for its last safe day, its early and late dates, a chart, and a ledger of where the charge goes. Move **Pace**, or pick another schedule, to see whether it would last, and then record the change. A collar in trouble is offered gentler schedules, or an earlier release.
 - **Schedules, Collars and Batteries** hold the rest. Each cost has a low and a high figure. A form isn't saved while a number or a date is out of range or has too many decimal places, and says what that field takes.
 - Deleting a deployment or a change that has begun takes its days out of the battery's history, so the page asks first.
-- The book stays in this browser. Undo goes back 50 changes, until a reload or a change in another tab. A form isn't saved if another tab has changed its record since it was opened. The book menu downloads and restores backups.
+- The book stays in this browser. Undo goes back 50 changes, until a reload or a change in another tab. A form isn't saved if another tab has changed its record since it was opened. The book menu downloads and restores backups. If the saved book can't be read, its backup is the text as it was saved.
 
 ## How it reckons
 

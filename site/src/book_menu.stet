@@ -36,7 +36,7 @@ fn load_sample() {
 }
 
 fn download_backup() {
-  Files.download(File([json.encode(store.book)], "collar-book-{date_of(store.today)}.json"))
+  Files.download(File([store.backup()], "collar-book-{date_of(store.today)}.json"))
 }
 
 pub view BookMenu() {
@@ -98,7 +98,8 @@ view RestoreDialog(on.close) {
 pub view BookNotice() {
   if store.is_unreadable {
     <p class="alert danger notice" role="alert">
-      "The book that's saved in this browser couldn't be read, so this is the sample. Restore a backup if you have one."
+      "The book that's saved in this browser couldn't be read, so this is the sample, and any change will replace it. Download it first, and then restore a backup if you have one. "
+      <button class="link" on.click={download_backup()}>"Download it as it is"</button>
     </p>
   } else if store.is_sample {
     <p class="notice">

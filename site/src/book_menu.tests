@@ -64,7 +64,8 @@ test "a backup of a book that can't be read is that book, and not the sample" {
   tab.store(:local, "collar-book", damaged)
   tab.visit("/")
   pick(tab, "Download a backup")
-  expect tab.downloads()[0].text() == damaged
+  tab.click("Download it as it is")
+  expect tab.downloads().map(file => file.text()) == [damaged, damaged]
 }
 
 test "a backup is whatever the browser holds, even if this tab hasn't heard of it" {

@@ -1,4 +1,5 @@
 // The book as this browser has it, and today's date.
+import json
 import locale
 import storage
 import time
@@ -10,13 +11,15 @@ import ./report
 import ./sample
 import ./words
 
+const storage_key = "collar-book"
+
 pub var today = local_day()
 
 var history = undo.History<Book>.new(max_steps: 50)
 
 // Undo saves a whole book, so after another tab's change it would erase that tab's work.
 live slot =
-  storage.slot("collar-book", sample.book_for(@today), on.outside_change: @history.clear())
+  storage.slot(storage_key, sample.book_for(@today), on.outside_change: @history.clear())
 
 pub live book = @slot.value
 pub live is_sample = @slot.found is none
@@ -48,6 +51,13 @@ pub fn apply(done: Str, make_change: pure fn(edit Book) fails Refusal) -> ignora
 
   toasts.show(done)
   true
+}
+
+// A book that can't be read is given as it was saved, so that someone can mend it.
+pub fn backup() -> Text {
+  @slot.read_again()
+  if @is_unreadable and Storage.get(:local, storage_key) is some(saved) { return saved }
+  json.encode(@book)
 }
 
 // A tab that was frozen hasn't heard what other tabs saved meanwhile, so it has to look.
