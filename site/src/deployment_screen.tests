@@ -67,6 +67,28 @@ test "the chart draws both cases, the reserve and the release to scale" {
   expect tab.texts(css(".readout")) == ["Mar 1, 2027 5,040 to 6,880 mAh"]
 }
 
+test "the keyboard reads any day's charge off the chart, as the pointer does" {
+  tab = open_with(wolf_book("2027-07-09"), "/?deployment=3")
+  tab.press_in("Actions for Wolf", "tab")
+  expect tab.texts(css(".readout")) == ["Mar 1, 2027 5,040 to 6,880 mAh"]
+  for (key, reading) in [
+    ("right", "Mar 2, 2027 5,010 to 6,864 mAh"),
+    ("pageup", "Apr 1, 2027 4,110 to 6,384 mAh"),
+    ("left", "Mar 31, 2027 4,140 to 6,400 mAh"),
+    ("pagedown", "Mar 1, 2027 5,040 to 6,880 mAh"),
+    ("home", "Nov 1, 2026 5,840 to 7,300 mAh"),
+    ("left", "Nov 1, 2026 5,840 to 7,300 mAh"),
+    ("end", "Jun 23, 2028 0 to 0 mAh"),
+    ("right", "Jun 23, 2028 0 to 0 mAh"),
+  ] {
+    tab.press(key)
+    expect tab.texts(css(".readout")) == [reading]
+  }
+
+  tab.press("tab")
+  expect tab.count(css(".readout")) == 0
+}
+
 test "a link to a deployment that has gone says so" {
   expect open_with(Book(), "/?deployment=3").is_visible("That deployment isn't in this book")
 }

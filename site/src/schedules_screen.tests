@@ -1,4 +1,4 @@
-import test_tabs { BrowserTab, css }
+import test_tabs { BrowserTab, css, role, wait }
 import ./book { Book }
 import ./schedule { Period }
 import ./season { MonthDay, Season, all_year }
@@ -37,4 +37,11 @@ test "the picture has a line for each fix, over the days of its season" {
     == "M0 120H31M0 720H31M0 1320H31"
       + "M31 0H335M31 720H335"
       + "M335 120H366M335 720H366M335 1320H366"
+}
+
+test "the keyboard reaches each span's dates and fixes, as the pointer does" {
+  tab = open_winter()
+  tab.press_in("Actions for Winter", "tab")
+  wait(1s)
+  expect tab.texts(role(:tooltip)) == ["Jan 1 to Jan 31: 4 fixes a day, after dropping 1 repeat"]
 }
