@@ -19,6 +19,13 @@ test "every screen fits a phone" {
   }
 }
 
+test "whatever has a tooltip can take the focus" {
+  // A chart's stints are left out, since the ledger below it names them too.
+  tab = open_tab(screens[each(0..screens.size)])
+  expect tab.count(css("[data-tip]")) > 0
+  expect tab.count(css(`[data-tip]:not(button, a, [tabindex="0"], .stints li)`)) == 0
+}
+
 test "nothing that's clicked or typed makes the page panic" {
   set_time_limit(5m)
   open_tab(screens[each(0..screens.size)]).run_random_steps(60)
