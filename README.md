@@ -89,4 +89,4 @@ The page uses Stet's look, data_table, undo, uploads, icons, dialog, menus, toas
 - combobox, since a native select finds a serial by typing, and gives a phone its own picker
 - range_slider, since low and high costs are copied from a data sheet to three places
 - sortable, since the order of a schedule's periods makes no difference
-- zoomable, since the chart always fits its width, and the pointer reads off each day
+- zoomable, since the chart always fits its width, and the pointer or the arrow keys read off each day

@@ -11,8 +11,10 @@ import ./store
 import ./words
 
 pub view Chart(mission: Mission, expected: Forecast, tried: Forecast?, standing: Standing) {
-  var pointed_at: F64? = none
+  var picked: Int? = none
   live frame = plot_for(mission, expected, store.today)
+  live day = (@picked else store.today).clamp(@frame.axis.first, @frame.axis.end - 1)
+  live left = words.mah_range(Amount { worst: expected.worst.at(@day), best: expected.best.at(@day) })
 
   <figure class="chart" data-standing={standing}>
     <ul class="key">
@@ -24,15 +26,35 @@ pub view Chart(mission: Mission, expected: Forecast, tried: Forecast?, standing:
     </ul>
     <div
       class="canvas"
-      on.pointermove={@pointed_at = event.x / event.width}
-      on.pointerleave={@pointed_at = none}
+      role="slider"
+      tabindex="0"
+      aria-label="Charge left over time"
+      aria-valuemin={@frame.axis.first}
+      aria-valuemax={@frame.axis.end - 1}
+      aria-valuenow={@day}
+      aria-valuetext="{words.day(@day)}, {@left}"
+      on.pointermove={@picked = @frame.day_at(event.x / event.width)}
+      on.pointerleave={@picked = none}
+      on.focus={@picked = @day}
+      on.blur={@picked = none}
+      on.keydown={
+        @picked = match event.key {
+          "ArrowRight" | "ArrowUp" => @day + 1
+          "ArrowLeft" | "ArrowDown" => @day - 1
+          "PageUp" => @day + 30
+          "PageDown" => @day - 30
+          "Home" => @frame.axis.first
+          "End" => @frame.axis.end
+          else => return
+        }
+        event.prevent_default()
+      }
     >
       <Grid frame={@frame}/>
       <svg
         viewBox="0 0 100 100"
         preserveAspectRatio="none"
-        role="img"
-        aria-label="Charge left over time"
+        aria-hidden="true"
       >
         <rect
           class="reserve"
@@ -49,9 +71,7 @@ pub view Chart(mission: Mission, expected: Forecast, tried: Forecast?, standing:
         }
       </svg>
       <Marks frame={@frame} mission={mission} expected={expected}/>
-      if @pointed_at is some(fraction) {
-        <Readout frame={@frame} expected={expected} day={@frame.day_at(fraction)}/>
-      }
+      if @picked is not none { <Readout frame={@frame} day={@day} left={@left}/> }
     </div>
     <Stints frame={@frame} mission={mission}/>
   </figure>
@@ -96,15 +116,13 @@ view Marks(frame: Plot, mission: Mission, expected: Forecast) {
   }
 }
 
-view Readout(frame: Plot, expected: Forecast, day: Int) {
-  left = Amount { worst: expected.worst.at(day), best: expected.best.at(day) }
-
+view Readout(frame: Plot, day: Int, left: Str) {
   <div
     class="mark readout"
     class.flipped={frame.axis.at(day) > 50.0}
     style.left="{frame.axis.at(day)}%"
   >
-    <span><b>{words.day(day)}</b> " {words.mah_range(left)}"</span>
+    <span><b>{words.day(day)}</b> " {left}"</span>
   </div>
 }
 
