@@ -4,6 +4,8 @@ import ./examples { battery, collar, date, day, steady, wolf, wolf_until }
 import ./hardware { Battery, Collar, Cost }
 import ./program { Change, Program }
 import ./sample
+import ./schedule { Period, Schedule }
+import ./season { MonthDay, Season }
 
 fn standing_on(mission: Mission, today: Str) -> Standing { report(1, mission, day(today)).standing }
 
@@ -166,4 +168,47 @@ test "the list agrees with a plain reckoning of the whole book" (
       if late is some(days) { expect out.runs_out.late == own.start.day_number() + days }
     }
   }
+}
+
+// It has a period for each month, as a schedule that follows the daylight does.
+const monthly = Schedule {
+  name: "Monthly",
+  batch: 4,
+  periods: List.filled_by(12, i => Period {
+    season: Season {
+      first: MonthDay { month: i + 1, day: 1 },
+      last: MonthDay { month: i + 1, day: 28 },
+    },
+    interval: 30 + i,
+  }),
+}
+
+// Over ten years, each battery goes out `uses` times, and each deployment has some changes.
+fn busy_book(batteries: Int, uses: Int, changes: Int, schedule: Schedule) -> Book {
+  var book = Book()
+  for unit in 0..batteries {
+    collar_id = book.save_collar(none, Collar { ..collar, serial: "C-{unit}" })
+    battery_id = book.save_battery(none, Battery { ..battery, serial: "B-{unit}" })
+    for use in 0..uses {
+      (start, end) = (made + 3650 * use / uses, made + 3650 * (use + 1) / uses)
+      _ = book.save_details(none, Deployment {
+        ..wolf,
+        collar_id,
+        battery_id,
+        start: date_of(start),
+        release: date_of(end - 2),
+        recovered: date_of(end - 1),
+        program: Program {
+          opening: schedule,
+          changes: List.filled_by(changes, i => Change { first_day: date_of(start + i), schedule }),
+        },
+      })
+    }
+  }
+
+  book
+}
+
+test "a list of collars on monthly schedules doesn't hang the page" {
+  expect reports(busy_book(100, 3, 2, monthly), made + 3650).size == 300
 }
