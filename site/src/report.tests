@@ -212,3 +212,20 @@ fn busy_book(batteries: Int, uses: Int, changes: Int, schedule: Schedule) -> Boo
 test "a list of collars on monthly schedules doesn't hang the page" {
   expect reports(busy_book(100, 3, 2, monthly), made + 3650).size == 300
 }
+
+test "the list stays within a test's steps, whichever way the book grows" {
+  (batteries, uses, changes, schedule) = each(
+    (1000, 1, 0, steady(60)),
+    (1, 200, 2, steady(60)),
+    (10, 1, 100, monthly),
+    (
+      300,
+      1,
+      0,
+      Schedule { ..monthly, periods: monthly.periods + monthly.periods + monthly.periods },
+    ),
+  )
+
+  expect reports(busy_book(batteries, uses, changes, schedule), made + 3650).size
+    == batteries * uses
+}
