@@ -1,7 +1,8 @@
 // One collar's time on one animal.
 import json { Json }
+import time { DayNumber }
 import ./days { BookDate, date_of }
-import ./program { Change, Program }
+import ./program { Change, Duty, Program }
 
 // This is the time allowed for finding the collar, which sets the size of the beacon's reserve.
 pub type SearchDays = Int where 1 <= it <= 365, "Enter 1 to 365 days."
@@ -30,6 +31,12 @@ pub fn Deployment.is_out_on(self, day: Int) -> Bool {
 
   is_back = @recovered is some(recovered) and day > recovered.day_number()
   day >= @start.day_number() and not is_back
+}
+
+// The duty for each day that the collar is out, from its start up to but not including `end`.
+pub fn Deployment.duties_before(self, end: DayNumber) -> List<Duty> {
+  back = @recovered.map(it => it.day_number() + 1) else end
+  @program.duties(@start.day_number(), min(back, end))
 }
 
 // The first day, from `from` on, that the collar is out with this one of its changes in force.

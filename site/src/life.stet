@@ -61,13 +61,14 @@ pub fn Life.loads(self, end: DayNumber, case: Case) -> List<Load> {
   claim every i in 0..result.size { result[i] == @load_on(@first_day() + i, case) }
 
   first = @first_day()
-  duties = @outings.map(outing => outing.deployment.program.duties(first, end))
+  duties = @outings.map(outing => outing.deployment.duties_before(end))
   shelf = @battery.shelf_load(case)
   var loads = List<Load>()
   for day in first..end {
     loads.push(
       if @outing_on(day) is some(index) {
-        @outings[index].load(@battery, day, duties[index][day - first], case)
+        outing = @outings[index]
+        outing.load(@battery, day, duties[index][day - outing.deployment.start.day_number()], case)
       } else {
         shelf
       }

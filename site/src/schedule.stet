@@ -46,6 +46,23 @@ pub proof fn period_plans_its_steps(period: Period, slot: Slot, minute: Minute) 
   }
 }
 
+// Steps from fix to fix, which is far quicker than asking about each minute.
+fn Period.mark(self, slot: Slot, edit is_planned: [Bool; minutes_in_day]) {
+  claim every minute in 0..minutes_in_day {
+    is_planned[minute] == ((old is_planned)[minute] or @plans(slot, minute))
+  }
+
+  if not @season.has(slot) { return }
+  for step in 0..=@minutes_after_start(@to) / @interval {
+    invariant every minute in 0..minutes_in_day {
+      is_passed = @minutes_after_start(minute) / @interval < step
+      is_planned[minute] == ((old is_planned)[minute] or (is_passed and @plans(slot, minute)))
+    }
+
+    is_planned[(@from + step * @interval) % minutes_in_day] = true
+  }
+}
+
 pub fn Schedule.plans(self, slot: Slot, minute: Int) -> Bool {
   claim result == any period in @periods { period.plans(slot, minute) }
 
@@ -56,9 +73,20 @@ pub fn Schedule.plans(self, slot: Slot, minute: Int) -> Bool {
 pub fn Schedule.fixes_on(self, slot: Slot) -> DailyFixes {
   claim result == range_list(0, minutes_in_day).count(minute => @plans(slot, minute))
 
+  var is_planned = [false; minutes_in_day]
+  for at, period in @periods {
+    invariant every minute in 0..minutes_in_day {
+      is_planned[minute] == any done in @periods[..at] { done.plans(slot, minute) }
+    }
+
+    period.mark(slot, edit is_planned)
+  }
+
   var fixes = 0
   for minute in 0..minutes_in_day {
-    if @plans(slot, minute) { fixes += 1 }
+    invariant fixes == range_list(0, minute).count(it => @plans(slot, it))
+
+    if is_planned[minute] { fixes += 1 }
   }
 
   fixes
