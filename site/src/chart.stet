@@ -14,7 +14,8 @@ pub view Chart(mission: Mission, expected: Forecast, tried: Forecast?, standing:
   var picked: Int? = none
   live frame = plot_for(mission, expected, store.today)
   live day = (@picked else store.today).clamp(@frame.axis.first, @frame.axis.end - 1)
-  live left = words.mah_range(Amount { worst: expected.worst.at(@day), best: expected.best.at(@day) })
+  live left =
+    words.mah_range(Amount { worst: expected.worst.at(@day), best: expected.best.at(@day) })
 
   <figure class="chart" data-standing={standing}>
     <ul class="key">
@@ -51,11 +52,7 @@ pub view Chart(mission: Mission, expected: Forecast, tried: Forecast?, standing:
       }
     >
       <Grid frame={@frame}/>
-      <svg
-        viewBox="0 0 100 100"
-        preserveAspectRatio="none"
-        aria-hidden="true"
-      >
+      <svg viewBox="0 0 100 100" preserveAspectRatio="none" aria-hidden="true">
         <rect
           class="reserve"
           x="0"

@@ -27,7 +27,12 @@ pub view SchedulePicture(schedule: Schedule) {
     <ol class="counts" aria-label="Fixes a day">
       for span in @year {
         days = span.last.day_of_year() - span.first.day_of_year() + 1
-        <li tabindex="0" style.width="{F64(days) / 3.66}%" aria-label={describe(span)} data-tip={describe(span)}>
+        <li
+          tabindex="0"
+          style.width="{F64(days) / 3.66}%"
+          aria-label={describe(span)}
+          data-tip={describe(span)}
+        >
           if days >= 20 { "{span.fixes()}" }
         </li>
       }

@@ -18,8 +18,7 @@ pub var today = local_day()
 var history = undo.History<Book>.new(max_steps: 50)
 
 // Undo saves a whole book, so after another tab's change it would erase that tab's work.
-live slot =
-  storage.slot(storage_key, sample.book_for(@today), on.outside_change: @history.clear())
+live slot = storage.slot(storage_key, sample.book_for(@today), on.outside_change: @history.clear())
 
 pub live book = @slot.value
 pub live is_sample = @slot.found is none

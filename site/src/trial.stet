@@ -64,7 +64,11 @@ pub fn Trial.schedule(self, mission: Mission) -> Schedule {
 
 pub fn Trial.request(self, mission: Mission) -> Change? {
   if @mistake(mission) is not none { return none }
-  Change { first_day: try @first_day, last_day: Date.parse(@last_day), schedule: @schedule(mission) }
+  Change {
+    first_day: try @first_day,
+    last_day: Date.parse(@last_day),
+    schedule: @schedule(mission),
+  }
 }
 
 // The request, once a control has been moved to something that the collar isn't already doing.
