@@ -137,7 +137,7 @@ pub fn Book.save_battery(edit self, id: Int?, battery: Battery) -> Int {
 
 pub fn Book.save_schedule(edit self, id: Int?, schedule: Schedule) -> Int {
   // Collars keep the schedule that they were given.
-  claim identical(@deployments, old @deployments)
+  claim identical((@collars, @batteries, @deployments), old (@collars, @batteries, @deployments))
   claim if fails {
     identical(self, old self)
   } else {
@@ -267,6 +267,11 @@ pub fn Book.remove_collar(edit self, id: Int) {
     other == id or @collars.get(other) == (old @collars).get(other)
   }
 
+  claim identical(
+    (@batteries, @schedules, @deployments),
+    old (@batteries, @schedules, @deployments),
+  )
+
   for _, it in @deployments {
     if it.collar_id == id { fail Refusal.in_use(it.animal) }
   }
@@ -281,6 +286,8 @@ pub fn Book.remove_battery(edit self, id: Int) {
     other == id or @batteries.get(other) == (old @batteries).get(other)
   }
 
+  claim identical((@collars, @schedules, @deployments), old (@collars, @schedules, @deployments))
+
   for _, it in @deployments {
     if it.battery_id == id { fail Refusal.in_use(it.animal) }
   }
@@ -289,7 +296,11 @@ pub fn Book.remove_battery(edit self, id: Int) {
 }
 
 pub fn Book.remove_schedule(edit self, id: Int) {
-  claim identical(@deployments, old @deployments) and not @schedules.has(id)
+  claim identical((@collars, @batteries, @deployments), old (@collars, @batteries, @deployments))
+  claim not @schedules.has(id)
+  claim every other: Int {
+    other == id or @schedules.get(other) == (old @schedules).get(other)
+  }
 
   @schedules.swap_remove(id)
 }

@@ -84,7 +84,13 @@ pub fn Mission.fixes_between(self, first: DayNumber, end: DayNumber) -> Int {
   @deployment.program.duties(first, end).sum(duty => Int(duty.fixes))
 }
 
-pub fn Mission.planned_fixes(self) -> Int { @fixes_between(@start(), @last_working_day() + 1) }
+pub fn Mission.planned_fixes(self) -> Int {
+  spec back = @deployment.recovered?.day_number() else @release()
+  claim result == range_list(@start(), min(back, @release()) + 1)
+    .sum(day => Int(@deployment.program.duty_on(time.Date.from_day_number(day)).fixes))
+
+  @fixes_between(@start(), @last_working_day() + 1)
+}
 
 // Up to the moment that a change takes effect, the battery holds just what it would have without
 // it.
