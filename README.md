@@ -9,6 +9,21 @@ It's a web page with no server, written in Stet. **Stet's pages are experimental
     stet prove          # proves the claims
     stet release        # writes site/dist, which works from any folder of a static host
 
+## Open questions for the owner
+
+The brief doesn't settle these. Each says what the page does today, and what it could do instead.
+
+1. **Does a real collar stop its positions at the reserve?** The page assumes so. One that doesn't would spend the reserve, and its beacon could go silent before the early date. The last safe day would stand, but not the days to search after it. The page could assume that positions go on.
+2. **Should removing a planned change be weighed, as adding one is?** Removing a den can take a collar from "Will last" to "At risk" in one click, and so can correcting its opening schedule. The collar is flagged at once. The page could refuse, or ask first.
+3. **Should the late dates allow for a collar that has dropped off?** After the release, the best case too is charged for the schedule or the beacon, whichever costs more. So a beacon on the ground can sound long after its late date, and a search could be given up too soon. The best case could take whichever costs less.
+4. **Which day does a night belong to?** A period from 22:00 to 02:00 takes fixes on the morning of its season's first day, and none on the morning after its last. It could follow whole nights instead.
+5. **Should an offer be able to step round a den?** An offer is one unbroken change, so a collar that's short on both sides of a quieter schedule may get none. It could be several changes.
+6. **Should the quickest pace keep a planned burst?** It replaces one, so it can take fewer positions in all, which its card says. It could end before the burst.
+7. **Do bigger batches cost more to send?** The page assumes not, and "Keep every fix" relies on that. A transmission could have a cost for each fix too.
+8. **Can a collar be booked before it's back?** Not until it's marked as recovered. It could be from its planned release.
+9. **How much unsaved work may be lost?** Escape, Back or a reload drops a form that's half filled, and a browser that's killed can lose the last minute's saves. The page could keep drafts, and move the book to storage that outlasts a crash.
+10. **Should the sample stay marked once it's changed?** Its notice goes at the first change, and its made-up collars then look like real ones.
+
 ## Using it
 
 A first visit shows a sample book with made-up figures. **Start my own** clears it.
@@ -24,12 +39,12 @@ A first visit shows a sample book with made-up figures. **Start my own** clears 
 The brief leaves these open, so they're this page's decisions.
 
 - A battery is followed a day at a time from the day that it was made, through every collar that it's been in. It loses a fixed share of its rating each year. Cold is allowed for only by its usable share.
-- The **early** dates take the lowest capacity and every highest cost at once, and the **late** dates the opposite. They're bounds on the figures entered, and not probabilities. Forecasts stop five years after the release, or after today if that's later.
+- The **early** dates take the lowest capacity and every highest cost at once, and the **late** dates the opposite. They're bounds on the figures entered, and not probabilities, though a late date after the release isn't one for a collar that has dropped off. Forecasts stop five years after the release, or after today if that's later.
 - The **reserve** runs the beacon, at its highest cost, for the days allowed to find the collar. A collar **runs out** when only that is left. The page assumes that the collar is set to stop its positions then, and can't make a real one do so.
 - The **last safe day** is the day before the early date for running out. A collar is **at risk** if that's before its release, and **won't last** if it runs out by its release even in the best case.
 - After its release, a collar is charged for its schedule or its beacon, whichever costs more, until it's marked as recovered.
 - A period whose hours run through midnight takes both its early and its late fixes on each day of its season, and none on the morning after.
-- A schedule change takes effect at the midnight that begins its first day. Where changes overlap, the one entered last wins.
+- A schedule change takes effect at the midnight that begins its first day. Unless someone chooses that day, it's tomorrow, even on a page that's been left open. Where changes overlap, the one entered last wins.
 - A change that's still to come is refused if the collar wouldn't last and would be worse off for it, with an earlier last safe day or with less to spare at its release in the worst case. One dated today or earlier is a record of what happened, and is accepted. So are a new deployment, a correction and the removal of a change, after which the collar is flagged if it needs to be.
 - A **gentler offer** is a version of the schedule on its first day. On no day up to the release does it take more fixes than the collar was set to, counting all its changes and any schedule that's being tried. One headed "Keep every fix" takes just as many. It may end early, on the day before the collar's schedule changes, and then its card gives its last day. Of each kind, the offer with the most fixes is shown, and of equals the one that ends soonest. If nothing is offered, the page says whether even the slowest pace wouldn't last, or would take more fixes than are planned on some days.
 - The **quickest pace** quickens the schedule on its first day, for all the days asked for, whatever else is planned. It's headed "Record more often" only if it adds positions to what's recorded.
@@ -55,7 +70,7 @@ These are proved for every input, in the files of site/src that are named.
 | Gentler offers are gentler | On each day up to the release, one takes no more fixes than the plan that it replaces, and "Keep every fix" takes just as many. Of those on its ladder that would do, it has the most fixes, and of equals it ends soonest. That leaves out an early end which would change nothing. | advice, remainder |
 | Something is offered if anything would do | If any version of the schedule, with any intervals and any batch, would last and take no more fixes than the plan, for all the days asked for or until the schedule changes, there's an offer. The exception is an early end for a collar that's already set to be as slow and as batched as it can be until then. | advice, proofs/advice |
 | The quickest pace is the quickest | It takes more fixes than the schedule that it quickens would on those days, and no pace on the ladder that lasts takes more. None is offered only if none both adds fixes and lasts. | advice |
-| An edit does just what it says | Adding or correcting a deployment, recovering it, moving its release, and recording or removing a change each alter only that, and alter nothing if they're refused. Each is refused just when its record has gone, the book would be inconsistent, a date is before the start, or the rule on planned changes forbids it. A correction keeps the recorded changes, as does every edit but recording or removing one. Saving a collar, a battery or a schedule alters no other of its kind, and no deployment. | book |
+| An edit does just what it says | Adding or correcting a deployment, recovering it, moving its release, and recording or removing a change each alter only that, and alter nothing if they're refused. Each is refused just when its record has gone, the book would be inconsistent, a date is before the start, or the rule on planned changes forbids it. A correction keeps the recorded changes, as does every edit but recording or removing one. Saving or deleting a collar, a battery or a schedule alters no other record. | book |
 | The book is consistent | No collar or battery is in two deployments on one day, and each deployment has a collar, and a battery that had been made. | book, deployment |
 | The budget adds up | The parts of the budget bar total the battery's charge when new, less what's to spare. | ledger |
 
@@ -63,6 +78,7 @@ These are proved for every input, in the files of site/src that are named.
 
 - They're about the reckoning above, and not about a real collar.
 - They end at the values that the page is given. No claim says what a view draws, or that it passes the right deployment and today's date.
+- A forecast has only the history that's in the book. Deleting a deployment, or correcting one, rewrites it.
 - Undo, a restored backup and the sample replace the whole book, and a new deployment comes with whatever changes it's given, so those changes aren't weighed.
 - A claim says nothing about a call that panics or runs out of memory. Tests try the highest and lowest figures over the longest deployment.
 
@@ -73,9 +89,11 @@ These are proved for every input, in the files of site/src that are named.
 - the ledger's lines, and how the budget splits between standby, fixes and transmissions
 - that a step of Pace moves to the next interval on the ladder. A schedule made by hand may fit in a few more fixes than an offer does
 - when "Record and transmit less often" is offered beside the others, and which reason is given when nothing is
-- which changes an offer or a trial is said to override, which is compared with a plain search
+- which changes an offer or a trial is said to override, and which are never in force, which are compared with a plain search
+- that a card's heading agrees with its count of positions
 - when a collar, a battery or a schedule can be saved, such as that a serial is used once
-- all that the page shows and does: figures, drawings, forms, saving, Undo, backups, two tabs, a phone's width and a book of 300 deployments
+- that a form doesn't wipe another tab's change, and that a battery's history isn't deleted without a yes
+- all that the page shows and does: figures, drawings, forms, saving, Undo, backups, two tabs, the keyboard, a phone's width and large books
 
 As a check on the claims themselves, the list is compared with a plain reckoning of generated books, offers with a plain search on generated plans, and a day's fixes with a plain model.
 
