@@ -175,6 +175,7 @@ pub proof fn working_day_costs_its_duty(mission: Mission, day: Day, case: Case) 
       + duty.fixes * collar.fix.charge(case)
       + if case == :worst { sending.ceil_div(duty.batch) } else { sending / duty.batch }
 
+  // The day belongs to the last outing, which is this deployment.
   prove mission.life().outing_on(day) == mission.earlier.size
   prove mission.life().load_on(day, case)
     == collar.working_load(mission.battery, duty, mission.reserve(), case)

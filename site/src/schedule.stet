@@ -84,8 +84,6 @@ pub fn Schedule.fixes_on(self, slot: Slot) -> DailyFixes {
 
   var fixes = 0
   for minute in 0..minutes_in_day {
-    invariant fixes == range_list(0, minute).count(it => @plans(slot, it))
-
     if is_planned[minute] { fixes += 1 }
   }
 

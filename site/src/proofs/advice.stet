@@ -48,6 +48,8 @@ proof fn slowest_is_an_answer(
       and slowest.schedule.fixes_on(slot) <= request.schedule.fixes_on(slot)
   } by {
     slowest_takes_fewest(slowest.schedule, by_hand.schedule, slot)
+
+    // The request is a version too.
     slowest_takes_fewest(slowest.schedule, request.schedule, slot)
   }
 
