@@ -1,6 +1,8 @@
 import test_tabs { BrowserTab, css }
 import ./book { Book }
-import ./visits { deploy, figures, open_with, wolf_book }
+import ./deployment { Deployment }
+import ./examples { date, wolf }
+import ./visits { den, deploy, figures, hourly, open_bear, open_with, rows, wait_until, wolf_book }
 
 with test_tabs
 
@@ -22,6 +24,41 @@ test "a deployment gives its last safe day, and early and late dates" {
   ]
   tab.back()
   expect tab.is_visible("Will the collar come back?")
+}
+
+test "the late dates allow for a collar that's on the ground, with only its beacon to run" {
+  // At best it drops off with 4,416 mAh, and the beacon takes 5 a day where Hourly takes 16.
+  tab = open_bear("2027-08-01", hourly)
+  expect figures(tab)[2..6]
+    == ["Early Aug 5, 2027", "Late Nov 2, 2029", "Early Sep 4, 2027", "Late Jan 1, 2030"]
+  expect rows(tab).last() == "To spare at release|||4,116|120"
+}
+
+test "the late dates allow for a collar that stays on, if its schedule costs less than its beacon" {
+  // At best, Den takes 4.5 mAh a day.
+  expect figures(open_bear("2027-08-01", den))[2..6]
+    == ["Early Sep 17, 2028", "Late Apr 22, 2031", "Early Oct 17, 2028", "Late Jun 21, 2031"]
+}
+
+test "a battery keeps what its collar may have saved on the ground, for its next deployment too" {
+  var book = Book()
+  deploy(edit book, "Bear", "2027-07-01", recovered: "2027-07-31")
+  next = book.save_details(none, Deployment {
+    ..wolf,
+    start: date("2027-08-10"),
+    release: date("2027-08-12"),
+  })
+
+  wait_until("2027-08-10")
+  tab = open_with(book, "/?deployment=3")
+  expect rows(tab)[3] == "After release Jul 2, 2027 to Jul 31, 2027|30||−150|−900"
+  expect tab.has_text(css(".verdict"), "with 450 to 4,762 mAh left")
+
+  // It has been on the shelf for 9 days since.
+  tab.visit("/?show=batteries")
+  expect tab.texts(css(".left")) == ["432 to 4,753 mAh"]
+  tab.visit("/?deployment={next}")
+  expect figures(tab)[7] == "432 to 4,753 mAh"
 }
 
 test "the verdict names the date that decides it" {

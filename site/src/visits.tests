@@ -1,9 +1,9 @@
 // Opens the page on a book with round numbers. In a page test, today is 1 March 2027.
 import json
-import test_tabs { BrowserTab, css, open_blank_tab, role }
+import test_tabs { BrowserTab, css, open_blank_tab, role, wait }
 import ./book { Book }
 import ./deployment { Deployment }
-import ./examples { battery, collar, date, steady, wolf }
+import ./examples { battery, collar, date, day, steady, wolf }
 import ./hardware { Battery, Collar }
 import ./program { Change, Program }
 import ./schedule { Schedule }
@@ -44,9 +44,8 @@ pub const hourly = Schedule { ..steady(60), name: "Hourly" }
 pub const slow = Schedule { ..steady(240), name: "Slow" }
 pub const den = Schedule { ..steady(1440), name: "Den" }
 
-// Opens a bear with the wolf's figures. In batches of 4, a day costs it 6 mAh at worst, and each
-// fix 1.
-pub fn open_bear(release: Str, opening: Schedule, changes: List<Change> = []) -> BrowserTab {
+// A bear with the wolf's figures. In batches of 4, a day costs it 6 mAh at worst, and each fix 1.
+pub fn bear_book(release: Str, opening: Schedule, changes: List<Change> = []) -> Book {
   var book = Book()
   deploy(edit book, "Bear", release)
   bear = book.deployments.get(3) else panic("the bear has just been deployed")
@@ -58,8 +57,15 @@ pub fn open_bear(release: Str, opening: Schedule, changes: List<Change> = []) ->
   }
 
   for schedule in [burst, hourly, slow, den] { _ = book.save_schedule(none, schedule) }
-  open_with(book, "/?deployment=3")
+  book
 }
+
+pub fn open_bear(release: Str, opening: Schedule, changes: List<Change> = []) -> BrowserTab {
+  open_with(bear_book(release, opening, changes), "/?deployment=3")
+}
+
+// Lets the days go by from 1 March, which is quickest before a page is open.
+pub fn wait_until(today: Str) { wait(24h * (day(today) - day("2027-03-01"))) }
 
 pub fn open_with(book: Book, address: Str = "/") -> BrowserTab {
   tab = open_blank_tab()
