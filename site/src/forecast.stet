@@ -7,6 +7,8 @@ import ./hardware { Case }
 import ./life { Levels, charge_never_rises, worst_case_has_no_more }
 import ./mission { Mission, earlier_release_leaves_the_past }
 
+part proofs/forecast
+
 // A forecast looks this far past the release, or past today if that's later.
 pub const days_ahead = 5 * 365
 
