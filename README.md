@@ -15,7 +15,6 @@ The brief doesn't settle these. Each says what the page does today, and what it 
 
 1. **Does a real collar stop its positions at the reserve?** The page assumes so. One that doesn't would spend the reserve, and its beacon could go silent before the early date. The last safe day would stand, but not the days to search after it. The page could assume that positions go on.
 2. **Should removing a planned change be weighed, as adding one is?** Removing a den can take a collar from "Will last" to "At risk" in one click, and so can correcting its opening schedule. The collar is flagged at once. The page could refuse, or ask first.
-3. **Should the late dates allow for a collar that has dropped off?** After the release, the best case too is charged for the schedule or the beacon, whichever costs more. So a beacon on the ground can sound long after its late date, and a search could be given up too soon. The best case could take whichever costs less.
 4. **Which day does a night belong to?** A period from 22:00 to 02:00 takes fixes on the morning of its season's first day, and none on the morning after its last. It could follow whole nights instead.
 5. **Should an offer be able to step round a den?** An offer is one unbroken change, so a collar that's short on both sides of a quieter schedule may get none. It could be several changes.
 6. **Should the quickest pace keep a planned burst?** It replaces one, so it can take fewer positions in all, which its card says. It could end before the burst.
@@ -39,10 +38,10 @@ A first visit shows a sample book with made-up figures. **Start my own** clears 
 The brief leaves these open, so they're this page's decisions.
 
 - A battery is followed a day at a time from the day that it was made, through every collar that it's been in. It loses a fixed share of its rating each year. Cold is allowed for only by its usable share.
-- The **early** dates take the lowest capacity and every highest cost at once, and the **late** dates the opposite. They're bounds on the figures entered, and not probabilities, though a late date after the release isn't one for a collar that has dropped off. Forecasts stop five years after the release, or after today if that's later.
+- The **early** dates take the lowest capacity and every highest cost at once, and the **late** dates the opposite. They're bounds on the figures entered, and not probabilities. Whenever a collar drops off, at its release or later, its beacon goes silent between them. Forecasts stop five years after the release, or after today if that's later.
 - The **reserve** runs the beacon, at its highest cost, for the days allowed to find the collar. A collar **runs out** when only that is left. The page assumes that the collar is set to stop its positions then, and can't make a real one do so.
 - The **last safe day** is the day before the early date for running out. A collar is **at risk** if that's before its release, and **won't last** if it runs out by its release even in the best case.
-- After its release, a collar is charged for its schedule or its beacon, whichever costs more, until it's marked as recovered.
+- After its release, a collar may have dropped off or may still be at work. Until it's marked as recovered, each day is charged for its schedule or its beacon: whichever costs more in the worst case, and whichever costs less in the best. Once only the reserve is left, both run the beacon.
 - A period whose hours run through midnight takes both its early and its late fixes on each day of its season, and none on the morning after.
 - A schedule change takes effect at the midnight that begins its first day. Unless someone chooses that day, it's tomorrow, even on a page that's been left open. Where changes overlap, the one entered last wins.
 - A change that's still to come is refused if the collar wouldn't last and would be worse off for it, with an earlier last safe day or with less to spare at its release in the worst case. One dated today or earlier is a record of what happened, and is accepted. So are a new deployment, a correction and the removal of a change, after which the collar is flagged if it needs to be.
@@ -58,13 +57,14 @@ These are proved for every input, in the files of site/src that are named.
 
 | Rule | What's proved | Where |
 |-|-|-|
-| A day costs what the figures say | A battery starts with its usable share of its rating, and leaks a 365th of its yearly loss each day. A working day costs that leak, standby, its fixes and their share of a transmission. A day after the release costs that or the beacon, whichever is more. The worst case takes the low capacity and the high costs, and the best the opposite. Rounding never undercharges a working day in the worst case, or overcharges one in the best. | hardware, life, mission |
+| A day costs what the figures say | A battery starts with its usable share of its rating, and leaks a 365th of its yearly loss each day. A working day costs that leak, standby, its fixes and their share of a transmission. A day after the release costs that or the beacon, whichever is more in the worst case and less in the best. The worst case takes the low capacity and the high costs, and the best the opposite. Rounding never undercharges a working day in the worst case, or overcharges one in the best. | hardware, life, mission |
 | A fix planned twice for one minute is counted once | In its season, a period plans just the minutes reached by stepping from its start to its end, through midnight if need be. A day's fixes are the number of its minutes that any period plans. Repeating a period adds none, and adding one loses none. | season, schedule |
 | The reserve is never spent on positions | Whatever the schedule, a forecast day that takes any position ends with enough to run the beacon for the whole search. A collar that's forecast to last can't be given a future change that stops it from lasting. | drain, mission, advice, book |
 | A planned change does no harm | For a collar that's still out, a change that's still to come is recorded exactly when the collar would last, or its last safe day is no earlier and it has no less to spare. Any other change is always recorded. What's to spare is the charge at the start, less the reserve and all that the days up to the release ask for. No day up to the release that was safe stops being safe. | advice, mission, book |
 | A change affects only the days after it takes effect | A day has the schedule of the last change entered that covers it, or else the opening one. The charge up to a change's first day is just what it would be without the change, and a day outside the change costs what it did. Editing or deleting a schedule changes no deployment. | program, mission, book |
 | A forecast has its own history | It has the deployment's own collar and battery. Each day up to the recovery is charged for the deployment that had that battery, with that deployment's collar, or for the shelf if none did. So is each past day of a battery's own figure. | book |
 | The dates are right | Each date is the first day that the charge is down to the reserve, or to nothing. Early is never after late, and every day up to the last safe day ends with the whole reserve. | life, forecast |
+| The beacon goes silent between the dates | Take a collar that goes out with any charge between the two cases, drops off on any day from its release on, and draws anything between its figures each day. Its beacon still sounds at the end of every day before the early date, and is silent by the end of the late one. | proofs/forecast |
 | No doubtful collar goes unflagged | The list has every deployment once, with its own flag, last safe day, dates for running out and charge left. Until its release or recovery, a collar is flagged exactly when its worst case doesn't last, and "won't last" exactly when its best doesn't either. Flagged collars come first. One that lasts can pay for every planned fix. | forecast, report, mission |
 | Offers last | Every schedule that's offered lasts in the worst case, keeps the seasons and hours, and takes no day that wasn't asked for. A release that's brought forward to a safe day lasts too. | advice, remainder, pace, forecast |
 | Gentler offers are gentler | On each day up to the release, one takes no more fixes than the plan that it replaces, and "Keep every fix" takes just as many. Of those on its ladder that would do, it has the most fixes, and of equals it ends soonest. That leaves out an early end which would change nothing. | advice, remainder |
@@ -99,7 +99,7 @@ As a check on the claims themselves, the list is compared with a plain reckoning
 
 ## The code
 
-The rules are in files with no vars or views: `season`, `schedule` and `program` say when fixes are taken; `hardware`, `drain`, `life` and `mission` run a battery down; `forecast`, `ledger`, `report`, `pace`, `remainder` and `advice` draw conclusions; and `book` is the register. `proofs/advice` has the lemmas that show that something is offered. `store` saves it, and `app` is the page's frame.
+The rules are in files with no vars or views: `season`, `schedule` and `program` say when fixes are taken; `hardware`, `drain`, `life` and `mission` run a battery down; `forecast`, `ledger`, `report`, `pace`, `remainder` and `advice` draw conclusions; and `book` is the register. `proofs/advice` has the lemmas that show that something is offered, and `proofs/forecast` follows a real collar to its beacon's last day. `store` saves it, and `app` is the page's frame.
 
 The page uses Stet's look, data_table, undo, uploads, icons, dialog, menus, toasts, tooltips and shortcuts. It leaves these:
 

@@ -2,7 +2,7 @@ import test_tabs { BrowserTab, css }
 import ./book { Book }
 import ./deployment { Deployment }
 import ./examples { date, wolf }
-import ./visits { den, deploy, figures, hourly, open_bear, open_with, rows, wait_until, wolf_book }
+import ./visits { den, deploy, figures, hourly, open_bear, open_with, rows, wolf_book }
 
 with test_tabs
 
@@ -18,8 +18,8 @@ test "a deployment gives its last safe day, and early and late dates" {
   tab.click("Wolf")
   expect figures(tab) == [
     "Aug 4, 2027", "26 days after release",
-    "Early Aug 5, 2027", "Late Apr 15, 2028",
-    "Early Sep 4, 2027", "Late Jun 14, 2028",
+    "Early Aug 5, 2027", "Late Dec 22, 2029",
+    "Early Sep 4, 2027", "Late Feb 20, 2030",
     "69–94%", "5,040 to 6,880 mAh",
   ]
   tab.back()
@@ -32,6 +32,8 @@ test "the late dates allow for a collar that's on the ground, with only its beac
   expect figures(tab)[2..6]
     == ["Early Aug 5, 2027", "Late Nov 2, 2029", "Early Sep 4, 2027", "Late Jan 1, 2030"]
   expect rows(tab).last() == "To spare at release|||4,116|120"
+  tab.click(css("summary"))
+  expect tab.has_text(css(".ledger details"), "whichever costs less in the best")
 }
 
 test "the late dates allow for a collar that stays on, if its schedule costs less than its beacon" {
@@ -49,8 +51,7 @@ test "a battery keeps what its collar may have saved on the ground, for its next
     release: date("2027-08-12"),
   })
 
-  wait_until("2027-08-10")
-  tab = open_with(book, "/?deployment=3")
+  tab = open_with(book, "/?deployment=3", today: "2027-08-10")
   expect rows(tab)[3] == "After release Jul 2, 2027 to Jul 31, 2027|30||−150|−900"
   expect tab.has_text(css(".verdict"), "with 450 to 4,762 mAh left")
 
@@ -91,16 +92,16 @@ test "the chart draws both cases, the reserve and the release to scale" {
   expect tab.attribute(css("rect.reserve"), "y") == "96.25"
   expect tab.texts(css(".stints li")) == ["On the shelf", "Every 60", "After release"]
 
-  // It's 601 days wide, from 1 November 2026.
+  // It's 625 days wide, from 1 November 2026 to a year and 10 days after the release.
   canvas = tab.bounding_box(css(".canvas"))
   days = [".mark.today", ".mark.release"].map(mark => {
-    ((tab.bounding_box(css(mark)).x - canvas.x) / canvas.width * 601.0).round()
+    ((tab.bounding_box(css(mark)).x - canvas.x) / canvas.width * 625.0).round()
   })
 
   expect days == [120.0, 251.0]
   dot = tab.bounding_box(css(".safe-day"))
-  expect ((dot.x + dot.width / 2.0 - canvas.x) / canvas.width * 601.0).round() == 277.0
-  tab.point_at(css(".canvas"), canvas.width * 120.5 / 601.0, 50.0)
+  expect ((dot.x + dot.width / 2.0 - canvas.x) / canvas.width * 625.0).round() == 277.0
+  tab.point_at(css(".canvas"), canvas.width * 120.5 / 625.0, 50.0)
   expect tab.texts(css(".readout")) == ["Mar 1, 2027 5,040 to 6,880 mAh"]
 }
 
@@ -115,8 +116,8 @@ test "the keyboard reads any day's charge off the chart, as the pointer does" {
     ("pagedown", "Mar 1, 2027 5,040 to 6,880 mAh"),
     ("home", "Nov 1, 2026 5,840 to 7,300 mAh"),
     ("left", "Nov 1, 2026 5,840 to 7,300 mAh"),
-    ("end", "Jun 23, 2028 0 to 0 mAh"),
-    ("right", "Jun 23, 2028 0 to 0 mAh"),
+    ("end", "Jul 17, 2028 0 to 2,919 mAh"),
+    ("right", "Jul 17, 2028 0 to 2,919 mAh"),
   ] {
     tab.press(key)
     expect tab.texts(css(".readout")) == [reading]

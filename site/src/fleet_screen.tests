@@ -39,19 +39,20 @@ test "a row gives the battery, the release and the last safe day" {
 
 test "a timeline is solid up to the early date, and hatched up to the late one" {
   var book = Book()
-  deploy(edit book, "Wolf", "2027-12-26")
+  deploy(edit book, "Wolf", "2028-04-01")
   tab = open_with(book)
 
-  // The axis runs for 490 days, from 20 before the start to 150 after the release.
+  // The axis runs for 587 days, from 20 before the start to 150 after the release. At best there
+  // are 212 mAh to spare, which the beacon takes in 43 days.
   track = tab.bounding_box(css(".timeline"))
   days = [".sure", ".unsure", ".today"].map(part => {
-    ((tab.bounding_box(css(".timeline {part}")).x - track.x) / track.width * 490.0).round()
+    ((tab.bounding_box(css(".timeline {part}")).x - track.x) / track.width * 587.0).round()
   })
 
   expect days == [20.0, 197.0, 40.0]
-  expect widths(tab, ".timeline :is(.sure, .unsure)", ".timeline", 490.0) == [177.0, 254.0]
+  expect widths(tab, ".timeline :is(.sure, .unsure)", ".timeline", 587.0) == [177.0, 283.0]
   release = tab.bounding_box(css(".timeline .release"))
-  expect ((release.x + release.width / 2.0 - track.x) / track.width * 490.0).round() == 341.0
+  expect ((release.x + release.width / 2.0 - track.x) / track.width * 587.0).round() == 438.0
 }
 
 test "a page that's left open moves on to the next day" {

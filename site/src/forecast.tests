@@ -15,12 +15,12 @@ test "the wolf's collar runs out between two dates" {
   expected = forecast_of(wolf_until("2026-09-07"))
 
   // At worst there are 5,340 mAh to spend at 30 a day, which reaches the reserve as day 178 ends.
-  // At best there are 6,900 at 16 a day, which reaches it during day 432.
-  expect dates(expected.runs_out) == "2026-10-05 to 2027-06-16"
+  // At best there are 6,900. The 150 days of work take 16 each, and 900 of the beacon take 5.
+  expect dates(expected.runs_out) == "2026-10-05 to 2029-02-23"
   expect date_of(expected.last_safe_day()) == date("2026-10-04")
 
   // The reserve of 300 mAh gives 30 days of the beacon at worst, and 60 at best.
-  expect dates(expected.goes_flat) == "2026-11-04 to 2027-08-15"
+  expect dates(expected.goes_flat) == "2026-11-04 to 2029-04-24"
 }
 
 test "the outlook turns on the exact day of the release" {
@@ -94,5 +94,10 @@ test "a collar that could last on its figures isn't said not to, for a rounding"
 
   expected = forecast(mission, start)
   expect expected.outlook(mission.release()) == :at_risk
-  expect expected.runs_out == Window { early: start + 2994, late: start + 3003 }
+
+  // Its beacon costs nothing, so it only runs out in the best case if it's still at work.
+  expect expected.runs_out == Window { early: start + 2994, late: none }
+  longer = Deployment { ..mission.deployment, release: date_of(start + 3010) }
+  expect forecast(Mission { ..mission, deployment: longer }, start).runs_out
+    == Window { early: start + 2994, late: start + 3003 }
 }

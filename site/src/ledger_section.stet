@@ -108,7 +108,7 @@ view Method() {
         "The last safe day is the last that ends with more than the reserve in the worst case, so a search that starts then has all its days."
       </li>
       <li>
-        "After the release, each day is charged for the schedule or the beacon, whichever costs more, in case the collar hasn't dropped off."
+        "After the release, the collar may have dropped off or may still be at work. So until it's recovered, each day is charged for the schedule or the beacon: whichever costs more in the worst case, and whichever costs less in the best. Once only the reserve is left, both run the beacon."
       </li>
     </ul>
   </details>

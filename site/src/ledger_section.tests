@@ -52,7 +52,7 @@ test "a finished deployment ends with what was left, and holds no reserve" {
   deploy(edit book, "Elk", "2027-02-18", recovered: "2027-02-20")
   tab = open_with(book, "/?deployment=3")
   expect tab.texts(css(".ledger tbody td"))[15..].join("|")
-    == "After release Feb 19, 2027 to Feb 20, 2027|2||−32|−60|Left at recovery|||7,008|5,280"
+    == "After release Feb 19, 2027 to Feb 20, 2027|2||−10|−60|Left at recovery|||7,030|5,280"
 }
 
 test "the bar lays the plan's needs against the battery, to scale" {

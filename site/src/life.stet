@@ -15,7 +15,8 @@ pub fn Outing.reserve(self, battery: Battery) -> Charge {
 }
 
 // After its release, a collar may be on the ground with its beacon sounding, or still at work on
-// the animal. The book can't know which, so it charges whichever costs more.
+// the animal. The book can't know which, so the worst case is charged for whichever costs more, and
+// the best for whichever costs less.
 pub fn Outing.load(self, battery: Battery, day: Int, duty: Duty, case: Case) -> Load {
   spec reserve = @collar.reserve(battery, @deployment.search_days)
   spec working = @collar.working_load(battery, duty, reserve, case)
@@ -24,11 +25,20 @@ pub fn Outing.load(self, battery: Battery, day: Int, duty: Duty, case: Case) -> 
   claim if day <= @deployment.release.day_number() {
     result == working
   } else {
-    result.demand() == max(working.demand(), beacon)
+    result.demand() == match case {
+      :worst => max(working.demand(), beacon)
+      :best => min(working.demand(), beacon)
+    }
   }
 
   work = @collar.working_load(battery, duty, @reserve(battery), case)
-  if day <= @deployment.release.day_number() or work.demand() >= work.beacon { return work }
+  stays_on = if case == :worst {
+    work.demand() >= work.beacon
+  } else {
+    work.demand() <= work.beacon
+  }
+
+  if day <= @deployment.release.day_number() or stays_on { return work }
   Load { upkeep: work.beacon, beacon: work.beacon, reserve: work.reserve }
 }
 

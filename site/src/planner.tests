@@ -204,10 +204,10 @@ test "the trial's line leaves the worst case on its first day, and follows its o
   tab = open_wolf("2027-07-09")
   tab.type("Start from", "Every 120")
 
-  // The chart is 601 days wide and 8,000 mAh high. The line begins on day 121, with 5,010 mAh, and
+  // The chart is 625 days wide and 8,000 mAh high. The line begins on day 121, with 5,010 mAh, and
   // two days later it has 36 less.
   points = tab.attribute(css("polyline.tried"), "points") else ""
-  expect points.starts_with("20.13,37.38 20.47,37.83 ")
+  expect points.starts_with("19.36,37.38 19.68,37.83 ")
 }
 
 test "a planner that's left open doesn't backdate a change, or let one past the reserve" {

@@ -134,7 +134,8 @@ fn plain_margins(book: Book, own: Deployment, is_worst: Bool) -> List<Int> {
     fixes = 1440 / schedule.periods[0].interval
     round_up = if is_worst { schedule.batch - 1 } else { 0 }
     work = standby + fixes * fix + (fixes * transmission + round_up) / schedule.batch
-    cost = leak + if now > it.release { max(work, beacon) } else { work }
+    after_release = if is_worst { max(work, beacon) } else { min(work, beacon) }
+    cost = leak + if now > it.release { after_release } else { work }
     reserve = it.search_days * (worn.beacon.high.units + worst_leak)
     charge = if charge > reserve {
       max(reserve, charge - cost)

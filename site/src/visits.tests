@@ -10,7 +10,7 @@ import ./schedule { Schedule }
 
 // Adds a collar and a battery that went out 20 days ago, after 100 on the shelf. As today begins
 // they have 5,040 mAh at worst and draw 30 a day, or 6,880 at best and draw 16. So the reserve of
-// 300 is reached between 5 August 2027 and 15 April 2028.
+// 300 is reached between 5 August 2027 and, if they're still at work, 15 April 2028.
 pub fn deploy(edit book: Book, animal: Str, release: Str, recovered: Str? = none) {
   number = book.deployments.size + 1
   collar_id = book.save_collar(none, Collar { ..collar, serial: "C-{number}" })
@@ -64,11 +64,9 @@ pub fn open_bear(release: Str, opening: Schedule, changes: List<Change> = []) ->
   open_with(bear_book(release, opening, changes), "/?deployment=3")
 }
 
-// Lets the days go by from 1 March, which is quickest before a page is open.
-pub fn wait_until(today: Str) { wait(24h * (day(today) - day("2027-03-01"))) }
-
-pub fn open_with(book: Book, address: Str = "/") -> BrowserTab {
+pub fn open_with(book: Book, address: Str = "/", today: Str = "2027-03-01") -> BrowserTab {
   tab = open_blank_tab()
+  wait(24h * (day(today) - day("2027-03-01")))
   tab.store(:local, "collar-book", json.encode(book))
   tab.visit(address)
   tab
