@@ -1,4 +1,4 @@
-import test_tabs { css }
+import test_tabs { BrowserTab, css }
 import ./days { date_of }
 import ./deployment { Deployment }
 import ./examples { between, date, day, steady }
@@ -6,7 +6,7 @@ import ./ledger
 import ./plans { Kind, Spell, Spells, drawn_mission, start }
 import ./program { Change }
 import ./trial { overridden }
-import ./visits { burst, figures, hourly, open_bear, open_with, wolf_book }
+import ./visits { bear_book, burst, den, figures, hourly, open_bear, open_with, slow, wolf_book }
 
 with test_tabs
 
@@ -59,4 +59,55 @@ test "what's said of a change agrees with the days that the ledger charges" (
   for other in overridden(mission, tried.change(), start) {
     expect deployment.is_out_on(other.first_day)
   }
+}
+
+const denning = Change { first_day: date("2027-06-01"), schedule: den }
+
+const den_warning = "This collar may then die before its release. Its last safe day is Feb 26, 2028 with the change, and Aug 4, 2027 without it."
+
+fn question(tab: BrowserTab) -> List<Text> { tab.texts(css("dialog :is(h2, p)")) }
+
+fn say_yes(tab: BrowserTab) { tab.click(css("dialog button", text: "Remove")) }
+
+test "removing a den that the collar needs asks first" {
+  tab = open_bear("2028-02-01", hourly, [denning])
+  saved = tab.stored(:local, "collar-book")
+  tab.click("Remove change 1")
+  expect question(tab) == ["Remove the change to Den?", den_warning]
+  tab.click("Cancel")
+  expect tab.stored(:local, "collar-book") == saved and tab.is_disabled("Undo")
+  expect tab.is_visible("Will last")
+
+  tab.click("Remove change 1")
+  say_yes(tab)
+  expect tab.is_visible("At risk") and tab.count(css(".changes .list > li")) == 1
+  tab.click("Undo")
+  expect tab.is_visible("Will last") and tab.stored(:local, "collar-book") == saved
+}
+
+test "a den that has begun gets one question, with the warning in it" {
+  tab = open_with(bear_book("2028-02-01", hourly, [denning]), "/?deployment=3", today: "2027-06-10")
+  tab.click("Remove change 1")
+  expect question(tab) == [
+    "Remove the change to Den?",
+    "The days since Jun 1, 2027 will be charged as if it had never been made. To end it instead, record another change. {den_warning}",
+  ]
+  say_yes(tab)
+  expect question(tab).is_empty() and tab.is_visible("At risk")
+}
+
+test "if a removal leaves the last safe day alone, the question gives what's to spare" {
+  tab = open_bear("2028-03-01", hourly, [Change { first_day: date("2027-09-01"), schedule: slow }])
+  tab.click("Remove change 1")
+  expect question(tab) == [
+    "Remove the change to Slow?",
+    "This collar may then die before its release. In the worst case, it has −2,976 mAh to spare with the change, and −6,270 mAh without it.",
+  ]
+}
+
+test "a removal takes one click if the collar still lasts" {
+  tab = open_bear("2027-10-01", slow, [denning])
+  expect figures(tab)[0] == "Aug 9, 2028"
+  tab.click("Remove change 1")
+  expect question(tab).is_empty() and figures(tab)[0] == "Apr 27, 2028"
 }
