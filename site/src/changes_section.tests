@@ -1,7 +1,10 @@
+import json
 import test_tabs { BrowserTab, css }
+import ./book { Book }
 import ./days { date_of }
 import ./deployment { Deployment }
 import ./examples { between, date, day, steady }
+import ./forecast { forecast }
 import ./ledger
 import ./plans { Kind, Spell, Spells, drawn_mission, start }
 import ./program { Change }
@@ -110,4 +113,85 @@ test "a removal takes one click if the collar still lasts" {
   expect figures(tab)[0] == "Aug 9, 2028"
   tab.click("Remove change 1")
   expect question(tab).is_empty() and figures(tab)[0] == "Apr 27, 2028"
+}
+
+// Changes are drawn by the month, from tomorrow on, so that none has begun.
+type Months = Int where 0 <= it < 14
+type Choice = Int where 0 <= it < 4
+data Plan { schedule: Choice, after: Months, months: Months? }
+type Plans = List<Plan> where 1 <= it.size <= 3
+type Way = button | frozen_tab | undo | redo
+
+const choices = [den, slow, hourly, burst]
+
+fn Plan.change(self) -> Change {
+  first = day("2027-03-02") + 30 * @after
+  Change {
+    first_day: date_of(first),
+    last_day: @months.map(months => date_of(first + 30 * months)),
+    schedule: choices[@schedule],
+  }
+}
+
+fn is_harmed(before: Book, after: Book) -> Bool {
+  (some(was), some(now)) = (before.mission(3), after.mission(3)) else panic("both have the bear")
+  [safe_was, safe_now] = [was, now].map(it => forecast(it, day("2027-03-01")).last_safe_day())
+    else panic("there are two")
+  safe_now < now.release() and (safe_now < safe_was or now.spare(:worst) < was.spare(:worst))
+}
+
+test "whichever way a change goes, it takes a yes just if the collar would be harmed" (
+  opening: Choice,
+  plans: Plans,
+  picked: Choice,
+  months: Months,
+  way: Way,
+) {
+  set_time_limit(120s)
+  changes = plans.map(it => it.change())
+  index = if way == :undo { plans.size - 1 } else { picked % plans.size }
+  release = "{date_of(day("2027-06-01") + 30 * months)}"
+  before = bear_book(release, choices[opening], changes)
+  after = bear_book(release, choices[opening], changes[..index] + changes[index + 1..])
+
+  tab = open_with(
+    match way {
+      :frozen_tab => bear_book("2027-03-01", choices[opening], changes)
+      :undo => after
+      else => before
+    },
+    "/?deployment=3",
+  )
+
+  remove = "Remove change {index + 1}"
+  match way {
+    :button => {}
+    :frozen_tab => tab.store(:local, "collar-book", json.encode(before), is_heard: false)
+    :undo => {
+      tab.type("Start from", changes[index].schedule.name)
+      tab.type("First day", "{changes[index].first_day}")
+      if changes[index].last_day is some(last) { tab.type("Last day, if any", "{last}") }
+      if tab.is_disabled("Record this change") { return }
+      tab.click("Record this change")
+    }
+    :redo => {
+      tab.click(remove)
+      if not question(tab).is_empty() { say_yes(tab) }
+      tab.click("Undo")
+    }
+  }
+
+  tab.click(match way {
+    :undo => "Undo"
+    :redo => "Redo"
+    else => remove
+  })
+
+  if is_harmed(before, after) {
+    expect tab.stored(:local, "collar-book") == json.encode(before)
+    expect question(tab)[1].starts_with("This collar may then die before its release.")
+    say_yes(tab)
+  }
+
+  expect question(tab).is_empty() and tab.stored(:local, "collar-book") == json.encode(after)
 }
