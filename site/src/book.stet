@@ -9,6 +9,7 @@ import ./hardware { Battery, Case, Collar }
 import ./life { Life, Outing }
 import ./mission { Mission }
 import ./program { Change, Program }
+import ./removal { Setback, setback }
 import ./schedule { Schedule }
 
 pub type Refusal =
@@ -22,6 +23,7 @@ pub type Refusal =
   | battery_used_earlier(start: Date)
   | before_start
   | would_need_reserve
+  | needs_a_yes(Setback)
 
 pub type Book {
   pub readonly collars: Map<Int, Collar>,
@@ -327,26 +329,34 @@ pub fn Book.change_schedule(edit self, id: Int, change: Change, today: Day) {
 }
 
 // A change is named by its place and by what it was, so that a second click, or a click in a tab
-// that's out of date, can't remove its neighbor.
-pub fn Book.remove_change(edit self, id: Int, index: Size, change: Change) {
+// that's out of date, can't remove its neighbor. `accepted` is the setback that someone has said
+// yes to, which won't do if the book has since changed so as to give another.
+pub fn Book.remove_change(
+  edit self,
+  id: Int,
+  index: Size,
+  change: Change,
+  today: Day,
+  accepted: Setback? = none,
+) {
   claim succeeds
-    == ((old @deployments).get(id) is some(it) and it.program.changes.get(index) == change)
+    == ((old self).mission(id) is some(it)
+      and it.deployment.program.changes.get(index) == change
+      and (setback(it, index, today) is none or setback(it, index, today) == accepted))
   claim if fails {
     identical(self, old self)
   } else {
-    before = (old @deployments)[id]
-    changes = before.program.changes[..index] + before.program.changes[index + 1..]
-    (@deployments.get(id) is some(after)
-      and after.program.changes == changes
-      and after.program.opening == before.program.opening
-      and Deployment { ..after, program: before.program } == before
-      and @is_as_before_but(old self, id, after))
+    (old self).mission(id) is some(before)
+      and @is_as_before_but(old self, id, before.without(index).deployment)
   }
 
-  var deployment = copy (@deployments.get(id) else fail Refusal.gone)
-  if deployment.program.changes.get(index) != change { fail Refusal.gone }
-  deployment.program.changes.remove(index)
-  _ = @save_deployment(id, deployment)
+  mission = @mission(id) else fail Refusal.gone
+  if mission.deployment.program.changes.get(index) != change { fail Refusal.gone }
+  if setback(mission, index, today) is some(found) and accepted != found {
+    fail Refusal.needs_a_yes(found)
+  }
+
+  _ = @save_deployment(id, mission.without(index).deployment)
 }
 
 pub fn Book.collar(self, id: Int?) -> Collar? { @collars.get(try id) }

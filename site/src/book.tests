@@ -108,8 +108,8 @@ test "removing a change twice doesn't take the next one" {
   first = Change { first_day: date("2026-05-01"), schedule: steady(120) }
   second = Change { first_day: date("2026-06-01"), schedule: steady(90) }
   for change in [first, second] { book.change_schedule(3, change, day("2026-04-20")) }
-  book.remove_change(3, 0, first)
-  expect book.remove_change(3, 0, first) fails :gone
+  book.remove_change(3, 0, first, day("2026-04-20"))
+  expect book.remove_change(3, 0, first, day("2026-04-20")) fails :gone
   expect book.deployments.get(3)?.program.changes == [second]
 }
 

@@ -1,9 +1,11 @@
 // The schedules that a collar has been given, in the order that they were entered.
 import icons { Icon }
 import widgets/dialog
+import widgets/toasts
 import ./mission { Mission }
 import ./parts { Periods }
 import ./program { Change }
+import ./removal { Setback, setback }
 import ./schedule { Schedule }
 import ./store
 import ./words
@@ -17,27 +19,51 @@ fn span(change: Change) -> Text {
   }
 }
 
+// What has to be agreed to before a change is removed, if anything.
+fn cautions(change: Change, risk: Setback?) -> List<Text> {
+  var found = List<Text>()
+  first = change.first_day.day_number()
+  if first <= store.today {
+    found.push(
+      "The days since {words.day(first)} will be charged as if it had never been made. To end it instead, record another change."
+    )
+  }
+
+  if risk is some(it) { found.push(words.warning(it)) }
+  found
+}
+
 pub view ChangesSection(id: Int, mission: Mission) {
   action remove(index: Size, change: Change) {
     skip if running
 
-    first = change.first_day.day_number()
-    if first <= store.today {
-      is_sure = await dialog.confirm(
-        "Remove the change to {change.schedule.name}?",
-        detail: "The days since {words.day(first)} will be charged as if it had never been made. To end it instead, record another change.",
-        accept: "Remove",
-        is_destructive: true,
-      )
-
-      if not is_sure { return }
-    }
-
     deployment_id = id
-    store.apply(
-      "Removed the change to {change.schedule.name}.",
-      book => book.remove_change(deployment_id, index, change),
-    )
+    var risk = setback(mission, index, store.today)
+    loop {
+      detail = cautions(change, risk).join(" ")
+      if detail != "" {
+        is_sure = await dialog.confirm(
+          "Remove the change to {change.schedule.name}?",
+          detail: detail,
+          accept: "Remove",
+          is_destructive: true,
+        )
+
+        if not is_sure { return }
+      }
+
+      today = store.today
+      store.change(
+        book => book.remove_change(deployment_id, index, change, today, accepted: risk)
+      ) catch refusal {
+        // Another tab may have changed what's at stake, and then the question is put afresh.
+        :needs_a_yes(found) = refusal else return toasts.show(words.refusal(refusal), kind: :error)
+        risk = found
+        continue
+      }
+
+      return toasts.show("Removed the change to {change.schedule.name}.")
+    }
   }
 
   program = mission.deployment.program

@@ -1,5 +1,5 @@
 import json
-import test_tabs { BrowserTab, css }
+import test_tabs { BrowserTab, css, open_tab }
 import ./book { Book }
 import ./days { date_of }
 import ./deployment { Deployment }
@@ -113,6 +113,31 @@ test "a removal takes one click if the collar still lasts" {
   expect figures(tab)[0] == "Aug 9, 2028"
   tab.click("Remove change 1")
   expect question(tab).is_empty() and figures(tab)[0] == "Apr 27, 2028"
+}
+
+test "a yes doesn't cover what another tab has changed since the question was put" {
+  // At first there's no warning, since the collar would last without the den.
+  book = bear_book("2027-08-01", hourly, [denning])
+  first = open_with(book, "/?deployment=3", today: "2027-06-10")
+  first.click("Remove change 1")
+  expect question(first)[1].ends_with("record another change.")
+
+  second = open_tab("/?deployment=3")
+  second.click("Edit")
+  second.type("Planned release", "2028-02-01")
+  second.click("Save")
+  say_yes(first)
+  expect question(first)[1].ends_with(den_warning) and second.is_visible("Will last")
+  say_yes(first)
+  expect second.is_visible("At risk")
+}
+
+test "a collar that's back is only asked about its history" {
+  var book = bear_book("2028-02-01", hourly, [denning])
+  book.recover(3, date("2027-06-05"))
+  tab = open_with(book, "/?deployment=3", today: "2027-06-10")
+  tab.click("Remove change 1")
+  expect question(tab)[1].ends_with("record another change.")
 }
 
 // Changes are drawn by the month, from tomorrow on, so that none has begun.

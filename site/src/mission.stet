@@ -42,6 +42,21 @@ pub fn Mission.changed(self, change: Change) -> Mission {
   Mission { ..self, deployment: @deployment.changed(change) }
 }
 
+pub fn Mission.without(self, index: Size) -> Mission {
+  spec program = @deployment.program
+
+  require index < @deployment.program.changes.size
+
+  claim result.deployment.program.changes == program.changes[..index] + program.changes[index + 1..]
+  claim result.deployment.program.opening == program.opening
+  claim Deployment { ..result.deployment, program } == @deployment
+  claim (result.battery, result.earlier, result.collar) == (@battery, @earlier, @collar)
+
+  var deployment = copy @deployment
+  deployment.program.changes.remove(index)
+  Mission { ..self, deployment }
+}
+
 // Whether the reserve is still untouched at the end of the release day, even in the worst case.
 pub fn Mission.lasts(self) -> Bool {
   claim result == (@life().charge_at(@release() + 1, :worst) > @reserve())

@@ -7,6 +7,7 @@ import ./hardware { Battery }
 import ./ledger { Activity }
 import ./life { Amount }
 import ./mission { Mission }
+import ./removal { Setback }
 import ./schedule { Period, Schedule, minutes_in_day }
 import ./season { MonthDay, all_year }
 import ./trial { Overridden }
@@ -95,6 +96,19 @@ pub fn overriding(other: Overridden) -> Text {
   "It overrides {other.schedule.name} from {day(other.first_day)}."
 }
 
+pub fn warning(setback: Setback) -> Text {
+  Setback { start, with_change, without } = setback
+  figures = if with_change.last_safe_day == without.last_safe_day {
+    "In the worst case, it has {mah(with_change.spare)} mAh to spare with the change, and {mah(without.spare)} mAh without it."
+  } else {
+    kept = last_safe_day(with_change.last_safe_day, start, with_change.runs_out)
+    removed = last_safe_day(without.last_safe_day, start, without.runs_out)
+    "Its last safe day is {kept} with the change, and {removed} without it."
+  }
+
+  "This collar may then die before its release. {figures}"
+}
+
 pub fn activity(doing: Activity, mission: Mission) -> Text {
   program = mission.deployment.program
   match doing {
@@ -119,6 +133,7 @@ pub fn refusal(reason: Refusal) -> Text {
     :battery_used_earlier(start) => "This battery had already gone out on {locale.date(start)}."
     :before_start => "That's before the collar went on."
     :would_need_reserve => "That change could need the beacon's reserve."
+    :needs_a_yes(setback) => warning(setback)
   }
 }
 
