@@ -14,7 +14,6 @@ It's a web page with no server, written in Stet. **Stet's pages are experimental
 The brief doesn't settle these. Each says what the page does today, and what it could do instead.
 
 1. **Does a real collar stop its positions at the reserve?** The page assumes so. One that doesn't would spend the reserve, and its beacon could go silent before the early date. The last safe day would stand, but not the days to search after it. The page could assume that positions go on.
-2. **Should removing a planned change be weighed, as adding one is?** Removing a den can take a collar from "Will last" to "At risk" in one click, and so can correcting its opening schedule. The collar is flagged at once. The page could refuse, or ask first.
 4. **Which day does a night belong to?** A period from 22:00 to 02:00 takes fixes on the morning of its season's first day, and none on the morning after its last. It could follow whole nights instead.
 5. **Should an offer be able to step round a den?** An offer is one unbroken change, so a collar that's short on both sides of a quieter schedule may get none. It could be several changes.
 6. **Should the quickest pace keep a planned burst?** It replaces one, so it can take fewer positions in all, which its card says. It could end before the burst.
@@ -31,6 +30,7 @@ A first visit shows a sample book with made-up figures. **Start my own** clears 
 - **Open one** for its last safe day, its early and late dates, a chart, and a ledger of where the charge goes. Move **Pace**, or pick another schedule, to see whether it would last, and then record the change. A collar in trouble is offered gentler schedules, or an earlier release.
 - **Schedules, Collars and Batteries** hold the rest. Each cost has a low and a high figure. A form isn't saved while a number or a date is out of range or has too many decimal places, and says what that field takes.
 - Deleting a deployment or a change that has begun takes its days out of the battery's history, so the page asks first.
+- It also asks before a change is removed from a collar that's still out, if the collar then wouldn't last and would be worse off. The question gives the last safe day with the change and without it, or, if those are the same, the worst-case amounts to spare. Undo and Redo ask it too, if they'd remove such a change. Any other removal takes one click.
 - The book stays in this browser. Undo goes back 50 changes, until a reload or a change in another tab. A form isn't saved if another tab has changed its record since it was opened. The book menu downloads and restores backups. If the saved book can't be read, its backup is the text as it was saved.
 
 ## How it reckons
@@ -44,7 +44,7 @@ The brief leaves these open, so they're this page's decisions.
 - After its release, a collar may have dropped off or may still be at work. Until it's marked as recovered, each day is charged for its schedule or its beacon: whichever costs more in the worst case, and whichever costs less in the best. Once only the reserve is left, both run the beacon.
 - A period whose hours run through midnight takes both its early and its late fixes on each day of its season, and none on the morning after.
 - A schedule change takes effect at the midnight that begins its first day. Unless someone chooses that day, it's tomorrow, even on a page that's been left open. Where changes overlap, the one entered last wins.
-- A change that's still to come is refused if the collar wouldn't last and would be worse off for it, with an earlier last safe day or with less to spare at its release in the worst case. One dated today or earlier is a record of what happened, and is accepted. So are a new deployment, a correction and the removal of a change, after which the collar is flagged if it needs to be.
+- A change that's still to come is refused if the collar wouldn't last and would be worse off for it, with an earlier last safe day or with less to spare at its release in the worst case. One dated today or earlier is a record of what happened, and is accepted. So are a new deployment and a correction, even of the opening schedule, after which the collar is flagged if it needs to be. A removal is weighed by the same two measures, but only needs a yes, since the change may have been entered by mistake.
 - A **gentler offer** is a version of the schedule on its first day. On no day up to the release does it take more fixes than the collar was set to, counting all its changes and any schedule that's being tried. One headed "Keep every fix" takes just as many. It may end early, on the day before the collar's schedule changes, and then its card gives its last day. Of each kind, the offer with the most fixes is shown, and of equals the one that ends soonest. If nothing is offered, the page says whether even the slowest pace wouldn't last, or would take more fixes than are planned on some days.
 - The **quickest pace** quickens the schedule on its first day, for all the days asked for, whatever else is planned. It's headed "Record more often" only if it adds positions to what's recorded.
 - An offer's card, like the planner, names each change that it would override, apart from one that's already under way on its first day.
@@ -61,6 +61,7 @@ These are proved for every input, in the files of site/src that are named.
 | A fix planned twice for one minute is counted once | In its season, a period plans just the minutes reached by stepping from its start to its end, through midnight if need be. A day's fixes are the number of its minutes that any period plans. Repeating a period adds none, and adding one loses none. | season, schedule |
 | The reserve is never spent on positions | Whatever the schedule, a forecast day that takes any position ends with enough to run the beacon for the whole search. A collar that's forecast to last can't be given a future change that stops it from lasting. | drain, mission, advice, book |
 | A planned change does no harm | For a collar that's still out, a change that's still to come is recorded exactly when the collar would last, or its last safe day is no earlier and it has no less to spare. Any other change is always recorded. What's to spare is the charge at the start, less the reserve and all that the days up to the release ask for. No day up to the release that was safe stops being safe. | advice, mission, book |
+| A harmful removal needs a yes | For a collar that's still out, the book keeps a change exactly when, without it, the collar wouldn't last and would have an earlier last safe day or less to spare, unless those very figures have been accepted. A removal that needs no yes takes away no safe day up to the release. | removal, book |
 | A change affects only the days after it takes effect | A day has the schedule of the last change entered that covers it, or else the opening one. The charge up to a change's first day is just what it would be without the change, and a day outside the change costs what it did. Editing or deleting a schedule changes no deployment. | program, mission, book |
 | A forecast has its own history | It has the deployment's own collar and battery. Each day up to the recovery is charged for the deployment that had that battery, with that deployment's collar, or for the shelf if none did. So is each past day of a battery's own figure. | book |
 | The dates are right | Each date is the first day that the charge is down to the reserve, or to nothing. Early is never after late, and every day up to the last safe day ends with the whole reserve. | life, forecast |
@@ -70,7 +71,7 @@ These are proved for every input, in the files of site/src that are named.
 | Gentler offers are gentler | On each day up to the release, one takes no more fixes than the plan that it replaces, and "Keep every fix" takes just as many. Of those on its ladder that would do, it has the most fixes, and of equals it ends soonest. That leaves out an early end which would change nothing. | advice, remainder |
 | Something is offered if anything would do | If any version of the schedule, with any intervals and any batch, would last and take no more fixes than the plan, for all the days asked for or until the schedule changes, there's an offer. The exception is an early end for a collar that's already set to be as slow and as batched as it can be until then. | advice, proofs/advice |
 | The quickest pace is the quickest | It takes more fixes than the schedule that it quickens would on those days, and no pace on the ladder that lasts takes more. None is offered only if none both adds fixes and lasts. | advice |
-| An edit does just what it says | Adding or correcting a deployment, recovering it, moving its release, and recording or removing a change each alter only that, and alter nothing if they're refused. Each is refused just when its record has gone, the book would be inconsistent, a date is before the start, or the rule on planned changes forbids it. A correction keeps the recorded changes, as does every edit but recording or removing one. Saving or deleting a collar, a battery or a schedule alters no other record. | book |
+| An edit does just what it says | Adding or correcting a deployment, recovering it, moving its release, and recording or removing a change each alter only that, and alter nothing if they're refused. Each is refused just when its record has gone, the book would be inconsistent, a date is before the start, or the rule on planned changes or on removals forbids it. A correction keeps the recorded changes, as does every edit but recording or removing one. Saving or deleting a collar, a battery or a schedule alters no other record. | book |
 | The book is consistent | No collar or battery is in two deployments on one day, and each deployment has a collar, and a battery that had been made. | book, deployment |
 | The budget adds up | The parts of the budget bar total the battery's charge when new, less what's to spare. | ledger |
 
@@ -79,7 +80,7 @@ These are proved for every input, in the files of site/src that are named.
 - They're about the reckoning above, and not about a real collar.
 - They end at the values that the page is given. No claim says what a view draws, or that it passes the right deployment and today's date.
 - A forecast has only the history that's in the book. Deleting a deployment, or correcting one, rewrites it.
-- Undo, a restored backup and the sample replace the whole book, and a new deployment comes with whatever changes it's given, so those changes aren't weighed.
+- Undo, a restored backup and the sample replace the whole book, and a new deployment comes with whatever changes it's given, so no claim covers those changes. Of them, only an Undo or a Redo that removes one change is weighed.
 - A claim says nothing about a call that panics or runs out of memory. Tests try the highest and lowest figures over the longest deployment.
 
 **Checked at run time.** A saved book or a backup is checked as it's read, for consistency and for each figure's range. So is each entry in a form, for its range.
@@ -92,6 +93,7 @@ These are proved for every input, in the files of site/src that are named.
 - which changes an offer or a trial is said to override, and which are never in force, which are compared with a plain search
 - that a card's heading agrees with its count of positions
 - when a collar, a battery or a schedule can be saved, such as that a serial is used once
+- that the page puts the question on a removal and waits for the yes, and that Undo and Redo do, which is tried on generated plans
 - that a form doesn't wipe another tab's change, and that a battery's history isn't deleted without a yes
 - all that the page shows and does: figures, drawings, forms, saving, Undo, backups, two tabs, the keyboard, a phone's width and large books
 
@@ -99,7 +101,7 @@ As a check on the claims themselves, the list is compared with a plain reckoning
 
 ## The code
 
-The rules are in files with no vars or views: `season`, `schedule` and `program` say when fixes are taken; `hardware`, `drain`, `life` and `mission` run a battery down; `forecast`, `ledger`, `report`, `pace`, `remainder` and `advice` draw conclusions; and `book` is the register. `proofs/advice` has the lemmas that show that something is offered, and `proofs/forecast` follows a real collar to its beacon's last day. `store` saves it, and `app` is the page's frame.
+The rules are in files with no vars or views: `season`, `schedule` and `program` say when fixes are taken; `hardware`, `drain`, `life` and `mission` run a battery down; `forecast`, `ledger`, `report`, `pace`, `remainder`, `advice` and `removal` draw conclusions; and `book` is the register. `proofs/advice` has the lemmas that show that something is offered, and `proofs/forecast` follows a real collar to its beacon's last day. `store` saves it, and `app` is the page's frame.
 
 The page uses Stet's look, data_table, undo, uploads, icons, dialog, menus, toasts, tooltips and shortcuts. It leaves these:
 

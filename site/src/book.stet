@@ -359,6 +359,25 @@ pub fn Book.remove_change(
   _ = @save_deployment(id, mission.without(index).deployment)
 }
 
+// A change whose removal would be a setback for its collar.
+pub data RiskyRemoval { animal: Text, change: Change, setback: Setback }
+
+// Undo and Redo put another book in this one's place, which may be this one less a change.
+pub fn Book.risky_removal_in(self, other: Book, today: Day) -> RiskyRemoval? {
+  for id, deployment in @deployments {
+    kept = other.deployments.get(id) else continue
+    if kept.program.changes.size + 1 != deployment.program.changes.size { continue }
+    mission = @mission(id) else panic("each deployment has a mission")
+    for index, change in deployment.program.changes {
+      if mission.without(index).deployment == kept and setback(mission, index, today) is some(found) {
+        return RiskyRemoval { animal: deployment.animal, change, setback: found }
+      }
+    }
+  }
+
+  none
+}
+
 pub fn Book.collar(self, id: Int?) -> Collar? { @collars.get(try id) }
 
 pub fn Book.battery(self, id: Int?) -> Battery? { @batteries.get(try id) }

@@ -140,6 +140,40 @@ test "a collar that's back is only asked about its history" {
   expect question(tab)[1].ends_with("record another change.")
 }
 
+fn record_den() -> BrowserTab {
+  tab = open_bear("2028-02-01", hourly)
+  tab.type("Start from", "Den")
+  tab.type("First day", "2027-06-01")
+  tab.click("Record this change")
+  tab
+}
+
+test "Undo asks before it takes a den away, on any screen, and a no keeps the step" {
+  tab = record_den()
+  saved = tab.stored(:local, "collar-book")
+  tab.click("Batteries")
+  tab.press("ctrl+z")
+  expect question(tab) == ["Remove Bear's change to Den?", den_warning]
+  tab.click("Cancel")
+  expect tab.stored(:local, "collar-book") == saved and tab.is_disabled("Redo")
+
+  tab.click("Undo")
+  say_yes(tab)
+  expect tab.stored(:local, "collar-book") != saved and tab.is_disabled("Undo")
+  tab.click("Redo")
+  expect tab.stored(:local, "collar-book") == saved
+}
+
+test "a yes to Undo doesn't wipe what another tab saved while it was asking" {
+  tab = record_den()
+  tab.click("Undo")
+  newer = json.encode(bear_book("2028-02-02", hourly, [denning]))
+  tab.store(:local, "collar-book", newer, is_heard: each(true, false))
+  say_yes(tab)
+  expect tab.stored(:local, "collar-book") == newer
+  expect tab.is_visible("Another tab has changed the book, so this was left as it is.")
+}
+
 // Changes are drawn by the month, from tomorrow on, so that none has begun.
 type Months = Int where 0 <= it < 14
 type Choice = Int where 0 <= it < 4

@@ -4,6 +4,7 @@ import locale
 import storage
 import time
 import extra/undo
+import widgets/dialog
 import widgets/toasts
 import ./book { Book, Refusal }
 import ./days { Day }
@@ -60,27 +61,43 @@ pub fn backup() -> Text {
 }
 
 // A tab that was frozen hasn't heard what other tabs saved meanwhile, so it has to look.
-fn is_up_to_date() -> Bool {
-  shown = copy @book
+fn is_up_to_date(shown: Book) -> Bool {
   @slot.read_again()
   if @book == shown { return true }
   toasts.show("Another tab has changed the book, so this was left as it is.", kind: :error)
   false
 }
 
-pub fn step_back() {
-  var shown = copy @book
-  if not (is_up_to_date() and @history.undo(edit shown)) { return }
-  @slot.set(shown)
-  toasts.show("Undid the last change.")
+fn turn(edit version: Book, is_back: Bool) -> ignorable Bool {
+  if is_back { @history.undo(edit version) } else { @history.redo(edit version) }
 }
 
-pub fn step_forward() {
-  var shown = copy @book
-  if not (is_up_to_date() and @history.redo(edit shown)) { return }
-  @slot.set(shown)
-  toasts.show("Made the change again.")
+action step(is_back: Bool) {
+  skip if running
+
+  shown = copy @book
+  var next = copy shown
+  if not (is_up_to_date(shown) and turn(edit next, is_back)) { return }
+  if shown.risky_removal_in(next, @today) is some(removal) {
+    // The history has to stay where it was until there's a yes.
+    turn(edit next, not is_back)
+    is_sure = await dialog.confirm(
+      "Remove {removal.animal}'s change to {removal.change.schedule.name}?",
+      detail: words.warning(removal.setback),
+      accept: "Remove",
+      is_destructive: true,
+    )
+
+    if not (is_sure and is_up_to_date(shown) and turn(edit next, is_back)) { return }
+  }
+
+  @slot.set(next)
+  toasts.show(if is_back { "Undid the last change." } else { "Made the change again." })
 }
+
+pub fn step_back() { step(true) }
+
+pub fn step_forward() { step(false) }
 
 fn local_day() -> Day {
   now = Clock.now()
