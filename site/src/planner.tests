@@ -1,7 +1,7 @@
 import test_tabs { BrowserTab, css, open_tab, wait }
 import ./examples { battery, between, steady }
 import ./hardware { Battery, Share }
-import ./visits { den, figures, hourly, open_bear, open_with, wolf_book }
+import ./visits { den, figures, hourly, open_bear, open_with, slow, wolf_book }
 
 with test_tabs
 
@@ -164,6 +164,26 @@ test "a mistyped year isn't answered as if there were no last day" {
   expect outcome(tab).is_empty() and tab.is_visible("The last day is before the first.")
   tab.type("Last day, if any", "20277-03-31")
   expect outcome(tab).is_empty() and tab.is_visible("Enter a date from 1990 to 2099.")
+}
+
+fn days_answered(tab: BrowserTab) -> List<Text> { tab.texts(css(`[role="status"] .days`)) }
+
+test "a half-typed last day is answered as having none, in so many words, and can't be recorded" {
+  tab = open_bear("2027-10-01", slow)
+  saved = tab.stored(:local, "collar-book")
+  tab.type("Start from", "Den")
+  expect days_answered(tab) == ["From Mar 2, 2027, with no last day"]
+
+  tab.focus("Last day, if any")
+  for key in ["0", "6", "1", "5"] { tab.press(key) }
+  expect days_answered(tab) == ["From Mar 2, 2027, with no last day"]
+  tab.press("enter")
+  tab.click("Record this change")
+  expect tab.stored(:local, "collar-book") == saved
+
+  tab.type("Last day, if any", "2027-06-15")
+  expect days_answered(tab) == ["From Mar 2, 2027 to Jun 15, 2027"]
+  expect outcome(tab)[2] == "Last safe day: Jun 11, 2028. 254 days after release."
 }
 
 test "a change that changes nothing, or that hides another, says so" {
