@@ -1,7 +1,7 @@
 import test_tabs { BrowserTab, css, open_tab, wait }
 import ./examples { battery, between, steady }
 import ./hardware { Battery, Share }
-import ./visits { den, figures, hourly, open_bear, open_with, slow, wolf_book }
+import ./visits { bear_book, den, figures, hourly, open_bear, open_with, slow, wolf_book }
 
 with test_tabs
 
@@ -184,6 +184,26 @@ test "a half-typed last day is answered as having none, in so many words, and ca
   tab.type("Last day, if any", "2027-06-15")
   expect days_answered(tab) == ["From Mar 2, 2027 to Jun 15, 2027"]
   expect outcome(tab)[2] == "Last safe day: Jun 11, 2028. 254 days after release."
+}
+
+test "every answer names its days, whatever it says" {
+  // These would last, might not, wouldn't, and would change nothing.
+  schedule = each("Den", "Every 30", "Burst", "Hourly")
+  (first, last, named) = each(
+    ("2027-03-05", "", "From Mar 5, 2027, with no last day"),
+    ("2027-03-05", "2027-06-01", "From Mar 5, 2027 to Jun 1, 2027"),
+    ("2027-03-05", "2030-01-01", "From Mar 5, 2027 to Jan 1, 2030"),
+    ("2027-02-10", "2027-02-10", "From Feb 10, 2027 to Feb 10, 2027"),
+  )
+
+  var book = bear_book("2027-07-09", hourly)
+  _ = book.save_schedule(none, steady(30))
+  tab = open_with(book, "/?deployment=3", today: each("2027-03-01", "2027-08-01"))
+  expect days_answered(tab).is_empty()
+  tab.type("Start from", schedule)
+  tab.type("First day", first)
+  tab.type("Last day, if any", last)
+  expect days_answered(tab) == [named]
 }
 
 test "a change that changes nothing, or that hides another, says so" {
