@@ -27,7 +27,7 @@ The brief doesn't settle these. Each says what the page does today, and what it 
 A first visit shows a sample book with made-up figures. **Start my own** clears it.
 
 - **Deployments** lists every collar, with those that may die before their release at the top.
-- **Open one** for its last safe day, its early and late dates, a chart, and a ledger of where the charge goes. Move **Pace**, or pick another schedule, to see whether it would last, and then record the change. A collar in trouble is offered gentler schedules, or an earlier release.
+- **Open one** for its last safe day, its early and late dates, a chart, and a ledger of where the charge goes. Move **Pace**, or pick another schedule, to see whether it would last, and then record the change. The answer names its first day, and its last or that it has none. A half-typed last day is answered as none, and can't be recorded. A collar in trouble is offered gentler schedules, or an earlier release.
 - **Schedules, Collars and Batteries** hold the rest. Each cost has a low and a high figure. A form isn't saved while a number or a date is out of range or has too many decimal places, and says what that field takes.
 - Deleting a deployment or a change that has begun takes its days out of the battery's history, so the page asks first.
 - It also asks before a change is removed from a collar that's still out, if the collar then wouldn't last and would be worse off. The question gives the last safe day with the change and without it, or, if those are the same, the worst-case amounts to spare. Undo and Redo ask it too, if they'd remove such a change. Any other removal takes one click.

@@ -1,5 +1,6 @@
 .planner { --gap: 0.75rem; max-width: none; }
 
+[role="status"] { --gap: 0.4rem; }
 [role="status"]:empty { display: none; }
 
 .pace {
@@ -12,5 +13,7 @@
   small { color: var(--muted-foreground); }
   small:last-child { text-align: end; }
 }
+
+.days { font-weight: 600; }
 
 .outcome p { margin: 0.15rem 0 0; }

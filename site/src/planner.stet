@@ -40,16 +40,19 @@ pub view Planner(
     <div class="stack" role="status">
       if @trial.mistake(mission) is some(mistake) {
         <p class="alert danger">{explain(mistake, mission)}</p>
-      } else if @request is some(change) and tried is some(with_change) {
-        <Outcome
-          mission={mission}
-          change={change}
-          expected={expected}
-          tried={with_change}
-          is_allowed={@is_allowed}
-        />
-      } else if @trial.is_begun() {
-        <p class="muted">"That's what the collar is already set to do."</p>
+      } else if @request is some(change) and @trial.is_begun() {
+        <p class="days">{days_of(change)}</p>
+        if tried is some(with_change) {
+          <Outcome
+            mission={mission}
+            change={change}
+            expected={expected}
+            tried={with_change}
+            is_allowed={@is_allowed}
+          />
+        } else {
+          <p class="muted">"That's what the collar is already set to do."</p>
+        }
       }
     </div>
     <div class="row">
@@ -65,6 +68,13 @@ pub view Planner(
 
 pub fn is_over(mission: Mission) -> Bool {
   mission.deployment.recovered is not none or mission.release() <= store.today
+}
+
+// A browser gives a half-typed date as a blank, so an answer says which days it has taken.
+fn days_of(change: Change) -> Text {
+  first = words.day(change.first_day.day_number())
+  last = change.last_day else return "From {first}, with no last day"
+  "From {first} to {words.day(last.day_number())}"
 }
 
 fn explain(mistake: Mistake, mission: Mission) -> Text {
