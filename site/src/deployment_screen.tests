@@ -1,8 +1,9 @@
-import test_tabs { BrowserTab, css }
+import test_tabs { BrowserTab, css, wait }
 import ./book { Book }
 import ./deployment { Deployment }
 import ./examples { date, wolf }
-import ./visits { den, deploy, figures, hourly, open_bear, open_with, rows, wolf_book }
+import ./hardware { Battery }
+import ./visits { bear_book, den, deploy, figures, hourly, open_bear, open_with, rows, wolf_book }
 
 with test_tabs
 
@@ -67,6 +68,46 @@ test "the verdict names the date that decides it" {
   expect verdict_on("2027-08-05").ends_with("in the worst it runs out on Aug 5, 2027.")
   expect verdict_on("2028-05-01").ends_with("in the best case, it runs out on Apr 15, 2028.")
   expect verdict_on("2027-02-25").starts_with("This collar was due to drop off on Feb 25, 2027")
+}
+
+fn open_hourly_bear(release: Str, today: Str) -> BrowserTab {
+  open_with(bear_book(release, hourly), "/?deployment=3", today: today)
+}
+
+const at_risk = "This collar may die before its release on Mar 1, 2028. It lasts in the best case, but in the worst it runs out on Aug 5, 2027."
+
+test "a collar that's past its last safe day is to be recovered, and not replanned" {
+  tab = open_hourly_bear("2028-03-01", "2027-08-20")
+  expect tab.texts(css(".verdict.danger"))
+    == ["{at_risk} Its last safe day was 16 days ago, so recover it as soon as possible."]
+  expect tab.texts(css("h1")) == ["Bear At risk"]
+  expect tab.texts(css(".offers :is(p, button)")) == [
+    "Even the slowest pace, in the biggest batches, wouldn't be enough now. The collar may already be down to its reserve.",
+  ]
+}
+
+test "on the last safe day itself there's no such alarm, until the night has passed" {
+  tab = open_hourly_bear("2028-03-01", "2027-08-04")
+  expect tab.texts(css(".verdict.warning")) == [at_risk]
+  expect tab.has_text(css(".offers"), "Try other days, or an earlier release.")
+  wait(24h)
+  expect tab.has_text(css(".verdict.danger"), "Its last safe day was 1 day ago")
+}
+
+test "a collar that's due back is told that it's past its last safe day" {
+  tab = open_hourly_bear("2027-08-01", "2027-08-20")
+  expect tab.texts(css(".verdict.danger")) == [
+    "This collar was due to drop off on Aug 1, 2027, and hasn't been marked as recovered. Its last safe day was 16 days ago, so recover it as soon as possible.",
+  ]
+  expect tab.texts(css("h1")) == ["Bear Due back"] and figures(tab)[7] == "160 to 4,326 mAh"
+}
+
+test "a collar that had no safe day says so in place of a count" {
+  var book = bear_book("2027-08-01", hourly)
+  _ = book.save_battery(2, Battery { ..book.batteries[2], rated: 200 })
+  expect open_with(book, "/?deployment=3").texts(css(".verdict.danger")) == [
+    "This collar won't last until its release on Aug 1, 2027. Even in the best case, it runs out on Feb 9, 2027. It had no safe day at all, so recover it as soon as possible.",
+  ]
 }
 
 test "a recovered collar has no forecast, and says what it came back with" {
