@@ -1,8 +1,9 @@
 import test_tabs { BrowserTab, css, wait }
 import ./book { Book }
+import ./days { date_of }
 import ./deployment { Deployment }
-import ./examples { date, wolf }
-import ./hardware { Battery }
+import ./examples { battery, collar, date, day, wolf }
+import ./hardware { Battery, Share }
 import ./visits { bear_book, den, deploy, figures, hourly, open_bear, open_with, rows, wolf_book }
 
 with test_tabs
@@ -108,6 +109,55 @@ test "a collar that had no safe day says so in place of a count" {
   expect open_with(book, "/?deployment=3").texts(css(".verdict.danger")) == [
     "This collar won't last until its release on Aug 1, 2027. Even in the best case, it runs out on Feb 9, 2027. It had no safe day at all, so recover it as soon as possible.",
   ]
+}
+
+type Rating = Int where 200 <= it <= 900
+
+// An age is the days since a collar went out, and is negative if it's still to go.
+type Age = Int where -2 <= it < 20
+type Length = Int where 0 <= it < 30
+
+test "whatever its badge, a collar is to be recovered just if it may be down to its reserve" (
+  rated: Rating,
+  age: Age,
+  length: Length,
+  is_back: Bool,
+) {
+  set_time_limit(120s)
+  start = date_of(day("2027-03-01") - age)
+  var book = Book()
+  _ = book.save_collar(none, collar)
+  _ = book.save_battery(none, Battery {
+    ..battery,
+    made_on: start,
+    rated,
+    usable: Share { low: 100, high: 100 },
+    self_discharge: Share { low: 0, high: 0 },
+  })
+
+  _ = book.save_details(none, Deployment {
+    ..wolf,
+    start,
+    release: date_of(start.day_number() + length),
+    recovered: if is_back { some(start) } else { none },
+  })
+
+  // With no leak, a day costs 28 mAh at worst and the reserve is 240.
+  safe_days = max(0, (rated - 240).ceil_div(28) - 1)
+  is_past = not is_back and age >= safe_days
+
+  tab = open_with(book, "/?deployment=3")
+  expect tab.has_text(css(".verdict"), "recover it as soon as possible") == is_past
+  if not is_past { return }
+
+  ago = (age + 1 - safe_days).with_noun("day", "days")
+  expect tab.has_text(
+    css(".verdict.danger"),
+    if safe_days == 0 { "no safe day" } else { "was {ago} ago" },
+  )
+  for advice in ["other days", "earlier release", "Release on", "Try this"] {
+    expect not tab.screen().contains(advice)
+  }
 }
 
 test "a recovered collar has no forecast, and says what it came back with" {
