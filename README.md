@@ -28,6 +28,7 @@ A first visit shows a sample book with made-up figures. **Start my own** clears 
 
 - **Deployments** lists every collar, with those that may die before their release at the top.
 - **Open one** for its last safe day, its early and late dates, a chart, and a ledger of where the charge goes. Move **Pace**, or pick another schedule, to see whether it would last, and then record the change. The answer names its first day, and its last or that it has none. A half-typed last day is answered as none, and can't be recorded. A collar in trouble is offered gentler schedules, or an earlier release.
+- If a collar is still out and its last safe day is before today, the top of its screen says how many days ago that was, or that it had none, and to recover it as soon as possible. Nothing else is suggested, since no change can help by then. Its badge and its place in the list don't change.
 - **Schedules, Collars and Batteries** hold the rest. Each cost has a low and a high figure. A form isn't saved while a number or a date is out of range or has too many decimal places, and says what that field takes.
 - Deleting a deployment or a change that has begun takes its days out of the battery's history, so the page asks first.
 - It also asks before a change is removed from a collar that's still out, if the collar then wouldn't last and would be worse off. The question gives the last safe day with the change and without it, or, if those are the same, the worst-case amounts to spare. Undo and Redo ask it too, if they'd remove such a change. Any other removal takes one click.
@@ -67,6 +68,7 @@ These are proved for every input, in the files of site/src that are named.
 | The dates are right | Each date is the first day that the charge is down to the reserve, or to nothing. Early is never after late, and every day up to the last safe day ends with the whole reserve. | life, forecast |
 | The beacon goes silent between the dates | Take a collar that goes out with any charge between the two cases, drops off on any day from its release on, and draws anything between its figures each day. Its beacon still sounds at the end of every day before the early date, and is silent by the end of the late one. | proofs/forecast |
 | No doubtful collar goes unflagged | The list has every deployment once, with its own flag, last safe day, dates for running out and charge left. Until its release or recovery, a collar is flagged exactly when its worst case doesn't last, and "won't last" exactly when its best doesn't either. Flagged collars come first. One that lasts can pay for every planned fix. | forecast, report, mission |
+| After the last safe day, it's too late to replan | Once that day has gone by, no change that begins after today makes the collar last to a release that's still to come. | forecast |
 | Offers last | Every schedule that's offered lasts in the worst case, keeps the seasons and hours, and takes no day that wasn't asked for. A release that's brought forward to a safe day lasts too. | advice, remainder, pace, forecast |
 | Gentler offers are gentler | On each day up to the release, one takes no more fixes than the plan that it replaces, and "Keep every fix" takes just as many. Of those on its ladder that would do, it has the most fixes, and of equals it ends soonest. That leaves out an early end which would change nothing. | advice, remainder |
 | Something is offered if anything would do | If any version of the schedule, with any intervals and any batch, would last and take no more fixes than the plan, for all the days asked for or until the schedule changes, there's an offer. The exception is an early end for a collar that's already set to be as slow and as batched as it can be until then. | advice, proofs/advice |

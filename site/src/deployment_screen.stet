@@ -17,6 +17,7 @@ import ./words
 pub view DeploymentScreen(id: Int, mission: Mission) {
   live expected = forecast(mission, store.today)
   live stands = standing(mission, @expected, store.today)
+  live is_urgent = @stands != :recovered and @expected.last_safe_day() < store.today
 
   deployment = mission.deployment
   facts = [
@@ -35,7 +36,10 @@ pub view DeploymentScreen(id: Int, mission: Mission) {
     </hgroup>
     <Actions id={id} deployment={deployment} battery_serial={mission.battery.serial}/>
   </header>
-  <p class="alert verdict {@stands.tone}">{verdict(mission, @expected, @stands)}</p>
+  <p class="alert verdict {if @is_urgent { "danger" } else { @stands.tone }}">
+    {verdict(mission, @expected, @stands)}
+    if @is_urgent { " {call_to_recover(mission, @expected)}" }
+  </p>
   if @stands != :recovered { <Figures mission={mission} expected={@expected}/> }
   <Bench
     key={(mission.start(), mission.last_working_day())}
@@ -94,6 +98,17 @@ fn verdict(mission: Mission, expected: Forecast, stands: Standing) -> Text {
       "This collar was recovered on {recovered}, with {words.mah_range(charge_left(mission, store.today))} left in its battery."
     }
   }
+}
+
+fn call_to_recover(mission: Mission, expected: Forecast) -> Text {
+  safe = expected.last_safe_day()
+  reason = if safe < mission.start() {
+    "It had no safe day at all"
+  } else {
+    "Its last safe day was {words.days(store.today - safe)} ago"
+  }
+
+  "{reason}, so recover it as soon as possible."
 }
 
 view Figures(mission: Mission, expected: Forecast) {

@@ -106,8 +106,9 @@ test "a collar that's due back is told that it's past its last safe day" {
 test "a collar that had no safe day says so in place of a count" {
   var book = bear_book("2027-08-01", hourly)
   _ = book.save_battery(2, Battery { ..book.batteries[2], rated: 200 })
+  _ = book.save_details(3, Deployment { ..book.deployments[3], start: date("2027-03-01") })
   expect open_with(book, "/?deployment=3").texts(css(".verdict.danger")) == [
-    "This collar won't last until its release on Aug 1, 2027. Even in the best case, it runs out on Feb 9, 2027. It had no safe day at all, so recover it as soon as possible.",
+    "This collar won't last until its release on Aug 1, 2027. Even in the best case, it runs out on Mar 1, 2027. It had no safe day at all, so recover it as soon as possible.",
   ]
 }
 

@@ -5,7 +5,8 @@ import ./deployment { Deployment }
 import ./drain { Charge }
 import ./hardware { Case }
 import ./life { Levels, charge_never_rises, worst_case_has_no_more }
-import ./mission { Mission, earlier_release_leaves_the_past }
+import ./mission { Mission, change_leaves_the_past, earlier_release_leaves_the_past }
+import ./program { Change }
 
 part proofs/forecast
 
@@ -161,6 +162,18 @@ pub proof fn release_on_a_safe_day_lasts(mission: Mission, today: Day, release: 
   // That day ends with the whole reserve, and the days up to it cost what they did.
   safe_days_keep_the_reserve(mission, today, day)
   earlier_release_leaves_the_past(mission, release, day + 1)
+}
+
+// Once its last safe day has gone by, no change that's still to come makes a collar last.
+pub proof fn no_change_saves_it_afterward(mission: Mission, today: Day, change: Change) {
+  require forecast(mission, today).last_safe_day() < today <= mission.release()
+  require change.first_day.day_number() > today
+  claim not mission.changed(change).lasts()
+
+  if forecast(mission, today).runs_out.early is some(early) {
+    change_leaves_the_past(mission, change, early + 1, :worst)
+    charge_never_rises(mission.changed(change).life(), early + 1, mission.release() + 1, :worst)
+  }
 }
 
 // In the worst case too, the beacon has its whole search time after the positions stop.

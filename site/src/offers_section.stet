@@ -73,6 +73,10 @@ pub view OffersSection(
           />
         }
       </ul>
+    } else if last_safe_day < store.today {
+      <p class="muted">
+        "Even the slowest pace, in the biggest batches, wouldn't be enough now. The collar may already be down to its reserve."
+      </p>
     } else if @needs_help and slowest_would_last(mission, request) {
       <p class="muted">
         "The slowest pace would last, but on some days it would take more fixes than are planned. Try other days, or an earlier release."
