@@ -9,47 +9,34 @@ It's a web page with no server, written in Stet. **Stet's pages are experimental
     stet prove          # proves the claims
     stet release        # writes site/dist, which works from any folder of a static host
 
-## Open questions for the owner
-
-The brief doesn't settle these. Each says what the page does today, and what it could do instead.
-
-1. **Does a real collar stop its positions at the reserve?** The page assumes so. One that doesn't would spend the reserve, and its beacon could go silent before the early date. The last safe day would stand, but not the days to search after it. The page could assume that positions go on.
-4. **Which day does a night belong to?** A period from 22:00 to 02:00 takes fixes on the morning of its season's first day, and none on the morning after its last. It could follow whole nights instead.
-5. **Should an offer be able to step round a den?** An offer is one unbroken change, so a collar that's short on both sides of a quieter schedule may get none. It could be several changes.
-6. **Should the quickest pace keep a planned burst?** It replaces one, so it can take fewer positions in all, which its card says. It could end before the burst.
-7. **Do bigger batches cost more to send?** The page assumes not, and "Keep every fix" relies on that. A transmission could have a cost for each fix too.
-8. **Can a collar be booked before it's back?** Not until it's marked as recovered. It could be from its planned release.
-9. **How much unsaved work may be lost?** Escape, Back or a reload drops a form that's half filled, and a browser that's killed can lose the last minute's saves. The page could keep drafts, and move the book to storage that outlasts a crash.
-10. **Should the sample stay marked once it's changed?** Its notice goes at the first change, and its made-up collars then look like real ones.
-
 ## Using it
 
-A first visit shows a sample book with made-up figures. **Start my own** clears it.
+A first visit shows a sample book with made-up figures. **Start my own** clears it. Its notice goes at the first change, and nothing then marks its collars as made up.
 
 - **Deployments** lists every collar, with those that may die before their release at the top.
 - **Open one** for its last safe day, its early and late dates, a chart, and a ledger of where the charge goes. Move **Pace**, or pick another schedule, to see whether it would last, and then record the change. The answer names its first day, and its last or that it has none. A half-typed last day is answered as none, and can't be recorded. A collar in trouble is offered gentler schedules, or an earlier release.
 - If a collar is still out and its last safe day is before today, the top of its screen says how many days ago that was, or that it had none, and to recover it as soon as possible. Nothing else is suggested, since no change can help by then. Its badge and its place in the list don't change.
 - **Schedules, Collars and Batteries** hold the rest. Each cost has a low and a high figure. A form isn't saved while a number or a date is out of range or has too many decimal places, and says what that field takes.
+- A collar or a battery can't be booked for another deployment until it's marked as recovered.
 - Deleting a deployment or a change that has begun takes its days out of the battery's history, so the page asks first.
 - It also asks before a change is removed from a collar that's still out, if the collar then wouldn't last and would be worse off. The question gives the last safe day with the change and without it, or, if those are the same, the worst-case amounts to spare. Undo and Redo ask it too, if they'd remove such a change. Any other removal takes one click.
 - The book stays in this browser. Undo goes back 50 changes, until a reload or a change in another tab. A form isn't saved if another tab has changed its record since it was opened. The book menu downloads and restores backups. If the saved book can't be read, its backup is the text as it was saved.
+- Drafts aren't kept. Escape, Back or a reload drops a form that's half filled, and a browser that's killed can lose the last minute's saves.
 
 ## How it reckons
 
-The brief leaves these open, so they're this page's decisions.
-
 - A battery is followed a day at a time from the day that it was made, through every collar that it's been in. It loses a fixed share of its rating each year. Cold is allowed for only by its usable share.
 - The **early** dates take the lowest capacity and every highest cost at once, and the **late** dates the opposite. They're bounds on the figures entered, and not probabilities. Whenever a collar drops off, at its release or later, its beacon goes silent between them. Forecasts stop five years after the release, or after today if that's later.
-- The **reserve** runs the beacon, at its highest cost, for the days allowed to find the collar. A collar **runs out** when only that is left. The page assumes that the collar is set to stop its positions then, and can't make a real one do so.
+- The **reserve** runs the beacon, at its highest cost, for the days allowed to find the collar. A collar **runs out** when only that is left. The maker's collars stop their positions then, and the forecast relies on that.
 - The **last safe day** is the day before the early date for running out. A collar is **at risk** if that's before its release, and **won't last** if it runs out by its release even in the best case.
 - After its release, a collar may have dropped off or may still be at work. Until it's marked as recovered, each day is charged for its schedule or its beacon: whichever costs more in the worst case, and whichever costs less in the best. Once only the reserve is left, both run the beacon.
-- A period whose hours run through midnight takes both its early and its late fixes on each day of its season, and none on the morning after.
+- A period whose hours run through midnight takes both its early and its late fixes on each day of its season. So it takes fixes on the morning of the first day, and none on the morning after the last.
 - A schedule change takes effect at the midnight that begins its first day. Unless someone chooses that day, it's tomorrow, even on a page that's been left open. Where changes overlap, the one entered last wins.
 - A change that's still to come is refused if the collar wouldn't last and would be worse off for it, with an earlier last safe day or with less to spare at its release in the worst case. One dated today or earlier is a record of what happened, and is accepted. So are a new deployment and a correction, even of the opening schedule, after which the collar is flagged if it needs to be. A removal is weighed by the same two measures, but only needs a yes, since the change may have been entered by mistake.
-- A **gentler offer** is a version of the schedule on its first day. On no day up to the release does it take more fixes than the collar was set to, counting all its changes and any schedule that's being tried. One headed "Keep every fix" takes just as many. It may end early, on the day before the collar's schedule changes, and then its card gives its last day. Of each kind, the offer with the most fixes is shown, and of equals the one that ends soonest. If nothing is offered, the page says whether even the slowest pace wouldn't last, or would take more fixes than are planned on some days.
-- The **quickest pace** quickens the schedule on its first day, for all the days asked for, whatever else is planned. It's headed "Record more often" only if it adds positions to what's recorded.
+- A **gentler offer** is a version of the schedule on its first day. On no day up to the release does it take more fixes than the collar was set to, counting all its changes and any schedule that's being tried. One headed "Keep every fix" takes just as many. It's one unbroken change, so a collar that's short on both sides of a quieter schedule may get none. It may end early, on the day before the collar's schedule changes, and then its card gives its last day. Of each kind, the offer with the most fixes is shown, and of equals the one that ends soonest. If nothing is offered, the page says whether even the slowest pace wouldn't last, or would take more fixes than are planned on some days.
+- The **quickest pace** quickens the schedule on its first day, for all the days asked for, whatever else is planned. So it replaces a planned burst, and can take fewer positions in all, which its card says. It's headed "Record more often" only if it adds positions to what's recorded.
 - An offer's card, like the planner, names each change that it would override, apart from one that's already under way on its first day.
-- A transmission costs the same whatever it carries, up to 24 fixes, and each fix bears its share of one.
+- The technician enters the cost of a full transmission. It's charged the same whatever it carries, up to 24 fixes, and each fix bears its share of one.
 - Dates run from 1990 to 2099. Charge is worked out in whole microamp-hours, with each day's leak and transmissions rounded up in the worst case and down in the best. It's shown to the nearest mAh, so a column may seem to be out by 1 or 2.
 
 ## The rules, and what's proved
@@ -81,6 +68,7 @@ These are proved for every input, in the files of site/src that are named.
 
 - They're about the reckoning above, and not about a real collar.
 - They end at the values that the page is given. No claim says what a view draws, or that it passes the right deployment and today's date.
+- The beacon's dates are proved from the charge that a collar goes out with. The worst case pauses at the reserve for the rest of that day, so a battery that has already run past its reserve on the ground could hold up to a day of beacon less than it says.
 - A forecast has only the history that's in the book. Deleting a deployment, or correcting one, rewrites it.
 - Undo, a restored backup and the sample replace the whole book, and a new deployment comes with whatever changes it's given, so no claim covers those changes. Of them, only an Undo or a Redo that removes one change is weighed.
 - A claim says nothing about a call that panics or runs out of memory. Tests try the highest and lowest figures over the longest deployment.
@@ -93,6 +81,7 @@ These are proved for every input, in the files of site/src that are named.
 - that a step of Pace moves to the next interval on the ladder. A schedule made by hand may fit in a few more fixes than an offer does
 - when "Record and transmit less often" is offered beside the others, and which reason is given when nothing is
 - which changes an offer or a trial is said to override, and which are never in force, which are compared with a plain search
+- that the planner names its days, and when a collar is said to be past its last safe day
 - that a card's heading agrees with its count of positions
 - when a collar, a battery or a schedule can be saved, such as that a serial is used once
 - that the page puts the question on a removal and waits for the yes, and that Undo and Redo do, which is tried on generated plans
