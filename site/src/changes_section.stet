@@ -22,6 +22,7 @@ fn span(change: Change) -> Text {
 // What has to be agreed to before a change is removed, if anything.
 fn cautions(change: Change, risk: Setback?) -> List<Text> {
   var found = List<Text>()
+  if risk is some(it) { found.push(words.warning(it)) }
   first = change.first_day.day_number()
   if first <= store.today {
     found.push(
@@ -29,7 +30,6 @@ fn cautions(change: Change, risk: Setback?) -> List<Text> {
     )
   }
 
-  if risk is some(it) { found.push(words.warning(it)) }
   found
 }
 

@@ -68,6 +68,8 @@ const denning = Change { first_day: date("2027-06-01"), schedule: den }
 
 const den_warning = "This collar may then die before its release. Its last safe day is Feb 26, 2028 with the change, and Aug 4, 2027 without it."
 
+const begun = "The days since Jun 1, 2027 will be charged as if it had never been made. To end it instead, record another change."
+
 fn question(tab: BrowserTab) -> List<Text> { tab.texts(css("dialog :is(h2, p)")) }
 
 fn say_yes(tab: BrowserTab) { tab.click(css("dialog button", text: "Remove")) }
@@ -91,10 +93,7 @@ test "removing a den that the collar needs asks first" {
 test "a den that has begun gets one question, with the warning in it" {
   tab = open_with(bear_book("2028-02-01", hourly, [denning]), "/?deployment=3", today: "2027-06-10")
   tab.click("Remove change 1")
-  expect question(tab) == [
-    "Remove the change to Den?",
-    "The days since Jun 1, 2027 will be charged as if it had never been made. To end it instead, record another change. {den_warning}",
-  ]
+  expect question(tab) == ["Remove the change to Den?", "{den_warning} {begun}"]
   say_yes(tab)
   expect question(tab).is_empty() and tab.is_visible("At risk")
 }
@@ -120,14 +119,14 @@ test "a yes doesn't cover what another tab has changed since the question was pu
   book = bear_book("2027-08-01", hourly, [denning])
   first = open_with(book, "/?deployment=3", today: "2027-06-10")
   first.click("Remove change 1")
-  expect question(first)[1].ends_with("record another change.")
+  expect question(first)[1] == begun
 
   second = open_tab("/?deployment=3")
   second.click("Edit")
   second.type("Planned release", "2028-02-01")
   second.click("Save")
   say_yes(first)
-  expect question(first)[1].ends_with(den_warning) and second.is_visible("Will last")
+  expect question(first)[1] == "{den_warning} {begun}" and second.is_visible("Will last")
   say_yes(first)
   expect second.is_visible("At risk")
 }
@@ -137,7 +136,7 @@ test "a collar that's back is only asked about its history" {
   book.recover(3, date("2027-06-05"))
   tab = open_with(book, "/?deployment=3", today: "2027-06-10")
   tab.click("Remove change 1")
-  expect question(tab)[1].ends_with("record another change.")
+  expect question(tab)[1] == begun
 }
 
 fn record_den() -> BrowserTab {
