@@ -369,7 +369,8 @@ pub fn Book.risky_removal_in(self, other: Book, today: Day) -> RiskyRemoval? {
     if kept.program.changes.size + 1 != deployment.program.changes.size { continue }
     mission = @mission(id) else panic("each deployment has a mission")
     for index, change in deployment.program.changes {
-      if mission.without(index).deployment == kept and setback(mission, index, today) is some(found) {
+      if mission.without(index).deployment == kept
+          and setback(mission, index, today) is some(found) {
         return RiskyRemoval { animal: deployment.animal, change, setback: found }
       }
     }

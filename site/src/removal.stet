@@ -1,6 +1,8 @@
 // What a collar would lose if one of its changes were removed.
 import ./days { Day }
-import ./forecast { Window, day_that_keeps_the_reserve_is_safe, forecast, safe_days_keep_the_reserve }
+import ./forecast {
+  Window, day_that_keeps_the_reserve_is_safe, forecast, safe_days_keep_the_reserve,
+}
 import ./life { charge_never_rises }
 import ./mission { Mission }
 
