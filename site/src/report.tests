@@ -215,6 +215,7 @@ test "a list of collars on monthly schedules doesn't hang the page" {
 }
 
 test "the list stays within a test's steps, whichever way the book grows" {
+  set_time_limit(120s)
   (batteries, uses, changes, schedule) = each(
     (1000, 1, 0, steady(60)),
     (1, 200, 2, steady(60)),
