@@ -17,6 +17,8 @@ A first visit shows a sample book with made-up figures. **Start my own** clears 
 - **Open one** for its last safe day, its early and late dates, a chart, and a ledger of where the charge goes. Move **Pace**, or pick another schedule, to see whether it would last, and then record the change. The answer names its first day, and its last or that it has none. A half-typed last day is answered as none, and can't be recorded. A collar in trouble is offered gentler schedules, or an earlier release.
 - If a collar is still out and its last safe day is before today, the top of its screen says how many days ago that was, or that it had none, and to recover it as soon as possible. Nothing else is suggested, since no change can make it last by then. Its badge and its place in the list don't change.
 - **Schedules, Collars and Batteries** hold the rest. Each cost has a low and a high figure. A form isn't saved while a number or a date is out of range or has too many decimal places, and says what that field takes.
+- **Readings** of a battery's charge are added, seen and removed on a deployment's screen, and under Batteries. Removing one asks first, and so does deleting a battery that has any. The list gives the day of the latest for each collar's battery, or, for a recovered collar, the latest by the time that it came back.
+- **Paste readings**, on Deployments, takes one to a line, as in `C-1, 2027-05-20, 4000, 4200`, with commas or tabs between and figures in plain digits. Each goes to the battery that was in that collar on that day, and of two for one battery and day, the later wins and they count as one. If any line is bad, nothing is saved, and each is given by its number, counting blank lines. One Undo takes back the lot.
 - A collar or a battery can't be booked for another deployment until it's marked as recovered.
 - Deleting a deployment or a change that has begun takes its days out of the battery's history, so the page asks first.
 - It also asks before a change is removed from a collar that's still out, if the collar then wouldn't last and would be worse off. The question gives the last safe day with the change and without it, or, if those are the same, the worst-case amounts to spare. Undo and Redo ask it too, if they'd remove such a change. Any other removal takes one click.
@@ -26,6 +28,10 @@ A first visit shows a sample book with made-up figures. **Start my own** clears 
 ## How it reckons
 
 - A battery is followed a day at a time from the day that it was made, through every collar that it's been in. It loses a fixed share of its rating each year. Cold is allowed for only by its usable share.
+- A **reading** is a battery's charge at the midnight that begins its day, which is also the end of the day before. It has a low and a high figure, in whole mAh from 0 to the rating, and a day from the battery's making up to today. A second for a day replaces the first. Neither an edit of the battery nor a restored backup can put one outside those ranges. At that midnight the worst case becomes the low figure and the best the high one, in that deployment and in later ones.
+- A reading can lift a case that had run out, so each date is the first day from which the charge **stays** down. A day counts as safe if it ends with more than the reserve in the worst case, or if a later reading's low figure is above the reserve.
+- **To spare** starts from the last reading taken by the end of the release day, which includes one that's dated the day after. The ledger has one line for all that the readings up to then added or took off, and the budget bar's battery grows or shrinks by as much.
+- A reading **doesn't fit** if its high figure is 1 mAh or more below the worst case, or its low figure that far above the best, as reckoned from new or from any one earlier reading. It still counts, and is marked with the widest gap and where that's reckoned from. If it's both too low and too high by as much, it's called too low. While it's the battery's latest, a deployment that isn't recovered warns that its dates may be wrong, and is marked in the list.
 - The **early** dates take the lowest capacity and every highest cost at once, and the **late** dates the opposite. They're bounds on the figures entered, and not probabilities. Whenever a collar drops off, at its release or later, its beacon goes silent between them. Forecasts stop five years after the release, or after today if that's later.
 - The **reserve** runs the beacon, at its highest cost, for the days allowed to find the collar. A collar **runs out** when only that is left. The maker's collars stop their positions then, and the forecast relies on that.
 - The **last safe day** is the day before the early date for running out. A collar is **at risk** if that's before its release, and **won't last** if it runs out by its release even in the best case.
