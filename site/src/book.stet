@@ -5,7 +5,7 @@ import unicode
 import ./advice
 import ./days { BookDate, Day, date_of }
 import ./deployment { Deployment }
-import ./hardware { Battery, Case, Collar }
+import ./hardware { Battery, Case, Collar, Reading }
 import ./life { Life, Outing }
 import ./mission { Mission }
 import ./program { Change, Program }
@@ -21,6 +21,10 @@ pub type Refusal =
   | battery_is_out(animal: Text)
   | battery_made_later(made_on: Date)
   | battery_used_earlier(start: Date)
+  | reading_after_today
+  | reading_above_rating(rated: Int)
+  | battery_read_earlier(Reading)
+  | battery_read_higher(Reading)
   | before_start
   | would_need_reserve
   | needs_a_yes(Setback)
@@ -51,6 +55,12 @@ pub type Book {
   claim every method except [save_deployment, change_schedule, remove_change] {
     every id, before in old @deployments {
       if @deployments.get(id) is some(after) { after.program.changes == before.program.changes }
+    }
+  }
+  // Nor does anything else add, alter or drop a reading of a battery.
+  claim every method except [save_reading, remove_reading] {
+    every id, before in old @batteries {
+      if @batteries.get(id) is some(after) { after.readings == before.readings }
     }
   }
 
@@ -110,11 +120,14 @@ pub fn Book.save_collar(edit self, id: Int?, collar: Collar) -> Int {
   saved_id
 }
 
+// A battery that's corrected keeps the readings that the book has for it.
 pub fn Book.save_battery(edit self, id: Int?, battery: Battery) -> Int {
+  spec saved_before = if id is some(known) { (old @batteries).get(known) } else { none }
   claim if fails {
     identical(self, old self)
   } else {
-    is_saved_alone(old @batteries, @batteries, id, result, battery)
+    kept = Battery { ..battery, readings: (saved_before else battery).readings }
+    is_saved_alone(old @batteries, @batteries, id, result, kept)
   }
 
   claim identical((@collars, @schedules, @deployments), old (@collars, @schedules, @deployments))
@@ -132,9 +145,79 @@ pub fn Book.save_battery(edit self, id: Int?, battery: Battery) -> Int {
     }
   }
 
+  readings = if id is some(known) { copy @batteries[known].readings } else { battery.readings }
+  if readings.first_where(it => it.day() < battery.made_on.day_number()) is some(first) {
+    fail Refusal.battery_read_earlier(first)
+  }
+
+  if readings.max_by(it => it.high) is some(highest) and highest.high > battery.rated {
+    fail Refusal.battery_read_higher(highest)
+  }
+
   saved_id = id else @new_id()
-  @batteries[saved_id] = battery
+  @batteries[saved_id] = Battery { ..battery, readings }
   saved_id
+}
+
+// Whether the book is as it was `before`, but that this battery has this reading for `day`, or has
+// none.
+spec fn Book.is_as_before_but_read(
+  self,
+  before: Book,
+  id: Int,
+  day: Day,
+  reading: Reading?,
+) -> Bool {
+  identical(@collars, before.collars)
+    and identical(@schedules, before.schedules)
+    and identical(@deployments, before.deployments)
+    and (every other: Int {
+      other == id or @batteries.get(other) == before.batteries.get(other)
+    })
+    and before.batteries.get(id) is some(was)
+    and @batteries.get(id) is some(now)
+    and now == Battery { ..was, readings: now.readings }
+    and every any_day: Int {
+      now.reading_on(any_day) == if any_day == day { reading } else { was.reading_on(any_day) }
+    }
+}
+
+// Only its ranges count against a reading, and never what it means for a collar.
+pub fn Book.save_reading(edit self, battery_id: Int, reading: Reading, today: Day) {
+  claim succeeds
+    == ((old @batteries).get(battery_id) is some(it)
+      and it.made_on.day_number() <= reading.day() <= today
+      and reading.high <= it.rated)
+  claim if fails {
+    identical(self, old self)
+  } else {
+    @is_as_before_but_read(old self, battery_id, reading.day(), reading)
+  }
+
+  battery = @batteries.get(battery_id) else fail Refusal.gone
+  if reading.day() > today { fail Refusal.reading_after_today }
+  if reading.day() < battery.made_on.day_number() {
+    fail Refusal.battery_made_later(battery.made_on)
+  }
+
+  if reading.high > battery.rated { fail Refusal.reading_above_rating(battery.rated) }
+  @batteries[battery_id].put_reading(reading)
+}
+
+// A reading is named by its figures too, so that a tab that's out of date can't remove one that has
+// taken its place.
+pub fn Book.remove_reading(edit self, battery_id: Int, reading: Reading) {
+  claim succeeds
+    == ((old @batteries).get(battery_id) is some(it) and it.reading_on(reading.day()) == reading)
+  claim if fails {
+    identical(self, old self)
+  } else {
+    @is_as_before_but_read(old self, battery_id, reading.day(), none)
+  }
+
+  battery = @batteries.get(battery_id) else fail Refusal.gone
+  if battery.reading_on(reading.day()) != reading { fail Refusal.gone }
+  @batteries[battery_id].drop_reading(reading.day())
 }
 
 pub fn Book.save_schedule(edit self, id: Int?, schedule: Schedule) -> Int {
@@ -381,7 +464,11 @@ pub fn Book.risky_removal_in(self, other: Book, today: Day) -> RiskyRemoval? {
 
 pub fn Book.collar(self, id: Int?) -> Collar? { @collars.get(try id) }
 
-pub fn Book.battery(self, id: Int?) -> Battery? { @batteries.get(try id) }
+// What a battery's form holds, which is all but its readings.
+pub fn Book.battery(self, id: Int?) -> Battery? {
+  saved = try @batteries.get(try id)
+  Battery { ..saved, readings: [] }
+}
 
 pub fn Book.schedule(self, id: Int?) -> Schedule? { @schedules.get(try id) }
 

@@ -1,4 +1,4 @@
-import ./examples { battery, collar, date, day, steady, wolf }
+import ./examples { battery, collar, date, day, reading, steady, wolf }
 
 // The wolf's deployment is number 3. There's a spare collar, 4, and a spare battery, 5.
 fn stocked() -> Book {
@@ -140,4 +140,75 @@ test "a saved book isn't read if it has a collar in two places, or figures that 
   )
   expect text.contains(sound)
   expect json.try_decode<Book>(text.replace(sound, damaged)) is none
+}
+
+const may_20 = reading("2026-05-20", 4000, 4200)
+
+fn read_once() -> Book {
+  var book = stocked()
+  book.save_reading(2, may_20, may_20.day())
+  book
+}
+
+test "readings are kept in order, and a second for a day replaces the first" {
+  var book = read_once()
+  (earlier, later, again) =
+    (reading("2026-01-01", 0, 7300), reading("2026-05-27", 0, 0), reading("2026-05-20", 1, 2))
+  for it in [later, earlier, again] { book.save_reading(2, it, later.day()) }
+  expect book.batteries[2].readings == [earlier, again, later]
+  expect book.batteries[5].readings == []
+
+  expect book.remove_reading(2, may_20) fails :gone
+  book.remove_reading(2, again)
+  expect book.batteries[2].readings == [earlier, later]
+}
+
+test "a reading that's outside its ranges is refused" {
+  var book = read_once()
+  today = may_20.day()
+  expect book.save_reading(2, reading("2026-05-21", 1, 2), today) fails :reading_after_today
+  expect book.save_reading(2, reading("2025-12-31", 1, 2), today) fails :battery_made_later(_)
+  expect book.save_reading(2, reading("2026-05-20", 1, 7301), today) fails :reading_above_rating(
+    7300
+  )
+  expect book.save_reading(9, may_20, today) fails :gone
+  expect book == read_once()
+}
+
+test "a corrected battery keeps its readings, and can't put one outside its ranges" {
+  var book = read_once()
+  early = reading("2026-02-01", 10, 20)
+  book.save_reading(2, early, may_20.day())
+  expect book.save_battery(2, Battery { ..battery, rated: 4199 }) fails :battery_read_higher(_)
+  expect book.save_battery(2, Battery {
+    ..battery,
+    made_on: date("2026-02-02"),
+  }) fails :battery_read_earlier(_)
+
+  _ = book.save_battery(2, Battery { ..battery, rated: 4200, made_on: date("2026-02-01") })
+  expect book.batteries[2].readings == [early, may_20]
+}
+
+test "a saved book keeps its readings, and isn't read if one is outside its ranges" {
+  var book = read_once()
+  book.save_reading(2, reading("2026-05-27", 5, 6), day("2026-05-27"))
+  text = json.encode(book)
+  expect json.try_decode<Book>(text) == book
+
+  (sound, damaged) = each(
+    (`"high":4200`, `"high":7301`),
+    (`"low":4000`, `"low":4201`),
+    (`"low":4000`, `"low":-1`),
+    (`"low":4000`, `"low":4000.5`),
+    ("2026-05-20", "2025-12-31"),
+    ("2026-05-20", "2026-05-27"),
+  )
+  expect text.contains(sound)
+  expect json.try_decode<Book>(text.replace(sound, damaged)) is none
+}
+
+test "a book from before there were readings still opens" {
+  text = json.encode(stocked())
+  expect text.contains(`,"readings":[]`)
+  expect json.try_decode<Book>(text.replace(`,"readings":[]`, "")) == stocked()
 }

@@ -1,7 +1,7 @@
 // Small values with round numbers, for tests whose answers are worked out by hand.
 import time { Date }
 import ./deployment { Deployment }
-import ./hardware { Battery, Collar, Cost, Share }
+import ./hardware { Battery, Collar, Cost, Reading, Share, WholeMah }
 import ./mission { Mission }
 import ./program { Change, Program }
 import ./schedule { Batch, Interval, Period, Schedule }
@@ -21,6 +21,10 @@ pub fn steady(interval: Interval, batch: Batch = 4) -> Schedule {
 
 pub fn between(first: Str, last: Str, schedule: Schedule) -> Change {
   Change { first_day: date(first), last_day: date(last), schedule }
+}
+
+pub fn reading(on: Str, low: WholeMah, high: WholeMah) -> Reading {
+  Reading { taken_on: date(on), low, high }
 }
 
 // With a fix every hour, in batches of 4, it draws 12 + 12 + 4 mAh a day at worst, and 6 + 6 + 3

@@ -1,6 +1,6 @@
 // Collars and batteries. Nobody knows their figures exactly, so each has a low and a high value.
 import json { Json }
-import ./days { BookDate }
+import ./days { BookDate, Day }
 import ./deployment { SearchDays }
 import ./drain { Charge, Load }
 import ./program { Duty }
@@ -32,6 +32,12 @@ pub data Collar {
 
 pub Collar is Json
 
+pub type WholeMah = Int where 0 <= it <= 1_000_000
+
+// A battery's charge at the midnight that begins `taken_on`, as reported or as measured.
+pub data Reading { taken_on: BookDate, low: WholeMah, high: WholeMah }
+  where low <= high, "The low figure is above the high one."
+
 // `usable` is how much of the rated capacity it gives, which is less in the cold. From the day that
 // it's made, it loses `self_discharge` of that rating each year, in use or not.
 pub data Battery {
@@ -41,7 +47,14 @@ pub data Battery {
   rated: Capacity,
   usable: Share,
   self_discharge: Share,
+  readings: List<Reading> = [],
 }
+  where readings.all(it => it.high <= rated), "A reading is above its battery's rating.",
+    readings.all(it => it.taken_on.day_number() >= made_on.day_number()),
+    "A reading is from before its battery was made.",
+    every i in 1..readings.size {
+      readings[i - 1].taken_on.day_number() < readings[i].taken_on.day_number()
+    }, "A battery's readings have to be in order, with at most one for a day."
 
 pub Battery is Json
 
@@ -52,6 +65,35 @@ pub fn Cost.charge(self, case: Case) -> Charge {
   }
 
   if case == :worst { @high.units } else { @low.units }
+}
+
+pub fn Reading.day(self) -> Day { @taken_on.day_number() }
+
+pub fn Battery.reading_on(self, day: Int) -> Reading? { @readings.first_where(it => it.day() == day) }
+
+// A second reading for a day replaces the first.
+pub fn Battery.put_reading(edit self, reading: Reading) {
+  require reading.high <= @rated, reading.day() >= @made_on.day_number()
+  claim self == Battery { ..old self, readings: @readings }
+  claim every day: Int {
+    @reading_on(day) == if day == reading.day() { some(reading) } else { (old self).reading_on(day) }
+  }
+
+  at = @readings.partition_point(it => it.day() < reading.day())
+  if at < @readings.size and @readings[at].day() == reading.day() {
+    @readings[at] = reading
+  } else {
+    @readings.insert(at, reading)
+  }
+}
+
+pub fn Battery.drop_reading(edit self, day: Day) {
+  claim self == Battery { ..old self, readings: @readings }
+  claim every other: Int {
+    @reading_on(other) == if other == day { none } else { (old self).reading_on(other) }
+  }
+
+  if @readings.find_where(it => it.day() == day) is some(at) { @readings.remove(at) }
 }
 
 // Whether `share` is one of so many parts of a charge. The worst case rounds it up and the best

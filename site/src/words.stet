@@ -3,7 +3,7 @@ import locale
 import ./book { Refusal }
 import ./days { date_of }
 import ./forecast { Window }
-import ./hardware { Battery }
+import ./hardware { Battery, Reading }
 import ./ledger { Activity }
 import ./life { Amount }
 import ./mission { Mission }
@@ -23,6 +23,10 @@ pub fn mah(charge: Int) -> Text {
 }
 
 pub fn mah_range(left: Amount) -> Text { "{mah(left.worst)} to {mah(left.best)} mAh" }
+
+pub fn reading(of: Reading) -> Text {
+  "{of.low.with_commas()} to {of.high.with_commas()} mAh for {day(of.day())}"
+}
 
 pub fn range<N: Decimal>(low: N, high: N) -> Text {
   (from, to) = (locale.number(low), locale.number(high))
@@ -131,6 +135,10 @@ pub fn refusal(reason: Refusal) -> Text {
     :battery_is_out(animal) => "That battery is with {animal} on some of those days."
     :battery_made_later(made_on) => "That battery wasn't made until {locale.date(made_on)}."
     :battery_used_earlier(start) => "This battery had already gone out on {locale.date(start)}."
+    :reading_after_today => "A reading can't be for a day after today."
+    :reading_above_rating(rated) => "The high figure is above the battery's rating of {rated.with_commas()} mAh."
+    :battery_read_earlier(first) => "This battery already has a reading for {day(first.day())}."
+    :battery_read_higher(highest) => "That rating is below this battery's reading of {reading(highest)}."
     :before_start => "That's before the collar went on."
     :would_need_reserve => "That change could need the beacon's reserve."
     :needs_a_yes(setback) => warning(setback)
