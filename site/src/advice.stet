@@ -57,10 +57,10 @@ pub proof fn allowed_change_loses_no_safe_day(
   require change.first_day.day_number() > today, mission.deployment.recovered is none
   require allows(mission, change, today)
   require mission.start() <= day <= mission.release()
-  require mission.life().charge_at(day + 1, :worst) > mission.reserve()
+  require mission.is_safe_on(day)
 
   spec changed = mission.changed(change)
-  claim changed.life().charge_at(day + 1, :worst) > mission.reserve()
+  claim changed.is_safe_on(day)
 
   if changed.lasts() {
     charge_never_rises(changed.life(), day + 1, mission.release() + 1, :worst)
@@ -376,7 +376,7 @@ spec fn is_hopeless(mission: Mission, plan: Mission, request: Change) -> Bool {
 // Versions of the requested schedule that last, and that take no more fixes on any day than the
 // plan does. That's what's in the book, with the request too if it's a trial.
 pub fn gentler_offers(mission: Mission, request: Change, is_trial: Bool = false) -> List<Offer> {
-  require mission.is_working_on(request.first_day.day_number())
+  require mission.can_plan_from(request.first_day.day_number())
 
   spec plan = plan_for(mission, request, is_trial)
   claim every offer in result { is_gentler(offer.change.schedule, request.schedule) }

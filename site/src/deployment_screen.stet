@@ -70,7 +70,8 @@ view Bench(id: Int, mission: Mission, expected: Forecast, stands: Standing) {
     <div class="stack details">
       if not is_over(mission)
           and @trial.question().request(mission) is some(request)
-          and request.first_day.day_number() > store.today {
+          and request.first_day.day_number() > store.today
+          and mission.can_plan_from(request.first_day.day_number()) {
         <OffersSection
           id={id}
           mission={mission}

@@ -4,14 +4,24 @@ import ./days { BookDate, Day }
 import ./deployment { Deployment }
 import ./drain { Charge }
 import ./hardware { Case }
-import ./life { Levels, charge_never_rises, worst_case_has_no_more }
+import ./life { Levels, charge_never_rises, charge_stays_down, worst_case_has_no_more }
 import ./mission { Mission, change_leaves_the_past, earlier_release_leaves_the_past }
 import ./program { Change }
 
 part proofs/forecast
 
-// A forecast looks this far past the release, or past today if that's later.
-pub const days_ahead = 5 * 365
+const days_ahead = 5 * 365
+
+// A forecast looks five years past the release, or past today if that's later. A reading is only
+// later still if the clock has been put back.
+pub fn horizon(mission: Mission, today: Day) -> Int {
+  claim every it in mission.battery.readings { it.day() < result }
+  claim if not mission.battery.is_read_after(today) {
+    result == max(mission.release(), today) + 5 * 365
+  }
+
+  max(max(mission.release(), today), mission.battery.readings.last()?.day() else today) + days_ahead
+}
 
 // The day that something happens in the worst case and in the best. Each is none if it's beyond the
 // end of the forecast.
@@ -23,23 +33,26 @@ pub data Forecast { worst: Levels, best: Levels, runs_out: Window, goes_flat: Wi
 // A collar is at risk if it lasts in the best case but not in the worst.
 pub type Outlook = lasts | at_risk | falls_short
 
-// The first day, from `start` on, that ends with no more than `floor` left.
+// The first day, from `start` on, from which every day ends with no more than `floor` left.
 fn day_down_to(levels: Levels, start: Day, floor: Charge) -> Int? {
-  claim if result is some(day) {
-    start <= day < levels.last_day() and levels.at(day + 1) <= floor
+  require start < levels.last_day()
+
+  spec first = result else levels.last_day()
+  claim if result is some(day) { start <= day < levels.last_day() }
+  claim every day in first..levels.last_day() { levels.at(day + 1) <= floor }
+  claim first == start or levels.at(first) > floor
+
+  var found: Int? = none
+  for day in reverse start..levels.last_day() {
+    if levels.at(day + 1) > floor { break }
+    found = day
   }
 
-  claim every day in start..(result else levels.last_day()) { levels.at(day + 1) > floor }
-
-  for day in start..levels.last_day() {
-    if levels.at(day + 1) <= floor { return day }
-  }
-
-  none
+  found
 }
 
-// Whether `found` is the first day of the forecast that ends with no more than `floor` left, or is
-// none if there's no such day.
+// Whether `found` is the first day of the forecast from which every day ends with no more than
+// `floor` left, or is none if there's no such day.
 pub spec fn is_first_down_to(
   found: Int?,
   floor: Int,
@@ -47,14 +60,11 @@ pub spec fn is_first_down_to(
   today: Day,
   case: Case,
 ) -> Bool {
-  end = max(mission.release(), today) + days_ahead
-  life = mission.life()
-  (if found is some(day) {
-    mission.start() <= day < end and life.charge_at(day + 1, case) <= floor
-  })
-    and every day in mission.start()..min(found else end, end) {
-      life.charge_at(day + 1, case) > floor
-    }
+  (life, end) = (mission.life(), horizon(mission, today))
+  first = found else end
+  (if found is some(day) { mission.start() <= day < end })
+    and (every day in first..end { life.charge_at(day + 1, case) <= floor })
+    and (first == mission.start() or life.charge_at(first, case) > floor)
 }
 
 pub fn forecast(mission: Mission, today: Day) -> Forecast {
@@ -64,14 +74,14 @@ pub fn forecast(mission: Mission, today: Day) -> Forecast {
   claim is_first_down_to(result.goes_flat.late, 0, mission, today, :best)
 
   // These are the chart's two lines.
-  spec horizon = max(mission.release(), today) + 5 * 365
-  claim result.worst.last_day() == horizon and result.best.last_day() == horizon
-  claim every day in mission.start()..=horizon {
+  spec last = horizon(mission, today)
+  claim result.worst.last_day() == last and result.best.last_day() == last
+  claim every day in mission.start()..=last {
     result.worst.at(day) == mission.life().charge_at(day, :worst)
       and result.best.at(day) == mission.life().charge_at(day, :best)
   }
 
-  end = max(mission.release(), today) + days_ahead
+  end = horizon(mission, today)
   (start, reserve, life) = (mission.start(), mission.reserve(), mission.life())
   (worst, best) = (life.levels(end, :worst), life.levels(end, :best))
   runs_out = Window {
@@ -96,11 +106,11 @@ pub proof fn safe_days_keep_the_reserve(mission: Mission, today: Day, day: Int) 
 
   require mission.start() <= day <= last_safe_day
 
-  claim mission.life().charge_at(day + 1, :worst) > mission.reserve()
+  claim not mission.life().stays_down_from(day + 1, mission.reserve(), :worst)
 }
 
 pub proof fn day_that_keeps_the_reserve_is_safe(mission: Mission, today: Day, day: Day) {
-  require day <= mission.release(), mission.life().charge_at(day + 1, :worst) > mission.reserve()
+  require day <= mission.release(), mission.is_safe_on(day)
   claim day <= forecast(mission, today).last_safe_day()
 
   if forecast(mission, today).runs_out.early is some(early) and early <= day {
@@ -142,7 +152,7 @@ pub proof fn falls_short_even_at_best(mission: Mission, today: Day) {
   spec expected = forecast(mission, today)
   spec end = mission.release() + 1
   claim (expected.outlook(mission.release()) == :falls_short)
-    == (mission.life().charge_at(end, :best) <= mission.reserve())
+    == mission.life().stays_down_from(end, mission.reserve(), :best)
 
   worst_case_has_no_more(mission.life(), end)
   if expected.runs_out.late is some(late) and late < end {
@@ -181,7 +191,7 @@ pub proof fn beacon_outlasts_the_search(mission: Mission, stop: DayNumber, days:
   spec life = mission.life()
 
   require mission.deployment.recovered is none
-  require mission.start() <= stop <= 100_000
+  require mission.start() <= stop <= 100_000, not mission.battery.is_read_after(stop)
   require life.charge_at(stop, :worst) > mission.reserve() >= life.charge_at(stop + 1, :worst)
   require 0 <= days <= mission.deployment.search_days
 

@@ -69,7 +69,48 @@ pub fn Cost.charge(self, case: Case) -> Charge {
 
 pub fn Reading.day(self) -> Day { @taken_on.day_number() }
 
-pub fn Battery.reading_on(self, day: Int) -> Reading? { @readings.first_where(it => it.day() == day) }
+pub fn Reading.charge(self, case: Case) -> Charge {
+  claim result == match case {
+    :worst => @low * 1000
+    :best => @high * 1000
+  }
+
+  1000 * if case == :worst { @low } else { @high }
+}
+
+// How many of its readings had been taken as `day` began, counting any for that midnight.
+pub fn Battery.count_read_by(self, day: Int) -> Size {
+  claim result <= @readings.size
+  claim every i, it in @readings { (i < result) == (it.day() <= day) }
+
+  @readings.partition_point(it => it.day() <= day)
+}
+
+pub fn Battery.latest_by(self, day: Int) -> Reading? {
+  claim if result is some(it) { @readings.has(it) and it.day() <= day }
+  claim every other in @readings {
+    if other.day() <= day { result is some(it) and (it == other or it.day() > other.day()) }
+  }
+
+  count = @count_read_by(day)
+  if count == 0 { none } else { @readings[count - 1] }
+}
+
+pub fn Battery.reading_on(self, day: Int) -> Reading? {
+  claim if result is some(it) { @readings.has(it) and it.day() == day }
+  claim every it in @readings {
+    if it.day() == day { result == it }
+  }
+
+  latest = try @latest_by(day)
+  if latest.day() == day { latest } else { none }
+}
+
+pub fn Battery.is_read_after(self, day: Int) -> Bool {
+  claim result == @readings.any(it => it.day() > day)
+
+  @count_read_by(day) < @readings.size
+}
 
 // A second reading for a day replaces the first.
 pub fn Battery.put_reading(edit self, reading: Reading) {
@@ -79,9 +120,9 @@ pub fn Battery.put_reading(edit self, reading: Reading) {
     @reading_on(day) == if day == reading.day() { some(reading) } else { (old self).reading_on(day) }
   }
 
-  at = @readings.partition_point(it => it.day() < reading.day())
-  if at < @readings.size and @readings[at].day() == reading.day() {
-    @readings[at] = reading
+  at = @count_read_by(reading.day())
+  if at > 0 and @readings[at - 1].day() == reading.day() {
+    @readings[at - 1] = reading
   } else {
     @readings.insert(at, reading)
   }

@@ -100,12 +100,23 @@ pub spec fn Life.demand_between(self, first: DayNumber, end: DayNumber, case: Ca
 pub spec fn Life.charge_at(self, day: DayNumber, case: Case) -> Charge {
   decreases max(0, day - @first_day())
 
+  if @battery.reading_on(day) is some(reading) { return reading.charge(case) }
   if day <= @first_day() { return @battery.when_new(case) }
   left_after(@charge_at(day - 1, case), @load_on(day - 1, case))
 }
 
+// Whether the charge is down to `floor` as `day` begins, and no later reading lifts it.
+pub spec fn Life.stays_down_from(self, day: DayNumber, floor: Charge, case: Case) -> Bool {
+  @charge_at(day, case) <= floor and not @is_lifted_after(day, floor, case)
+}
+
+pub fn Life.is_lifted_after(self, day: Int, floor: Charge, case: Case) -> Bool {
+  @battery.readings.any(it => it.day() > day and it.charge(case) > floor)
+}
+
 // The charge as each day begins, from the battery's first day up to and including `end`.
-pub data Levels { first_day: DayNumber, charges: List<Charge> } where charges.size > 0
+pub data Levels { first_day: DayNumber, when_new: Charge, charges: List<Charge> }
+  where charges.size > 0
 
 pub fn Life.levels(self, end: DayNumber, case: Case) -> Levels {
   claim result.first_day == @first_day() and result.last_day() == max(end, @first_day())
@@ -113,9 +124,15 @@ pub fn Life.levels(self, end: DayNumber, case: Case) -> Levels {
     if day <= end { result.at(day) == @charge_at(day, case) }
   }
 
-  var charges = [@battery.when_new(case)].list()
-  for i, load in @loads(end, case) { charges.push(left_after(charges[i], load)) }
-  Levels { first_day: @first_day(), charges }
+  (first_day, when_new) = (@first_day(), @battery.when_new(case))
+  var charges = [@battery.reading_on(first_day)?.charge(case) else when_new].list()
+  for i, load in @loads(end, case) {
+    charges.push(
+      @battery.reading_on(first_day + i + 1)?.charge(case) else left_after(charges[i], load)
+    )
+  }
+
+  Levels { first_day, when_new, charges }
 }
 
 pub fn Life.left_at(self, day: DayNumber) -> Amount {
@@ -130,13 +147,16 @@ pub fn Levels.last_day(self) -> Int { @first_day + @charges.size - 1 }
 pub fn Levels.at(self, day: Int) -> Charge {
   require day <= @last_day()
 
-  @charges[max(0, day - @first_day)]
+  if day < @first_day { @when_new } else { @charges[day - @first_day] }
 }
 
 // The shelf is charged from the day that the battery was made, and no sooner.
 pub proof fn battery_starts_new(life: Life, case: Case) {
   spec made = life.battery.made_on.day_number()
   spec when_new = life.battery.when_new(case)
+
+  require life.battery.reading_on(made) is none, life.battery.reading_on(made + 1) is none
+
   claim life.charge_at(made, case) == when_new
   claim life.charge_at(made + 1, case) == left_after(when_new, life.load_on(made, case))
 }
@@ -169,8 +189,24 @@ proof fn best_outing_is_lighter(outing: Outing, battery: Battery, day: Int, duty
     .is_no_heavier_than(outing.load(battery, day, duty, :worst))
 }
 
+// Only a reading can raise the charge.
+pub proof fn charge_stays_down(
+  life: Life,
+  earlier: DayNumber,
+  later: DayNumber,
+  floor: Charge,
+  case: Case,
+) {
+  require earlier <= later, life.stays_down_from(earlier, floor, case)
+  claim life.stays_down_from(later, floor, case)
+  decreases later - earlier
+
+  if earlier < later { charge_stays_down(life, earlier, later - 1, floor, case) }
+}
+
 pub proof fn charge_never_rises(life: Life, earlier: DayNumber, later: DayNumber, case: Case) {
   require earlier <= later
+  require every it in life.battery.readings { not (earlier < it.day() <= later) }
   claim life.charge_at(later, case) <= life.charge_at(earlier, case)
   decreases later - earlier
 

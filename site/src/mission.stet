@@ -2,7 +2,7 @@
 import time { DayNumber }
 import ./days { BookDate, Day }
 import ./deployment { Deployment }
-import ./drain { Charge, spend }
+import ./drain { Charge, left_after, spend }
 import ./hardware { Battery, Case, Collar }
 import ./life { Life, Outing, charge_never_rises, worst_case_has_no_more }
 import ./program { Change }
@@ -31,6 +31,11 @@ pub fn Mission.is_working_on(self, day: Int) -> Bool {
   @deployment.recovered is none and @start() <= day <= @release()
 }
 
+// Whether a change that begins on `day` is paid for in full, with no later reading to overrule it.
+pub fn Mission.can_plan_from(self, day: Int) -> Bool {
+  @is_working_on(day) and not @battery.is_read_after(day)
+}
+
 pub fn Mission.reserve(self) -> Charge { @collar.reserve(@battery, @deployment.search_days) }
 
 pub fn Mission.changed(self, change: Change) -> Mission {
@@ -57,33 +62,51 @@ pub fn Mission.without(self, index: Size) -> Mission {
   Mission { ..self, deployment }
 }
 
-// Whether the reserve is still untouched at the end of the release day, even in the worst case.
-pub fn Mission.lasts(self) -> Bool {
-  claim result == (@life().charge_at(@release() + 1, :worst) > @reserve())
+// Whether the reserve is still untouched at the end of `day`, even in the worst case. It is if a
+// later reading says so, whatever was forecast.
+pub spec fn Mission.is_safe_on(self, day: Day) -> Bool {
+  not @life().stays_down_from(day + 1, @reserve(), :worst)
+}
 
-  @life().levels(@release() + 1, :worst).at(@release() + 1) > @reserve()
+pub fn Mission.lasts(self) -> Bool {
+  claim result == @is_safe_on(@release())
+
+  (life, end) = (@life(), @release() + 1)
+  life.levels(end, :worst).at(end) > @reserve() or life.is_lifted_after(end, @reserve(), :worst)
+}
+
+// The day that what's to spare is reckoned from. That's the start, or the day of the last reading
+// that was taken by the end of the release day, if it's later.
+pub fn Mission.reckoned_from(self) -> Day {
+  claim @start() <= result <= @release() + 1
+  claim result == @start() or @battery.reading_on(result) is not none
+  claim every it in @battery.readings { not (result < it.day() <= @release() + 1) }
+
+  max(@start(), @battery.latest_by(@release() + 1)?.day() else @start())
 }
 
 // What's left above the reserve once every day up to the release is paid for. If that's more than
 // the battery has, this is negative.
 pub fn Mission.spare(self, case: Case) -> Int {
   claim result
-    == @life().charge_at(@start(), case)
-      - @life().demand_between(@start(), @release() + 1, case)
+    == @life().charge_at(@reckoned_from(), case)
+      - @life().demand_between(@reckoned_from(), @release() + 1, case)
       - @reserve()
-  claim if case == :worst and @deployment.recovered is none { (result > 0) == @lasts() }
+  claim if case == :worst and @deployment.recovered is none and not @battery.is_read_after(@release() + 1) {
+    (result > 0) == @lasts()
+  }
 
   // Any that's to spare really is in the battery as the release day ends.
   claim if @deployment.recovered is none {
     max(0, result) == max(0, @life().charge_at(@release() + 1, case) - @reserve())
   }
 
-  life = @life()
+  (life, from) = (@life(), @reckoned_from())
   loads = life.loads(@release() + 1, case)
-  var spare = life.levels(@start(), case).at(@start()) - @reserve()
-  for day in @start()..@release() + 1 {
+  var spare = life.levels(from, case).at(from) - @reserve()
+  for day in from..@release() + 1 {
     invariant spare
-      == life.charge_at(@start(), case) - life.demand_between(@start(), day, case) - @reserve()
+      == life.charge_at(from, case) - life.demand_between(from, day, case) - @reserve()
     invariant if @deployment.recovered is none {
       max(0, spare) == max(0, life.charge_at(day, case) - @reserve())
     }
@@ -147,7 +170,7 @@ pub proof fn earlier_release_leaves_the_past(mission: Mission, release: BookDate
 }
 
 // Whatever the schedule asks for, a day that takes any position ends with enough in the battery to
-// run the beacon, at its highest draw, for every day of the search.
+// run the beacon, at its highest draw, for every day of the search. Only a reading can say less.
 pub proof fn positions_never_spend_the_reserve(mission: Mission, day: Day, case: Case) {
   spec life = mission.life()
   spec beacon = mission.collar.beacon.high.units + mission.battery.daily_leak(:worst)
@@ -155,16 +178,19 @@ pub proof fn positions_never_spend_the_reserve(mission: Mission, day: Day, case:
   require mission.deployment.is_out_on(day)
 
   claim if spend(life.charge_at(day, case), life.load_on(day, case)).positions > 0 {
-    life.charge_at(day + 1, case) >= mission.deployment.search_days * beacon
+    left = left_after(life.charge_at(day, case), life.load_on(day, case))
+    left >= mission.deployment.search_days * beacon
+      and (life.charge_at(day + 1, case) == left or mission.battery.reading_on(day + 1) is not none)
   }
 
   prove life.load_on(day, case).reserve == mission.reserve()
 }
 
-// A mission that lasts pays for every day in full, and has its whole reserve at the end of each.
+// From its latest reading on, a mission that lasts pays for every day in full, and has its whole
+// reserve at the end of each.
 pub proof fn lasting_mission_misses_no_fix(mission: Mission, day: DayNumber, case: Case) {
   require mission.deployment.recovered is none, mission.lasts()
-  require mission.start() <= day <= mission.release()
+  require mission.start() <= day <= mission.release(), not mission.battery.is_read_after(day)
 
   spec life = mission.life()
   claim life.charge_at(day + 1, case)

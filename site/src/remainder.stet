@@ -126,7 +126,7 @@ pub spec fn would_last(mission: Mission, change: Change) -> Bool {
 
 // Adding up the days gives the same answer as following the battery through its whole life.
 pub proof fn would_last_agrees(mission: Mission, change: Change) {
-  require mission.is_working_on(change.first_day.day_number())
+  require mission.can_plan_from(change.first_day.day_number())
   claim would_last(mission, change) == mission.changed(change).lasts()
 
   change_leaves_the_past(mission, change, change.first_day.day_number(), :worst)
@@ -137,7 +137,7 @@ proof fn days_cost_their_duties(mission: Mission, change: Change, end: DayNumber
   spec first = change.first_day.day_number()
   spec life = mission.changed(change).life()
 
-  require mission.is_working_on(first), first <= end <= mission.release() + 1
+  require mission.can_plan_from(first), first <= end <= mission.release() + 1
 
   claim max(0, life.charge_at(end, :worst) - mission.reserve())
     == max(0, life.charge_at(first, :worst) - mission.reserve() - cost_before(mission, change, end))

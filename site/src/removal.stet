@@ -55,10 +55,10 @@ pub proof fn quiet_removal_loses_no_safe_day(mission: Mission, index: Size, toda
   require index < mission.deployment.program.changes.size, mission.deployment.recovered is none
   require setback(mission, index, today) is none
   require mission.start() <= day <= mission.release()
-  require mission.life().charge_at(day + 1, :worst) > mission.reserve()
+  require mission.is_safe_on(day)
 
   spec after = mission.without(index)
-  claim after.life().charge_at(day + 1, :worst) > mission.reserve()
+  claim after.is_safe_on(day)
 
   if after.lasts() {
     charge_never_rises(after.life(), day + 1, mission.release() + 1, :worst)

@@ -2,7 +2,7 @@
 import ./book { Book }
 import ./days { Day }
 import ./forecast {
-  Forecast, Window, days_ahead, falls_short_even_at_best, flags_every_collar_in_doubt, forecast,
+  Forecast, Window, falls_short_even_at_best, flags_every_collar_in_doubt, forecast, horizon,
   is_first_down_to,
 }
 import ./life { Amount }
@@ -53,8 +53,8 @@ pub spec fn standing_by_charge(mission: Mission, today: Day) -> Standing {
   if mission.deployment.recovered is not none { return :recovered }
   if today > mission.release() { return :due_back }
   (life, end) = (mission.life(), mission.release() + 1)
-  if life.charge_at(end, :worst) > mission.reserve() { return :lasts }
-  if life.charge_at(end, :best) > mission.reserve() { :at_risk } else { :falls_short }
+  if not life.stays_down_from(end, mission.reserve(), :worst) { return :lasts }
+  if life.stays_down_from(end, mission.reserve(), :best) { :falls_short } else { :at_risk }
 }
 
 // Whether all that a report says is so of its own mission.
@@ -64,7 +64,7 @@ pub spec fn Report.is_true_on(self, today: Day) -> Bool {
   @standing == standing_by_charge(@mission, today)
     and is_first_down_to(@runs_out.early, reserve, @mission, today, :worst)
     and is_first_down_to(@runs_out.late, reserve, @mission, today, :best)
-    and @last_safe_day + 1 == (@runs_out.early else max(@mission.release(), today) + days_ahead)
+    and @last_safe_day + 1 == (@runs_out.early else horizon(@mission, today))
     and @left.worst == life.charge_at(read_on, :worst)
     and @left.best == life.charge_at(read_on, :best)
 }

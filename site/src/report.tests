@@ -1,7 +1,7 @@
 import ./days { date_of }
 import ./deployment { Deployment }
 import ./examples { battery, collar, date, day, steady, wolf, wolf_until }
-import ./hardware { Battery, Collar, Cost }
+import ./hardware { Battery, Collar, Cost, Reading }
 import ./program { Change, Program }
 import ./sample
 import ./schedule { Period, Schedule }
@@ -41,6 +41,11 @@ type Rating = Int where 10 <= it <= 900
 data Spell { after: Days, days: Days?, hours: Hours }
 type Spells = List<Spell> where it.size <= 2
 
+// A reading, so many days after a trip's battery was free, in percent of its rating.
+type Hundredths = Int where 0 <= it <= 100
+data Check { after: Days, one: Hundredths, other: Hundredths }
+type Checks = List<Check> where it.size <= 2
+
 data Trip {
   is_heavy: Bool,
   is_spare: Bool,
@@ -49,6 +54,7 @@ data Trip {
   search: Days,
   late: Days,
   spells: Spells,
+  checks: Checks,
 }
 
 type Trips = List<Trip> where 1 <= it.size <= 4
@@ -72,6 +78,17 @@ fn drawn_book(trips: Trips, ratings: (Rating, Rating)) -> Book {
   ]
 
   for i, trip in trips {
+    battery_id = batteries[if trip.is_spare { 1 } else { 0 }]
+    rated = book.batteries[battery_id].rated
+    for it in trip.checks {
+      (low, high) = (min(it.one, it.other) * rated / 100, max(it.one, it.other) * rated / 100)
+      book.save_reading(
+        battery_id,
+        Reading { taken_on: date_of(start + it.after), low, high },
+        start + it.after,
+      )
+    }
+
     start += trip.rest
     back = start + trip.work / 2 + trip.late
     changes = trip.spells.map(it => Change {
@@ -83,7 +100,7 @@ fn drawn_book(trips: Trips, ratings: (Rating, Rating)) -> Book {
     _ = book.save_details(none, Deployment {
       animal: "Animal {i}",
       collar_id: collars[if trip.is_heavy { 1 } else { 0 }],
-      battery_id: batteries[if trip.is_spare { 1 } else { 0 }],
+      battery_id,
       start: date_of(start),
       release: date_of(start + trip.work),
       search_days: trip.search + 1,
@@ -98,16 +115,26 @@ fn drawn_book(trips: Trips, ratings: (Rating, Rating)) -> Book {
 }
 
 // This follows the README's "How it reckons", and calls none of the code that it checks. It gives
-// what's left above the reserve as each day of the deployment ends, up to its release.
+// what's left above the reserve as each day of the deployment ends, until well past its release and
+// every reading.
 fn plain_margins(book: Book, own: Deployment, is_worst: Bool) -> List<Int> {
   cell = book.batteries[own.battery_id]
   worst_leak = (cell.rated * cell.self_discharge.high.units + 364) / 365
   leak = if is_worst { worst_leak } else { cell.rated * cell.self_discharge.low.units / 365 }
 
   var charge = cell.rated * if is_worst { cell.usable.low.units } else { cell.usable.high.units }
+  own_beacon = book.collars[own.collar_id].beacon.high.units
   var margins = List<Int>()
-  for today in made..=own.release.day_number() {
+  for today in made..=own.release.day_number() + 60 {
     now = date_of(today)
+    if cell.readings.first_where(it => it.taken_on == now) is some(found) {
+      charge = 1000 * if is_worst { found.low } else { found.high }
+    }
+
+    if now > own.start {
+      margins.push(charge - own.search_days * (own_beacon + worst_leak))
+    }
+
     out = book.deployments.values().first_where(it => {
       it.battery_id == own.battery_id and it.start <= now <= (it.recovered else now)
     })
@@ -142,8 +169,6 @@ fn plain_margins(book: Book, own: Deployment, is_worst: Bool) -> List<Int> {
     } else {
       max(0, charge - beacon - leak)
     }
-
-    if now >= own.start { margins.push(charge - reserve) }
   }
 
   margins
@@ -161,14 +186,19 @@ test "the list agrees with a plain reckoning of the whole book" (
 
   (out, own) = (listed[0], book.deployments[listed[0].id])
   (worst, best) = (plain_margins(book, own, true), plain_margins(book, own, false))
-  match (worst.find_where(margin => margin <= 0), best.find_where(margin => margin <= 0)) {
-    (none, _) => expect out.standing == :lasts and out.last_safe_day >= own.release.day_number()
-    (some(early), late) => {
-      expect out.standing == if late is none { :at_risk } else { :falls_short }
-      expect out.last_safe_day == own.start.day_number() + early - 1
-      if late is some(days) { expect out.runs_out.late == own.start.day_number() + days }
-    }
-  }
+  (start, release) = (own.start.day_number(), own.release.day_number())
+
+  // Each is the day after the last that ends with more than the reserve.
+  [early, late] = [worst, best].map(
+    it => start + (it.find_last_where(margin => margin > 0) else -1) + 1
+  ) else panic("there are two")
+  expect out.standing
+    == if early > release { :lasts } else if late > release { :at_risk } else { :falls_short }
+  expect out.mission.lasts() == (early > release)
+
+  // The plain reckoning stops sooner than the forecast does.
+  end = start + worst.size
+  expect min(out.last_safe_day + 1, end) == early and min(out.runs_out.late else end, end) == late
 }
 
 // It has a period for each month, as a schedule that follows the daylight does.

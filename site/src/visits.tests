@@ -4,7 +4,7 @@ import test_tabs { BrowserTab, css, open_blank_tab, role, wait }
 import ./book { Book }
 import ./deployment { Deployment }
 import ./examples { battery, collar, date, day, steady, wolf }
-import ./hardware { Battery, Collar }
+import ./hardware { Battery, Collar, Reading }
 import ./program { Change, Program }
 import ./schedule { Schedule }
 
@@ -57,6 +57,29 @@ pub fn bear_book(release: Str, opening: Schedule, changes: List<Change> = []) ->
   }
 
   for schedule in [burst, hourly, slow, den] { _ = book.save_schedule(none, schedule) }
+  book
+}
+
+// The bear is on Hourly, and its battery is number 2.
+pub fn read_bear(release: Str, readings: List<Reading>) -> Book {
+  var book = bear_book(release, hourly)
+  for it in readings { book.save_reading(2, it, it.day()) }
+  book
+}
+
+// The bear's battery comes back on 31 July, and goes out again on a lynx, whose number is 9.
+pub fn lynx_book() -> Book {
+  var book = bear_book("2027-07-01", hourly)
+  book.recover(3, date("2027-07-31"))
+  _ = book.save_details(none, Deployment {
+    ..wolf,
+    animal: "Lynx",
+    collar_id: book.save_collar(none, Collar { ..collar, serial: "C-2" }),
+    start: date("2027-09-01"),
+    release: date("2028-03-01"),
+    program: Program { opening: slow },
+  })
+
   book
 }
 
