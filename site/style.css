@@ -8,6 +8,7 @@
   --risk: light-dark(#c47f12, #e8ae4a);
   --short: light-dark(#c0432f, #ef7f6b);
   --trial: light-dark(#4a55c7, #9fa8ff);
+  --reading: light-dark(#22384a, #cfe3f2);
   --reserve: light-dark(#8a6f4d, #c4a57c);
 }
 

@@ -1,8 +1,8 @@
 // Where a battery's charge goes, as lines that add up.
 import time { DayNumber }
 import ./days { date_of }
-import ./drain { Load }
-import ./hardware { Case }
+import ./drain { Load, left_after }
+import ./hardware { Case, Reading }
 import ./life { Amount, Life }
 import ./mission { Mission }
 
@@ -15,7 +15,15 @@ pub data Stint { activity: Activity, key first: DayNumber, end: DayNumber }
 pub data Line { stint: Stint, fixes: Int?, cost: Amount }
 
 // The worst case's charge, by what it's spent on. `before` is all that went before the deployment.
-pub data Budget { before: Int, upkeep: Int, fixes: Int, transmissions: Int, reserve: Int }
+// `correction` isn't spent, and is what readings added to the battery or took off it.
+pub data Budget {
+  before: Int,
+  upkeep: Int,
+  fixes: Int,
+  transmissions: Int,
+  reserve: Int,
+  correction: Int,
+}
 
 fn activity_on(mission: Mission, life: Life, day: DayNumber) -> Activity {
   index = life.outing_on(day) else return :shelf
@@ -51,16 +59,75 @@ pub fn last_day(mission: Mission) -> DayNumber {
   (mission.deployment.recovered else mission.deployment.release).day_number()
 }
 
+// The readings that were taken by the end of the ledger's last day.
+pub fn readings_in(mission: Mission) -> List<Reading> {
+  mission.battery.readings[..mission.battery.count_read_by(last_day(mission) + 1)]
+}
+
+// All that the battery gave on the days before `end`. What a reading changes isn't given.
+spec fn given_before(life: Life, end: DayNumber, case: Case) -> Int {
+  claim if life.battery.latest_by(end) is none {
+    result == life.battery.when_new(case) - life.charge_at(end, case)
+  }
+
+  decreases max(0, end - life.first_day())
+
+  if end <= life.first_day() { return 0 }
+  charge = life.charge_at(end - 1, case)
+  given_before(life, end - 1, case) + charge - left_after(charge, life.load_on(end - 1, case))
+}
+
+// What the battery gave on each day before `end`, as a running total from its first day.
+fn given(life: Life, end: DayNumber, case: Case) -> List<Int> {
+  claim result.size == max(0, end - life.first_day()) + 1
+  claim every i in 0..result.size { result[i] == given_before(life, life.first_day() + i, case) }
+
+  levels = life.levels(end, case)
+  var totals: List<Int> = [0]
+  for i, load in life.loads(end, case) {
+    charge = levels.at(life.first_day() + i)
+    totals.push(totals[i] + charge - left_after(charge, load))
+  }
+
+  totals
+}
+
 // A plan is charged all that it asks for, so that a shortfall shows. A deployment that's over is
 // charged only what the battery could give.
 fn costs(mission: Mission, parts: [Stint], case: Case) -> List<Int> {
   (life, end) = (mission.life(), last_day(mission) + 1)
-  (loads, levels) = (life.loads(end, case), life.levels(end, case))
+  (loads, totals) = (life.loads(end, case), given(life, end, case))
   parts.map(stint => {
+    (from, to) = (stint.first - life.first_day(), stint.end - life.first_day())
     is_plan = mission.deployment.recovered is none and stint.first >= mission.start()
-    if not is_plan { return levels.at(stint.first) - levels.at(stint.end) }
-    loads[stint.first - life.first_day()..stint.end - life.first_day()].sum(load => load.demand())
+    if is_plan { loads[from..to].sum(load => load.demand()) } else { totals[to] - totals[from] }
   })
+}
+
+// How far the charge as `end` begins is above what the ledger's lines would have left by then,
+// with the days from `plan` on charged in full.
+fn gap_at(life: Life, plan: DayNumber, end: DayNumber, case: Case) -> Int {
+  require life.first_day() <= plan <= end <= 100_000
+  claim life.battery.when_new(case)
+      - given_before(life, plan, case)
+      - life.demand_between(plan, end, case)
+      + result
+    == life.charge_at(end, case)
+
+  planned = life.loads(end, case)[plan - life.first_day()..]
+  spent = given(life, plan, case)[plan - life.first_day()] + planned.sum(load => load.demand())
+  life.levels(end, case).at(end) - (life.battery.when_new(case) - spent)
+}
+
+// What the ledger's readings changed, all together.
+pub fn correction(mission: Mission, case: Case) -> Int {
+  claim if readings_in(mission).is_empty() { result == 0 }
+
+  if mission.deployment.recovered is none {
+    gap_at(mission.life(), mission.start(), mission.reckoned_from(), case)
+  } else {
+    gap_at(mission.life(), last_day(mission) + 1, last_day(mission) + 1, case)
+  }
 }
 
 pub fn lines(mission: Mission) -> List<Line> {
@@ -79,22 +146,23 @@ pub fn lines(mission: Mission) -> List<Line> {
 }
 
 pub fn budget(mission: Mission) -> Budget {
-  claim result.total() == mission.battery.when_new(:worst) - mission.spare(:worst)
+  claim result.total()
+    == mission.battery.when_new(:worst) + result.correction - mission.spare(:worst)
   claim result.reserve == mission.reserve()
-  claim result.before
-    == mission.battery.when_new(:worst) - mission.life().charge_at(mission.start(), :worst)
+  claim result.before == given_before(mission.life(), mission.start(), :worst)
+  claim if mission.battery.latest_by(mission.release() + 1) is none { result.correction == 0 }
 
   life = mission.life()
   loads = life.loads(mission.release() + 1, :worst)
   in_field = loads[mission.start() - life.first_day()..]
   proof loads_add_up(life, in_field, mission.start(), :worst)
-  at_start = life.levels(mission.start(), :worst).at(mission.start())
   Budget {
-    before: mission.battery.when_new(:worst) - at_start,
+    before: given(life, mission.start(), :worst)[mission.start() - life.first_day()],
     upkeep: in_field.sum(load => Int(load.upkeep)),
     fixes: in_field.sum(load => Int(load.fixes)),
     transmissions: in_field.sum(load => Int(load.transmissions)),
     reserve: mission.reserve(),
+    correction: gap_at(life, mission.start(), mission.reckoned_from(), :worst),
   }
 }
 

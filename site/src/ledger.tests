@@ -1,5 +1,6 @@
 import ./deployment { Deployment }
-import ./examples { collar, date, steady, wolf, wolf_until }
+import ./examples { collar, date, reading, steady, wolf, wolf_until }
+import ./hardware { Reading }
 import ./life { Outing }
 import ./program { Change }
 import ./schedule { Interval }
@@ -55,6 +56,7 @@ test "the budget splits the worst case by what it's spent on" {
     fixes: 1_800_000,
     transmissions: 1_800_000,
     reserve: 300_000,
+    correction: 0,
   }
 }
 
@@ -70,4 +72,46 @@ test "the lines, the budget and the spare charge agree" (changes: List<(u8, u8, 
   expect 5_840_000 - listed.sum(line => line.cost.worst) - 300_000 == mission.spare(:worst)
   expect 7_300_000 - listed.sum(line => line.cost.best) - 300_000 == mission.spare(:best)
   expect 5_840_000 - budget(mission).total() == mission.spare(:worst)
+}
+
+type Hundreds = Int where 0 <= it <= 73
+
+test "with any readings, the ledger and the budget still add up" (
+  readings: List<(u8, Hundreds, Hundreds)>,
+  recovered_after: u8?,
+) {
+  var mission = wolf_until("2026-09-07")
+  mission.deployment.recovered = recovered_after.map(days => date_of(mission.start() + days))
+  for (after, one, other) in readings {
+    mission.battery.put_reading(Reading {
+      taken_on: date_of(mission.life().first_day() + after),
+      low: min(one, other) * 100,
+      high: max(one, other) * 100,
+    })
+  }
+
+  listed = lines(mission)
+  expect listed.map(it => it.stint)
+    == stints(Mission { ..mission, battery: examples.battery }, last_day(mission) + 1)
+  expect listed.all(it => it.cost.worst >= 0 and it.cost.best >= 0)
+  left = Amount {
+    worst: 5_840_000 - listed.sum(it => it.cost.worst) + correction(mission, :worst),
+    best: 7_300_000 - listed.sum(it => it.cost.best) + correction(mission, :best),
+  }
+
+  if recovered_after is some(days) {
+    expect left == mission.life().left_at(mission.start() + days + 1)
+    return
+  }
+
+  expect left
+    == Amount { worst: mission.spare(:worst) + 300_000, best: mission.spare(:best) + 300_000 }
+  expect 5_840_000 + budget(mission).correction - budget(mission).total() == mission.spare(:worst)
+}
+
+test "a reading on the shelf isn't counted as what the shelf cost" {
+  var mission = wolf_until("2026-09-07")
+  mission.battery.put_reading(reading("2026-04-01", 7000, 7100))
+  expect lines(mission).map(summary)[0] == (:shelf, 100, none, 200)
+  expect (budget(mission).before, budget(mission).correction) == (200_000, 1_340_000)
 }

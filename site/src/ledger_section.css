@@ -9,6 +9,10 @@
 
   i { box-shadow: inset -1px 0 var(--background); }
 
+  /* This runs under the stretch that readings added to the battery, or took off it. */
+  .readings { position: absolute; top: calc(100% + 0.35rem); height: 0.35rem; }
+  &:has(.readings) { margin-bottom: 0.7rem; }
+
   b {
     position: absolute;
     inset-block: -0.25rem;
@@ -35,6 +39,7 @@
 .upkeep { background: light-dark(#8ba6b8, #5d7f96); }
 .fixes { background: var(--safe); }
 .transmissions { background: light-dark(#9ccbaa, #3a7556); }
+.readings { background: var(--reading); }
 .reserve { background: color-mix(in srgb, var(--reserve) 75%, transparent); }
 
 .ledger :global(tr:has(.total) td) { font-weight: 700; }

@@ -42,12 +42,31 @@ fn line_row(line: Line, mission: Mission) -> Row {
   }
 }
 
+// However many readings there are, they take one row.
+fn readings_row(mission: Mission) -> Row? {
+  readings = ledger.readings_in(mission)
+  (first, last) = (words.day((try readings.first()).day()), words.day((try readings.last()).day()))
+  note = if readings.size == 1 {
+    "1 reading, {last}"
+  } else {
+    "{readings.size.with_commas()} readings, {first} to {last}"
+  }
+
+  change = Amount {
+    worst: ledger.correction(mission, :worst),
+    best: ledger.correction(mission, :best),
+  }
+
+  row("readings", "Changed by readings", note, change)
+}
+
 fn statement(mission: Mission) -> List<Row> {
   battery = mission.battery
   when_new = Amount { worst: battery.when_new(:worst), best: battery.when_new(:best) }
   var listed =
     [row("new", "Usable when new", "Rated at {battery.rated.with_commas()} mAh", when_new)].list()
   for line in ledger.lines(mission) { listed.push(line_row(line, mission)) }
+  if readings_row(mission) is some(changed) { listed.push(changed) }
 
   is_out = mission.deployment.recovered is none
   if is_out {
@@ -84,7 +103,9 @@ pub view LedgerSection(mission: Mission) {
           "fixes" => "{entry.fixes?.with_commas() else ""}"
           else => {
             charge = if field == "best" { entry.best } else { entry.worst }
-            <span class.danger={entry.id == "total" and charge <= 0}>{words.mah(charge)}</span>
+            <span class.danger={entry.id == "total" and charge <= 0}>
+              if entry.id == "readings" { {words.signed_mah(charge)} } else { {words.mah(charge)} }
+            </span>
           }
         }
       }
@@ -115,12 +136,14 @@ view Method() {
 }
 
 // The worst case's needs, laid end to end against what the battery holds. The reserve comes first,
-// since it's set aside before anything else.
+// since it's set aside before anything else. Readings make the battery longer or shorter.
 view BudgetBar(mission: Mission) {
   live budget = ledger.budget(mission)
 
-  holds = mission.battery.when_new(:worst)
-  whole = F64(max(max(holds, @budget.total()), 1))
+  is_read = not ledger.readings_in(mission).is_empty()
+  when_new = mission.battery.when_new(:worst)
+  holds = when_new + @budget.correction
+  whole = F64(max(max(holds, when_new), max(@budget.total(), 1)))
   parts: List<(Literal, Literal, Int)> = [
     ("reserve", "Reserve", @budget.reserve),
     ("before", "Before going out", @budget.before),
@@ -131,16 +154,29 @@ view BudgetBar(mission: Mission) {
 
   <p class="muted needs">
     "In the worst case, this plan needs {words.mah(@budget.total())} mAh, and the battery holds {words.mah(holds)}."
+    if is_read {
+      " That's {words.mah(when_new)} when new, and {words.mah(@budget.correction.abs())} {if holds < when_new { "less" } else { "more" }} by its readings."
+    }
   </p>
   <div class="budget" aria-hidden="true">
     for (name, _, charge) in parts key name {
       <i class={name} style.width="{F64(charge) * 100.0 / whole}%"></i>
     }
     <b style.width="{F64(holds) * 100.0 / whole}%"></b>
+    if is_read {
+      <span
+        class="readings"
+        style.left="{F64(min(holds, when_new)) * 100.0 / whole}%"
+        style.width="{F64(@budget.correction.abs()) * 100.0 / whole}%"
+      ></span>
+    }
   </div>
   <ul class="key">
     for (name, label, charge) in parts key name {
       <li><i class={name}></i>"{label} {words.mah(charge)}"</li>
+    }
+    if is_read {
+      <li><i class="readings"></i>"Readings {words.signed_mah(@budget.correction)}"</li>
     }
   </ul>
 }

@@ -1,8 +1,10 @@
-import test_tabs { css }
+import test_tabs { BrowserTab, css }
 import ./book { Book }
-import ./examples { date, day, steady }
+import ./days { date_of }
+import ./examples { date, day, reading, steady }
+import ./hardware { Battery, Reading }
 import ./program { Change }
-import ./visits { deploy, open_with, rows, widths, wolf_book }
+import ./visits { deploy, lynx_book, open_with, read_bear, rows, widths, wolf_book }
 
 with test_tabs
 
@@ -60,4 +62,74 @@ test "the bar lays the plan's needs against the battery, to scale" {
 
   // These are in hundreds of mAh, for 150 days.
   expect widths(tab, ".budget i", ".budget", 58.4) == [3.0, 2.0, 9.0, 18.0, 18.0]
+}
+
+fn ledger_rows(tab: BrowserTab) -> List<Text> {
+  tab.texts(css(".ledger tbody td")).chunks(5).map(cells => cells.join("|"))
+}
+
+fn open_read_bear(low: Int, high: Int) -> BrowserTab {
+  book = read_bear("2027-09-01", [reading("2027-05-20", low, high)])
+  open_with(book, "/?deployment=3", today: "2027-05-20")
+}
+
+test "the ledger and the budget show what a reading changed" {
+  tab = open_read_bear(4000, 4200)
+  expect ledger_rows(tab) == [
+    "Usable when new Rated at 7,300 mAh|||7,300|5,840",
+    "On the shelf Nov 1, 2026 to Feb 8, 2027|100||−100|−200",
+    "Hourly Feb 9, 2027 to Sep 1, 2027|205|4,920|−3,280|−6,150",
+    "Changed by readings 1 reading, May 20, 2027|||−1,400|+1,360",
+    "Beacon reserve For 30 days of searching|||−300|−300",
+    "To spare at release|||2,220|550",
+  ]
+  expect tab.texts(css(".needs")) == [
+    "In the worst case, this plan needs 6,650 mAh, and the battery holds 7,200. That's 5,840 when new, and 1,360 more by its readings.",
+  ]
+  expect tab.texts(css(".ledger .key li")).last() == "Readings +1,360"
+
+  // These are in hundreds of mAh.
+  expect widths(tab, ".budget :is(.fixes, .readings)", ".budget", 72.0) == [25.0, 14.0]
+}
+
+test "a reading that's bad news makes the budget's battery shorter" {
+  tab = open_read_bear(1800, 2000)
+  expect tab.has_text(
+    css(".needs"),
+    "holds 5,000. That's 5,840 when new, and 840 less by its readings.",
+  )
+  expect tab.texts(css(".ledger .key li")).last() == "Readings −840"
+  expect ledger_rows(tab).last() == "To spare at release|||20|−1,650"
+}
+
+test "two years of weekly readings take one row" {
+  first = day("2027-02-16")
+  readings = List.filled_by(104, i => Reading {
+    taken_on: date_of(first + 7 * i),
+    low: 7000 - 50 * i,
+    high: 7100 - 50 * i,
+  })
+
+  tab = open_with(read_bear("2029-02-15", readings), "/?deployment=3", today: "2029-02-06")
+
+  // The last reading is 1,850 to 1,950, and has 10 days to pay for.
+  expect ledger_rows(tab)[2..] == [
+    "Hourly Feb 9, 2027 to Feb 15, 2029|738|17,712|−11,808|−22,140",
+    "Changed by readings 104 readings, Feb 16, 2027 to Feb 6, 2029|||+6,398|+18,050",
+    "Beacon reserve For 30 days of searching|||−300|−300",
+    "To spare at release|||1,490|1,250",
+  ]
+}
+
+test "a reading after a recovery is in the next deployment's ledger, and not in that one's" {
+  var book = lynx_book()
+  book.save_reading(2, reading("2027-08-10", 3000, 3200), day("2027-09-01"))
+  tab = open_with(book, "/?deployment=3", today: "2027-09-01")
+  expect ledger_rows(tab).size == 5 and ledger_rows(tab).last() == "Left at recovery|||4,762|450"
+  tab.visit("/?deployment=9")
+  expect ledger_rows(tab)[3..6] == [
+    "On the shelf Aug 1, 2027 to Aug 31, 2027|31||−31|−62",
+    "Slow Sep 1, 2027 to Mar 1, 2028|183|1,098|−1,281|−2,196",
+    "Changed by readings 1 reading, Aug 10, 2027|||−1,553|+2,568",
+  ]
 }

@@ -22,6 +22,10 @@ pub fn mah(charge: Int) -> Text {
   if charge < 0 and whole > 0 { "−{whole.with_commas()}" } else { whole.with_commas() }
 }
 
+pub fn signed_mah(charge: Int) -> Text {
+  if charge >= 500 { "+{mah(charge)}" } else { mah(charge) }
+}
+
 pub fn mah_range(left: Amount) -> Text { "{mah(left.worst)} to {mah(left.best)} mAh" }
 
 pub fn reading(of: Reading) -> Text {
@@ -136,9 +140,11 @@ pub fn refusal(reason: Refusal) -> Text {
     :battery_made_later(made_on) => "That battery wasn't made until {locale.date(made_on)}."
     :battery_used_earlier(start) => "This battery had already gone out on {locale.date(start)}."
     :reading_after_today => "A reading can't be for a day after today."
-    :reading_above_rating(rated) => "The high figure is above the battery's rating of {rated.with_commas()} mAh."
+    :reading_above_rating(rated) =>
+      "The high figure is above the battery's rating of {rated.with_commas()} mAh."
     :battery_read_earlier(first) => "This battery already has a reading for {day(first.day())}."
-    :battery_read_higher(highest) => "That rating is below this battery's reading of {reading(highest)}."
+    :battery_read_higher(highest) =>
+      "That rating is below this battery's reading of {reading(highest)}."
     :before_start => "That's before the collar went on."
     :would_need_reserve => "That change could need the beacon's reserve."
     :needs_a_yes(setback) => warning(setback)
@@ -146,6 +152,8 @@ pub fn refusal(reason: Refusal) -> Text {
 }
 
 expect [0, 499, 500, 1_234_567, -400, -1500].map(mah) == ["0", "0", "1", "1,235", "0", "−2"]
+
+expect [499, 500, -499, -500].map(signed_mah) == ["0", "+1", "0", "−1"]
 
 expect [9, 10, 12].map(it => margin(it, 10))
   == ["1 day before release", "On the release day", "2 days after release"]
