@@ -5,6 +5,7 @@ import unicode
 import ./advice
 import ./days { BookDate, Day, date_of }
 import ./deployment { Deployment }
+import ./fit { Checked }
 import ./hardware { Battery, Case, Collar, Reading }
 import ./life { Life, Outing }
 import ./mission { Mission }
@@ -513,6 +514,12 @@ pub fn Book.life_before(self, battery_id: Int, day: Int) -> Life? {
   claim if result is some(life) { @are_outings_before(life.outings, battery_id, day) }
 
   Life { battery: try @batteries.get(battery_id), outings: @outings_before(battery_id, day) }
+}
+
+// A battery's readings, each checked against all that the battery had been through by then.
+pub fn Book.readings_of(self, battery_id: Int) -> List<Checked> {
+  latest = @batteries.get(battery_id)?.readings.last() else return []
+  fit.checked(@life_before(battery_id, latest.day()) else panic("the battery is in the book"))
 }
 
 pub fn Book.mission(self, id: Int) -> Mission? {
