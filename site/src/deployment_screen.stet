@@ -9,6 +9,7 @@ import ./mission { Mission }
 import ./offers_section { OffersSection }
 import ./parts { StandingBadge }
 import ./planner { Planner, is_over }
+import ./readings_section { ReadingsSection }
 import ./report { Standing, charge_left, standing }
 import ./store
 import ./trial { Trial }
@@ -54,6 +55,7 @@ pub view DeploymentScreen(id: Int, mission: Mission) {
 view Bench(id: Int, mission: Mission, expected: Forecast, stands: Standing) {
   var trial = Trial(mission, store.today)
   live tried = @trial.change(mission).map(change => forecast(mission.changed(change), store.today))
+  live readings = store.book.readings_of(mission.deployment.battery_id)
 
   task follow_the_date {
     restart on store.today
@@ -80,6 +82,12 @@ view Bench(id: Int, mission: Mission, expected: Forecast, stands: Standing) {
           trial={edit @trial}
         />
       }
+      <ReadingsSection
+        key={mission.deployment.battery_id}
+        battery_id={mission.deployment.battery_id}
+        battery={mission.battery}
+        readings={@readings}
+      />
       <LedgerSection mission={mission}/>
     </div>
   </div>

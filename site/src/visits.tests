@@ -102,6 +102,23 @@ pub fn rows(tab: BrowserTab) -> List<Text> {
   tab.texts(css("tbody td")).chunks(tab.count(css("thead th"))).map(cells => cells.join("|"))
 }
 
+pub fn add_reading(tab: BrowserTab, on: Str, low: Str, high: Str) {
+  tab.click("Add a reading")
+  tab.type("Day", on)
+  tab.type("Low, in mAh", low)
+  tab.type("High, in mAh", high)
+  tab.click("Save")
+}
+
+pub fn remove_reading(tab: BrowserTab, on: Str) {
+  tab.click("Remove the reading for {on}")
+  tab.click(role(:button, "Remove"))
+}
+
+pub fn reading_rows(tab: BrowserTab) -> List<Text> {
+  tab.texts(css(".readings-section tbody td")).chunks(5).map(cells => cells[..4].join("|"))
+}
+
 pub fn choose(tab: BrowserTab, name: Str, item: Str) {
   tab.click("Actions for {name}")
   tab.click(role(:menuitem, item))

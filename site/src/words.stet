@@ -2,6 +2,7 @@
 import locale
 import ./book { Refusal }
 import ./days { date_of }
+import ./fit { Misfit }
 import ./forecast { Window }
 import ./hardware { Battery, Reading }
 import ./ledger { Activity }
@@ -28,8 +29,13 @@ pub fn signed_mah(charge: Int) -> Text {
 
 pub fn mah_range(left: Amount) -> Text { "{mah(left.worst)} to {mah(left.best)} mAh" }
 
-pub fn reading(of: Reading) -> Text {
-  "{of.low.with_commas()} to {of.high.with_commas()} mAh for {day(of.day())}"
+pub fn figures(of: Reading) -> Text { "{of.low.with_commas()} to {of.high.with_commas()} mAh" }
+
+pub fn reading(of: Reading) -> Text { "{figures(of)} for {day(of.day())}" }
+
+pub fn misfit(of: Misfit) -> Text {
+  side = if of.side == :too_low { "low" } else { "high" }
+  "{mah(of.gap)} mAh too {side}, reckoned from {of.from.map(it => day(it.day())) else "new"}"
 }
 
 pub fn range<N: Decimal>(low: N, high: N) -> Text {

@@ -1,0 +1,3 @@
+.readings-section { --gap: 0.75rem; }
+
+h2 { margin: 0; }
