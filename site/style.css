@@ -24,6 +24,8 @@ h1 { font-size: 1.9rem; }
 
 .brand { font-family: var(--font-heading); font-size: 1.1rem; }
 
+.back { display: inline-flex; align-items: center; gap: 0.25rem; font-size: 0.85rem; text-decoration: none; }
+
 .tools { --gap: 0.125rem; flex-wrap: nowrap; }
 
 td small { display: block; color: var(--muted-foreground); }

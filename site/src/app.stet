@@ -7,6 +7,7 @@ import widgets/shortcuts
 import widgets/toasts
 import widgets/tooltips
 import ./batteries_screen { BatteriesScreen }
+import ./battery_screen { BatteryScreen }
 import ./book_menu { BookMenu, BookNotice }
 import ./collars_screen { CollarsScreen }
 import ./deployment_screen { DeploymentScreen }
@@ -97,6 +98,15 @@ view Screen() {
       <div class="empty">
         <h1>"That deployment isn't in this book"</h1>
         <a href="?">"See all deployments"</a>
+      </div>
+    }
+  } else if router.query("battery")?.to_int() is some(id) {
+    if store.book.batteries.get(id) is some(battery) {
+      <BatteryScreen key={id} id={id} battery={battery}/>
+    } else {
+      <div class="empty">
+        <h1>"That battery isn't in this book"</h1>
+        <a href="?show=batteries">"See all batteries"</a>
       </div>
     }
   } else {

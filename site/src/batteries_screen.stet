@@ -3,6 +3,7 @@ import fields
 import icons { Icon }
 import time { Date }
 import extra/data_table
+import widgets/dialog
 import ./battery_form { BatteryForm }
 import ./forms { Editing }
 import ./hardware { Battery }
@@ -11,7 +12,17 @@ import ./parts { Pages, RowMenu, Whereabouts }
 import ./store
 import ./words
 
-data Row { id: Int, serial: Text, kind: Text, made_on: Date, rated: Int, worst: Int, best: Int }
+data Row {
+  id: Int,
+  serial: Text,
+  kind: Text,
+  made_on: Date,
+  rated: Int,
+  worst: Int,
+  best: Int,
+  readings: Int,
+}
+
 Row is fields.Fields
 
 const columns = [
@@ -20,12 +31,22 @@ const columns = [
   data_table.column("made_on", "Made on", searchable: false),
   data_table.column("rated", "Rated, mAh", searchable: false),
   data_table.column("worst", "Left today", searchable: false),
+  data_table.column("readings", "Readings", searchable: false),
   data_table.actions_column("Actions"),
 ]
 
 fn row_for(id: Int, battery: Battery, left: Amount) -> Row {
   Battery { serial, kind, made_on, rated, .. } = battery
-  Row { id, serial, kind, made_on, rated, worst: left.worst, best: left.best }
+  Row {
+    id,
+    serial,
+    kind,
+    made_on,
+    rated,
+    worst: left.worst,
+    best: left.best,
+    readings: battery.readings.size,
+  }
 }
 
 pub view BatteriesScreen() {
@@ -40,8 +61,21 @@ pub view BatteriesScreen() {
 
   live table = data_table.table(@listed, row => "{row.id}", columns, default_sort: "serial")
 
-  fn remove(row: Row) {
+  action remove(row: Row) {
+    skip if running
+
+    // One that a deployment names is refused, so there'd be no point in asking.
     id = row.id
+    if row.readings > 0 and not store.book.deployments.any((_, it) => it.battery_id == id) {
+      is_sure = await dialog.confirm(
+        "Delete battery {row.serial}, and its {row.readings.with_noun("reading", "readings")}?",
+        accept: "Delete",
+        is_destructive: true,
+      )
+
+      if not is_sure { return }
+    }
+
     store.apply("Deleted battery {row.serial}.", book => book.remove_battery(id))
   }
 
@@ -71,6 +105,13 @@ pub view BatteriesScreen() {
           "made_on" => "{words.day(row.made_on.day_number())}"
           "rated" => "{row.rated.with_commas()}"
           "worst" => <Gauge row={row}/>
+          "readings" => <a href="?show=batteries&battery={row.id}">
+            if row.readings == 0 {
+              "None yet"
+            } else {
+              {row.readings.with_noun("reading", "readings")}
+            }
+          </a>
           else => <RowMenu
             name={row.serial}
             on.change={@editing = Editing { id: row.id, like: store.book.batteries.get(row.id) }}

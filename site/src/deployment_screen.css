@@ -1,5 +1,3 @@
-.back { display: inline-flex; align-items: center; gap: 0.25rem; font-size: 0.85rem; text-decoration: none; }
-
 h1 :global(.badge) { font-family: var(--font-sans); letter-spacing: 0; vertical-align: middle; }
 
 .verdict { max-width: none; }
