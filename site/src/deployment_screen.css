@@ -1,6 +1,6 @@
 h1 :global(.badge) { font-family: var(--font-sans); letter-spacing: 0; vertical-align: middle; }
 
-.verdict { max-width: none; }
+.verdict, .doubt { max-width: none; }
 
 .dates dd {
   color: var(--foreground);

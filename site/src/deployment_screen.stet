@@ -10,7 +10,7 @@ import ./offers_section { OffersSection }
 import ./parts { StandingBadge }
 import ./planner { Planner, is_over }
 import ./readings_section { ReadingsSection }
-import ./report { Standing, charge_left, standing }
+import ./report { Standing, charge_left, doubt, latest_reading, standing }
 import ./store
 import ./trial { Trial }
 import ./words
@@ -19,6 +19,7 @@ pub view DeploymentScreen(id: Int, mission: Mission) {
   live expected = forecast(mission, store.today)
   live stands = standing(mission, @expected, store.today)
   live is_urgent = @stands != :recovered and @expected.last_safe_day() < store.today
+  live misfit = doubt(mission)
 
   deployment = mission.deployment
   facts = [
@@ -41,6 +42,11 @@ pub view DeploymentScreen(id: Int, mission: Mission) {
     {verdict(mission, @expected, @stands)}
     if @is_urgent { " {call_to_recover(mission, @expected)}" }
   </p>
+  if @misfit is some(found) and latest_reading(mission) is some(reading) {
+    <p class="alert warning doubt">
+      "These dates may be wrong. The latest reading, {words.reading(reading)}, is {words.misfit(found)}. Look for a typo, or a fault in the collar."
+    </p>
+  }
   if @stands != :recovered { <Figures mission={mission} expected={@expected}/> }
   <Bench
     key={(mission.start(), mission.last_working_day())}

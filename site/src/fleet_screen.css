@@ -61,3 +61,6 @@
   a { font-weight: 600; }
   p { margin: 0.35rem 0 0; }
 }
+
+small.doubt { color: var(--warning); font-weight: 600; }
+.doubt :global(svg) { margin-right: 0.25rem; }

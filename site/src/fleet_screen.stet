@@ -160,11 +160,18 @@ view Cell(entry: Report, field: Str, axis: Axis) {
       </small>
     }
     "standing" => <StandingBadge standing={entry.standing}/>
-    "left" => "{words.percent_range(entry.left, mission.battery)}"
+    "left" => {
+      "{words.percent_range(entry.left, mission.battery)}"
+      if entry.latest_reading is some(reading) { <small>"Read {words.day(reading.day())}"</small> }
+      if entry.doubt is some(misfit) {
+        <small class="doubt"><Icon name={icons.triangle_alert}/>{words.gap(misfit)}</small>
+      }
+    }
     "release" => "{words.day(mission.release())}"
     "last_safe_day" => if is_out {
       {words.last_safe_day(entry.last_safe_day, mission.start(), entry.runs_out)}
       <small>{words.margin(entry.last_safe_day, mission.release())}</small>
+      if entry.doubt is not none { <small class="doubt">"Dates may be wrong"</small> }
     }
     else => if is_out { <Timeline entry={entry} axis={axis}/> }
   }

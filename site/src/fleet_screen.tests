@@ -1,8 +1,8 @@
 import test_tabs { css, open_tab, wait }
 import ./book { Book }
 import ./deployment { Deployment }
-import ./examples { date }
-import ./visits { deploy, figures, open_with, widths }
+import ./examples { date, day, reading }
+import ./visits { deploy, figures, lynx_book, open_with, rows, widths }
 
 with test_tabs
 
@@ -88,4 +88,40 @@ test "a collar that hasn't gone out yet is counted apart, and has longer to run"
   shown = figures(open_with(book))
   expect shown[..2] == ["1", "1 more planned"]
     and shown[6..] == ["Aug 4, 2027", "Wolf, in 156 days"]
+}
+
+test "the list gives each collar's latest reading, and marks one that doesn't fit, in the same order" {
+  var book = Book()
+  for animal in ["Bear", "Wolf", "Elk", "Fox"] { deploy(edit book, animal, "2027-08-01") }
+  for (battery_id, it) in [
+    (2, reading("2027-05-20", 5700, 5900)),
+    (5, reading("2027-05-20", 1800, 2000)),
+    (8, reading("2027-05-06", 100, 7300)),
+    (8, reading("2027-05-13", 3000, 3100)),
+  ] {
+    book.save_reading(battery_id, it, day("2027-05-20"))
+  }
+
+  expect rows(open_with(book, today: "2027-05-20"))
+    == [
+      "Wolf C-2|At risk|24–27% Read May 20, 2027 640 mAh too low|Aug 1, 2027|Jul 7, 2027 25 days before release Dates may be wrong|2028",
+      "Fox C-4|Will last|36–76%|Aug 1, 2027|Aug 4, 2027 3 days after release|2028",
+      "Elk C-3|Will last|38–40% Read May 13, 2027|Aug 1, 2027|Aug 9, 2027 8 days after release|2028",
+      "Bear C-1|Will last|78–80% Read May 20, 2027 100 mAh too high|Aug 1, 2027|Nov 14, 2027 105 days after release Dates may be wrong|2028",
+    ].map(row => row.replace("|", "|"))
+}
+
+test "a recovered collar has no warning, and no reading from after it came back" {
+  var book = lynx_book()
+  for it in [reading("2027-07-20", 10, 20), reading("2027-08-10", 7000, 7100)] {
+    book.save_reading(2, it, day("2027-09-01"))
+  }
+
+  tab = open_with(book, today: "2027-09-01")
+  expect tab.texts(css("tbody td:nth-child(3)"))
+    == ["95–96% Read Aug 10, 2027 7,000 mAh too high", "0–0% Read Jul 20, 2027"]
+  tab.click("Lynx")
+  expect tab.count(css(".doubt")) == 1
+  tab.visit("/?deployment=3")
+  expect tab.count(css(".doubt")) == 0
 }

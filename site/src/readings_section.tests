@@ -82,8 +82,27 @@ test "a reading that doesn't fit is saved, and is marked with its gap" {
   add_reading(tab, "2027-05-20", low, high)
   expect reading_rows(tab) == ["May 20, 2027|{low}|{high}|{mark}"]
   expect tab.texts(css("h1")) == [title] and figures(tab)[0] == safe
+  expect tab.texts(css(".doubt"))
+    == if mark == "Fits" {
+      []
+    } else {
+      [
+        "These dates may be wrong. The latest reading, {low} to {high} mAh for May 20, 2027, is {mark}. Look for a typo, or a fault in the collar.",
+      ].list()
+    }
+
   expect tab.is_visible("1 reading doesn't fit.") == (mark != "Fits")
   expect tab.has_text(css(".toasts"), "It's {mark}.") == (mark != "Fits")
+}
+
+test "the warning goes with a later reading that fits, though the mark stays" {
+  tab = open_on("2027-05-20", "2027-08-01", [
+    reading("2027-05-13", 1800, 5900), reading("2027-05-19", 5700, 5750),
+  ])
+  expect tab.count(css(".doubt")) == 1
+  add_reading(tab, "2027-05-20", "5500", "5700")
+  expect tab.count(css(".doubt")) == 0
+  expect reading_rows(tab)[1] == "May 19, 2027|5,700|5,750|84 mAh too high, reckoned from new"
 }
 
 test "a burst is weighed from the latest reading on" {

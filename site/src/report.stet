@@ -1,10 +1,12 @@
 // How each deployment stands today, in brief.
 import ./book { Book }
 import ./days { Day }
+import ./fit { Checked, Misfit }
 import ./forecast {
   Forecast, Window, falls_short_even_at_best, flags_every_collar_in_doubt, forecast, horizon,
   is_first_down_to,
 }
+import ./hardware { Reading }
 import ./life { Amount }
 import ./mission { Mission }
 
@@ -24,6 +26,8 @@ pub data Report {
   last_safe_day: Int,
   runs_out: Window,
   left: Amount,
+  latest_reading: Reading?,
+  doubt: Misfit?,
 }
 
 pub fn Standing.is_flagged(self) -> Bool { self is :falls_short | :at_risk }
@@ -48,6 +52,29 @@ pub fn charge_left(mission: Mission, today: Day) -> Amount {
   mission.life().left_at(day)
 }
 
+// Once a collar is back, its battery's later readings aren't the collar's.
+pub fn latest_reading(mission: Mission) -> Reading? {
+  recovered = mission.deployment.recovered else return mission.battery.readings.last()
+  mission.battery.latest_by(recovered.day_number() + 1)
+}
+
+// Whether `doubt` is how the battery's latest reading doesn't fit, for a collar that's still out.
+spec fn is_doubt_about(doubt: Misfit?, mission: Mission) -> Bool {
+  if mission.deployment.recovered is none and mission.battery.readings.last() is some(reading) {
+    Checked { reading, misfit: doubt }.is_true_of(mission.life())
+  } else {
+    doubt is none
+  }
+}
+
+// The dates rest on the latest reading, so they may be wrong if it doesn't fit.
+pub fn doubt(mission: Mission) -> Misfit? {
+  claim is_doubt_about(result, mission)
+
+  if mission.deployment.recovered is not none or mission.battery.readings.is_empty() { return none }
+  fit.checked(mission.life()).last()?.misfit
+}
+
 // How a collar stands, by what its battery would hold as the release day ends.
 pub spec fn standing_by_charge(mission: Mission, today: Day) -> Standing {
   if mission.deployment.recovered is not none { return :recovered }
@@ -67,6 +94,7 @@ pub spec fn Report.is_true_on(self, today: Day) -> Bool {
     and @last_safe_day + 1 == (@runs_out.early else horizon(@mission, today))
     and @left.worst == life.charge_at(read_on, :worst)
     and @left.best == life.charge_at(read_on, :best)
+    and is_doubt_about(@doubt, @mission)
 }
 
 pub fn report(id: Int, mission: Mission, today: Day) -> Report {
@@ -85,6 +113,8 @@ pub fn report(id: Int, mission: Mission, today: Day) -> Report {
     last_safe_day: expected.last_safe_day(),
     runs_out: expected.runs_out,
     left: charge_left(mission, today),
+    latest_reading: latest_reading(mission),
+    doubt: doubt(mission),
   }
 }
 

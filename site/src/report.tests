@@ -194,6 +194,7 @@ test "the list agrees with a plain reckoning of the whole book" (
   ) else panic("there are two")
   expect out.standing
     == if early > release { :lasts } else if late > release { :at_risk } else { :falls_short }
+  expect out.doubt == book.readings_of(own.battery_id).last()?.misfit
   expect out.mission.lasts() == (early > release)
 
   // The plain reckoning stops sooner than the forecast does.

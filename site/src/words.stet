@@ -33,9 +33,12 @@ pub fn figures(of: Reading) -> Text { "{of.low.with_commas()} to {of.high.with_c
 
 pub fn reading(of: Reading) -> Text { "{figures(of)} for {day(of.day())}" }
 
+pub fn gap(of: Misfit) -> Text {
+  "{mah(of.gap)} mAh too {if of.side == :too_low { "low" } else { "high" }}"
+}
+
 pub fn misfit(of: Misfit) -> Text {
-  side = if of.side == :too_low { "low" } else { "high" }
-  "{mah(of.gap)} mAh too {side}, reckoned from {of.from.map(it => day(it.day())) else "new"}"
+  "{gap(of)}, reckoned from {of.from.map(it => day(it.day())) else "new"}"
 }
 
 pub fn range<N: Decimal>(low: N, high: N) -> Text {
