@@ -70,7 +70,13 @@ view Bench(id: Int, mission: Mission, expected: Forecast, stands: Standing) {
   }
 
   <div class="bench">
-    <Chart mission={mission} expected={expected} tried={@tried} standing={stands}/>
+    <Chart
+      mission={mission}
+      expected={expected}
+      tried={@tried}
+      standing={stands}
+      readings={@readings}
+    />
     <div class="stack side">
       <Planner id={id} mission={mission} trial={edit @trial} expected={expected} tried={@tried}/>
       <ChangesSection id={id} mission={mission}/>

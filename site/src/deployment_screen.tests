@@ -2,9 +2,11 @@ import test_tabs { BrowserTab, css, wait }
 import ./book { Book }
 import ./days { date_of }
 import ./deployment { Deployment }
-import ./examples { battery, collar, date, day, wolf }
+import ./examples { battery, collar, date, day, reading, wolf }
 import ./hardware { Battery, Share }
-import ./visits { bear_book, den, deploy, figures, hourly, open_bear, open_with, rows, wolf_book }
+import ./visits {
+  bear_book, den, deploy, figures, hourly, open_bear, open_with, read_bear, rows, wolf_book,
+}
 
 with test_tabs
 
@@ -195,6 +197,33 @@ test "the chart draws both cases, the reserve and the release to scale" {
   expect ((dot.x + dot.width / 2.0 - canvas.x) / canvas.width * 625.0).round() == 277.0
   tab.point_at(css(".canvas"), canvas.width * 120.5 / 625.0, 50.0)
   expect tab.texts(css(".readout")) == ["Mar 1, 2027 5,040 to 6,880 mAh"]
+}
+
+test "the chart marks each reading from its low figure to its high one, and any that doesn't fit" {
+  book =
+    read_bear("2027-07-09", [reading("2027-02-19", 6000, 6400), reading("2027-03-01", 7000, 7200)])
+  tab = open_with(book, "/?deployment=3")
+  expect tab.texts(css(".chart .key li"))[3..5] == ["Reading", "Doesn't fit"]
+  expect tab.count(css("line.reading")) == 2
+
+  // It's 8,000 mAh high, and 625 days wide from 1 November 2026.
+  for (mark, place) in [
+    ("line:not(.misfit)", "17.6 17.6 20 25"), ("line.misfit", "19.2 19.2 10 12.5"),
+  ] {
+    expect ["x1", "x2", "y1", "y2"]
+        .map(name => tab.attribute(css(".canvas {mark}"), name) else "")
+        .join(" ")
+      == place
+  }
+
+  tab.press_in("Actions for Bear", "tab")
+  expect tab.texts(css(".readout")) == ["Mar 1, 2027 7,000 to 7,200 mAh, as read"]
+}
+
+test "the chart is tall enough for a reading that's above where the battery began" {
+  var book = read_bear("2027-07-09", [reading("2027-03-01", 7000, 7200)])
+  _ = book.save_battery(2, Battery { ..book.batteries[2], usable: Share { low: 40, high: 50 } })
+  expect open_with(book, "/?deployment=3").attribute(css("line.reading"), "y1") == "10"
 }
 
 test "the keyboard reads any day's charge off the chart, as the pointer does" {
