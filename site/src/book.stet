@@ -9,6 +9,7 @@ import ./fit { Checked }
 import ./hardware { Battery, Case, Collar, Reading }
 import ./life { Life, Outing }
 import ./mission { Mission }
+import ./paste { BadLine }
 import ./program { Change, Program }
 import ./removal { Setback, setback }
 import ./schedule { Schedule }
@@ -26,6 +27,7 @@ pub type Refusal =
   | reading_above_rating(rated: Int)
   | battery_read_earlier(Reading)
   | battery_read_higher(Reading)
+  | bad_lines(List<BadLine>)
   | before_start
   | would_need_reserve
   | needs_a_yes(Setback)
@@ -477,6 +479,23 @@ pub fn Book.schedule(self, id: Int?) -> Schedule? { @schedules.get(try id) }
 pub fn Book.details(self, id: Int?) -> Deployment? {
   saved = try @deployments.get(try id)
   Deployment { ..saved, program: Program { opening: saved.program.opening } }
+}
+
+// The battery that was in a collar on a day, if the collar was out.
+pub fn Book.battery_in(self, collar_id: Int, day: Int) -> Int? {
+  claim every _, it in @deployments {
+    if it.collar_id == collar_id and it.is_out_on(day) { result == it.battery_id }
+  }
+
+  claim if result is not none {
+    any _, it in @deployments { it.collar_id == collar_id and it.is_out_on(day) }
+  }
+
+  for _, it in @deployments {
+    if it.collar_id == collar_id and it.is_out_on(day) { return it.battery_id }
+  }
+
+  none
 }
 
 // Whether these are all the times that a battery went out before `day`, each with its own collar,

@@ -83,6 +83,20 @@ pub fn lynx_book() -> Book {
   book
 }
 
+// The bear's collar has then been on a wolf since 20 August, with a new battery, number 10.
+pub fn three_animals_book() -> Book {
+  var book = lynx_book()
+  _ = book.save_details(none, Deployment {
+    ..wolf,
+    battery_id: book.save_battery(none, Battery { ..book.batteries[2], serial: "B-2" }),
+    start: date("2027-08-20"),
+    release: date("2028-03-01"),
+    program: Program { opening: slow },
+  })
+
+  book
+}
+
 pub fn open_bear(release: Str, opening: Schedule, changes: List<Change> = []) -> BrowserTab {
   open_with(bear_book(release, opening, changes), "/?deployment=3")
 }
