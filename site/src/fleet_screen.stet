@@ -7,6 +7,7 @@ import ./axis { Axis }
 import ./days { date_of }
 import ./deployment_form { DeploymentForm }
 import ./parts { Pages, StandingBadge }
+import ./paste_form { PasteForm }
 import ./report { Report, Standing }
 import ./store
 import ./words
@@ -57,6 +58,7 @@ fn shared_axis(out: [Report], today: Int) -> Axis {
 
 pub view FleetScreen() {
   var is_adding = false
+  var is_pasting = false
   live axis = shared_axis(store.out, store.today)
   live table = data_table.table(store.reports.map(row_for), row => "{row.id}", columns)
 
@@ -66,9 +68,12 @@ pub view FleetScreen() {
       <h1>"Will the collar come back?"</h1>
       <p>"Every deployment as of {words.day(store.today)}. Open one to try another schedule."</p>
     </hgroup>
-    <button class="primary" on.click={@is_adding = true}>
-      <Icon name={icons.plus}/>"Add deployment"
-    </button>
+    <div class="row">
+      <button on.click={@is_pasting = true}><Icon name={icons.clipboard_paste}/>"Paste readings"</button>
+      <button class="primary" on.click={@is_adding = true}>
+        <Icon name={icons.plus}/>"Add deployment"
+      </button>
+    </div>
   </header>
   if store.reports.is_empty() { <FirstSteps/> } else { <Summary out={store.out}/> }
   <div class="stack">
@@ -92,6 +97,7 @@ pub view FleetScreen() {
   if @is_adding {
     <DeploymentForm id={none} saved={none} on.close={@is_adding = false}/>
   }
+  if @is_pasting { <PasteForm on.close={@is_pasting = false}/> }
 }
 
 view FirstSteps() {
