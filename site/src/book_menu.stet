@@ -7,7 +7,8 @@ import uploads
 import widgets/dialog
 import widgets/menus
 import ./book { Book }
-import ./days { date_of }
+import ./days { Day, date_of }
+import ./forms { Problem }
 import ./sample
 import ./store
 
@@ -52,16 +53,46 @@ pub view BookMenu() {
   if @is_restoring { <RestoreDialog on.close={@is_restoring = false}/> }
 }
 
+fn read_backup(text: Str, today: Day) -> Book fails Problem {
+  refused = "That backup can't be restored."
+  found = json.decode<Book>(text) catch error {
+    // A rule about all of a battery's readings is reported at the battery, in its own words.
+    message = if error.has_own_message() and "{error.reason}".contains("reading") {
+      "{refused} {error.reason}"
+    } else if error.path.contains("readings") {
+      "{refused} Each reading needs a real day, and figures in whole mAh with the low one no higher than the high."
+    } else {
+      "That file isn't a backup of a collar book."
+    }
+
+    fail Problem { message }
+  }
+
+  // The book that's saved here isn't held to this, since it has to open if the clock is put back.
+  for _, battery in found.batteries {
+    if battery.is_read_after(today) {
+      fail Problem {
+        message: "{refused} Battery {battery.serial} has a reading for a day after today.",
+      }
+    }
+  }
+
+  found
+}
+
 view RestoreDialog(on.close) {
-  var is_unreadable = false
+  var problem: Text? = none
 
   action restore(file: File) {
     restart if running
 
     text = await Files.read_text(file)
-    restored = json.try_decode<Book>(text else "")
-    @is_unreadable = restored is none
-    found = restored else return
+    @problem = none
+    found = read_backup(text else "", store.today) catch refusal {
+      @problem = refusal.message
+      return
+    }
+
     count = found.deployments.size.with_noun("deployment", "deployments")
     offer_to_replace(
       found,
@@ -76,9 +107,7 @@ view RestoreDialog(on.close) {
     <uploads.DropZone class="stack" on.files={if value.first() is some(file) { restore(file) }}>
       <h2>"Restore a backup"</h2>
       <p>"Choose a backup that this page made, or drop it here."</p>
-      if @is_unreadable {
-        <p class="alert danger" role="alert">"That file isn't a backup of a collar book."</p>
-      }
+      if @problem is some(message) { <p class="alert danger" role="alert">{message}</p> }
       <div class="row">
         <uploads.FileButton
           class="primary"

@@ -1,6 +1,7 @@
 import json
 import test_tabs { BrowserTab, css, open_blank_tab, open_tab, role }
-import ./visits { open_with, wolf_book }
+import ./examples { reading }
+import ./visits { open_with, read_bear, wolf_book }
 
 with test_tabs
 
@@ -41,6 +42,35 @@ test "a backup carries the book to another browser" {
   laptop.click("Restore")
   expect laptop.stored(:local, "collar-book") == office.stored(:local, "collar-book")
   expect laptop.texts(css(".row-link")) == ["Wolf"]
+}
+
+fn open_read_bear() -> BrowserTab {
+  open_with(read_bear("2027-09-01", [reading("2027-05-20", 4000, 4200)]), today: "2027-05-20")
+}
+
+test "a backup carries the readings" {
+  office = open_read_bear()
+  pick(office, "Download a backup")
+  laptop = open_tab("/", browser: "laptop")
+  drop_backup(laptop, office.downloads()[0].body)
+  laptop.click("Restore")
+  expect laptop.is_visible("Read May 20, 2027") and laptop.is_visible("Will last")
+}
+
+test "a backup with a reading that's out of range is refused, with the reason" {
+  (sound, damaged, reason) = each(
+    (`"high":4200`, `"high":7301`, "A reading is above its battery's rating."),
+    ("2027-05-20", "2026-10-31", "A reading is from before its battery was made."),
+    ("2027-05-20", "2027-05-21", "Battery B-1 has a reading for a day after today."),
+    (`"low":4000`, `"low":4000.5`, "Each reading needs a real day, and figures in whole mAh"),
+    (`"low":4000`, `"low":4201`, "Each reading needs a real day, and figures in whole mAh"),
+  )
+
+  tab = open_read_bear()
+  saved = tab.stored(:local, "collar-book") else panic("the book has just been stored")
+  drop_backup(tab, saved.replace(sound, damaged).bytes)
+  expect tab.texts(role(:alert))[0].starts_with("That backup can't be restored. {reason}")
+  expect tab.stored(:local, "collar-book") == saved
 }
 
 test "a file that isn't a book changes nothing" {
