@@ -8,7 +8,10 @@ import ./visits { deploy, figures, open_with, wolf_book }
 
 with test_tabs
 
-const screens = ["/", "/?deployment=20", "/?show=schedules", "/?show=collars", "/?show=batteries"]
+const screens = [
+  "/", "/?deployment=20", "/?show=schedules", "/?show=collars", "/?show=batteries",
+  "/?show=batteries&battery=7",
+]
 
 test "every screen fits a phone" {
   tab = open_tab("/")

@@ -123,6 +123,15 @@ view Method() {
         "The battery is followed a day at a time from the day that it was made. The worst case takes its lowest capacity and every highest cost at once, and the best case the opposite."
       </li>
       <li>
+        "A reading is the charge at the midnight that begins its day. There the worst case becomes its low figure and the best case its high one, whatever was forecast. What's to spare starts from the last reading taken by the end of the release day, and one line of the ledger has all that the readings changed."
+      </li>
+      <li>
+        "A reading can lift a case that had run out, so each date is the first day from which the charge stays down to the reserve, or to nothing."
+      </li>
+      <li>
+        "A reading doesn't fit if it's 1 mAh or more below the worst case, or above the best, as reckoned from new or from any one earlier reading. It still counts, and is marked with the widest gap."
+      </li>
+      <li>
         "The reserve runs the beacon, at its highest cost, for the days allowed to find the collar. The collar is taken to stop its positions when only that is left."
       </li>
       <li>

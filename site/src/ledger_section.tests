@@ -88,6 +88,9 @@ test "the ledger and the budget show what a reading changed" {
   ]
   expect tab.texts(css(".ledger .key li")).last() == "Readings +1,360"
 
+  tab.click(css("summary"))
+  expect tab.has_text(css(".ledger details"), "the first day from which the charge stays down")
+
   // These are in hundreds of mAh.
   expect widths(tab, ".budget :is(.fixes, .readings)", ".budget", 72.0) == [25.0, 14.0]
 }

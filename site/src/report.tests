@@ -34,6 +34,12 @@ test "the sample shows every standing, in any season" {
     ]
 }
 
+test "the sample has a few readings, and they fit in any season" {
+  book = sample.book_for(day("2027-01-09") + each(0..12) * 31)
+  readings = book.batteries.keys().flat_map(id => book.readings_of(id))
+  expect readings.size == 6 and readings.all(it => it.misfit is none)
+}
+
 // Books are drawn with two collars and two batteries, which go out in turn for a few days each.
 type Days = Int where 0 <= it < 12
 type Hours = Int where 1 <= it <= 4

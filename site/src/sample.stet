@@ -2,7 +2,7 @@
 import ./book { Book }
 import ./days { Day, date_of }
 import ./deployment { Deployment }
-import ./hardware { Battery, Capacity, Collar, Cost, Share }
+import ./hardware { Battery, Capacity, Collar, Cost, Reading, Share }
 import ./program { Change, Program }
 import ./schedule { Period, Schedule }
 import ./season { MonthDay, Season, all_year }
@@ -121,6 +121,18 @@ fn deployments(edit book: Book, today: Day) -> List<Deployment> {
   wolverine = add_kit(edit book, scout("S-0315"), cell("C-0861", "C", 8500, today - 560))
   moose = add_kit(edit book, ranger("R-1063"), cell("D-2290", "D", 19_000, today - 150))
   _ = add_kit(edit book, scout("S-0320"), cell("C-0902", "C", 8500, today - 90))
+
+  // The last was measured on the bench, before it goes out.
+  for (kit, days_ago, low, high) in [
+    (wolf, 300, 10_650, 10_850),
+    (wolf, 210, 9350, 9550),
+    (wolf, 120, 8050, 8250),
+    (lynx, 60, 5150, 5350),
+    (lynx, 4, 4940, 5140),
+    (moose, 10, 15_600, 15_900),
+  ] {
+    book.save_reading(kit.1, Reading { taken_on: date_of(today - days_ago), low, high }, today)
+  }
 
   trial = on("Pen trial", "Workshop", lynx, today - 600, today - 510, movement)
   [
