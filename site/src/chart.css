@@ -15,8 +15,8 @@
   .worst { border-top-width: 3px; }
   .tried { height: 0; border-top: 3px dashed var(--trial); }
   .dot { width: 0.65rem; height: 0.65rem; border-radius: 50%; background: var(--tone); }
-  .reading { width: 4px; height: 0.8rem; background: var(--reading); }
-  .misfit { width: 8px; border-radius: 4px; background: var(--short); }
+  .reading { width: 3px; height: 0.8rem; background: var(--reading); }
+  .misfit { width: 6px; border-radius: 3px; background: var(--short); }
   .reserve { background: color-mix(in srgb, var(--reserve) 45%, transparent); }
 }
 
@@ -39,8 +39,8 @@ svg {
   polyline { fill: none; stroke: var(--tone); stroke-linejoin: round; vector-effect: non-scaling-stroke; }
   .worst { stroke-width: 2.5; }
   .tried { --tone: var(--trial); stroke-width: 2.5; stroke-dasharray: 6 4; }
-  .reading { stroke: var(--reading); stroke-width: 4; stroke-linecap: round; vector-effect: non-scaling-stroke; }
-  .misfit { stroke: var(--short); stroke-width: 8; }
+  .reading { stroke: var(--reading); stroke-width: 3; stroke-linecap: round; vector-effect: non-scaling-stroke; }
+  .misfit { stroke: var(--short); stroke-width: 6; }
   .band { fill: var(--tone); opacity: 0.16; }
   .reserve { fill: var(--reserve); opacity: 0.35; }
 }

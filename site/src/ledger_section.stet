@@ -162,9 +162,11 @@ view BudgetBar(mission: Mission) {
   ]
 
   <p class="muted needs">
-    "In the worst case, this plan needs {words.mah(@budget.total())} mAh, and the battery holds {words.mah(holds)}."
+    "In the worst case, this plan needs {words.mah(@budget.total())} mAh, and "
     if is_read {
-      " That's {words.mah(when_new)} when new, and {words.mah(@budget.correction.abs())} {if holds < when_new { "less" } else { "more" }} by its readings."
+      "has {words.mah(holds)} to draw on. That's {words.mah(when_new)} when new, and {words.mah(@budget.correction.abs())} {if holds < when_new { "less" } else { "more" }} by the readings."
+    } else {
+      "the battery holds {words.mah(holds)}."
     }
   </p>
   <div class="budget" aria-hidden="true">

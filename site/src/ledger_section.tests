@@ -84,7 +84,7 @@ test "the ledger and the budget show what a reading changed" {
     "To spare at release|||2,220|550",
   ]
   expect tab.texts(css(".needs")) == [
-    "In the worst case, this plan needs 6,650 mAh, and the battery holds 7,200. That's 5,840 when new, and 1,360 more by its readings.",
+    "In the worst case, this plan needs 6,650 mAh, and has 7,200 to draw on. That's 5,840 when new, and 1,360 more by the readings.",
   ]
   expect tab.texts(css(".ledger .key li")).last() == "Readings +1,360"
 
@@ -99,7 +99,7 @@ test "a reading that's bad news makes the budget's battery shorter" {
   tab = open_read_bear(1800, 2000)
   expect tab.has_text(
     css(".needs"),
-    "holds 5,000. That's 5,840 when new, and 840 less by its readings.",
+    "has 5,000 to draw on. That's 5,840 when new, and 840 less by the readings.",
   )
   expect tab.texts(css(".ledger .key li")).last() == "Readings −840"
   expect ledger_rows(tab).last() == "To spare at release|||20|−1,650"
