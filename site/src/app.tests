@@ -1,7 +1,8 @@
-import test_tabs { css, open_tab, wait }
+import test_tabs { BrowserTab, css, open_tab, wait }
 import ./book { Book }
+import ./days { date_of }
 import ./deployment { Deployment }
-import ./examples { battery, collar, date, steady, wolf }
+import ./examples { battery, collar, date, day, steady, wolf }
 import ./hardware { Battery, Collar, Cost, Share }
 import ./program { Program }
 import ./visits { deploy, figures, open_with, wolf_book }
@@ -70,6 +71,29 @@ test "a book of 300 deployments opens, and takes a change" {
   expect tab.count(css(".gauge")) == 25
 }
 
+fn paste_and_open_wolf(tab: BrowserTab, lines: Str, count: Str) {
+  tab.click("Paste readings")
+  tab.paste("Readings, one to a line", lines)
+  tab.click("Save")
+  expect tab.texts(css("dialog h2")) == ["Saved {count} readings"]
+  tab.click("Done")
+  tab.click("Wolf")
+}
+
+test "two years of weekly readings for 300 collars can be pasted at once" {
+  set_time_limit(120s)
+  var large = wolf_book("2029-03-09"), lines = ""
+  for number in 1..300 { deploy(edit large, "Deer {number}", "2029-03-09") }
+  for week in 0..104 {
+    (on, low) = (date_of(day("2027-02-16") + 7 * week), 6500 - 50 * week)
+    for number in 1..=300 { lines.add("C-{number}, {on}, {low}, {low + 200}\n") }
+  }
+
+  tab = open_with(large, today: "2029-02-06")
+  paste_and_open_wolf(tab, lines, "31,200")
+  expect tab.count(css("line.reading")) == 104 and figures(tab)[7] == "1,350 to 1,550 mAh"
+}
+
 // A claim says nothing about a call that panics, so these try the ends of every range.
 fn extreme_book(cost: Cost, rated: Int, leak: Share) -> Book {
   var book = Book()
@@ -122,4 +146,21 @@ test "a collar that costs nothing lasts on the smallest battery, past the end of
   tab.click("Wolf")
   expect tab.is_visible("Will last") and figures(tab)[0] == "Dec 29, 2104 or later"
   expect tab.has_text(css(".offers"), "No quicker pace")
+}
+
+test "the largest battery takes a reading for every day since 1990, latest first" {
+  set_time_limit(120s)
+  var lines = ""
+  for number in reverse day("1990-01-01")..=day("2027-03-01") {
+    lines.add("C-1,{date_of(number)},1000000,1000000\n")
+  }
+
+  tab = open_with(extreme_book(Cost { low: 1000, high: 1000 }, 1_000_000, Share {
+    low: 100,
+    high: 100,
+  }))
+
+  paste_and_open_wolf(tab, lines, "13,574")
+  expect tab.is_visible("13,573 readings don't fit.")
+  expect figures(tab)[7] == "1,000,000 to 1,000,000 mAh"
 }
