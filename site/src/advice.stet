@@ -2,7 +2,7 @@
 import time { Date }
 import ./days { BookDate, Day, date_of }
 import ./forecast { day_that_keeps_the_reserve_is_safe, forecast, safe_days_keep_the_reserve }
-import ./life { charge_never_rises }
+import ./life { charge_stays_down }
 import ./mission { Mission }
 import ./pace {
   at_pace, in_batches_of, is_gentler, is_slowest, is_version_of, no_quicker_than, rungs,
@@ -63,7 +63,9 @@ pub proof fn allowed_change_loses_no_safe_day(
   claim changed.is_safe_on(day)
 
   if changed.lasts() {
-    charge_never_rises(changed.life(), day + 1, mission.release() + 1, :worst)
+    if not changed.is_safe_on(day) {
+      charge_stays_down(changed.life(), day + 1, mission.release() + 1, mission.reserve(), :worst)
+    }
   } else {
     day_that_keeps_the_reserve_is_safe(mission, today, day)
 

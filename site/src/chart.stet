@@ -11,14 +11,21 @@ import ./report { Standing }
 import ./store
 import ./words
 
-pub view Chart(mission: Mission, expected: Forecast, tried: Forecast?, standing: Standing, readings: [Checked]) {
+pub view Chart(
+  mission: Mission,
+  expected: Forecast,
+  tried: Forecast?,
+  standing: Standing,
+  readings: [Checked],
+) {
   var picked: Int? = none
   live frame = plot_for(mission, expected, store.today)
   live day = (@picked else store.today).clamp(@frame.axis.first, @frame.axis.end - 1)
   live shown = readings.filter(it => @frame.axis.shows(it.reading.day()))
-  live left =
-    words.mah_range(Amount { worst: expected.worst.at(@day), best: expected.best.at(@day) })
-      + if mission.battery.reading_on(@day) is none { "" } else { ", as read" }
+  live left = words.mah_range(Amount {
+    worst: expected.worst.at(@day),
+    best: expected.best.at(@day),
+  }) + if mission.battery.reading_on(@day) is none { "" } else { ", as read" }
 
   <figure class="chart" data-standing={standing}>
     <ul class="key">
@@ -27,7 +34,9 @@ pub view Chart(mission: Mission, expected: Forecast, tried: Forecast?, standing:
       <li><i class="worst"></i>"Worst case"</li>
       <li><i class="reserve"></i>"Beacon reserve"</li>
       if not @shown.is_empty() { <li><i class="reading"></i>"Reading"</li> }
-      if @shown.any(it => it.misfit is not none) { <li><i class="reading misfit"></i>"Doesn't fit"</li> }
+      if @shown.any(it => it.misfit is not none) {
+        <li><i class="reading misfit"></i>"Doesn't fit"</li>
+      }
       if standing != :recovered { <li><i class="dot"></i>"Last safe day"</li> }
     </ul>
     <div
@@ -73,8 +82,14 @@ pub view Chart(mission: Mission, expected: Forecast, tried: Forecast?, standing:
         }
         for it in @shown key it.reading.day() {
           x = @frame.axis.at(it.reading.day())
-          <line class="reading" class.misfit={it.misfit is not none} x1={x} x2={x}
-            y1={@frame.y(it.reading.charge(:best))} y2={@frame.y(it.reading.charge(:worst))}/>
+          <line
+            class="reading"
+            class.misfit={it.misfit is not none}
+            x1={x}
+            x2={x}
+            y1={@frame.y(it.reading.charge(:best))}
+            y2={@frame.y(it.reading.charge(:worst))}
+          />
         }
       </svg>
       <Marks frame={@frame} mission={mission} expected={expected}/>

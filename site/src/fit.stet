@@ -1,7 +1,7 @@
 // Whether a reading agrees with what its battery was expected to hold.
 import time { DayNumber }
 import ./drain { Charge, left_after }
-import ./hardware { Case, Reading }
+import ./hardware { Case, Reading, readings_are_in_order }
 import ./life { Life }
 
 const one_mah = 1000
@@ -48,12 +48,23 @@ fn bounds(life: Life, case: Case) -> List<Bound> {
     result[i].is_tightest(life, i, reading.day(), case)
   }
 
+  proof readings_are_in_order(life.battery)
   latest = life.battery.readings.last() else return []
   (first, loads) = (life.first_day(), life.loads(latest.day(), case))
   var found = List<Bound>(), reached = first
   var bound = Bound { charge: life.battery.when_new(case), from: none }
-  for reading in life.battery.readings {
+  for i, reading in life.battery.readings {
+    invariant found.size == i
+    invariant reached == if i == 0 { first } else { life.battery.readings[i - 1].day() }
+    invariant bound.is_tightest(life, i, reached, case)
+    invariant every past in 0..i {
+      found[past].is_tightest(life, past, life.battery.readings[past].day(), case)
+    }
+
+    prove every earlier in life.battery.readings[..i] { earlier.day() <= reached }
     for day in reached..reading.day() {
+      invariant bound.is_tightest(life, i, day, case)
+
       bound.charge = left_after(bound.charge, loads[day - first])
     }
 
@@ -103,6 +114,22 @@ fn misfit(reading: Reading, worst: Bound, best: Bound) -> Misfit? {
   }
 }
 
+proof fn misfit_is_true(life: Life, i: Size, worst: Bound, best: Bound) {
+  require i < life.battery.readings.size
+
+  spec reading = life.battery.readings[i]
+
+  require worst.is_tightest(life, i, reading.day(), :worst),
+    best.is_tightest(life, i, reading.day(), :best)
+
+  claim Checked { reading, misfit: misfit(reading, worst, best) }.is_true_of(life)
+
+  readings_are_in_order(life.battery)
+  prove every earlier in life.battery.readings {
+    (earlier.day() < reading.day()) == life.battery.readings[..i].has(earlier)
+  }
+}
+
 pub fn checked(life: Life) -> List<Checked> {
   claim result.size == life.battery.readings.size
   claim every i, it in result {
@@ -110,6 +137,12 @@ pub fn checked(life: Life) -> List<Checked> {
   }
 
   (readings, worst, best) = (life.battery.readings[..], bounds(life, :worst), bounds(life, :best))
+  prove every i, reading in readings {
+    Checked { reading, misfit: misfit(reading, worst[i], best[i]) }.is_true_of(life)
+  } by {
+    misfit_is_true(life, i, worst[i], best[i])
+  }
+
   List.filled_by(readings.size, i => Checked {
     reading: readings[i],
     misfit: misfit(readings[i], worst[i], best[i]),

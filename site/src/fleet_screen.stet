@@ -69,7 +69,9 @@ pub view FleetScreen() {
       <p>"Every deployment as of {words.day(store.today)}. Open one to try another schedule."</p>
     </hgroup>
     <div class="row">
-      <button on.click={@is_pasting = true}><Icon name={icons.clipboard_paste}/>"Paste readings"</button>
+      <button on.click={@is_pasting = true}>
+        <Icon name={icons.clipboard_paste}/>"Paste readings"
+      </button>
       <button class="primary" on.click={@is_adding = true}>
         <Icon name={icons.plus}/>"Add deployment"
       </button>

@@ -3,8 +3,8 @@ import time { DayNumber }
 import ./days { BookDate, Day }
 import ./deployment { Deployment }
 import ./drain { Charge }
-import ./hardware { Case }
-import ./life { Levels, charge_never_rises, charge_stays_down, worst_case_has_no_more }
+import ./hardware { Case, Reading }
+import ./life { Levels, Life, charge_stays_down, worst_case_has_no_more }
 import ./mission { Mission, change_leaves_the_past, earlier_release_leaves_the_past }
 import ./program { Change }
 
@@ -101,12 +101,69 @@ pub fn Forecast.outlook(self, release: Day) -> Outlook {
   if @runs_out.late is some(late) and late <= release { :falls_short } else { :at_risk }
 }
 
+// A date has come by a day just if the charge is down at the end of it, and no reading lifts it.
+proof fn date_has_come(
+  found: Int?,
+  floor: Charge,
+  mission: Mission,
+  today: Day,
+  case: Case,
+  day: Int,
+) {
+  spec (life, end) = (mission.life(), horizon(mission, today))
+
+  require is_first_down_to(found, floor, mission, today, case), mission.start() <= day < end
+
+  claim ((found else end) <= day) == life.stays_down_from(day + 1, floor, case)
+
+  first = found else end
+  if first > day {
+    if life.stays_down_from(day + 1, floor, case) {
+      charge_stays_down(life, day + 1, first, floor, case)
+    }
+  } else {
+    prove every it in mission.battery.readings { life.charge_at(it.day(), case) == it.charge(case) }
+    prove every it in mission.battery.readings {
+      if it.day() > day + 1 { life.charge_at((it.day() - 1) + 1, case) <= floor }
+    }
+  }
+}
+
+// With no readings, each date is simply the first day that the charge is down.
+pub proof fn unread_battery_is_down_for_good(
+  found: Int?,
+  floor: Charge,
+  mission: Mission,
+  today: Day,
+  case: Case,
+  day: Int,
+) {
+  spec end = max(mission.release(), today) + 5 * 365
+
+  require mission.battery.readings.is_empty()
+  require is_first_down_to(found, floor, mission, today, case), mission.start() <= day < end
+
+  claim ((found else end) <= day) == (mission.life().charge_at(day + 1, case) <= floor)
+  claim mission.reckoned_from() == mission.start()
+
+  date_has_come(found, floor, mission, today, case, day)
+}
+
 pub proof fn safe_days_keep_the_reserve(mission: Mission, today: Day, day: Int) {
   spec last_safe_day = forecast(mission, today).last_safe_day()
 
   require mission.start() <= day <= last_safe_day
 
   claim not mission.life().stays_down_from(day + 1, mission.reserve(), :worst)
+
+  date_has_come(
+    forecast(mission, today).runs_out.early,
+    mission.reserve(),
+    mission,
+    today,
+    :worst,
+    day,
+  )
 }
 
 pub proof fn day_that_keeps_the_reserve_is_safe(mission: Mission, today: Day, day: Day) {
@@ -114,7 +171,7 @@ pub proof fn day_that_keeps_the_reserve_is_safe(mission: Mission, today: Day, da
   claim day <= forecast(mission, today).last_safe_day()
 
   if forecast(mission, today).runs_out.early is some(early) and early <= day {
-    charge_never_rises(mission.life(), early + 1, day + 1, :worst)
+    date_has_come(early, mission.reserve(), mission, today, :worst, day)
   }
 }
 
@@ -131,20 +188,23 @@ pub proof fn early_is_never_after_late(mission: Mission, today: Day) {
     if window.late is some(late) { window.early is some(early) and early <= late }
   }
 
-  if expected.runs_out.late is some(late) { worst_case_has_no_more(mission.life(), late + 1) }
-  if expected.goes_flat.late is some(late) { worst_case_has_no_more(mission.life(), late + 1) }
+  if (expected.runs_out.early else expected.worst.last_day()) > mission.start() {
+    worst_case_has_no_more(mission.life(), expected.runs_out.early else expected.worst.last_day())
+  }
+
+  if (expected.goes_flat.early else expected.worst.last_day()) > mission.start() {
+    worst_case_has_no_more(mission.life(), expected.goes_flat.early else expected.worst.last_day())
+  }
 }
 
 // A collar is flagged exactly when its worst case wouldn't last.
 pub proof fn flags_every_collar_in_doubt(mission: Mission, today: Day) {
   claim (forecast(mission, today).outlook(mission.release()) == :lasts) == mission.lasts()
+  claim (forecast(mission, today).outlook(mission.release()) == :lasts)
+    == mission.is_safe_on(mission.release())
 
-  if forecast(mission, today).runs_out.early is some(early) and early <= mission.release() {
-    charge_never_rises(mission.life(), early + 1, mission.release() + 1, :worst)
-  } else {
-    // Otherwise the release is one of the safe days.
-    safe_days_keep_the_reserve(mission, today, mission.release())
-  }
+  early = forecast(mission, today).runs_out.early
+  date_has_come(early, mission.reserve(), mission, today, :worst, mission.release())
 }
 
 // It's only said not to last if even its best case wouldn't.
@@ -154,10 +214,8 @@ pub proof fn falls_short_even_at_best(mission: Mission, today: Day) {
   claim (expected.outlook(mission.release()) == :falls_short)
     == mission.life().stays_down_from(end, mission.reserve(), :best)
 
-  worst_case_has_no_more(mission.life(), end)
-  if expected.runs_out.late is some(late) and late < end {
-    charge_never_rises(mission.life(), late + 1, end, :best)
-  }
+  early_is_never_after_late(mission, today)
+  date_has_come(expected.runs_out.late, mission.reserve(), mission, today, :best, mission.release())
 }
 
 // A collar lasts if its release is brought forward to any of its safe days.
@@ -181,8 +239,15 @@ pub proof fn no_change_saves_it_afterward(mission: Mission, today: Day, change: 
   claim not mission.changed(change).lasts()
 
   if forecast(mission, today).runs_out.early is some(early) {
+    date_has_come(early, mission.reserve(), mission, today, :worst, early)
     change_leaves_the_past(mission, change, early + 1, :worst)
-    charge_never_rises(mission.changed(change).life(), early + 1, mission.release() + 1, :worst)
+    charge_stays_down(
+      mission.changed(change).life(),
+      early + 1,
+      mission.release() + 1,
+      mission.reserve(),
+      :worst,
+    )
   }
 }
 

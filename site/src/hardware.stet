@@ -78,20 +78,52 @@ pub fn Reading.charge(self, case: Case) -> Charge {
   1000 * if case == :worst { @low } else { @high }
 }
 
+// Each reading comes after the one before it, and so after all those before it.
+pub proof fn readings_are_in_order(battery: Battery) {
+  claim every later in 0..battery.readings.size {
+    every earlier in 0..later {
+      battery.readings[earlier].day() < battery.readings[later].day()
+    }
+  }
+
+  prove every later in 0..battery.readings.size {
+    every earlier in 0..later {
+      battery.readings[earlier].day() < battery.readings[later].day()
+    }
+  } by {
+    is_after_those_before(battery, later)
+  }
+}
+
+proof fn is_after_those_before(battery: Battery, later: Size) {
+  require later < battery.readings.size
+  claim every earlier in 0..later {
+    battery.readings[earlier].day() < battery.readings[later].day()
+  }
+
+  decreases later
+
+  if later > 0 { is_after_those_before(battery, later - 1) }
+}
+
 // How many of its readings had been taken as `day` began, counting any for that midnight.
 pub fn Battery.count_read_by(self, day: Int) -> Size {
   claim result <= @readings.size
   claim every i, it in @readings { (i < result) == (it.day() <= day) }
 
+  proof readings_are_in_order(self)
   @readings.partition_point(it => it.day() <= day)
 }
 
 pub fn Battery.latest_by(self, day: Int) -> Reading? {
   claim if result is some(it) { @readings.has(it) and it.day() <= day }
   claim every other in @readings {
-    if other.day() <= day { result is some(it) and (it == other or it.day() > other.day()) }
+    if other.day() <= day {
+      result is some(it) and (it == other or it.day() > other.day())
+    }
   }
 
+  proof readings_are_in_order(self)
   count = @count_read_by(day)
   if count == 0 { none } else { @readings[count - 1] }
 }
@@ -112,12 +144,19 @@ pub fn Battery.is_read_after(self, day: Int) -> Bool {
   @count_read_by(day) < @readings.size
 }
 
+pub fn Battery.is_lifted_after(self, day: Int, floor: Charge, case: Case) -> Bool {
+  claim never panics
+
+  @readings.any(it => it.day() > day and it.charge(case) > floor)
+}
+
 // A second reading for a day replaces the first.
 pub fn Battery.put_reading(edit self, reading: Reading) {
   require reading.high <= @rated, reading.day() >= @made_on.day_number()
   claim self == Battery { ..old self, readings: @readings }
   claim every day: Int {
-    @reading_on(day) == if day == reading.day() { some(reading) } else { (old self).reading_on(day) }
+    @reading_on(day)
+      == if day == reading.day() { some(reading) } else { (old self).reading_on(day) }
   }
 
   at = @count_read_by(reading.day())

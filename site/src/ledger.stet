@@ -156,6 +156,7 @@ pub fn budget(mission: Mission) -> Budget {
   loads = life.loads(mission.release() + 1, :worst)
   in_field = loads[mission.start() - life.first_day()..]
   proof loads_add_up(life, in_field, mission.start(), :worst)
+  proof demand_splits(life, mission.start(), mission.reckoned_from(), mission.release() + 1, :worst)
   Budget {
     before: given(life, mission.start(), :worst)[mission.start() - life.first_day()],
     upkeep: in_field.sum(load => Int(load.upkeep)),
@@ -178,4 +179,19 @@ proof fn loads_add_up(life: Life, loads: [Load], first: DayNumber, case: Case) {
       + loads.sum(load => Int(load.transmissions))
 
   if loads.size > 0 { loads_add_up(life, loads[..loads.size - 1], first, case) }
+}
+
+proof fn demand_splits(
+  life: Life,
+  first: DayNumber,
+  middle: DayNumber,
+  end: DayNumber,
+  case: Case,
+) {
+  require first <= middle <= end
+  claim life.demand_between(first, end, case)
+    == life.demand_between(first, middle, case) + life.demand_between(middle, end, case)
+  decreases end - middle
+
+  if middle < end { demand_splits(life, first, middle, end - 1, case) }
 }

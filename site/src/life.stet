@@ -2,7 +2,7 @@
 import time { Date, DayNumber }
 import ./deployment { Deployment }
 import ./drain { Charge, Load, left_after }
-import ./hardware { Battery, Case, Collar }
+import ./hardware { Battery, Case, Collar, Reading }
 import ./program { Duty }
 
 pub data Amount { worst: Int, best: Int }
@@ -107,11 +107,7 @@ pub spec fn Life.charge_at(self, day: DayNumber, case: Case) -> Charge {
 
 // Whether the charge is down to `floor` as `day` begins, and no later reading lifts it.
 pub spec fn Life.stays_down_from(self, day: DayNumber, floor: Charge, case: Case) -> Bool {
-  @charge_at(day, case) <= floor and not @is_lifted_after(day, floor, case)
-}
-
-pub fn Life.is_lifted_after(self, day: Int, floor: Charge, case: Case) -> Bool {
-  @battery.readings.any(it => it.day() > day and it.charge(case) > floor)
+  @charge_at(day, case) <= floor and not @battery.is_lifted_after(day, floor, case)
 }
 
 // The charge as each day begins, from the battery's first day up to and including `end`.
@@ -211,4 +207,51 @@ pub proof fn charge_never_rises(life: Life, earlier: DayNumber, later: DayNumber
   decreases later - earlier
 
   if earlier < later { charge_never_rises(life, earlier, later - 1, case) }
+}
+
+// Two lives that have the same readings up to a midnight have the same charge then. So adding,
+// replacing or removing a reading changes no charge before its own.
+pub proof fn reading_leaves_the_past(life: Life, other: Life, day: DayNumber, case: Case) {
+  require other.outings == life.outings
+  require other.battery == Battery { ..life.battery, readings: other.battery.readings }
+  require every past: DayNumber {
+    if past <= day {
+      other.battery.reading_on(past) == life.battery.reading_on(past)
+    }
+  }
+
+  claim other.charge_at(day, case) == life.charge_at(day, case)
+
+  decreases max(0, day - life.first_day())
+
+  if day > life.first_day() { reading_leaves_the_past(life, other, day - 1, case) }
+}
+
+// Two batteries that share a reading, and the readings and days that follow it, have the same
+// charge from then on, however unlike they were before.
+pub proof fn reading_forgets_the_past(
+  life: Life,
+  other: Life,
+  reading: Reading,
+  day: DayNumber,
+  case: Case,
+) {
+  require life.battery.reading_on(reading.day()) == reading, reading.day() <= day
+  require every since in reading.day()..=day {
+    other.battery.reading_on(since) == life.battery.reading_on(since)
+  }
+
+  require every since in reading.day()..day {
+    other.load_on(since, case) == life.load_on(since, case)
+  }
+
+  claim other.charge_at(day, case) == life.charge_at(day, case)
+  claim life.charge_at(reading.day(), :worst) == reading.low * 1000
+  claim life.charge_at(reading.day(), :best) == reading.high * 1000
+
+  decreases day - reading.day()
+
+  if day > reading.day() {
+    reading_forgets_the_past(life, other, reading, day - 1, case)
+  }
 }

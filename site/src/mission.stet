@@ -71,8 +71,8 @@ pub spec fn Mission.is_safe_on(self, day: Day) -> Bool {
 pub fn Mission.lasts(self) -> Bool {
   claim result == @is_safe_on(@release())
 
-  (life, end) = (@life(), @release() + 1)
-  life.levels(end, :worst).at(end) > @reserve() or life.is_lifted_after(end, @reserve(), :worst)
+  @life().levels(@release() + 1, :worst).at(@release() + 1) > @reserve()
+    or @battery.is_lifted_after(@release() + 1, @reserve(), :worst)
 }
 
 // The day that what's to spare is reckoned from. That's the start, or the day of the last reading
@@ -92,7 +92,9 @@ pub fn Mission.spare(self, case: Case) -> Int {
     == @life().charge_at(@reckoned_from(), case)
       - @life().demand_between(@reckoned_from(), @release() + 1, case)
       - @reserve()
-  claim if case == :worst and @deployment.recovered is none and not @battery.is_read_after(@release() + 1) {
+  claim if case == :worst
+      and @deployment.recovered is none
+      and not @battery.is_read_after(@release() + 1) {
     (result > 0) == @lasts()
   }
 

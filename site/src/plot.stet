@@ -20,7 +20,10 @@ pub fn plot_for(mission: Mission, expected: Forecast, today: Int) -> Plot {
   first = max(mission.battery.made_on.day_number(), start - (end - start) / 4)
 
   // A reading can lift the charge above where it began.
-  highest = mission.battery.readings.filter(it => first <= it.day() <= end).map(it => it.charge(:best)).max()
+  highest = mission.battery.readings
+    .filter(it => first <= it.day() <= end)
+    .map(it => it.charge(:best))
+    .max()
   full = max(max(expected.best.at(first), highest else 0), mission.reserve())
   step = grid_step(full)
   Plot { axis: Axis { first, end }, ceiling: (full / step + 1) * step, step }

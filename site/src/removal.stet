@@ -3,7 +3,7 @@ import ./days { Day }
 import ./forecast {
   Window, day_that_keeps_the_reserve_is_safe, forecast, safe_days_keep_the_reserve,
 }
-import ./life { charge_never_rises }
+import ./life { charge_stays_down }
 import ./mission { Mission }
 
 // `spare` is the worst case's.
@@ -61,7 +61,9 @@ pub proof fn quiet_removal_loses_no_safe_day(mission: Mission, index: Size, toda
   claim after.is_safe_on(day)
 
   if after.lasts() {
-    charge_never_rises(after.life(), day + 1, mission.release() + 1, :worst)
+    if not after.is_safe_on(day) {
+      charge_stays_down(after.life(), day + 1, mission.release() + 1, mission.reserve(), :worst)
+    }
   } else {
     day_that_keeps_the_reserve_is_safe(mission, today, day)
     safe_days_keep_the_reserve(after, today, day)

@@ -86,6 +86,7 @@ pub spec fn standing_by_charge(mission: Mission, today: Day) -> Standing {
 
 // Whether all that a report says is so of its own mission.
 pub spec fn Report.is_true_on(self, today: Day) -> Bool {
+  opaque
   (life, reserve) = (@mission.life(), @mission.reserve())
   read_on = if @mission.deployment.recovered is some(date) { date.day_number() + 1 } else { today }
   @standing == standing_by_charge(@mission, today)

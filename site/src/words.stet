@@ -154,7 +154,8 @@ pub fn refusal(reason: Refusal) -> Text {
     :battery_read_earlier(first) => "This battery already has a reading for {day(first.day())}."
     :battery_read_higher(highest) =>
       "That rating is below this battery's reading of {reading(highest)}."
-    :bad_lines(lines) => "Nothing was saved, since {lines.size.with_noun("line is", "lines are")} bad."
+    :bad_lines(lines) =>
+      "Nothing was saved, since {lines.size.with_noun("line is", "lines are")} bad."
     :before_start => "That's before the collar went on."
     :would_need_reserve => "That change could need the beacon's reserve."
     :needs_a_yes(setback) => warning(setback)
