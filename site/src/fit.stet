@@ -57,9 +57,6 @@ fn bounds(life: Life, case: Case) -> List<Bound> {
     invariant found.size == i
     invariant reached == if i == 0 { first } else { life.battery.readings[i - 1].day() }
     invariant bound.is_tightest(life, i, reached, case)
-    invariant every past in 0..i {
-      found[past].is_tightest(life, past, life.battery.readings[past].day(), case)
-    }
 
     prove every earlier in life.battery.readings[..i] { earlier.day() <= reached }
     for day in reached..reading.day() {
@@ -125,9 +122,6 @@ proof fn misfit_is_true(life: Life, i: Size, worst: Bound, best: Bound) {
   claim Checked { reading, misfit: misfit(reading, worst, best) }.is_true_of(life)
 
   readings_are_in_order(life.battery)
-  prove every earlier in life.battery.readings {
-    (earlier.day() < reading.day()) == life.battery.readings[..i].has(earlier)
-  }
 }
 
 pub fn checked(life: Life) -> List<Checked> {
