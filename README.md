@@ -17,18 +17,18 @@ A first visit shows a sample book with made-up figures. **Start my own** clears 
 - **Open one** for its last safe day, its early and late dates, a chart, and a ledger of where the charge goes. Move **Pace**, or pick another schedule, to see whether it would last, and then record the change. The answer names its first day, and its last or that it has none. A half-typed last day is answered as none, and can't be recorded. A collar in trouble is offered gentler schedules, or an earlier release.
 - If a collar is still out and its last safe day is before today, the top of its screen says how many days ago that was, or that it had none, and to recover it as soon as possible. Nothing else is suggested, since no change can make it last by then. Its badge and its place in the list don't change.
 - **Schedules, Collars and Batteries** hold the rest. Each cost has a low and a high figure. A form isn't saved while a number or a date is out of range or has too many decimal places, and says what that field takes.
-- **Readings** of a battery's charge are added, seen and removed on a deployment's screen, and under Batteries. Removing one asks first, and so does deleting a battery that has any. The list gives the day of the latest for each collar's battery, or, for a recovered collar, the latest by the time that it came back.
+- **Readings** of a battery's charge are added, seen and removed on a deployment's screen, and under Batteries. Removing one asks first, and so does deleting a battery that has any. A deployment's screen has all of its battery's. The list gives the day of the latest for each collar's battery, or, for a recovered collar, the latest by the time that it came back.
 - **Paste readings**, on Deployments, takes one to a line, as in `C-1, 2027-05-20, 4000, 4200`, with commas or tabs between and figures in plain digits. Each goes to the battery that was in that collar on that day, and of two for one battery and day, the later wins and they count as one. If any line is bad, nothing is saved, and each is given by its number, counting blank lines. One Undo takes back the lot.
 - A collar or a battery can't be booked for another deployment until it's marked as recovered.
 - Deleting a deployment or a change that has begun takes its days out of the battery's history, so the page asks first.
-- It also asks before a change is removed from a collar that's still out, if the collar then wouldn't last and would be worse off. The question gives the last safe day with the change and without it, or, if those are the same, the worst-case amounts to spare. Undo and Redo ask it too, if they'd remove such a change. Any other removal takes one click.
+- It also asks before a change is removed from a collar that's still out, if the collar then wouldn't last and would be worse off. The question gives the last safe day with the change and without it, or, if those are the same, the worst-case amounts to spare. Undo and Redo ask it too, if they'd remove such a change, but don't ask about readings. Any other change is removed with one click.
 - The book stays in this browser. Undo goes back 50 changes, until a reload or a change in another tab. A form isn't saved if another tab has changed its record since it was opened. The book menu downloads and restores backups. If the saved book can't be read, its backup is the text as it was saved.
 - Drafts aren't kept. Escape, Back or a reload drops a form that's half filled, and a browser that's killed can lose the last minute's saves.
 
 ## How it reckons
 
 - A battery is followed a day at a time from the day that it was made, through every collar that it's been in. It loses a fixed share of its rating each year. Cold is allowed for only by its usable share.
-- A **reading** is a battery's charge at the midnight that begins its day, which is also the end of the day before. It has a low and a high figure, in whole mAh from 0 to the rating, and a day from the battery's making up to today. A second for a day replaces the first. Neither an edit of the battery nor a restored backup can put one outside those ranges. At that midnight the worst case becomes the low figure and the best the high one, in that deployment and in later ones.
+- A **reading** is a battery's charge at the midnight that begins its day, which is also the end of the day before. It has a low and a high figure, in whole mAh from 0 to the rating, and a day from the battery's making up to today. A second for a day replaces the first. Neither an edit of the battery nor a restored backup can put one outside those ranges. If the device's clock is put back, a saved reading still counts, and no offer begins before it. At that midnight the worst case becomes the low figure and the best the high one, in that deployment and in later ones.
 - A reading can lift a case that had run out, so each date is the first day from which the charge **stays** down. A day counts as safe if it ends with more than the reserve in the worst case, or if a later reading's low figure is above the reserve.
 - **To spare** starts from the last reading taken by the end of the release day, which includes one that's dated the day after. The ledger has one line for all that the readings up to then added or took off, and the budget bar's battery grows or shrinks by as much.
 - A reading **doesn't fit** if its high figure is 1 mAh or more below the worst case, or its low figure that far above the best, as reckoned from new or from any one earlier reading. It still counts, and is marked with the widest gap and where that's reckoned from. If it's both too low and too high by as much, it's called too low. While it's the battery's latest, a deployment that isn't recovered warns that its dates may be wrong, and is marked in the list.
@@ -53,14 +53,17 @@ These are proved for every input, in the files of site/src that are named.
 |-|-|-|
 | A day costs what the figures say | A battery starts with its usable share of its rating, and leaks a 365th of its yearly loss each day. A working day costs that leak, standby, its fixes and their share of a transmission. A day after the release costs that or the beacon, whichever is more in the worst case and less in the best. The worst case takes the low capacity and the high costs, and the best the opposite. Rounding never undercharges a working day in the worst case, or overcharges one in the best. | hardware, life, mission |
 | A fix planned twice for one minute is counted once | In its season, a period plans just the minutes reached by stepping from its start to its end, through midnight if need be. A day's fixes are the number of its minutes that any period plans. Repeating a period adds none, and adding one loses none. | season, schedule |
-| The reserve is never spent on positions | Whatever the schedule, a forecast day that takes any position ends with enough to run the beacon for the whole search. A collar that's forecast to last can't be given a future change that stops it from lasting. | drain, mission, advice, book |
-| A planned change does no harm | For a collar that's still out, a change that's still to come is recorded exactly when the collar would last, or its last safe day is no earlier and it has no less to spare. Any other change is always recorded. What's to spare is the charge at the start, less the reserve and all that the days up to the release ask for. No day up to the release that was safe stops being safe. | advice, mission, book |
+| The reserve is never spent on positions | Whatever the schedule, a forecast day that takes any position ends with enough to run the beacon for the whole search, unless a reading for that midnight says less. A collar that's forecast to last can't be given a future change that stops it from lasting. | drain, mission, advice, book |
+| A planned change does no harm | For a collar that's still out, a change that's still to come is recorded exactly when the collar would last, or its last safe day is no earlier and it has no less to spare. Any other change is always recorded. What's to spare is the charge at the start, or at the last reading by the end of the release day, less the reserve and all that the days from then to the release ask for. No day up to the release that was safe stops being safe. | advice, mission, book |
 | A harmful removal needs a yes | For a collar that's still out, the book keeps a change exactly when, without it, the collar wouldn't last and would have an earlier last safe day or less to spare, unless those very figures have been accepted. A removal that needs no yes takes away no safe day up to the release. | removal, book |
 | A change affects only the days after it takes effect | A day has the schedule of the last change entered that covers it, or else the opening one. The charge up to a change's first day is just what it would be without the change, and a day outside the change costs what it did. Editing or deleting a schedule changes no deployment. | program, mission, book |
+| A reading changes nothing before it, and all after it | At its midnight the two cases are its two figures. The charge at any midnight depends on no later reading. From a reading on, it depends only on that reading, and on the days and readings that follow. | life |
+| A reading that doesn't fit stands out | Given a battery's history, a reading is marked exactly when it's 1 mAh or more outside the worst or best case from new or from any one earlier reading. The mark has the widest gap, and a place that gives that gap. A deployment is in doubt exactly when it's not recovered and its battery's latest reading is marked. | fit, report |
+| Readings stay in range | A reading is saved exactly when its battery is there, its day is from the making up to today, and its high figure is within the rating. Saving or removing one alters only that day's reading of that battery. No other edit alters a battery's readings, or leaves one above its rating or before its making. A paste that's refused alters nothing, and a line that's accepted names the battery that was in its collar on its day. | hardware, book, paste |
 | A forecast has its own history | It has the deployment's own collar and battery. Each day up to the recovery is charged for the deployment that had that battery, with that deployment's collar, or for the shelf if none did. So is each past day of a battery's own figure. | book |
-| The dates are right | Each date is the first day that the charge is down to the reserve, or to nothing. Early is never after late, and every day up to the last safe day ends with the whole reserve. | life, forecast |
-| The beacon goes silent between the dates | Take a collar that goes out with any charge between the two cases, drops off on any day from its release on, and draws anything between its figures each day. Its beacon still sounds at the end of every day before the early date, and is silent by the end of the late one. | proofs/forecast |
-| No doubtful collar goes unflagged | The list has every deployment once, with its own flag, last safe day, dates for running out and charge left. Until its release or recovery, a collar is flagged exactly when its worst case doesn't last, and "won't last" exactly when its best doesn't either. Flagged collars come first. One that lasts can pay for every planned fix. | forecast, report, mission |
+| The dates are right | Each date is the first day from which the charge stays down to the reserve, or to nothing. With no readings, that's the first day that it's down. Early is never after late, and every day up to the last safe day ends with the whole reserve, or has a later reading that's above it. | life, forecast |
+| The beacon goes silent between the dates | Take a collar whose charge is within its latest reading, or, if there's none since it went out, was then between the two cases. A battery that has only been on the shelf since a reading that it was within is between them. The collar drops off on any day from its release on, and draws anything between its figures each day. From then on, its beacon still sounds at the end of every day before the early date, and is silent by the end of the late one. | proofs/forecast |
+| No doubtful collar goes unflagged | The list has every deployment once, with its own flag, last safe day, dates for running out and charge left. Until its release or recovery, a collar is flagged exactly when its worst case doesn't last, and "won't last" exactly when its best doesn't either. Flagged collars come first. One that lasts can pay for every fix that's planned from its latest reading on. | forecast, report, mission |
 | After the last safe day, it's too late to replan | Once that day has gone by, no change that begins after today makes the collar last to a release that's still to come. | forecast |
 | Offers last | Every schedule that's offered lasts in the worst case, keeps the seasons and hours, and takes no day that wasn't asked for. A release that's brought forward to a safe day lasts too. | advice, remainder, pace, forecast |
 | Gentler offers are gentler | On each day up to the release, one takes no more fixes than the plan that it replaces, and "Keep every fix" takes just as many. Of those on its ladder that would do, it has the most fixes, and of equals it ends soonest. That leaves out an early end which would change nothing. | advice, remainder |
@@ -68,22 +71,24 @@ These are proved for every input, in the files of site/src that are named.
 | The quickest pace is the quickest | It takes more fixes than the schedule that it quickens would on those days, and no pace on the ladder that lasts takes more. None is offered only if none both adds fixes and lasts. | advice |
 | An edit does just what it says | Adding or correcting a deployment, recovering it, moving its release, and recording or removing a change each alter only that, and alter nothing if they're refused. Each is refused just when its record has gone, the book would be inconsistent, a date is before the start, or the rule on planned changes or on removals forbids it. A correction keeps the recorded changes, as does every edit but recording or removing one. Saving or deleting a collar, a battery or a schedule alters no other record. | book |
 | The book is consistent | No collar or battery is in two deployments on one day, and each deployment has a collar, and a battery that had been made. | book, deployment |
-| The budget adds up | The parts of the budget bar total the battery's charge when new, less what's to spare. | ledger |
+| The budget adds up | The parts of the budget bar total the battery's charge when new, with what readings changed, less what's to spare. With no readings, that change is nothing. | ledger |
 
 **Where the proofs stop.**
 
 - They're about the reckoning above, and not about a real collar.
 - They end at the values that the page is given. No claim says what a view draws, or that it passes the right deployment and today's date.
-- The beacon's dates are proved from the charge that a collar goes out with. The worst case pauses at the reserve for the rest of that day, so a battery that has already run past its reserve on the ground could hold up to a day of beacon less than it says.
-- A forecast has only the history that's in the book. Deleting a deployment, or correcting one, rewrites it.
-- Undo, a restored backup and the sample replace the whole book, and a new deployment comes with whatever changes it's given, so no claim covers those changes. Of them, only an Undo or a Redo that removes one change is weighed.
+- The beacon's dates are proved from the latest reading, or from the charge that a collar goes out with if that's later. The worst case pauses at the reserve for the rest of that day, so a battery that ran past its reserve on the ground in an earlier deployment could hold up to a day of beacon less than it says, until it's read again.
+- A forecast has only the history that's in the book. Deleting a deployment, or correcting one, rewrites it. A reading stays with its battery even then.
+- Undo, a restored backup and the sample replace the whole book, and a new deployment or battery comes with whatever changes or readings it's given, so no claim covers those. Of them, only an Undo or a Redo that removes one change is weighed.
 - A claim says nothing about a call that panics or runs out of memory. Tests try the highest and lowest figures over the longest deployment.
 
-**Checked at run time.** A saved book or a backup is checked as it's read, for consistency and for each figure's range. So is each entry in a form, for its range.
+**Checked at run time.** A saved book or a backup is checked as it's read, for consistency and for each figure's range, and a backup for readings after today. So is each entry in a form, for its range.
 
 **Only tested,** mostly against answers worked out by hand:
 
-- the ledger's lines, and how the budget splits between standby, fixes and transmissions
+- the ledger's lines, that they add up with the readings' line, and how the budget splits between standby, fixes and transmissions
+- how pasted lines are read, that a good paste saves each in turn, and what's then reported
+- which reading the list gives as the latest, and that a battery's own screen checks its readings against its whole history
 - that a step of Pace moves to the next interval on the ladder. A schedule made by hand may fit in a few more fixes than an offer does
 - when "Record and transmit less often" is offered beside the others, and which reason is given when nothing is
 - which changes an offer or a trial is said to override, and which are never in force, which are compared with a plain search
@@ -91,19 +96,20 @@ These are proved for every input, in the files of site/src that are named.
 - that a card's heading agrees with its count of positions
 - when a collar, a battery or a schedule can be saved, such as that a serial is used once
 - that the page puts the question on a removal and waits for the yes, and that Undo and Redo do, which is tried on generated plans
-- that a form doesn't wipe another tab's change, and that a battery's history isn't deleted without a yes
+- that a form doesn't wipe another tab's change, and that a battery's history or a reading isn't deleted without a yes
 - all that the page shows and does: figures, drawings, forms, saving, Undo, backups, two tabs, the keyboard, a phone's width and large books
 
-As a check on the claims themselves, the list is compared with a plain reckoning of generated books, offers with a plain search on generated plans, and a day's fixes with a plain model.
+As a check on the claims themselves, the list is compared with a plain reckoning of generated books, offers with a plain search on generated plans, the gaps with a whole forecast from each earlier reading, and a day's fixes with a plain model.
 
 ## The code
 
-The rules are in files with no vars or views: `season`, `schedule` and `program` say when fixes are taken; `hardware`, `drain`, `life` and `mission` run a battery down; `forecast`, `ledger`, `report`, `pace`, `remainder`, `advice` and `removal` draw conclusions; and `book` is the register. `proofs/advice` has the lemmas that show that something is offered, and `proofs/forecast` follows a real collar to its beacon's last day. `store` saves it, and `app` is the page's frame.
+The rules are in files with no vars or views: `season`, `schedule` and `program` say when fixes are taken; `hardware`, `drain`, `life` and `mission` run a battery down; `forecast`, `fit`, `ledger`, `report`, `pace`, `remainder`, `advice` and `removal` draw conclusions; `book` is the register; and `paste` reads many readings into it. `proofs/advice` has the lemmas that show that something is offered, and `proofs/forecast` follows a real collar to its beacon's last day. `store` saves it, and `app` is the page's frame.
 
 The page uses Stet's look, data_table, undo, uploads, icons, dialog, menus, toasts, tooltips and shortcuts. It leaves these:
 
 - tabs, since the four screens are links, which Back and bookmarks follow
 - combobox, since a native select finds a serial by typing, and gives a phone its own picker
 - range_slider, since low and high costs are copied from a data sheet to three places
+- data_table's clipboard_text, since pasted readings may have commas between them as well as tabs
 - sortable, since the order of a schedule's periods makes no difference
 - zoomable, since the chart always fits its width, and the pointer or the arrow keys read off each day

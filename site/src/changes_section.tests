@@ -3,7 +3,7 @@ import test_tabs { BrowserTab, css, open_tab }
 import ./book { Book }
 import ./days { date_of }
 import ./deployment { Deployment }
-import ./examples { between, date, day, steady }
+import ./examples { between, date, day, reading, steady }
 import ./forecast { forecast }
 import ./ledger
 import ./plans { Kind, Spell, Spells, drawn_mission, start }
@@ -137,6 +137,24 @@ test "a collar that's back is only asked about its history" {
   tab = open_with(book, "/?deployment=3", today: "2027-06-10")
   tab.click("Remove change 1")
   expect question(tab)[1] == begun
+}
+
+test "a removal is weighed from the latest reading, by the button and by Undo" {
+  var book = bear_book("2028-02-01", hourly, [between("2027-04-01", "2027-06-09", den)])
+  book.save_reading(2, reading("2027-06-10", 3000, 3200), day("2027-06-10"))
+  tab = open_with(book, "/?deployment=3", today: "2027-06-10")
+
+  // That den was over by then, so the collar loses nothing with it.
+  tab.click("Remove change 1")
+  expect question(tab)[1].starts_with("The days since Apr 1, 2027")
+  say_yes(tab)
+  expect tab.is_visible("At risk") and figures(tab)[0] == "Sep 6, 2027"
+
+  tab.type("Start from", "Den")
+  tab.type("First day", "2027-06-01")
+  tab.click("Record this change")
+  tab.click(each("Remove change 1", "Undo"))
+  expect question(tab)[1].contains("May 15, 2028 with the change, and Sep 6, 2027 without it.")
 }
 
 fn record_den() -> BrowserTab {
