@@ -10,8 +10,8 @@ import ./visits { deploy, figures, open_with, wolf_book }
 with test_tabs
 
 const screens = [
-  "/", "/?deployment=20", "/?show=schedules", "/?show=collars", "/?show=batteries",
-  "/?show=batteries&battery=7",
+  "/", "/?deployment=20", "/?deployment=25", "/?show=schedules", "/?show=collars",
+  "/?show=batteries", "/?show=batteries&battery=15",
 ]
 
 test "every screen fits a phone" {

@@ -148,7 +148,7 @@ test "a removal is weighed from the latest reading, by the button and by Undo" {
   tab.click("Remove change 1")
   expect question(tab)[1].starts_with("The days since Apr 1, 2027")
   say_yes(tab)
-  expect tab.is_visible("At risk") and figures(tab)[0] == "Sep 6, 2027"
+  expect tab.is_visible("Won't last") and figures(tab)[0] == "Sep 6, 2027"
 
   tab.type("Start from", "Den")
   tab.type("First day", "2027-06-01")

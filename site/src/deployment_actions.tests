@@ -13,7 +13,7 @@ test "a recovered collar's battery goes back on the shelf" {
   tab.click("Save")
   expect tab.texts(css("h1")) == ["Wolf Recovered"] and not tab.is_visible("Mark as recovered")
   tab.click("Batteries")
-  expect rows(tab) == ["B-1 C cell|On the shelf|Nov 1, 2026|7,300|5,320 to 7,030 mAh|"]
+  expect rows(tab) == ["B-1 C cell|On the shelf|Nov 1, 2026|7,300|5,320 to 7,030 mAh|None yet|"]
 }
 
 test "a recovery that was entered by mistake can be cleared" {

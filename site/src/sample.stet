@@ -124,11 +124,11 @@ fn deployments(edit book: Book, today: Day) -> List<Deployment> {
 
   // The last was measured on the bench, before it goes out.
   for (kit, days_ago, low, high) in [
-    (wolf, 300, 10_650, 10_850),
-    (wolf, 210, 9350, 9550),
-    (wolf, 120, 8050, 8250),
-    (lynx, 60, 5150, 5350),
-    (lynx, 4, 4940, 5140),
+    (wolverine, 280, 6150, 6350),
+    (wolverine, 200, 5300, 5500),
+    (wolverine, 100, 4200, 4400),
+    (wolverine, 14, 3250, 3450),
+    (wolverine, 7, 3170, 3370),
     (moose, 10, 15_600, 15_900),
   ] {
     book.save_reading(kit.1, Reading { taken_on: date_of(today - days_ago), low, high }, today)
