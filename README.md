@@ -22,6 +22,7 @@ A first visit shows a sample book with made-up figures. **Start my own** clears 
 - A collar or a battery can't be booked for another deployment until it's marked as recovered.
 - Deleting a deployment or a change that has begun takes its days out of the battery's history, so the page asks first.
 - It also asks before a change is removed from a collar that's still out, if the collar then wouldn't last and would be worse off. The question gives the last safe day with the change and without it, or, if those are the same, the worst-case amounts to spare. Undo and Redo ask it too, if they'd remove such a change, but don't ask about readings. Any other change is removed with one click.
+- Each change under **Schedules on this collar** has a button to **move its days**, whether it's to come, under way or over, and on a recovered collar too. As in the planner, the first day is from the start to the release, or to the recovery if that's sooner, and any last day is from the first up to 2099. A day that's outside those, or half typed, can't be saved, and the form says why. Otherwise it gives the difference in positions, and the new last safe day unless the collar is recovered. It says that it corrects the record if a day up to today, on which the collar was out, would get another schedule. One Undo takes a move back, and neither Undo nor Redo asks about one.
 - The book stays in this browser. Undo goes back 50 changes, until a reload or a change in another tab. A form isn't saved if another tab has changed its record since it was opened. The book menu downloads and restores backups. If the saved book can't be read, its backup is the text as it was saved.
 - Drafts aren't kept. Escape, Back or a reload drops a form that's half filled, and a browser that's killed can lose the last minute's saves.
 
@@ -39,6 +40,8 @@ A first visit shows a sample book with made-up figures. **Start my own** clears 
 - A period whose hours run through midnight takes both its early and its late fixes on each day of its season. So it takes fixes on the morning of the first day, and none on the morning after the last.
 - A schedule change takes effect at the midnight that begins its first day. Unless someone chooses that day, it's tomorrow, even on a page that's been left open. Where changes overlap, the one entered last wins.
 - A change that's still to come is refused if the collar wouldn't last and would be worse off for it, with an earlier last safe day or with less to spare at its release in the worst case. One dated today or earlier is a record of what happened, and is accepted. So are a new deployment and a correction, even of the opening schedule, after which the collar is flagged if it needs to be. A removal is weighed by the same two measures, but only needs a yes, since the change may have been entered by mistake.
+- A **moved change** keeps its schedule and its place in the order, and the days that it gives up go back to what they'd have had without it. A move is **harmful** if the collar is still out, wouldn't then last, and would be worse off than now, by the same two measures. Any other move is simply saved.
+- A harmful move is **refused** if the collar is worse off for days that it plans, just as a new change for those days would be. It plans all the days that it gains, unless it corrects the record. Then a run of gained days that begins today or earlier is a record of what happened, as in the planner. So a burst that's under way can't be stretched into the reserve. Any other harmful move **needs a yes**, as a removal does, such as ending a den early or finding that a burst ran longer than was recorded.
 - A **gentler offer** is a version of the schedule on its first day. On no day up to the release does it take more fixes than the collar was set to, counting all its changes and any schedule that's being tried. One headed "Keep every fix" takes just as many. It's one unbroken change, so a collar that's short on both sides of a quieter schedule may get none. It may end early, on the day before the collar's schedule changes, and then its card gives its last day. Of each kind, the offer with the most fixes is shown, and of equals the one that ends soonest. If nothing is offered, the page says whether even the slowest pace wouldn't last, or would take more fixes than are planned on some days.
 - The **quickest pace** quickens the schedule on its first day, for all the days asked for, whatever else is planned. So it replaces a planned burst, and can take fewer positions in all, which its card says. It's headed "Record more often" only if it adds positions to what's recorded.
 - An offer's card, like the planner, names each change that it would override, apart from one that's already under way on its first day.
