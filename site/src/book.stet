@@ -10,7 +10,7 @@ import ./hardware { Battery, Case, Collar, Reading }
 import ./life { Life, Outing }
 import ./mission { Mission }
 import ./paste { BadLine }
-import ./program { Change, Program }
+import ./program { Change, Program, Span }
 import ./removal { Setback, setback }
 import ./schedule { Schedule }
 
@@ -29,6 +29,7 @@ pub type Refusal =
   | battery_read_higher(Reading)
   | bad_lines(List<BadLine>)
   | before_start
+  | days_out_of_range
   | would_need_reserve
   | needs_a_yes(Setback)
 
@@ -55,7 +56,7 @@ pub type Book {
   claim every id, _ in @schedules { id < @next_id }
   claim every id, _ in @deployments { id < @next_id }
   // Nothing else adds, alters or drops a change that's recorded for a deployment.
-  claim every method except [save_deployment, change_schedule, remove_change] {
+  claim every method except [save_deployment, change_schedule, move_change, remove_change] {
     every id, before in old @deployments {
       if @deployments.get(id) is some(after) { after.program.changes == before.program.changes }
     }
@@ -443,6 +444,30 @@ pub fn Book.remove_change(
   }
 
   _ = @save_deployment(id, mission.without(index).deployment)
+}
+
+// The change is named as it is for a removal.
+pub fn Book.move_change(edit self, id: Int, index: Size, change: Change, to: Span) {
+  claim succeeds
+    == ((old self).mission(id) is some(it)
+      and it.deployment.program.changes.get(index) == change
+      and it.start() <= to.first_day.day_number() <= it.last_working_day()
+      and to.first_day.day_number() <= (to.last_day else to.first_day).day_number())
+  claim if fails {
+    identical(self, old self)
+  } else {
+    (old self).mission(id) is some(before)
+      and @is_as_before_but(old self, id, before.moved(index, to).deployment)
+  }
+
+  mission = @mission(id) else fail Refusal.gone
+  if mission.deployment.program.changes.get(index) != change { fail Refusal.changed_meanwhile }
+  (first, last) = (to.first_day.day_number(), (to.last_day else to.first_day).day_number())
+  if first < mission.start() or first > min(last, mission.last_working_day()) {
+    fail Refusal.days_out_of_range
+  }
+
+  _ = @save_deployment(id, mission.moved(index, to).deployment)
 }
 
 // A change whose removal would be a setback for its collar.

@@ -1,4 +1,4 @@
-import ./examples { battery, collar, date, day, reading, steady, wolf }
+import ./examples { battery, between, collar, date, day, reading, span, steady, wolf }
 
 // The wolf's deployment is number 3. There's a spare collar, 4, and a spare battery, 5.
 fn stocked() -> Book {
@@ -111,6 +111,41 @@ test "removing a change twice doesn't take the next one" {
   book.remove_change(3, 0, first, day("2026-04-20"))
   expect book.remove_change(3, 0, first, day("2026-04-20")) fails :gone
   expect book.deployments.get(3)?.program.changes == [second]
+}
+
+const in_may = between("2026-05-01", "2026-05-10", steady(120))
+const in_june = between("2026-06-01", "2026-06-10", steady(90))
+
+fn changed_twice(first: Change) -> Book {
+  var book = stocked()
+  for change in [first, in_june] { book.change_schedule(3, change, day("2026-04-20")) }
+  book
+}
+
+test "a change that's moved keeps its schedule and its place, and the rest of the book is as it was" {
+  var book = changed_twice(in_may)
+  book.move_change(3, 0, in_may, span("2026-06-05", "2026-06-20"))
+  moved = changed_twice(between("2026-06-05", "2026-06-20", steady(120)))
+  expect json.encode(book) == json.encode(moved)
+}
+
+test "a move is refused outside the planner's limits, or if its change isn't as it was" {
+  var book = changed_twice(in_may)
+  for to in [span("2026-04-10"), span("2026-09-08"), span("2026-05-02", "2026-05-01")] {
+    expect book.move_change(3, 0, in_may, to) fails :days_out_of_range
+  }
+
+  for index in [1, 2] {
+    expect book.move_change(3, index, in_may, span("2026-05-02")) fails :changed_meanwhile
+  }
+
+  expect book.move_change(9, 0, in_may, span("2026-05-02")) fails :gone
+  expect book == changed_twice(in_may)
+
+  book.recover(3, date("2026-08-01"))
+  expect book.move_change(3, 0, in_may, span("2026-08-02")) fails :days_out_of_range
+  book.move_change(3, 0, in_may, span("2026-08-01", "2099-12-31"))
+  book.move_change(3, 1, in_june, span("2026-04-11", "2026-04-11"))
 }
 
 test "a saved book reads back, unless it breaks the rules" {

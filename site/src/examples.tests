@@ -3,7 +3,7 @@ import time { Date }
 import ./deployment { Deployment }
 import ./hardware { Battery, Collar, Cost, Reading, Share, WholeMah }
 import ./mission { Mission }
-import ./program { Change, Program }
+import ./program { Change, Program, Span }
 import ./schedule { Batch, Interval, Period, Schedule }
 import ./season
 
@@ -21,6 +21,10 @@ pub fn steady(interval: Interval, batch: Batch = 4) -> Schedule {
 
 pub fn between(first: Str, last: Str, schedule: Schedule) -> Change {
   Change { first_day: date(first), last_day: date(last), schedule }
+}
+
+pub fn span(first: Str, last: Str? = none) -> Span {
+  Span { first_day: date(first), last_day: last.map(date) }
 }
 
 pub fn reading(on: Str, low: WholeMah, high: WholeMah) -> Reading {

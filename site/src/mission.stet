@@ -5,7 +5,7 @@ import ./deployment { Deployment }
 import ./drain { Charge, left_after, spend }
 import ./hardware { Battery, Case, Collar }
 import ./life { Life, Outing, charge_never_rises, worst_case_has_no_more }
-import ./program { Change }
+import ./program { Change, Span }
 
 pub data Mission { battery: Battery, earlier: List<Outing>, collar: Collar, deployment: Deployment }
   where battery.made_on.day_number() <= deployment.start.day_number()
@@ -59,6 +59,28 @@ pub fn Mission.without(self, index: Size) -> Mission {
 
   var deployment = copy @deployment
   deployment.program.changes.remove(index)
+  Mission { ..self, deployment }
+}
+
+pub fn Mission.moved(self, index: Size, to: Span) -> Mission {
+  spec program = @deployment.program
+
+  require index < @deployment.program.changes.size
+
+  claim result.deployment.program.changes.size == program.changes.size
+  claim every i, it in result.deployment.program.changes {
+    if i == index {
+      it == Change { first_day: to.first_day, last_day: to.last_day, schedule: program.changes[i].schedule }
+    } else {
+      it == program.changes[i]
+    }
+  }
+  claim result.deployment.program.opening == program.opening
+  claim Deployment { ..result.deployment, program } == @deployment
+  claim (result.battery, result.earlier, result.collar) == (@battery, @earlier, @collar)
+
+  var deployment = copy @deployment
+  deployment.program.changes[index] = @deployment.program.changes[index].moved(to)
   Mission { ..self, deployment }
 }
 

@@ -9,6 +9,9 @@ import ./season { slot_of }
 // goes back to what it would have been doing.
 pub data Change { first_day: BookDate, last_day: BookDate? = none, schedule: Schedule }
 
+// The days that a change is moved to.
+pub data Span { first_day: BookDate, last_day: BookDate? = none }
+
 // A program has its own copy of each schedule, as the collar does. So editing a schedule in the
 // book can't rewrite days that have been recorded.
 pub data Program { opening: Schedule, changes: List<Change> = [] }
@@ -23,6 +26,10 @@ pub fn Change.covers(self, date: Date) -> Bool {
 
   has_ended = @last_day is some(last) and date.day_number() > last.day_number()
   date.day_number() >= @first_day.day_number() and not has_ended
+}
+
+pub fn Change.moved(self, to: Span) -> Change {
+  Change { ..self, first_day: to.first_day, last_day: to.last_day }
 }
 
 // Where changes overlap, the one that was entered last is in force.

@@ -157,6 +157,7 @@ pub fn refusal(reason: Refusal) -> Text {
     :bad_lines(lines) =>
       "Nothing was saved, since {lines.size.with_noun("line is", "lines are")} bad."
     :before_start => "That's before the collar went on."
+    :days_out_of_range => "Those days are outside what this deployment allows."
     :would_need_reserve => "That change could need the beacon's reserve."
     :needs_a_yes(setback) => warning(setback)
   }
