@@ -9,6 +9,7 @@ import ./fit { Checked }
 import ./hardware { Battery, Case, Collar, Reading }
 import ./life { Life, Outing }
 import ./mission { Mission }
+import ./moving
 import ./paste { BadLine }
 import ./program { Change, Program, Span }
 import ./removal { Setback, setback }
@@ -446,13 +447,27 @@ pub fn Book.remove_change(
   _ = @save_deployment(id, mission.without(index).deployment)
 }
 
-// The change is named as it is for a removal.
-pub fn Book.move_change(edit self, id: Int, index: Size, change: Change, to: Span) {
+// The change is named, and a setback is accepted, as for a removal.
+pub fn Book.move_change(
+  edit self,
+  id: Int,
+  index: Size,
+  change: Change,
+  to: Span,
+  today: Day,
+  accepted: Setback? = none,
+) {
   claim succeeds
     == ((old self).mission(id) is some(it)
       and it.deployment.program.changes.get(index) == change
       and it.start() <= to.first_day.day_number() <= it.last_working_day()
-      and to.first_day.day_number() <= (to.last_day else to.first_day).day_number())
+      and to.first_day.day_number() <= (to.last_day else to.first_day).day_number()
+      and match moving.weigh(it, index, to, today) {
+        :harmless => true
+        :needs_a_yes(found) => accepted == found
+        :refused => false
+      })
+
   claim if fails {
     identical(self, old self)
   } else {
@@ -465,6 +480,12 @@ pub fn Book.move_change(edit self, id: Int, index: Size, change: Change, to: Spa
   (first, last) = (to.first_day.day_number(), (to.last_day else to.first_day).day_number())
   if first < mission.start() or first > min(last, mission.last_working_day()) {
     fail Refusal.days_out_of_range
+  }
+
+  match moving.weigh(mission, index, to, today) {
+    :harmless => {}
+    :needs_a_yes(found) => if accepted != found { fail Refusal.needs_a_yes(found) }
+    :refused => fail Refusal.would_need_reserve
   }
 
   _ = @save_deployment(id, mission.moved(index, to).deployment)

@@ -113,18 +113,19 @@ test "removing a change twice doesn't take the next one" {
   expect book.deployments.get(3)?.program.changes == [second]
 }
 
+const april_20 = day("2026-04-20")
 const in_may = between("2026-05-01", "2026-05-10", steady(120))
 const in_june = between("2026-06-01", "2026-06-10", steady(90))
 
 fn changed_twice(first: Change) -> Book {
   var book = stocked()
-  for change in [first, in_june] { book.change_schedule(3, change, day("2026-04-20")) }
+  for change in [first, in_june] { book.change_schedule(3, change, april_20) }
   book
 }
 
 test "a change that's moved keeps its schedule and its place, and the rest of the book is as it was" {
   var book = changed_twice(in_may)
-  book.move_change(3, 0, in_may, span("2026-06-05", "2026-06-20"))
+  book.move_change(3, 0, in_may, span("2026-06-05", "2026-06-20"), april_20)
   moved = changed_twice(between("2026-06-05", "2026-06-20", steady(120)))
   expect json.encode(book) == json.encode(moved)
 }
@@ -132,20 +133,39 @@ test "a change that's moved keeps its schedule and its place, and the rest of th
 test "a move is refused outside the planner's limits, or if its change isn't as it was" {
   var book = changed_twice(in_may)
   for to in [span("2026-04-10"), span("2026-09-08"), span("2026-05-02", "2026-05-01")] {
-    expect book.move_change(3, 0, in_may, to) fails :days_out_of_range
+    expect book.move_change(3, 0, in_may, to, april_20) fails :days_out_of_range
   }
 
   for index in [1, 2] {
-    expect book.move_change(3, index, in_may, span("2026-05-02")) fails :changed_meanwhile
+    expect book.move_change(3, index, in_may, span("2026-05-02"), april_20) fails :changed_meanwhile
   }
 
-  expect book.move_change(9, 0, in_may, span("2026-05-02")) fails :gone
+  expect book.move_change(9, 0, in_may, span("2026-05-02"), april_20) fails :gone
   expect book == changed_twice(in_may)
 
   book.recover(3, date("2026-08-01"))
-  expect book.move_change(3, 0, in_may, span("2026-08-02")) fails :days_out_of_range
-  book.move_change(3, 0, in_may, span("2026-08-01", "2099-12-31"))
-  book.move_change(3, 1, in_june, span("2026-04-11", "2026-04-11"))
+  expect book.move_change(3, 0, in_may, span("2026-08-02"), april_20) fails :days_out_of_range
+  book.move_change(3, 0, in_may, span("2026-08-01", "2099-12-31"), april_20)
+  book.move_change(3, 1, in_june, span("2026-04-11", "2026-04-11"), april_20)
+}
+
+test "a harmful move is refused, or needs a yes to its own figures" {
+  var book = stocked()
+  burst = between("2026-05-01", "2026-05-10", steady(30))
+  book.change_schedule(3, burst, april_20)
+  before = copy book
+  (longer, longest) = (span("2026-05-01", "2026-06-30"), span("2026-05-01"))
+  expect book.move_change(3, 0, burst, longer, april_20) fails :would_need_reserve
+
+  // Once those days have begun, it's a correction.
+  today = day("2026-05-11")
+  mission = book.mission(3) else panic("the wolf is in the book")
+  :needs_a_yes(found) = moving.weigh(mission, 0, longer, today) else panic("it does harm")
+  expect book.move_change(3, 0, burst, longer, today) fails :needs_a_yes(_)
+  expect book.move_change(3, 0, burst, longest, today, accepted: found) fails :needs_a_yes(_)
+  expect book == before
+  book.move_change(3, 0, burst, longer, today, accepted: found)
+  expect book.deployments[3].program.changes == [burst.moved(longer)]
 }
 
 test "a saved book reads back, unless it breaks the rules" {

@@ -1,4 +1,4 @@
-// What a collar would lose if one of its changes were removed.
+// What a collar would lose if one of its changes were removed, or moved.
 import ./days { Day }
 import ./forecast {
   Window, day_that_keeps_the_reserve_is_safe, forecast, safe_days_keep_the_reserve,
@@ -9,7 +9,7 @@ import ./mission { Mission }
 // `spare` is the worst case's.
 pub data Prospect { last_safe_day: Int, runs_out: Window, spare: Int }
 
-pub data Setback { start: Day, with_change: Prospect, without: Prospect }
+pub data Setback { start: Day, before: Prospect, after: Prospect }
 
 fn prospect(mission: Mission, today: Day) -> Prospect {
   claim result.last_safe_day == forecast(mission, today).last_safe_day()
@@ -24,29 +24,31 @@ fn prospect(mission: Mission, today: Day) -> Prospect {
   }
 }
 
-// There's one if the collar is still out, and without the change it wouldn't last and would be
-// worse off. That has the same two measures as when a change is planned.
+// There's one if the collar is still out, and after an edit it wouldn't last and would be worse
+// off. That has the same two measures as when a change is planned.
+pub fn setback_between(mission: Mission, edited: Mission, today: Day) -> Setback? {
+  spec was = prospect(mission, today)
+  spec now = prospect(edited, today)
+  claim (result is not none)
+    == (mission.deployment.recovered is none
+      and not edited.lasts()
+      and (now.last_safe_day < was.last_safe_day or now.spare < was.spare))
+  claim if result is some(it) {
+    it == Setback { start: mission.start(), before: was, after: now }
+  }
+
+  if mission.deployment.recovered is not none or edited.lasts() { return none }
+  (before, after) = (prospect(mission, today), prospect(edited, today))
+  if after.last_safe_day >= before.last_safe_day and after.spare >= before.spare { return none }
+  Setback { start: mission.start(), before, after }
+}
+
 pub fn setback(mission: Mission, index: Size, today: Day) -> Setback? {
   require index < mission.deployment.program.changes.size
 
-  spec was = prospect(mission, today)
-  spec now = prospect(mission.without(index), today)
-  claim (result is not none)
-    == (mission.deployment.recovered is none
-      and not mission.without(index).lasts()
-      and (now.last_safe_day < was.last_safe_day or now.spare < was.spare))
-  claim if result is some(it) {
-    it == Setback { start: mission.start(), with_change: was, without: now }
-  }
+  claim result == setback_between(mission, mission.without(index), today)
 
-  after = mission.without(index)
-  if mission.deployment.recovered is not none or after.lasts() { return none }
-  (with_change, without) = (prospect(mission, today), prospect(after, today))
-  if without.last_safe_day >= with_change.last_safe_day and without.spare >= with_change.spare {
-    return none
-  }
-
-  Setback { start: mission.start(), with_change, without }
+  setback_between(mission, mission.without(index), today)
 }
 
 // If nobody is warned, a day up to the release that would have ended with the whole reserve still

@@ -113,14 +113,15 @@ pub fn overriding(other: Overridden) -> Text {
   "It overrides {other.schedule.name} from {day(other.first_day)}."
 }
 
-pub fn warning(setback: Setback) -> Text {
-  Setback { start, with_change, without } = setback
-  figures = if with_change.last_safe_day == without.last_safe_day {
-    "In the worst case, it has {mah(with_change.spare)} mAh to spare with the change, and {mah(without.spare)} mAh without it."
+// `now` and `then` name the two sides of the edit.
+pub fn warning(setback: Setback, now: Str = "with the change", then: Str = "without it") -> Text {
+  Setback { start, before, after } = setback
+  figures = if before.last_safe_day == after.last_safe_day {
+    "In the worst case, it has {mah(before.spare)} mAh to spare {now}, and {mah(after.spare)} mAh {then}."
   } else {
-    kept = last_safe_day(with_change.last_safe_day, start, with_change.runs_out)
-    removed = last_safe_day(without.last_safe_day, start, without.runs_out)
-    "Its last safe day is {kept} with the change, and {removed} without it."
+    kept = last_safe_day(before.last_safe_day, start, before.runs_out)
+    edited = last_safe_day(after.last_safe_day, start, after.runs_out)
+    "Its last safe day is {kept} {now}, and {edited} {then}."
   }
 
   "This collar may then die before its release. {figures}"
