@@ -3,6 +3,7 @@ import icons { Icon }
 import widgets/dialog
 import widgets/toasts
 import ./mission { Mission }
+import ./move_form { MoveForm }
 import ./parts { Periods }
 import ./program { Change }
 import ./removal { Setback, setback }
@@ -34,6 +35,8 @@ fn cautions(change: Change, risk: Setback?) -> List<Text> {
 }
 
 pub view ChangesSection(id: Int, mission: Mission) {
+  var moving: (Size, Change)? = none
+
   action remove(index: Size, change: Change) {
     skip if running
 
@@ -81,6 +84,14 @@ pub view ChangesSection(id: Int, mission: Mission) {
           }
           <button
             class="ghost icon"
+            aria-label="Move the days of change {index + 1}"
+            data-tip="Move its days"
+            on.click={@moving = (index, change)}
+          >
+            <Icon name={icons.calendar_range}/>
+          </button>
+          <button
+            class="ghost icon"
             aria-label="Remove change {index + 1}"
             data-tip="Remove this change"
             on.click={remove(index, change)}
@@ -90,6 +101,9 @@ pub view ChangesSection(id: Int, mission: Mission) {
         </li>
       }
     </ol>
+    if @moving is some((index, change)) {
+      <MoveForm id={id} mission={mission} index={index} change={change} on.close={@moving = none}/>
+    }
   </section>
 }
 

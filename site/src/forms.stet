@@ -81,6 +81,7 @@ pub view FormDialog(
   on.close,
   children: view(),
   is_wide: Bool = false,
+  can_save: Bool = true,
 ) {
   var misfit: Text? = none
 
@@ -108,7 +109,7 @@ pub view FormDialog(
       }
       <footer>
         <button type="button" on.click={on.close()}>"Cancel"</button>
-        <button class="primary">"Save"</button>
+        <button class="primary" disabled={not can_save}>"Save"</button>
       </footer>
     </form>
   </dialog.AlertDialog>

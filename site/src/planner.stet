@@ -77,7 +77,7 @@ fn days_of(change: Change) -> Text {
   "From {first} to {words.day(last.day_number())}"
 }
 
-fn explain(mistake: Mistake, mission: Mission) -> Text {
+pub fn explain(mistake: Mistake, mission: Mission) -> Text {
   match mistake {
     :outside_deployment => "The first day has to be from {words.day(mission.start())} to {words.day(mission.last_working_day())}."
     :ends_before_it_begins => "The last day is before the first."

@@ -24,7 +24,7 @@ pub data Trial {
 
 pub type Mistake = outside_deployment | ends_before_it_begins | ends_too_late
 
-fn as_typed(day: BookDate?) -> Text { day.map(date => "{date}") else "" }
+pub fn as_typed(day: BookDate?) -> Text { day.map(date => "{date}") else "" }
 
 // Today has already begun, so the soonest that a change can take effect is tomorrow.
 fn soonest_day(mission: Mission, today: Day) -> BookDate {
@@ -45,13 +45,16 @@ pub fn Trial.move_on(edit self, mission: Mission, today: Day) {
 
 pub fn Trial.is_begun(self) -> Bool { @dials != Dials {} }
 
-pub fn Trial.mistake(self, mission: Mission) -> Mistake? {
-  first = @first_day?.day_number() else return :outside_deployment
+pub fn Trial.mistake(self, mission: Mission) -> Mistake? { mistake_in(@first_day, @last_day, mission) }
+
+// What's wrong with the days that a form holds for a change, if anything.
+pub fn mistake_in(first_day: BookDate?, last_day: Str, mission: Mission) -> Mistake? {
+  first = first_day?.day_number() else return :outside_deployment
   if not (mission.start() <= first <= mission.last_working_day()) { return :outside_deployment }
-  if @last_day == "" { return none }
+  if last_day == "" { return none }
 
   // The field lets a year run to six digits.
-  last = Date.parse(@last_day)?.day_number() else return :ends_too_late
+  last = Date.parse(last_day)?.day_number() else return :ends_too_late
   if last < first { return :ends_before_it_begins }
   if Day.of(last) is none { :ends_too_late } else { none }
 }

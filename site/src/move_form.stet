@@ -1,0 +1,150 @@
+// Moves the days of a recorded change, and says what that would do as they're typed.
+import browser
+import time { Date }
+import widgets/dialog
+import widgets/toasts
+import ./days { BookDate }
+import ./forecast { forecast }
+import ./forms { FormDialog }
+import ./mission { Mission }
+import ./moving { Verdict, corrects_record, weigh }
+import ./planner { explain }
+import ./program { Change, Span }
+import ./removal { Setback }
+import ./report { standing }
+import ./store
+import ./trial { as_typed, mistake_in }
+import ./words
+
+const half_typed = "The last day isn't a whole date. Finish it, or clear it."
+
+fn warning(setback: Setback) -> Text { words.warning(setback, now: "now", then: "after the move") }
+
+// `change` is what was at `index` as the form opened.
+pub view MoveForm(id: Int, mission: Mission, index: Size, change: Change, on.close) {
+  var first_day: BookDate? = change.first_day
+  var last_day = as_typed(change.last_day)
+  var is_half_typed = false
+  var problem: Text? = none
+
+  live obstacle: Text? = if mission.deployment.program.changes.get(index) != change {
+    words.refusal(:changed_meanwhile)
+  } else if mistake_in(@first_day, @last_day, mission) is some(mistake) {
+    explain(mistake, mission)
+  } else if @is_half_typed {
+    half_typed
+  } else {
+    none
+  }
+
+  live span: Span? = if @obstacle is none and @first_day is some(first) {
+    Span { first_day: first, last_day: Date.parse(@last_day) }
+  } else {
+    none
+  }
+
+  live verdict = @span.map(to => weigh(mission, index, to, store.today))
+
+  action save() {
+    skip if running
+
+    to = @span else return
+    if change.moved(to) == change { return on.close() }
+    (deployment_id, place, opened) = (id, index, copy change)
+    var accepted: Setback? = none
+    loop {
+      today = store.today
+      store.change(
+        book => book.move_change(deployment_id, place, opened, to, today, accepted: accepted)
+      ) catch refusal {
+        :needs_a_yes(found) = refusal else {
+          @problem = words.refusal(refusal)
+          return
+        }
+
+        is_sure = await dialog.confirm(
+          "Move the change to {change.schedule.name}?",
+          detail: warning(found),
+          accept: "Move",
+          is_destructive: true,
+        )
+
+        if not is_sure { return }
+        accepted = found
+        continue
+      }
+
+      toasts.show("Moved the change to {change.schedule.name}.")
+      return await on.close()
+    }
+  }
+
+  <FormDialog
+    title="Move the days of {change.schedule.name}"
+    problem={@problem}
+    can_save={@span is not none and @verdict != :refused}
+    on.save={save()}
+    on.close={on.close()}
+  >
+    <div class="pair">
+      <label>"First day" <input type="date" value={edit @first_day}/></label>
+      <LastDay text={edit @last_day} is_half_typed={edit @is_half_typed}/>
+    </div>
+    <div role="status">
+      if @obstacle is some(message) {
+        <p class="alert danger">{message}</p>
+      } else if @span is some(to) and @verdict is some(verdict) {
+        <Outcome mission={mission} index={index} to={to} verdict={verdict}/>
+      }
+    </div>
+  </FormDialog>
+}
+
+// A browser gives a half-typed date as a blank, which would mean that the change runs on. It sends
+// no input event between the two, so this looks after each key.
+view LastDay(edit text: Text, edit is_half_typed: Bool) {
+  var times_cleared = 0
+
+  fn watch(field: HTMLInputElement) {
+    field.on_input(_ => @is_half_typed = field.validity.bad_input)
+    field.on_keyup(_ => @is_half_typed = field.validity.bad_input)
+  }
+
+  <label>
+    "Last day, if any"
+    <input key={@times_cleared} type="date" value={edit @text} on.mount={watch(element)}/>
+  </label>
+  <button
+    type="button"
+    class="link clear"
+    on.click={
+      (@text, @is_half_typed) = ("", false)
+      @times_cleared += 1
+    }
+  >
+    "Clear the last day"
+  </button>
+}
+
+view Outcome(mission: Mission, index: Size, to: Span, verdict: Verdict) {
+  moved = mission.moved(index, to)
+  expected = forecast(moved, store.today)
+  safe = words.last_safe_day(expected.last_safe_day(), mission.start(), expected.runs_out)
+
+  <div class="alert outcome {standing(moved, expected, store.today).tone}">
+    <div>
+      <p>{words.difference(moved.planned_fixes() - mission.planned_fixes())} " planned."</p>
+      if mission.deployment.recovered is none {
+        <p>"Last safe day: {safe}. {words.margin(expected.last_safe_day(), mission.release())}."</p>
+      }
+      if corrects_record(mission, index, to, store.today) { <p>"This corrects the record."</p> }
+      match verdict {
+        :harmless => {}
+        :needs_a_yes(_) => <p>"This collar may then die before its release."</p>
+        :refused => <p>
+          "The days that it adds could need the beacon's reserve, so it can't be saved."
+        </p>
+      }
+    </div>
+  </div>
+}

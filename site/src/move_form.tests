@@ -1,0 +1,173 @@
+import test_tabs { BrowserTab, css }
+import ./examples { between, day, reading }
+import ./visits { bear_book, burst, figures, hourly, open_bear, open_with, rows, slow }
+
+with test_tabs
+
+const calving = between("2027-05-01", "2027-05-10", burst)
+
+// The planner's fields have the same labels.
+const first_field = css("dialog label:nth-of-type(1) input")
+const last_field = css("dialog label:nth-of-type(2) input")
+
+fn open_calving(today: Str = "2027-03-01") -> BrowserTab {
+  open_with(bear_book("2027-07-01", hourly, [calving]), "/?deployment=3", today: today)
+}
+
+fn enter(tab: BrowserTab, first: Str, last: Str) {
+  tab.type(first_field, first)
+  tab.type(last_field, last)
+}
+
+fn begin_move(tab: BrowserTab, first: Str, last: Str) {
+  tab.click("Move the days of change 1")
+  enter(tab, first, last)
+}
+
+fn answer(tab: BrowserTab) -> List<Text> { tab.texts(css("dialog [role=status] p")) }
+
+fn listed(tab: BrowserTab) -> List<Text> {
+  tab.texts(css(".changes .list > li")).map(it => Text(it.cut_text(", in batches").0))
+}
+
+fn to_spare(tab: BrowserTab) -> Text {
+  rows(tab)
+      .first_where(it => it.starts_with("To spare"))
+      .map(it => Text(it.cut_last('|').1 else ""))
+    else panic("the ledger ends with what's to spare")
+}
+
+fn saved(tab: BrowserTab) -> Text? { tab.stored(:local, "collar-book") }
+
+test "a burst is moved and made longer, and one Undo takes that back" {
+  tab = open_calving()
+  before = saved(tab)
+  expect figures(tab)[0] == "Jul 11, 2027" and tab.count(css(".changes button")) == 2
+  tab.click("Move the days of change 1")
+  expect tab.value(first_field) == "2027-05-01" and tab.value(last_field) == "2027-05-10"
+  enter(tab, "2027-05-08", "2027-05-17")
+  expect answer(tab) == [
+    "The same number of positions planned.",
+    "Last safe day: Jul 11, 2027. 10 days after release.",
+  ]
+
+  tab.type(last_field, "2027-05-20")
+  expect answer(tab)
+    == ["216 more positions planned.", "Last safe day: Jul 4, 2027. 3 days after release."]
+  expect saved(tab) == before
+
+  tab.click("Save")
+  expect tab.count(css("dialog")) == 0 and figures(tab)[0] == "Jul 4, 2027"
+  expect listed(tab) == ["Hourly From the start", "Burst May 8, 2027 to May 20, 2027"]
+  expect rows(tab)[2].starts_with("Hourly Feb 9, 2027 to May 7, 2027|") and to_spare(tab) == "114"
+
+  tab.click("Undo")
+  expect listed(tab)[1] == "Burst May 1, 2027 to May 10, 2027" and to_spare(tab) == "330"
+  expect saved(tab) == before and tab.is_disabled("Undo")
+}
+
+test "ending a burst today doesn't correct the record" {
+  tab = open_calving(today: "2027-05-05")
+  expect figures(tab)[7] == "2,802 to 5,696 mAh"
+  begin_move(tab, "2027-05-01", "2027-05-05")
+  expect answer(tab)
+    == ["360 fewer positions planned.", "Last safe day: Jul 23, 2027. 22 days after release."]
+  tab.click("Save")
+  expect figures(tab)[0] == "Jul 23, 2027" and figures(tab)[7] == "2,802 to 5,696 mAh"
+}
+
+test "a change that's moved still gives way to one that was entered after it" {
+  tab = open_bear("2027-07-01", hourly, [
+    between("2027-05-01", "2027-05-05", burst),
+    between("2027-05-10", "2027-05-20", slow),
+  ])
+
+  begin_move(tab, "2027-05-08", "2027-05-12")
+  expect answer(tab)
+    == ["216 fewer positions planned.", "Last safe day: Aug 6, 2027. 36 days after release."]
+  tab.click("Save")
+  expect listed(tab)[1..]
+    == ["Burst May 8, 2027 to May 12, 2027", "Slow May 10, 2027 to May 20, 2027"]
+  expect rows(tab)[3].starts_with("Burst May 8, 2027 to May 9, 2027|")
+  expect tab.count(css(".changes .badge")) == 0
+
+  begin_move(tab, "2027-05-12", "2027-05-14")
+  tab.click("Save")
+  expect tab.texts(css(".changes li:nth-child(2) .badge")) == ["Never in force"]
+  expect figures(tab)[0] == "Aug 11, 2027"
+}
+
+test "moving days that are over corrects the record, but not what a later reading says" {
+  var book = bear_book("2027-07-01", hourly, [calving])
+  (is_read, was, now, safe) = each(
+    (false, "1,560 to 5,048 mAh", "1,992 to 5,264 mAh", "Jul 26, 2027"),
+    (true, "2,640 to 3,008 mAh", "2,640 to 3,008 mAh", "Aug 16, 2027"),
+  )
+
+  if is_read {
+    book.save_reading(2, reading("2027-05-20", 3000, 3200), day("2027-06-01"))
+  }
+
+  tab = open_with(book, "/?deployment=3", today: "2027-06-01")
+  expect figures(tab)[7] == was and (figures(tab)[0] == safe) == is_read
+  begin_move(tab, "2027-05-01", "2027-05-04")
+  expect answer(tab)[0] == "432 fewer positions planned."
+  expect answer(tab)[2..] == ["This corrects the record."]
+  tab.click("Save")
+  expect listed(tab)[1] == "Burst May 1, 2027 to May 4, 2027"
+  expect figures(tab)[7] == now and figures(tab)[0] == safe
+}
+
+test "a change runs on once its last day is cleared, and can be given one again" {
+  tab = open_bear("2028-01-01", hourly, [between("2027-04-01", "2027-06-30", slow)])
+  expect tab.is_visible("At risk") and figures(tab)[0] == "Sep 28, 2027"
+  tab.click("Move the days of change 1")
+  if each(true, false) { tab.click("Clear the last day") } else { tab.type(last_field, "") }
+  expect answer(tab)
+    == ["3,330 fewer positions planned.", "Last safe day: Feb 11, 2028. 41 days after release."]
+  tab.click("Save")
+  expect tab.is_visible("Will last") and figures(tab)[0] == "Feb 11, 2028"
+  expect listed(tab)[1] == "Slow From Apr 1, 2027" and to_spare(tab) == "498"
+
+  tab.click("Move the days of change 1")
+  expect tab.value(last_field) == ""
+  tab.type(last_field, "2027-12-31")
+  tab.click("Save")
+  expect listed(tab)[1] == "Slow Apr 1, 2027 to Dec 31, 2027" and to_spare(tab) == "480"
+}
+
+fn expect_no_save(tab: BrowserTab, reason: Str) {
+  before = saved(tab)
+  expect answer(tab).last() == reason and tab.is_disabled("Save")
+  tab.press_in(first_field, "enter")
+  tab.click("Cancel")
+  expect saved(tab) == before and listed(tab)[1] == "Burst May 1, 2027 to May 10, 2027"
+}
+
+const outside = "The first day has to be from Feb 9, 2027 to Jul 1, 2027."
+
+test "days outside the planner's limits aren't saved, and the form says why" {
+  (first, last, reason) = each(
+    ("2027-02-08", "2027-05-10", outside[..]),
+    ("2027-07-02", "", outside[..]),
+    ("1989-12-31", "", outside[..]),
+    ("", "2027-05-10", outside[..]),
+    ("2027-05-01", "2027-04-30", "The last day is before the first."),
+    ("2027-05-01", "2100-01-01", "Enter a date from 1990 to 2099."),
+  )
+
+  tab = open_calving()
+  begin_move(tab, first, last)
+  expect_no_save(tab, reason)
+}
+
+test "a last day with its year left blank isn't taken for none" {
+  tab = open_calving()
+  tab.click("Move the days of change 1")
+  keys = each(["right", "right", "backspace"].list(), ["0", "6", "1", "5"].list())
+  if keys[0] == "0" { tab.click("Clear the last day") }
+  tab.focus(last_field)
+  for key in keys { tab.press(key) }
+  expect answer(tab).size == 1
+  expect_no_save(tab, "The last day isn't a whole date. Finish it, or clear it.")
+}
