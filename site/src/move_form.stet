@@ -25,7 +25,6 @@ pub view MoveForm(id: Int, mission: Mission, index: Size, change: Change, on.clo
   var first_day: BookDate? = change.first_day
   var last_day = as_typed(change.last_day)
   var is_half_typed = false
-  var problem: Text? = none
 
   live obstacle: Text? = if mission.deployment.program.changes.get(index) != change {
     words.refusal(:changed_meanwhile)
@@ -57,11 +56,8 @@ pub view MoveForm(id: Int, mission: Mission, index: Size, change: Change, on.clo
       store.change(
         book => book.move_change(deployment_id, place, opened, to, today, accepted: accepted)
       ) catch refusal {
-        :needs_a_yes(found) = refusal else {
-          @problem = words.refusal(refusal)
-          return
-        }
-
+        // Only a tab that was out of date is refused outright, and its form then catches up.
+        :needs_a_yes(found) = refusal else return toasts.show(words.refusal(refusal), kind: :error)
         is_sure = await dialog.confirm(
           "Move the change to {change.schedule.name}?",
           detail: warning(found),
@@ -81,7 +77,7 @@ pub view MoveForm(id: Int, mission: Mission, index: Size, change: Change, on.clo
 
   <FormDialog
     title="Move the days of {change.schedule.name}"
-    problem={@problem}
+    problem={none}
     can_save={@span is not none and @verdict != :refused}
     on.save={save()}
     on.close={on.close()}

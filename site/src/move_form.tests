@@ -1,6 +1,9 @@
-import test_tabs { BrowserTab, css }
-import ./examples { between, day, reading }
-import ./visits { bear_book, burst, figures, hourly, open_bear, open_with, rows, slow }
+import json
+import test_tabs { BrowserTab, css, open_tab, role, wait }
+import ./examples { between, date, day, reading }
+import ./visits {
+  bear_book, burst, den, figures, hourly, open_bear, open_with, reading_rows, rows, slow,
+}
 
 with test_tabs
 
@@ -170,4 +173,128 @@ test "a last day with its year left blank isn't taken for none" {
   for key in keys { tab.press(key) }
   expect answer(tab).size == 1
   expect_no_save(tab, "The last day isn't a whole date. Finish it, or clear it.")
+}
+
+test "a burst that's to come or under way can't be stretched into the reserve" {
+  tab = open_calving(today: each("2027-03-01", "2027-05-05"))
+  begin_move(tab, "2027-05-01", "2027-05-15")
+  expect answer(tab)[..2]
+    == ["360 more positions planned.", "Last safe day: Jun 29, 2027. 2 days before release."]
+  expect_no_save(
+    tab,
+    "The days that it adds could need the beacon's reserve, so it can't be saved.",
+  )
+}
+
+test "ending a den that the collar needs asks first, and a no leaves the form open" {
+  tab = open_bear("2028-02-01", hourly, [between("2027-06-01", "2028-02-01", den)])
+  before = saved(tab)
+  begin_move(tab, "2027-06-01", "2027-06-30")
+  expect answer(tab).last() == "This collar may then die before its release."
+  tab.click("Save")
+  expect tab.is_visible(
+    "This collar may then die before its release. Its last safe day is Feb 9, 2028 now, and Aug 27, 2027 after the move."
+  )
+  tab.press("escape")
+  expect saved(tab) == before and tab.value(last_field) == "2027-06-30"
+
+  tab.click("Save")
+  tab.click(role(:button, "Move"))
+  expect tab.count(css("dialog")) == 0 and tab.is_visible("At risk")
+  tab.click("Undo")
+  expect saved(tab) == before and tab.is_disabled("Undo")
+}
+
+test "a recovered collar's change can be moved up to its recovery, with no last safe day" {
+  var book = bear_book("2027-07-01", hourly, [calving])
+  book.recover(3, date("2027-06-01"))
+  tab = open_with(book, "/?deployment=3", today: "2027-06-10")
+  begin_move(tab, "2027-06-02", "")
+  expect answer(tab) == ["The first day has to be from Feb 9, 2027 to Jun 1, 2027."]
+  tab.type(first_field, "2027-05-01")
+  expect answer(tab) == ["1,584 more positions planned.", "This corrects the record."]
+  tab.click("Save")
+  expect listed(tab)[1] == "Burst From May 1, 2027"
+}
+
+test "the chart and the marks on readings follow a move" {
+  // The worst case for that midnight is 1,920 mAh, or 2,352 with six days less of the burst.
+  var book = bear_book("2027-07-01", hourly, [calving])
+  book.save_reading(2, reading("2027-05-20", 2000, 2200), day("2027-06-01"))
+  tab = open_with(book, "/?deployment=3", today: "2027-06-01")
+  expect reading_rows(tab) == ["May 20, 2027|2,000|2,200|Fits"]
+  stint = css(".stints li", text: "Burst")
+  width = tab.bounding_box(stint).width
+  begin_move(tab, "2027-05-01", "2027-05-04")
+  tab.click("Save")
+  expect reading_rows(tab) == ["May 20, 2027|2,000|2,200|152 mAh too low, reckoned from new"]
+  expect (tab.bounding_box(stint).width / width * 10).round() == 4
+}
+
+test "a form that's open overnight says when its move has become a correction" {
+  tab = open_calving(today: "2027-04-30")
+  begin_move(tab, "2027-05-02", "2027-05-10")
+  expect answer(tab).size == 2
+  wait(24h)
+  expect answer(tab)[2..] == ["This corrects the record."]
+}
+
+test "saving the same days leaves nothing to undo" {
+  tab = open_calving()
+  tab.click("Move the days of change 1")
+  tab.click("Save")
+  expect tab.count(css("dialog")) == 0 and tab.is_disabled("Undo")
+}
+
+test "a move isn't saved over what another tab did to its change, heard or not" {
+  tab = open_calving()
+  begin_move(tab, "2027-05-08", "2027-05-17")
+  others = each(List<Change>(), [between("2027-05-02", "2027-05-10", burst)].list())
+  newer = json.encode(bear_book("2027-07-01", hourly, others))
+  tab.store(:local, "collar-book", newer, is_heard: each(true, false))
+  tab.press_in(first_field, "enter")
+  expect saved(tab) == newer
+  expect answer(tab)
+    == ["That was changed in another tab while this form was open. Cancel, and open it again."]
+}
+
+test "two tabs can't each stretch a burst, if only one of them would last" {
+  // There are 258 mAh to spare, and three more days take 216.
+  changes = [calving, between("2027-06-01", "2027-06-01", burst)].list()
+  first = open_bear("2027-07-01", hourly, changes)
+  second = open_tab("/?deployment=3")
+  begin_move(first, "2027-05-01", "2027-05-13")
+  second.click("Move the days of change 2")
+  second.type(last_field, "2027-06-04")
+  expect second.is_enabled("Save")
+  first.click("Save")
+  expect second.is_disabled("Save") and to_spare(second) == "42"
+}
+
+test "a move can be made by keyboard alone, and the focus goes back to its button" {
+  tab = open_calving()
+  tab.press_in("Move the days of change 1", "enter")
+  expect tab.is_focused(first_field)
+  for key in ["right", "0", "8"] { tab.press(key) }
+  for _ in 0..8 {
+    if not tab.is_focused(last_field) { tab.press("tab") }
+  }
+
+  for key in ["right", "1", "7", "enter"] { tab.press(key) }
+  expect listed(tab)[1] == "Burst May 8, 2027 to May 17, 2027"
+  expect tab.is_focused("Move the days of change 1")
+}
+
+test "the form fits a phone, where a tap clears a last day, even a half-typed one" {
+  tab = open_bear("2028-01-01", hourly, [between("2027-04-01", "2027-06-30", slow)])
+  tab.resize(360, 740)
+  expect not tab.overflows_horizontally(css("html"))
+  tab.tap("Move the days of change 1")
+  box = tab.bounding_box(css("dialog"))
+  expect box.x >= 0 and box.x + box.width <= 360 and not tab.overflows_horizontally(css("dialog"))
+  tab.press_in(last_field, "backspace")
+  expect tab.is_disabled("Save")
+  tab.tap("Clear the last day")
+  tab.tap("Save")
+  expect listed(tab)[1] == "Slow From Apr 1, 2027"
 }
