@@ -2,7 +2,7 @@ import test_tabs { BrowserTab, css, open_tab, wait }
 import ./book { Book }
 import ./days { date_of }
 import ./deployment { Deployment }
-import ./examples { battery, collar, date, day, steady, wolf }
+import ./examples { battery, between, collar, date, day, steady, wolf }
 import ./hardware { Battery, Collar, Cost, Share }
 import ./program { Program }
 import ./visits { deploy, figures, open_with, wolf_book }
@@ -146,6 +146,25 @@ test "a collar that costs nothing lasts on the smallest battery, past the end of
   tab.click("Wolf")
   expect tab.is_visible("Will last") and figures(tab)[0] == "Dec 29, 2104 or later"
   expect tab.has_text(css(".offers"), "No quicker pace")
+}
+
+test "the first of 20 changes can be moved over the whole of the longest deployment" {
+  set_time_limit(120s)
+  var book = extreme_book(Cost { low: 0, high: 0 }, 1, Share { low: 0, high: 0 })
+  for year in 2000..2100 by 5 {
+    change = between("{year}-01-01", "{year}-01-01", steady(1440))
+    book.change_schedule(3, change, change.first_day.day_number())
+  }
+
+  tab = open_with(book, "/?deployment=3")
+  tab.click("Move the days of change 1")
+  tab.type(css("dialog label:nth-of-type(1) input"), "1990-01-01")
+  tab.click("Clear the last day")
+
+  // Each of the other 40,157 days goes from 1,440 fixes to one.
+  expect tab.is_visible("57,785,923 fewer positions planned.")
+  tab.click("Save")
+  expect tab.has_text(css(".changes"), "From Jan 1, 1990")
 }
 
 test "the largest battery takes a reading for every day since 1990, latest first" {
