@@ -59,7 +59,7 @@ pub view MoveForm(id: Int, mission: Mission, index: Size, change: Change, on.clo
         // Only a tab that was out of date is refused outright, and its form then catches up.
         :needs_a_yes(found) = refusal else return toasts.show(words.refusal(refusal), kind: :error)
         is_sure = await dialog.confirm(
-          "Move the change to {change.schedule.name}?",
+          "Move the days of {change.schedule.name}?",
           detail: warning(found),
           accept: "Move",
           is_destructive: true,
@@ -70,7 +70,7 @@ pub view MoveForm(id: Int, mission: Mission, index: Size, change: Change, on.clo
         continue
       }
 
-      toasts.show("Moved the change to {change.schedule.name}.")
+      toasts.show("Moved the days of {change.schedule.name}.")
       return await on.close()
     }
   }

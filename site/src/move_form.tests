@@ -289,6 +289,7 @@ test "the form fits a phone, where a tap clears a last day, even a half-typed on
   tab = open_bear("2028-01-01", hourly, [between("2027-04-01", "2027-06-30", slow)])
   tab.resize(360, 740)
   expect not tab.overflows_horizontally(css("html"))
+  expect not tab.overflows_horizontally(css(".changes li:nth-child(2) small"))
   tab.tap("Move the days of change 1")
   box = tab.bounding_box(css("dialog"))
   expect box.x >= 0 and box.x + box.width <= 360 and not tab.overflows_horizontally(css("dialog"))
