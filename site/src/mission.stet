@@ -70,11 +70,16 @@ pub fn Mission.moved(self, index: Size, to: Span) -> Mission {
   claim result.deployment.program.changes.size == program.changes.size
   claim every i, it in result.deployment.program.changes {
     if i == index {
-      it == Change { first_day: to.first_day, last_day: to.last_day, schedule: program.changes[i].schedule }
+      it == Change {
+        first_day: to.first_day,
+        last_day: to.last_day,
+        schedule: program.changes[i].schedule,
+      }
     } else {
       it == program.changes[i]
     }
   }
+
   claim result.deployment.program.opening == program.opening
   claim Deployment { ..result.deployment, program } == @deployment
   claim (result.battery, result.earlier, result.collar) == (@battery, @earlier, @collar)

@@ -1,12 +1,22 @@
 // What it would mean for a collar if one of its changes had other days.
+import time { Date, DayNumber }
 import ./days { Day, date_of }
+import ./forecast { day_that_keeps_the_reserve_is_safe, safe_days_keep_the_reserve }
+import ./life { charge_stays_down }
 import ./mission { Mission }
-import ./program { Span }
+import ./program { Change, Span }
 import ./removal { Setback, setback_between }
+import ./hardware { Case }
 
 // Whether a day up to today, on which the collar was out, would get another schedule.
 pub fn corrects_record(mission: Mission, index: Size, to: Span, today: Day) -> Bool {
   require index < mission.deployment.program.changes.size
+
+  claim result == any day in mission.start()..=today {
+    mission.deployment.is_out_on(day)
+      and mission.moved(index, to).deployment.program.schedule_on(date_of(day))
+        != mission.deployment.program.schedule_on(date_of(day))
+  }
 
   (before, after) = (mission.deployment, mission.moved(index, to).deployment)
   for day in mission.start()..=today {
@@ -39,6 +49,13 @@ fn unplanned_days(mission: Mission, index: Size, to: Span, today: Day) -> Span {
   Span { first_day, last_day: if is_extended and is_planned { last } else { to.last_day } }
 }
 
+spec fn is_within(inner: Change, outer: Change) -> Bool {
+  inner.first_day.day_number() >= outer.first_day.day_number()
+    and if outer.last_day is some(end) {
+      inner.last_day is some(last) and last.day_number() <= end.day_number()
+    }
+}
+
 pub type Verdict = harmless | needs_a_yes(Setback) | refused
 
 // A move can plan days, as a new change does, and give days up, as a removal does. So one that does
@@ -46,8 +63,94 @@ pub type Verdict = harmless | needs_a_yes(Setback) | refused
 pub fn weigh(mission: Mission, index: Size, to: Span, today: Day) -> Verdict {
   require index < mission.deployment.program.changes.size
 
+  spec harm = setback_between(mission, mission.moved(index, to), today)
+  claim (result == :harmless) == (harm is none)
+  claim if result is :needs_a_yes(found) { harm == found }
+
+  // A move that adds no day is never refused, so a change can always be cut short.
+  spec change = mission.deployment.program.changes[index]
+  claim if is_within(change.moved(to), change) { result != :refused }
+
+  // One that only adds days, and doesn't correct the record, can't be had for a yes.
+  claim if is_within(change, change.moved(to)) and not corrects_record(mission, index, to, today) {
+    result is not :needs_a_yes(_)
+  }
+
   after = mission.moved(index, to)
   found = setback_between(mission, after, today) else return :harmless
   unplanned = mission.moved(index, unplanned_days(mission, index, to, today))
   if setback_between(unplanned, after, today) is none { :needs_a_yes(found) } else { :refused }
+}
+
+// A day that the change covers both before and after the move, or neither, keeps its schedule.
+pub proof fn move_leaves_other_days(mission: Mission, index: Size, to: Span, date: Date) {
+  spec program = mission.deployment.program
+
+  require index < program.changes.size
+
+  spec moved = mission.moved(index, to).deployment.program
+  claim if moved.changes[index].covers(date) == program.changes[index].covers(date) {
+    moved.schedule_on(date) == program.schedule_on(date)
+  }
+}
+
+// A day that it gives up goes back to what it would have had without the change.
+pub proof fn move_gives_days_back(mission: Mission, index: Size, to: Span, date: Date) {
+  require index < mission.deployment.program.changes.size
+
+  spec moved = mission.moved(index, to).deployment.program
+  claim if not moved.changes[index].covers(date) {
+    moved.schedule_on(date) == mission.without(index).deployment.program.schedule_on(date)
+  }
+}
+
+// Unless it's said to correct the record, a move alters no charge up to the end of today.
+pub proof fn planned_move_leaves_the_past(
+  mission: Mission,
+  index: Size,
+  to: Span,
+  today: Day,
+  day: DayNumber,
+  case: Case,
+) {
+  require index < mission.deployment.program.changes.size
+  require not corrects_record(mission, index, to, today), day <= today + 1
+
+  spec moved = mission.moved(index, to).life()
+  claim moved.charge_at(day, case) == mission.life().charge_at(day, case)
+
+  decreases max(0, day - mission.life().first_day())
+
+  if day > mission.life().first_day() {
+    planned_move_leaves_the_past(mission, index, to, today, day - 1, case)
+    prove moved.outing_on(day - 1) == mission.life().outing_on(day - 1)
+    prove moved.load_on(day - 1, case) == mission.life().load_on(day - 1, case)
+  }
+}
+
+// If a move is saved with no question, a day up to the release that would have ended with the whole
+// reserve still does. So a collar that would have lasted still will.
+pub proof fn quiet_move_loses_no_safe_day(
+  mission: Mission,
+  index: Size,
+  to: Span,
+  today: Day,
+  day: Day,
+) {
+  require index < mission.deployment.program.changes.size, mission.deployment.recovered is none
+  require weigh(mission, index, to, today) == :harmless
+  require mission.start() <= day <= mission.release()
+  require mission.is_safe_on(day)
+
+  spec after = mission.moved(index, to)
+  claim after.is_safe_on(day)
+
+  if after.lasts() {
+    if not after.is_safe_on(day) {
+      charge_stays_down(after.life(), day + 1, mission.release() + 1, mission.reserve(), :worst)
+    }
+  } else {
+    day_that_keeps_the_reserve_is_safe(mission, today, day)
+    safe_days_keep_the_reserve(after, today, day)
+  }
 }

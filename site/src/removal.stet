@@ -46,7 +46,15 @@ pub fn setback_between(mission: Mission, edited: Mission, today: Day) -> Setback
 pub fn setback(mission: Mission, index: Size, today: Day) -> Setback? {
   require index < mission.deployment.program.changes.size
 
-  claim result == setback_between(mission, mission.without(index), today)
+  spec was = prospect(mission, today)
+  spec now = prospect(mission.without(index), today)
+  claim (result is not none)
+    == (mission.deployment.recovered is none
+      and not mission.without(index).lasts()
+      and (now.last_safe_day < was.last_safe_day or now.spare < was.spare))
+  claim if result is some(it) {
+    it == Setback { start: mission.start(), before: was, after: now }
+  }
 
   setback_between(mission, mission.without(index), today)
 }

@@ -45,7 +45,9 @@ pub fn Trial.move_on(edit self, mission: Mission, today: Day) {
 
 pub fn Trial.is_begun(self) -> Bool { @dials != Dials {} }
 
-pub fn Trial.mistake(self, mission: Mission) -> Mistake? { mistake_in(@first_day, @last_day, mission) }
+pub fn Trial.mistake(self, mission: Mission) -> Mistake? {
+  mistake_in(@first_day, @last_day, mission)
+}
 
 // What's wrong with the days that a form holds for a change, if anything.
 pub fn mistake_in(first_day: BookDate?, last_day: Str, mission: Mission) -> Mistake? {
