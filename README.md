@@ -56,10 +56,12 @@ These are proved for every input, in the files of site/src that are named.
 |-|-|-|
 | A day costs what the figures say | A battery starts with its usable share of its rating, and leaks a 365th of its yearly loss each day. A working day costs that leak, standby, its fixes and their share of a transmission. A day after the release costs that or the beacon, whichever is more in the worst case and less in the best. The worst case takes the low capacity and the high costs, and the best the opposite. Rounding never undercharges a working day in the worst case, or overcharges one in the best. | hardware, life, mission |
 | A fix planned twice for one minute is counted once | In its season, a period plans just the minutes reached by stepping from its start to its end, through midnight if need be. A day's fixes are the number of its minutes that any period plans. Repeating a period adds none, and adding one loses none. | season, schedule |
-| The reserve is never spent on positions | Whatever the schedule, a forecast day that takes any position ends with enough to run the beacon for the whole search, unless a reading for that midnight says less. A collar that's forecast to last can't be given a future change that stops it from lasting. | drain, mission, advice, book |
+| The reserve is never spent on positions | Whatever the schedule, a forecast day that takes any position ends with enough to run the beacon for the whole search, unless a reading for that midnight says less. A collar that's forecast to last can't be given a new future change that stops it from lasting. | drain, mission, advice, book |
 | A planned change does no harm | For a collar that's still out, a change that's still to come is recorded exactly when the collar would last, or its last safe day is no earlier and it has no less to spare. Any other change is always recorded. What's to spare is the charge at the start, or at the last reading by the end of the release day, less the reserve and all that the days from then to the release ask for. No day up to the release that was safe stops being safe. | advice, mission, book |
 | A harmful removal needs a yes | For a collar that's still out, the book keeps a change exactly when, without it, the collar wouldn't last and would have an earlier last safe day or less to spare, unless those very figures have been accepted. A removal that needs no yes takes away no safe day up to the release. | removal, book |
 | A change affects only the days after it takes effect | A day has the schedule of the last change entered that covers it, or else the opening one. The charge up to a change's first day is just what it would be without the change, and a day outside the change costs what it did. Editing or deleting a schedule changes no deployment. | program, mission, book |
+| A move alters only its own days | It alters one change's first and last day, and nothing else in the book. A day that the change covers both before and after, or neither, keeps its schedule, and one that it gives up has what it would without the change. It counts as correcting the record exactly when a day up to today, on which the collar was out, gets another schedule. If it doesn't, no charge up to the end of today alters. | mission, moving, book |
+| A move does no harm unasked | A move within the planner's limits is saved with no question exactly when the collar is recovered, would last, or is no worse off, and then no day up to the release stops being safe for a collar that's still out. Any other is refused, or is saved only if those very figures have been accepted. One that adds no day is never refused as harmful. A harmful one that only adds days, and doesn't correct the record, always is. | moving, removal, book |
 | A reading changes nothing before it, and all after it | At its midnight the two cases are its two figures. The charge at any midnight depends on no later reading. From a reading on, it depends only on that reading, and on the days and readings that follow. | life |
 | A reading that doesn't fit stands out | Given a battery's history, a reading is marked exactly when it's 1 mAh or more outside the worst or best case from new or from any one earlier reading. The mark has the widest gap, and a place that gives that gap. A deployment is in doubt exactly when it's not recovered and its battery's latest reading is marked. | fit, report |
 | Readings stay in range | A reading is saved exactly when its battery is there, its day is from the making up to today, and its high figure is within the rating. Saving or removing one alters only that day's reading of that battery. No other edit alters a battery's readings, or leaves one above its rating or before its making. A paste that's refused alters nothing, and a line that's accepted names the battery that was in its collar on its day. | hardware, book, paste |
@@ -72,7 +74,7 @@ These are proved for every input, in the files of site/src that are named.
 | Gentler offers are gentler | On each day up to the release, one takes no more fixes than the plan that it replaces, and "Keep every fix" takes just as many. Of those on its ladder that would do, it has the most fixes, and of equals it ends soonest. That leaves out an early end which would change nothing. | advice, remainder |
 | Something is offered if anything would do | If any version of the schedule, with any intervals and any batch, would last and take no more fixes than the plan, for all the days asked for or until the schedule changes, there's an offer. The exception is an early end for a collar that's already set to be as slow and as batched as it can be until then. | advice, proofs/advice |
 | The quickest pace is the quickest | It takes more fixes than the schedule that it quickens would on those days, and no pace on the ladder that lasts takes more. None is offered only if none both adds fixes and lasts. | advice |
-| An edit does just what it says | Adding or correcting a deployment, recovering it, moving its release, and recording or removing a change each alter only that, and alter nothing if they're refused. Each is refused just when its record has gone, the book would be inconsistent, a date is before the start, or the rule on planned changes or on removals forbids it. A correction keeps the recorded changes, as does every edit but recording or removing one. Saving or deleting a collar, a battery or a schedule alters no other record. | book |
+| An edit does just what it says | Adding or correcting a deployment, recovering it, moving its release, and recording, moving or removing a change each alter only that, and alter nothing if they're refused. Each is refused just when its record has gone, the book would be inconsistent, a date is before the start, or the rule on planned changes, on moves or on removals forbids it. A move is also refused outside the planner's limits, or if its change is no longer as it was. A correction keeps the recorded changes, as does every edit but recording, moving or removing one. Saving or deleting a collar, a battery or a schedule alters no other record. | book |
 | The book is consistent | No collar or battery is in two deployments on one day, and each deployment has a collar, and a battery that had been made. | book, deployment |
 | The budget adds up | The parts of the budget bar total the battery's charge when new, with what readings changed, less what's to spare. With no readings, that change is nothing. | ledger |
 
@@ -99,6 +101,7 @@ These are proved for every input, in the files of site/src that are named.
 - that a card's heading agrees with its count of positions
 - when a collar, a battery or a schedule can be saved, such as that a serial is used once
 - that the page puts the question on a removal and waits for the yes, and that Undo and Redo do, which is tried on generated plans
+- whether any other harmful move is refused or needs a yes, for which the days that it plans are compared with a walk through the calendar, and that the page puts the question
 - that a form doesn't wipe another tab's change, and that a battery's history or a reading isn't deleted without a yes
 - all that the page shows and does: figures, drawings, forms, saving, Undo, backups, two tabs, the keyboard, a phone's width and large books
 
@@ -106,7 +109,7 @@ As a check on the claims themselves, the list is compared with a plain reckoning
 
 ## The code
 
-The rules are in files with no vars or views: `season`, `schedule` and `program` say when fixes are taken; `hardware`, `drain`, `life` and `mission` run a battery down; `forecast`, `fit`, `ledger`, `report`, `pace`, `remainder`, `advice` and `removal` draw conclusions; `book` is the register; and `paste` reads many readings into it. `proofs/advice` has the lemmas that show that something is offered, and `proofs/forecast` follows a real collar to its beacon's last day. `store` saves it, and `app` is the page's frame.
+The rules are in files with no vars or views: `season`, `schedule` and `program` say when fixes are taken; `hardware`, `drain`, `life` and `mission` run a battery down; `forecast`, `fit`, `ledger`, `report`, `pace`, `remainder`, `advice`, `removal` and `moving` draw conclusions; `book` is the register; and `paste` reads many readings into it. `proofs/advice` has the lemmas that show that something is offered, and `proofs/forecast` follows a real collar to its beacon's last day. `store` saves it, and `app` is the page's frame.
 
 The page uses Stet's look, data_table, undo, uploads, icons, dialog, menus, toasts, tooltips and shortcuts. It leaves these:
 
