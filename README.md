@@ -50,41 +50,48 @@ A first visit shows a sample book with made-up figures. **Start my own** clears 
 
 ## The rules, and what's proved
 
-These are proved for every input, in the files of site/src that are named.
+These are proved for every input, in the files of site/src that are named. They use four terms:
+
+- A collar **lasts** if its release day is safe.
+- A change is **planned** if it begins after today, on a collar that's still out.
+- An edit **harms** a collar that's still out if it then wouldn't last, and would have an earlier last safe day or less to spare.
+- The **ladder** is the 17 intervals, from 1 minute to 24 hours, that Pace and the offers step through.
 
 | Rule | What's proved | Where |
 |-|-|-|
 | A day costs what the figures say | A battery starts with its usable share of its rating, and leaks a 365th of its yearly loss each day. A working day costs that leak, standby, its fixes and their share of a transmission. A day after the release costs that or the beacon, whichever is more in the worst case and less in the best. The worst case takes the low capacity and the high costs, and the best the opposite. Rounding never undercharges a working day in the worst case, or overcharges one in the best. | hardware, life, mission |
 | A fix planned twice for one minute is counted once | In its season, a period plans just the minutes reached by stepping from its start to its end, through midnight if need be. A day's fixes are the number of its minutes that any period plans. Repeating a period adds none, and adding one loses none. | season, schedule |
-| The reserve is never spent on positions | Whatever the schedule, a forecast day that takes any position ends with enough to run the beacon for the whole search, unless a reading for that midnight says less. A collar that's forecast to last can't be given a new future change that stops it from lasting. | drain, mission, advice, book |
-| A planned change does no harm | For a collar that's still out, a change that's still to come is recorded exactly when the collar would last, or its last safe day is no earlier and it has no less to spare. Any other change is always recorded. What's to spare is the charge at the start, or at the last reading by the end of the release day, less the reserve and all that the days from then to the release ask for. No day up to the release that was safe stops being safe. | advice, mission, book |
-| A harmful removal needs a yes | For a collar that's still out, the book keeps a change exactly when, without it, the collar wouldn't last and would have an earlier last safe day or less to spare, unless those very figures have been accepted. A removal that needs no yes takes away no safe day up to the release. | removal, book |
+| The reserve is never spent on positions | Whatever the schedule, a forecast day that takes any position ends with enough to run the beacon for the whole search, unless a reading for that midnight says less. That's because the collar is taken to stop at its reserve. A planned change can't stop a collar from lasting. | drain, mission, advice, book |
+| A planned change does no harm | A planned change is refused exactly when it would harm the collar. If it's recorded, every safe day up to the release stays safe. What's to spare is the charge at the start, or at the last reading by the end of the release day, less the reserve and all that the days from then to the release ask for. | advice, mission, book |
+| A harmful removal needs a yes | A removal that would harm the collar is saved only with a yes to those very figures. The book takes any other, and a collar that's still out then keeps every safe day up to its release. | removal, book |
 | A change affects only the days after it takes effect | A day has the schedule of the last change entered that covers it, or else the opening one. The charge up to a change's first day is just what it would be without the change, and a day outside the change costs what it did. Editing or deleting a schedule changes no deployment. | program, mission, book |
 | A move alters only its own days | It alters one change's first and last day, and nothing else in the book. A day that the change covers both before and after, or neither, keeps its schedule, and one that it gives up has what it would without the change. It counts as correcting the record exactly when a day up to today, on which the collar was out, gets another schedule. If it doesn't, no charge up to the end of today alters. | mission, moving, book |
-| A move does no harm unasked | A move within the planner's limits is saved with no question exactly when the collar is recovered, would last, or is no worse off, and then no day up to the release stops being safe for a collar that's still out. Any other is refused, or is saved only if those very figures have been accepted. One that adds no day is never refused as harmful. A harmful one that only adds days, and doesn't correct the record, always is. | moving, removal, book |
+| A harmful move is refused, or needs a yes | A move within the planner's limits is saved with no question exactly when it wouldn't harm the collar. A collar that's still out then keeps every safe day up to its release. A harmful move that adds no day needs a yes to those very figures. One that only adds days, and doesn't correct the record, is refused. Any other harmful move is refused or needs that yes, and which of the two is only tested. | moving, removal, book |
 | A reading changes nothing before it, and all after it | At its midnight the two cases are its two figures. The charge at any midnight depends on no later reading. From a reading on, it depends only on that reading, and on the days and readings that follow. | life |
 | A reading that doesn't fit stands out | Given a battery's history, a reading is marked exactly when it's 1 mAh or more outside the worst or best case from new or from any one earlier reading. The mark has the widest gap, and a place that gives that gap. A deployment is in doubt exactly when it's not recovered and its battery's latest reading is marked. | fit, report |
 | Readings stay in range | A reading is saved exactly when its battery is there, its day is from the making up to today, and its high figure is within the rating. Saving or removing one alters only that day's reading of that battery. No other edit alters a battery's readings, or leaves one above its rating or before its making. A paste that's refused alters nothing, and a line that's accepted names the battery that was in its collar on its day. | hardware, book, paste |
-| A forecast has its own history | It has the deployment's own collar and battery. Each day up to the recovery is charged for the deployment that had that battery, with that deployment's collar, or for the shelf if none did. So is each past day of a battery's own figure. | book |
+| A forecast has its own history | It uses the deployment's own collar and battery. Each day up to the recovery is charged for whichever deployment had the battery, with that one's collar, or else for the shelf. The same goes for what a battery is said to have left today. Days after the recovery aren't covered: that collar's chart takes the battery to be on the shelf, even if it has gone out again. | book |
 | The dates are right | Each date is the first day from which the charge stays down to the reserve, or to nothing. With no readings, that's the first day that it's down. Early is never after late, and every day up to the last safe day ends with the whole reserve, or has a later reading that's above it. | life, forecast |
-| The beacon goes silent between the dates | Take a collar whose charge is within its latest reading, or, if there's none since it went out, was then between the two cases. A battery that has only been on the shelf since a reading that it was within is between them. The collar drops off on any day from its release on, and draws anything between its figures each day. From then on, its beacon still sounds at the end of every day before the early date, and is silent by the end of the late one. | proofs/forecast |
-| No doubtful collar goes unflagged | The list has every deployment once, with its own flag, last safe day, dates for running out and charge left. Until its release or recovery, a collar is flagged exactly when its worst case doesn't last, and "won't last" exactly when its best doesn't either. Flagged collars come first. One that lasts can pay for every fix that's planned from its latest reading on. | forecast, report, mission |
+| The beacon goes silent between the dates | A collar's beacon still sounds at the end of every day before the early date, and is silent by the end of the late one. That holds whenever it drops off, from its release on, if each day's draw is within its figures. Its charge has to have been within its latest reading, or, with none since it went out, between the two cases as it went out. A battery that has only been on the shelf since a true reading is between them. | proofs/forecast |
+| A collar that may die before its release is flagged | The list has every deployment once, with its own flag, last safe day, dates for running out and charge left. Until its release or recovery, a collar is flagged exactly when its worst case doesn't last, and "won't last" exactly when its best doesn't either. After its release it's never flagged, even once its last safe day has gone by. Flagged collars come first. One that lasts can pay for every fix on its schedules from its latest reading on. | forecast, report, mission |
 | After the last safe day, it's too late to replan | Once that day has gone by, no change that begins after today makes the collar last to a release that's still to come. | forecast |
 | Offers last | Every schedule that's offered lasts in the worst case, keeps the seasons and hours, and takes no day that wasn't asked for. A release that's brought forward to a safe day lasts too. | advice, remainder, pace, forecast |
-| Gentler offers are gentler | On each day up to the release, one takes no more fixes than the plan that it replaces, and "Keep every fix" takes just as many. Of those on its ladder that would do, it has the most fixes, and of equals it ends soonest. That leaves out an early end which would change nothing. | advice, remainder |
-| Something is offered if anything would do | If any version of the schedule, with any intervals and any batch, would last and take no more fixes than the plan, for all the days asked for or until the schedule changes, there's an offer. The exception is an early end for a collar that's already set to be as slow and as batched as it can be until then. | advice, proofs/advice |
-| The quickest pace is the quickest | It takes more fixes than the schedule that it quickens would on those days, and no pace on the ladder that lasts takes more. None is offered only if none both adds fixes and lasts. | advice |
-| An edit does just what it says | Adding or correcting a deployment, recovering it, moving its release, and recording, moving or removing a change each alter only that, and alter nothing if they're refused. Each is refused just when its record has gone, the book would be inconsistent, a date is before the start, or the rule on planned changes, on moves or on removals forbids it. A move is also refused outside the planner's limits, or if its change is no longer as it was. A correction keeps the recorded changes, as does every edit but recording, moving or removing one. Saving or deleting a collar, a battery or a schedule alters no other record. | book |
+| Gentler offers are gentler | On each day up to the release, an offer takes no more fixes than the plan that it replaces, and "Keep every fix" takes just as many. Of the versions of its kind that are tried and would do, it has the most fixes, and of equals it ends soonest. An early end that would change nothing isn't tried. | advice, remainder |
+| Something is offered if anything would do | There's a gentler offer if any schedule with the same seasons and hours would last, and on no day take more fixes than the plan. It may have any intervals and any batch, and run for all the days asked for or until the collar's schedule changes. An early end doesn't count if the collar is already set to be as slow and as batched as it can be until then. | advice, proofs/advice |
+| The quickest pace is the quickest | It takes more fixes than the schedule that it quickens would on those days. Of the paces that are tried, none that lasts takes more. It's left out only if none of them both adds fixes and lasts. | advice |
+| An edit does just what it says | Adding or correcting a deployment, recovering it, moving its release, and recording, moving or removing a change each alter only that, and alter nothing if they're refused. One is refused only if its record has gone, the book would be inconsistent, a release or a recovery is before the start, or a rule above forbids it. A move is also refused outside the planner's limits, and a move or a removal if its change is no longer as it was. Only recording, moving or removing a change alters a deployment's changes. Saving or deleting a collar, a battery or a schedule alters no other record. | book |
 | The book is consistent | No collar or battery is in two deployments on one day, and each deployment has a collar, and a battery that had been made. | book, deployment |
-| The budget adds up | The parts of the budget bar total the battery's charge when new, with what readings changed, less what's to spare. With no readings, that change is nothing. | ledger |
+| The budget adds up | With no readings, the parts of the budget bar total the battery's charge when new, less what's to spare. With readings, any difference is shown as what they changed, and that figure is only tested. | ledger |
 
 **Where the proofs stop.**
 
 - They're about the reckoning above, and not about a real collar.
 - They end at the values that the page is given. No claim says what a view draws, or that it passes the right deployment and today's date.
+- The rules on harm cover only planning, moving and removing a change. A change that begins today or earlier is recorded whatever it costs, even if most of its days are still to come. So is a correction of a deployment, a collar or a battery.
+- Those rules look only at the collar that's edited, and only if it wouldn't last to its release. So safe days after the release can be lost with no question, and an edit of a recovered collar can put its battery's next deployment at risk.
 - The beacon's dates are proved from the latest reading, or from the charge that a collar goes out with if that's later. The worst case pauses at the reserve for the rest of that day, so a battery that ran past its reserve on the ground in an earlier deployment could hold up to a day of beacon less than it says, until it's read again.
 - A forecast has only the history that's in the book. Deleting a deployment, or correcting one, rewrites it. A reading stays with its battery even then.
-- Undo, a restored backup and the sample replace the whole book, and a new deployment or battery comes with whatever changes or readings it's given, so no claim covers those. Of them, only an Undo or a Redo that removes one change is weighed.
+- Undo, a restored backup and the sample replace the whole book, and a new deployment or battery comes with whatever changes or readings it's given, so no claim covers those. Of them, only an Undo or a Redo that removes one change is checked for harm.
 - A claim says nothing about a call that panics or runs out of memory. Tests try the highest and lowest figures over the longest deployment.
 
 **Checked at run time.** A saved book or a backup is checked as it's read, for consistency and for each figure's range, and a backup for readings after today. So is each entry in a form, for its range.
@@ -94,14 +101,14 @@ These are proved for every input, in the files of site/src that are named.
 - the ledger's lines, that they add up with the readings' line, and how the budget splits between standby, fixes and transmissions
 - how pasted lines are read, that a good paste saves each in turn, and what's then reported
 - which reading the list gives as the latest, and that a battery's own screen checks its readings against its whole history
-- that a step of Pace moves to the next interval on the ladder. A schedule made by hand may fit in a few more fixes than an offer does
+- that a step of Pace moves to the next interval on the ladder, and so that the offers try every pace on it. A schedule made by hand may fit in a few more fixes than an offer does
 - when "Record and transmit less often" is offered beside the others, and which reason is given when nothing is
 - which changes an offer or a trial is said to override, and which are never in force, which are compared with a plain search
-- that the planner names its days, and when a collar is said to be past its last safe day
+- that the planner keeps a new change within its limits and names its days, that a recovery can't be after today, and when a collar is said to be past its last safe day
 - that a card's heading agrees with its count of positions
 - when a collar, a battery or a schedule can be saved, such as that a serial is used once
 - that the page puts the question on a removal and waits for the yes, and that Undo and Redo do, which is tried on generated plans
-- whether any other harmful move is refused or needs a yes, for which the days that it plans are compared with a walk through the calendar, and that the page puts the question
+- which days a move plans, which are compared with a walk through the calendar, and that the page puts the question on a harmful move
 - that a form doesn't wipe another tab's change, and that a battery's history or a reading isn't deleted without a yes
 - all that the page shows and does: figures, drawings, forms, saving, Undo, backups, two tabs, the keyboard, a phone's width and large books
 
