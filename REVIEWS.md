@@ -38,3 +38,41 @@ Each of these was seen, and could hurt a user, but none breaks a rule in README.
 9. **The sample can pass for real records.** Add one schedule on a first visit, and the notice goes, while the seven made-up deployments stay.
 10. **A collar with a quiet spell may be offered no gentler schedule.** With its release on Mar 1, 2028, and no fixes in June, the bear is offered only a release 186 days early. A slower pace from July would have to be found by hand.
 11. **A long ledger prints without its total.** With 14 short changes, the print layout has rows 1 to 25 of 33, and leaves out the reserve and what's to spare.
+
+## 2027-01-09, again, at 32d1a17
+
+This one looked where the first didn't. Two small bugs were found, both in what the planner shows, and no wrong date or figure.
+
+**Tried,** on the built page in Chromium:
+
+- 558 random books, with seasons, hours through midnight, reused batteries and readings, against a separate model written for this review. The dates, the ledger's totals, the marks on readings and what Batteries says is left all agreed. So did 478 trials in the planner, and 802 offers, each of which was tried, recorded and undone.
+- Two tabs: forms open in both, a frozen tab, and one brought back by Back. No work was lost.
+- Figures with commas, spaces and exponents in English, German and French browsers, mistyped years, 16 odd pastes, removing a schedule's periods, sorting by each column, 50 Undos, and blocked storage.
+- Backups with no readings field, with a byte order mark, empty, of random bytes, and edited by hand.
+- A paste of 73,000 daily readings for 100 collars, which took 3 seconds. The slowest screen took 13 seconds to open, for 45 years on a schedule of 105 periods with 72 changes.
+
+"The bear" is as above.
+
+### Bugs
+
+**1. An offer is headed "Record less often" when it would record four times as often.**
+
+- **Input.** In the sample, open Lynx L31, which takes a fix every 4 h, and move Pace five steps toward "More often".
+- **Right answer.** A heading that agrees with the card's count of positions, as README.md says that it does. With Pace at three steps, the very same offer is headed "Record more often".
+- **What it did.** The card read "Record less often", "Every 1 h, in batches of 6" and "6,120 more positions". That's less often only than the pace being tried. Likewise, start the bear from Burst, and "Record and transmit less often" has 2,928 more positions. Recording it brings the last safe day from Aug 4 to Jul 17. The counts and dates are right, and the collar still lasts.
+
+**2. Reset doesn't clear a half-typed last day.**
+
+- **Input.** In the bear's planner, start from Slow, type a last day of May 10 with no year, and click Reset. Start from Slow again, and click "Record this change".
+- **Right answer.** Reset empties the last day, as it does a whole one, and Slow is recorded from Mar 2.
+- **What it did.** The field kept "05/10/yyyy", and the browser refused the form with "Please enter a valid value". Nothing was recorded.
+
+### For the owner to decide
+
+These too were seen, break no rule in README.md, and have the likeliest to lose a collar first.
+
+1. **A reading on the bench wipes out the allowance for cold.** Have the bear go out on Mar 10 until Sep 15, and it's at risk, with a last safe day of Sep 1. Add a reading for today of 7,100 to 7,200, as a warm battery might give. It "Fits", and the bear "will last", to Oct 21, since the 80% that's usable in the field no longer counts. The form doesn't say whether to enter the whole charge or the usable part.
+2. **Ctrl+Z in the planner takes back the book's last change.** Add a reading of 2,000 to 2,100, and the bear won't last. Move Pace a step, and press Ctrl+Z to put it back. Pace stays where it is, the reading goes, and the bear "will last". The page says only "Undid the last change." It's the same from "Start from".
+3. **New costs for a collar rewrite its past deployments.** The bear was released and recovered on May 20, and its battery is in another collar, on a lynx on Hourly from Jun 1 to Aug 25. On Jun 10, lower the first collar's high cost of a fix to 0.25, as after a refit. The lynx goes from "At risk", Aug 15, to "Will last", Sep 4. The form doesn't say that it alters the past.
+4. **A reading that doesn't fit can pay for a burst.** Burst for May 1 to May 31 is refused. Add a reading of 6,900 to 7,000, which is marked as too high, and the planner says "Yes, that would last" and records it. Only the top of the screen warns. Removing the reading leaves the bear at risk, with a last safe day of May 28, and the question before it doesn't say so.
+5. **The collar's form doesn't ask for the cost of a full transmission.** README.md relies on that, but the field says only "One transmission". With its release on Sep 1, the bear is offered "Keep every fix, and transmit less often", in batches of 7 and safe until Sep 6. That holds only if the figure wasn't measured on its batches of 4.
