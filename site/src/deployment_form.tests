@@ -1,5 +1,6 @@
 import test_tabs { BrowserTab, css, role }
-import ./visits { deploy, figures, open_with, wolf_book }
+import ./examples { date, reading }
+import ./visits { deploy, figures, open_with, read_bear, with_spare, wolf_book }
 
 with test_tabs
 
@@ -75,4 +76,75 @@ test "a correction keeps the schedule changes, even one that another tab has jus
   // From 2 March, 4,710 mAh last for 261 whole days.
   tab.click("Save")
   expect figures(tab)[..2] == ["Nov 17, 2027", "16 days after release"]
+}
+
+const low_reading = reading("2027-05-20", 1000, 2700)
+
+fn edit_bear(book: Book) -> BrowserTab {
+  tab = open_with(with_spare(book), "/?deployment=3", today: "2027-05-20")
+  tab.click("Edit")
+  tab
+}
+
+fn save_with_spare(tab: BrowserTab) {
+  tab.type("Battery", "B-2")
+  tab.click("Save")
+}
+
+fn saved(tab: BrowserTab) -> Text? { tab.stored(:local, "collar-book") }
+
+const one_stays = "Battery B-1 keeps 1 reading from this deployment's days. It will no longer count for this collar."
+const two_stay = "Battery B-1 keeps 2 readings from this deployment's days. They'll no longer count for this collar."
+
+test "another battery needs a yes if the old one keeps a reading, and one Undo brings it back" {
+  tab = edit_bear(read_bear("2027-07-01", [low_reading]))
+  before = saved(tab)
+  expect figures(tab)[0] == "Jun 11, 2027"
+  tab.type("Study", "Denali")
+  save_with_spare(tab)
+  expect tab.is_visible("Give Bear another battery?") and tab.is_visible(one_stays)
+  tab.click("Go back")
+  expect saved(tab) == before and tab.is_disabled("Undo")
+  expect (tab.value("Battery"), tab.value("Study")) == ("8", "Denali")
+  expect tab.texts(css(".preview")) == ["Will last Last safe day: Aug 4, 2027"]
+
+  tab.click("Save")
+  tab.click("Change the battery")
+  expect tab.count(css("dialog")) == 0 and figures(tab)[0] == "Aug 4, 2027"
+  tab.click("Batteries")
+  expect tab.texts(css(`td a[href*="battery="]`)) == ["1 reading", "None yet"]
+  tab.back()
+  tab.click("Undo")
+  expect saved(tab) == before and figures(tab)[0] == "Jun 11, 2027"
+}
+
+test "another battery is saved with no question if the old one was only read before the start" {
+  tab = edit_bear(read_bear("2027-07-01", [reading("2027-02-08", 5700, 7000)]))
+  save_with_spare(tab)
+  expect tab.count(css("dialog")) == 0 and tab.has_text(css("hgroup"), "Battery B-2")
+}
+
+fn recovered_bear() -> Book {
+  days = ["2027-02-08", "2027-02-09", "2027-04-30", "2027-05-01"]
+  var book = read_bear("2027-07-01", days.map(on => reading(on, 4000, 7000)))
+  book.recover(3, date("2027-04-30"))
+  book
+}
+
+test "the question counts the readings from the start to the recovery, as those were" {
+  tab = edit_bear(recovered_bear())
+  (start, recovered) =
+    each(("2027-02-09", "2027-04-30"), ("2027-02-10", "2027-04-29"), ("2027-02-01", ""))
+
+  tab.type("Goes on", start)
+  tab.type("Recovered, if it's back", recovered)
+  save_with_spare(tab)
+  expect tab.is_visible(two_stay)
+}
+
+test "an edit that keeps the battery asks nothing" {
+  tab = edit_bear(recovered_bear())
+  tab.type("Animal", "Bruin")
+  tab.click("Save")
+  expect tab.count(css("dialog")) == 0 and tab.texts(css("h1")) == ["Bruin Recovered"]
 }

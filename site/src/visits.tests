@@ -67,6 +67,12 @@ pub fn read_bear(release: Str, readings: List<Reading>) -> Book {
   book
 }
 
+// Adds B-2, which is just like the bear's battery but has no readings. Its number is 8.
+pub fn with_spare(take book: Book) -> Book {
+  _ = book.save_battery(none, Battery { ..book.batteries[2], serial: "B-2", readings: [] })
+  book
+}
+
 // The bear's battery comes back on 31 July, and goes out again on a lynx, whose number is 9.
 pub fn lynx_book() -> Book {
   var book = bear_book("2027-07-01", hourly)
