@@ -34,6 +34,9 @@ pub type Refusal =
   | would_need_reserve
   | needs_a_yes(Setback)
 
+// The readings of a deployment's days, which its battery keeps if it's given another.
+pub data LeftBehind { serial: Text, readings: List<Reading> }
+
 pub type Book {
   pub readonly collars: Map<Int, Collar>,
   pub readonly batteries: Map<Int, Battery>,
@@ -66,6 +69,12 @@ pub type Book {
   claim every method except [save_reading, remove_reading] {
     every id, before in old @batteries {
       if @batteries.get(id) is some(after) { after.readings == before.readings }
+    }
+  }
+  // Nor does anything else part a deployment from its battery, and so from its readings.
+  claim every method except [save_deployment, save_details] {
+    every id, before in old @deployments {
+      if @deployments.get(id) is some(after) { after.battery_id == before.battery_id }
     }
   }
 
@@ -268,7 +277,26 @@ pub spec fn Book.has_room_for(self, id: Int?, deployment: Deployment) -> Bool {
     }
 }
 
-fn Book.save_deployment(edit self, id: Int?, deployment: Deployment) -> Int {
+// Whether each reading from a deployment's days `before` is still one of its battery's, or is among
+// those that someone has agreed to leave behind.
+spec fn Book.loses_no_reading_unasked(self, before: Book, accepted: LeftBehind?) -> Bool {
+  every id, was in before.deployments {
+    every reading in before.batteries[was.battery_id].readings {
+      if was.is_out_on(reading.day()) {
+        (@deployments.get(id) is some(now) and @batteries[now.battery_id].readings.has(reading))
+          or (accepted is some(it) and it.readings.has(reading))
+      }
+    }
+  }
+}
+
+fn Book.save_deployment(
+  edit self,
+  id: Int?,
+  deployment: Deployment,
+  accepted: LeftBehind? = none,
+) -> Int {
+  claim @loses_no_reading_unasked(old self, accepted)
   claim succeeds == (old self).has_room_for(id, deployment)
   claim if fails {
     identical(self, old self)
@@ -299,7 +327,12 @@ fn Book.save_deployment(edit self, id: Int?, deployment: Deployment) -> Int {
 }
 
 // Saves what a deployment's form holds, and keeps the schedule changes that the book has for it.
-pub fn Book.save_details(edit self, id: Int?, take details: Deployment) -> Int {
+pub fn Book.save_details(
+  edit self,
+  id: Int?,
+  take details: Deployment,
+  accepted: LeftBehind? = none,
+) -> Int {
   spec saved_before = if id is some(known) { (old @deployments).get(known) } else { none }
   spec changes = (saved_before else old details).program.changes
   spec kept = Deployment {
@@ -307,6 +340,7 @@ pub fn Book.save_details(edit self, id: Int?, take details: Deployment) -> Int {
     program: Program { opening: (old details).program.opening, changes },
   }
 
+  claim @loses_no_reading_unasked(old self, accepted)
   claim succeeds == (old self).has_room_for(id, old details)
   claim if fails { identical(self, old self) } else { @is_as_before_but(old self, result, kept) }
   claim if succeeds {
@@ -317,7 +351,7 @@ pub fn Book.save_details(edit self, id: Int?, take details: Deployment) -> Int {
     details.program.changes = saved.program.changes
   }
 
-  @save_deployment(id, details)
+  @save_deployment(id, details, accepted: accepted)
 }
 
 pub fn Book.recover(edit self, id: Int, recovered: BookDate) {
