@@ -20,6 +20,7 @@ A first visit shows a sample book with made-up figures. **Start my own** clears 
 - **Readings** of a battery's charge are added, seen and removed on a deployment's screen, and under Batteries. Removing one asks first, and so does deleting a battery that has any. A deployment's screen has all of its battery's. The list gives the day of the latest for each collar's battery, or, for a recovered collar, the latest by the time that it came back.
 - **Paste readings**, on Deployments, takes one to a line, as in `C-1, 2027-05-20, 4000, 4200`, with commas or tabs between and figures in plain digits. Each goes to the battery that was in that collar on that day, and of two for one battery and day, the later wins and they count as one. If any line is bad, nothing is saved, and each is given by its number, counting blank lines. One Undo takes back the lot.
 - A collar or a battery can't be booked for another deployment until it's marked as recovered.
+- An edit that gives a deployment **another battery** asks first if the old one has readings from the deployment's start to its recovery, or on from its start if it's still out. Those days are taken as they were before the edit, with both ends. The question says how many readings there are, which battery keeps them, and that they'll no longer count for this collar. A no saves nothing, and leaves the form as it was filled in. The book can't know which battery a reading came from, so readings never move: any that were the new battery's have to be entered for it, and removed from the old one, by hand. Undo and Redo don't ask.
 - Deleting a deployment or a change that has begun takes its days out of the battery's history, so the page asks first.
 - It also asks before a change is removed from a collar that's still out, if the collar then wouldn't last and would be worse off. The question gives the last safe day with the change and without it, or, if those are the same, the worst-case amounts to spare. Undo and Redo ask it too, if they'd remove such a change, but don't ask about readings. Any other change is removed with one click.
 - Each change under **Schedules on this collar** has a button to **move its days**, whether it's to come, under way or over, and on a recovered collar too. As in the planner, the first day is from the start to the release, or to the recovery if that's sooner, and any last day is from the first up to 2099. A day that's outside those, or half typed, can't be saved, and the form says why. Otherwise it gives the difference in positions, and the new last safe day unless the collar is recovered. It says that it corrects the record if a day up to today, on which the collar was out, would get another schedule. One Undo takes a move back, and neither Undo nor Redo asks about one.
@@ -70,6 +71,7 @@ These are proved for every input, in the files of site/src that are named. They 
 | A reading changes nothing before it, and all after it | At its midnight the two cases are its two figures. The charge at any midnight depends on no later reading. From a reading on, it depends only on that reading, and on the days and readings that follow. | life |
 | A reading that doesn't fit stands out | Given a battery's history, a reading is marked exactly when it's 1 mAh or more outside the worst or best case from new or from any one earlier reading. The mark has the widest gap, and a place that gives that gap. A deployment is in doubt exactly when it's not recovered and its battery's latest reading is marked. | fit, report |
 | Readings stay in range | A reading is saved exactly when its battery is there, its day is from the making up to today, and its high figure is within the rating. Saving or removing one alters only that day's reading of that battery. No other edit alters a battery's readings, or leaves one above its rating or before its making. A paste that's refused alters nothing, and a line that's accepted names the battery that was in its collar on its day. | hardware, book, paste |
+| An edit leaves no reading behind without a yes | Only a correction of a deployment alters its battery. If the old battery has readings on the days that the deployment had before the edit, it's saved only with a yes to just those readings. No other correction needs one. | book |
 | A forecast has its own history | It uses the deployment's own collar and battery. Each day up to the recovery is charged for whichever deployment had the battery, with that one's collar, or else for the shelf. The same goes for what a battery is said to have left today. Days after the recovery aren't covered: that collar's chart takes the battery to be on the shelf, even if it has gone out again. | book |
 | The dates are right | Each date is the first day from which the charge stays down to the reserve, or to nothing. With no readings, that's the first day that it's down. Early is never after late, and every day up to the last safe day ends with the whole reserve, or has a later reading that's above it. | life, forecast |
 | The beacon goes silent between the dates | A collar's beacon still sounds at the end of every day before the early date, and is silent by the end of the late one. That holds whenever it drops off, from its release on, if each day's draw is within its figures. Its charge has to have been within its latest reading, or, with none since it went out, between the two cases as it went out. A battery that has only been on the shelf since a true reading is between them. | proofs/forecast |
@@ -90,7 +92,7 @@ These are proved for every input, in the files of site/src that are named. They 
 - The rules on harm cover only planning, moving and removing a change. A change that begins today or earlier is recorded whatever it costs, even if most of its days are still to come. So is a correction of a deployment, a collar or a battery.
 - Those rules look only at the collar that's edited, and only if it wouldn't last to its release. So safe days after the release can be lost with no question, and an edit of a recovered collar can put its battery's next deployment at risk.
 - The beacon's dates are proved from the latest reading, or from the charge that a collar goes out with if that's later. The worst case pauses at the reserve for the rest of that day, so a battery that ran past its reserve on the ground in an earlier deployment could hold up to a day of beacon less than it says, until it's read again.
-- A forecast has only the history that's in the book. Deleting a deployment, or correcting one, rewrites it. A reading stays with its battery even then.
+- A forecast has only the history that's in the book. Deleting a deployment, or correcting one, rewrites it. A reading stays with its battery even then. Only the readings of the deployment's own days are asked about, so one from before its start, or from the day after its recovery, is left behind with no question.
 - Undo, a restored backup and the sample replace the whole book, and a new deployment or battery comes with whatever changes or readings it's given, so no claim covers those. Of them, only an Undo or a Redo that removes one change is checked for harm.
 - A claim says nothing about a call that panics or runs out of memory. Tests try the highest and lowest figures over the longest deployment.
 
@@ -109,6 +111,7 @@ These are proved for every input, in the files of site/src that are named. They 
 - when a collar, a battery or a schedule can be saved, such as that a serial is used once
 - that the page puts the question on a removal and waits for the yes, and that Undo and Redo do, which is tried on generated plans
 - which days a move plans, which are compared with a walk through the calendar, and that the page puts the question on a harmful move
+- that the page puts the question on another battery, and waits for the yes
 - that a form doesn't wipe another tab's change, and that a battery's history or a reading isn't deleted without a yes
 - all that the page shows and does: figures, drawings, forms, saving, Undo, backups, two tabs, the keyboard, a phone's width and large books
 

@@ -33,6 +33,7 @@ pub type Refusal =
   | days_out_of_range
   | would_need_reserve
   | needs_a_yes(Setback)
+  | leaves_readings(LeftBehind)
 
 // The readings of a deployment's days, which its battery keeps if it's given another.
 pub data LeftBehind { serial: Text, readings: List<Reading> }
@@ -277,6 +278,27 @@ pub spec fn Book.has_room_for(self, id: Int?, deployment: Deployment) -> Bool {
     }
 }
 
+// What a deployment would leave behind if it had this battery. Its days are those in the book, and
+// not those that the same edit may give it.
+pub fn Book.left_behind(self, id: Int?, battery_id: Int) -> LeftBehind? {
+  claim (result is not none)
+    == (id is some(known)
+      and @deployments.get(known) is some(it)
+      and it.battery_id != battery_id
+      and any reading in @batteries[it.battery_id].readings { it.is_out_on(reading.day()) })
+  claim if result is some(left) and id is some(known) and @deployments.get(known) is some(it) {
+    kept_by = @batteries[it.battery_id]
+    left.serial == kept_by.serial
+      and left.readings == kept_by.readings.filter(reading => it.is_out_on(reading.day()))
+  }
+
+  saved = try @deployments.get(try id)
+  if saved.battery_id == battery_id { return none }
+  battery = @batteries[saved.battery_id]
+  readings = battery.readings.filter(it => saved.is_out_on(it.day()))
+  if readings.is_empty() { none } else { LeftBehind { serial: battery.serial, readings } }
+}
+
 // Whether each reading from a deployment's days `before` is still one of its battery's, or is among
 // those that someone has agreed to leave behind.
 spec fn Book.loses_no_reading_unasked(self, before: Book, accepted: LeftBehind?) -> Bool {
@@ -296,8 +318,9 @@ fn Book.save_deployment(
   deployment: Deployment,
   accepted: LeftBehind? = none,
 ) -> Int {
+  spec left = (old self).left_behind(id, deployment.battery_id)
   claim @loses_no_reading_unasked(old self, accepted)
-  claim succeeds == (old self).has_room_for(id, deployment)
+  claim succeeds == ((old self).has_room_for(id, deployment) and (left is none or left == accepted))
   claim if fails {
     identical(self, old self)
   } else {
@@ -321,12 +344,18 @@ fn Book.save_deployment(
     fail Refusal.battery_is_out(other.animal)
   }
 
+  // This comes last, so that nobody says yes to an edit that's then refused.
+  if @left_behind(id, deployment.battery_id) is some(found) and accepted != found {
+    fail Refusal.leaves_readings(found)
+  }
+
   saved_id = id else @new_id()
   @deployments[saved_id] = deployment
   saved_id
 }
 
 // Saves what a deployment's form holds, and keeps the schedule changes that the book has for it.
+// `accepted` is what someone has agreed to leave behind, which won't do if that has since changed.
 pub fn Book.save_details(
   edit self,
   id: Int?,
@@ -340,8 +369,10 @@ pub fn Book.save_details(
     program: Program { opening: (old details).program.opening, changes },
   }
 
+  spec left = (old self).left_behind(id, (old details).battery_id)
   claim @loses_no_reading_unasked(old self, accepted)
-  claim succeeds == (old self).has_room_for(id, old details)
+  claim succeeds
+    == ((old self).has_room_for(id, old details) and (left is none or left == accepted))
   claim if fails { identical(self, old self) } else { @is_as_before_but(old self, result, kept) }
   claim if succeeds {
     if id is none { not (old @deployments).has(result) } else { id == result }

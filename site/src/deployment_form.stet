@@ -1,6 +1,7 @@
 // Adds a deployment, or corrects one, and forecasts it as it's typed.
 import router
-import ./book { Book }
+import widgets/dialog
+import ./book { Book, LeftBehind }
 import ./days { BookDate, date_of }
 import ./deployment { Deployment, SearchDays }
 import ./forms { FormDialog, Problem, needed, needed_text, takes_date }
@@ -62,10 +63,15 @@ fn Entry.checked(self, saved: Deployment?) -> Deployment {
   }
 }
 
-// How the deployment would stand if it were saved, or none if it couldn't be.
+// How the deployment would stand if it were saved, with any yes that it needs, or none if it
+// couldn't be.
 fn preview(id: Int?, entry: Entry, saved: Deployment?) -> Report? {
   var draft: Book = copy store.book
-  draft_id = draft.save_details(id, entry.checked(saved)) catch _ { return none }
+  accepted = draft.left_behind(id, try entry.battery_id)
+  draft_id = draft.save_details(id, entry.checked(saved), accepted: accepted) catch _ {
+    return none
+  }
+
   report(draft_id, try draft.mission(draft_id), store.today)
 }
 
@@ -75,23 +81,52 @@ pub view DeploymentForm(id: Int?, saved: Deployment?, on.close) {
   var problem: Text? = none
   live expected = preview(id, @entry, saved)
 
-  fn save() {
+  fn save_with(accepted: LeftBehind?) {
     animal = needed_text(@entry.animal, "a name for the animal")
     (saved_id, deployment) = (id, @entry.checked(saved))
     new_id = forms.save(
       "Saved {animal}.",
       @opened,
       book => book.details(saved_id),
-      book => book.save_details(saved_id, deployment),
+      book => book.save_details(saved_id, deployment, accepted: accepted),
     )
     on.close()
     if saved_id is none { router.push("?deployment={new_id}") }
   }
 
+  action save() {
+    skip if running
+
+    @problem = none
+    var accepted: LeftBehind? = none
+    loop {
+      save_with(accepted) catch found {
+        some(:leaves_readings(left)) = found.refusal else {
+          @problem = found.message
+          return
+        }
+
+        is_sure = await dialog.confirm(
+          "Give {@entry.animal.trim()} another battery?",
+          detail: found.message,
+          accept: "Change the battery",
+          decline: "Go back",
+          is_destructive: true,
+        )
+
+        if not is_sure { return }
+        accepted = left
+        continue
+      }
+
+      return
+    }
+  }
+
   <FormDialog
     title={if id is none { "Add a deployment" } else { "Edit deployment" }}
     problem={@problem}
-    on.save={save() catch found { @problem = found.message }}
+    on.save={save()}
     on.close={on.close()}
   >
     <div class="pair">

@@ -1,3 +1,4 @@
+import json
 import test_tabs { BrowserTab, css, role }
 import ./examples { date, reading }
 import ./visits { deploy, figures, open_with, read_bear, with_spare, wolf_book }
@@ -147,4 +148,34 @@ test "an edit that keeps the battery asks nothing" {
   tab.type("Animal", "Bruin")
   tab.click("Save")
   expect tab.count(css("dialog")) == 0 and tab.texts(css("h1")) == ["Bruin Recovered"]
+}
+
+test "a yes doesn't cover a reading that another tab added during the question, heard or not" {
+  tab = edit_bear(read_bear("2027-07-01", [low_reading]))
+  save_with_spare(tab)
+  newer = with_spare(read_bear("2027-07-01", [reading("2027-05-19", 1100, 2700), low_reading]))
+  tab.store(:local, "collar-book", json.encode(newer), is_heard: each(true, false))
+  tab.click("Change the battery")
+  expect tab.is_visible(two_stay) and saved(tab) == json.encode(newer)
+  tab.click("Change the battery")
+  expect tab.has_text(css("hgroup"), "Battery B-2")
+}
+
+test "an edit that would be refused anyway isn't asked about" {
+  var book = read_bear("2027-07-01", [low_reading])
+  deploy(edit book, "Elk", "2027-07-01")
+  tab = open_with(book, "/?deployment=3", today: "2027-05-20")
+  tab.click("Edit")
+  tab.type("Battery", "B-2 (out)")
+  expect complaint(tab) == "That battery is with Elk on some of those days."
+  expect tab.count(css("dialog")) == 1
+}
+
+test "a pasted reading counts, even if it's after the release of a collar that's still out" {
+  tab = open_with(with_spare(read_bear("2027-05-01", [])), today: "2027-05-20")
+  tab.click("Paste readings")
+  tab.paste("Readings, one to a line", "C-1, 2027-05-20, 1000, 2700")
+  for target in ["Save", "Done", "Bear", "Edit"] { tab.click(target) }
+  save_with_spare(tab)
+  expect tab.is_visible(one_stays)
 }

@@ -7,8 +7,9 @@ import ./book { Book, Refusal }
 import ./store
 import ./words
 
-// Something that the person has to put right before a form can be saved.
-pub data Problem { message: Text }
+// Something that the person has to put right before a form can be saved. It has a `refusal` if
+// it was the book that found it.
+pub data Problem { message: Text, refusal: Refusal? = none }
 
 pub const takes_date = "Enter a date from 1990 to 2099."
 
@@ -50,7 +51,7 @@ pub fn save<T: Equal + Owned, R: Owned>(
     if find(book) is some(record) and opened != record { fail Refusal.changed_meanwhile }
     make_change(edit book)
   }) catch refusal {
-    fail Problem { message: words.refusal(refusal) }
+    fail Problem { message: words.refusal(refusal), refusal }
   }
 
   toasts.show(done)

@@ -161,6 +161,10 @@ pub fn refusal(reason: Refusal) -> Text {
     :days_out_of_range => "Those days are outside what this deployment allows."
     :would_need_reserve => "That change could need the beacon's reserve."
     :needs_a_yes(setback) => warning(setback)
+    :leaves_readings(left) => {
+      count = left.readings.size
+      "Battery {left.serial} keeps {count.with_noun("reading", "readings")} from this deployment's days. {if count == 1 { "It will" } else { "They'll" }} no longer count for this collar."
+    }
   }
 }
 
