@@ -1,7 +1,9 @@
 import test_tabs { BrowserTab, css, open_tab, wait }
 import ./examples { battery, between, steady }
 import ./hardware { Battery, Share }
-import ./visits { bear_book, den, figures, hourly, open_bear, open_with, slow, wolf_book }
+import ./visits {
+  add_reading, bear_book, den, figures, hourly, open_bear, open_with, slow, wolf_book,
+}
 
 with test_tabs
 
@@ -261,4 +263,31 @@ test "a planner that's left open doesn't backdate a change, or let one past the 
   tab.type("First day", "2027-03-06")
   wait(48h)
   expect tab.value("First day") == "2027-03-06"
+}
+
+fn open_read_bear() -> BrowserTab {
+  tab = open_bear("2027-07-01", hourly)
+  add_reading(tab, "2027-03-01", "2000", "2100")
+  tab
+}
+
+test "Ctrl+Z leaves a reading alone while a schedule or an offer is tried, and takes it after Reset" {
+  tab = open_read_bear()
+  expect tab.is_visible("Won't last") and figures(tab)[0] == "Apr 25, 2027"
+  if each(true, false) { tab.type("Pace", "-1") } else { tab.click("Try: Record less often") }
+  tab.press("ctrl+z")
+  expect tab.count(css("line.reading")) == 1 and figures(tab)[0] == "Apr 25, 2027"
+  tab.click("Reset")
+  tab.press("ctrl+z")
+  expect tab.count(css("line.reading")) == 0 and figures(tab)[0] == "Aug 4, 2027"
+}
+
+test "the Undo and Redo buttons work while a schedule is tried" {
+  tab = open_read_bear()
+  tab.type("Pace", "-1")
+  tab.click("Undo")
+  tab.press("ctrl+shift+z")
+  expect figures(tab)[0] == "Aug 4, 2027" and tab.value("Pace") == "-1"
+  tab.click("Redo")
+  expect figures(tab)[0] == "Apr 25, 2027"
 }
