@@ -291,3 +291,58 @@ test "the Undo and Redo buttons work while a schedule is tried" {
   tab.click("Redo")
   expect figures(tab)[0] == "Apr 25, 2027"
 }
+
+type Trying = pace | start_from | batch | offer
+type Ending = reset | record | leave | recover
+type Step = begin(Trying) | end(Ending) | look_away
+type Steps = List<Step> where it.size <= 5
+
+fn take_step(tab: BrowserTab, step: Step) {
+  match step {
+    :begin(:pace) => tab.type("Pace", "-1")
+    :begin(:start_from) => tab.type("Start from", "Slow")
+    :begin(:batch) => tab.type("Fixes per transmission", "23")
+    :begin(:offer) => if tab.count(css(".offers li")) > 0 {
+      tab.click(css(".offers li:first-child button"))
+    }
+    :end(:reset) => tab.click("Reset")
+    :end(:record) => if tab.is_enabled("Record this change") { tab.click("Record this change") }
+    :end(:leave) => for link in ["All deployments", "Bear"] { tab.click(link) }
+    :end(:recover) => if tab.is_visible("Mark as recovered") {
+      for button in ["Mark as recovered", "Save"] { tab.click(button) }
+    }
+    :look_away => tab.focus("Batteries")
+  }
+}
+
+test "wherever the focus is, the keys for Undo and Redo work just when nothing is being tried" (
+  steps: Steps,
+) {
+  set_time_limit(120s)
+  tab = open_read_bear()
+  for step in steps {
+    take_step(tab, step)
+
+    // The planner names its days for as long as it has something to answer.
+    is_trying = not days_answered(tab).is_empty()
+    latest = tab.stored(:local, "collar-book")
+    tab.press("ctrl+z")
+    expect (tab.stored(:local, "collar-book") == latest) == is_trying
+    tab.press("ctrl+shift+z")
+    expect tab.stored(:local, "collar-book") == latest
+  }
+}
+
+test "the keys for Undo and Redo both wait for a trial, and only for as long as it's on the screen" {
+  tab = open_read_bear()
+  add_reading(tab, "2027-02-20", "2300", "2400")
+  tab.click("Undo")
+  before = tab.stored(:local, "collar-book")
+  take_step(tab, :begin(each(Trying.all)))
+  key = each("ctrl+z", "ctrl+shift+z")
+  tab.press(key)
+  expect tab.stored(:local, "collar-book") == before
+  tab.click("Batteries")
+  tab.press(key)
+  expect tab.stored(:local, "collar-book") != before
+}
