@@ -15,6 +15,7 @@ A first visit shows a sample book with made-up figures. **Start my own** clears 
 
 - **Deployments** lists every collar, with those that may die before their release at the top.
 - **Open one** for its last safe day, its early and late dates, a chart, and a ledger of where the charge goes. Move **Pace**, or pick another schedule, to see whether it would last, and then record the change. The answer names its first day, and its last or that it has none. A half-typed last day is answered as none, and can't be recorded. A collar in trouble is offered gentler schedules, or an earlier release.
+- While a schedule or an offer is being tried, the **keys for Undo and Redo** do nothing, wherever the focus is. They work again once it's recorded or reset, or is otherwise gone from the screen. Choosing only a first or last day isn't yet a trial. The Undo and Redo buttons always work.
 - If a collar is still out and its last safe day is before today, the top of its screen says how many days ago that was, or that it had none, and to recover it as soon as possible. Nothing else is suggested, since no change can make it last by then. Its badge and its place in the list don't change.
 - **Schedules, Collars and Batteries** hold the rest. Each cost has a low and a high figure. A form isn't saved while a number or a date is out of range or has too many decimal places, and says what that field takes.
 - **Readings** of a battery's charge are added, seen and removed on a deployment's screen, and under Batteries. Removing one asks first, and so does deleting a battery that has any. A deployment's screen has all of its battery's. The list gives the day of the latest for each collar's battery, or, for a recovered collar, the latest by the time that it came back.

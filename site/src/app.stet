@@ -46,11 +46,15 @@ view Page() {
 
   <div
     class="shell"
-    on.keydown={match @listener.press(event, commands) {
-      some(:undo) => store.step_back()
-      some(:redo) => store.step_forward()
-      none => {}
-    }}
+    on.keydown={
+      // During a trial, someone who presses these means the planner's controls, and not the book.
+      if deployment_screen.is_trying { return }
+      match @listener.press(event, commands) {
+        some(:undo) => store.step_back()
+        some(:redo) => store.step_forward()
+        none => {}
+      }
+    }
   >
     <header>
       <a class="brand" href="?"><Icon name={icons.paw_print}/>"Collar Battery Book"</a>

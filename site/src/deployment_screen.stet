@@ -15,6 +15,9 @@ import ./store
 import ./trial { Trial }
 import ./words
 
+// Whether the screen has a schedule or an offer that's being tried, and isn't recorded.
+pub var is_trying = false
+
 pub view DeploymentScreen(id: Int, mission: Mission) {
   live expected = forecast(mission, store.today)
   live stands = standing(mission, @expected, store.today)
@@ -67,6 +70,14 @@ view Bench(id: Int, mission: Mission, expected: Forecast, stands: Standing) {
     restart on store.today
 
     @trial.move_on(mission, store.today)
+  }
+
+  task follow_the_trial {
+    run while @trial.is_begun()
+
+    on_exit(() => @is_trying = false)
+    @is_trying = true
+    await sleep(forever)
   }
 
   <div class="bench">

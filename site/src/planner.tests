@@ -1,4 +1,4 @@
-import test_tabs { BrowserTab, css, open_tab, wait }
+import test_tabs { BrowserTab, css, open_tab, role, wait }
 import ./examples { battery, between, steady }
 import ./hardware { Battery, Share }
 import ./visits {
@@ -327,6 +327,9 @@ test "wherever the focus is, the keys for Undo and Redo work just when nothing i
     is_trying = not days_answered(tab).is_empty()
     latest = tab.stored(:local, "collar-book")
     tab.press("ctrl+z")
+
+    // Undo asks before it takes back a change that the collar needs.
+    if tab.is_visible(role(:button, "Remove")) { tab.click(role(:button, "Remove")) }
     expect (tab.stored(:local, "collar-book") == latest) == is_trying
     tab.press("ctrl+shift+z")
     expect tab.stored(:local, "collar-book") == latest
