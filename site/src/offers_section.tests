@@ -1,4 +1,4 @@
-import test_tabs { BrowserTab, css }
+import test_tabs { BrowserTab, css, open_tab }
 import ./examples { between, date, day, steady }
 import ./plans { Kind, Rating, Spell, Spells, drawn_mission }
 import ./program { Change }
@@ -172,6 +172,50 @@ test "while a schedule is tried, offers are measured against the plan with it" {
     "Every 4 h, in batches of 4",
     "953 fewer positions",
     "Safe until Mar 27, 2028",
+  ]
+}
+
+test "an offer that only records less often than the trial says so" {
+  tab = open_bear("2027-07-01", hourly)
+  tab.type("Start from", "Burst")
+  listed = offers(tab)
+  expect listed == [
+    "Record less often than Burst, the schedule being tried",
+    "Every 1 h, in batches of 4",
+    "The same number of positions",
+    "Safe until Aug 4, 2027",
+    "Record and transmit less often than Burst, the schedule being tried",
+    "Every 30 min, in batches of 24",
+    "2,928 more positions",
+    "Safe until Jul 17, 2027",
+  ]
+
+  tab.click("Try: {listed[4]}")
+  expect offers(tab) == listed
+}
+
+test "in the sample, a pace that's cut back isn't taken for a saving" {
+  tab = open_tab("/")
+  tab.click("Lynx L31")
+  tab.type("Pace", "5")
+  expect offers(tab) == [
+    "Keep every fix of Home range, quickened, the schedule being tried, and transmit less often",
+    "Every 40 min, in batches of 21",
+    "10,200 more positions",
+    "Safe until Feb 4, 2028",
+    "Record less often than Home range, quickened, the schedule being tried",
+    "Every 1 h, in batches of 6",
+    "6,120 more positions",
+    "Safe until Feb 8, 2028",
+  ]
+}
+
+test "with nothing being tried, an offer of fewer positions is headed plainly" {
+  expect offers(open_bear("2027-09-01", hourly))[4..] == [
+    "Record less often",
+    "Every 90 min, in batches of 4",
+    "1,472 fewer positions",
+    "Safe until Oct 1, 2027",
   ]
 }
 
