@@ -1,10 +1,10 @@
 import test_tabs { BrowserTab, css, open_tab }
 import ./examples { between, date, day, steady }
-import ./plans { Kind, Rating, Spell, Spells, drawn_mission }
+import ./plans { Kind, Rating, Spell, Spells, drawn_mission, schedule_of }
 import ./program { Change }
 import ./schedule { Period, Schedule }
 import ./season { all_year }
-import ./visits { burst, den, figures, hourly, open_bear, open_with, slow, wolf_book }
+import ./visits { bear_book, burst, den, figures, hourly, open_bear, open_with, slow, wolf_book }
 
 with test_tabs
 
@@ -312,5 +312,40 @@ test "whatever is planned, a card's heading agrees with its count of positions" 
     if heading.starts_with("Slow") or (heading.starts_with("Record") and heading.contains("less")) {
       expect added < 0
     }
+  }
+}
+
+type Pace = Int where -3 <= it <= 6
+type Month = Int where 5 <= it <= 12
+
+test "whatever is tried, a heading is true of its card's count, or names the trial as its measure" (
+  opening: Kind,
+  later: Kind?,
+  tried: Kind,
+  pace: Pace,
+  month: Month,
+) {
+  set_time_limit(120s)
+  changes = later.map(it => [between("2027-04-01", "2027-04-20", schedule_of(it))].list()) else []
+  var book = bear_book("2027-{month.zero_pad(2)}-01", schedule_of(opening), changes)
+  _ = book.save_schedule(none, Schedule { ..schedule_of(tried), name: "Trial" })
+  tab = open_with(book, "/?deployment=3")
+  tab.type("Start from", "Trial")
+  tab.type("Pace", "{pace}")
+
+  counts = tab.texts(css(".offers li .muted"))
+  for i, heading in tab.texts(css(".offers h3")) {
+    is_borne_out = if heading.contains("more often") {
+      counts[i].contains("more")
+    } else if heading.contains("every fix") {
+      counts[i].contains("same")
+    } else {
+      counts[i].contains("fewer")
+    }
+
+    // One that only says which schedule to use makes no comparison.
+    is_a_name = heading.starts_with("Stay on") or heading.starts_with("Use Trial")
+    is_of_trial = heading.contains(" Trial") and heading.contains("the schedule being tried")
+    expect is_borne_out or is_a_name or is_of_trial
   }
 }
