@@ -46,6 +46,7 @@ A first visit shows a sample book with made-up figures. **Start my own** clears 
 - A harmful move is **refused** if the collar is worse off for days that it plans, just as a new change for those days would be. It plans all the days that it gains, unless it corrects the record. Then a run of gained days that begins today or earlier is a record of what happened, as in the planner. So a burst that's under way can't be stretched into the reserve. Any other harmful move **needs a yes**, as a removal does, such as ending a den early or finding that a burst ran longer than was recorded.
 - A **gentler offer** is a version of the schedule on its first day. On no day up to the release does it take more fixes than the collar was set to, counting all its changes and any schedule that's being tried. One headed "Keep every fix" takes just as many. It's one unbroken change, so a collar that's short on both sides of a quieter schedule may get none. It may end early, on the day before the collar's schedule changes, and then its card gives its last day. Of each kind, the offer with the most fixes is shown, and of equals the one that ends soonest. If nothing is offered, the page says whether even the slowest pace wouldn't last, or would take more fixes than are planned on some days.
 - The **quickest pace** quickens the schedule on its first day, for all the days asked for, whatever else is planned. So it replaces a planned burst, and can take fewer positions in all, which its card says. It's headed "Record more often" only if it adds positions to what's recorded.
+- A card counts positions against what's recorded. If its **heading** only holds of a schedule that's being tried, it says so, as in "Record less often than Burst, the schedule being tried". A heading that begins "Stay on" or "Use" names a schedule, and says nothing of the count.
 - An offer's card, like the planner, names each change that it would override, apart from one that's already under way on its first day.
 - The technician enters the cost of a full transmission. It's charged the same whatever it carries, up to 24 fixes, and each fix bears its share of one.
 - Dates run from 1990 to 2099. Charge is worked out in whole microamp-hours, with each day's leak and transmissions rounded up in the worst case and down in the best. It's shown to the nearest mAh, so a column may seem to be out by 1 or 2.
@@ -108,7 +109,7 @@ These are proved for every input, in the files of site/src that are named. They 
 - when "Record and transmit less often" is offered beside the others, and which reason is given when nothing is
 - which changes an offer or a trial is said to override, and which are never in force, which are compared with a plain search
 - that the planner keeps a new change within its limits and names its days, that a recovery can't be after today, and when a collar is said to be past its last safe day
-- that a card's heading agrees with its count of positions
+- that a card's heading agrees with its count of positions, or names the schedule being tried
 - when a collar, a battery or a schedule can be saved, such as that a serial is used once
 - that the page puts the question on a removal and waits for the yes, and that Undo and Redo do, which is tried on generated plans
 - which days a move plans, which are compared with a walk through the calendar, and that the page puts the question on a harmful move

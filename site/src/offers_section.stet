@@ -12,21 +12,31 @@ fn positions_added(offer: Offer, mission: Mission) -> Int {
   mission.changed(offer.change).planned_fixes() - mission.planned_fixes()
 }
 
-fn title(offer: Offer, mission: Mission, request: Change) -> Text {
+// A card counts positions against what's recorded, but an offer is made against any trial. So a
+// heading that only holds of the trial has to name it.
+fn title(offer: Offer, mission: Mission, request: Change, is_trial: Bool) -> Text {
   schedule = offer.change.schedule
-  is_present = schedule == mission.deployment.program.schedule_on(request.first_day)
+  present = mission.deployment.program.schedule_on(request.first_day)
+  added = positions_added(offer, mission)
+  tried = "{request.schedule.name}, the schedule being tried"
   match if schedule == request.schedule { Remedy.same_schedule } else { offer.remedy } {
-    :same_schedule => if is_present {
+    :same_schedule => if schedule == present {
       "Stay on {schedule.name}"
     } else {
       "Use {schedule.name} for fewer days"
     }
-    :bigger_batches => "Keep every fix, and transmit less often"
-    :trim_bursts => "Slow the busiest periods first"
-    :slow_down => "Record less often"
-    :both => "Record and transmit less often"
+    :trim_bursts if added < 0 => "Slow the busiest periods first"
+    :slow_down if added < 0 => "Record less often"
+    :both if added < 0 => "Record and transmit less often"
+    :trim_bursts if is_trial => "Slow the busiest periods of {tried}"
+    :slow_down if is_trial => "Record less often than {tried}"
+    :both if is_trial => "Record and transmit less often than {tried}"
+    :bigger_batches if is_trial and (added != 0 or schedule.batch <= present.batch) =>
+      "Keep every fix of {tried}, and transmit less often"
+    // A slower pace that gives up no position has only put its batches in place of smaller ones.
+    :bigger_batches | :trim_bursts | :slow_down | :both => "Keep every fix, and transmit less often"
     // It's quicker than the schedule asked about, but may replace one that's busier still.
-    :speed_up => if positions_added(offer, mission) > 0 {
+    :speed_up => if added > 0 {
       "Record more often"
     } else {
       "Use {request.schedule.name} at a quicker pace"
@@ -63,6 +73,7 @@ pub view OffersSection(
         for offer in @offers {
           <OfferCard
             mission={mission}
+            name={title(offer, mission, request, @is_asked)}
             request={request}
             offer={offer}
             is_tried={@trial.is_trying(offer.change)}
@@ -109,10 +120,9 @@ view EarlierRelease(id: Int, mission: Mission, day: Int) {
   </div>
 }
 
-view OfferCard(mission: Mission, request: Change, offer: Offer, is_tried: Bool, on.try) {
+view OfferCard(mission: Mission, name: Str, request: Change, offer: Offer, is_tried: Bool, on.try) {
   live expected = forecast(mission.changed(offer.change), store.today)
 
-  name = title(offer, mission, request)
   Change { first_day, last_day, schedule } = offer.change
 
   <li class="card" class.tried={is_tried}>

@@ -1,5 +1,6 @@
 import test_tabs { BrowserTab, css, open_tab }
 import ./examples { between, date, day, steady }
+import ./pace { at_pace }
 import ./plans { Kind, Rating, Spell, Spells, drawn_mission, schedule_of }
 import ./program { Change }
 import ./schedule { Period, Schedule }
@@ -42,7 +43,11 @@ test "a collar with room is told the most it could record, and a request for mor
   expect offers(tab)[..3]
     == ["Record more often", "Every 40 min, in batches of 4", "1,200 more positions"]
   tab.type("Pace", "6")
-  expect offers(tab)[..2] == ["Record less often", "Every 40 min, in batches of 4"]
+  expect offers(tab)[..3] == [
+    "Record less often than Every 60, quickened, the schedule being tried",
+    "Every 40 min, in batches of 4",
+    "1,200 more positions",
+  ]
 }
 
 test "the quickest pace isn't headed as recording more often, if it loses positions" {
@@ -219,6 +224,29 @@ test "with nothing being tried, an offer of fewer positions is headed plainly" {
   ]
 }
 
+test "batches that are only bigger than the trial's aren't taken for a saving" {
+  // From 2 March, 122 days can have 38.6 mAh each, and batches of 3 make it 34.
+  tab = open_bear("2027-07-01", hourly)
+  tab.type("Fixes per transmission", "1")
+  expect offers(tab)[..3] == [
+    "Keep every fix of Hourly, batched, the schedule being tried, and transmit less often",
+    "Every 1 h, in batches of 3",
+    "The same number of positions",
+  ]
+}
+
+test "a slower pace that only matches a planned one isn't headed as recording less often" {
+  // It takes no fixes before April, and is then set to take just as many as the offer.
+  april = schedule_of(:april_only)
+  planned = Change { first_day: date("2027-04-01"), schedule: Schedule { ..april, batch: 1 } }
+  quicker = Schedule { ..at_pace(april, 1), batch: 24 }
+  expect offers(open_bear("2028-03-01", quicker, [planned]))[..3] == [
+    "Keep every fix, and transmit less often",
+    "Every 30 min, in batches of 24",
+    "The same number of positions",
+  ]
+}
+
 test "a trial that would last if it gave way to the den is offered for fewer days" {
   // Of 5,088 mAh, 10 days of the burst take 1,020, and the den 2,492. The rest is 157 days of
   // beacon.
@@ -237,7 +265,12 @@ test "what the collar is already set to do isn't offered as ending early" {
   // Hourly up to the den lasts with 55 mAh to spare, but there'd be nothing to record.
   tab = open_bear("2028-03-01", hourly, [Change { first_day: date("2027-06-01"), schedule: den }])
   tab.type("Start from", "Hourly")
-  expect tab.texts(css(".offers h3")) == ["Record less often", "Record and transmit less often"]
+  expect tab.texts(css(".offers :is(h3, .muted)")) == [
+    "Record less often",
+    "263 fewer positions",
+    "Record and transmit less often than Hourly, the schedule being tried",
+    "469 more positions",
+  ]
 }
 
 test "an offer's last day gives way to the next offer's, or to one that's typed" {
@@ -305,7 +338,7 @@ test "whatever is planned, a card's heading agrees with its count of positions" 
   }
 
   for offer in listed {
-    heading = title(offer, mission, request)
+    heading = title(offer, mission, request, false)
     added = mission.changed(offer.change).planned_fixes() - mission.planned_fixes()
     expect (heading == "Record more often") == (added > 0)
     if heading.starts_with("Keep every fix") { expect added == 0 }
