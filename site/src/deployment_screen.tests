@@ -3,7 +3,7 @@ import ./book { Book }
 import ./days { date_of }
 import ./deployment { Deployment }
 import ./examples { battery, collar, date, day, reading, wolf }
-import ./hardware { Battery, Share }
+import ./hardware { Battery, Collar, Share }
 import ./visits {
   bear_book, den, deploy, figures, hourly, open_bear, open_with, read_bear, rows, wolf_book,
 }
@@ -170,6 +170,47 @@ test "a recovered collar has no forecast, and says what it came back with" {
   expect tab.texts(css(".verdict"))
     == ["This collar was recovered on Feb 18, 2027, with 5,340 to 7,040 mAh left in its battery."]
   expect figures(tab).is_empty()
+}
+
+// The bear is on Den, and comes back on 1 February 2029. Its battery may then go out on a lynx.
+fn open_recovered_bear(lynx_start: Str?) -> BrowserTab {
+  var book = bear_book("2029-02-01", den)
+  _ = book.save_battery(2, Battery { ..book.batteries[2], rated: 19_000 })
+  book.recover(3, date("2029-02-01"))
+  if lynx_start is some(start) {
+    _ = book.save_details(none, Deployment {
+      ..wolf,
+      animal: "Lynx",
+      collar_id: book.save_collar(none, Collar { ..collar, serial: "C-2" }),
+      start: date(start),
+      release: date("2029-06-01"),
+    })
+  }
+
+  tab = open_with(book, "/?deployment=3", today: "2029-03-15")
+  tab.focus("Charge left over time")
+  tab
+}
+
+test "a recovered collar's chart ends where its battery goes out again" {
+  tab = open_recovered_bear("2029-02-02")
+  expect tab.has_text(css(".verdict"), "with 7,290 to 14,322 mAh left")
+  expect tab.texts(css(".stints li")) == ["On the shelf", "Den"]
+  tab.press("end")
+  expect tab.texts(css(".readout b")) == ["Feb 1, 2029"]
+  tab.click("Batteries")
+  expect tab.texts(css(".left")) == ["5,929 to 13,600 mAh"]
+}
+
+test "a recovered collar's chart follows its battery for as long as it's on the shelf" {
+  (lynx_start, last) = each((some("2029-03-16"), "Mar 15, 2029"), (none, "Mar 20, 2029"))
+  tab = open_recovered_bear(lynx_start)
+  expect tab.texts(css(".stints li")) == ["On the shelf", "Den", "On the shelf"]
+  expect tab.texts(css(".readout")) == ["Mar 15, 2029 7,077 to 14,215 mAh"]
+  tab.press("end")
+  expect tab.texts(css(".readout b")) == [last]
+  tab.click("Batteries")
+  expect tab.texts(css(".left")) == ["7,077 to 14,215 mAh"]
 }
 
 fn first_point(tab: BrowserTab, line: Str) -> Text {
