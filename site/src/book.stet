@@ -1,6 +1,6 @@
 // The register of collars, batteries, schedules and deployments, and each way that it can change.
 import json { Json }
-import time { Date }
+import time { Date, DayNumber }
 import unicode
 import ./advice
 import ./days { BookDate, Day, date_of }
@@ -671,7 +671,7 @@ pub fn Book.mission(self, id: Int) -> Mission? {
 
 // Whether a life charges a day for the deployment that had the battery, or for the shelf if none
 // did.
-spec fn Book.is_charged_truly(self, life: Life, battery_id: Int, day: Day, case: Case) -> Bool {
+pub spec fn Book.is_charged_truly(self, life: Life, battery_id: Int, day: Day, case: Case) -> Bool {
   load = life.load_on(day, case)
   is_shelved = every _, it in @deployments { it.battery_id != battery_id or not it.is_out_on(day) }
   (if is_shelved { load == life.battery.shelf_load(case) }) and every _, it in @deployments {
@@ -709,4 +709,71 @@ pub proof fn mission_has_its_batterys_history(book: Book, id: Int, day: Day, cas
 pub proof fn battery_has_its_own_history(book: Book, id: Int, today: Day, day: Day, case: Case) {
   require day < today
   claim if book.life_before(id, today) is some(life) { book.is_charged_truly(life, id, day, case) }
+}
+
+// Whether a mission's battery doesn't go out again before `end`.
+pub spec fn Book.has_no_outing_after(self, mission: Mission, end: Int) -> Bool {
+  every _, it in @deployments {
+    it.battery_id != mission.deployment.battery_id
+      or not (mission.start() < it.start.day_number() < end)
+  }
+}
+
+// After the recovery too, a forecast has the battery's whole history until it goes out again.
+pub proof fn mission_is_true_until_the_next(book: Book, id: Int, day: Day, case: Case) {
+  claim if book.mission(id) is some(it) and book.has_no_outing_after(it, day + 1) {
+    if it.life() returns life {
+      book.is_charged_truly(life, it.deployment.battery_id, day, case)
+    }
+  }
+
+  if book.mission(id) is some(it) and it.life() returns life {
+    if day < it.start() or it.deployment.is_out_on(day) {
+      mission_has_its_batterys_history(book, id, day, case)
+    } else if book.has_no_outing_after(it, day + 1) {
+      // Those before it were over before it began, so the battery is on the shelf.
+      prove every other_id, other in book.deployments {
+        if other.battery_id == it.deployment.battery_id and other.is_out_on(day) {
+          other.is_out_on(it.start())
+        }
+      }
+
+      prove every other_id, other in book.deployments {
+        if other.battery_id == it.deployment.battery_id and other.is_out_on(it.start()) {
+          other_id == id
+        }
+      }
+
+      prove every _, other in book.deployments {
+        other.battery_id != it.deployment.battery_id or not other.is_out_on(day)
+      }
+
+      prove life.outings.all(outing => not outing.deployment.is_out_on(day))
+    }
+  }
+}
+
+// So it has the charge that Batteries gives.
+pub proof fn mission_agrees_with_its_battery(
+  book: Book,
+  id: Int,
+  today: Day,
+  day: DayNumber,
+  case: Case,
+) {
+  require day <= today
+  claim if book.mission(id) is some(it)
+      and book.has_no_outing_after(it, day)
+      and it.life() returns life
+      and book.life_before(it.deployment.battery_id, today) is some(whole) {
+    life.charge_at(day, case) == whole.charge_at(day, case)
+  }
+
+  decreases max(0, day)
+
+  if book.mission(id) is some(it) and day > it.battery.made_on.day_number() {
+    mission_agrees_with_its_battery(book, id, today, day - 1, case)
+    mission_is_true_until_the_next(book, id, day - 1, case)
+    battery_has_its_own_history(book, it.deployment.battery_id, today, day - 1, case)
+  }
 }

@@ -19,7 +19,7 @@ pub view Chart(
   readings: [Checked],
 ) {
   var picked: Int? = none
-  live frame = plot_for(mission, expected, store.today)
+  live frame = plot_for(store.book, mission, expected, store.today)
   live day = (@picked else store.today).clamp(@frame.axis.first, @frame.axis.end - 1)
   live shown = readings.filter(it => @frame.axis.shows(it.reading.day()))
   live left = words.mah_range(Amount {

@@ -76,9 +76,11 @@ pub fn forecast(mission: Mission, today: Day) -> Forecast {
   // These are the chart's two lines.
   spec last = horizon(mission, today)
   claim result.worst.last_day() == last and result.best.last_day() == last
-  claim every day in mission.start()..=last {
-    result.worst.at(day) == mission.life().charge_at(day, :worst)
-      and result.best.at(day) == mission.life().charge_at(day, :best)
+  claim every day: DayNumber {
+    if day <= last {
+      result.worst.at(day) == mission.life().charge_at(day, :worst)
+        and result.best.at(day) == mission.life().charge_at(day, :best)
+    }
   }
 
   end = horizon(mission, today)

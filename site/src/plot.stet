@@ -1,6 +1,9 @@
 // The shapes in a deployment's chart. Both coordinates are percentages, from the top left.
 import ./axis { Axis }
-import ./forecast { Forecast }
+import ./book { Book, mission_agrees_with_its_battery, mission_is_true_until_the_next }
+import ./days { Day }
+import ./forecast { Forecast, forecast }
+import ./hardware { Case }
 import ./life { Levels }
 import ./mission { Mission }
 
@@ -11,7 +14,10 @@ const most_points = 400
 
 // The chart shows a stretch of the time before the deployment, and goes on until the battery is
 // flat, unless that's so long after the release that it would crowd out the rest.
-pub fn plot_for(mission: Mission, expected: Forecast, today: Int) -> Plot {
+pub fn plot_for(book: Book, mission: Mission, expected: Forecast, today: Int) -> Plot {
+  claim result.axis.end <= expected.best.last_day()
+  claim book.has_no_outing_after(mission, result.axis.end)
+
   (start, release) = (mission.start(), mission.release())
   length = max(release - start, 60)
   flat = min(expected.goes_flat.late else expected.best.last_day(), release + max(length, 365))
@@ -27,6 +33,24 @@ pub fn plot_for(mission: Mission, expected: Forecast, today: Int) -> Plot {
   full = max(max(expected.best.at(first), highest else 0), mission.reserve())
   step = grid_step(full)
   Plot { axis: Axis { first, end }, ceiling: (full / step + 1) * step, step }
+}
+
+// On each day that a chart shows, it has the battery where it really was, in a collar or on the
+// shelf. And at each midnight, both of its lines have what Batteries would give on that day.
+pub proof fn chart_agrees_with_batteries(book: Book, id: Int, today: Day, day: Day, case: Case) {
+  claim if book.mission(id) is some(it)
+      and forecast(it, today) returns expected
+      and plot_for(book, it, expected, today) returns plot
+      and it.life() returns life
+      and book.life_before(it.deployment.battery_id, day) is some(whole) {
+    line = if case == :worst { expected.worst } else { expected.best }
+    (if day < plot.axis.end {
+      book.is_charged_truly(life, it.deployment.battery_id, day, case)
+    }) and if day <= plot.axis.end { line.at(day) == whole.charge_at(day, case) }
+  }
+
+  mission_is_true_until_the_next(book, id, day, case)
+  mission_agrees_with_its_battery(book, id, day, day, case)
 }
 
 // A round number of milliamp-hours that divides `full` into no more than six parts.
