@@ -16,6 +16,7 @@ A first visit shows a sample book with made-up figures. **Start my own** clears 
 - **Deployments** lists every collar, with those that may die before their release at the top.
 - **Open one** for its last safe day, its early and late dates, a chart, and a ledger of where the charge goes. Move **Pace**, or pick another schedule, to see whether it would last, and then record the change. The answer names its first day, and its last or that it has none. A half-typed last day is answered as none, and can't be recorded. A collar in trouble is offered gentler schedules, or an earlier release.
 - While a schedule or an offer is being tried, the **keys for Undo and Redo** do nothing, wherever the focus is. They work again once it's recorded or reset, or is otherwise gone from the screen. Choosing only a first or last day isn't yet a trial. The Undo and Redo buttons always work.
+- A recovered collar's **chart** runs a little past the recovery, while its battery is on the shelf, and ends if that goes out again.
 - If a collar is still out and its last safe day is before today, the top of its screen says how many days ago that was, or that it had none, and to recover it as soon as possible. Nothing else is suggested, since no change can make it last by then. Its badge and its place in the list don't change.
 - **Schedules, Collars and Batteries** hold the rest. Each cost has a low and a high figure. A form isn't saved while a number or a date is out of range or has too many decimal places, and says what that field takes.
 - **Readings** of a battery's charge are added, seen and removed on a deployment's screen, and under Batteries. Removing one asks first, and so does deleting a battery that has any. A deployment's screen has all of its battery's. The list gives the day of the latest for each collar's battery, or, for a recovered collar, the latest by the time that it came back.
@@ -74,7 +75,8 @@ These are proved for every input, in the files of site/src that are named. They 
 | A reading that doesn't fit stands out | Given a battery's history, a reading is marked exactly when it's 1 mAh or more outside the worst or best case from new or from any one earlier reading. The mark has the widest gap, and a place that gives that gap. A deployment is in doubt exactly when it's not recovered and its battery's latest reading is marked. | fit, report |
 | Readings stay in range | A reading is saved exactly when its battery is there, its day is from the making up to today, and its high figure is within the rating. Saving or removing one alters only that day's reading of that battery. No other edit alters a battery's readings, or leaves one above its rating or before its making. A paste that's refused alters nothing, and a line that's accepted names the battery that was in its collar on its day. | hardware, book, paste |
 | An edit leaves no reading behind without a yes | Only a correction of a deployment alters its battery. If the old battery has readings on the days that the deployment had before the edit, it's saved only with a yes to just those readings. No other correction needs one. | book |
-| A forecast has its own history | It uses the deployment's own collar and battery. Each day up to the recovery is charged for whichever deployment had the battery, with that one's collar, or else for the shelf. The same goes for what a battery is said to have left today. Days after the recovery aren't covered: that collar's chart takes the battery to be on the shelf, even if it has gone out again. | book |
+| A forecast has its own history | It uses the deployment's own collar and battery. Each day up to the recovery is charged for whichever deployment had the battery, with that one's collar, or else for the shelf. The same goes for what a battery is said to have left today. | book |
+| A chart agrees with Batteries | Each day that a chart spans is charged for whichever deployment had the battery, or for the shelf if none did. At each midnight, the worst and the best case that it's drawn from are what Batteries would give on that day. | plot, book |
 | The dates are right | Each date is the first day from which the charge stays down to the reserve, or to nothing. With no readings, that's the first day that it's down. Early is never after late, and every day up to the last safe day ends with the whole reserve, or has a later reading that's above it. | life, forecast |
 | The beacon goes silent between the dates | A collar's beacon still sounds at the end of every day before the early date, and is silent by the end of the late one. That holds whenever it drops off, from its release on, if each day's draw is within its figures. Its charge has to have been within its latest reading, or, with none since it went out, between the two cases as it went out. A battery that has only been on the shelf since a true reading is between them. | proofs/forecast |
 | A collar that may die before its release is flagged | The list has every deployment once, with its own flag, last safe day, dates for running out and charge left. Until its release or recovery, a collar is flagged exactly when its worst case doesn't last, and "won't last" exactly when its best doesn't either. After its release it's never flagged, even once its last safe day has gone by. Flagged collars come first. One that lasts can pay for every fix on its schedules from its latest reading on. | forecast, report, mission |
@@ -113,6 +115,7 @@ These are proved for every input, in the files of site/src that are named. They 
 - when a collar, a battery or a schedule can be saved, such as that a serial is used once
 - that the page puts the question on a removal and waits for the yes, and that Undo and Redo do, which is tried on generated plans
 - which days a move plans, which are compared with a walk through the calendar, and that the page puts the question on a harmful move
+- how a chart draws its two cases and reads them off, and what it calls each stretch of days
 - that the page puts the question on another battery, and waits for the yes
 - that a form doesn't wipe another tab's change, and that a battery's history or a reading isn't deleted without a yes
 - all that the page shows and does: figures, drawings, forms, saving, Undo, backups, two tabs, the keyboard, a phone's width and large books
@@ -121,7 +124,7 @@ As a check on the claims themselves, the list is compared with a plain reckoning
 
 ## The code
 
-The rules are in files with no vars or views: `season`, `schedule` and `program` say when fixes are taken; `hardware`, `drain`, `life` and `mission` run a battery down; `forecast`, `fit`, `ledger`, `report`, `pace`, `remainder`, `advice`, `removal` and `moving` draw conclusions; `book` is the register; and `paste` reads many readings into it. `proofs/advice` has the lemmas that show that something is offered, and `proofs/forecast` follows a real collar to its beacon's last day. `store` saves it, and `app` is the page's frame.
+The rules are in files with no vars or views: `season`, `schedule` and `program` say when fixes are taken; `hardware`, `drain`, `life` and `mission` run a battery down; `forecast`, `fit`, `ledger`, `report`, `pace`, `remainder`, `advice`, `removal`, `moving` and `plot` draw conclusions; `book` is the register; and `paste` reads many readings into it. `proofs/advice` has the lemmas that show that something is offered, and `proofs/forecast` follows a real collar to its beacon's last day. `store` saves it, and `app` is the page's frame.
 
 The page uses Stet's look, data_table, undo, uploads, icons, dialog, menus, toasts, tooltips and shortcuts. It leaves these:
 

@@ -669,6 +669,30 @@ pub fn Book.mission(self, id: Int) -> Mission? {
   }
 }
 
+// Whether a mission's battery doesn't go out again before `end`.
+pub spec fn Book.has_no_outing_after(self, mission: Mission, end: Int) -> Bool {
+  every _, it in @deployments {
+    it.battery_id != mission.deployment.battery_id
+      or not (mission.start() < it.start.day_number() < end)
+  }
+}
+
+// The day that a mission's battery next goes out, which is where the mission's history of it ends.
+pub fn Book.next_outing_after(self, mission: Mission) -> Day? {
+  claim @has_no_outing_after(mission, result else Int.max_value())
+  claim if result is some(day) { not @has_no_outing_after(mission, day + 1) }
+
+  var next: Day? = none
+  for _, it in @deployments {
+    start: Day = it.start.day_number()
+    if it.battery_id == mission.deployment.battery_id and start > mission.start() {
+      next = min(start, next else start)
+    }
+  }
+
+  next
+}
+
 // Whether a life charges a day for the deployment that had the battery, or for the shelf if none
 // did.
 pub spec fn Book.is_charged_truly(self, life: Life, battery_id: Int, day: Day, case: Case) -> Bool {
@@ -709,14 +733,6 @@ pub proof fn mission_has_its_batterys_history(book: Book, id: Int, day: Day, cas
 pub proof fn battery_has_its_own_history(book: Book, id: Int, today: Day, day: Day, case: Case) {
   require day < today
   claim if book.life_before(id, today) is some(life) { book.is_charged_truly(life, id, day, case) }
-}
-
-// Whether a mission's battery doesn't go out again before `end`.
-pub spec fn Book.has_no_outing_after(self, mission: Mission, end: Int) -> Bool {
-  every _, it in @deployments {
-    it.battery_id != mission.deployment.battery_id
-      or not (mission.start() < it.start.day_number() < end)
-  }
 }
 
 // After the recovery too, a forecast has the battery's whole history until it goes out again.

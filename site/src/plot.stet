@@ -13,7 +13,8 @@ pub data Plot { axis: Axis, ceiling: Int, step: Int }
 const most_points = 400
 
 // The chart shows a stretch of the time before the deployment, and goes on until the battery is
-// flat, unless that's so long after the release that it would crowd out the rest.
+// flat, unless that's so long after the release that it would crowd out the rest. It
+// ends as the battery goes out again, since the forecast knows nothing of that.
 pub fn plot_for(book: Book, mission: Mission, expected: Forecast, today: Int) -> Plot {
   claim result.axis.end <= expected.best.last_day()
   claim book.has_no_outing_after(mission, result.axis.end)
@@ -22,7 +23,8 @@ pub fn plot_for(book: Book, mission: Mission, expected: Forecast, today: Int) ->
   length = max(release - start, 60)
   flat = min(expected.goes_flat.late else expected.best.last_day(), release + max(length, 365))
   wanted = mission.deployment.recovered?.day_number() else max(max(release, today), flat)
-  end = min(max(wanted, start) + length / 15, expected.best.last_day())
+  known = min(book.next_outing_after(mission) else Int.max_value(), expected.best.last_day())
+  end = min(max(wanted, start) + length / 15, known)
   first = max(mission.battery.made_on.day_number(), start - (end - start) / 4)
 
   // A reading can lift the charge above where it began.
