@@ -188,6 +188,20 @@ test "a half-typed last day is answered as having none, in so many words, and ca
   expect outcome(tab)[2] == "Last safe day: Jun 11, 2028. 254 days after release."
 }
 
+test "Reset empties a half-typed last day, and the next change can be recorded" {
+  tab = open_bear("2027-07-01", hourly)
+  tab.type("Start from", "Slow")
+  tab.focus("Last day, if any")
+  for key in ["0", "5", "1", "0"] { tab.press(key) }
+  expect tab.count(css(".planner input:invalid")) == 1
+  tab.click("Reset")
+  expect tab.count(css(".planner input:invalid")) == 0 and tab.value("Last day, if any") == ""
+
+  tab.type("Start from", "Slow")
+  tab.click("Record this change")
+  expect tab.has_text(css(".changes"), "From Mar 2, 2027") and figures(tab)[0] == "Mar 27, 2028"
+}
+
 test "every answer names its days, whatever it says" {
   // These would last, might not, wouldn't, and would change nothing.
   schedule = each("Den", "Every 30", "Burst", "Hourly")
