@@ -202,6 +202,32 @@ test "Reset empties a half-typed last day, and the next change can be recorded" 
   expect tab.has_text(css(".changes"), "From Mar 2, 2027") and figures(tab)[0] == "Mar 27, 2028"
 }
 
+// What the planner's controls hold, and how many of them the browser would refuse.
+fn controls(tab: BrowserTab) -> (List<Text>, Int) {
+  labels = ["Start from", "Pace", "Fixes per transmission", "First day", "Last day, if any"]
+  expect tab.count(css(".planner :is(input, select)")) == labels.size
+  (labels.map(label => tab.value(label)), tab.count(css(".planner :is(input, select):invalid")))
+}
+
+test "whatever is left in either date, Reset puts every control back as it was at first" {
+  set_time_limit(120s)
+  tab = open_bear("2027-07-01", hourly)
+  fresh = controls(tab)
+  (field, whole) = (each("First day", "Last day, if any"), each("", "2027-05-10"))
+  for keys in ["5", "0 5 1 0", "0 2 3 0 2 0 2 7", "backspace", "right right 2"] {
+    tab.type("Start from", "Slow")
+    tab.type("Pace", "1")
+    tab.type("Fixes per transmission", "8")
+    tab.type(field, whole)
+
+    // Coming back to the field puts the caret in its first part.
+    for target in ["Reset", field] { tab.focus(target) }
+    for key in keys.split(' ') { tab.press(key) }
+    tab.click("Reset")
+    expect controls(tab) == fresh and tab.is_focused("Reset")
+  }
+}
+
 test "every answer names its days, whatever it says" {
   // These would last, might not, wouldn't, and would change nothing.
   schedule = each("Den", "Every 30", "Burst", "Hourly")
