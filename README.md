@@ -14,7 +14,7 @@ It's a web page with no server, written in Stet. **Stet's pages are experimental
 A first visit shows a sample book with made-up figures. **Start my own** clears it. Its notice goes at the first change, and nothing then marks its collars as made up.
 
 - **Deployments** lists every collar, with those that may die before their release at the top.
-- **Open one** for its last safe day, its early and late dates, a chart, and a ledger of where the charge goes. Move **Pace**, or pick another schedule, to see whether it would last, and then record the change. The answer names its first day, and its last or that it has none. A half-typed last day is answered as none, and can't be recorded. A collar in trouble is offered gentler schedules, or an earlier release.
+- **Open one** for its last safe day, its early and late dates, a chart, and a ledger of where the charge goes. Move **Pace**, or pick another schedule, to see whether it would last, and then record the change. The answer names its first day, and its last or that it has none. A half-typed last day is answered as none, and can't be recorded. **Reset** empties it, and puts the other controls back. A collar in trouble is offered gentler schedules, or an earlier release.
 - While a schedule or an offer is being tried, the **keys for Undo and Redo** do nothing, wherever the focus is. They work again once it's recorded or reset, or is otherwise gone from the screen. Choosing only a first or last day isn't yet a trial. The Undo and Redo buttons always work.
 - A recovered collar's **chart** runs a little past the recovery, while its battery is on the shelf, and ends if that goes out again.
 - If a collar is still out and its last safe day is before today, the top of its screen says how many days ago that was, or that it had none, and to recover it as soon as possible. Nothing else is suggested, since no change can make it last by then. Its badge and its place in the list don't change.

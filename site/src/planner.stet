@@ -20,6 +20,8 @@ pub view Planner(
   expected: Forecast,
   tried: Forecast?,
 ) {
+  // A half-typed date reads as a blank already, so only a new field is rid of it.
+  var times_reset = 0
   live request = @trial.request(mission)
   live is_allowed = @request is some(change) and advice.allows(mission, change, store.today)
 
@@ -32,11 +34,16 @@ pub view Planner(
     }
   }
 
+  fn reset() {
+    @trial = Trial(mission, store.today)
+    @times_reset += 1
+  }
+
   <form class="card stack planner" aria-label="Try a schedule" on.submit={record()}>
     <h2>
       if is_over(mission) { "Record a past change" } else { "Could it record more often?" }
     </h2>
-    <Controls mission={mission} trial={edit @trial}/>
+    <Controls key={@times_reset} mission={mission} trial={edit @trial}/>
     <div class="stack" role="status">
       if @trial.mistake(mission) is some(mistake) {
         <p class="alert danger">{explain(mistake, mission)}</p>
@@ -59,9 +66,7 @@ pub view Planner(
       <button id="record" class="primary" disabled={tried is none or not @is_allowed}>
         "Record this change"
       </button>
-      <button type="button" class="ghost" on.click={@trial = Trial(mission, store.today)}>
-        "Reset"
-      </button>
+      <button type="button" class="ghost" on.click={reset()}>"Reset"</button>
     </div>
   </form>
 }
