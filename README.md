@@ -70,7 +70,8 @@ These are proved for every input, in the files of site/src that are named. They 
 | A harmful removal needs a yes | A removal that would harm the collar is saved only with a yes to those very figures. The book takes any other, and a collar that's still out then keeps every safe day up to its release. | removal, book |
 | A change affects only the days after it takes effect | A day has the schedule of the last change entered that covers it, or else the opening one. The charge up to a change's first day is just what it would be without the change, and a day outside the change costs what it did. Editing or deleting a schedule changes no deployment. | program, mission, book |
 | A move alters only its own days | It alters one change's first and last day, and nothing else in the book. A day that the change covers both before and after, or neither, keeps its schedule, and one that it gives up has what it would without the change. It counts as correcting the record exactly when a day up to today, on which the collar was out, gets another schedule. If it doesn't, no charge up to the end of today alters. | mission, moving, book |
-| A harmful move is refused, or needs a yes | A move within the planner's limits is saved with no question exactly when it wouldn't harm the collar. A collar that's still out then keeps every safe day up to its release. A harmful move that adds no day needs a yes to those very figures. One that only adds days, and doesn't correct the record, is refused. Any other harmful move is refused or needs that yes, and which of the two is only tested. | moving, removal, book |
+| A harmful move is refused, or needs a yes | A move within the planner's limits is saved with no question exactly when it wouldn't harm the collar. A collar that's still out then keeps every safe day up to its release. A harmful move that adds no day needs a yes to those very figures. One that only adds days, and doesn't correct the record, is refused. Any harmful move is refused exactly when the days that it plans are to blame, which is when the collar is worse off than with the same move less those days, and otherwise needs that yes. | moving, removal, book |
+| The days that a move plans can't stop a collar from lasting | They're just the days that "How it reckons" gives, even if the move also gives some up. Whatever is said yes to, a day up to the release that's safe now, and would be with the move less those days, is safe after the move. | moving, book |
 | A reading changes nothing before it, and all after it | At its midnight the two cases are its two figures. The charge at any midnight depends on no later reading. From a reading on, it depends only on that reading, and on the days and readings that follow. | life |
 | A reading that doesn't fit stands out | Given a battery's history, a reading is marked exactly when it's 1 mAh or more outside the worst or best case from new or from any one earlier reading. The mark has the widest gap, and a place that gives that gap. A deployment is in doubt exactly when it's not recovered and its battery's latest reading is marked. | fit, report |
 | Readings stay in range | A reading is saved exactly when its battery is there, its day is from the making up to today, and its high figure is within the rating. Saving or removing one alters only that day's reading of that battery. No other edit alters a battery's readings, or leaves one above its rating or before its making. A paste that's refused alters nothing, and a line that's accepted names the battery that was in its collar on its day. | hardware, book, paste |
@@ -114,13 +115,13 @@ These are proved for every input, in the files of site/src that are named. They 
 - that a card's heading agrees with its count of positions, or names the schedule being tried
 - when a collar, a battery or a schedule can be saved, such as that a serial is used once
 - that the page puts the question on a removal and waits for the yes, and that Undo and Redo do, which is tried on generated plans
-- which days a move plans, which are compared with a walk through the calendar, and that the page puts the question on a harmful move
+- that the page puts the question on a harmful move
 - how a chart draws its two cases and reads them off, and what it calls each stretch of days
 - that the page puts the question on another battery, and waits for the yes
 - that a form doesn't wipe another tab's change, and that a battery's history or a reading isn't deleted without a yes
 - all that the page shows and does: figures, drawings, forms, saving, Undo, backups, two tabs, the keyboard, a phone's width and large books
 
-As a check on the claims themselves, the list is compared with a plain reckoning of generated books, offers with a plain search on generated plans, the gaps with a whole forecast from each earlier reading, and a day's fixes with a plain model.
+As a check on the claims themselves, the list is compared with a plain reckoning of generated books, offers with a plain search on generated plans, the gaps with a whole forecast from each earlier reading, the days that a move plans with a walk through the calendar, and a day's fixes with a plain model.
 
 ## The code
 

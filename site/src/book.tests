@@ -1,4 +1,5 @@
 import ./examples { battery, between, collar, date, day, reading, span, steady, wolf }
+import ./visits { bear_book, hourly }
 
 // The wolf's deployment is number 3. There's a spare collar, 4, and a spare battery, 5.
 fn stocked() -> Book {
@@ -166,6 +167,16 @@ test "a harmful move is refused, or needs a yes to its own figures" {
   expect book == before
   book.move_change(3, 0, burst, longer, today, accepted: found)
   expect book.deployments[3].program.changes == [burst.moved(longer)]
+}
+
+test "no yes saves a move whose planned days are to blame, though it gives up others" {
+  calving = between("2027-05-01", "2027-05-10", visits.burst)
+  var book = bear_book("2027-07-01", hourly, [calving])
+  (to, today) = (span("2027-05-08", "2027-05-31"), day("2027-03-01"))
+  mission = book.mission(3) else panic("the bear is in the book")
+  harm = removal.setback_between(mission, mission.moved(0, to), today)
+  expect harm?.after.last_safe_day == day("2027-06-08")
+  expect book.move_change(3, 0, calving, to, today, accepted: harm) fails :would_need_reserve
 }
 
 test "a saved book reads back, unless it breaks the rules" {

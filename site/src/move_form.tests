@@ -186,6 +186,16 @@ test "a burst that's to come or under way can't be stretched into the reserve" {
   )
 }
 
+test "a move that gives up some days can't take others from the reserve" {
+  tab = open_calving()
+  begin_move(tab, "2027-05-08", "2027-05-31")
+  expect answer(tab)[1] == "Last safe day: Jun 8, 2027. 23 days before release."
+  expect_no_save(
+    tab,
+    "The days that it adds could need the beacon's reserve, so it can't be saved.",
+  )
+}
+
 test "ending a den that the collar needs asks first, and a no leaves the form open" {
   tab = open_bear("2028-02-01", hourly, [between("2027-06-01", "2028-02-01", den)])
   before = saved(tab)

@@ -1,11 +1,9 @@
 // What it would mean for a collar if one of its changes had other days.
 import time { Date, DayNumber }
 import ./days { Day, date_of }
-import ./forecast { day_that_keeps_the_reserve_is_safe, safe_days_keep_the_reserve }
-import ./life { charge_stays_down }
 import ./mission { Mission }
 import ./program { Change, Span }
-import ./removal { Setback, setback_between }
+import ./removal { Setback, safe_day_stays_safe, setback_between }
 import ./hardware { Case }
 
 // Whether a day up to today, on which the collar was out, would get another schedule.
@@ -30,10 +28,29 @@ pub fn corrects_record(mission: Mission, index: Size, to: Span, today: Day) -> B
   false
 }
 
-// The new days, less those that the move plans. A move plans all that it gains, but for a run of
-// days that has begun, if it corrects the record. With none left, this ends before it begins.
+spec fn gains(change: Change, to: Span, day: DayNumber) -> Bool {
+  change.moved(to).covers(date_of(day)) and not change.covers(date_of(day))
+}
+
+// A move plans all the days that it gains, but for a run of them that has begun, if it corrects the
+// record. A later day's run has begun if each day from today up to it is gained too.
+spec fn plans(mission: Mission, index: Size, to: Span, today: Day, day: DayNumber) -> Bool {
+  require index < mission.deployment.program.changes.size
+
+  change = mission.deployment.program.changes[index]
+  has_begun = every since in today..day { gains(change, to, since) }
+  gains(change, to, day) and not (has_begun and corrects_record(mission, index, to, today))
+}
+
+// The new days, less those that the move plans. With none left, this ends before it begins.
 fn unplanned_days(mission: Mission, index: Size, to: Span, today: Day) -> Span {
   require index < mission.deployment.program.changes.size
+
+  spec recorded = mission.deployment.program.changes[index]
+  claim every day: DayNumber {
+    recorded.moved(result).covers(date_of(day))
+      == (recorded.moved(to).covers(date_of(day)) and not plans(mission, index, to, today, day))
+  }
 
   change = mission.deployment.program.changes[index]
   is_record = to.first_day.day_number() <= today and corrects_record(mission, index, to, today)
@@ -43,9 +60,12 @@ fn unplanned_days(mission: Mission, index: Size, to: Span, today: Day) -> Span {
     change.first_day
   }
 
+  // A run of gained days hasn't begun if today, or the old last day, isn't part of it.
+  prove to.first_day.day_number() <= today or not gains(change, to, today)
   last = change.last_day else return Span { ..to, first_day }
+  prove not (change.covers(last) and gains(change, to, last.day_number()))
   is_extended = (to.last_day?.day_number() else Int.max_value()) > last.day_number()
-  is_planned = not is_record or last.day_number() >= today
+  is_planned = not is_record or (last.day_number() >= today and change.covers(last))
   Span { first_day, last_day: if is_extended and is_planned { last } else { to.last_day } }
 }
 
@@ -66,6 +86,12 @@ pub fn weigh(mission: Mission, index: Size, to: Span, today: Day) -> Verdict {
   spec harm = setback_between(mission, mission.moved(index, to), today)
   claim (result == :harmless) == (harm is none)
   claim if result is :needs_a_yes(found) { harm == found }
+
+  // A harmful move is refused just if the collar is worse off than it would be with the same move,
+  // less the days that it plans.
+  spec rest = mission.moved(index, unplanned_days(mission, index, to, today))
+  spec is_to_blame = setback_between(rest, mission.moved(index, to), today) is not none
+  claim (result == :refused) == (harm is not none and is_to_blame)
 
   // A move that adds no day is never refused, so a change can always be cut short.
   spec change = mission.deployment.program.changes[index]
@@ -145,12 +171,29 @@ pub proof fn quiet_move_loses_no_safe_day(
   spec after = mission.moved(index, to)
   claim after.is_safe_on(day)
 
-  if after.lasts() {
-    if not after.is_safe_on(day) {
-      charge_stays_down(after.life(), day + 1, mission.release() + 1, mission.reserve(), :worst)
-    }
-  } else {
-    day_that_keeps_the_reserve_is_safe(mission, today, day)
-    safe_days_keep_the_reserve(after, today, day)
-  }
+  safe_day_stays_safe(mission, after, today, day)
+}
+
+// Whatever is said yes to, the days that a move plans never cost a safe day up to the release. If
+// one is lost, it would have been lost without them. So they can't stop a collar from lasting.
+pub proof fn planned_days_lose_no_safe_day(
+  mission: Mission,
+  index: Size,
+  to: Span,
+  today: Day,
+  day: Day,
+) {
+  require index < mission.deployment.program.changes.size, mission.deployment.recovered is none
+  require weigh(mission, index, to, today) != :refused
+  require mission.start() <= day <= mission.release()
+
+  spec rest = mission.moved(index, unplanned_days(mission, index, to, today))
+
+  require mission.is_safe_on(day), rest.is_safe_on(day)
+
+  spec after = mission.moved(index, to)
+  claim after.is_safe_on(day)
+
+  is_harmless = weigh(mission, index, to, today) == :harmless
+  safe_day_stays_safe(if is_harmless { mission } else { rest }, after, today, day)
 }

@@ -31,6 +31,13 @@ test "days that have begun are a record, which only needs a yes" {
   expect verdict_on("2027-05-11", span("2027-05-01", "2027-05-31")) is :needs_a_yes(_)
 }
 
+test "a change that covers no day, as a backup may have, gains one run of days" {
+  mission = bear("2027-07-01", [between("2027-05-20", "2027-05-10", burst)])
+  to = span("2027-05-01", "2027-05-31")
+  expect weigh(mission, 0, to, day("2027-04-30")) == :refused
+  expect weigh(mission, 0, to, day("2027-05-05")) is :needs_a_yes(_)
+}
+
 test "a first day that's hidden under another change doesn't make a plan into a record" {
   mission = bear("2027-07-01", [calving, between("2027-04-01", "2027-04-02", slow)])
   to = span("2027-04-01", "2027-05-10")

@@ -70,12 +70,23 @@ pub proof fn quiet_removal_loses_no_safe_day(mission: Mission, index: Size, toda
   spec after = mission.without(index)
   claim after.is_safe_on(day)
 
-  if after.lasts() {
-    if not after.is_safe_on(day) {
-      charge_stays_down(after.life(), day + 1, mission.release() + 1, mission.reserve(), :worst)
+  safe_day_stays_safe(mission, after, today, day)
+}
+
+// An edit of a collar's changes that's no setback loses no safe day up to the release.
+pub proof fn safe_day_stays_safe(mission: Mission, edited: Mission, today: Day, day: Day) {
+  require edited.start() == mission.start(), edited.release() == mission.release()
+  require mission.deployment.recovered is none, setback_between(mission, edited, today) is none
+  require mission.start() <= day <= mission.release()
+  require mission.is_safe_on(day)
+  claim edited.is_safe_on(day)
+
+  if edited.lasts() {
+    if not edited.is_safe_on(day) {
+      charge_stays_down(edited.life(), day + 1, edited.release() + 1, edited.reserve(), :worst)
     }
   } else {
     day_that_keeps_the_reserve_is_safe(mission, today, day)
-    safe_days_keep_the_reserve(after, today, day)
+    safe_days_keep_the_reserve(edited, today, day)
   }
 }
