@@ -32,7 +32,8 @@ A first visit shows a sample book with made-up figures. **Start my own** clears 
 ## How it reckons
 
 - A battery is followed a day at a time from the day that it was made, through every collar that it's been in. It loses a fixed share of its rating each year. Cold is allowed for only by its usable share.
-- A **reading** is a battery's charge at the midnight that begins its day, which is also the end of the day before. It has a low and a high figure, in whole mAh from 0 to the rating, and a day from the battery's making up to today. A second for a day replaces the first. Neither an edit of the battery nor a restored backup can put one outside those ranges. If the device's clock is put back, a saved reading still counts, and no offer begins before it. At that midnight the worst case becomes the low figure and the best the high one, in that deployment and in later ones.
+- A collar has one set of **costs**, which apply to its past deployments too. Editing them, as after a refit, alters what each of its batteries is reckoned to have given, and so the dates of any that's now in another collar.
+- A **reading** is a battery's charge at the midnight that begins its day, which is also the end of the day before. It's the charge that's **usable in the field**, and the usable share isn't applied to it again, so one taken on a warm bench has to be reduced for the cold before it's entered. It has a low and a high figure, in whole mAh from 0 to the rating, and a day from the battery's making up to today. A second for a day replaces the first. Neither an edit of the battery nor a restored backup can put one outside those ranges. If the device's clock is put back, a saved reading still counts, and no offer begins before it. At that midnight the worst case becomes the low figure and the best the high one, in that deployment and in later ones.
 - A reading can lift a case that had run out, so each date is the first day from which the charge **stays** down. A day counts as safe if it ends with more than the reserve in the worst case, or if a later reading's low figure is above the reserve.
 - **To spare** starts from the last reading taken by the end of the release day, which includes one that's dated the day after. The ledger has one line for all that the readings up to then added or took off, and the budget bar's battery grows or shrinks by as much.
 - A reading **doesn't fit** if its high figure is 1 mAh or more below the worst case, or its low figure that far above the best, as reckoned from new or from any one earlier reading. It still counts, and is marked with the widest gap and where that's reckoned from. If it's both too low and too high by as much, it's called too low. While it's the battery's latest, a deployment that isn't recovered warns that its dates may be wrong, and is marked in the list.
