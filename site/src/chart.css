@@ -57,6 +57,7 @@ svg {
 .today { border-left: 1px dashed var(--muted-foreground); }
 .today span { top: 0.25rem; right: 0.3rem; color: var(--muted-foreground); }
 .release span { bottom: 100%; translate: -50% -0.15rem; }
+.release.at-edge span { translate: -100% -0.15rem; }
 
 .safe-day {
   width: 0.75rem;

@@ -122,7 +122,8 @@ view Marks(frame: Plot, mission: Mission, expected: Forecast) {
     <div class="mark today" style.left="{axis.at(store.today)}%"><span>"Today"</span></div>
   }
   if axis.shows(mission.release()) {
-    <div class="mark release" style.left="{axis.at(mission.release() + 1)}%">
+    across = axis.at(mission.release() + 1)
+    <div class="mark release" class.at-edge={across > 96.0} style.left="{across}%">
       <span>"Release"</span>
     </div>
   }

@@ -202,6 +202,12 @@ test "a recovered collar's chart ends where its battery goes out again" {
   expect tab.texts(css(".left")) == ["5,929 to 13,600 mAh"]
 }
 
+test "a chart that ends at its release fits a phone" {
+  tab = open_recovered_bear("2029-02-02")
+  tab.resize(360, 740)
+  expect tab.count(css(".mark.release")) == 1 and not tab.overflows_horizontally(css("html"))
+}
+
 test "a recovered collar's chart follows its battery for as long as it's on the shelf" {
   (lynx_start, last) = each((some("2029-03-16"), "Mar 15, 2029"), (none, "Mar 20, 2029"))
   tab = open_recovered_bear(lynx_start)

@@ -13,8 +13,8 @@ pub data Plot { axis: Axis, ceiling: Int, step: Int }
 const most_points = 400
 
 // The chart shows a stretch of the time before the deployment, and goes on until the battery is
-// flat, unless that's so long after the release that it would crowd out the rest. It
-// ends as the battery goes out again, since the forecast knows nothing of that.
+// flat, unless that's so long after the release that it would crowd out the rest. It ends as the
+// battery goes out again, since the forecast knows nothing of that.
 pub fn plot_for(book: Book, mission: Mission, expected: Forecast, today: Int) -> Plot {
   claim result.axis.end <= expected.best.last_day()
   claim book.has_no_outing_after(mission, result.axis.end)
