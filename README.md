@@ -98,7 +98,7 @@ These are proved for every input, in the files of site/src that are named. They 
 - The rules on harm cover only planning, moving and removing a change. A change that begins today or earlier is recorded whatever it costs, even if most of its days are still to come. So is a correction of a deployment, a collar or a battery.
 - Those rules look only at the collar that's edited, and only if it wouldn't last to its release. So safe days after the release can be lost with no question, and an edit of a recovered collar can put its battery's next deployment at risk.
 - The beacon's dates are proved from the latest reading, or from the charge that a collar goes out with if that's later. The worst case pauses at the reserve for the rest of that day, so a battery that ran past its reserve on the ground in an earlier deployment could hold up to a day of beacon less than it says, until it's read again.
-- A forecast has only the history that's in the book. Deleting a deployment, or correcting one, rewrites it. A reading stays with its battery even then. Only the readings of the deployment's own days are asked about, so one from before its start, or from the day after its recovery, is left behind with no question.
+- A forecast has only the history that's in the book. Deleting a deployment, or correcting one, rewrites it. A reading stays with its battery even then. Only the readings of the deployment's own days are asked about, so one from before its start, or from the day after its recovery, is left behind with no question. An edit that only alters those days asks nothing, since the battery's readings all still count.
 - Undo, a restored backup and the sample replace the whole book, and a new deployment or battery comes with whatever changes or readings it's given, so no claim covers those. Of them, only an Undo or a Redo that removes one change is checked for harm.
 - A claim says nothing about a call that panics or runs out of memory. Tests try the highest and lowest figures over the longest deployment.
 
