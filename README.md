@@ -53,6 +53,13 @@ A first visit shows a sample book with made-up figures. **Start my own** clears 
 - The technician enters the cost of a full transmission. It's charged the same whatever it carries, up to 24 fixes, and each fix bears its share of one.
 - Dates run from 1990 to 2099. Charge is worked out in whole microamp-hours, with each day's leak and transmissions rounded up in the worst case and down in the best. It's shown to the nearest mAh, so a column may seem to be out by 1 or 2.
 
+## Known limits
+
+- Hours from 00:00 to 00:00 are one fix a day, and not all day.
+- A pasted line whose only figure is `5,400` is read as 5 to 400 mAh.
+- A ledger of over 25 rows prints without its total.
+- With storage full, a change can be called saved, and be gone after a reload.
+
 ## The rules, and what's proved
 
 These are proved for every input, in the files of site/src that are named. They use four terms:
