@@ -1,7 +1,7 @@
 import json
 import test_tabs { BrowserTab, css, open_blank_tab, open_tab, role }
 import ./examples { reading }
-import ./visits { open_with, read_bear, wolf_book }
+import ./visits { open_with, put_saved_book, read_bear, saved_book, wolf_book }
 
 with test_tabs
 
@@ -40,16 +40,14 @@ test "a backup carries the book to another browser" {
   drop_backup(laptop, backup.body)
   expect laptop.is_visible("Restore this backup, with its 1 deployment?")
   laptop.click("Restore")
-  expect laptop.stored(:local, "collar-book") == office.stored(:local, "collar-book")
+  expect saved_book(laptop) == saved_book(office)
   expect laptop.texts(css(".row-link")) == ["Wolf"]
 }
 
-fn open_read_bear() -> BrowserTab {
-  open_with(read_bear("2027-09-01", [reading("2027-05-20", 4000, 4200)]), today: "2027-05-20")
-}
+const may_20 = reading("2027-05-20", 4000, 4200)
 
 test "a backup carries the readings" {
-  office = open_read_bear()
+  office = open_with(read_bear("2027-09-01", [may_20]), today: "2027-05-20")
   pick(office, "Download a backup")
   laptop = open_tab("/", browser: "laptop")
   drop_backup(laptop, office.downloads()[0].body)
@@ -66,11 +64,11 @@ test "a backup with a reading that's out of range is refused, with the reason" {
     (`"low":4000`, `"low":4201`, "Each reading needs a real day, and figures in whole mAh"),
   )
 
-  tab = open_read_bear()
-  saved = tab.stored(:local, "collar-book") else panic("the book has just been stored")
+  tab = open_with(read_bear("2027-09-01", [may_20]), today: "2027-05-20")
+  saved = saved_book(tab) else panic("the book has just been stored")
   drop_backup(tab, saved.replace(sound, damaged).bytes)
   expect tab.texts(role(:alert))[0].starts_with("That backup can't be restored. {reason}")
-  expect tab.stored(:local, "collar-book") == saved
+  expect saved_book(tab) == saved
 }
 
 test "a file that isn't a book changes nothing" {
@@ -83,7 +81,7 @@ test "a file that isn't a book changes nothing" {
 
 test "a saved book that can't be read isn't passed off as the sample" {
   tab = open_blank_tab()
-  tab.store(:local, "collar-book", "damaged")
+  put_saved_book(tab, "damaged")
   tab.visit("/")
   expect tab.has_text(css(".notice"), "couldn't be read")
 }
@@ -91,7 +89,7 @@ test "a saved book that can't be read isn't passed off as the sample" {
 test "a backup of a book that can't be read is that book, and not the sample" {
   damaged = json.encode(wolf_book("2027-07-09")).replace(`"search_days":30`, `"search_days":0`)
   tab = open_blank_tab()
-  tab.store(:local, "collar-book", damaged)
+  put_saved_book(tab, damaged)
   tab.visit("/")
   pick(tab, "Download a backup")
   tab.click("Download it as it is")
@@ -102,7 +100,7 @@ test "a backup is whatever the browser holds, even if this tab hasn't heard of i
   tab = open_with(wolf_book("2027-07-09"))
   sound = json.encode(wolf_book("2027-08-01"))
   saved = each(sound[..], sound[..sound.size / 2], "damaged")
-  tab.store(:local, "collar-book", saved, is_heard: each(false, true))
+  put_saved_book(tab, saved, is_heard: each(false, true))
   pick(tab, "Download a backup")
   expect tab.downloads()[0].text() == saved
 }

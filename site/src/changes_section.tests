@@ -9,7 +9,10 @@ import ./ledger
 import ./plans { Kind, Spell, Spells, drawn_mission, start }
 import ./program { Change }
 import ./trial { overridden }
-import ./visits { bear_book, burst, den, figures, hourly, open_bear, open_with, slow, wolf_book }
+import ./visits {
+  bear_book, burst, den, figures, hourly, open_bear, open_with, put_saved_book, saved_book, slow,
+  wolf_book,
+}
 
 with test_tabs
 
@@ -76,22 +79,22 @@ fn say_yes(tab: BrowserTab) { tab.click(css("dialog button", text: "Remove")) }
 
 test "removing a den that the collar needs asks first" {
   tab = open_bear("2028-02-01", hourly, [denning])
-  saved = tab.stored(:local, "collar-book")
+  saved = saved_book(tab)
   tab.click("Remove change 1")
   expect question(tab) == ["Remove the change to Den?", den_warning]
   tab.click("Cancel")
-  expect tab.stored(:local, "collar-book") == saved and tab.is_disabled("Undo")
+  expect saved_book(tab) == saved and tab.is_disabled("Undo")
   expect tab.is_visible("Will last")
 
   tab.click("Remove change 1")
   say_yes(tab)
   expect tab.is_visible("At risk") and tab.count(css(".changes .list > li")) == 1
   tab.click("Undo")
-  expect tab.is_visible("Will last") and tab.stored(:local, "collar-book") == saved
+  expect tab.is_visible("Will last") and saved_book(tab) == saved
 }
 
 test "a den that has begun gets one question, with the warning in it" {
-  tab = open_with(bear_book("2028-02-01", hourly, [denning]), "/?deployment=3", today: "2027-06-10")
+  tab = open_bear("2028-02-01", hourly, [denning], today: "2027-06-10")
   tab.click("Remove change 1")
   expect question(tab) == ["Remove the change to Den?", "{den_warning} {begun}"]
   say_yes(tab)
@@ -167,27 +170,27 @@ fn record_den() -> BrowserTab {
 
 test "Undo asks before it takes a den away, on any screen, and a no keeps the step" {
   tab = record_den()
-  saved = tab.stored(:local, "collar-book")
+  saved = saved_book(tab)
   tab.click("Batteries")
   tab.press("ctrl+z")
   expect question(tab) == ["Remove Bear's change to Den?", den_warning]
   tab.click("Cancel")
-  expect tab.stored(:local, "collar-book") == saved and tab.is_disabled("Redo")
+  expect saved_book(tab) == saved and tab.is_disabled("Redo")
 
   tab.click("Undo")
   say_yes(tab)
-  expect tab.stored(:local, "collar-book") != saved and tab.is_disabled("Undo")
+  expect saved_book(tab) != saved and tab.is_disabled("Undo")
   tab.click("Redo")
-  expect tab.stored(:local, "collar-book") == saved
+  expect saved_book(tab) == saved
 }
 
 test "a yes to Undo doesn't wipe what another tab saved while it was asking" {
   tab = record_den()
   tab.click("Undo")
   newer = json.encode(bear_book("2028-02-02", hourly, [denning]))
-  tab.store(:local, "collar-book", newer, is_heard: each(true, false))
+  put_saved_book(tab, newer, is_heard: each(true, false))
   say_yes(tab)
-  expect tab.stored(:local, "collar-book") == newer
+  expect saved_book(tab) == newer
   expect tab.is_visible("Another tab has changed the book, so this was left as it is.")
 }
 
@@ -242,7 +245,7 @@ test "whichever way a change goes, it takes a yes just if the collar would be ha
   remove = "Remove change {index + 1}"
   match way {
     :button => {}
-    :frozen_tab => tab.store(:local, "collar-book", json.encode(before), is_heard: false)
+    :frozen_tab => put_saved_book(tab, json.encode(before), is_heard: false)
     :undo => {
       tab.type("Start from", changes[index].schedule.name)
       tab.type("First day", "{changes[index].first_day}")
@@ -264,10 +267,10 @@ test "whichever way a change goes, it takes a yes just if the collar would be ha
   })
 
   if is_harmed(before, after) {
-    expect tab.stored(:local, "collar-book") == json.encode(before)
+    expect saved_book(tab) == json.encode(before)
     expect question(tab)[1].starts_with("This collar may then die before its release.")
     say_yes(tab)
   }
 
-  expect question(tab).is_empty() and tab.stored(:local, "collar-book") == json.encode(after)
+  expect question(tab).is_empty() and saved_book(tab) == json.encode(after)
 }

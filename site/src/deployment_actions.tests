@@ -1,10 +1,10 @@
 import test_tabs { css, open_tab, role }
-import ./visits { choose, delete_deployment, open_with, rows, wolf_book }
+import ./visits { choose, delete_deployment, open_wolf, rows, saved_book }
 
 with test_tabs
 
 test "a recovered collar's battery goes back on the shelf" {
-  tab = open_with(wolf_book("2027-07-09"), "/?deployment=3")
+  tab = open_wolf("2027-07-09")
   tab.click("Mark as recovered")
   tab.type("Recovered on", "2027-02-08")
   tab.click("Save")
@@ -17,7 +17,7 @@ test "a recovered collar's battery goes back on the shelf" {
 }
 
 test "a recovery that was entered by mistake can be cleared" {
-  tab = open_with(wolf_book("2027-07-09"), "/?deployment=3")
+  tab = open_wolf("2027-07-09")
   tab.click("Mark as recovered")
   tab.click("Save")
   tab.click("Edit")
@@ -27,7 +27,7 @@ test "a recovery that was entered by mistake can be cleared" {
 }
 
 test "deleting a deployment goes back to the list" {
-  tab = open_with(wolf_book("2027-07-09"), "/?deployment=3")
+  tab = open_wolf("2027-07-09")
   delete_deployment(tab, "Wolf")
   expect tab.is_visible("No collars have gone out yet.")
 }
@@ -37,7 +37,7 @@ test "tidying away an old deployment doesn't quietly refill a battery that's out
   tab = open_tab("/")
   tab.click("Pen trial")
   choose(tab, "Pen trial", "Delete")
-  expect tab.stored(:local, "collar-book") is none
+  expect saved_book(tab) is none
   expect tab.has_text(css("dialog"), "Battery C-0874 will count as having been on the shelf")
   tab.click("Cancel")
   tab.click("All deployments")

@@ -1,7 +1,9 @@
 import json
 import test_tabs { BrowserTab, css, role }
 import ./examples { date, reading }
-import ./visits { deploy, figures, open_with, read_bear, with_spare, wolf_book }
+import ./visits {
+  deploy, figures, open_with, put_saved_book, read_bear, saved_book, with_spare, wolf_book,
+}
 
 with test_tabs
 
@@ -92,20 +94,18 @@ fn save_with_spare(tab: BrowserTab) {
   tab.click("Save")
 }
 
-fn saved(tab: BrowserTab) -> Text? { tab.stored(:local, "collar-book") }
-
 const one_stays = "Battery B-1 keeps 1 reading from this deployment's days. It will no longer count for this collar."
 const two_stay = "Battery B-1 keeps 2 readings from this deployment's days. They'll no longer count for this collar."
 
 test "another battery needs a yes if the old one keeps a reading, and one Undo brings it back" {
   tab = edit_bear(read_bear("2027-07-01", [low_reading]))
-  before = saved(tab)
+  before = saved_book(tab)
   expect figures(tab)[0] == "Jun 11, 2027"
   tab.type("Study", "Denali")
   save_with_spare(tab)
   expect tab.is_visible("Give Bear another battery?") and tab.is_visible(one_stays)
   tab.click("Go back")
-  expect saved(tab) == before and tab.is_disabled("Undo")
+  expect saved_book(tab) == before and tab.is_disabled("Undo")
   expect (tab.value("Battery"), tab.value("Study")) == ("8", "Denali")
   expect tab.texts(css(".preview")) == ["Will last Last safe day: Aug 4, 2027"]
 
@@ -116,7 +116,7 @@ test "another battery needs a yes if the old one keeps a reading, and one Undo b
   expect tab.texts(css(`td a[href*="battery="]`)) == ["1 reading", "None yet"]
   tab.back()
   tab.click("Undo")
-  expect saved(tab) == before and figures(tab)[0] == "Jun 11, 2027"
+  expect saved_book(tab) == before and figures(tab)[0] == "Jun 11, 2027"
 }
 
 test "another battery is saved with no question if the old one was only read before the start" {
@@ -154,9 +154,9 @@ test "a yes doesn't cover a reading that another tab added during the question, 
   tab = edit_bear(read_bear("2027-07-01", [low_reading]))
   save_with_spare(tab)
   newer = with_spare(read_bear("2027-07-01", [reading("2027-05-19", 1100, 2700), low_reading]))
-  tab.store(:local, "collar-book", json.encode(newer), is_heard: each(true, false))
+  put_saved_book(tab, json.encode(newer), is_heard: each(true, false))
   tab.click("Change the battery")
-  expect tab.is_visible(two_stay) and saved(tab) == json.encode(newer)
+  expect tab.is_visible(two_stay) and saved_book(tab) == json.encode(newer)
   tab.click("Change the battery")
   expect tab.has_text(css("hgroup"), "Battery B-2")
 }

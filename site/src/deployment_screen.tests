@@ -5,13 +5,14 @@ import ./deployment { Deployment }
 import ./examples { battery, collar, date, day, reading, wolf }
 import ./hardware { Battery, Collar, Share }
 import ./visits {
-  bear_book, den, deploy, figures, hourly, open_bear, open_with, read_bear, rows, wolf_book,
+  bear_book, den, deploy, figures, hourly, open_bear, open_with, open_wolf, read_bear, rows,
+  wolf_book,
 }
 
 with test_tabs
 
 fn verdict_on(release: Str) -> Text {
-  tab = open_with(wolf_book(release), "/?deployment=3")
+  tab = open_wolf(release)
   shown = tab.texts(css(".verdict"))[0]
   tab.close()
   shown
@@ -73,14 +74,10 @@ test "the verdict names the date that decides it" {
   expect verdict_on("2027-02-25").starts_with("This collar was due to drop off on Feb 25, 2027")
 }
 
-fn open_hourly_bear(release: Str, today: Str) -> BrowserTab {
-  open_with(bear_book(release, hourly), "/?deployment=3", today: today)
-}
-
 const at_risk = "This collar may die before its release on Mar 1, 2028. It lasts in the best case, but in the worst it runs out on Aug 5, 2027."
 
 test "a collar that's past its last safe day is to be recovered, and not replanned" {
-  tab = open_hourly_bear("2028-03-01", "2027-08-20")
+  tab = open_bear("2028-03-01", hourly, today: "2027-08-20")
   expect tab.texts(css(".verdict.danger"))
     == ["{at_risk} Its last safe day was 16 days ago, so recover it as soon as possible."]
   expect tab.texts(css("h1")) == ["Bear At risk"]
@@ -90,7 +87,7 @@ test "a collar that's past its last safe day is to be recovered, and not replann
 }
 
 test "on the last safe day itself there's no such alarm, until the night has passed" {
-  tab = open_hourly_bear("2028-03-01", "2027-08-04")
+  tab = open_bear("2028-03-01", hourly, today: "2027-08-04")
   expect tab.texts(css(".verdict.warning")) == [at_risk]
   expect tab.has_text(css(".offers"), "Try other days, or an earlier release.")
   wait(24h)
@@ -98,7 +95,7 @@ test "on the last safe day itself there's no such alarm, until the night has pas
 }
 
 test "a collar that's due back is told that it's past its last safe day" {
-  tab = open_hourly_bear("2027-08-01", "2027-08-20")
+  tab = open_bear("2027-08-01", hourly, today: "2027-08-20")
   expect tab.texts(css(".verdict.danger")) == [
     "This collar was due to drop off on Aug 1, 2027, and hasn't been marked as recovered. Its last safe day was 16 days ago, so recover it as soon as possible.",
   ]
@@ -224,7 +221,7 @@ fn first_point(tab: BrowserTab, line: Str) -> Text {
 }
 
 test "the chart draws both cases, the reserve and the release to scale" {
-  tab = open_with(wolf_book("2027-07-09"), "/?deployment=3")
+  tab = open_wolf("2027-07-09")
 
   // It's 8,000 mAh high, and begins with the new battery, at 5,840 or 7,300.
   expect (first_point(tab, "worst"), first_point(tab, "best")) == ("0.00,27.00", "0.00,8.75")
@@ -274,7 +271,7 @@ test "the chart is tall enough for a reading that's above where the battery bega
 }
 
 test "the keyboard reads any day's charge off the chart, as the pointer does" {
-  tab = open_with(wolf_book("2027-07-09"), "/?deployment=3")
+  tab = open_wolf("2027-07-09")
   tab.press_in("Actions for Wolf", "tab")
   expect tab.texts(css(".readout")) == ["Mar 1, 2027 5,040 to 6,880 mAh"]
   for (key, reading) in [

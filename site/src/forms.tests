@@ -1,14 +1,14 @@
 import test_tabs { BrowserTab, css, role }
-import ./visits { choose, open_with, wolf_book }
+import ./visits { choose, open_with, open_wolf, saved_book, wolf_book }
 
 with test_tabs
 
 // What Save says of an entry, which has to stay in its field and out of the book.
 fn refusal_of(tab: BrowserTab, field: Str, entry: Str) -> Text {
-  before = tab.stored(:local, "collar-book")
+  before = saved_book(tab)
   tab.type(field, entry)
   tab.click("Save")
-  expect tab.value(field) == entry and tab.stored(:local, "collar-book") == before
+  expect tab.value(field) == entry and saved_book(tab) == before
   tab.texts(role(:alert)).join("|")
 }
 
@@ -23,7 +23,7 @@ test "a battery rated at 0 is told the range, and is saved once that's mended" {
 }
 
 test "400 days to find a collar is told the range" {
-  tab = open_with(wolf_book("2027-07-09"), "/?deployment=3")
+  tab = open_wolf("2027-07-09")
   tab.click("Edit")
   expect refusal_of(tab, "Days to find it", "400") == "Enter 1 to 365 days, as a whole number."
 }
@@ -114,7 +114,7 @@ test "each figure of a schedule says what it takes" {
 }
 
 test "each date of the planner says what it takes, and isn't answered until it's mended" {
-  tab = open_with(wolf_book("2027-07-09"), "/?deployment=3")
+  tab = open_wolf("2027-07-09")
   expect tab.count(css(".planner [type=date]")) == 2
   tab.type("Start from", "Every 120")
   (field, messages) = each(

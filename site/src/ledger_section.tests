@@ -2,9 +2,9 @@ import test_tabs { BrowserTab, css }
 import ./book { Book }
 import ./days { date_of }
 import ./examples { date, day, reading, steady }
-import ./hardware { Battery, Reading }
+import ./hardware { Reading }
 import ./program { Change }
-import ./visits { deploy, lynx_book, open_with, read_bear, rows, widths, wolf_book }
+import ./visits { deploy, lynx_book, open_read_bear, open_with, open_wolf, rows, widths, wolf_book }
 
 with test_tabs
 
@@ -58,7 +58,7 @@ test "a finished deployment ends with what was left, and holds no reserve" {
 }
 
 test "the bar lays the plan's needs against the battery, to scale" {
-  tab = open_with(wolf_book("2027-07-08"), "/?deployment=3")
+  tab = open_wolf("2027-07-08")
 
   // These are in hundreds of mAh, for 150 days.
   expect widths(tab, ".budget i", ".budget", 58.4) == [3.0, 2.0, 9.0, 18.0, 18.0]
@@ -68,13 +68,8 @@ fn ledger_rows(tab: BrowserTab) -> List<Text> {
   tab.texts(css(".ledger tbody td")).chunks(5).map(cells => cells.join("|"))
 }
 
-fn open_read_bear(low: Int, high: Int) -> BrowserTab {
-  book = read_bear("2027-09-01", [reading("2027-05-20", low, high)])
-  open_with(book, "/?deployment=3", today: "2027-05-20")
-}
-
 test "the ledger and the budget show what a reading changed" {
-  tab = open_read_bear(4000, 4200)
+  tab = open_read_bear("2027-09-01", [reading("2027-05-20", 4000, 4200)], today: "2027-05-20")
   expect ledger_rows(tab) == [
     "Usable when new Rated at 7,300 mAh|||7,300|5,840",
     "On the shelf Nov 1, 2026 to Feb 8, 2027|100||−100|−200",
@@ -96,7 +91,7 @@ test "the ledger and the budget show what a reading changed" {
 }
 
 test "a reading that's bad news makes the budget's battery shorter" {
-  tab = open_read_bear(1800, 2000)
+  tab = open_read_bear("2027-09-01", [reading("2027-05-20", 1800, 2000)], today: "2027-05-20")
   expect tab.has_text(
     css(".needs"),
     "has 5,000 to draw on. That's 5,840 when new, and 840 less by the readings.",
@@ -113,7 +108,7 @@ test "two years of weekly readings take one row" {
     high: 7100 - 50 * i,
   })
 
-  tab = open_with(read_bear("2029-02-15", readings), "/?deployment=3", today: "2029-02-06")
+  tab = open_read_bear("2029-02-15", readings, today: "2029-02-06")
 
   // The last reading is 1,850 to 1,950, and has 10 days to pay for.
   expect ledger_rows(tab)[2..] == [

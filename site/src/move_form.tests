@@ -2,7 +2,8 @@ import json
 import test_tabs { BrowserTab, css, open_tab, role, wait }
 import ./examples { between, date, day, reading }
 import ./visits {
-  bear_book, burst, den, figures, hourly, open_bear, open_with, reading_rows, rows, slow,
+  bear_book, burst, den, figures, hourly, open_bear, open_with, put_saved_book, reading_rows, rows,
+  saved_book, slow,
 }
 
 with test_tabs
@@ -14,7 +15,7 @@ const first_field = css("dialog label:nth-of-type(1) input")
 const last_field = css("dialog label:nth-of-type(2) input")
 
 fn open_calving(today: Str = "2027-03-01") -> BrowserTab {
-  open_with(bear_book("2027-07-01", hourly, [calving]), "/?deployment=3", today: today)
+  open_bear("2027-07-01", hourly, [calving], today: today)
 }
 
 fn enter(tab: BrowserTab, first: Str, last: Str) {
@@ -40,11 +41,9 @@ fn to_spare(tab: BrowserTab) -> Text {
     else panic("the ledger ends with what's to spare")
 }
 
-fn saved(tab: BrowserTab) -> Text? { tab.stored(:local, "collar-book") }
-
 test "a burst is moved and made longer, and one Undo takes that back" {
   tab = open_calving()
-  before = saved(tab)
+  before = saved_book(tab)
   expect figures(tab)[0] == "Jul 11, 2027" and tab.count(css(".changes button")) == 2
   tab.click("Move the days of change 1")
   expect tab.value(first_field) == "2027-05-01" and tab.value(last_field) == "2027-05-10"
@@ -57,7 +56,7 @@ test "a burst is moved and made longer, and one Undo takes that back" {
   tab.type(last_field, "2027-05-20")
   expect answer(tab)
     == ["216 more positions planned.", "Last safe day: Jul 4, 2027. 3 days after release."]
-  expect saved(tab) == before
+  expect saved_book(tab) == before
 
   tab.click("Save")
   expect tab.count(css("dialog")) == 0 and figures(tab)[0] == "Jul 4, 2027"
@@ -66,7 +65,7 @@ test "a burst is moved and made longer, and one Undo takes that back" {
 
   tab.click("Undo")
   expect listed(tab)[1] == "Burst May 1, 2027 to May 10, 2027" and to_spare(tab) == "330"
-  expect saved(tab) == before and tab.is_disabled("Undo")
+  expect saved_book(tab) == before and tab.is_disabled("Undo")
 }
 
 test "ending a burst today doesn't correct the record" {
@@ -140,11 +139,11 @@ test "a change runs on once its last day is cleared, and can be given one again"
 }
 
 fn expect_no_save(tab: BrowserTab, reason: Str) {
-  before = saved(tab)
+  before = saved_book(tab)
   expect answer(tab).last() == reason and tab.is_disabled("Save")
   tab.press_in(first_field, "enter")
   tab.click("Cancel")
-  expect saved(tab) == before and listed(tab)[1] == "Burst May 1, 2027 to May 10, 2027"
+  expect saved_book(tab) == before and listed(tab)[1] == "Burst May 1, 2027 to May 10, 2027"
 }
 
 const outside = "The first day has to be from Feb 9, 2027 to Jul 1, 2027."
@@ -198,7 +197,7 @@ test "a move that gives up some days can't take others from the reserve" {
 
 test "ending a den that the collar needs asks first, and a no leaves the form open" {
   tab = open_bear("2028-02-01", hourly, [between("2027-06-01", "2028-02-01", den)])
-  before = saved(tab)
+  before = saved_book(tab)
   begin_move(tab, "2027-06-01", "2027-06-30")
   expect answer(tab).last() == "This collar may then die before its release."
   tab.click("Save")
@@ -206,13 +205,13 @@ test "ending a den that the collar needs asks first, and a no leaves the form op
     "This collar may then die before its release. Its last safe day is Feb 9, 2028 now, and Aug 27, 2027 after the move."
   )
   tab.press("escape")
-  expect saved(tab) == before and tab.value(last_field) == "2027-06-30"
+  expect saved_book(tab) == before and tab.value(last_field) == "2027-06-30"
 
   tab.click("Save")
   tab.click(role(:button, "Move"))
   expect tab.count(css("dialog")) == 0 and tab.is_visible("At risk")
   tab.click("Undo")
-  expect saved(tab) == before and tab.is_disabled("Undo")
+  expect saved_book(tab) == before and tab.is_disabled("Undo")
 }
 
 test "a recovered collar's change can be moved up to its recovery, with no last safe day" {
@@ -261,9 +260,9 @@ test "a move isn't saved over what another tab did to its change, heard or not" 
   begin_move(tab, "2027-05-08", "2027-05-17")
   others = each(List<Change>(), [between("2027-05-02", "2027-05-10", burst)].list())
   newer = json.encode(bear_book("2027-07-01", hourly, others))
-  tab.store(:local, "collar-book", newer, is_heard: each(true, false))
+  put_saved_book(tab, newer, is_heard: each(true, false))
   tab.press_in(first_field, "enter")
-  expect saved(tab) == newer
+  expect saved_book(tab) == newer
   expect answer(tab)
     == ["That was changed in another tab while this form was open. Cancel, and open it again."]
 }

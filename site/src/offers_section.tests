@@ -5,12 +5,11 @@ import ./plans { Kind, Rating, Spell, Spells, drawn_mission, schedule_of }
 import ./program { Change }
 import ./schedule { Period, Schedule }
 import ./season { all_year }
-import ./visits { bear_book, burst, den, figures, hourly, open_bear, open_with, slow, wolf_book }
+import ./visits {
+  bear_book, burst, den, figures, hourly, open_bear, open_with, open_wolf, slow, wolf_book,
+}
 
 with test_tabs
-
-// From tomorrow, 2 March, the wolf has 4,710 mAh to spend at worst.
-fn open_wolf(release: Str) -> BrowserTab { open_with(wolf_book(release), "/?deployment=3") }
 
 fn offers(tab: BrowserTab) -> List<Text> { tab.texts(css(".offers li :is(h3, p)")) }
 

@@ -1,7 +1,10 @@
 import json
 import test_tabs { BrowserTab, css }
 import ./examples { reading }
-import ./visits { figures, open_with, read_bear, reading_rows, remove_reading, three_animals_book }
+import ./visits {
+  figures, open_with, put_saved_book, read_bear, reading_rows, remove_reading, saved_book,
+  three_animals_book,
+}
 
 with test_tabs
 
@@ -42,7 +45,7 @@ test "a paste says how many readings were saved, and which don't fit" {
 
 test "a bad line stops the whole paste, and one Undo takes back a good one" {
   tab = open_with(three_animals_book(), today: "2027-09-01")
-  before = tab.stored(:local, "collar-book")
+  before = saved_book(tab)
   lines = [
     "C-1, 2027-07-31, 3000, 3100",
     "",
@@ -58,7 +61,7 @@ test "a bad line stops the whole paste, and one Undo takes back a good one" {
     "Line 5: There's no such collar.",
     "Nothing was saved, since 2 lines are bad.",
   ]
-  expect tab.value(field) == lines.join("\n") and tab.stored(:local, "collar-book") == before
+  expect tab.value(field) == lines.join("\n") and saved_book(tab) == before
 
   save_lines(tab, lines[..3])
   expect told(tab) == ["Saved 2 readings", "They all fit."]
@@ -66,7 +69,7 @@ test "a bad line stops the whole paste, and one Undo takes back a good one" {
   tab.click("Batteries")
   expect tab.texts(css(".left")) == ["2,908 to 3,064 mAh", "5,916 to 6,151 mAh"]
   tab.click("Undo")
-  expect tab.stored(:local, "collar-book") == before and tab.is_disabled("Undo")
+  expect saved_book(tab) == before and tab.is_disabled("Undo")
 }
 
 test "a blank paste saves nothing, and leaves nothing to undo" {
@@ -82,14 +85,9 @@ test "a paste keeps what another tab saved meanwhile, and is checked against it"
   tab = open_with(read_bear("2027-09-01", []), today: "2027-05-21")
   tab.click("Paste readings")
   theirs = reading("2027-05-20", 4000, 4200)
-  tab.store(
-    :local,
-    "collar-book",
-    json.encode(read_bear("2027-09-01", [theirs])),
-    is_heard: each(true, false),
-  )
+  put_saved_book(tab, json.encode(read_bear("2027-09-01", [theirs])), is_heard: each(true, false))
   save_lines(tab, ["C-1, 2027-05-21, 1, 2", "C-1, 2027-05-21, 3000, 3200"])
   expect told(tab)[0] == "Saved 1 reading" and told(tab)[2].contains("770 mAh too low")
-  expect tab.stored(:local, "collar-book")
+  expect saved_book(tab)
     == json.encode(read_bear("2027-09-01", [theirs, reading("2027-05-21", 3000, 3200)]))
 }

@@ -2,13 +2,11 @@ import test_tabs { BrowserTab, css, open_tab, role, wait }
 import ./examples { battery, between, steady }
 import ./hardware { Battery, Share }
 import ./visits {
-  add_reading, bear_book, den, figures, hourly, open_bear, open_with, slow, wolf_book,
+  add_reading, bear_book, den, figures, hourly, open_bear, open_with, open_wolf, saved_book, slow,
+  wolf_book,
 }
 
 with test_tabs
-
-// From tomorrow, the wolf has 4,710 mAh to spend at worst. A day costs 6, and each fix 1.
-fn open_wolf(release: Str) -> BrowserTab { open_with(wolf_book(release), "/?deployment=3") }
 
 fn outcome(tab: BrowserTab) -> List<Text> { tab.texts(css(".outcome :is(strong, p)")) }
 
@@ -64,7 +62,7 @@ test "a change that costs less in all, but runs the collar down sooner, can't be
     "It could need the beacon's reserve, so it can't be planned.",
   ]
   tab.press_in("First day", "enter")
-  expect figures(tab)[0] == "Sep 28, 2027" and tab.stored(:local, "collar-book") is none
+  expect figures(tab)[0] == "Sep 28, 2027" and saved_book(tab) is none
 
   tab.type("First day", "2027-03-01")
   expect outcome(tab)[3..] == ["This goes in the book as already made."]
@@ -172,7 +170,7 @@ fn days_answered(tab: BrowserTab) -> List<Text> { tab.texts(css(`[role="status"]
 
 test "a half-typed last day is answered as having none, in so many words, and can't be recorded" {
   tab = open_bear("2027-10-01", slow)
-  saved = tab.stored(:local, "collar-book")
+  saved = saved_book(tab)
   tab.type("Start from", "Den")
   expect days_answered(tab) == ["From Mar 2, 2027, with no last day"]
 
@@ -181,7 +179,7 @@ test "a half-typed last day is answered as having none, in so many words, and ca
   expect days_answered(tab) == ["From Mar 2, 2027, with no last day"]
   tab.press("enter")
   tab.click("Record this change")
-  expect tab.stored(:local, "collar-book") == saved
+  expect saved_book(tab) == saved
 
   tab.type("Last day, if any", "2027-06-15")
   expect days_answered(tab) == ["From Mar 2, 2027 to Jun 15, 2027"]
@@ -305,14 +303,15 @@ test "a planner that's left open doesn't backdate a change, or let one past the 
   expect tab.value("First day") == "2027-03-06"
 }
 
-fn open_read_bear() -> BrowserTab {
+// The reading is entered on the page, so that there's something for Undo to take back.
+fn open_bear_and_add_reading() -> BrowserTab {
   tab = open_bear("2027-07-01", hourly)
   add_reading(tab, "2027-03-01", "2000", "2100")
   tab
 }
 
 test "Ctrl+Z leaves a reading alone while a schedule or an offer is tried, and takes it after Reset" {
-  tab = open_read_bear()
+  tab = open_bear_and_add_reading()
   expect tab.is_visible("Won't last") and figures(tab)[0] == "Apr 25, 2027"
   if each(true, false) { tab.type("Pace", "-1") } else { tab.click("Try: Record less often") }
   tab.press("ctrl+z")
@@ -323,7 +322,7 @@ test "Ctrl+Z leaves a reading alone while a schedule or an offer is tried, and t
 }
 
 test "the Undo and Redo buttons work while a schedule is tried" {
-  tab = open_read_bear()
+  tab = open_bear_and_add_reading()
   tab.type("Pace", "-1")
   tab.click("Undo")
   tab.press("ctrl+shift+z")
@@ -359,33 +358,33 @@ test "wherever the focus is, the keys for Undo and Redo work just when nothing i
   steps: Steps,
 ) {
   set_time_limit(120s)
-  tab = open_read_bear()
+  tab = open_bear_and_add_reading()
   for step in steps {
     take_step(tab, step)
 
     // The planner names its days for as long as it has something to answer.
     is_trying = not days_answered(tab).is_empty()
-    latest = tab.stored(:local, "collar-book")
+    latest = saved_book(tab)
     tab.press("ctrl+z")
 
     // Undo asks before it takes back a change that the collar needs.
     if tab.is_visible(role(:button, "Remove")) { tab.click(role(:button, "Remove")) }
-    expect (tab.stored(:local, "collar-book") == latest) == is_trying
+    expect (saved_book(tab) == latest) == is_trying
     tab.press("ctrl+shift+z")
-    expect tab.stored(:local, "collar-book") == latest
+    expect saved_book(tab) == latest
   }
 }
 
 test "the keys for Undo and Redo both wait for a trial, and only for as long as it's on the screen" {
-  tab = open_read_bear()
+  tab = open_bear_and_add_reading()
   add_reading(tab, "2027-02-20", "2300", "2400")
   tab.click("Undo")
-  before = tab.stored(:local, "collar-book")
+  before = saved_book(tab)
   take_step(tab, :begin(each(Trying.all)))
   key = each("ctrl+z", "ctrl+shift+z")
   tab.press(key)
-  expect tab.stored(:local, "collar-book") == before
+  expect saved_book(tab) == before
   tab.click("Batteries")
   tab.press(key)
-  expect tab.stored(:local, "collar-book") != before
+  expect saved_book(tab) != before
 }

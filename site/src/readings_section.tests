@@ -2,21 +2,20 @@ import json
 import test_tabs { BrowserTab, css, open_tab, role }
 import ./days { date_of }
 import ./examples { day, reading }
-import ./visits { add_reading, figures, open_with, read_bear, reading_rows, remove_reading }
+import ./visits {
+  add_reading, figures, hourly, open_bear, open_read_bear, put_saved_book, read_bear, reading_rows,
+  remove_reading, saved_book,
+}
 
 with test_tabs
 
 const may_20 = reading("2027-05-20", 4000, 4200)
 
-fn open_on(today: Str, release: Str, readings: List<Reading> = []) -> BrowserTab {
-  open_with(read_bear(release, readings), "/?deployment=3", today: today)
-}
-
 // In the best case and then the worst.
 fn to_spare(tab: BrowserTab) -> List<Text> { tab.texts(css(".ledger tr:last-child td"))[3..] }
 
 test "a reading narrows the dates, a second replaces it, and removing it asks first" {
-  tab = open_on("2027-05-20", "2027-09-01")
+  tab = open_bear("2027-09-01", hourly, today: "2027-05-20")
   expect tab.texts(css("h1")) == ["Bear At risk"]
   expect (figures(tab)[0], figures(tab)[7]) == ("Aug 4, 2027", "2,640 to 5,600 mAh")
 
@@ -49,7 +48,7 @@ test "a reading narrows the dates, a second replaces it, and removing it asks fi
 const call = "recover it as soon as possible"
 
 test "a good reading ends the call to recover a collar, and gentler schedules are offered" {
-  tab = open_on("2027-08-20", "2028-03-01")
+  tab = open_bear("2028-03-01", hourly, today: "2027-08-20")
   expect tab.has_text(css(".verdict"), call)
   add_reading(tab, "2027-08-20", "3500", "3700")
   expect not tab.has_text(css(".verdict"), call)
@@ -62,7 +61,7 @@ test "a good reading ends the call to recover a collar, and gentler schedules ar
 }
 
 test "a poor reading leaves the call to recover it" {
-  tab = open_on("2027-08-20", "2028-03-01")
+  tab = open_bear("2028-03-01", hourly, today: "2027-08-20")
   add_reading(tab, "2027-08-20", "200", "400")
   expect tab.texts(css("h1")) == ["Bear Won't last"] and tab.has_text(css(".verdict"), call)
   expect figures(tab)[2..6]
@@ -77,7 +76,7 @@ test "a reading that doesn't fit is saved, and is marked with its gap" {
     ("100", "200", "2,440 mAh too low, reckoned from new", "Bear Won't last", "May 18, 2027"),
   )
 
-  tab = open_on("2027-05-20", "2027-08-01")
+  tab = open_bear("2027-08-01", hourly, today: "2027-05-20")
   expect tab.texts(css("h1")) == ["Bear Will last"]
   add_reading(tab, "2027-05-20", low, high)
   expect reading_rows(tab) == ["May 20, 2027|{low}|{high}|{mark}"]
@@ -96,9 +95,11 @@ test "a reading that doesn't fit is saved, and is marked with its gap" {
 }
 
 test "the warning goes with a later reading that fits, though the mark stays" {
-  tab = open_on("2027-05-20", "2027-08-01", [
-    reading("2027-05-13", 1800, 5900), reading("2027-05-19", 5700, 5750),
-  ])
+  tab = open_read_bear(
+    "2027-08-01",
+    [reading("2027-05-13", 1800, 5900), reading("2027-05-19", 5700, 5750)],
+    today: "2027-05-20",
+  )
   expect tab.count(css(".doubt")) == 1
   add_reading(tab, "2027-05-20", "5500", "5700")
   expect tab.count(css(".doubt")) == 0
@@ -113,7 +114,7 @@ test "a burst is weighed from the latest reading on" {
     ("2027-06-01", "2027-06-08", false, "Sep 19, 2027", "550"),
   )
 
-  tab = open_on("2027-05-20", "2027-09-01", [may_20])
+  tab = open_read_bear("2027-09-01", [may_20], today: "2027-05-20")
   tab.type("Start from", "Burst")
   tab.type("First day", first)
   tab.type("Last day, if any", last)
@@ -124,8 +125,8 @@ test "a burst is weighed from the latest reading on" {
 }
 
 test "a reading that's out of range is refused with its reason, and one of nothing is saved" {
-  tab = open_on("2027-05-20", "2027-09-01", [may_20])
-  saved = tab.stored(:local, "collar-book")
+  tab = open_read_bear("2027-09-01", [may_20], today: "2027-05-20")
+  saved = saved_book(tab)
   for (on, low, high, reason) in [
     ("2027-05-21", "4000", "4200", "A reading can't be for a day after today."),
     ("2026-10-31", "4000", "4200", "That battery wasn't made until Nov 1, 2026."),
@@ -137,7 +138,7 @@ test "a reading that's out of range is refused with its reason, and one of nothi
   ] {
     add_reading(tab, on, low, high)
     expect tab.texts(css("dialog [role=alert]")) == [reason]
-    expect tab.stored(:local, "collar-book") == saved
+    expect saved_book(tab) == saved
     tab.click("Cancel")
   }
 
@@ -146,7 +147,7 @@ test "a reading that's out of range is refused with its reason, and one of nothi
 }
 
 test "two tabs that add readings at once keep both" {
-  first = open_on("2027-05-20", "2027-09-01")
+  first = open_bear("2027-09-01", hourly, today: "2027-05-20")
   second = open_tab("/?deployment=3")
   first.click("Add a reading")
   first.type("Low, in mAh", "4000")
@@ -157,12 +158,12 @@ test "two tabs that add readings at once keep both" {
 }
 
 test "a yes doesn't remove a reading that another tab has put in its place" {
-  tab = open_on("2027-05-20", "2027-09-01", [may_20])
+  tab = open_read_bear("2027-09-01", [may_20], today: "2027-05-20")
   tab.click("Remove the reading for May 20, 2027")
   newer = json.encode(read_bear("2027-09-01", [reading("2027-05-20", 3000, 3200)]))
-  tab.store(:local, "collar-book", newer, is_heard: each(true, false))
+  put_saved_book(tab, newer, is_heard: each(true, false))
   tab.click(role(:button, "Remove"))
-  expect tab.stored(:local, "collar-book") == newer
+  expect saved_book(tab) == newer
   expect tab.has_text(css(".toasts"), "That's no longer in the book.")
 }
 
@@ -174,14 +175,14 @@ test "many readings come in pages, with the latest first" {
     high: 6000 - 200 * i,
   })
 
-  tab = open_on("2027-05-20", "2027-09-01", weekly)
+  tab = open_read_bear("2027-09-01", weekly, today: "2027-05-20")
   expect reading_rows(tab).size == 10 and reading_rows(tab)[0] == "May 18, 2027|3,400|3,400|Fits"
   tab.click("Next page")
   expect reading_rows(tab).last() == "Feb 16, 2027|6,000|6,000|Fits"
 }
 
 test "if the clock is put back, a later reading still counts, and nothing is offered from before it" {
-  tab = open_on("2027-05-01", "2027-10-01", [may_20])
+  tab = open_read_bear("2027-10-01", [may_20], today: "2027-05-01")
   expect figures(tab)[0] == "Sep 19, 2027" and tab.count(css(".offers")) == 0
   tab.type("First day", "2027-05-20")
   expect tab.count(css(".offers .card")) > 0

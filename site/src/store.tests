@@ -1,6 +1,9 @@
 import json
 import test_tabs { BrowserTab, css, open_tab, role }
-import ./visits { choose, delete_deployment, deploy, figures, open_with, wolf_book }
+import ./visits {
+  choose, delete_deployment, deploy, figures, open_with, open_wolf, put_saved_book, saved_book,
+  wolf_book,
+}
 
 with test_tabs
 
@@ -11,7 +14,7 @@ fn try_burst(tab: BrowserTab, first_day: Str, last_day: Str) {
 }
 
 test "a deletion can be undone and redone, by button or by key" {
-  tab = open_with(wolf_book("2027-07-09"), "/?deployment=3")
+  tab = open_wolf("2027-07-09")
   expect tab.is_disabled("Undo")
   delete_deployment(tab, "Wolf")
   tab.click("Undo")
@@ -49,9 +52,9 @@ test "a tab that slept through another's change can't undo or redo over it" {
 
   var newer = wolf_book("2027-07-09")
   deploy(edit newer, "Elk", "2027-07-09")
-  tab.store(:local, "collar-book", json.encode(newer), is_heard: false)
+  put_saved_book(tab, json.encode(newer), is_heard: false)
   tab.click(each("Undo", "Redo"))
-  expect tab.stored(:local, "collar-book") == json.encode(newer)
+  expect saved_book(tab) == json.encode(newer)
   expect tab.is_visible("Another tab has changed the book, so this was left as it is.")
   expect tab.is_disabled("Undo") and tab.is_disabled("Redo")
 }
@@ -71,7 +74,7 @@ test "a change that couldn't be stored can still be undone" {
 
 test "two tabs can't each plan a burst, if only one of them would last" {
   // There are 1,710 mAh to spare, and 45 days at twice the pace take 1,080 more.
-  first = open_with(wolf_book("2027-06-09"), "/?deployment=3")
+  first = open_wolf("2027-06-09")
   second = open_tab("/?deployment=3")
   try_burst(first, "2027-03-02", "2027-04-15")
   try_burst(second, "2027-04-16", "2027-05-30")
@@ -92,7 +95,7 @@ test "a form for something that another tab has deleted doesn't bring it back" {
 }
 
 test "a form that was open all along doesn't wipe a recovery that another tab entered" {
-  first = open_with(wolf_book("2027-07-09"), "/?deployment=3")
+  first = open_wolf("2027-07-09")
   first.click("Edit")
   second = open_tab("/?deployment=3")
   second.click("Mark as recovered")
@@ -133,10 +136,10 @@ test "of two forms that are open at once, the second is saved only if it's for a
   early.fill(first, early.one)
   late.fill(second, late.other)
   first.click("Save")
-  saved = first.stored(:local, "collar-book")
+  saved = saved_book(first)
   second.click("Save")
 
   is_same_record = early.address == late.address
-  expect (second.stored(:local, "collar-book") == saved) == is_same_record
+  expect (saved_book(second) == saved) == is_same_record
   expect second.is_visible(role(:alert)) == is_same_record
 }

@@ -103,16 +103,38 @@ pub fn three_animals_book() -> Book {
   book
 }
 
-pub fn open_bear(release: Str, opening: Schedule, changes: List<Change> = []) -> BrowserTab {
-  open_with(bear_book(release, opening, changes), "/?deployment=3")
+// From tomorrow, 2 March, the wolf has 4,710 mAh to spend at worst. A day costs 6, and each fix 1.
+pub fn open_wolf(release: Str) -> BrowserTab { open_with(wolf_book(release), "/?deployment=3") }
+
+pub fn open_bear(
+  release: Str,
+  opening: Schedule,
+  changes: List<Change> = [],
+  today: Str = "2027-03-01",
+) -> BrowserTab {
+  open_with(bear_book(release, opening, changes), "/?deployment=3", today: today)
+}
+
+pub fn open_read_bear(release: Str, readings: List<Reading>, today: Str) -> BrowserTab {
+  open_with(read_bear(release, readings), "/?deployment=3", today: today)
 }
 
 pub fn open_with(book: Book, address: Str = "/", today: Str = "2027-03-01") -> BrowserTab {
   tab = open_blank_tab()
   wait(24h * (day(today) - day("2027-03-01")))
-  tab.store(:local, "collar-book", json.encode(book))
+  put_saved_book(tab, json.encode(book))
   tab.visit(address)
   tab
+}
+
+const storage_key = "collar-book"
+
+// The text that the tab's browser holds, if anything has been saved.
+pub fn saved_book(tab: BrowserTab) -> Text? { tab.stored(:local, storage_key) }
+
+// Saves this text as another tab would. A tab that's frozen doesn't hear of it.
+pub fn put_saved_book(tab: BrowserTab, text: Str, is_heard: Bool = true) {
+  tab.store(:local, storage_key, text, is_heard: is_heard)
 }
 
 pub fn figures(tab: BrowserTab) -> List<Text> { tab.texts(css(".stats dd")) }
