@@ -5,7 +5,7 @@ import ./deployment { Deployment }
 import ./examples { battery, between, collar, date, day, steady, wolf }
 import ./hardware { Battery, Collar, Cost, Share }
 import ./program { Program }
-import ./visits { deploy, figures, open_with, wolf_book }
+import ./visits { charge_today, deploy, figure, last_safe_day, open_with, wolf_book }
 
 with test_tabs
 
@@ -61,7 +61,7 @@ test "a book of 300 deployments opens, and takes a change" {
   var large = wolf_book("2029-02-09")
   for number in 1..300 { deploy(edit large, "Deer {number}", "2029-02-09") }
   tab = open_with(large)
-  expect figures(tab)[0] == "300" and tab.count(css(".row-link")) == 25
+  expect figure(tab, "In the field")[0] == "300" and tab.count(css(".row-link")) == 25
   tab.click("Wolf")
   tab.type("Pace", "-6")
   expect tab.is_enabled("Record this change")
@@ -91,7 +91,7 @@ test "two years of weekly readings for 300 collars can be pasted at once" {
 
   tab = open_with(large, today: "2029-02-06")
   paste_and_open_wolf(tab, lines, "31,200")
-  expect tab.count(css("line.reading")) == 104 and figures(tab)[7] == "1,350 to 1,550 mAh"
+  expect tab.count(css("line.reading")) == 104 and charge_today(tab) == "1,350 to 1,550 mAh"
 }
 
 // A claim says nothing about a call that panics, so these try the ends of every range.
@@ -133,7 +133,7 @@ test "the highest costs, over the longest deployment, have no safe day" {
   }))
 
   tab.click("Wolf")
-  expect tab.is_visible("Won't last") and figures(tab)[0] == "None"
+  expect tab.is_visible("Won't last") and last_safe_day(tab) == "None"
   expect tab.has_text(css(".offers"), "Even the slowest pace")
 
   // Each of 40,177 days takes 1,440 fixes, at 1,000 mAh apiece.
@@ -144,7 +144,7 @@ test "a collar that costs nothing lasts on the smallest battery, past the end of
   set_time_limit(120s)
   tab = open_with(extreme_book(Cost { low: 0, high: 0 }, 1, Share { low: 0, high: 0 }))
   tab.click("Wolf")
-  expect tab.is_visible("Will last") and figures(tab)[0] == "Dec 29, 2104 or later"
+  expect tab.is_visible("Will last") and last_safe_day(tab) == "Dec 29, 2104 or later"
   expect tab.has_text(css(".offers"), "No quicker pace")
 }
 
@@ -181,5 +181,5 @@ test "the largest battery takes a reading for every day since 1990, latest first
 
   paste_and_open_wolf(tab, lines, "13,574")
   expect tab.is_visible("13,573 readings don't fit.")
-  expect figures(tab)[7] == "1,000,000 to 1,000,000 mAh"
+  expect charge_today(tab) == "1,000,000 to 1,000,000 mAh"
 }

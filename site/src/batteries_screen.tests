@@ -2,8 +2,8 @@ import test_tabs { BrowserTab, css, open_tab, role }
 import ./deployment { Deployment }
 import ./examples { between, date, day, reading }
 import ./visits {
-  add_reading, burst, choose, deploy, figures, lynx_book, open_with, read_bear, reading_rows,
-  remove_reading, rows, widths, wolf_book,
+  add_reading, burst, choose, deploy, figure, figures, last_safe_day, lynx_book, open_with,
+  read_bear, reading_rows, remove_reading, rows, widths, wolf_book,
 }
 
 with test_tabs
@@ -100,7 +100,7 @@ test "nothing that has drawn on a battery is deleted without a yes, and a plan i
 
 test "a reading on the shelf counts in the battery's next deployment, and not in its last" {
   tab = open_with(lynx_book(), "/?deployment=9", today: "2027-09-01")
-  expect tab.texts(css("h1")) == ["Lynx At risk"] and figures(tab)[0] == "Sep 7, 2027"
+  expect tab.texts(css("h1")) == ["Lynx At risk"] and last_safe_day(tab) == "Sep 7, 2027"
   tab.click("Batteries")
   tab.click("None yet")
   add_reading(tab, "2027-08-10", "3000", "3200")
@@ -110,14 +110,14 @@ test "a reading on the shelf counts in the battery's next deployment, and not in
   expect rows(tab) == ["B-1 C cell|With Lynx|Nov 1, 2026|7,300|2,956 to 3,178 mAh|1 reading|"]
 
   tab.click("With Lynx")
-  expect tab.texts(css("h1")) == ["Lynx Will last"] and figures(tab)[0] == "Apr 8, 2028"
+  expect tab.texts(css("h1")) == ["Lynx Will last"] and last_safe_day(tab) == "Apr 8, 2028"
   tab.visit("/?deployment=3")
   expect tab.has_text(css(".verdict"), "with 450 to 4,762 mAh left")
 
   tab.click("Batteries")
   tab.click("1 reading")
   remove_reading(tab, "Aug 10, 2027")
-  expect figures(tab)[1] == "388 to 4,731 mAh"
+  expect figure(tab, "Left today")[1] == "388 to 4,731 mAh"
 }
 
 fn open_read_battery() -> BrowserTab {

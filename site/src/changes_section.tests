@@ -10,8 +10,8 @@ import ./plans { Kind, Spell, Spells, drawn_mission, start }
 import ./program { Change }
 import ./trial { overridden }
 import ./visits {
-  bear_book, burst, den, figures, hourly, open_bear, open_with, put_saved_book, saved_book, slow,
-  wolf_book,
+  bear_book, burst, den, hourly, last_safe_day, open_bear, open_with, put_saved_book, saved_book,
+  slow, wolf_book,
 }
 
 with test_tabs
@@ -31,14 +31,15 @@ test "removing a change brings back what it hid, and a double click removes only
     "Every 60 From the start, in batches of 4 All year, all day, every 1 h",
     "Every 90 From Mar 2, 2027, in batches of 4 All year, all day, every 90 min",
   ]
-  expect figures(tab)[0] == "Oct 1, 2027"
+  expect last_safe_day(tab) == "Oct 1, 2027"
 }
 
 test "a change after the release isn't called never in force, since it costs safe days" {
   tab = open_bear("2027-06-09", hourly, [between("2027-06-20", "2027-06-30", burst)])
-  expect tab.texts(css(".changes .badge")) == ["After release"] and figures(tab)[0] == "Jul 9, 2027"
+  expect tab.texts(css(".changes .badge")) == ["After release"]
+    and last_safe_day(tab) == "Jul 9, 2027"
   tab.click("Remove change 1")
-  expect figures(tab)[0] == "Aug 4, 2027"
+  expect last_safe_day(tab) == "Aug 4, 2027"
 }
 
 // The release is on day 29.
@@ -112,9 +113,9 @@ test "if a removal leaves the last safe day alone, the question gives what's to 
 
 test "a removal takes one click if the collar still lasts" {
   tab = open_bear("2027-10-01", slow, [denning])
-  expect figures(tab)[0] == "Aug 9, 2028"
+  expect last_safe_day(tab) == "Aug 9, 2028"
   tab.click("Remove change 1")
-  expect question(tab).is_empty() and figures(tab)[0] == "Apr 27, 2028"
+  expect question(tab).is_empty() and last_safe_day(tab) == "Apr 27, 2028"
 }
 
 test "a yes doesn't cover what another tab has changed since the question was put" {
@@ -151,7 +152,7 @@ test "a removal is weighed from the latest reading, by the button and by Undo" {
   tab.click("Remove change 1")
   expect question(tab)[1].starts_with("The days since Apr 1, 2027")
   say_yes(tab)
-  expect tab.is_visible("Won't last") and figures(tab)[0] == "Sep 6, 2027"
+  expect tab.is_visible("Won't last") and last_safe_day(tab) == "Sep 6, 2027"
 
   tab.type("Start from", "Den")
   tab.type("First day", "2027-06-01")

@@ -1,5 +1,5 @@
 import test_tabs { BrowserTab, css, role }
-import ./visits { choose, figures, open_with, rows, wolf_book }
+import ./visits { choose, last_safe_day, open_with, rows, wolf_book }
 
 with test_tabs
 
@@ -44,7 +44,7 @@ test "a corrected cost reaches the forecast, and a canceled one doesn't" {
   tab.click("With Wolf")
 
   // At 60 mAh a day, the 5,340 last for 88 whole days from 9 February.
-  expect figures(tab)[0] == "May 7, 2027"
+  expect last_safe_day(tab) == "May 7, 2027"
 }
 
 test "a copy can be deleted, but a collar that has gone out can't" {

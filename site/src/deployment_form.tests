@@ -2,7 +2,8 @@ import json
 import test_tabs { BrowserTab, css, role }
 import ./examples { date, reading }
 import ./visits {
-  deploy, figures, open_with, put_saved_book, read_bear, saved_book, with_spare, wolf_book,
+  deploy, figure, last_safe_day, open_with, put_saved_book, read_bear, saved_book, with_spare,
+  wolf_book,
 }
 
 with test_tabs
@@ -37,7 +38,7 @@ test "a new deployment is forecast as it's typed, from what its battery has left
   tab.type("Days to find it", "30")
   expect tab.texts(css(".preview")) == ["Will last Last safe day: Dec 3, 2027"]
   tab.click("Save")
-  expect tab.texts(css("h1")) == ["Lynx Will last"] and figures(tab)[0] == "Dec 3, 2027"
+  expect tab.texts(css("h1")) == ["Lynx Will last"] and last_safe_day(tab) == "Dec 3, 2027"
   expect tab.is_visible("Earlier use: Elk")
 }
 
@@ -78,7 +79,7 @@ test "a correction keeps the schedule changes, even one that another tab has jus
 
   // From 2 March, 4,710 mAh last for 261 whole days.
   tab.click("Save")
-  expect figures(tab)[..2] == ["Nov 17, 2027", "16 days after release"]
+  expect figure(tab, "Last safe day to recover") == ["Nov 17, 2027", "16 days after release"]
 }
 
 const low_reading = reading("2027-05-20", 1000, 2700)
@@ -100,7 +101,7 @@ const two_stay = "Battery B-1 keeps 2 readings from this deployment's days. They
 test "another battery needs a yes if the old one keeps a reading, and one Undo brings it back" {
   tab = edit_bear(read_bear("2027-07-01", [low_reading]))
   before = saved_book(tab)
-  expect figures(tab)[0] == "Jun 11, 2027"
+  expect last_safe_day(tab) == "Jun 11, 2027"
   tab.type("Study", "Denali")
   save_with_spare(tab)
   expect tab.is_visible("Give Bear another battery?") and tab.is_visible(one_stays)
@@ -111,12 +112,12 @@ test "another battery needs a yes if the old one keeps a reading, and one Undo b
 
   tab.click("Save")
   tab.click("Change the battery")
-  expect tab.count(css("dialog")) == 0 and figures(tab)[0] == "Aug 4, 2027"
+  expect tab.count(css("dialog")) == 0 and last_safe_day(tab) == "Aug 4, 2027"
   tab.click("Batteries")
   expect tab.texts(css(`td a[href*="battery="]`)) == ["1 reading", "None yet"]
   tab.back()
   tab.click("Undo")
-  expect saved_book(tab) == before and figures(tab)[0] == "Jun 11, 2027"
+  expect saved_book(tab) == before and last_safe_day(tab) == "Jun 11, 2027"
 }
 
 test "another battery is saved with no question if the old one was only read before the start" {

@@ -5,8 +5,8 @@ import ./deployment { Deployment }
 import ./examples { battery, collar, date, day, reading, wolf }
 import ./hardware { Battery, Collar, Share }
 import ./visits {
-  bear_book, den, deploy, figures, hourly, open_bear, open_with, open_wolf, read_bear, rows,
-  wolf_book,
+  bear_book, charge_today, den, deploy, figure, figures, hourly, open_bear, open_with, open_wolf,
+  read_bear, rows, wolf_book,
 }
 
 with test_tabs
@@ -34,8 +34,8 @@ test "a deployment gives its last safe day, and early and late dates" {
 test "the late dates allow for a collar that's on the ground, with only its beacon to run" {
   // At best it drops off with 4,416 mAh, and the beacon takes 5 a day where Hourly takes 16.
   tab = open_bear("2027-08-01", hourly)
-  expect figures(tab)[2..6]
-    == ["Early Aug 5, 2027", "Late Nov 2, 2029", "Early Sep 4, 2027", "Late Jan 1, 2030"]
+  expect figure(tab, "Runs out, and positions stop") == ["Early Aug 5, 2027", "Late Nov 2, 2029"]
+  expect figure(tab, "Beacon goes silent") == ["Early Sep 4, 2027", "Late Jan 1, 2030"]
   expect rows(tab).last() == "To spare at release|||4,116|120"
   tab.click(css("summary"))
   expect tab.has_text(css(".ledger details"), "whichever costs less in the best")
@@ -43,8 +43,9 @@ test "the late dates allow for a collar that's on the ground, with only its beac
 
 test "the late dates allow for a collar that stays on, if its schedule costs less than its beacon" {
   // At best, Den takes 4.5 mAh a day.
-  expect figures(open_bear("2027-08-01", den))[2..6]
-    == ["Early Sep 17, 2028", "Late Apr 22, 2031", "Early Oct 17, 2028", "Late Jun 21, 2031"]
+  tab = open_bear("2027-08-01", den)
+  expect figure(tab, "Runs out, and positions stop") == ["Early Sep 17, 2028", "Late Apr 22, 2031"]
+  expect figure(tab, "Beacon goes silent") == ["Early Oct 17, 2028", "Late Jun 21, 2031"]
 }
 
 test "a battery keeps what its collar may have saved on the ground, for its next deployment too" {
@@ -64,7 +65,7 @@ test "a battery keeps what its collar may have saved on the ground, for its next
   tab.visit("/?show=batteries")
   expect tab.texts(css(".left")) == ["432 to 4,753 mAh"]
   tab.visit("/?deployment={next}")
-  expect figures(tab)[7] == "432 to 4,753 mAh"
+  expect charge_today(tab) == "432 to 4,753 mAh"
 }
 
 test "the verdict names the date that decides it" {
@@ -99,7 +100,7 @@ test "a collar that's due back is told that it's past its last safe day" {
   expect tab.texts(css(".verdict.danger")) == [
     "This collar was due to drop off on Aug 1, 2027, and hasn't been marked as recovered. Its last safe day was 16 days ago, so recover it as soon as possible.",
   ]
-  expect tab.texts(css("h1")) == ["Bear Due back"] and figures(tab)[7] == "160 to 4,326 mAh"
+  expect tab.texts(css("h1")) == ["Bear Due back"] and charge_today(tab) == "160 to 4,326 mAh"
 }
 
 test "a collar that had no safe day says so in place of a count" {

@@ -2,7 +2,7 @@ import test_tabs { css, open_tab, wait }
 import ./book { Book }
 import ./deployment { Deployment }
 import ./examples { date, day, reading }
-import ./visits { deploy, figures, lynx_book, open_with, rows, widths }
+import ./visits { deploy, figure, figures, lynx_book, open_with, rows, widths }
 
 with test_tabs
 
@@ -85,9 +85,9 @@ test "a collar that hasn't gone out yet is counted apart, and has longer to run"
   for animal in ["Moose", "Wolf"] { deploy(edit book, animal, "2027-07-09") }
   moose = book.deployments.get(3) else panic("the moose was added first")
   _ = book.save_details(3, Deployment { ..moose, start: date("2027-03-02") })
-  shown = figures(open_with(book))
-  expect shown[..2] == ["1", "1 more planned"]
-    and shown[6..] == ["Aug 4, 2027", "Wolf, in 156 days"]
+  tab = open_with(book)
+  expect figure(tab, "In the field") == ["1", "1 more planned"]
+  expect figure(tab, "Nearest last safe day") == ["Aug 4, 2027", "Wolf, in 156 days"]
 }
 
 test "the list gives each collar's latest reading, and marks one that doesn't fit, in the same order" {

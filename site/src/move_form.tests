@@ -2,8 +2,8 @@ import json
 import test_tabs { BrowserTab, css, open_tab, role, wait }
 import ./examples { between, date, day, reading }
 import ./visits {
-  bear_book, burst, den, figures, hourly, open_bear, open_with, put_saved_book, reading_rows, rows,
-  saved_book, slow,
+  bear_book, burst, charge_today, den, hourly, last_safe_day, open_bear, open_with, put_saved_book,
+  reading_rows, rows, saved_book, slow, to_spare,
 }
 
 with test_tabs
@@ -34,17 +34,10 @@ fn listed(tab: BrowserTab) -> List<Text> {
   tab.texts(css(".changes .list > li")).map(it => Text(it.cut_text(", in batches").0))
 }
 
-fn to_spare(tab: BrowserTab) -> Text {
-  rows(tab)
-      .first_where(it => it.starts_with("To spare"))
-      .map(it => Text(it.cut_last('|').1 else ""))
-    else panic("the ledger ends with what's to spare")
-}
-
 test "a burst is moved and made longer, and one Undo takes that back" {
   tab = open_calving()
   before = saved_book(tab)
-  expect figures(tab)[0] == "Jul 11, 2027" and tab.count(css(".changes button")) == 2
+  expect last_safe_day(tab) == "Jul 11, 2027" and tab.count(css(".changes button")) == 2
   tab.click("Move the days of change 1")
   expect tab.value(first_field) == "2027-05-01" and tab.value(last_field) == "2027-05-10"
   enter(tab, "2027-05-08", "2027-05-17")
@@ -59,23 +52,24 @@ test "a burst is moved and made longer, and one Undo takes that back" {
   expect saved_book(tab) == before
 
   tab.click("Save")
-  expect tab.count(css("dialog")) == 0 and figures(tab)[0] == "Jul 4, 2027"
+  expect tab.count(css("dialog")) == 0 and last_safe_day(tab) == "Jul 4, 2027"
   expect listed(tab) == ["Hourly From the start", "Burst May 8, 2027 to May 20, 2027"]
-  expect rows(tab)[2].starts_with("Hourly Feb 9, 2027 to May 7, 2027|") and to_spare(tab) == "114"
+  expect rows(tab)[2].starts_with("Hourly Feb 9, 2027 to May 7, 2027|")
+    and to_spare(tab).worst == "114"
 
   tab.click("Undo")
-  expect listed(tab)[1] == "Burst May 1, 2027 to May 10, 2027" and to_spare(tab) == "330"
+  expect listed(tab)[1] == "Burst May 1, 2027 to May 10, 2027" and to_spare(tab).worst == "330"
   expect saved_book(tab) == before and tab.is_disabled("Undo")
 }
 
 test "ending a burst today doesn't correct the record" {
   tab = open_calving(today: "2027-05-05")
-  expect figures(tab)[7] == "2,802 to 5,696 mAh"
+  expect charge_today(tab) == "2,802 to 5,696 mAh"
   begin_move(tab, "2027-05-01", "2027-05-05")
   expect answer(tab)
     == ["360 fewer positions planned.", "Last safe day: Jul 23, 2027. 22 days after release."]
   tab.click("Save")
-  expect figures(tab)[0] == "Jul 23, 2027" and figures(tab)[7] == "2,802 to 5,696 mAh"
+  expect last_safe_day(tab) == "Jul 23, 2027" and charge_today(tab) == "2,802 to 5,696 mAh"
 }
 
 test "a change that's moved still gives way to one that was entered after it" {
@@ -96,7 +90,7 @@ test "a change that's moved still gives way to one that was entered after it" {
   begin_move(tab, "2027-05-12", "2027-05-14")
   tab.click("Save")
   expect tab.texts(css(".changes li:nth-child(2) .badge")) == ["Never in force"]
-  expect figures(tab)[0] == "Aug 11, 2027"
+  expect last_safe_day(tab) == "Aug 11, 2027"
 }
 
 test "moving days that are over corrects the record, but not what a later reading says" {
@@ -111,31 +105,31 @@ test "moving days that are over corrects the record, but not what a later readin
   }
 
   tab = open_with(book, "/?deployment=3", today: "2027-06-01")
-  expect figures(tab)[7] == was and (figures(tab)[0] == safe) == is_read
+  expect charge_today(tab) == was and (last_safe_day(tab) == safe) == is_read
   begin_move(tab, "2027-05-01", "2027-05-04")
   expect answer(tab)[0] == "432 fewer positions planned."
   expect answer(tab)[2..] == ["This corrects the record."]
   tab.click("Save")
   expect listed(tab)[1] == "Burst May 1, 2027 to May 4, 2027"
-  expect figures(tab)[7] == now and figures(tab)[0] == safe
+  expect charge_today(tab) == now and last_safe_day(tab) == safe
 }
 
 test "a change runs on once its last day is cleared, and can be given one again" {
   tab = open_bear("2028-01-01", hourly, [between("2027-04-01", "2027-06-30", slow)])
-  expect tab.is_visible("At risk") and figures(tab)[0] == "Sep 28, 2027"
+  expect tab.is_visible("At risk") and last_safe_day(tab) == "Sep 28, 2027"
   tab.click("Move the days of change 1")
   if each(true, false) { tab.click("Clear the last day") } else { tab.type(last_field, "") }
   expect answer(tab)
     == ["3,330 fewer positions planned.", "Last safe day: Feb 11, 2028. 41 days after release."]
   tab.click("Save")
-  expect tab.is_visible("Will last") and figures(tab)[0] == "Feb 11, 2028"
-  expect listed(tab)[1] == "Slow From Apr 1, 2027" and to_spare(tab) == "498"
+  expect tab.is_visible("Will last") and last_safe_day(tab) == "Feb 11, 2028"
+  expect listed(tab)[1] == "Slow From Apr 1, 2027" and to_spare(tab).worst == "498"
 
   tab.click("Move the days of change 1")
   expect tab.value(last_field) == ""
   tab.type(last_field, "2027-12-31")
   tab.click("Save")
-  expect listed(tab)[1] == "Slow Apr 1, 2027 to Dec 31, 2027" and to_spare(tab) == "480"
+  expect listed(tab)[1] == "Slow Apr 1, 2027 to Dec 31, 2027" and to_spare(tab).worst == "480"
 }
 
 fn expect_no_save(tab: BrowserTab, reason: Str) {
@@ -277,7 +271,7 @@ test "two tabs can't each stretch a burst, if only one of them would last" {
   second.type(last_field, "2027-06-04")
   expect second.is_enabled("Save")
   first.click("Save")
-  expect second.is_disabled("Save") and to_spare(second) == "42"
+  expect second.is_disabled("Save") and to_spare(second).worst == "42"
 }
 
 test "a move can be made by keyboard alone, and the focus goes back to its button" {

@@ -6,7 +6,8 @@ import ./program { Change }
 import ./schedule { Period, Schedule }
 import ./season { all_year }
 import ./visits {
-  bear_book, burst, den, figures, hourly, open_bear, open_with, open_wolf, slow, wolf_book,
+  bear_book, burst, den, figure, hourly, last_safe_day, open_bear, open_with, open_wolf, slow,
+  wolf_book,
 }
 
 with test_tabs
@@ -34,7 +35,7 @@ test "a flagged collar is offered gentler schedules, and taking one clears the f
   expect tab.is_focused("Record this change")
   expect tab.is_visible("Yes, that would last.") and tab.is_visible("At risk")
   tab.click("Record this change")
-  expect tab.is_visible("Will last") and figures(tab)[0] == "Oct 1, 2027"
+  expect tab.is_visible("Will last") and last_safe_day(tab) == "Oct 1, 2027"
 }
 
 test "a collar with room is told the most it could record, and a request for more is cut back to it" {
@@ -94,7 +95,8 @@ test "bringing the release forward to the last safe day clears the flag" {
   tab = open_wolf("2027-09-17")
   expect tab.has_text(css(".offers"), "end the deployment 44 days early")
   tab.click("Release on Aug 4, 2027")
-  expect tab.is_visible("Will last") and figures(tab)[..2] == ["Aug 4, 2027", "On the release day"]
+  expect tab.is_visible("Will last")
+    and figure(tab, "Last safe day to recover") == ["Aug 4, 2027", "On the release day"]
 }
 
 fn open_denning_bear() -> BrowserTab {
@@ -104,7 +106,7 @@ fn open_denning_bear() -> BrowserTab {
 test "offers made during a burst end with it, and don't outpace the slow schedule that follows" {
   // It's 216 mAh short, and has 9 days of the burst to go. Batches of 8 would save just that.
   tab = open_bear("2028-02-01", slow, [between("2027-02-25", "2027-03-10", burst)])
-  expect tab.is_visible("At risk") and figures(tab)[0] == "Jan 13, 2028"
+  expect tab.is_visible("At risk") and last_safe_day(tab) == "Jan 13, 2028"
   expect offers(tab) == [
     "Keep every fix, and transmit less often",
     "Every 15 min, in batches of 9",
@@ -122,7 +124,7 @@ test "offers made during a burst end with it, and don't outpace the slow schedul
 test "an offer ends before the den, and is recorded with that last day" {
   // It's 635 mAh short, with 121 days before the den. Batches of 7 would save 622.
   tab = open_denning_bear()
-  expect tab.is_visible("At risk") and figures(tab)[0] == "Dec 1, 2027"
+  expect tab.is_visible("At risk") and last_safe_day(tab) == "Dec 1, 2027"
   listed = offers(tab)
   expect listed == [
     "Keep every fix, and transmit less often",
@@ -139,14 +141,14 @@ test "an offer ends before the den, and is recorded with that last day" {
   tab.click("Try: Keep every fix, and transmit less often")
   expect tab.value("Last day, if any") == "2027-06-30" and offers(tab) == listed
   tab.click("Record this change")
-  expect tab.is_visible("Will last") and figures(tab)[0] == "Mar 10, 2028"
+  expect tab.is_visible("Will last") and last_safe_day(tab) == "Mar 10, 2028"
   expect tab.texts(css(".stints .recording")) == ["Hourly", "Hourly, batched", "Den"]
 }
 
 test "an offer that drops a planned burst doesn't say that it keeps every fix" {
   // It's 600 mAh short, and batches of 24 would save just that in the 60 days before the burst.
   tab = open_bear("2027-08-01", hourly, [between("2027-05-01", "2027-05-10", burst)])
-  expect tab.is_visible("At risk") and figures(tab)[0] == "Jul 11, 2027"
+  expect tab.is_visible("At risk") and last_safe_day(tab) == "Jul 11, 2027"
   expect offers(tab) == [
     "Stay on Hourly",
     "Every 1 h, in batches of 4",

@@ -2,7 +2,7 @@ import json
 import test_tabs { BrowserTab, css }
 import ./examples { reading }
 import ./visits {
-  figures, open_with, put_saved_book, read_bear, reading_rows, remove_reading, saved_book,
+  last_safe_day, open_with, put_saved_book, read_bear, reading_rows, remove_reading, saved_book,
   three_animals_book,
 }
 
@@ -35,7 +35,7 @@ test "a paste says how many readings were saved, and which don't fit" {
   tab.click("Done")
   expect tab.is_visible("Dates may be wrong")
   tab.click("Bear")
-  expect tab.texts(css("h1")) == ["Bear Will last"] and figures(tab)[0] == "Sep 12, 2027"
+  expect tab.texts(css("h1")) == ["Bear Will last"] and last_safe_day(tab) == "Sep 12, 2027"
   expect tab.has_text(css(".doubt"), "These dates may be wrong.")
 
   remove_reading(tab, "May 20, 2027")

@@ -2,8 +2,8 @@ import test_tabs { BrowserTab, css, open_tab, role, wait }
 import ./examples { battery, between, steady }
 import ./hardware { Battery, Share }
 import ./visits {
-  add_reading, bear_book, den, figures, hourly, open_bear, open_with, open_wolf, saved_book, slow,
-  wolf_book,
+  add_reading, bear_book, charge_today, den, hourly, last_safe_day, open_bear, open_with, open_wolf,
+  saved_book, slow, to_spare, wolf_book,
 }
 
 with test_tabs
@@ -22,11 +22,11 @@ test "a quicker pace that lasts can be recorded, and leaves the past alone" {
     "1,200 more positions planned.",
     "Last safe day: Jun 21, 2027. 12 days after release.",
   ]
-  expect figures(tab)[0] == "Aug 4, 2027"
+  expect last_safe_day(tab) == "Aug 4, 2027"
 
   tab.double_click("Record this change")
   tab.reload()
-  expect (figures(tab)[0], figures(tab)[7]) == ("Jun 21, 2027", "5,040 to 6,880 mAh")
+  expect (last_safe_day(tab), charge_today(tab)) == ("Jun 21, 2027", "5,040 to 6,880 mAh")
   expect tab.texts(css(".stints .recording")) == ["Every 60", "Every 60, quickened"]
 }
 
@@ -42,7 +42,7 @@ test "extra positions that could need the reserve can't be planned" {
   ]
   expect tab.is_disabled("Record this change")
   tab.press_in("First day", "enter")
-  expect figures(tab)[0] == "Aug 4, 2027"
+  expect last_safe_day(tab) == "Aug 4, 2027"
 }
 
 fn try_in_sample(animal: Str, schedule: Str) -> BrowserTab {
@@ -62,17 +62,17 @@ test "a change that costs less in all, but runs the collar down sooner, can't be
     "It could need the beacon's reserve, so it can't be planned.",
   ]
   tab.press_in("First day", "enter")
-  expect figures(tab)[0] == "Sep 28, 2027" and saved_book(tab) is none
+  expect last_safe_day(tab) == "Sep 28, 2027" and saved_book(tab) is none
 
   tab.type("First day", "2027-03-01")
   expect outcome(tab)[3..] == ["This goes in the book as already made."]
   tab.click("Record this change")
-  expect figures(tab)[0] == "Aug 30, 2027"
+  expect last_safe_day(tab) == "Aug 30, 2027"
 }
 
 test "fewer positions don't make up for an earlier last safe day" {
   tab = try_in_sample("Caribou 204", "Kill sites")
-  expect tab.is_disabled("Record this change") and figures(tab)[0] == "Jun 8, 2028"
+  expect tab.is_disabled("Record this change") and last_safe_day(tab) == "Jun 8, 2028"
   expect outcome(tab)[1..4] == [
     "4,088 fewer positions planned.",
     "Last safe day: May 19, 2028. 175 days before release.",
@@ -83,14 +83,12 @@ test "fewer positions don't make up for an earlier last safe day" {
 test "a change that helps can be planned, even if it isn't enough" {
   tab = try_in_sample("Wolf F12", "Home range")
   tab.click("Record this change")
-  expect tab.is_visible("At risk") and figures(tab)[0] == "Jul 31, 2028"
+  expect tab.is_visible("At risk") and last_safe_day(tab) == "Jul 31, 2028"
 }
-
-fn worst_spare(tab: BrowserTab) -> Text { tab.texts(css(".ledger tbody td")).last() else "" }
 
 test "a change that leaves the last safe day alone is judged by what's to spare" {
   tab = open_bear("2028-03-01", hourly)
-  expect figures(tab)[0] == "Aug 4, 2027" and worst_spare(tab) == "−6,270"
+  expect last_safe_day(tab) == "Aug 4, 2027" and to_spare(tab).worst == "−6,270"
   tab.type("First day", "2027-09-01")
   tab.type("Start from", "Burst")
   expect tab.is_disabled("Record this change")
@@ -101,7 +99,7 @@ test "a change that leaves the last safe day alone is judged by what's to spare"
 
   tab.type("Start from", "Slow")
   tab.click("Record this change")
-  expect figures(tab)[0] == "Aug 4, 2027" and worst_spare(tab) == "−2,976"
+  expect last_safe_day(tab) == "Aug 4, 2027" and to_spare(tab).worst == "−2,976"
 }
 
 test "the days that a change would lose are a lower bound if the forecast had no end" {
@@ -116,7 +114,7 @@ test "the days that a change would lose are a lower bound if the forecast had no
   _ = book.save_schedule(none, steady(1, batch: 1))
   tab = open_with(book, "/?deployment=3")
   tab.type("Start from", "Every 1")
-  expect figures(tab)[0] == "Jun 6, 2032 or later"
+  expect last_safe_day(tab) == "Jun 6, 2032 or later"
   expect outcome(tab)[2..4] == [
     "Last safe day: Apr 14, 2027. 56 days before release.",
     "That's at least 1,880 days earlier than without this change.",
@@ -139,7 +137,7 @@ test "a change that was already made is recorded, even if it won't last" {
   tab.type("First day", "2027-02-19")
   expect outcome(tab).has("This goes in the book as already made.")
   tab.click("Record this change")
-  expect figures(tab)[7] == "4,800 to 6,760 mAh" and tab.is_visible("At risk")
+  expect charge_today(tab) == "4,800 to 6,760 mAh" and tab.is_visible("At risk")
 }
 
 test "dates that make no sense are explained, and Reset clears them" {
@@ -197,7 +195,7 @@ test "Reset empties a half-typed last day, and the next change can be recorded" 
 
   tab.type("Start from", "Slow")
   tab.click("Record this change")
-  expect tab.has_text(css(".changes"), "From Mar 2, 2027") and figures(tab)[0] == "Mar 27, 2028"
+  expect tab.has_text(css(".changes"), "From Mar 2, 2027") and last_safe_day(tab) == "Mar 27, 2028"
 }
 
 // What the planner's controls hold, and how many of them the browser would refuse.
@@ -312,13 +310,13 @@ fn open_bear_and_add_reading() -> BrowserTab {
 
 test "Ctrl+Z leaves a reading alone while a schedule or an offer is tried, and takes it after Reset" {
   tab = open_bear_and_add_reading()
-  expect tab.is_visible("Won't last") and figures(tab)[0] == "Apr 25, 2027"
+  expect tab.is_visible("Won't last") and last_safe_day(tab) == "Apr 25, 2027"
   if each(true, false) { tab.type("Pace", "-1") } else { tab.click("Try: Record less often") }
   tab.press("ctrl+z")
-  expect tab.count(css("line.reading")) == 1 and figures(tab)[0] == "Apr 25, 2027"
+  expect tab.count(css("line.reading")) == 1 and last_safe_day(tab) == "Apr 25, 2027"
   tab.click("Reset")
   tab.press("ctrl+z")
-  expect tab.count(css("line.reading")) == 0 and figures(tab)[0] == "Aug 4, 2027"
+  expect tab.count(css("line.reading")) == 0 and last_safe_day(tab) == "Aug 4, 2027"
 }
 
 test "the Undo and Redo buttons work while a schedule is tried" {
@@ -326,9 +324,9 @@ test "the Undo and Redo buttons work while a schedule is tried" {
   tab.type("Pace", "-1")
   tab.click("Undo")
   tab.press("ctrl+shift+z")
-  expect figures(tab)[0] == "Aug 4, 2027" and tab.value("Pace") == "-1"
+  expect last_safe_day(tab) == "Aug 4, 2027" and tab.value("Pace") == "-1"
   tab.click("Redo")
-  expect figures(tab)[0] == "Apr 25, 2027"
+  expect last_safe_day(tab) == "Apr 25, 2027"
 }
 
 type Trying = pace | start_from | batch | offer

@@ -1,28 +1,26 @@
 import json
-import test_tabs { BrowserTab, css, open_tab, role }
+import test_tabs { css, open_tab, role }
 import ./days { date_of }
 import ./examples { day, reading }
 import ./visits {
-  add_reading, figures, hourly, open_bear, open_read_bear, put_saved_book, read_bear, reading_rows,
-  remove_reading, saved_book,
+  Spare, add_reading, charge_today, figure, hourly, last_safe_day, open_bear, open_read_bear,
+  put_saved_book, read_bear, reading_rows, remove_reading, saved_book, to_spare,
 }
 
 with test_tabs
 
 const may_20 = reading("2027-05-20", 4000, 4200)
 
-// In the best case and then the worst.
-fn to_spare(tab: BrowserTab) -> List<Text> { tab.texts(css(".ledger tr:last-child td"))[3..] }
-
 test "a reading narrows the dates, a second replaces it, and removing it asks first" {
   tab = open_bear("2027-09-01", hourly, today: "2027-05-20")
   expect tab.texts(css("h1")) == ["Bear At risk"]
-  expect (figures(tab)[0], figures(tab)[7]) == ("Aug 4, 2027", "2,640 to 5,600 mAh")
+  expect (last_safe_day(tab), charge_today(tab)) == ("Aug 4, 2027", "2,640 to 5,600 mAh")
 
   add_reading(tab, "2027-05-20", "4000", "4200")
-  expect tab.texts(css("h1")) == ["Bear Will last"] and to_spare(tab) == ["2,220", "550"]
-  expect [0, 3, 7].map(i => figures(tab)[i])
-    == ["Sep 19, 2027", "Late Nov 18, 2028", "4,000 to 4,200 mAh"]
+  expect tab.texts(css("h1")) == ["Bear Will last"]
+    and to_spare(tab) == Spare { best: "2,220", worst: "550" }
+  expect (last_safe_day(tab), charge_today(tab)) == ("Sep 19, 2027", "4,000 to 4,200 mAh")
+  expect figure(tab, "Runs out, and positions stop")[1] == "Late Nov 18, 2028"
   tab.press_in("Actions for Bear", "tab")
   tab.press("left")
   expect tab.texts(css(".readout")) == ["May 19, 2027 2,670 to 5,616 mAh"]
@@ -32,17 +30,17 @@ test "a reading narrows the dates, a second replaces it, and removing it asks fi
   tab.click("Cancel")
   add_reading(tab, "2027-05-20", "3000", "3200")
   expect reading_rows(tab) == ["May 20, 2027|3,000|3,200|Fits"]
-    and figures(tab)[0] == "Aug 16, 2027"
+    and last_safe_day(tab) == "Aug 16, 2027"
 
   tab.click("Remove the reading for May 20, 2027")
   expect tab.is_visible("Remove the reading of 3,000 to 3,200 mAh for May 20, 2027?")
   tab.click("Cancel")
-  expect figures(tab)[0] == "Aug 16, 2027"
+  expect last_safe_day(tab) == "Aug 16, 2027"
   remove_reading(tab, "May 20, 2027")
-  expect figures(tab)[0] == "Aug 4, 2027" and reading_rows(tab).is_empty()
+  expect last_safe_day(tab) == "Aug 4, 2027" and reading_rows(tab).is_empty()
   tab.click("Undo")
   tab.reload()
-  expect figures(tab)[0] == "Aug 16, 2027"
+  expect last_safe_day(tab) == "Aug 16, 2027"
 }
 
 const call = "recover it as soon as possible"
@@ -52,7 +50,7 @@ test "a good reading ends the call to recover a collar, and gentler schedules ar
   expect tab.has_text(css(".verdict"), call)
   add_reading(tab, "2027-08-20", "3500", "3700")
   expect not tab.has_text(css(".verdict"), call)
-  expect tab.texts(css("h1")) == ["Bear At risk"] and figures(tab)[0] == "Dec 3, 2027"
+  expect tab.texts(css("h1")) == ["Bear At risk"] and last_safe_day(tab) == "Dec 3, 2027"
   expect tab.is_visible("Gentler schedules that would last") and tab.count(css(".offers .card")) > 0
   tab.type("Start from", "Slow")
   expect tab.is_visible("From Aug 21, 2027, with no last day")
@@ -64,8 +62,8 @@ test "a poor reading leaves the call to recover it" {
   tab = open_bear("2028-03-01", hourly, today: "2027-08-20")
   add_reading(tab, "2027-08-20", "200", "400")
   expect tab.texts(css("h1")) == ["Bear Won't last"] and tab.has_text(css(".verdict"), call)
-  expect figures(tab)[2..6]
-    == ["Early Aug 5, 2027", "Late Aug 26, 2027", "Early Sep 8, 2027", "Late Oct 25, 2027"]
+  expect figure(tab, "Runs out, and positions stop") == ["Early Aug 5, 2027", "Late Aug 26, 2027"]
+  expect figure(tab, "Beacon goes silent") == ["Early Sep 8, 2027", "Late Oct 25, 2027"]
 }
 
 test "a reading that doesn't fit is saved, and is marked with its gap" {
@@ -80,7 +78,7 @@ test "a reading that doesn't fit is saved, and is marked with its gap" {
   expect tab.texts(css("h1")) == ["Bear Will last"]
   add_reading(tab, "2027-05-20", low, high)
   expect reading_rows(tab) == ["May 20, 2027|{low}|{high}|{mark}"]
-  expect tab.texts(css("h1")) == [title] and figures(tab)[0] == safe
+  expect tab.texts(css("h1")) == [title] and last_safe_day(tab) == safe
   expect tab.texts(css(".doubt"))
     == if mark == "Fits" {
       []
@@ -121,7 +119,7 @@ test "a burst is weighed from the latest reading on" {
   expect tab.is_enabled("Record this change") == is_allowed
   if is_allowed { tab.click("Record this change") }
   expect tab.count(css(".changes .list > li")) == if is_allowed { 2 } else { 1 }
-  expect figures(tab)[0] == safe and to_spare(tab)[1] == spare
+  expect last_safe_day(tab) == safe and to_spare(tab).worst == spare
 }
 
 test "a reading that's out of range is refused with its reason, and one of nothing is saved" {
@@ -143,7 +141,7 @@ test "a reading that's out of range is refused with its reason, and one of nothi
   }
 
   add_reading(tab, "2027-05-20", "0", "0")
-  expect figures(tab)[7] == "0 to 0 mAh"
+  expect charge_today(tab) == "0 to 0 mAh"
 }
 
 test "two tabs that add readings at once keep both" {
@@ -183,7 +181,7 @@ test "many readings come in pages, with the latest first" {
 
 test "if the clock is put back, a later reading still counts, and nothing is offered from before it" {
   tab = open_read_bear("2027-10-01", [may_20], today: "2027-05-01")
-  expect figures(tab)[0] == "Sep 19, 2027" and tab.count(css(".offers")) == 0
+  expect last_safe_day(tab) == "Sep 19, 2027" and tab.count(css(".offers")) == 0
   tab.type("First day", "2027-05-20")
   expect tab.count(css(".offers .card")) > 0
 }

@@ -1,5 +1,5 @@
 import test_tabs { BrowserTab, css, role }
-import ./visits { choose, figures, open_with, wolf_book }
+import ./visits { choose, last_safe_day, open_with, wolf_book }
 
 with test_tabs
 
@@ -51,10 +51,10 @@ test "editing or deleting a schedule leaves a collar that has it alone" {
   tab.click("Save")
   expect tab.texts(css(".counts li"))[0] == "288"
   tab.visit("/?deployment=3")
-  expect figures(tab)[0] == "Aug 4, 2027"
+  expect last_safe_day(tab) == "Aug 4, 2027"
   tab.click("Schedules")
   choose(tab, "Every 60", "Delete")
   expect tab.texts(css(".schedules h2")) == ["Every 30", "Every 120"]
   tab.back()
-  expect figures(tab)[0] == "Aug 4, 2027"
+  expect last_safe_day(tab) == "Aug 4, 2027"
 }

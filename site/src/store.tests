@@ -1,8 +1,8 @@
 import json
 import test_tabs { BrowserTab, css, open_tab, role }
 import ./visits {
-  choose, delete_deployment, deploy, figures, open_with, open_wolf, put_saved_book, saved_book,
-  wolf_book,
+  choose, delete_deployment, deploy, last_safe_day, open_with, open_wolf, put_saved_book,
+  saved_book, wolf_book,
 }
 
 with test_tabs
@@ -42,7 +42,7 @@ test "two tabs share one book, and neither can undo over the other's work" {
   expect first.is_disabled("Undo")
   expect first.texts(css(".schedules h2")) == ["Every 60", "Every 120"]
   first.visit("/?deployment=3")
-  expect figures(first)[0] == "Nov 17, 2027"
+  expect last_safe_day(first) == "Nov 17, 2027"
 }
 
 test "a tab that slept through another's change can't undo or redo over it" {
@@ -83,7 +83,7 @@ test "two tabs can't each plan a burst, if only one of them would last" {
   expect second.is_disabled("Record this change")
   second.press_in("First day", "enter")
   second.reload()
-  expect second.is_visible("Will last") and figures(second)[0] == "Jun 29, 2027"
+  expect second.is_visible("Will last") and last_safe_day(second) == "Jun 29, 2027"
 }
 
 test "a form for something that another tab has deleted doesn't bring it back" {

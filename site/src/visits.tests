@@ -137,7 +137,27 @@ pub fn put_saved_book(tab: BrowserTab, text: Str, is_heard: Bool = true) {
   tab.store(:local, storage_key, text, is_heard: is_heard)
 }
 
+// All the figures at the top of the screen, in order.
 pub fn figures(tab: BrowserTab) -> List<Text> { tab.texts(css(".stats dd")) }
+
+// The two lines that those have under one title.
+pub fn figure(tab: BrowserTab, title: Str) -> List<Text> {
+  place = tab.texts(css(".stats dt")).find(title) else panic("no figure has that title")
+  tab.texts(css(".stats > div:nth-child({place + 1}) dd"))
+}
+
+pub fn last_safe_day(tab: BrowserTab) -> Text { figure(tab, "Last safe day to recover")[0] }
+
+pub fn charge_today(tab: BrowserTab) -> Text { figure(tab, "Battery today")[1] }
+
+pub data Spare { best: Text, worst: Text }
+
+// The ledger ends with what's to spare, in mAh.
+pub fn to_spare(tab: BrowserTab) -> Spare {
+  ["To spare at release", _, _, best, worst] = tab.texts(css(".ledger tbody tr:last-child td"))
+    else panic("the ledger doesn't end with what's to spare")
+  Spare { best, worst }
+}
 
 // Each row of the screen's table, with a bar between its cells.
 pub fn rows(tab: BrowserTab) -> List<Text> {
