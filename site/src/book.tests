@@ -1,5 +1,5 @@
 import ./examples { battery, between, collar, date, day, reading, span, steady, wolf }
-import ./visits { bear_book, hourly }
+import ./visits { bear_book, calving, hourly }
 
 // The wolf's deployment is number 3. There's a spare collar, 4, and a spare battery, 5.
 fn stocked() -> Book {
@@ -170,7 +170,6 @@ test "a harmful move is refused, or needs a yes to its own figures" {
 }
 
 test "no yes saves a move whose planned days are to blame, though it gives up others" {
-  calving = between("2027-05-01", "2027-05-10", visits.burst)
   var book = bear_book("2027-07-01", hourly, [calving])
   (to, today) = (span("2027-05-08", "2027-05-31"), day("2027-03-01"))
   mission = book.mission(3) else panic("the bear is in the book")
@@ -208,11 +207,11 @@ test "a saved book isn't read if it has a collar in two places, or figures that 
   expect json.try_decode<Book>(text.replace(sound, damaged)) is none
 }
 
-const may_20 = reading("2026-05-20", 4000, 4200)
+const wolf_reading = reading("2026-05-20", 4000, 4200)
 
 fn read_once() -> Book {
   var book = stocked()
-  book.save_reading(2, may_20, may_20.day())
+  book.save_reading(2, wolf_reading, wolf_reading.day())
   book
 }
 
@@ -224,27 +223,27 @@ test "readings are kept in order, and a second for a day replaces the first" {
   expect book.batteries[2].readings == [earlier, again, later]
   expect book.batteries[5].readings == []
 
-  expect book.remove_reading(2, may_20) fails :gone
+  expect book.remove_reading(2, wolf_reading) fails :gone
   book.remove_reading(2, again)
   expect book.batteries[2].readings == [earlier, later]
 }
 
 test "a reading that's outside its ranges is refused" {
   var book = read_once()
-  today = may_20.day()
+  today = wolf_reading.day()
   expect book.save_reading(2, reading("2026-05-21", 1, 2), today) fails :reading_after_today
   expect book.save_reading(2, reading("2025-12-31", 1, 2), today) fails :battery_made_later(_)
   expect book.save_reading(2, reading("2026-05-20", 1, 7301), today) fails :reading_above_rating(
     7300
   )
-  expect book.save_reading(9, may_20, today) fails :gone
+  expect book.save_reading(9, wolf_reading, today) fails :gone
   expect book == read_once()
 }
 
 test "a corrected battery keeps its readings, and can't put one outside its ranges" {
   var book = read_once()
   early = reading("2026-02-01", 10, 20)
-  book.save_reading(2, early, may_20.day())
+  book.save_reading(2, early, wolf_reading.day())
   expect book.save_battery(2, Battery { ..battery, rated: 4199 }) fails :battery_read_higher(_)
   expect book.save_battery(2, Battery {
     ..battery,
@@ -252,7 +251,7 @@ test "a corrected battery keeps its readings, and can't put one outside its rang
   }) fails :battery_read_earlier(_)
 
   _ = book.save_battery(2, Battery { ..battery, rated: 4200, made_on: date("2026-02-01") })
-  expect book.batteries[2].readings == [early, may_20]
+  expect book.batteries[2].readings == [early, wolf_reading]
 }
 
 test "a saved book keeps its readings, and isn't read if one is outside its ranges" {

@@ -1,7 +1,7 @@
 import json
 import test_tabs { BrowserTab, css, open_blank_tab, open_tab, role }
 import ./examples { reading }
-import ./visits { open_with, put_saved_book, read_bear, saved_book, wolf_book }
+import ./visits { may_20, open_with, put_saved_book, read_bear, saved_book, wolf_book }
 
 with test_tabs
 
@@ -43,8 +43,6 @@ test "a backup carries the book to another browser" {
   expect saved_book(laptop) == saved_book(office)
   expect laptop.texts(css(".row-link")) == ["Wolf"]
 }
-
-const may_20 = reading("2027-05-20", 4000, 4200)
 
 test "a backup carries the readings" {
   office = open_with(read_bear("2027-09-01", [may_20]), today: "2027-05-20")

@@ -11,7 +11,7 @@ import ./visits {
 
 with test_tabs
 
-fn verdict_on(release: Str) -> Text {
+fn verdict_for_release(release: Str) -> Text {
   tab = open_wolf(release)
   shown = tab.texts(css(".verdict"))[0]
   tab.close()
@@ -69,10 +69,12 @@ test "a battery keeps what its collar may have saved on the ground, for its next
 }
 
 test "the verdict names the date that decides it" {
-  expect verdict_on("2027-08-04").starts_with("This collar will last.")
-  expect verdict_on("2027-08-05").ends_with("in the worst it runs out on Aug 5, 2027.")
-  expect verdict_on("2028-05-01").ends_with("in the best case, it runs out on Apr 15, 2028.")
-  expect verdict_on("2027-02-25").starts_with("This collar was due to drop off on Feb 25, 2027")
+  expect verdict_for_release("2027-08-04").starts_with("This collar will last.")
+  expect verdict_for_release("2027-08-05").ends_with("in the worst it runs out on Aug 5, 2027.")
+  expect verdict_for_release("2028-05-01")
+    .ends_with("in the best case, it runs out on Apr 15, 2028.")
+  expect verdict_for_release("2027-02-25")
+    .starts_with("This collar was due to drop off on Feb 25, 2027")
 }
 
 const at_risk = "This collar may die before its release on Mar 1, 2028. It lasts in the best case, but in the worst it runs out on Aug 5, 2027."
@@ -112,14 +114,14 @@ test "a collar that had no safe day says so in place of a count" {
   ]
 }
 
-type Rating = Int where 200 <= it <= 900
+type LowRating = Int where 200 <= it <= 900
 
 // An age is the days since a collar went out, and is negative if it's still to go.
 type Age = Int where -2 <= it < 20
 type Length = Int where 0 <= it < 30
 
 test "whatever its badge, a collar is to be recovered just if it may be down to its reserve" (
-  rated: Rating,
+  rated: LowRating,
   age: Age,
   length: Length,
   is_back: Bool,

@@ -52,6 +52,9 @@ pub const battery = Battery {
   self_discharge: Share { low: 5, high: 10 },
 }
 
+// A reading of that battery is drawn in hundreds of mAh.
+pub type Hundreds = Int where 0 <= it <= 73
+
 // It goes out after 100 days on the shelf, for 150 days, with a reserve of 300 mAh.
 pub const wolf = Deployment {
   animal: "Wolf",

@@ -1,15 +1,15 @@
 import ./days { date_of }
-import ./examples { day, reading, wolf_until }
+import ./examples { Hundreds, day, reading, wolf_until }
 import ./hardware { Battery }
 import ./visits { lynx_book, read_bear }
 
-fn outline(it: Checked) -> Text {
+fn mark_of(it: Checked) -> Text {
   found = it.misfit else return "fits"
   "{found.side.name} by {found.gap} from {found.from.map(earlier => "{earlier.taken_on}") else "new"}"
 }
 
 fn marks(readings: List<Reading>) -> List<Text> {
-  read_bear("2027-09-01", readings).readings_of(2).map(outline)
+  read_bear("2027-09-01", readings).readings_of(2).map(mark_of)
 }
 
 test "a reading doesn't fit once it's a whole mAh outside what was expected from new" {
@@ -32,7 +32,7 @@ test "less than a whole mAh is no gap" {
   var life = Life { battery: Battery { ..examples.battery, rated: 1000 }, outings: [] }
   (figure, mark) = each((798, "too_low by 1726 from new"), (799, "fits"), (1000, "fits"))
   life.battery.put_reading(reading("2026-01-02", figure, figure))
-  expect checked(life).map(outline) == [mark]
+  expect checked(life).map(mark_of) == [mark]
 }
 
 test "a slow drift shows against an old reading, though each agrees with the one before" {
@@ -62,14 +62,13 @@ test "a reading is checked against every deployment that came before it" {
   // At best the bear leaves 4,762 mAh, the shelf takes 31, and ten days on the lynx 70.
   var book = lynx_book()
   book.save_reading(2, reading("2027-09-11", 4700, 4800), day("2027-09-11"))
-  expect book.readings_of(2).map(outline) == ["too_high by 39000 from new"]
+  expect book.readings_of(2).map(mark_of) == ["too_high by 39000 from new"]
 }
 
-type Hundreds = Int where 0 <= it <= 73
 type Fortnights = Int where 0 <= it < 30
 type Draws = List<(Fortnights, Hundreds, Hundreds)> where it.size <= 6
 
-// The ticket's own way: a whole forecast from new, and another from each earlier reading alone.
+// The plain way: a whole forecast from new, and another from each earlier reading alone.
 fn plain_gap(life: Life, it: Reading) -> Int? {
   starts = [List<Reading>()].list()
     + life.battery.readings.filter(other => other.day() < it.day()).map(other => [other].list())

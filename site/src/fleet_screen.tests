@@ -102,13 +102,12 @@ test "the list gives each collar's latest reading, and marks one that doesn't fi
     book.save_reading(battery_id, it, day("2027-05-20"))
   }
 
-  expect rows(open_with(book, today: "2027-05-20"))
-    == [
-      "Wolf C-2|At risk|24–27% Read May 20, 2027 640 mAh too low|Aug 1, 2027|Jul 7, 2027 25 days before release Dates may be wrong|2028",
-      "Fox C-4|Will last|36–76%|Aug 1, 2027|Aug 4, 2027 3 days after release|2028",
-      "Elk C-3|Will last|38–40% Read May 13, 2027|Aug 1, 2027|Aug 9, 2027 8 days after release|2028",
-      "Bear C-1|Will last|78–80% Read May 20, 2027 100 mAh too high|Aug 1, 2027|Nov 14, 2027 105 days after release Dates may be wrong|2028",
-    ].map(row => row.replace("|", "|"))
+  expect rows(open_with(book, today: "2027-05-20")) == [
+    "Wolf C-2|At risk|24–27% Read May 20, 2027 640 mAh too low|Aug 1, 2027|Jul 7, 2027 25 days before release Dates may be wrong|2028",
+    "Fox C-4|Will last|36–76%|Aug 1, 2027|Aug 4, 2027 3 days after release|2028",
+    "Elk C-3|Will last|38–40% Read May 13, 2027|Aug 1, 2027|Aug 9, 2027 8 days after release|2028",
+    "Bear C-1|Will last|78–80% Read May 20, 2027 100 mAh too high|Aug 1, 2027|Nov 14, 2027 105 days after release Dates may be wrong|2028",
+  ]
 }
 
 test "a recovered collar has no warning, and no reading from after it came back" {

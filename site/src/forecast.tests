@@ -4,7 +4,7 @@ import ./examples { battery, between, collar, date, day, reading, steady, wolf, 
 import ./hardware { Battery, Collar, Cost, Reading, Share }
 import ./life { Outing }
 import ./program { Change, Program }
-import ./visits { burst, read_bear }
+import ./visits { burst, may_20, read_bear }
 
 fn dates(window: Window) -> Text {
   [window.early, window.late].map(end => end.map(it => "{date_of(it)}") else "never").join(" to ")
@@ -103,11 +103,11 @@ test "a collar that could last on its figures isn't said not to, for a rounding"
     == Window { early: start + 2994, late: start + 3003 }
 }
 
-fn bear(release: Str, readings: List<Reading>) -> Mission {
+fn bear_with_readings(release: Str, readings: List<Reading>) -> Mission {
   read_bear(release, readings).mission(3) else panic("the bear is number 3")
 }
 
-fn left_on(mission: Mission, text: Str) -> (Int, Int) {
+fn mah_left_on(mission: Mission, text: Str) -> (Int, Int) {
   left = mission.life().left_at(day(text))
   (left.worst / 1000, left.best / 1000)
 }
@@ -116,12 +116,10 @@ fn safe_until(mission: Mission, today: Str = "2027-05-20") -> Text {
   "{date_of(forecast(mission, day(today)).last_safe_day())}"
 }
 
-const may_20 = reading("2027-05-20", 4000, 4200)
-
 test "a reading takes the place of the forecast from its midnight on" {
-  expect left_on(bear("2027-09-01", []), "2027-05-20") == (2640, 5600)
-  mission = bear("2027-09-01", [may_20])
-  expect ["2027-05-19", "2027-05-20", "2027-05-21"].map(it => left_on(mission, it))
+  expect mah_left_on(bear_with_readings("2027-09-01", []), "2027-05-20") == (2640, 5600)
+  mission = bear_with_readings("2027-09-01", [may_20])
+  expect ["2027-05-19", "2027-05-20", "2027-05-21"].map(it => mah_left_on(mission, it))
     == [(2670, 5616), (4000, 4200), (3970, 4184)]
   expect mission.lasts() and safe_until(mission) == "2027-09-19"
   expect dates(forecast(mission, may_20.day()).runs_out) == "2027-09-20 to 2028-11-18"
@@ -129,21 +127,23 @@ test "a reading takes the place of the forecast from its midnight on" {
 }
 
 test "a reading on the day that a battery was made takes the place of its usable share" {
-  mission = bear("2027-09-01", [reading("2026-11-01", 7000, 7100)])
-  expect ["2026-10-31", "2026-11-01", "2026-11-02"].map(it => left_on(mission, it))
+  mission = bear_with_readings("2027-09-01", [reading("2026-11-01", 7000, 7100)])
+  expect ["2026-10-31", "2026-11-01", "2026-11-02"].map(it => mah_left_on(mission, it))
     == [(5840, 7300), (7000, 7100), (6998, 7099)]
 }
 
 test "a date is the first day from which the charge stays down" {
-  lifted = bear("2028-03-01", [reading("2027-08-20", 3500, 3700)])
+  lifted = bear_with_readings("2028-03-01", [reading("2027-08-20", 3500, 3700)])
   expect safe_until(lifted, today: "2027-08-20") == "2027-12-03"
 
-  still_down = forecast(bear("2028-03-01", [reading("2027-08-20", 200, 400)]), day("2027-08-20"))
+  still_down =
+    forecast(bear_with_readings("2028-03-01", [reading("2027-08-20", 200, 400)]), day("2027-08-20"))
   expect dates(still_down.runs_out) == "2027-08-05 to 2027-08-26"
   expect dates(still_down.goes_flat) == "2027-09-08 to 2027-10-25"
 
   // The midnight that begins 20 May is the end of the 19th.
-  dropped = forecast(bear("2027-08-01", [reading("2027-05-20", 100, 200)]), may_20.day())
+  dropped =
+    forecast(bear_with_readings("2027-08-01", [reading("2027-05-20", 100, 200)]), may_20.day())
   expect dates(dropped.runs_out) == "2027-05-19 to 2027-05-19"
 }
 
@@ -154,13 +154,13 @@ test "a change costs only its days from the latest reading on" {
     ("2027-06-01", "2027-06-07", "2027-09-02", 46_000),
   )
 
-  mission = bear("2027-09-01", [may_20]).changed(between(first, last, burst))
+  mission = bear_with_readings("2027-09-01", [may_20]).changed(between(first, last, burst))
   expect safe_until(mission) == safe and mission.spare(:worst) == spare
 }
 
 test "what's to spare starts from a reading at the end of the release day, but from no later one" {
   (on, spare) = each(("2027-09-01", 670_000), ("2027-09-02", 700_000), ("2027-09-03", -810_000))
-  mission = bear("2027-09-01", [reading(on, 1000, 1100)])
+  mission = bear_with_readings("2027-09-01", [reading(on, 1000, 1100)])
   expect mission.spare(:worst) == spare
 
   // Each shows that the collar did last.

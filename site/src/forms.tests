@@ -29,40 +29,40 @@ test "400 days to find a collar is told the range" {
 }
 
 // What a kind of field says that it takes, with entries at its limits and entries that don't fit.
-data Kind { message: Text, limits: List<Text>, misfits: List<Text> }
+data FieldKind { message: Text, limits: List<Text>, misfits: List<Text> }
 
-fn whole(message: Str, most: Int) -> Kind {
-  Kind {
+fn whole(message: Str, most: Int) -> FieldKind {
+  FieldKind {
     message,
     limits: ["1", "{most}"],
     misfits: ["0", "-1", "{most + 1}", "1.5", "ten", "99999999999999999999"],
   }
 }
 
-const cost = Kind {
+const cost = FieldKind {
   message: "Enter 0 to 1,000 mAh, with at most 3 decimal places.",
   limits: ["0", "0.001", "1000"],
   misfits: ["-1", "1000.001", "0.0005", "ten"],
 }
 
-const percent = Kind {
+const percent = FieldKind {
   message: "Enter 0 to 100%, with at most 1 decimal place.",
   limits: ["0", "0.1", "100"],
   misfits: ["-1", "100.1", "0.05", "ten"],
 }
 
-const book_date = Kind {
+const book_date = FieldKind {
   message: "Enter a date from 1990 to 2099.",
   limits: ["1990-01-01", "2099-12-31"],
   misfits: ["1989-12-31", "2100-01-01"],
 }
 
-fn low_and_high(names: List<Text>, kind: Kind) -> List<(Text, Kind)> {
+fn low_and_high(names: List<Text>, kind: FieldKind) -> List<(Text, FieldKind)> {
   names.flat_map(name => [("{name}, low", kind), ("{name}, high", kind)].list())
 }
 
 // Tries each number and date of a form that adds something. It has no name, so it's never saved.
-fn check_form(address: Str, button: Str, fields: List<(Text, Kind)>) {
+fn check_form(address: Str, button: Str, fields: List<(Text, FieldKind)>) {
   tab = open_with(wolf_book("2027-07-09"), address)
   tab.click(button)
   expect tab.count(css("dialog :is([inputmode], [type=date])")) == fields.size

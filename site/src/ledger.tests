@@ -1,5 +1,5 @@
 import ./deployment { Deployment }
-import ./examples { collar, date, reading, steady, wolf, wolf_until }
+import ./examples { Hundreds, collar, date, reading, steady, wolf, wolf_until }
 import ./hardware { Reading }
 import ./life { Outing }
 import ./program { Change }
@@ -73,8 +73,6 @@ test "the lines, the budget and the spare charge agree" (changes: List<(u8, u8, 
   expect 7_300_000 - listed.sum(line => line.cost.best) - 300_000 == mission.spare(:best)
   expect 5_840_000 - budget(mission).total() == mission.spare(:worst)
 }
-
-type Hundreds = Int where 0 <= it <= 73
 
 test "with any readings, the ledger and the budget still add up" (
   readings: List<(u8, Hundreds, Hundreds)>,

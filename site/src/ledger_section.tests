@@ -4,7 +4,9 @@ import ./days { date_of }
 import ./examples { date, day, reading, steady }
 import ./hardware { Reading }
 import ./program { Change }
-import ./visits { deploy, lynx_book, open_read_bear, open_with, open_wolf, rows, widths, wolf_book }
+import ./visits {
+  deploy, lynx_book, may_20, open_read_bear, open_with, open_wolf, rows, widths, wolf_book,
+}
 
 with test_tabs
 
@@ -69,7 +71,7 @@ fn ledger_rows(tab: BrowserTab) -> List<Text> {
 }
 
 test "the ledger and the budget show what a reading changed" {
-  tab = open_read_bear("2027-09-01", [reading("2027-05-20", 4000, 4200)], today: "2027-05-20")
+  tab = open_read_bear("2027-09-01", [may_20], today: "2027-05-20")
   expect ledger_rows(tab) == [
     "Usable when new Rated at 7,300 mAh|||7,300|5,840",
     "On the shelf Nov 1, 2026 to Feb 8, 2027|100||−100|−200",

@@ -2,13 +2,11 @@ import json
 import test_tabs { BrowserTab, css, open_tab, role, wait }
 import ./examples { between, date, day, reading }
 import ./visits {
-  bear_book, burst, charge_today, den, hourly, last_safe_day, open_bear, open_with, put_saved_book,
-  reading_rows, rows, saved_book, slow, to_spare,
+  bear_book, burst, calving, charge_today, den, hourly, last_safe_day, open_bear, open_with,
+  put_saved_book, reading_rows, rows, saved_book, slow, to_spare,
 }
 
 with test_tabs
-
-const calving = between("2027-05-01", "2027-05-10", burst)
 
 // The planner's fields have the same labels.
 const first_field = css("dialog label:nth-of-type(1) input")

@@ -1,16 +1,14 @@
+import ./plans { Close, CloseDays }
 import ./examples { between, day, span }
 import ./program { Change }
-import ./visits { bear_book, burst, den, hourly, slow }
+import ./visits { bear_book, burst, calving, den, hourly, slow }
 
-fn bear(release: Str, changes: List<Change>) -> Mission {
+fn bear_with_changes(release: Str, changes: List<Change>) -> Mission {
   bear_book(release, hourly, changes).mission(3) else panic("the bear is in the book")
 }
 
-// With a release on 1 July, it leaves 330 mAh to spare, and each further day takes 72.
-const calving = between("2027-05-01", "2027-05-10", burst)
-
 fn verdict_on(today: Str, to: Span, release: Str = "2027-07-01") -> Verdict {
-  weigh(bear(release, [calving]), 0, to, day(today))
+  weigh(bear_with_changes(release, [calving]), 0, to, day(today))
 }
 
 test "a burst can't be stretched into the reserve, up to its own last day" {
@@ -32,14 +30,14 @@ test "days that have begun are a record, which only needs a yes" {
 }
 
 test "a change that covers no day, as a backup may have, gains one run of days" {
-  mission = bear("2027-07-01", [between("2027-05-20", "2027-05-10", burst)])
+  mission = bear_with_changes("2027-07-01", [between("2027-05-20", "2027-05-10", burst)])
   to = span("2027-05-01", "2027-05-31")
   expect weigh(mission, 0, to, day("2027-04-30")) == :refused
   expect weigh(mission, 0, to, day("2027-05-05")) is :needs_a_yes(_)
 }
 
 test "a first day that's hidden under another change doesn't make a plan into a record" {
-  mission = bear("2027-07-01", [calving, between("2027-04-01", "2027-04-02", slow)])
+  mission = bear_with_changes("2027-07-01", [calving, between("2027-04-01", "2027-04-02", slow)])
   to = span("2027-04-01", "2027-05-10")
   expect weigh(mission, 0, to, day("2027-04-02")) == :refused
   expect weigh(mission, 0, to, day("2027-04-03")) is :needs_a_yes(_)
@@ -52,12 +50,12 @@ test "a collar that's at risk can have its burst moved, if it's no worse off" {
   expect verdict_on(today, span("2027-05-08", "2027-05-18"), release: release) == :refused
 
   // It has as much to spare with the burst in late July, but runs out sooner with it in May.
-  late = bear(release, [between("2027-07-21", "2027-07-30", burst)])
+  late = bear_with_changes(release, [between("2027-07-21", "2027-07-30", burst)])
   expect weigh(late, 0, span("2027-05-01", "2027-05-10"), day(today)) == :refused
 }
 
 test "cutting short a den that the collar needs takes a yes, even if it gains other days" {
-  mission = bear("2028-02-01", [between("2027-06-01", "2028-01-20", den)])
+  mission = bear_with_changes("2028-02-01", [between("2027-06-01", "2028-01-20", den)])
   today = day(each("2027-03-01", "2027-08-01"))
   for to in [span("2027-06-01", "2027-08-31"), span("2027-09-01")] {
     expect weigh(mission, 0, to, today) is :needs_a_yes(_)
@@ -65,11 +63,11 @@ test "cutting short a den that the collar needs takes a yes, even if it gains ot
 }
 
 test "only another schedule, on a day that the collar has been out, corrects the record" {
-  (mission, today) = (bear("2027-07-01", [calving]), day("2027-05-05"))
+  (mission, today) = (bear_with_changes("2027-07-01", [calving]), day("2027-05-05"))
   expect not corrects_record(mission, 0, span("2027-05-01", "2027-05-05"), today)
   expect corrects_record(mission, 0, span("2027-05-01", "2027-05-04"), today)
 
-  same = bear("2027-07-01", [Change { ..calving, schedule: hourly }])
+  same = bear_with_changes("2027-07-01", [Change { ..calving, schedule: hourly }])
   expect not corrects_record(same, 0, span("2027-04-01"), today)
 
   var back = copy mission
@@ -78,36 +76,27 @@ test "only another schedule, on a day that the collar has been out, corrects the
   expect corrects_record(back, 0, span("2027-05-01", "2027-05-02"), today)
 }
 
-// With so few days, changes often overlap, abut and hide each other.
-type Offset = Int where 0 <= it < 8
-data Days { from: Offset, days: Offset? }
-
-const start = day("2027-02-09")
-
-fn Days.span(self) -> Span {
-  Span { first_day: date_of(start + @from), last_day: @days.map(it => date_of(start + @from + it)) }
-}
-
 test "the days that a move plans are those that a walk through the calendar finds" (
-  from: Days,
-  to: Days,
-  over: Days?,
-  elapsed: Offset,
+  from: CloseDays,
+  to: CloseDays,
+  over: CloseDays?,
+  elapsed: Close,
 ) {
-  (change, today) = (calving.moved(from.span()), start + elapsed)
+  start = day("2027-02-09")
+  (change, today) = (calving.moved(from.after(start)), start + elapsed)
   var changes = [change].list()
   if over is some(it) {
-    changes.push(Change { ..calving, schedule: slow }.moved(it.span()))
+    changes.push(Change { ..calving, schedule: slow }.moved(it.after(start)))
   }
 
-  mission = bear("2027-07-01", changes)
-  is_correction = corrects_record(mission, 0, to.span(), today)
-  unplanned = change.moved(unplanned_days(mission, 0, to.span(), today))
+  mission = bear_with_changes("2027-07-01", changes)
+  is_correction = corrects_record(mission, 0, to.after(start), today)
+  unplanned = change.moved(unplanned_days(mission, 0, to.after(start), today))
 
   var gained_since: Int? = none
   for number in start..start + 20 {
     date = date_of(number)
-    is_covered = change.moved(to.span()).covers(date)
+    is_covered = change.moved(to.after(start)).covers(date)
     gained_since = if is_covered and not change.covers(date) {
       gained_since else number
     } else {

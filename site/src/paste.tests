@@ -68,18 +68,20 @@ test "a bad line is given with its reason, even if a later one would replace it"
   expect faults("C-1, 2027-05-19, 1, 2\n\n{line}\nC-1, 2027-05-20, 1, 2") == [(3, fault)]
 }
 
-type Offset = Int where 0 <= it < 6
-data Line { is_second_collar: Bool, when: Offset, low: u8, high: u8, has_tabs: Bool }
+type Pick = Int where 0 <= it < 6
+data Line { is_second_collar: Bool, when: Pick, low: u8, high: u8, has_tabs: Bool }
 type Lines = List<Line> where it.size <= 4
 
-const dates = ["2027-07-31", "2027-08-01", "2027-08-20", "2027-08-31", "2027-09-01", "2027-09-02"]
+const pasted_days = [
+  "2027-07-31", "2027-08-01", "2027-08-20", "2027-08-31", "2027-09-01", "2027-09-02",
+]
 
 test "a paste is its lines saved in turn, or else nothing" (lines: Lines) {
   var expected = three_animals_book(), bad = List<Int>(), text = ""
   for index, it in lines {
     fields: List<Text> = [
       if it.is_second_collar { "C-2" } else { "C-1" },
-      dates[it.when],
+      pasted_days[it.when],
       "{it.low}",
       "{it.high}",
     ]
@@ -93,7 +95,7 @@ test "a paste is its lines saved in turn, or else nothing" (lines: Lines) {
     if battery_id == 0 or it.low > it.high {
       bad.push(index + 1)
     } else {
-      expected.save_reading(battery_id, reading(dates[it.when], it.low, it.high), today)
+      expected.save_reading(battery_id, reading(pasted_days[it.when], it.low, it.high), today)
     }
   }
 

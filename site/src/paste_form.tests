@@ -2,8 +2,8 @@ import json
 import test_tabs { BrowserTab, css }
 import ./examples { reading }
 import ./visits {
-  last_safe_day, open_with, put_saved_book, read_bear, reading_rows, remove_reading, saved_book,
-  three_animals_book,
+  last_safe_day, may_20, open_with, put_saved_book, read_bear, reading_rows, remove_reading,
+  saved_book, three_animals_book,
 }
 
 with test_tabs
@@ -84,10 +84,9 @@ test "a blank paste saves nothing, and leaves nothing to undo" {
 test "a paste keeps what another tab saved meanwhile, and is checked against it" {
   tab = open_with(read_bear("2027-09-01", []), today: "2027-05-21")
   tab.click("Paste readings")
-  theirs = reading("2027-05-20", 4000, 4200)
-  put_saved_book(tab, json.encode(read_bear("2027-09-01", [theirs])), is_heard: each(true, false))
+  put_saved_book(tab, json.encode(read_bear("2027-09-01", [may_20])), is_heard: each(true, false))
   save_lines(tab, ["C-1, 2027-05-21, 1, 2", "C-1, 2027-05-21, 3000, 3200"])
   expect told(tab)[0] == "Saved 1 reading" and told(tab)[2].contains("770 mAh too low")
   expect saved_book(tab)
-    == json.encode(read_bear("2027-09-01", [theirs, reading("2027-05-21", 3000, 3200)]))
+    == json.encode(read_bear("2027-09-01", [may_20, reading("2027-05-21", 3000, 3200)]))
 }

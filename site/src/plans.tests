@@ -4,7 +4,7 @@ import ./deployment { Deployment }
 import ./examples { battery, collar, steady, wolf }
 import ./hardware { Battery, Share }
 import ./mission { Mission }
-import ./program { Change, Program }
+import ./program { Change, Program, Span }
 import ./schedule { Period, Schedule }
 import ./season { MonthDay, Season }
 
@@ -32,6 +32,15 @@ pub fn Spell.change(self) -> Change {
     last_day: @days.map(days => date_of(start + @from + days)),
     schedule: schedule_of(@kind),
   }
+}
+
+// With so few days, changes often overlap, abut and hide each other.
+pub type Close = Int where 0 <= it < 8
+pub data CloseDays { from: Close, days: Close? }
+
+pub fn CloseDays.after(self, origin: Int) -> Span {
+  first = origin + @from
+  Span { first_day: date_of(first), last_day: @days.map(days => date_of(first + days)) }
 }
 
 pub fn drawn_mission(opening: Kind, spells: Spells, rated: Int) -> Mission {

@@ -3,13 +3,11 @@ import test_tabs { css, open_tab, role }
 import ./days { date_of }
 import ./examples { day, reading }
 import ./visits {
-  Spare, add_reading, charge_today, figure, hourly, last_safe_day, open_bear, open_read_bear,
-  put_saved_book, read_bear, reading_rows, remove_reading, saved_book, to_spare,
+  Spare, add_reading, charge_today, figure, hourly, last_safe_day, may_20, open_bear,
+  open_read_bear, put_saved_book, read_bear, reading_rows, remove_reading, saved_book, to_spare,
 }
 
 with test_tabs
-
-const may_20 = reading("2027-05-20", 4000, 4200)
 
 test "a reading narrows the dates, a second replaces it, and removing it asks first" {
   tab = open_bear("2027-09-01", hourly, today: "2027-05-20")

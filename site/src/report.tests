@@ -43,9 +43,9 @@ test "the sample has a few readings, and they fit in any season" {
 // Books are drawn with two collars and two batteries, which go out in turn for a few days each.
 type Days = Int where 0 <= it < 12
 type Hours = Int where 1 <= it <= 4
-type Rating = Int where 10 <= it <= 900
-data Spell { after: Days, days: Days?, hours: Hours }
-type Spells = List<Spell> where it.size <= 2
+type SmallRating = Int where 10 <= it <= 900
+data Switch { after: Days, days: Days?, hours: Hours }
+type Switches = List<Switch> where it.size <= 2
 
 // A reading, so many days after a trip's battery was free, in percent of its rating.
 type Hundredths = Int where 0 <= it <= 100
@@ -59,7 +59,7 @@ data Trip {
   work: Days,
   search: Days,
   late: Days,
-  spells: Spells,
+  switches: Switches,
   checks: Checks,
 }
 
@@ -75,7 +75,7 @@ const heavy = Collar {
 }
 
 // The last trip isn't recovered.
-fn drawn_book(trips: Trips, ratings: (Rating, Rating)) -> Book {
+fn drawn_book(trips: Trips, ratings: (SmallRating, SmallRating)) -> Book {
   var book = Book(), start = made
   collars = [book.save_collar(none, collar), book.save_collar(none, heavy)]
   batteries = [
@@ -97,7 +97,7 @@ fn drawn_book(trips: Trips, ratings: (Rating, Rating)) -> Book {
 
     start += trip.rest
     back = start + trip.work / 2 + trip.late
-    changes = trip.spells.map(it => Change {
+    changes = trip.switches.map(it => Change {
       first_day: date_of(start + it.after),
       last_day: it.days.map(days => date_of(start + it.after + days)),
       schedule: steady(it.hours * 120, batch: it.hours * 7 - 6),
@@ -182,7 +182,7 @@ fn plain_margins(book: Book, own: Deployment, is_worst: Bool) -> List<Int> {
 
 test "the list agrees with a plain reckoning of the whole book" (
   trips: Trips,
-  ratings: (Rating, Rating),
+  ratings: (SmallRating, SmallRating),
 ) {
   set_time_limit(120s)
   book = drawn_book(trips, ratings)

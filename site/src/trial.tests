@@ -1,31 +1,24 @@
+import ./plans { Close, CloseDays, start }
 import ./deployment { Deployment }
 import ./examples { steady, wolf, wolf_until }
-import ./program { Program }
+import ./program { Program, Span }
 
-// With so few days, changes often overlap, abut and hide each other.
-type Offset = Int where 0 <= it < 8
-data Spell { from: Offset, days: Offset? }
-type Spells = List<Spell> where it.size <= 4
+type Few = List<CloseDays> where it.size <= 4
 
-const start = wolf.start.day_number()
-
-fn Spell.change(self, name: Str) -> Change {
-  Change {
-    first_day: date_of(start + @from),
-    last_day: @days.map(days => date_of(start + @from + days)),
-    schedule: Schedule { ..steady(60), name },
-  }
+fn named(days: CloseDays, name: Str) -> Change {
+  Span { first_day, last_day } = days.after(start)
+  Change { first_day, last_day, schedule: Schedule { ..steady(60), name } }
 }
 
 test "a change names all that it overrides, but for the one that's already under way" (
-  spells: Spells,
-  tried: Spell,
-  elapsed: Offset,
+  recorded: Few,
+  tried: CloseDays,
+  elapsed: Close,
 ) {
-  changes = List.filled_by(spells.size, i => spells[i].change("Change {i}"))
+  changes = List.filled_by(recorded.size, i => named(recorded[i], "Change {i}"))
   program = Program { ..wolf.program, changes }
   mission = Mission { ..wolf_until("2026-09-07"), deployment: Deployment { ..wolf, program } }
-  (change, today) = (tried.change("Tried"), start + elapsed)
+  (change, today) = (named(tried, "Tried"), start + elapsed)
 
   var expected = List<Text>()
   for index, other in changes {

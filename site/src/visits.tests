@@ -3,7 +3,7 @@ import json
 import test_tabs { BrowserTab, css, open_blank_tab, role, wait }
 import ./book { Book }
 import ./deployment { Deployment }
-import ./examples { battery, collar, date, day, steady, wolf }
+import ./examples { battery, between, collar, date, day, reading, steady, wolf }
 import ./hardware { Battery, Collar, Reading }
 import ./program { Change, Program }
 import ./schedule { Schedule }
@@ -43,6 +43,11 @@ pub const burst = Schedule { ..steady(15), name: "Burst" }
 pub const hourly = Schedule { ..steady(60), name: "Hourly" }
 pub const slow = Schedule { ..steady(240), name: "Slow" }
 pub const den = Schedule { ..steady(1440), name: "Den" }
+
+// With a release on 1 July, it leaves the bear 330 mAh to spare, and each further day takes 72.
+pub const calving = between("2027-05-01", "2027-05-10", burst)
+
+pub const may_20 = reading("2027-05-20", 4000, 4200)
 
 // A bear with the wolf's figures. In batches of 4, a day costs it 6 mAh at worst, and each fix 1.
 pub fn bear_book(release: Str, opening: Schedule, changes: List<Change> = []) -> Book {
