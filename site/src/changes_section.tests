@@ -10,8 +10,8 @@ import ./plans { Kind, Spell, Spells, drawn_mission, start }
 import ./program { Change }
 import ./trial { overridden }
 import ./visits {
-  bear_book, burst, den, hourly, last_safe_day, open_bear, open_with, put_saved_book, saved_book,
-  slow, wolf_book,
+  bear_book, burst, den, hourly, last_safe_day, open_bear, open_with, put_saved_book, question,
+  saved_book, slow, wolf_book,
 }
 
 with test_tabs
@@ -74,8 +74,6 @@ const den_warning = "This collar may then die before its release. Its last safe 
 
 const begun = "The days since Jun 1, 2027 will be charged as if it had never been made. To end it instead, record another change."
 
-fn question(tab: BrowserTab) -> List<Text> { tab.texts(css("dialog :is(h2, p)")) }
-
 fn say_yes(tab: BrowserTab) { tab.click(css("dialog button", text: "Remove")) }
 
 test "removing a den that the collar needs asks first" {
@@ -133,6 +131,19 @@ test "a yes doesn't cover what another tab has changed since the question was pu
   expect question(first)[1] == "{den_warning} {begun}" and second.is_visible("Will last")
   say_yes(first)
   expect second.is_visible("At risk")
+}
+
+test "a yes doesn't remove the next change, if another tab has removed this one unheard" {
+  in_april = between("2027-04-01", "2027-04-10", slow)
+  tab = open_bear("2028-02-01", hourly, [denning, in_april])
+  tab.click("Remove change 1")
+  expect question(tab)[1].ends_with("is Mar 15, 2028 with the change, and Aug 10, 2027 without it.")
+
+  newer = json.encode(bear_book("2028-02-01", hourly, [in_april]))
+  put_saved_book(tab, newer, is_heard: false)
+  say_yes(tab)
+  expect tab.is_visible("That's no longer in the book. It may have been deleted in another tab.")
+  expect saved_book(tab) == newer and tab.has_text(css(".changes"), "Apr 1, 2027 to Apr 10, 2027")
 }
 
 test "a collar that's back is only asked about its history" {

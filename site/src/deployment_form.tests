@@ -1,9 +1,9 @@
 import json
-import test_tabs { BrowserTab, css, role }
+import test_tabs { BrowserTab, css, open_tab, role }
 import ./examples { date, reading }
 import ./visits {
-  deploy, figure, last_safe_day, open_with, put_saved_book, read_bear, saved_book, with_spare,
-  wolf_book,
+  deploy, figure, last_safe_day, open_with, put_saved_book, question, read_bear, saved_book,
+  with_spare, wolf_book,
 }
 
 with test_tabs
@@ -73,7 +73,7 @@ test "a correction keeps the schedule changes, even one that another tab has jus
   tab.click("Edit")
   tab.type("Planned release", "2027-11-01")
 
-  other = test_tabs.open_tab("/?deployment=3")
+  other = open_tab("/?deployment=3")
   other.type("Start from", "Every 120")
   other.click("Record this change")
 
@@ -160,6 +160,24 @@ test "a yes doesn't cover a reading that another tab added during the question, 
   expect tab.is_visible(two_stay) and saved_book(tab) == json.encode(newer)
   tab.click("Change the battery")
   expect tab.has_text(css("hgroup"), "Battery B-2")
+}
+
+test "a yes to another battery doesn't wipe what another tab did to the deployment meanwhile" {
+  book = with_spare(read_bear("2027-07-01", [reading("2027-03-01", 2000, 2100)]))
+  tab = open_with(book, "/?deployment=3")
+  tab.click("Edit")
+  save_with_spare(tab)
+  expect question(tab) == ["Give Bear another battery?", one_stays]
+
+  other = open_tab("/?deployment=3")
+  other.click("Edit")
+  other.type("Study", "Denali")
+  other.click("Save")
+  newer = saved_book(other)
+  tab.click("Change the battery")
+  expect saved_book(tab) == newer and question(tab).is_empty() and tab.value("Battery") == "8"
+  expect tab.texts(css("dialog [role=alert]"))
+    == ["That was changed in another tab while this form was open. Cancel, and open it again."]
 }
 
 test "an edit that would be refused anyway isn't asked about" {

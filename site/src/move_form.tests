@@ -2,8 +2,8 @@ import json
 import test_tabs { BrowserTab, css, open_tab, role, wait }
 import ./examples { between, date, day, reading }
 import ./visits {
-  bear_book, burst, calving, charge_today, den, hourly, last_safe_day, open_bear, open_with,
-  put_saved_book, reading_rows, rows, saved_book, slow, to_spare,
+  add_reading, bear_book, burst, calving, charge_today, den, hourly, last_safe_day, open_bear,
+  open_with, put_saved_book, question, reading_rows, rows, saved_book, slow, to_spare,
 }
 
 with test_tabs
@@ -204,6 +204,35 @@ test "ending a den that the collar needs asks first, and a no leaves the form op
   expect tab.count(css("dialog")) == 0 and tab.is_visible("At risk")
   tab.click("Undo")
   expect saved_book(tab) == before and tab.is_disabled("Undo")
+}
+
+test "if a move leaves the last safe day alone, the question gives what's to spare" {
+  tab = open_bear("2028-03-01", hourly, [Change { first_day: date("2027-09-01"), schedule: slow }])
+  begin_move(tab, "2027-10-01", "")
+  tab.click("Save")
+  expect question(tab) == [
+    "Move the days of Slow?",
+    "This collar may then die before its release. In the worst case, it has −2,976 mAh to spare now, and −3,516 mAh after the move.",
+  ]
+  tab.click(role(:button, "Move"))
+  expect listed(tab)[1] == "Slow From Oct 1, 2027" and last_safe_day(tab) == "Aug 4, 2027"
+}
+
+test "a yes to a move doesn't cover a reading that another tab added during the question" {
+  tab = open_bear("2028-02-01", hourly, [between("2027-06-01", "2028-02-01", den)])
+  begin_move(tab, "2027-06-01", "2027-06-30")
+  tab.click("Save")
+  expect question(tab)[1].ends_with("is Feb 9, 2028 now, and Aug 27, 2027 after the move.")
+
+  add_reading(open_tab("/?deployment=3"), "2027-03-01", "5340", "5500")
+  newer = saved_book(tab)
+  tab.click(role(:button, "Move"))
+  expect saved_book(tab) == newer
+  expect question(tab)[1].ends_with("is Feb 19, 2028 now, and Sep 6, 2027 after the move.")
+
+  tab.click(role(:button, "Move"))
+  expect listed(tab)[1] == "Den Jun 1, 2027 to Jun 30, 2027" and last_safe_day(tab) == "Sep 6, 2027"
+  expect reading_rows(tab) == ["Mar 1, 2027|5,340|5,500|Fits"]
 }
 
 test "a recovered collar's change can be moved up to its recovery, with no last safe day" {

@@ -80,8 +80,8 @@ test "when nothing would last, the page says so" {
 test "the slowest pace isn't said to fall short, if it would only outpace a den" {
   // At their slowest, two periods take 2 fixes a day to the den's 1. Slowing the 3 days before the
   // den saves too little, and slowing them all needs only 1,600 of the 4,710 mAh.
-  dawn = Period { season: all_year, from: 330, to: 420, interval: 60 }
-  opening = Schedule { ..hourly, periods: hourly.periods + [dawn] }
+  early = Period { season: all_year, from: 330, to: 420, interval: 60 }
+  opening = Schedule { ..hourly, periods: hourly.periods + [early] }
   tab = open_bear("2027-09-17", opening, [between("2027-03-05", "2027-03-10", den)])
   expect offers(tab).is_empty()
   expect tab.texts(css(".offers > p")) == [
@@ -223,6 +223,35 @@ test "with nothing being tried, an offer of fewer positions is headed plainly" {
     "1,472 fewer positions",
     "Safe until Oct 1, 2027",
   ]
+}
+
+const dawn = Schedule {
+  name: "Dawn",
+  batch: 4,
+  periods: [
+    Period { season: all_year, interval: 120 },
+    Period { season: all_year, from: 6 * 60, to: 10 * 60, interval: 5 },
+  ],
+}
+
+// The lines of the card that has this heading.
+fn card(tab: BrowserTab, heading: Str) -> List<Text> {
+  place = tab.texts(css(".offers h3")).find(heading) else panic("no offer has that heading")
+  tab.texts(css(".offers li:nth-child({place + 1}) p"))
+}
+
+test "a collar that's short is offered its busiest periods slowed" {
+  expect card(open_bear("2027-07-01", dawn), "Slow the busiest periods first")
+    == ["Every 15 min to 2 h, in batches of 4", "3,904 fewer positions", "Safe until Jul 3, 2027"]
+}
+
+test "an offer that only slows the busiest periods of the trial says so" {
+  var book = bear_book("2027-07-01", hourly)
+  _ = book.save_schedule(none, dawn)
+  tab = open_with(book, "/?deployment=3")
+  tab.type("Start from", "Dawn")
+  expect card(tab, "Slow the busiest periods of Dawn, the schedule being tried")
+    == ["Every 15 min to 2 h, in batches of 4", "244 more positions", "Safe until Jul 26, 2027"]
 }
 
 test "batches that are only bigger than the trial's aren't taken for a saving" {

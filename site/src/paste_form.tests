@@ -72,6 +72,18 @@ test "a bad line stops the whole paste, and one Undo takes back a good one" {
   expect saved_book(tab) == before and tab.is_disabled("Undo")
 }
 
+test "a line that the book refuses is given with the book's reason" {
+  book = read_bear("2027-07-01", [])
+  tab = open_with(book)
+  tab.click("Paste readings")
+  save_lines(tab, ["C-1, 2027-02-20, 5000, 5200", "C-1, 2027-03-01, 5000, 7301"])
+  expect told(tab)[1..] == [
+    "Line 2: The high figure is above the battery's rating of 7,300 mAh.",
+    "Nothing was saved, since 1 line is bad.",
+  ]
+  expect saved_book(tab) == json.encode(book)
+}
+
 test "a blank paste saves nothing, and leaves nothing to undo" {
   tab = open_with(three_animals_book(), today: "2027-09-01")
   tab.click("Paste readings")

@@ -3,7 +3,7 @@ import ./examples { battery, between, steady }
 import ./hardware { Battery, Share }
 import ./visits {
   add_reading, bear_book, charge_today, den, hourly, last_safe_day, open_bear, open_with, open_wolf,
-  saved_book, slow, to_spare, wolf_book,
+  reading_rows, saved_book, slow, to_spare, wolf_book,
 }
 
 with test_tabs
@@ -317,6 +317,24 @@ test "Ctrl+Z leaves a reading alone while a schedule or an offer is tried, and t
   tab.click("Reset")
   tab.press("ctrl+z")
   expect tab.count(css("line.reading")) == 0 and last_safe_day(tab) == "Aug 4, 2027"
+}
+
+test "choosing only a first day isn't a trial, so Ctrl+Z takes a reading back and leaves the day" {
+  tab = open_bear_and_add_reading()
+  tab.type("First day", "2027-04-01")
+  tab.focus("Reset")
+  expect last_safe_day(tab) == "Apr 25, 2027"
+  tab.press("ctrl+z")
+  expect reading_rows(tab).is_empty() and last_safe_day(tab) == "Aug 4, 2027"
+  expect tab.value("First day") == "2027-04-01"
+}
+
+test "Ctrl+Z takes a reading back once Pace is put back by hand" {
+  tab = open_bear_and_add_reading()
+  for pace in [each("-1", "1"), "0"] { tab.type("Pace", pace) }
+  expect last_safe_day(tab) == "Apr 25, 2027"
+  tab.press("ctrl+z")
+  expect reading_rows(tab).is_empty() and last_safe_day(tab) == "Aug 4, 2027"
 }
 
 test "the Undo and Redo buttons work while a schedule is tried" {
