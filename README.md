@@ -73,12 +73,12 @@ These are proved for every input, in the files of site/src that are named. They 
 |-|-|-|
 | A day costs what the figures say | A battery starts with its usable share of its rating, and leaks a 365th of its yearly loss each day. A working day costs that leak, standby, its fixes and their share of a transmission. A day after the release costs that or the beacon, whichever is more in the worst case and less in the best. The worst case takes the low capacity and the high costs, and the best the opposite. Rounding never undercharges a working day in the worst case, or overcharges one in the best. | hardware, life, mission |
 | A fix planned twice for one minute is counted once | In its season, a period plans just the minutes reached by stepping from its start to its end, through midnight if need be. A day's fixes are the number of its minutes that any period plans. Repeating a period adds none, and adding one loses none. | season, schedule |
-| The reserve is never spent on positions | Whatever the schedule, a forecast day that takes any position ends with enough to run the beacon for the whole search, unless a reading for that midnight says less. That's because the collar is taken to stop at its reserve. A planned change can't stop a collar from lasting. | drain, mission, advice, book |
-| A planned change does no harm | A planned change is refused exactly when it would harm the collar. If it's recorded, every safe day up to the release stays safe. What's to spare is the charge at the start, or at the last reading by the end of the release day, less the reserve and all that the days from then to the release ask for. | advice, mission, book |
-| A harmful removal needs a yes | A removal that would harm the collar is saved only with a yes to those very figures. The book takes any other, and a collar that's still out then keeps every safe day up to its release. | removal, book |
+| The reserve is never spent on positions | Whatever the schedule, a forecast day that takes any position ends with enough to run the beacon for the whole search, unless a reading for that midnight says less. That's because the collar is taken to stop at its reserve. A planned change can't stop a collar from lasting. | drain, mission, harm, book |
+| A planned change does no harm | A planned change is refused exactly when it would harm the collar. If it's recorded, every safe day up to the release stays safe. What's to spare is the charge at the start, or at the last reading by the end of the release day, less the reserve and all that the days from then to the release ask for. | harm, mission, book |
+| A harmful removal needs a yes | A removal that would harm the collar is saved only with a yes to those very figures. The book takes any other, and a collar that's still out then keeps every safe day up to its release. | harm, book |
 | A change affects only the days after it takes effect | A day has the schedule of the last change entered that covers it, or else the opening one. The charge up to a change's first day is just what it would be without the change, and a day outside the change costs what it did. Editing or deleting a schedule changes no deployment. | program, mission, book |
 | A move alters only its own days | It alters one change's first and last day, and nothing else in the book. A day that the change covers both before and after, or neither, keeps its schedule, and one that it gives up has what it would without the change. It counts as correcting the record exactly when a day up to today, on which the collar was out, gets another schedule. If it doesn't, no charge up to the end of today alters. | mission, moving, book |
-| A harmful move is refused, or needs a yes | A move within the planner's limits is saved with no question exactly when it wouldn't harm the collar. A collar that's still out then keeps every safe day up to its release. A harmful move that adds no day needs a yes to those very figures. One that only adds days, and doesn't correct the record, is refused. Any harmful move is refused exactly when the days that it plans are to blame, which is when the collar is worse off than with the same move less those days, and otherwise needs that yes. | moving, removal, book |
+| A harmful move is refused, or needs a yes | A move within the planner's limits is saved with no question exactly when it wouldn't harm the collar. A collar that's still out then keeps every safe day up to its release. A harmful move that adds no day needs a yes to those very figures. One that only adds days, and doesn't correct the record, is refused. Any harmful move is refused exactly when the days that it plans are to blame, which is when the collar is worse off than with the same move less those days, and otherwise needs that yes. | moving, harm, book |
 | The days that a move plans can't stop a collar from lasting | They're just the days that "How it reckons" gives, even if the move also gives some up. Whatever is said yes to, a day up to the release that's safe now, and would be with the move less those days, is safe after the move. | moving, book |
 | A reading changes nothing before it, and all after it | At its midnight the two cases are its two figures. The charge at any midnight depends on no later reading. From a reading on, it depends only on that reading, and on the days and readings that follow. | life |
 | A reading that doesn't fit stands out | Given a battery's history, a reading is marked exactly when it's 1 mAh or more outside the worst or best case from new or from any one earlier reading. The mark has the widest gap, and a place that gives that gap. A deployment is in doubt exactly when it's not recovered and its battery's latest reading is marked. | fit, report |
@@ -133,7 +133,7 @@ As a check on the claims themselves, the list is compared with a plain reckoning
 
 ## The code
 
-The rules are in files with no vars or views: `season`, `schedule` and `program` say when fixes are taken; `hardware`, `drain`, `life` and `mission` run a battery down; `forecast`, `fit`, `ledger`, `report`, `pace`, `remainder`, `advice`, `removal`, `moving` and `plot` draw conclusions; `book` is the register; and `paste` reads many readings into it. `proofs/advice` has the lemmas that show that something is offered, and `proofs/forecast` follows a real collar to its beacon's last day. `store` saves it, and `app` is the page's frame.
+The rules are in files with no vars or views: `season`, `schedule` and `program` say when fixes are taken; `hardware`, `drain`, `life` and `mission` run a battery down; `forecast`, `fit`, `ledger`, `report`, `pace`, `remainder`, `advice`, `harm`, `moving` and `plot` draw conclusions; `book` is the register; and `paste` reads many readings into it. `proofs/advice` has the lemmas that show that something is offered, and `proofs/forecast` follows a real collar to its beacon's last day. `store` saves it, and `app` is the page's frame.
 
 The page uses Stet's look, data_table, undo, uploads, icons, dialog, menus, toasts, tooltips and shortcuts. It leaves these:
 

@@ -1,8 +1,6 @@
 // Answers "can we record more often and still get the collar back?", and finds what would last.
 import time { Date }
 import ./days { BookDate, Day, date_of }
-import ./forecast { day_that_keeps_the_reserve_is_safe, forecast, safe_days_keep_the_reserve }
-import ./life { charge_stays_down }
 import ./mission { Mission }
 import ./pace {
   at_pace, in_batches_of, is_gentler, is_slowest, is_version_of, no_quicker_than, rungs,
@@ -20,59 +18,6 @@ part proofs/advice
 pub type Remedy = bigger_batches | same_schedule | trim_bursts | slow_down | both | speed_up
 
 pub data Offer { key remedy: Remedy, change: Change }
-
-// A change that has already begun is a fact, which the book records whatever it costs. One that's
-// still to come has to last, or at least leave the collar no worse off than it is. That takes two
-// measures, since a seasonal schedule can cost less in all and yet run the battery down sooner.
-pub fn allows(mission: Mission, change: Change, today: Day) -> Bool {
-  spec changed = mission.changed(change)
-  spec is_to_come = change.first_day.day_number() > today and mission.deployment.recovered is none
-  claim if is_to_come and result and mission.lasts() { changed.lasts() }
-  claim if is_to_come and not changed.lasts() {
-    result
-      == (forecast(changed, today).last_safe_day() >= forecast(mission, today).last_safe_day()
-        and changed.spare(:worst) >= mission.spare(:worst))
-  }
-
-  claim if not is_to_come or changed.lasts() { result }
-
-  if change.first_day.day_number() <= today or mission.deployment.recovered is not none {
-    return true
-  }
-
-  after = mission.changed(change)
-  if after.lasts() { return true }
-  after.spare(:worst) >= mission.spare(:worst)
-    and forecast(after, today).last_safe_day() >= forecast(mission, today).last_safe_day()
-}
-
-// Whatever is planned, a day up to the release that would have ended with the whole reserve still
-// does.
-pub proof fn allowed_change_loses_no_safe_day(
-  mission: Mission,
-  change: Change,
-  today: Day,
-  day: Day,
-) {
-  require change.first_day.day_number() > today, mission.deployment.recovered is none
-  require allows(mission, change, today)
-  require mission.start() <= day <= mission.release()
-  require mission.is_safe_on(day)
-
-  spec changed = mission.changed(change)
-  claim changed.is_safe_on(day)
-
-  if changed.lasts() {
-    if not changed.is_safe_on(day) {
-      charge_stays_down(changed.life(), day + 1, mission.release() + 1, mission.reserve(), :worst)
-    }
-  } else {
-    day_that_keeps_the_reserve_is_safe(mission, today, day)
-
-    // The last safe day is no earlier with the change, so this day is still safe.
-    safe_days_keep_the_reserve(changed, today, day)
-  }
-}
 
 // The mission as it would be with another schedule on the days of a request.
 fn trying(mission: Mission, request: Change, schedule: Schedule) -> Mission {

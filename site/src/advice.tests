@@ -1,11 +1,7 @@
-import ./examples { date, day, steady, wolf_until }
+import ./examples { from_may, steady, wolf_until }
 import ./plans { Kind, Rating, Spell, Spells, drawn_mission, schedule_of, start }
 import ./schedule { Period }
 import ./season { all_year }
-
-// On 1 May, the wolf's collar has 4,740 mAh to spend at worst. A day costs 6 mAh, and a fix 0.5
-// and its share of 2.
-fn from_may(schedule: Schedule) -> Change { Change { first_day: date("2026-05-01"), schedule } }
 
 fn outline(offer: Offer) -> (Remedy, List<Int>, Int) {
   schedule = offer.change.schedule
@@ -44,21 +40,6 @@ test "a collar with charge to spare is offered the busiest pace that lasts" {
   expect busier_offer(wolf_until("2026-06-30"), from_may(steady(60))).map(outline)
     == (:speed_up, [30], 4)
   expect busier_offer(wolf_until("2026-09-07"), from_may(steady(60))) is none
-}
-
-test "extra positions that would need the reserve can't be planned, but can be recorded afterward" {
-  expect not allows(wolf_until("2026-09-07"), from_may(steady(30)), day("2026-04-30"))
-  expect allows(wolf_until("2026-09-07"), from_may(steady(30)), day("2026-05-01"))
-}
-
-test "a collar that won't last can still be slowed down" {
-  expect allows(wolf_until("2028-12-31"), from_may(steady(120)), day("2026-04-30"))
-  expect not allows(wolf_until("2028-12-31"), from_may(steady(40)), day("2026-04-30"))
-}
-
-test "a change that leaves a collar just as badly off is no worse" {
-  same_cost = Schedule { ..steady(60), name: "Hourly again" }
-  expect allows(wolf_until("2028-12-31"), from_may(same_cost), day("2026-04-30"))
 }
 
 type Shortfall = Int where 0 <= it <= 70

@@ -2,17 +2,16 @@
 import json { Json }
 import time { Date, DayNumber }
 import unicode
-import ./advice
 import ./days { BookDate, Day, date_of }
 import ./deployment { Deployment }
 import ./fit { Checked }
 import ./hardware { Battery, Case, Collar, Reading }
+import ./harm { Harm, harm_of_removing, may_record }
 import ./life { Life, Outing }
 import ./mission { Mission }
 import ./moving
 import ./paste { BadLine }
 import ./program { Change, Program, Span }
-import ./removal { Setback, setback }
 import ./schedule { Schedule }
 
 pub type Refusal =
@@ -32,7 +31,7 @@ pub type Refusal =
   | before_start
   | days_out_of_range
   | would_need_reserve
-  | needs_a_yes(Setback)
+  | needs_a_yes(Harm)
   | leaves_readings(LeftBehind)
 
 // The readings of a deployment's days, which its battery keeps if it's given another.
@@ -467,8 +466,7 @@ pub fn Book.remove_deployment(edit self, id: Int) {
 }
 
 pub fn Book.change_schedule(edit self, id: Int, change: Change, today: Day) {
-  claim succeeds
-    == ((old self).mission(id) is some(before) and advice.allows(before, change, today))
+  claim succeeds == ((old self).mission(id) is some(before) and may_record(before, change, today))
   claim if fails {
     identical(self, old self)
   } else {
@@ -477,12 +475,12 @@ pub fn Book.change_schedule(edit self, id: Int, change: Change, today: Day) {
   }
 
   mission = @mission(id) else fail Refusal.gone
-  if not advice.allows(mission, change, today) { fail Refusal.would_need_reserve }
+  if not may_record(mission, change, today) { fail Refusal.would_need_reserve }
   _ = @save_deployment(id, mission.deployment.changed(change))
 }
 
 // A change is named by its place and by what it was, so that a second click, or a click in a tab
-// that's out of date, can't remove its neighbor. `accepted` is the setback that someone has said
+// that's out of date, can't remove its neighbor. `accepted` is the harm that someone has said
 // yes to, which won't do if the book has since changed so as to give another.
 pub fn Book.remove_change(
   edit self,
@@ -490,12 +488,13 @@ pub fn Book.remove_change(
   index: Size,
   change: Change,
   today: Day,
-  accepted: Setback? = none,
+  accepted: Harm? = none,
 ) {
   claim succeeds
     == ((old self).mission(id) is some(it)
       and it.deployment.program.changes.get(index) == change
-      and (setback(it, index, today) is none or setback(it, index, today) == accepted))
+      and (harm_of_removing(it, index, today) is none
+        or harm_of_removing(it, index, today) == accepted))
   claim if fails {
     identical(self, old self)
   } else {
@@ -505,14 +504,14 @@ pub fn Book.remove_change(
 
   mission = @mission(id) else fail Refusal.gone
   if mission.deployment.program.changes.get(index) != change { fail Refusal.gone }
-  if setback(mission, index, today) is some(found) and accepted != found {
+  if harm_of_removing(mission, index, today) is some(found) and accepted != found {
     fail Refusal.needs_a_yes(found)
   }
 
   _ = @save_deployment(id, mission.without(index).deployment)
 }
 
-// The change is named, and a setback is accepted, as for a removal.
+// The change is named, and its harm is accepted, as for a removal.
 pub fn Book.move_change(
   edit self,
   id: Int,
@@ -520,7 +519,7 @@ pub fn Book.move_change(
   change: Change,
   to: Span,
   today: Day,
-  accepted: Setback? = none,
+  accepted: Harm? = none,
 ) {
   claim succeeds
     == ((old self).mission(id) is some(it)
@@ -556,8 +555,8 @@ pub fn Book.move_change(
   _ = @save_deployment(id, mission.moved(index, to).deployment)
 }
 
-// A change whose removal would be a setback for its collar.
-pub data RiskyRemoval { animal: Text, change: Change, setback: Setback }
+// A change whose removal would harm its collar.
+pub data RiskyRemoval { animal: Text, change: Change, harm: Harm }
 
 // Undo and Redo put another book in this one's place, which may be this one less a change.
 pub fn Book.risky_removal_in(self, other: Book, today: Day) -> RiskyRemoval? {
@@ -567,8 +566,8 @@ pub fn Book.risky_removal_in(self, other: Book, today: Day) -> RiskyRemoval? {
     mission = @mission(id) else panic("each deployment has a mission")
     for index, change in deployment.program.changes {
       if mission.without(index).deployment == kept
-          and setback(mission, index, today) is some(found) {
-        return RiskyRemoval { animal: deployment.animal, change, setback: found }
+          and harm_of_removing(mission, index, today) is some(found) {
+        return RiskyRemoval { animal: deployment.animal, change, harm: found }
       }
     }
   }

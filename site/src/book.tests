@@ -173,9 +173,9 @@ test "no yes saves a move whose planned days are to blame, though it gives up ot
   var book = bear_book("2027-07-01", hourly, [calving])
   (to, today) = (span("2027-05-08", "2027-05-31"), day("2027-03-01"))
   mission = book.mission(3) else panic("the bear is in the book")
-  harm = removal.setback_between(mission, mission.moved(0, to), today)
-  expect harm?.after.last_safe_day == day("2027-06-08")
-  expect book.move_change(3, 0, calving, to, today, accepted: harm) fails :would_need_reserve
+  found = harm.harm_between(mission, mission.moved(0, to), today)
+  expect found?.after.last_safe_day == day("2027-06-08")
+  expect book.move_change(3, 0, calving, to, today, accepted: found) fails :would_need_reserve
 }
 
 test "a saved book reads back, unless it breaks the rules" {

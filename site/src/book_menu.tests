@@ -1,6 +1,5 @@
 import json
 import test_tabs { BrowserTab, css, open_blank_tab, open_tab, role }
-import ./examples { reading }
 import ./visits { may_20, open_with, put_saved_book, read_bear, saved_book, wolf_book }
 
 with test_tabs

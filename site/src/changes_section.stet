@@ -2,11 +2,11 @@
 import icons { Icon }
 import widgets/dialog
 import widgets/toasts
+import ./harm { Harm, harm_of_removing }
 import ./mission { Mission }
 import ./move_form { MoveForm }
 import ./parts { Periods }
 import ./program { Change }
-import ./removal { Setback, setback }
 import ./schedule { Schedule }
 import ./store
 import ./words
@@ -21,7 +21,7 @@ fn span(change: Change) -> Text {
 }
 
 // What has to be agreed to before a change is removed, if anything.
-fn cautions(change: Change, risk: Setback?) -> List<Text> {
+fn cautions(change: Change, risk: Harm?) -> List<Text> {
   var found = List<Text>()
   if risk is some(it) { found.push(words.warning(it)) }
   first = change.first_day.day_number()
@@ -41,7 +41,7 @@ pub view ChangesSection(id: Int, mission: Mission) {
     skip if running
 
     deployment_id = id
-    var risk = setback(mission, index, store.today)
+    var risk = harm_of_removing(mission, index, store.today)
     loop {
       detail = cautions(change, risk).join(" ")
       if detail != "" {

@@ -74,3 +74,7 @@ pub fn wolf_until(release: Str) -> Mission {
     deployment: Deployment { ..wolf, release: date(release) },
   }
 }
+
+// On 1 May, the wolf's collar has 4,740 mAh to spend at worst. A day costs 6 mAh, and a fix 0.5
+// and its share of 2.
+pub fn from_may(schedule: Schedule) -> Change { Change { first_day: date("2026-05-01"), schedule } }

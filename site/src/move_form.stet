@@ -6,11 +6,11 @@ import widgets/toasts
 import ./days { BookDate }
 import ./forecast { forecast }
 import ./forms { FormDialog }
+import ./harm { Harm }
 import ./mission { Mission }
 import ./moving { Verdict, corrects_record, weigh }
 import ./planner { explain }
 import ./program { Change, Span }
-import ./removal { Setback }
 import ./report { standing }
 import ./store
 import ./trial { as_typed, mistake_in }
@@ -18,7 +18,7 @@ import ./words
 
 const half_typed = "The last day isn't a whole date. Finish it, or clear it."
 
-fn warning(setback: Setback) -> Text { words.warning(setback, now: "now", then: "after the move") }
+fn warning(harm: Harm) -> Text { words.warning(harm, now: "now", then: "after the move") }
 
 // `change` is what was at `index` as the form opened.
 pub view MoveForm(id: Int, mission: Mission, index: Size, change: Change, on.close) {
@@ -50,7 +50,7 @@ pub view MoveForm(id: Int, mission: Mission, index: Size, change: Change, on.clo
     to = @span else return
     if change.moved(to) == change { return on.close() }
     (deployment_id, place, opened) = (id, index, copy change)
-    var accepted: Setback? = none
+    var accepted: Harm? = none
     loop {
       today = store.today
       store.change(

@@ -1,10 +1,10 @@
 // What it would mean for a collar if one of its changes had other days.
 import time { Date, DayNumber }
 import ./days { Day, date_of }
+import ./hardware { Case }
+import ./harm { Harm, harm_between, harms, safe_day_stays_safe }
 import ./mission { Mission }
 import ./program { Change, Span }
-import ./removal { Setback, safe_day_stays_safe, setback_between }
-import ./hardware { Case }
 
 // Whether a day up to today, on which the collar was out, would get another schedule.
 pub fn corrects_record(mission: Mission, index: Size, to: Span, today: Day) -> Bool {
@@ -76,21 +76,21 @@ spec fn is_within(inner: Change, outer: Change) -> Bool {
     }
 }
 
-pub type Verdict = harmless | needs_a_yes(Setback) | refused
+pub type Verdict = harmless | needs_a_yes(Harm) | refused
 
 // A move can plan days, as a new change does, and give days up, as a removal does. So one that does
 // harm is refused if the days that it plans are to blame, and otherwise needs a yes.
 pub fn weigh(mission: Mission, index: Size, to: Span, today: Day) -> Verdict {
   require index < mission.deployment.program.changes.size
 
-  spec harm = setback_between(mission, mission.moved(index, to), today)
+  spec harm = harm_between(mission, mission.moved(index, to), today)
   claim (result == :harmless) == (harm is none)
   claim if result is :needs_a_yes(found) { harm == found }
 
   // A harmful move is refused just if the collar is worse off than it would be with the same move,
   // less the days that it plans.
   spec rest = mission.moved(index, unplanned_days(mission, index, to, today))
-  spec is_to_blame = setback_between(rest, mission.moved(index, to), today) is not none
+  spec is_to_blame = harms(rest, mission.moved(index, to), today)
   claim (result == :refused) == (harm is not none and is_to_blame)
 
   // A move that adds no day is never refused, so a change can always be cut short.
@@ -103,9 +103,9 @@ pub fn weigh(mission: Mission, index: Size, to: Span, today: Day) -> Verdict {
   }
 
   after = mission.moved(index, to)
-  found = setback_between(mission, after, today) else return :harmless
+  found = harm_between(mission, after, today) else return :harmless
   unplanned = mission.moved(index, unplanned_days(mission, index, to, today))
-  if setback_between(unplanned, after, today) is none { :needs_a_yes(found) } else { :refused }
+  if harms(unplanned, after, today) { :refused } else { :needs_a_yes(found) }
 }
 
 // A day that the change covers both before and after the move, or neither, keeps its schedule.

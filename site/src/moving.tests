@@ -1,5 +1,5 @@
-import ./plans { Close, CloseDays }
 import ./examples { between, day, span }
+import ./plans { Close, CloseDays }
 import ./program { Change }
 import ./visits { bear_book, burst, calving, den, hourly, slow }
 

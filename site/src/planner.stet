@@ -1,7 +1,7 @@
 // Where someone tries another schedule, sees whether it would last, and records the change.
-import ./advice
 import ./forecast { Forecast }
 import ./forms { takes_date }
+import ./harm { may_record }
 import ./mission { Mission }
 import ./parts { Periods }
 import ./program { Change }
@@ -23,7 +23,7 @@ pub view Planner(
   // A half-typed date reads as a blank already, so only a new field is rid of it.
   var times_reset = 0
   live request = @trial.request(mission)
-  live is_allowed = @request is some(change) and advice.allows(mission, change, store.today)
+  live is_allowed = @request is some(change) and may_record(mission, change, store.today)
 
   fn record() {
     change = @trial.change(mission) else return

@@ -83,7 +83,7 @@ action step(is_back: Bool) {
     turn(edit next, not is_back)
     is_sure = await dialog.confirm(
       "Remove {removal.animal}'s change to {removal.change.schedule.name}?",
-      detail: words.warning(removal.setback),
+      detail: words.warning(removal.harm),
       accept: "Remove",
       is_destructive: true,
     )

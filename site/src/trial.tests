@@ -1,6 +1,6 @@
-import ./plans { Close, CloseDays, start }
 import ./deployment { Deployment }
 import ./examples { steady, wolf, wolf_until }
+import ./plans { Close, CloseDays, start }
 import ./program { Program, Span }
 
 type Few = List<CloseDays> where it.size <= 4

@@ -170,7 +170,9 @@ pub fn rows(tab: BrowserTab) -> List<Text> {
 }
 
 // The title and the detail of the question that's open, if there is one.
-pub fn question(tab: BrowserTab) -> List<Text> { tab.texts(css("dialog:not(.form-dialog) :is(h2, p)")) }
+pub fn question(tab: BrowserTab) -> List<Text> {
+  tab.texts(css("dialog:not(.form-dialog) :is(h2, p)"))
+}
 
 pub fn add_reading(tab: BrowserTab, on: Str, low: Str, high: Str) {
   tab.click("Add a reading")

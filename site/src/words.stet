@@ -5,10 +5,10 @@ import ./days { date_of }
 import ./fit { Misfit }
 import ./forecast { Window }
 import ./hardware { Battery, Reading }
+import ./harm { Harm }
 import ./ledger { Activity }
 import ./life { Amount }
 import ./mission { Mission }
-import ./removal { Setback }
 import ./schedule { Period, Schedule, minutes_in_day }
 import ./season { MonthDay, all_year }
 import ./trial { Overridden }
@@ -114,8 +114,8 @@ pub fn overriding(other: Overridden) -> Text {
 }
 
 // `now` and `then` name the two sides of the edit.
-pub fn warning(setback: Setback, now: Str = "with the change", then: Str = "without it") -> Text {
-  Setback { start, before, after } = setback
+pub fn warning(harm: Harm, now: Str = "with the change", then: Str = "without it") -> Text {
+  Harm { start, before, after } = harm
   figures = if before.last_safe_day == after.last_safe_day {
     "In the worst case, it has {mah(before.spare)} mAh to spare {now}, and {mah(after.spare)} mAh {then}."
   } else {
@@ -160,7 +160,7 @@ pub fn refusal(reason: Refusal) -> Text {
     :before_start => "That's before the collar went on."
     :days_out_of_range => "Those days are outside what this deployment allows."
     :would_need_reserve => "That change could need the beacon's reserve."
-    :needs_a_yes(setback) => warning(setback)
+    :needs_a_yes(harm) => warning(harm)
     :leaves_readings(left) => {
       count = left.readings.size
       "Battery {left.serial} keeps {count.with_noun("reading", "readings")} from this deployment's days. {if count == 1 { "It will" } else { "They'll" }} no longer count for this collar."
