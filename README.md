@@ -84,8 +84,8 @@ These are proved for every input, in the files of site/src that are named. They 
 | A reading that doesn't fit stands out | Given a battery's history, a reading is marked exactly when it's 1 mAh or more outside the worst or best case from new or from any one earlier reading. The mark has the widest gap, and a place that gives that gap. A deployment is in doubt exactly when it's not recovered and its battery's latest reading is marked. | fit, report |
 | Readings stay in range | A reading is saved exactly when its battery is there, its day is from the making up to today, and its high figure is within the rating. Saving or removing one alters only that day's reading of that battery. No other edit alters a battery's readings, or leaves one above its rating or before its making. A paste that's refused alters nothing, and a line that's accepted names the battery that was in its collar on its day. | hardware, book, paste |
 | An edit leaves no reading behind without a yes | Only a correction of a deployment alters its battery. If the old battery has readings on the days that the deployment had before the edit, it's saved only with a yes to just those readings. No other correction needs one. | book |
-| A forecast has its own history | It uses the deployment's own collar and battery. Each day up to the recovery is charged for whichever deployment had the battery, with that one's collar, or else for the shelf. The same goes for what a battery is said to have left today. | book |
-| A chart agrees with Batteries | Each day that a chart spans is charged for whichever deployment had the battery, or for the shelf if none did. At each midnight, the worst and the best case that it's drawn from are what Batteries would give on that day. | plot, book |
+| A forecast has its own history | It uses the deployment's own collar and battery. Each day up to the recovery is charged for whichever deployment had the battery, with that one's collar, or else for the shelf. The same goes for what a battery is said to have left today. | history, proofs/history |
+| A chart agrees with Batteries | Each day that a chart spans is charged for whichever deployment had the battery, or for the shelf if none did. At each midnight, the worst and the best case that it's drawn from are what Batteries would give on that day. | plot, proofs/history |
 | The dates are right | Each date is the first day from which the charge stays down to the reserve, or to nothing. With no readings, that's the first day that it's down. Early is never after late, and every day up to the last safe day ends with the whole reserve, or has a later reading that's above it. | life, forecast |
 | The beacon goes silent between the dates | A collar's beacon still sounds at the end of every day before the early date, and is silent by the end of the late one. That holds whenever it drops off, from its release on, if each day's draw is within its figures. Its charge has to have been within its latest reading, or, with none since it went out, between the two cases as it went out. A battery that has only been on the shelf since a true reading is between them. | proofs/forecast |
 | A collar that may die before its release is flagged | The list has every deployment once, with its own flag, last safe day, dates for running out and charge left. Until its release or recovery, a collar is flagged exactly when its worst case doesn't last, and "won't last" exactly when its best doesn't either. After its release it's never flagged, even once its last safe day has gone by. Flagged collars come first. One that lasts can pay for every fix on its schedules from its latest reading on. | forecast, report, mission |
@@ -133,7 +133,7 @@ As a check on the claims themselves, the list is compared with a plain reckoning
 
 ## The code
 
-The rules are in files with no vars or views: `season`, `schedule` and `program` say when fixes are taken; `hardware`, `drain`, `life` and `mission` run a battery down; `forecast`, `fit`, `ledger`, `report`, `pace`, `remainder`, `advice`, `harm`, `moving` and `plot` draw conclusions; `book` is the register; and `paste` reads many readings into it. `proofs/advice` has the lemmas that show that something is offered, and `proofs/forecast` follows a real collar to its beacon's last day. `store` saves it, and `app` is the page's frame.
+The rules are in files with no vars or views: `season`, `schedule` and `program` say when fixes are taken; `hardware`, `drain`, `life` and `mission` run a battery down; `forecast`, `fit`, `ledger`, `report`, `pace`, `remainder`, `advice`, `harm`, `moving` and `plot` draw conclusions; `book` is the register, and its part `history` looks up a battery's past; `undoing` checks what Undo would remove; and `paste` reads many readings into it. `proofs/history` shows that a forecast has its battery's whole history. `proofs/advice` has the lemmas that show that something is offered, and `proofs/forecast` follows a real collar to its beacon's last day. `store` saves it, and `app` is the page's frame.
 
 The page uses Stet's look, data_table, undo, uploads, icons, dialog, menus, toasts, tooltips and shortcuts. It leaves these:
 

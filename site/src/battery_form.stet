@@ -13,7 +13,7 @@ fn share_of(entry: Bounds<Percent>, what: Str) -> Share {
 
 // With no `id`, it adds a battery, which starts out with the figures of `like`.
 pub view BatteryForm(id: Int?, like: Battery?, on.close) {
-  var opened = store.book.battery(id)
+  var opened = store.book.battery_without_readings(id)
   var serial = if id is none { "" } else { like?.serial else "" }
   var kind = like?.kind else ""
   var made_on: BookDate? = like?.made_on
@@ -36,7 +36,7 @@ pub view BatteryForm(id: Int?, like: Battery?, on.close) {
     _ = forms.save(
       "Saved battery {battery.serial}.",
       @opened,
-      book => book.battery(saved_id),
+      book => book.battery_without_readings(saved_id),
       book => book.save_battery(saved_id, battery),
     )
     on.close()

@@ -14,6 +14,8 @@ import ./paste { BadLine }
 import ./program { Change, Program, Span }
 import ./schedule { Schedule }
 
+part history, proofs/history
+
 pub type Refusal =
   | gone
   | changed_meanwhile
@@ -555,30 +557,10 @@ pub fn Book.move_change(
   _ = @save_deployment(id, mission.moved(index, to).deployment)
 }
 
-// A change whose removal would harm its collar.
-pub data RiskyRemoval { animal: Text, change: Change, harm: Harm }
-
-// Undo and Redo put another book in this one's place, which may be this one less a change.
-pub fn Book.risky_removal_in(self, other: Book, today: Day) -> RiskyRemoval? {
-  for id, deployment in @deployments {
-    kept = other.deployments.get(id) else continue
-    if kept.program.changes.size + 1 != deployment.program.changes.size { continue }
-    mission = @mission(id) else panic("each deployment has a mission")
-    for index, change in deployment.program.changes {
-      if mission.without(index).deployment == kept
-          and harm_of_removing(mission, index, today) is some(found) {
-        return RiskyRemoval { animal: deployment.animal, change, harm: found }
-      }
-    }
-  }
-
-  none
-}
-
 pub fn Book.collar(self, id: Int?) -> Collar? { @collars.get(try id) }
 
-// What a battery's form holds, which is all but its readings.
-pub fn Book.battery(self, id: Int?) -> Battery? {
+// This is what a battery's form holds.
+pub fn Book.battery_without_readings(self, id: Int?) -> Battery? {
   saved = try @batteries.get(try id)
   Battery { ..saved, readings: [] }
 }
@@ -589,206 +571,4 @@ pub fn Book.schedule(self, id: Int?) -> Schedule? { @schedules.get(try id) }
 pub fn Book.details(self, id: Int?) -> Deployment? {
   saved = try @deployments.get(try id)
   Deployment { ..saved, program: Program { opening: saved.program.opening } }
-}
-
-// The battery that was in a collar on a day, if the collar was out.
-pub fn Book.battery_in(self, collar_id: Int, day: Int) -> Int? {
-  claim every _, it in @deployments {
-    if it.collar_id == collar_id and it.is_out_on(day) { result == it.battery_id }
-  }
-
-  claim if result is not none {
-    any _, it in @deployments { it.collar_id == collar_id and it.is_out_on(day) }
-  }
-
-  for _, it in @deployments {
-    if it.collar_id == collar_id and it.is_out_on(day) { return it.battery_id }
-  }
-
-  none
-}
-
-// Whether these are all the times that a battery went out before `day`, each with its own collar,
-// and no others.
-pub spec fn Book.are_outings_before(self, outings: [Outing], battery_id: Int, day: Int) -> Bool {
-  (every _, it in @deployments {
-    if it.battery_id == battery_id and it.start.day_number() < day {
-      any outing in outings { outing.deployment == it }
-    }
-  })
-    and every outing in outings {
-      it = outing.deployment
-      it.battery_id == battery_id
-        and it.start.day_number() < day
-        and @collars.get(it.collar_id) == outing.collar
-        and any _, saved in @deployments { saved == it }
-    }
-}
-
-fn Book.outings_before(self, battery_id: Int, day: Int) -> List<Outing> {
-  claim @are_outings_before(result, battery_id, day)
-
-  var outings = List<Outing>()
-  for _, deployment in @deployments {
-    if deployment.battery_id != battery_id or deployment.start.day_number() >= day { continue }
-    collar = @collars.get(deployment.collar_id) else panic("a deployment's collar is in the book")
-    outings.push(Outing { collar, deployment })
-  }
-
-  outings
-}
-
-pub fn Book.life_before(self, battery_id: Int, day: Int) -> Life? {
-  claim result?.battery == @batteries.get(battery_id)
-  claim if result is some(life) { @are_outings_before(life.outings, battery_id, day) }
-
-  Life { battery: try @batteries.get(battery_id), outings: @outings_before(battery_id, day) }
-}
-
-// A battery's readings, each checked against all that the battery had been through by then.
-pub fn Book.readings_of(self, battery_id: Int) -> List<Checked> {
-  latest = @batteries.get(battery_id)?.readings.last() else return []
-  fit.checked(@life_before(battery_id, latest.day()) else panic("the battery is in the book"))
-}
-
-pub fn Book.mission(self, id: Int) -> Mission? {
-  claim result?.deployment == @deployments.get(id)
-  claim if result is some(it) {
-    @collars.get(it.deployment.collar_id) == it.collar
-      and @batteries.get(it.deployment.battery_id) == it.battery
-      and @are_outings_before(it.earlier, it.deployment.battery_id, it.start())
-  }
-
-  deployment = try @deployments.get(id)
-  Mission {
-    battery: try @batteries.get(deployment.battery_id),
-    earlier: @outings_before(deployment.battery_id, deployment.start.day_number()),
-    collar: try @collars.get(deployment.collar_id),
-    deployment,
-  }
-}
-
-// Whether a mission's battery doesn't go out again before `end`.
-pub spec fn Book.has_no_outing_after(self, mission: Mission, end: Int) -> Bool {
-  every _, it in @deployments {
-    it.battery_id != mission.deployment.battery_id
-      or not (mission.start() < it.start.day_number() < end)
-  }
-}
-
-// The day that a mission's battery next goes out, which is where the mission's history of it ends.
-pub fn Book.next_outing_after(self, mission: Mission) -> Day? {
-  claim @has_no_outing_after(mission, result else Int.max_value())
-  claim if result is some(day) { not @has_no_outing_after(mission, day + 1) }
-
-  var next: Day? = none
-  for _, it in @deployments {
-    start: Day = it.start.day_number()
-    if it.battery_id == mission.deployment.battery_id and start > mission.start() {
-      next = min(start, next else start)
-    }
-  }
-
-  next
-}
-
-// Whether a life charges a day for the deployment that had the battery, or for the shelf if none
-// did.
-pub spec fn Book.is_charged_truly(self, life: Life, battery_id: Int, day: Day, case: Case) -> Bool {
-  load = life.load_on(day, case)
-  is_shelved = every _, it in @deployments { it.battery_id != battery_id or not it.is_out_on(day) }
-  (if is_shelved { load == life.battery.shelf_load(case) }) and every _, it in @deployments {
-    if it.battery_id == battery_id and it.is_out_on(day) {
-      outing = Outing { collar: @collars[it.collar_id], deployment: it }
-      load == outing.load(life.battery, day, it.program.duty_on(date_of(day)), case)
-    }
-  }
-}
-
-// Up to a collar's recovery, its forecast leaves out none of its battery's work, and has none of
-// another's.
-pub proof fn mission_has_its_batterys_history(book: Book, id: Int, day: Day, case: Case) {
-  claim if book.mission(id) is some(it) and (day < it.start() or it.deployment.is_out_on(day)) {
-    if it.life() returns life {
-      book.is_charged_truly(life, it.deployment.battery_id, day, case)
-    }
-  }
-
-  if book.mission(id) is some(it) and it.life() returns life {
-    if day < it.start() {
-      before = Life { battery: it.battery, outings: it.earlier }
-      prove life.outing_on(day) == before.outing_on(day)
-      prove life.load_on(day, case) == before.load_on(day, case)
-      prove book.is_charged_truly(before, it.deployment.battery_id, day, case)
-    } else if it.deployment.is_out_on(day) {
-      prove life.outing_on(day) == it.earlier.size
-      prove every other_id, other in book.deployments {
-        if other.battery_id == it.deployment.battery_id and other.is_out_on(day) { other_id == id }
-      }
-    }
-  }
-}
-
-pub proof fn battery_has_its_own_history(book: Book, id: Int, today: Day, day: Day, case: Case) {
-  require day < today
-  claim if book.life_before(id, today) is some(life) { book.is_charged_truly(life, id, day, case) }
-}
-
-// After the recovery too, a forecast has the battery's whole history until it goes out again.
-pub proof fn mission_is_true_until_the_next(book: Book, id: Int, day: Day, case: Case) {
-  claim if book.mission(id) is some(it) and book.has_no_outing_after(it, day + 1) {
-    if it.life() returns life {
-      book.is_charged_truly(life, it.deployment.battery_id, day, case)
-    }
-  }
-
-  if book.mission(id) is some(it) and it.life() returns life {
-    if day < it.start() or it.deployment.is_out_on(day) {
-      mission_has_its_batterys_history(book, id, day, case)
-    } else if book.has_no_outing_after(it, day + 1) {
-      // Those before it were over before it began, so the battery is on the shelf.
-      prove every other_id, other in book.deployments {
-        if other.battery_id == it.deployment.battery_id and other.is_out_on(day) {
-          other.is_out_on(it.start())
-        }
-      }
-
-      prove every other_id, other in book.deployments {
-        if other.battery_id == it.deployment.battery_id and other.is_out_on(it.start()) {
-          other_id == id
-        }
-      }
-
-      prove every _, other in book.deployments {
-        other.battery_id != it.deployment.battery_id or not other.is_out_on(day)
-      }
-
-      prove life.outings.all(outing => not outing.deployment.is_out_on(day))
-    }
-  }
-}
-
-// So it has the charge that Batteries gives.
-pub proof fn mission_agrees_with_its_battery(
-  book: Book,
-  id: Int,
-  today: Day,
-  day: DayNumber,
-  case: Case,
-) {
-  require day <= today
-  claim if book.mission(id) is some(it)
-      and book.has_no_outing_after(it, day)
-      and it.life() returns life
-      and book.life_before(it.deployment.battery_id, today) is some(whole) {
-    life.charge_at(day, case) == whole.charge_at(day, case)
-  }
-
-  decreases max(0, day)
-
-  if book.mission(id) is some(it) and day > it.battery.made_on.day_number() {
-    mission_agrees_with_its_battery(book, id, today, day - 1, case)
-    mission_is_true_until_the_next(book, id, day - 1, case)
-    battery_has_its_own_history(book, it.deployment.battery_id, today, day - 1, case)
-  }
 }

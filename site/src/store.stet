@@ -10,6 +10,7 @@ import ./book { Book, Refusal }
 import ./days { Day }
 import ./report
 import ./sample
+import ./undoing { risky_removal }
 import ./words
 
 const storage_key = "collar-book"
@@ -78,7 +79,7 @@ action step(is_back: Bool) {
   shown = copy @book
   var next = copy shown
   if not (is_up_to_date(shown) and turn(edit next, is_back)) { return }
-  if shown.risky_removal_in(next, @today) is some(removal) {
+  if risky_removal(shown, next, @today) is some(removal) {
     // The history has to stay where it was until there's a yes.
     turn(edit next, not is_back)
     is_sure = await dialog.confirm(
