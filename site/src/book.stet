@@ -10,7 +10,6 @@ import ./harm { Harm, harm_of_removing, may_record }
 import ./life { Life, Outing }
 import ./mission { Mission }
 import ./moving
-import ./paste { BadLine }
 import ./program { Change, Program, Span }
 import ./schedule { Schedule }
 
@@ -29,7 +28,6 @@ pub type Refusal =
   | reading_above_rating(rated: Int)
   | battery_read_earlier(Reading)
   | battery_read_higher(Reading)
-  | bad_lines(List<BadLine>)
   | before_start
   | days_out_of_range
   | would_need_reserve

@@ -17,6 +17,8 @@ pub type Fault =
 // Lines are numbered from 1, and blank ones count.
 pub data BadLine { key number: Int, fault: Fault }
 
+pub data BadPaste { lines: List<BadLine> }
+
 pub data Placed { collar_id: Int, battery_id: Int, reading: Reading }
 
 // One kind of separator is tried before both, so that the comma in a spreadsheet's "4,200" isn't
@@ -52,7 +54,7 @@ fn place(book: Book, collar_ids: Map<Text, Int>, line: Str, today: Day) -> Place
 
 // Saves every line's reading, or none if any line is bad. Of two for one battery and day, only the
 // later is saved and returned.
-pub fn save_all(edit book: Book, text: Str, today: Day) -> List<Placed> fails Refusal {
+pub fn save_all(edit book: Book, text: Str, today: Day) -> List<Placed> fails BadPaste {
   claim if fails { identical(book, old book) }
 
   collar_ids = Map.of(book.collars.keys(), id => (unicode.name_key(book.collars[id].serial), id))
@@ -72,7 +74,7 @@ pub fn save_all(edit book: Book, text: Str, today: Day) -> List<Placed> fails Re
     }
   }
 
-  if not bad.is_empty() { fail Refusal.bad_lines(bad) }
+  if not bad.is_empty() { fail BadPaste { lines: bad } }
   book = draft
   saved.values()
 }

@@ -7,10 +7,9 @@ const today = day("2027-09-01")
 // A refused paste has to leave the book as it was.
 fn faults(text: Str) -> List<(Int, Fault)> {
   var book = three_animals_book()
-  _ = save_all(edit book, text, today) catch refusal {
-    :bad_lines(lines) = refusal else panic("only lines can be bad")
+  _ = save_all(edit book, text, today) catch bad {
     expect book == three_animals_book()
-    return lines.map(it => (it.number, it.fault))
+    return bad.lines.map(it => (it.number, it.fault))
   }
 
   []

@@ -56,9 +56,9 @@ pub view PasteForm(on.close) {
       return
     }
 
-    saved = store.change(book => paste.save_all(edit book, pasted, today)) catch refusal {
-      @problem = words.refusal(refusal)
-      if refusal is :bad_lines(found) { @bad_lines = found }
+    saved = store.change(book => paste.save_all(edit book, pasted, today)) catch bad {
+      @problem = "Nothing was saved, since {bad.lines.size.with_noun("line is", "lines are")} bad."
+      @bad_lines = bad.lines
       return
     }
 

@@ -33,7 +33,7 @@ pub live reports = report.reports(@book, @today)
 pub live out = @reports.filter(it => it.standing != :recovered)
 
 // A change that's refused leaves the book as it was.
-pub fn change<R: Owned>(make_change: pure fn(edit Book) -> R fails Refusal) -> R fails Refusal {
+pub fn change<R: Owned, E>(make_change: pure fn(edit Book) -> R fails E) -> R fails E {
   (before, outcome) = @slot.change(newest => {
     before = copy newest
     (before, make_change(edit newest))

@@ -155,8 +155,6 @@ pub fn refusal(reason: Refusal) -> Text {
     :battery_read_earlier(first) => "This battery already has a reading for {day(first.day())}."
     :battery_read_higher(highest) =>
       "That rating is below this battery's reading of {reading(highest)}."
-    :bad_lines(lines) =>
-      "Nothing was saved, since {lines.size.with_noun("line is", "lines are")} bad."
     :before_start => "That's before the collar went on."
     :days_out_of_range => "Those days are outside what this deployment allows."
     :would_need_reserve => "That change could need the beacon's reserve."
