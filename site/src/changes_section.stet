@@ -2,6 +2,7 @@
 import icons { Icon }
 import widgets/dialog
 import widgets/toasts
+import ./consent
 import ./harm { Harm, harm_of_removing }
 import ./mission { Mission }
 import ./move_form { MoveForm }
@@ -34,38 +35,41 @@ fn cautions(change: Change, risk: Harm?) -> List<Text> {
   found
 }
 
+// With no cautions, there's nothing to ask.
+fn is_agreed(change: Change, risk: Harm?) -> Bool {
+  detail = cautions(change, risk).join(" ")
+  detail == ""
+    or await dialog.confirm(
+      "Remove the change to {change.schedule.name}?",
+      detail: detail,
+      accept: "Remove",
+      is_destructive: true,
+    )
+}
+
 pub view ChangesSection(id: Int, mission: Mission) {
   var moving: (Size, Change)? = none
 
   action remove(index: Size, change: Change) {
     skip if running
 
-    deployment_id = id
-    var risk = harm_of_removing(mission, index, store.today)
-    loop {
-      detail = cautions(change, risk).join(" ")
-      if detail != "" {
-        is_sure = await dialog.confirm(
-          "Remove the change to {change.schedule.name}?",
-          detail: detail,
-          accept: "Remove",
-          is_destructive: true,
+    // Unlike the forms, this asks before it tries, since the book wouldn't stop the removal of a
+    // change merely for having begun.
+    (deployment_id, risk) = (id, harm_of_removing(mission, index, store.today))
+    if not await is_agreed(change, risk) { return }
+    await consent.save(
+      accepted => {
+        today = store.today
+        store.change(
+          book => book.remove_change(deployment_id, index, change, today, accepted: accepted)
         )
-
-        if not is_sure { return }
-      }
-
-      today = store.today
-      store.change(
-        book => book.remove_change(deployment_id, index, change, today, accepted: risk)
-      ) catch refusal {
-        // Another tab may have changed what's at stake, and then the question is put afresh.
-        :needs_a_yes(found) = refusal else return toasts.show(words.refusal(refusal), kind: :error)
-        risk = found
-        continue
-      }
-
-      return toasts.show("Removed the change to {change.schedule.name}.")
+        toasts.show("Removed the change to {change.schedule.name}.")
+      },
+      consent.harm_in,
+      found => await is_agreed(change, found),
+      agreed: risk,
+    ) catch refusal {
+      toasts.show(words.refusal(refusal), kind: :error)
     }
   }
 

@@ -1,7 +1,8 @@
 // Adds a deployment, or corrects one, and forecasts it as it's typed.
 import router
 import widgets/dialog
-import ./book { Book, LeftBehind }
+import ./book { Book, LeftBehind, Refusal }
+import ./consent
 import ./days { BookDate, date_of }
 import ./deployment { Deployment, SearchDays }
 import ./forms { FormDialog, Problem, needed, needed_text, takes_date }
@@ -75,6 +76,16 @@ fn preview(id: Int?, entry: Entry, saved: Deployment?) -> Report? {
   report(draft_id, try draft.mission(draft_id), store.today)
 }
 
+fn is_agreed(animal: Str, left: LeftBehind) -> Bool {
+  await dialog.confirm(
+    "Give {animal} another battery?",
+    detail: words.left_behind(left),
+    accept: "Change the battery",
+    decline: "Go back",
+    is_destructive: true,
+  )
+}
+
 pub view DeploymentForm(id: Int?, saved: Deployment?, on.close) {
   var opened = store.book.details(id)
   var entry = saved.map(entry_for) else Entry { start: date_of(store.today) }
@@ -84,13 +95,13 @@ pub view DeploymentForm(id: Int?, saved: Deployment?, on.close) {
   fn save_with(accepted: LeftBehind?) {
     animal = needed_text(@entry.animal, "a name for the animal")
     (saved_id, deployment) = (id, @entry.checked(saved))
-    new_id = forms.save(
+    new_id = forms.try_to_save(
       "Saved {animal}.",
       @opened,
       book => book.details(saved_id),
       book => book.save_details(saved_id, deployment, accepted: accepted),
     )
-    on.close()
+    _ = on.close()
     if saved_id is none { router.push("?deployment={new_id}") }
   }
 
@@ -98,28 +109,16 @@ pub view DeploymentForm(id: Int?, saved: Deployment?, on.close) {
     skip if running
 
     @problem = none
-    var accepted: LeftBehind? = none
-    loop {
-      save_with(accepted) catch found {
-        some(:leaves_readings(left)) = found.refusal else {
-          @problem = found.message
-          return
-        }
-
-        is_sure = await dialog.confirm(
-          "Give {@entry.animal.trim()} another battery?",
-          detail: found.message,
-          accept: "Change the battery",
-          decline: "Go back",
-          is_destructive: true,
-        )
-
-        if not is_sure { return }
-        accepted = left
-        continue
+    await consent.save(
+      accepted => save_with(accepted),
+      consent.readings_in,
+      left => await is_agreed(@entry.animal.trim(), left),
+    ) catch failure {
+      // This form has a place for a refusal, where the others that ask have only a toast.
+      @problem = match failure {
+        Problem(found) => found.message
+        Refusal(refusal) => words.refusal(refusal)
       }
-
-      return
     }
   }
 

@@ -7,9 +7,8 @@ import ./book { Book, Refusal }
 import ./store
 import ./words
 
-// Something that the person has to put right before a form can be saved. It has a `refusal` if
-// it was the book that found it.
-pub data Problem { message: Text, refusal: Refusal? = none }
+// Something that the person has to put right before a form can be saved.
+pub data Problem { message: Text }
 
 pub const takes_date = "Enter a date from 1990 to 2099."
 
@@ -39,23 +38,33 @@ pub fn Bounds.checked<T: Ordered + Copy + Owned>(self, what: Str) -> (T, T) {
 }
 
 // `find` gives the form's record, and `opened` is what it gave as the form opened. A form saves
-// every field, so it would wipe whatever has changed since. A refusal is shown in the form, which
-// stays open.
+// every field, so it would wipe whatever has changed since.
+pub fn try_to_save<T: Equal + Owned, R: Owned>(
+  done: Str,
+  opened: T?,
+  find: pure fn(Book) -> T?,
+  make_change: pure fn(edit Book) -> R fails Refusal,
+) -> R fails Refusal {
+  outcome = store.change(book => {
+    if find(book) is some(record) and opened != record { fail Refusal.changed_meanwhile }
+    make_change(edit book)
+  })
+
+  toasts.show(done)
+  outcome
+}
+
+// The same, for a form that never asks for a yes. Any refusal is shown in the form, which stays
+// open.
 pub fn save<T: Equal + Owned, R: Owned>(
   done: Str,
   opened: T?,
   find: pure fn(Book) -> T?,
   make_change: pure fn(edit Book) -> R fails Refusal,
 ) -> R fails Problem {
-  outcome = store.change(book => {
-    if find(book) is some(record) and opened != record { fail Refusal.changed_meanwhile }
-    make_change(edit book)
-  }) catch refusal {
-    fail Problem { message: words.refusal(refusal), refusal }
+  try_to_save(done, opened, find, make_change) catch refusal {
+    fail Problem { message: words.refusal(refusal) }
   }
-
-  toasts.show(done)
-  outcome
 }
 
 // A field whose text doesn't fit its type stops its form, but by itself says only that it isn't

@@ -3,6 +3,8 @@ import browser
 import time { Date }
 import widgets/dialog
 import widgets/toasts
+import ./book { Refusal }
+import ./consent
 import ./days { BookDate }
 import ./forecast { forecast }
 import ./forms { FormDialog }
@@ -18,7 +20,14 @@ import ./words
 
 const half_typed = "The last day isn't a whole date. Finish it, or clear it."
 
-fn warning(harm: Harm) -> Text { words.warning(harm, now: "now", then: "after the move") }
+fn is_agreed(change: Change, harm: Harm) -> Bool {
+  await dialog.confirm(
+    "Move the days of {change.schedule.name}?",
+    detail: words.warning(harm, now: "now", then: "after the move"),
+    accept: "Move",
+    is_destructive: true,
+  )
+}
 
 // `change` is what was at `index` as the form opened.
 pub view MoveForm(id: Int, mission: Mission, index: Size, change: Change, on.close) {
@@ -50,28 +59,20 @@ pub view MoveForm(id: Int, mission: Mission, index: Size, change: Change, on.clo
     to = @span else return
     if change.moved(to) == change { return on.close() }
     (deployment_id, place, opened) = (id, index, copy change)
-    var accepted: Harm? = none
-    loop {
-      today = store.today
-      store.change(
-        book => book.move_change(deployment_id, place, opened, to, today, accepted: accepted)
-      ) catch refusal {
-        // Only a tab that was out of date is refused outright, and its form then catches up.
-        :needs_a_yes(found) = refusal else return toasts.show(words.refusal(refusal), kind: :error)
-        is_sure = await dialog.confirm(
-          "Move the days of {change.schedule.name}?",
-          detail: warning(found),
-          accept: "Move",
-          is_destructive: true,
+    await consent.save(
+      accepted => {
+        today = store.today
+        store.change(
+          book => book.move_change(deployment_id, place, opened, to, today, accepted: accepted)
         )
-
-        if not is_sure { return }
-        accepted = found
-        continue
-      }
-
-      toasts.show("Moved the days of {change.schedule.name}.")
-      return await on.close()
+        toasts.show("Moved the days of {change.schedule.name}.")
+        await on.close()
+      },
+      consent.harm_in,
+      found => await is_agreed(change, found),
+    ) catch Refusal(refusal) {
+      // Only a tab that was out of date is refused outright, and its form then catches up.
+      toasts.show(words.refusal(refusal), kind: :error)
     }
   }
 

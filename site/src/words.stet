@@ -1,6 +1,6 @@
 // How figures and refusals are put into words.
 import locale
-import ./book { Refusal }
+import ./book { LeftBehind, Refusal }
 import ./days { date_of }
 import ./fit { Misfit }
 import ./forecast { Window }
@@ -127,6 +127,11 @@ pub fn warning(harm: Harm, now: Str = "with the change", then: Str = "without it
   "This collar may then die before its release. {figures}"
 }
 
+pub fn left_behind(left: LeftBehind) -> Text {
+  count = left.readings.size
+  "Battery {left.serial} keeps {count.with_noun("reading", "readings")} from this deployment's days. {if count == 1 { "It will" } else { "They'll" }} no longer count for this collar."
+}
+
 pub fn activity(doing: Activity, mission: Mission) -> Text {
   program = mission.deployment.program
   match doing {
@@ -159,10 +164,7 @@ pub fn refusal(reason: Refusal) -> Text {
     :days_out_of_range => "Those days are outside what this deployment allows."
     :would_need_reserve => "That change could need the beacon's reserve."
     :needs_a_yes(harm) => warning(harm)
-    :leaves_readings(left) => {
-      count = left.readings.size
-      "Battery {left.serial} keeps {count.with_noun("reading", "readings")} from this deployment's days. {if count == 1 { "It will" } else { "They'll" }} no longer count for this collar."
-    }
+    :leaves_readings(left) => left_behind(left)
   }
 }
 
