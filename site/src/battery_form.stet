@@ -1,8 +1,9 @@
 // Adds a battery, or edits one.
 import ./days { BookDate }
-import ./forms { Bounds, FormDialog, needed, needed_text, takes_date }
+import ./forms { Bounds, FormDialog, needed, needed_text }
 import ./hardware { Battery, Capacity, Percent, Share }
 import ./store
+import ./words
 
 fn entry_for(share: Share?) -> Bounds<Percent> { Bounds { low: share?.low, high: share?.high } }
 
@@ -51,7 +52,9 @@ pub view BatteryForm(id: Int?, like: Battery?, on.close) {
     <div class="pair">
       <label>"Serial number" <input value={edit @serial}/></label>
       <label>"Type" <input value={edit @kind}/></label>
-      <label>"Made on" <input type="date" data-takes={takes_date} value={edit @made_on}/></label>
+      <label>
+        "Made on" <input type="date" data-takes={words.takes_date} value={edit @made_on}/>
+      </label>
       <label>
         "Rated capacity, in mAh"
         <input

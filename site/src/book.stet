@@ -2,6 +2,7 @@
 import json { Json }
 import time { Date, DayNumber }
 import unicode
+import ./change_days { Span }
 import ./days { BookDate, Day, date_of }
 import ./deployment { Deployment }
 import ./fit { Checked }
@@ -10,7 +11,7 @@ import ./harm { Harm, harm_of_removing, may_record }
 import ./life { Life, Outing }
 import ./mission { Mission }
 import ./moving
-import ./program { Change, Program, Span }
+import ./program { Change, Program }
 import ./schedule { Schedule }
 
 part history, proofs/history
@@ -541,11 +542,7 @@ pub fn Book.move_change(
 
   mission = @mission(id) else fail Refusal.gone
   if mission.deployment.program.changes.get(index) != change { fail Refusal.changed_meanwhile }
-  (first, last) = (to.first_day.day_number(), (to.last_day else to.first_day).day_number())
-  if first < mission.start() or first > min(last, mission.last_working_day()) {
-    fail Refusal.days_out_of_range
-  }
-
+  if not mission.limits().allow(to) { fail Refusal.days_out_of_range }
   match moving.weigh(mission, index, to, today) {
     :harmless => {}
     :needs_a_yes(found) => if accepted != found { fail Refusal.needs_a_yes(found) }

@@ -12,15 +12,6 @@ import ./schedule { Schedule }
 import ./store
 import ./words
 
-fn span(change: Change) -> Text {
-  first = words.day(change.first_day.day_number())
-  if change.last_day is some(last) {
-    "{first} to {words.day(last.day_number())}"
-  } else {
-    "From {first}"
-  }
-}
-
 // What has to be agreed to before a change is removed, if anything.
 fn cautions(change: Change, risk: Harm?) -> List<Text> {
   var found = List<Text>()
@@ -81,7 +72,7 @@ pub view ChangesSection(id: Int, mission: Mission) {
       <li><Entry schedule={program.opening} when="From the start"/></li>
       for index, change in program.changes key (index, program.changes.size) {
         <li>
-          <Entry schedule={change.schedule} when={span(change)}/>
+          <Entry schedule={change.schedule} when={words.span(change.span())}/>
           match mission.deployment.first_day_of(index, mission.start()) {
             none => <span class="badge">"Never in force"</span>
             some(day) => if day > mission.release() { <span class="badge">"After release"</span> }

@@ -6,8 +6,9 @@ import widgets/menus
 import ./days { BookDate, date_of }
 import ./deployment { Deployment }
 import ./deployment_form { DeploymentForm, check_recovery }
-import ./forms { FormDialog, needed, takes_date }
+import ./forms { FormDialog, needed }
 import ./store
+import ./words
 
 type Form = details | recovery
 
@@ -80,7 +81,7 @@ view RecoveryForm(id: Int, deployment: Deployment, on.close) {
     on.close={on.close()}
   >
     <label>
-      "Recovered on" <input type="date" data-takes={takes_date} value={edit @recovered}/>
+      "Recovered on" <input type="date" data-takes={words.takes_date} value={edit @recovered}/>
     </label>
     <small class="muted">
       "From the next day, the collar and its battery are on the shelf, and can go out again."

@@ -5,7 +5,7 @@ import ./book { Book, LeftBehind, Refusal }
 import ./consent
 import ./days { BookDate, date_of }
 import ./deployment { Deployment, SearchDays }
-import ./forms { FormDialog, Problem, needed, needed_text, takes_date }
+import ./forms { FormDialog, Problem, needed, needed_text }
 import ./parts { StandingBadge }
 import ./program { Program }
 import ./report { Report, report }
@@ -141,14 +141,15 @@ pub view DeploymentForm(id: Int?, saved: Deployment?, on.close) {
         />
       </label>
       <label>
-        "Goes on" <input type="date" data-takes={takes_date} value={edit @entry.start}/>
+        "Goes on" <input type="date" data-takes={words.takes_date} value={edit @entry.start}/>
       </label>
       <label>
-        "Planned release" <input type="date" data-takes={takes_date} value={edit @entry.release}/>
+        "Planned release"
+        <input type="date" data-takes={words.takes_date} value={edit @entry.release}/>
       </label>
       <label>
         "Recovered, if it's back"
-        <input type="date" data-takes={takes_date} value={edit @entry.recovered}/>
+        <input type="date" data-takes={words.takes_date} value={edit @entry.recovered}/>
       </label>
     </div>
     <small class="muted">

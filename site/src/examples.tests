@@ -1,9 +1,10 @@
 // Small values with round numbers, for tests whose answers are worked out by hand.
 import time { Date }
+import ./change_days { Span }
 import ./deployment { Deployment }
 import ./hardware { Battery, Collar, Cost, Reading, Share, WholeMah }
 import ./mission { Mission }
-import ./program { Change, Program, Span }
+import ./program { Change, Program }
 import ./schedule { Batch, Interval, Period, Schedule }
 import ./season
 

@@ -10,8 +10,6 @@ import ./words
 // Something that the person has to put right before a form can be saved.
 pub data Problem { message: Text }
 
-pub const takes_date = "Enter a date from 1990 to 2099."
-
 // The form that a screen has open. With no `id` it adds a record, which starts out as `like`.
 pub data Editing<T> { id: Int?, like: T? }
 

@@ -1,11 +1,12 @@
 // A deployment together with everything that its battery went through first.
 import time { DayNumber }
+import ./change_days { Limits, Span }
 import ./days { BookDate, Day }
 import ./deployment { Deployment }
 import ./drain { Charge, left_after, spend }
 import ./hardware { Battery, Case, Collar }
 import ./life { Life, Outing, charge_never_rises, worst_case_has_no_more }
-import ./program { Change, Span }
+import ./program { Change }
 
 pub data Mission { battery: Battery, earlier: List<Outing>, collar: Collar, deployment: Deployment }
   where battery.made_on.day_number() <= deployment.start.day_number()
@@ -25,6 +26,8 @@ pub fn Mission.release(self) -> Day { @deployment.release.day_number() }
 pub fn Mission.last_working_day(self) -> Day {
   min(@release(), @deployment.recovered?.day_number() else @release())
 }
+
+pub fn Mission.limits(self) -> Limits { Limits { earliest: @start(), latest: @last_working_day() } }
 
 // Whether the collar is still out, and `day` is one of those that it's due to work.
 pub fn Mission.is_working_on(self, day: Int) -> Bool {

@@ -1,21 +1,18 @@
 // Moves the days of a recorded change, and says what that would do as they're typed.
 import browser
-import time { Date }
 import widgets/dialog
 import widgets/toasts
 import ./book { Refusal }
+import ./change_days { Span, TypedDays, as_typed }
 import ./consent
-import ./days { BookDate }
 import ./forecast { forecast }
 import ./forms { FormDialog }
 import ./harm { Harm }
 import ./mission { Mission }
 import ./moving { Verdict, corrects_record, weigh }
-import ./planner { explain }
-import ./program { Change, Span }
+import ./program { Change }
 import ./report { standing }
 import ./store
-import ./trial { as_typed, mistake_in }
 import ./words
 
 const half_typed = "The last day isn't a whole date. Finish it, or clear it."
@@ -31,26 +28,20 @@ fn is_agreed(change: Change, harm: Harm) -> Bool {
 
 // `change` is what was at `index` as the form opened.
 pub view MoveForm(id: Int, mission: Mission, index: Size, change: Change, on.close) {
-  var first_day: BookDate? = change.first_day
-  var last_day = as_typed(change.last_day)
+  var typed = TypedDays { first_day: change.first_day, last_day: as_typed(change.last_day) }
   var is_half_typed = false
 
   live obstacle: Text? = if mission.deployment.program.changes.get(index) != change {
     words.refusal(:changed_meanwhile)
-  } else if mistake_in(@first_day, @last_day, mission) is some(mistake) {
-    explain(mistake, mission)
+  } else if @typed.mistake(mission.limits()) is some(mistake) {
+    words.mistake(mistake)
   } else if @is_half_typed {
     half_typed
   } else {
     none
   }
 
-  live span: Span? = if @obstacle is none and @first_day is some(first) {
-    Span { first_day: first, last_day: Date.parse(@last_day) }
-  } else {
-    none
-  }
-
+  live span = if @obstacle is none { @typed.span(mission.limits()) } else { none }
   live verdict = @span.map(to => weigh(mission, index, to, store.today))
 
   action save() {
@@ -84,8 +75,8 @@ pub view MoveForm(id: Int, mission: Mission, index: Size, change: Change, on.clo
     on.close={on.close()}
   >
     <div class="pair">
-      <label>"First day" <input type="date" value={edit @first_day}/></label>
-      <LastDay text={edit @last_day} is_half_typed={edit @is_half_typed}/>
+      <label>"First day" <input type="date" value={edit @typed.first_day}/></label>
+      <LastDay text={edit @typed.last_day} is_half_typed={edit @is_half_typed}/>
     </div>
     <div role="status">
       if @obstacle is some(message) {
@@ -98,7 +89,8 @@ pub view MoveForm(id: Int, mission: Mission, index: Size, change: Change, on.clo
 }
 
 // A browser gives a half-typed date as a blank, which would mean that the change runs on. It sends
-// no input event between the two, so this looks after each key.
+// no input event between the two, so this looks after each key. The planner doesn't, and answers as
+// if there were no last day, in so many words.
 view LastDay(edit text: Text, edit is_half_typed: Bool) {
   var times_cleared = 0
 

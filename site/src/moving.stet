@@ -1,10 +1,11 @@
 // What it would mean for a collar if one of its changes had other days.
 import time { Date, DayNumber }
+import ./change_days { Span }
 import ./days { Day, date_of }
 import ./hardware { Case }
 import ./harm { Harm, harm_between, harms, safe_day_stays_safe }
 import ./mission { Mission }
-import ./program { Change, Span }
+import ./program { Change }
 
 // Whether a day up to today, on which the collar was out, would get another schedule.
 pub fn corrects_record(mission: Mission, index: Size, to: Span, today: Day) -> Bool {

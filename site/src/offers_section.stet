@@ -123,13 +123,13 @@ view EarlierRelease(id: Int, mission: Mission, day: Int) {
 view OfferCard(mission: Mission, name: Str, request: Change, offer: Offer, is_tried: Bool, on.try) {
   live expected = forecast(mission.changed(offer.change), store.today)
 
-  Change { first_day, last_day, schedule } = offer.change
+  Change { last_day, schedule, .. } = offer.change
 
   <li class="card" class.tried={is_tried}>
     <h3>{name}</h3>
     <p>"{words.rhythm(schedule)}, in batches of {schedule.batch}"</p>
-    if last_day != request.last_day and last_day is some(last) {
-      <p>"From {words.day(first_day.day_number())} to {words.day(last.day_number())}"</p>
+    if last_day != request.last_day and last_day is not none {
+      <p>{words.span_in_full(offer.change.span())}</p>
     }
     <p class="muted">{words.difference(positions_added(offer, mission))}</p>
     <p class="success">

@@ -1,6 +1,5 @@
 // Where someone tries another schedule, sees whether it would last, and records the change.
 import ./forecast { Forecast }
-import ./forms { takes_date }
 import ./harm { may_record }
 import ./mission { Mission }
 import ./parts { Periods }
@@ -8,7 +7,7 @@ import ./program { Change }
 import ./report { standing }
 import ./schedule { Batch, max_batch }
 import ./store
-import ./trial { Mistake, Trial, overridden }
+import ./trial { Trial, overridden }
 import ./words
 
 // `expected` is the forecast as things stand, and `tried` with the trial's change, once there is
@@ -45,10 +44,11 @@ pub view Planner(
     </h2>
     <Controls key={@times_reset} mission={mission} trial={edit @trial}/>
     <div class="stack" role="status">
-      if @trial.mistake(mission) is some(mistake) {
-        <p class="alert danger">{explain(mistake, mission)}</p>
+      if @trial.days().mistake(mission.limits()) is some(mistake) {
+        <p class="alert danger">{words.mistake(mistake)}</p>
       } else if @request is some(change) and @trial.is_begun() {
-        <p class="days">{days_of(change)}</p>
+        // A browser gives a half-typed date as a blank, so an answer says which days it has taken.
+        <p class="days">{words.span_in_full(change.span())}</p>
         if tried is some(with_change) {
           <Outcome
             mission={mission}
@@ -73,21 +73,6 @@ pub view Planner(
 
 pub fn is_over(mission: Mission) -> Bool {
   mission.deployment.recovered is not none or mission.release() <= store.today
-}
-
-// A browser gives a half-typed date as a blank, so an answer says which days it has taken.
-fn days_of(change: Change) -> Text {
-  first = words.day(change.first_day.day_number())
-  last = change.last_day else return "From {first}, with no last day"
-  "From {first} to {words.day(last.day_number())}"
-}
-
-pub fn explain(mistake: Mistake, mission: Mission) -> Text {
-  match mistake {
-    :outside_deployment => "The first day has to be from {words.day(mission.start())} to {words.day(mission.last_working_day())}."
-    :ends_before_it_begins => "The last day is before the first."
-    :ends_too_late => takes_date
-  }
 }
 
 view Controls(mission: Mission, edit trial: Trial) {

@@ -1,10 +1,11 @@
 // Plans that tests draw, for a deployment of 30 days from 11 April.
+import ./change_days { Span }
 import ./days { date_of }
 import ./deployment { Deployment }
 import ./examples { battery, collar, steady, wolf }
 import ./hardware { Battery, Share }
 import ./mission { Mission }
-import ./program { Change, Program, Span }
+import ./program { Change, Program }
 import ./schedule { Period, Schedule }
 import ./season { MonthDay, Season }
 

@@ -1,6 +1,7 @@
 // What a collar has been told to do: the schedule that it went out with, and each change since.
 import json { Json }
 import time { Date }
+import ./change_days { Span }
 import ./days { BookDate }
 import ./schedule { Batch, DailyFixes, Schedule }
 import ./season { slot_of }
@@ -8,9 +9,6 @@ import ./season { slot_of }
 // A change takes effect at the midnight that begins `first_day`. With a `last_day`, the collar then
 // goes back to what it would have been doing.
 pub data Change { first_day: BookDate, last_day: BookDate? = none, schedule: Schedule }
-
-// The days that a change is moved to.
-pub data Span { first_day: BookDate, last_day: BookDate? = none }
 
 // A program has its own copy of each schedule, as the collar does. So editing a schedule in the
 // book can't rewrite days that have been recorded.
@@ -27,6 +25,8 @@ pub fn Change.covers(self, date: Date) -> Bool {
   has_ended = @last_day is some(last) and date.day_number() > last.day_number()
   date.day_number() >= @first_day.day_number() and not has_ended
 }
+
+pub fn Change.span(self) -> Span { Span { first_day: @first_day, last_day: @last_day } }
 
 pub fn Change.moved(self, to: Span) -> Change {
   Change { ..self, first_day: to.first_day, last_day: to.last_day }

@@ -7,7 +7,7 @@ import widgets/dialog
 import widgets/toasts
 import ./days { BookDate, date_of }
 import ./fit { Checked }
-import ./forms { Bounds, FormDialog, needed, takes_date }
+import ./forms { Bounds, FormDialog, needed }
 import ./hardware { Battery, Reading, WholeMah }
 import ./store
 import ./words
@@ -136,7 +136,7 @@ view ReadingForm(battery_id: Int, battery: Battery, on.close) {
     on.save={save() catch found { @problem = found.message }}
     on.close={on.close()}
   >
-    <label>"Day" <input type="date" data-takes={takes_date} value={edit @taken_on}/></label>
+    <label>"Day" <input type="date" data-takes={words.takes_date} value={edit @taken_on}/></label>
     <div class="pair">
       <label>
         "Low, in mAh" <input inputmode="numeric" data-takes={takes} value={edit @figures.low}/>

@@ -1,10 +1,10 @@
-// A schedule's year, cut into spans of days that are all alike.
+// A schedule's year, cut into phases, in each of which the days are all alike.
 import time { Date }
 import ./schedule { Minute, Schedule, minutes_in_day }
 import ./season { Slot, slot_of }
 
 // `shared` has the minutes that several periods plan, and `repeats` is the fixes which that saves.
-pub data Span {
+pub data Phase {
   key first: Date,
   last: Date,
   alone: List<Minute>,
@@ -19,36 +19,36 @@ fn days_of(year: time.Year) -> List<Date> {
   Date { year, month: 1, day: 1 }.through(Date { year, month: 12, day: 31 })
 }
 
-pub fn Span.fixes(self) -> Int { @alone.size + @shared.size }
+pub fn Phase.fixes(self) -> Int { @alone.size + @shared.size }
 
-fn span_from(schedule: Schedule, first: Date) -> Span {
+fn phase_from(schedule: Schedule, first: Date) -> Phase {
   claim result.fixes() == schedule.fixes_on(slot_of(first))
 
   slot = slot_of(first)
-  var span = Span { first, last: first, alone: [], shared: [], repeats: 0 }
+  var phase = Phase { first, last: first, alone: [], shared: [], repeats: 0 }
   for minute in 0..minutes_in_day {
-    invariant span.fixes() == range_list(0, minute).count(it => schedule.plans(slot, it))
+    invariant phase.fixes() == range_list(0, minute).count(it => schedule.plans(slot, it))
 
     if not schedule.plans(slot, minute) { continue }
     repeats = schedule.periods.count(period => period.plans(slot, minute)) - 1
-    if repeats == 0 { span.alone.push(minute) } else { span.shared.push(minute) }
-    span.repeats += repeats
+    if repeats == 0 { phase.alone.push(minute) } else { phase.shared.push(minute) }
+    phase.repeats += repeats
   }
 
-  span
+  phase
 }
 
 fn are_alike(schedule: Schedule, one: Slot, other: Slot) -> Bool {
   schedule.periods.all(period => period.season.has(one) == period.season.has(other))
 }
 
-pub fn spans(schedule: Schedule) -> List<Span> {
-  var found = List<Span>()
+pub fn phases(schedule: Schedule) -> List<Phase> {
+  var found = List<Phase>()
   for date in days_of(leap_year) {
-    if found.last() is some(span) and are_alike(schedule, slot_of(span.first), slot_of(date)) {
+    if found.last() is some(phase) and are_alike(schedule, slot_of(phase.first), slot_of(date)) {
       found[found.size - 1].last = date
     } else {
-      found.push(span_from(schedule, date))
+      found.push(phase_from(schedule, date))
     }
   }
 

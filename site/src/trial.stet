@@ -1,5 +1,5 @@
 // A schedule that someone is trying out on a deployment, before it's recorded as a change.
-import time { Date }
+import ./change_days { Span, TypedDays, as_typed }
 import ./days { BookDate, Day, date_of }
 import ./mission { Mission }
 import ./pace { at_pace, in_batches_of }
@@ -12,8 +12,8 @@ pub data Dials { base: Schedule? = none, pace: Int = 0, batch: Batch? = none }
 // What was being asked when an offer was tried, and the last day that the offer put in its place.
 pub data Asked { dials: Dials, last_day: Text, offered_last_day: Text }
 
-// `suggested_day` is the first day that the trial was given, and that nobody chose. `last_day` is
-// its field's text, since a field that's tied to a date takes a mistyped year for a blank.
+// `suggested_day` is the first day that the trial was given, and that nobody chose. `first_day` and
+// `last_day` are what its fields hold.
 pub data Trial {
   suggested_day: BookDate,
   first_day: BookDate?,
@@ -21,10 +21,6 @@ pub data Trial {
   dials: Dials = Dials {},
   before_offer: Asked? = none,
 }
-
-pub type Mistake = outside_deployment | ends_before_it_begins | ends_too_late
-
-pub fn as_typed(day: BookDate?) -> Text { day.map(date => "{date}") else "" }
 
 // Today has already begun, so the soonest that a change can take effect is tomorrow.
 fn soonest_day(mission: Mission, today: Day) -> BookDate {
@@ -45,21 +41,7 @@ pub fn Trial.move_on(edit self, mission: Mission, today: Day) {
 
 pub fn Trial.is_begun(self) -> Bool { @dials != Dials {} }
 
-pub fn Trial.mistake(self, mission: Mission) -> Mistake? {
-  mistake_in(@first_day, @last_day, mission)
-}
-
-// What's wrong with the days that a form holds for a change, if anything.
-pub fn mistake_in(first_day: BookDate?, last_day: Str, mission: Mission) -> Mistake? {
-  first = first_day?.day_number() else return :outside_deployment
-  if not (mission.start() <= first <= mission.last_working_day()) { return :outside_deployment }
-  if last_day == "" { return none }
-
-  // The field lets a year run to six digits.
-  last = Date.parse(last_day)?.day_number() else return :ends_too_late
-  if last < first { return :ends_before_it_begins }
-  if Day.of(last) is none { :ends_too_late } else { none }
-}
+pub fn Trial.days(self) -> TypedDays { TypedDays { first_day: @first_day, last_day: @last_day } }
 
 pub fn Trial.schedule(self, mission: Mission) -> Schedule {
   base = @dials.base
@@ -68,12 +50,8 @@ pub fn Trial.schedule(self, mission: Mission) -> Schedule {
 }
 
 pub fn Trial.request(self, mission: Mission) -> Change? {
-  if @mistake(mission) is not none { return none }
-  Change {
-    first_day: try @first_day,
-    last_day: Date.parse(@last_day),
-    schedule: @schedule(mission),
-  }
+  Span { first_day, last_day } = try @days().span(mission.limits())
+  Change { first_day, last_day, schedule: @schedule(mission) }
 }
 
 // The request, once a control has been moved to something that the collar isn't already doing.

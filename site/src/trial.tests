@@ -1,7 +1,8 @@
+import ./change_days { Span }
 import ./deployment { Deployment }
 import ./examples { steady, wolf, wolf_until }
 import ./plans { Close, CloseDays, start }
-import ./program { Program, Span }
+import ./program { Program }
 
 type Few = List<CloseDays> where it.size <= 4
 

@@ -1,6 +1,7 @@
 // How figures and refusals are put into words.
 import locale
 import ./book { LeftBehind, Refusal }
+import ./change_days { Mistake, Span }
 import ./days { date_of }
 import ./fit { Misfit }
 import ./forecast { Window }
@@ -16,6 +17,27 @@ import ./trial { Overridden }
 pub fn day(number: Int) -> Text { locale.date(date_of(number)) }
 
 pub fn days(count: Int) -> Text { count.with_noun("day", "days") }
+
+pub const takes_date = "Enter a date from 1990 to 2099."
+
+pub fn span(of: Span) -> Text {
+  first = day(of.first_day.day_number())
+  if of.last_day is some(last) { "{first} to {day(last.day_number())}" } else { "From {first}" }
+}
+
+// This stands by itself, and leaves no doubt about whether there's a last day.
+pub fn span_in_full(of: Span) -> Text {
+  if of.last_day is none { "{span(of)}, with no last day" } else { "From {span(of)}" }
+}
+
+pub fn mistake(found: Mistake) -> Text {
+  match found {
+    :outside_deployment(limits) =>
+      "The first day has to be from {day(limits.earliest)} to {day(limits.latest)}."
+    :ends_before_it_begins => "The last day is before the first."
+    :ends_too_late => takes_date
+  }
+}
 
 // Charge is shown to the nearest milliamp-hour.
 pub fn mah(charge: Int) -> Text {
