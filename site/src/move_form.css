@@ -1,4 +1,4 @@
 .clear { grid-column: -2; justify-self: start; }
 
-.outcome p { margin: 0; }
-.outcome p + p { margin-top: 0.15rem; }
+/* A move's outcome has no headline. */
+[role="status"] :global(.outcome p:first-child) { margin-top: 0; }

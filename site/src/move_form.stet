@@ -10,8 +10,8 @@ import ./forms { FormDialog }
 import ./harm { Harm }
 import ./mission { Mission }
 import ./moving { Verdict, corrects_record, weigh }
+import ./outcome { Outcome }
 import ./program { Change }
-import ./report { standing }
 import ./store
 import ./words
 
@@ -82,7 +82,7 @@ pub view MoveForm(id: Int, mission: Mission, index: Size, change: Change, on.clo
       if @obstacle is some(message) {
         <p class="alert danger">{message}</p>
       } else if @span is some(to) and @verdict is some(verdict) {
-        <Outcome mission={mission} index={index} to={to} verdict={verdict}/>
+        <MoveOutcome mission={mission} index={index} to={to} verdict={verdict}/>
       }
     </div>
   </FormDialog>
@@ -115,25 +115,17 @@ view LastDay(edit text: Text, edit is_half_typed: Bool) {
   </button>
 }
 
-view Outcome(mission: Mission, index: Size, to: Span, verdict: Verdict) {
+view MoveOutcome(mission: Mission, index: Size, to: Span, verdict: Verdict) {
   moved = mission.moved(index, to)
-  expected = forecast(moved, store.today)
-  safe = words.last_safe_day(expected.last_safe_day(), mission.start(), expected.runs_out)
 
-  <div class="alert outcome {standing(moved, expected, store.today).tone}">
-    <div>
-      <p>{words.difference(moved.planned_fixes() - mission.planned_fixes())} " planned."</p>
-      if mission.deployment.recovered is none {
-        <p>"Last safe day: {safe}. {words.margin(expected.last_safe_day(), mission.release())}."</p>
-      }
-      if corrects_record(mission, index, to, store.today) { <p>"This corrects the record."</p> }
-      match verdict {
-        :harmless => {}
-        :needs_a_yes(_) => <p>"This collar may then die before its release."</p>
-        :refused => <p>
-          "The days that it adds could need the beacon's reserve, so it can't be saved."
-        </p>
-      }
-    </div>
-  </div>
+  <Outcome mission={mission} edited={moved} expected={forecast(moved, store.today)}>
+    if corrects_record(mission, index, to, store.today) { <p>"This corrects the record."</p> }
+    match verdict {
+      :harmless => {}
+      :needs_a_yes(_) => <p>"This collar may then die before its release."</p>
+      :refused => <p>
+        "The days that it adds could need the beacon's reserve, so it can't be saved."
+      </p>
+    }
+  </Outcome>
 }

@@ -15,5 +15,3 @@
 }
 
 .days { font-weight: 600; }
-
-.outcome p { margin: 0.15rem 0 0; }

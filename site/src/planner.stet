@@ -1,10 +1,10 @@
 // Where someone tries another schedule, sees whether it would last, and records the change.
-import ./forecast { Forecast }
+import ./forecast { Forecast, Outlook }
 import ./harm { may_record }
 import ./mission { Mission }
+import ./outcome { Outcome }
 import ./parts { Periods }
 import ./program { Change }
-import ./report { standing }
 import ./schedule { Batch, max_batch }
 import ./store
 import ./trial { Trial, overridden }
@@ -50,7 +50,7 @@ pub view Planner(
         // A browser gives a half-typed date as a blank, so an answer says which days it has taken.
         <p class="days">{words.span_in_full(change.span())}</p>
         if tried is some(with_change) {
-          <Outcome
+          <TrialOutcome
             mission={mission}
             change={change}
             expected={expected}
@@ -126,46 +126,38 @@ view Controls(mission: Mission, edit trial: Trial) {
   </div>
 }
 
-view Outcome(
+table answer(outlook: Outlook) -> Str {
+  :lasts       => "Yes, that would last."
+  :at_risk     => "No, that might not last."
+  :falls_short => "No, that wouldn't last."
+}
+
+view TrialOutcome(
   mission: Mission,
   change: Change,
   expected: Forecast,
   tried: Forecast,
   is_allowed: Bool,
 ) {
-  changed = mission.changed(change)
-  outlook = tried.outlook(mission.release())
-  safe = words.last_safe_day(tried.last_safe_day(), mission.start(), tried.runs_out)
-
-  <div class="alert outcome {standing(changed, tried, store.today).tone}">
-    <div>
-      if not is_over(mission) {
-        <strong>
-          match outlook {
-            :lasts => "Yes, that would last."
-            :at_risk => "No, that might not last."
-            :falls_short => "No, that wouldn't last."
-          }
-        </strong>
+  <Outcome
+    mission={mission}
+    edited={mission.changed(change)}
+    expected={tried}
+    headline={if is_over(mission) { none } else { answer(tried.outlook(mission.release())) }}
+  >
+    if not is_allowed {
+      days_lost = expected.last_safe_day() - tried.last_safe_day()
+      if days_lost > 0 {
+        at_least = if expected.runs_out.early is none { "at least " } else { "" }
+        <p>"That's {at_least}{words.days(days_lost)} earlier than without this change."</p>
       }
-      <p>{words.difference(changed.planned_fixes() - mission.planned_fixes())} " planned."</p>
-      if mission.deployment.recovered is none {
-        <p>"Last safe day: {safe}. {words.margin(tried.last_safe_day(), mission.release())}."</p>
-      }
-      if not is_allowed {
-        days_lost = expected.last_safe_day() - tried.last_safe_day()
-        if days_lost > 0 {
-          at_least = if expected.runs_out.early is none { "at least " } else { "" }
-          <p>"That's {at_least}{words.days(days_lost)} earlier than without this change."</p>
-        }
-        <p>"It could need the beacon's reserve, so it can't be planned."</p>
-      }
-      if change.first_day.day_number() <= store.today {
-        <p>"This goes in the book as already made."</p>
-      }
-      for i, other in overridden(mission, change, store.today) key i {
-        <p>{words.overriding(other)}</p>
-      }
-    </div>
-  </div>
+      <p>"It could need the beacon's reserve, so it can't be planned."</p>
+    }
+    if change.first_day.day_number() <= store.today {
+      <p>"This goes in the book as already made."</p>
+    }
+    for i, other in overridden(mission, change, store.today) key i {
+      <p>{words.overriding(other)}</p>
+    }
+  </Outcome>
 }

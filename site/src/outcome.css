@@ -1,0 +1,1 @@
+.outcome :global(p) { margin: 0.15rem 0 0; }
