@@ -133,7 +133,7 @@ As a check on the claims themselves, the list is compared with a plain reckoning
 
 ## The code
 
-The rules are in files with no vars or views: `season`, `schedule` and `program` say when fixes are taken; `change_days` has the limits on a change's days; `hardware`, `drain`, `life` and `mission` run a battery down; `forecast`, `fit`, `ledger`, `report`, `pace`, `remainder`, `advice`, `harm`, `moving` and `plot` draw conclusions; `book` is the register, and its part `history` looks up a battery's past; `undoing` checks what Undo would remove; and `paste` reads many readings into it. `proofs/history` shows that a forecast has its battery's whole history. `proofs/advice` has the lemmas that show that something is offered, and `proofs/forecast` follows a real collar to its beacon's last day. `store` saves it, `consent` asks for a yes if it wants one, and `app` is the page's frame.
+The rules are in files with no vars or views: `season`, `schedule` and `program` say when fixes are taken; `change_days` has the limits on a change's days; `hardware`, `drain`, `life` and `mission` run a battery down; `forecast`, `fit`, `ledger`, `report`, `pace`, `remainder`, `advice`, `heading`, `harm`, `moving` and `plot` draw conclusions; `book` is the register, and its part `history` looks up a battery's past; `undoing` checks what Undo would remove; and `paste` reads many readings into it. `proofs/history` shows that a forecast has its battery's whole history. `proofs/advice` has the lemmas that show that something is offered, and `proofs/forecast` follows a real collar to its beacon's last day. `store` saves it, `consent` asks for a yes if it wants one, and `app` is the page's frame.
 
 The page uses Stet's look, data_table, undo, uploads, icons, dialog, menus, toasts, tooltips and shortcuts. It leaves these:
 

@@ -1,46 +1,30 @@
 // Schedules that would last: gentler ones for a collar in trouble, or a busier one if there's room.
-import ./advice { Offer, Remedy, busier_offer, distinct, gentler_offers, slowest_would_last }
+import ./advice { Offer, busier_offer, distinct, gentler_offers, slowest_would_last }
 import ./days { date_of }
 import ./forecast { forecast }
+import ./heading { Heading, heading_for, positions_added }
 import ./mission { Mission }
 import ./program { Change }
 import ./store
 import ./trial { Trial, overridden }
 import ./words
 
-fn positions_added(offer: Offer, mission: Mission) -> Int {
-  mission.changed(offer.change).planned_fixes() - mission.planned_fixes()
-}
-
-// A card counts positions against what's recorded, but an offer is made against any trial. So a
-// heading that only holds of the trial has to name it.
-fn title(offer: Offer, mission: Mission, request: Change, is_trial: Bool) -> Text {
-  schedule = offer.change.schedule
-  present = mission.deployment.program.schedule_on(request.first_day)
-  added = positions_added(offer, mission)
-  tried = "{request.schedule.name}, the schedule being tried"
-  match if schedule == request.schedule { Remedy.same_schedule } else { offer.remedy } {
-    :same_schedule => if schedule == present {
-      "Stay on {schedule.name}"
-    } else {
-      "Use {schedule.name} for fewer days"
-    }
-    :trim_bursts if added < 0 => "Slow the busiest periods first"
-    :slow_down if added < 0 => "Record less often"
-    :both if added < 0 => "Record and transmit less often"
-    :trim_bursts if is_trial => "Slow the busiest periods of {tried}"
-    :slow_down if is_trial => "Record less often than {tried}"
-    :both if is_trial => "Record and transmit less often than {tried}"
-    :bigger_batches if is_trial and (added != 0 or schedule.batch <= present.batch) =>
-      "Keep every fix of {tried}, and transmit less often"
-    // A slower pace that gives up no position has only put its batches in place of smaller ones.
-    :bigger_batches | :trim_bursts | :slow_down | :both => "Keep every fix, and transmit less often"
-    // It's quicker than the schedule asked about, but may replace one that's busier still.
-    :speed_up => if added > 0 {
-      "Record more often"
-    } else {
-      "Use {request.schedule.name} at a quicker pace"
-    }
+// `asked` is the name of the schedule that the offers answer.
+fn title(of: Heading, asked: Str) -> Text {
+  tried = "{asked}, the schedule being tried"
+  match of {
+    :stay_on => "Stay on {asked}"
+    :use_for_fewer_days => "Use {asked} for fewer days"
+    :keep_every_fix(:record) => "Keep every fix, and transmit less often"
+    :keep_every_fix(:trial) => "Keep every fix of {tried}, and transmit less often"
+    :slow(:busiest_periods, :record) => "Slow the busiest periods first"
+    :slow(:busiest_periods, :trial) => "Slow the busiest periods of {tried}"
+    :slow(:fixes, :record) => "Record less often"
+    :slow(:fixes, :trial) => "Record less often than {tried}"
+    :slow(:fixes_and_transmissions, :record) => "Record and transmit less often"
+    :slow(:fixes_and_transmissions, :trial) => "Record and transmit less often than {tried}"
+    :record_more_often => "Record more often"
+    :use_at_a_quicker_pace => "Use {asked} at a quicker pace"
   }
 }
 
@@ -73,7 +57,7 @@ pub view OffersSection(
         for offer in @offers {
           <OfferCard
             mission={mission}
-            name={title(offer, mission, request, @is_asked)}
+            name={title(heading_for(offer, mission, request, @is_asked), request.schedule.name)}
             request={request}
             offer={offer}
             is_tried={@trial.is_trying(offer.change)}

@@ -368,7 +368,7 @@ test "whatever is planned, a card's heading agrees with its count of positions" 
   }
 
   for offer in listed {
-    heading = title(offer, mission, request, false)
+    heading = title(heading_for(offer, mission, request, false), present.name)
     added = mission.changed(offer.change).planned_fixes() - mission.planned_fixes()
     expect (heading == "Record more often") == (added > 0)
     if heading.starts_with("Keep every fix") { expect added == 0 }
