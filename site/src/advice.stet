@@ -363,27 +363,28 @@ pub fn gentler_offers(mission: Mission, request: Change, is_trial: Bool = false)
 
   question = Question(mission, request, is_trial)
   var offers = List<Offer>()
-  remedies = [Remedy.bigger_batches, :same_schedule, :trim_bursts, :slow_down, :both]
+  remedies = [Remedy.bigger_batches, :same_schedule, :trim_bursts, :slow_down]
   for at, remedy in remedies {
-    invariant every i in 0..min(at, 4) {
-      offers.any(offer => offer.remedy == remedies[i])
-        or question.has_none_better(none, remedies[i])
+    invariant every tried in remedies[..at] {
+      offers.any(offer => offer.remedy == tried) or question.has_none_better(none, tried)
     }
 
-    invariant if offers.is_empty()
-        and at > (if request.schedule.batch < max_batch { 4 } else { 3 }) {
-      is_hopeless(mission, question.planned.mission, request)
+    invariant every tried in remedies[..at] {
+      if offers.is_empty() and goes_all_the_way(tried, request.schedule) {
+        is_hopeless(mission, question.planned.mission, request)
+      }
     }
 
     invariant every offer in offers { question.is_answered_by(offer) }
     invariant every offer in offers { question.has_none_better(offer, offer.remedy) }
 
-    // There's no call to give up fixes as well, if bigger batches are enough or aren't possible.
-    needs_both =
-      request.schedule.batch < max_batch and not offers.any(it => it.remedy == :bigger_batches)
-    if remedy == :both and not needs_both { continue }
     if question.gentler_offer(remedy) is some(offer) { offers.push(offer) }
   }
+
+  // There's no call to give up fixes as well, if bigger batches are enough or aren't possible.
+  needs_both =
+    request.schedule.batch < max_batch and not offers.any(it => it.remedy == :bigger_batches)
+  if needs_both and question.gentler_offer(:both) is some(offer) { offers.push(offer) }
 
   prove every offer in offers {
     if mission.changed(offer.change).lasts() returns lasts { lasts }
