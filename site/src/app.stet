@@ -48,7 +48,7 @@ view Page() {
     class="shell"
     on.keydown={
       // During a trial, someone who presses these means the planner's controls, and not the book.
-      if deployment_screen.is_trying { return }
+      if deployment_screen.has_trial { return }
       match @listener.press(event, commands) {
         some(:undo) => store.step_back()
         some(:redo) => store.step_forward()

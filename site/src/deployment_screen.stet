@@ -16,7 +16,7 @@ import ./trial { Trial }
 import ./words
 
 // Whether the screen has a schedule or an offer that's being tried, and isn't recorded.
-pub var is_trying = false
+pub var has_trial = false
 
 pub view DeploymentScreen(id: Int, mission: Mission) {
   live expected = forecast(mission, store.today)
@@ -72,11 +72,14 @@ view Bench(id: Int, mission: Mission, expected: Forecast, stands: Standing) {
     @trial.move_on(mission, store.today)
   }
 
-  task follow_the_trial {
+  // The page's keys have to know of a trial, but it's kept here so that it goes with this view. The
+  // flag is up for as long as this task lives. It only sleeps, since it's stopped both when the trial
+  // ends and when the view goes, and no handler would hear of the second.
+  task flag_the_trial {
     run while @trial.is_begun()
 
-    on_exit(() => @is_trying = false)
-    @is_trying = true
+    on_exit(() => @has_trial = false)
+    @has_trial = true
     await sleep(forever)
   }
 

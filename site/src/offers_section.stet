@@ -60,7 +60,7 @@ pub view OffersSection(
             name={title(heading_for(offer, mission, request, @is_asked), request.schedule.name)}
             request={request}
             offer={offer}
-            is_tried={@trial.is_trying(offer.change)}
+            is_tried={@trial.is_set_to(offer.change)}
             on.try={
               @trial.try_offer(offer.change)
               Window.focus("record")

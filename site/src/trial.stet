@@ -72,7 +72,7 @@ pub fn Trial.try_offer(edit self, offered: Change) {
   (@dials, @last_day) = (Dials { base: offered.schedule }, as_typed(offered.last_day))
 }
 
-pub fn Trial.is_trying(self, offered: Change) -> Bool {
+pub fn Trial.is_set_to(self, offered: Change) -> Bool {
   @dials == Dials { base: offered.schedule } and @last_day == as_typed(offered.last_day)
 }
 
