@@ -7,9 +7,45 @@ import ./life { charge_stays_down }
 import ./mission { Mission }
 import ./program { Change }
 
+// `spare` is the worst case's.
+pub data Prospect { last_safe_day: Int, runs_out: Window, spare: Int }
+
+// The figures that someone is asked to say yes to.
+pub data Harm { start: Day, before: Prospect, after: Prospect }
+
+// What showed that an edit does harm. It keeps what was worked out on the way, since each figure
+// takes a walk through the battery's whole life.
+type Finding = less_to_spare(had: Int, has: Int) | earlier_end(Harm)
+
 // An edit harms a collar that's still out if it then wouldn't last, and would be worse off. That
 // takes two measures, since a seasonal schedule can cost less in all and yet run the battery down
 // sooner.
+fn judge(mission: Mission, edited: Mission, today: Day) -> Finding? {
+  if mission.deployment.recovered is not none or edited.lasts() { return none }
+  (had, has) = (mission.spare(:worst), edited.spare(:worst))
+  if has < had { return :less_to_spare(had, has) }
+  found = figures_for(mission, edited, today, had, has)
+  if found.after.last_safe_day < found.before.last_safe_day { :earlier_end(found) } else { none }
+}
+
+fn figures_for(mission: Mission, edited: Mission, today: Day, had: Int, has: Int) -> Harm {
+  Harm {
+    start: mission.start(),
+    before: prospect(mission, today, had),
+    after: prospect(edited, today, has),
+  }
+}
+
+fn prospect(mission: Mission, today: Day, spare: Int) -> Prospect {
+  claim result.last_safe_day == forecast(mission, today).last_safe_day()
+  claim result.runs_out == forecast(mission, today).runs_out
+  claim result.spare == spare
+
+  expected = forecast(mission, today)
+  Prospect { last_safe_day: expected.last_safe_day(), runs_out: expected.runs_out, spare }
+}
+
+// Where no figures are wanted, this is the quicker way to ask.
 pub fn harms(mission: Mission, edited: Mission, today: Day) -> Bool {
   claim result
     == (mission.deployment.recovered is none
@@ -17,50 +53,30 @@ pub fn harms(mission: Mission, edited: Mission, today: Day) -> Bool {
       and (edited.spare(:worst) < mission.spare(:worst)
         or forecast(edited, today).last_safe_day() < forecast(mission, today).last_safe_day()))
 
-  if mission.deployment.recovered is not none or edited.lasts() { return false }
-
-  // The forecasts take far longer, and the planner asks at each move of a control.
-  edited.spare(:worst) < mission.spare(:worst)
-    or forecast(edited, today).last_safe_day() < forecast(mission, today).last_safe_day()
-}
-
-// `spare` is the worst case's.
-pub data Prospect { last_safe_day: Int, runs_out: Window, spare: Int }
-
-// The figures that someone is asked to say yes to.
-pub data Harm { start: Day, before: Prospect, after: Prospect }
-
-fn prospect(mission: Mission, today: Day) -> Prospect {
-  claim result.last_safe_day == forecast(mission, today).last_safe_day()
-  claim result.runs_out == forecast(mission, today).runs_out
-  claim result.spare == mission.spare(:worst)
-
-  expected = forecast(mission, today)
-  Prospect {
-    last_safe_day: expected.last_safe_day(),
-    runs_out: expected.runs_out,
-    spare: mission.spare(:worst),
-  }
+  judge(mission, edited, today) is not none
 }
 
 pub fn harm_between(mission: Mission, edited: Mission, today: Day) -> Harm? {
-  spec was = prospect(mission, today)
-  spec now = prospect(edited, today)
+  spec was = prospect(mission, today, mission.spare(:worst))
+  spec now = prospect(edited, today, edited.spare(:worst))
   claim (result is not none) == harms(mission, edited, today)
   claim if result is some(it) {
     it == Harm { start: mission.start(), before: was, after: now }
   }
 
-  if not harms(mission, edited, today) { return none }
-  Harm { start: mission.start(), before: prospect(mission, today), after: prospect(edited, today) }
+  match try judge(mission, edited, today) {
+    :less_to_spare(had, has) => figures_for(mission, edited, today, had, has)
+    :earlier_end(found) => found
+  }
 }
 
 pub fn harm_of_removing(mission: Mission, index: Size, today: Day) -> Harm? {
   require index < mission.deployment.program.changes.size
 
-  spec was = prospect(mission, today)
-  spec now = prospect(mission.without(index), today)
-  claim (result is not none) == harms(mission, mission.without(index), today)
+  spec edited = mission.without(index)
+  spec was = prospect(mission, today, mission.spare(:worst))
+  spec now = prospect(edited, today, edited.spare(:worst))
+  claim (result is not none) == harms(mission, edited, today)
   claim if result is some(it) {
     it == Harm { start: mission.start(), before: was, after: now }
   }
