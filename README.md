@@ -6,7 +6,7 @@ Wildlife researchers often ask a collar maker whether a tracking collar could re
 
 - A **fix** is one position that a collar records. The collar transmits its fixes in **batches**, and both use up charge, which is counted in mAh.
 - A **schedule** says when fixes are taken. It's made of **periods**, each of which has a season, hours of the day and an interval.
-- A **deployment** is one collar's time on one animal, with one battery. A **change** puts the collar on another schedule for some of its days.
+- A **deployment** is one collar's time on one animal, with one battery. A **change** puts the collar on another schedule for some of its days. While one is only being tried out, it's a **trial**.
 - The **release** is the day that the collar is due to drop off. Its radio **beacon** then helps people to find it, and it's **still out** until it's marked as **recovered**.
 - The **reserve** is the charge that's kept to run the beacon during that search. A collar **runs out** when only the reserve is left.
 - Nobody knows a collar's costs exactly, so each has a low and a high figure. The **worst case** takes the lowest capacity and every highest cost, and gives the **early** dates. The **best case** takes the opposite, and gives the **late** ones.
