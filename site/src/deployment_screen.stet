@@ -73,8 +73,8 @@ view Bench(id: Int, mission: Mission, expected: Forecast, stands: Standing) {
   }
 
   // The page's keys have to know of a trial, but it's kept here so that it goes with this view. The
-  // flag is up for as long as this task lives. It only sleeps, since it's stopped both when the trial
-  // ends and when the view goes, and no handler would hear of the second.
+  // flag is up for as long as this task lives. It only sleeps, since it's stopped both when the
+  // trial ends and when the view goes, and no handler would hear of the second.
   task flag_the_trial {
     run while @trial.is_begun()
 
